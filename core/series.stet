@@ -1,0 +1,75 @@
+// Bounds the traffic that passed one counter in any period, from its readings.
+
+pub type Count = Int where it >= 0
+
+// The time after `from`, up to and including `to`.
+pub data Period { from: Moment, to: Moment } where from < to
+
+pub fn Period.overlaps(self, other: Period) -> Bool { @from < other.to and other.from < @to }
+
+// What's known of the time since a counter's previous reading.
+pub type Restart = not_reported | possible | reported
+
+pub data Sample { at: Moment, value: Count, restart: Restart = :not_reported }
+
+// `at_most` is none if the readings set no upper limit.
+pub data Bounds { at_least: Count, at_most: Count? }
+
+// A reading as running totals, which never fall. `counted` is the traffic that's known to have
+// passed since the first reading, and `breaks` is how many of the steps since then may have had
+// more.
+pub data Point { at: Moment, counted: Count, breaks: Count }
+
+pub type Series { pub readonly points: List<Point> = [] }
+
+// The traffic between two readings in a row.
+fn step(before: Sample, after: Sample) -> Bounds {
+  if after.restart is :reported or after.value < before.value {
+    // Nobody knows how far the counter got before it started again from zero.
+    return Bounds { at_least: after.value, at_most: none }
+  }
+
+  rise = after.value - before.value
+  Bounds { at_least: rise, at_most: if after.restart is :possible { none } else { rise } }
+}
+
+// The samples have to be in order of time. Returns none if their total doesn't fit in an Int.
+pub fn Series.of(samples: [Sample]) -> Series? {
+  require every i in 1..samples.size { samples[i - 1].at < samples[i].at }
+
+  var points = List<Point>(), counted: Count = 0, breaks: Count = 0
+  for i, sample in samples {
+    if i > 0 {
+      traffic = step(samples[i - 1], sample)
+      counted = try counted.checked_add(traffic.at_least)
+      if traffic.at_most is none { breaks += 1 }
+    }
+
+    points.push(Point { at: sample.at, counted, breaks })
+  }
+
+  Series { points }
+}
+
+// One reading says nothing about traffic, so it takes two for a counter to count.
+pub fn Series.is_counted(self) -> Bool { @points.size >= 2 }
+
+pub fn Series.during(self, period: Period) -> Bounds {
+  Bounds { at_least: @least_during(period), at_most: @most_during(period) }
+}
+
+// The traffic of the steps that lie wholly inside the period.
+fn Series.least_during(self, period: Period) -> Count {
+  first = @points.partition_point(point => point.at < period.from)
+  last = @points.partition_point(point => point.at <= period.to) - 1
+  if first < last { @points[last].counted - @points[first].counted } else { 0 }
+}
+
+// The traffic of the steps that overlap the period, if they cover it without a break.
+fn Series.most_during(self, period: Period) -> Count? {
+  first = @points.partition_point(point => point.at <= period.from) - 1
+  last = @points.partition_point(point => point.at < period.to)
+  if first < 0 or last >= @points.size { return none }
+  if @points[first].breaks != @points[last].breaks { return none }
+  @points[last].counted - @points[first].counted
+}

@@ -1,0 +1,75 @@
+fn at(second: Int, value: Count, restart: Restart = :not_reported) -> Sample {
+  Sample { at: Moment.from_seconds(second), value, restart }
+}
+
+fn traffic(samples: [Sample], from: Int, to: Int) -> (Int, Int?) {
+  series = Series.of(samples) else panic("the total is small")
+  bounds = series.during(Period { from: Moment.from_seconds(from), to: Moment.from_seconds(to) })
+  (bounds.at_least, bounds.at_most)
+}
+
+test "traffic is exact from one reading to another, and a range in between" {
+  samples = [at(0, 100), at(10, 105), at(20, 125), at(30, 126)]
+  expect traffic(samples, 0, 30) == (26, 26)
+  expect traffic(samples, 10, 20) == (20, 20)
+  expect traffic(samples, 5, 25) == (20, 26)
+  expect traffic(samples, 12, 18) == (0, 20)
+}
+
+test "there's no upper limit outside the readings" {
+  samples = [at(10, 1), at(20, 5)]
+  expect traffic(samples, 9, 20) == (4, none)
+  expect traffic(samples, 10, 21) == (4, none)
+  expect traffic(samples, 20, 30) == (0, none)
+  expect traffic([at(10, 7)], 0, 20) == (0, none)
+  expect traffic([], 0, 20) == (0, none)
+}
+
+test "a fall is a restart, which leaves the other steps exact" {
+  samples = [at(0, 100), at(10, 150), at(20, 7), at(30, 17)]
+  expect traffic(samples, 10, 20) == (7, none)
+  expect traffic(samples, 0, 30) == (67, none)
+  expect traffic(samples, 0, 10) == (50, 50)
+  expect traffic(samples, 20, 30) == (10, 10)
+}
+
+test "a counter that rose counts from zero only if it's known to have restarted" {
+  expect traffic([at(0, 5), at(10, 8, :reported)], 0, 10) == (8, none)
+  expect traffic([at(0, 5), at(10, 8, :possible)], 0, 10) == (3, none)
+  expect traffic([at(0, 5), at(10, 5)], 0, 10) == (0, 0)
+}
+
+test "a total that doesn't fit is refused" {
+  expect Series.of([at(0, 0), at(1, Int.max_value())]) is not none
+  expect Series.of([at(0, 0), at(1, Int.max_value()), at(2, 1)]) is none
+}
+
+type Second = pass(u8) | restart | read
+
+test "the real traffic of every period is within its bounds" (seconds: List<Second>) {
+  var samples = List<Sample>(), totals = List<Int>()
+  var total = 0, shown = 0, restart = Restart.not_reported
+  for second, event in seconds {
+    match event {
+      :pass(items) => {
+        total += items
+        shown += items
+      }
+      :restart => {
+        shown = 0
+        restart = :reported
+      }
+      :read => samples.push(at(second, shown, replace(edit restart, :not_reported)))
+    }
+
+    totals.push(total)
+  }
+
+  for to in 0..totals.size {
+    for from in 0..to {
+      (least, most) = traffic(samples, from, to)
+      real = totals[to] - totals[from]
+      expect least <= real <= (most else real)
+    }
+  }
+}
