@@ -1,5 +1,7 @@
 // Bounds the traffic that passed one counter in any period, from its readings.
 
+part series_proof
+
 pub type Count = Int where it >= 0
 
 // The time after `from`, up to and including `to`.
@@ -21,6 +23,13 @@ pub data Bounds { at_least: Count, at_most: Count? }
 pub data Point { at: Moment, counted: Count, breaks: Count }
 
 pub type Series { pub readonly points: List<Point> = [] }
+  claim every j in 0..@points.size {
+    every i in 0..j {
+      @points[i].at < @points[j].at
+        and @points[i].counted <= @points[j].counted
+        and @points[i].breaks <= @points[j].breaks
+    }
+  }
 
 // The traffic between two readings in a row.
 fn step(before: Sample, after: Sample) -> Bounds {
@@ -37,8 +46,23 @@ fn step(before: Sample, after: Sample) -> Bounds {
 pub fn Series.of(samples: [Sample]) -> Series? {
   require every i in 1..samples.size { samples[i - 1].at < samples[i].at }
 
+  claim if result is some(series) { records(series.points, samples) }
+
   var points = List<Point>(), counted: Count = 0, breaks: Count = 0
   for i, sample in samples {
+    invariant records(points, samples[..i])
+    invariant if i > 0 {
+      counted == points[i - 1].counted and breaks == points[i - 1].breaks
+    }
+
+    invariant every j in 0..points.size {
+      every k in 0..j {
+        points[k].at < points[j].at
+          and points[k].counted <= points[j].counted
+          and points[k].breaks <= points[j].breaks
+      }
+    }
+
     if i > 0 {
       traffic = step(samples[i - 1], sample)
       counted = try counted.checked_add(traffic.at_least)
@@ -55,6 +79,8 @@ pub fn Series.of(samples: [Sample]) -> Series? {
 pub fn Series.is_counted(self) -> Bool { @points.size >= 2 }
 
 pub fn Series.during(self, period: Period) -> Bounds {
+  claim result.at_least <= (result.at_most else result.at_least)
+
   Bounds { at_least: @least_during(period), at_most: @most_during(period) }
 }
 
