@@ -1,0 +1,56 @@
+// The conservation law of a place: what came in, less what went out, is what its buffer gained.
+
+import ./series { Period, Series }
+
+// Ratios are fractions, so a balance is kept in a unit small enough that each of its items is worth
+// a whole number. This limit leaves room in an i128 for millions of counters at their largest.
+pub type Worth = Int where 1 <= it <= 1 << 40
+
+// `factor` is the worth of each item that passes the counter, and is negative for an outflow.
+pub data Term { counter: Size, factor: Int }
+
+// If nothing is lost or duplicated, the terms add up to within `capacity` of zero over any period.
+// An item in the place is worth from `smallest` to `largest`, depending on how often it was copied.
+pub data Balance { terms: List<Term>, capacity: i128, smallest: Worth = 1, largest: Worth = 1 }
+  where capacity >= 0, smallest <= largest
+
+// How many items are missing. `at_most` is none if the readings set no upper limit.
+pub data Shortfall { at_least: i128, at_most: i128? }
+
+// The balance whose losses are this one's duplications.
+pub fn Balance.reversed(self) -> Balance { Balance { ..self, terms: times(@terms, -1) } }
+
+fn times(terms: [Term], weight: Int) -> List<Term> {
+  terms.map(term => Term { ..term, factor: term.factor * weight })
+}
+
+// The loss that the readings show in a period, or none if they can be explained without one.
+// `readings` has a series for each counter.
+pub fn Balance.shortfall(self, readings: [Series], period: Period) -> Shortfall? {
+  least = try least_net(@terms, readings, period)
+  if least <= @capacity { return none }
+
+  // The fewest were lost if the buffer filled up, and the most if it drained.
+  most = least_net(times(@terms, -1), readings, period).map(negated => @capacity - negated)
+  Shortfall {
+    at_least: items_worth(least - @capacity, @largest),
+    at_most: most.map(amount => items_worth(amount, @smallest)),
+  }
+}
+
+// The least that the terms can add up to, or none if an outflow has no upper limit.
+fn least_net(terms: [Term], readings: [Series], period: Period) -> i128? {
+  var total: i128 = 0
+  for term in terms {
+    traffic = readings[term.counter].during(period)
+    items = if term.factor >= 0 { traffic.at_least } else { try traffic.at_most }
+    total += i128(term.factor) * items
+  }
+
+  total
+}
+
+// How many items it takes to make up an amount.
+fn items_worth(amount: i128, each_item: Worth) -> i128 {
+  (amount + each_item - 1).floor_div(each_item)
+}
