@@ -24,6 +24,49 @@ fn times(terms: [Term], weight: Int) -> List<Term> {
   terms.map(term => Term { ..term, factor: term.factor * weight })
 }
 
+// The same law in a smaller unit. Returns none if an item's worth would be too large.
+pub fn Balance.scaled(self, weight: Worth) -> Balance? {
+  largest = try Worth.of(try @largest.checked_mul(weight))
+  Balance {
+    terms: times(@terms, weight),
+    capacity: @capacity * weight,
+    smallest: @smallest * weight,
+    largest,
+  }
+}
+
+// The law of several places together, with one term for each counter that doesn't cancel out.
+pub fn Balance.sum(parts: [Balance]) -> Balance {
+  require not parts.is_empty()
+
+  var terms = List<Term>(), capacity: i128 = 0
+  var smallest = parts[0].smallest, largest = parts[0].largest
+  for part in parts {
+    terms.extend(part.terms)
+    capacity += part.capacity
+    smallest = min(smallest, part.smallest)
+    largest = max(largest, part.largest)
+  }
+
+  Balance { terms: collected(terms.sorted_by(term => term.counter)), capacity, smallest, largest }
+}
+
+// Adds up the terms of each counter, which have to be next to each other, and drops any zero.
+fn collected(terms: [Term]) -> List<Term> {
+  var sums = List<Term>()
+  for term in terms {
+    var factor = term.factor
+    if sums.last() is some(last) and last.counter == term.counter {
+      factor += last.factor
+      _ = sums.pop()
+    }
+
+    if factor != 0 { sums.push(Term { counter: term.counter, factor }) }
+  }
+
+  sums
+}
+
 // The loss that the readings show in a period, or none if they can be explained without one.
 // `readings` has a series for each counter.
 pub fn Balance.shortfall(self, readings: [Series], period: Period) -> Shortfall? {

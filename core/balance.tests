@@ -1,20 +1,4 @@
-import ./samples { read_at, read_every_10s, seconds }
-
-// A place that's entered by one counter and left by another, and turns `inputs` into `outputs`.
-fn place(
-  inflow: Size,
-  outflow: Size,
-  buffer: Int,
-  inputs: Worth = 1,
-  outputs: Worth = 1,
-) -> Balance {
-  Balance {
-    terms: [Term { counter: inflow, factor: outputs }, Term { counter: outflow, factor: -inputs }],
-    capacity: buffer * outputs,
-    smallest: min(inputs, outputs),
-    largest: max(inputs, outputs),
-  }
-}
+import ./samples { place, read_at, read_every_10s, seconds }
 
 fn lost(balance: Balance, came: Int, went: Int) -> (i128, i128?)? {
   readings = [read_every_10s([0, came]), read_every_10s([0, went])]

@@ -1,5 +1,6 @@
 // Shorthand for the tests of this folder, in which time is counted in seconds.
 
+import ./balance { Balance, Term, Worth }
 import ./series { Count, Period, Sample, Series }
 
 pub fn seconds(from: Int, to: Int) -> Period {
@@ -15,4 +16,20 @@ pub fn read_at(readings: [(Int, Count)]) -> Series {
 // A counter that was read at 0 s, 10 s, 20 s and so on.
 pub fn read_every_10s(values: [Count]) -> Series {
   read_at(List.filled_by(values.size, i => (10 * i, values[i])))
+}
+
+// A place that's entered by one counter and left by another, and turns `inputs` into `outputs`.
+pub fn place(
+  inflow: Size,
+  outflow: Size,
+  buffer: Int,
+  inputs: Worth = 1,
+  outputs: Worth = 1,
+) -> Balance {
+  Balance {
+    terms: [Term { counter: inflow, factor: outputs }, Term { counter: outflow, factor: -inputs }],
+    capacity: buffer * outputs,
+    smallest: min(inputs, outputs),
+    largest: max(inputs, outputs),
+  }
 }
