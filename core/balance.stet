@@ -1,5 +1,7 @@
 // The conservation law of a place: what came in, less what went out, is what its buffer gained.
 
+part balance_proof
+
 import ./series { Period, Series }
 
 // Ratios are fractions, so a balance is kept in a unit small enough that each of its items is worth
@@ -21,6 +23,8 @@ pub data Shortfall { at_least: i128, at_most: i128? }
 pub fn Balance.reversed(self) -> Balance { Balance { ..self, terms: times(@terms, -1) } }
 
 fn times(terms: [Term], weight: Int) -> List<Term> {
+  claim is_multiple(result, terms, weight)
+
   terms.map(term => Term { ..term, factor: term.factor * weight })
 }
 
@@ -39,9 +43,22 @@ pub fn Balance.scaled(self, weight: Worth) -> Balance? {
 pub fn Balance.sum(parts: [Balance]) -> Balance {
   require not parts.is_empty()
 
+  claim result.capacity == parts.sum(part => part.capacity)
+  claim every part in parts {
+    result.smallest <= part.smallest and part.largest <= result.largest
+  }
+
+  claim every traffic: [Int] {
+    net(result.terms, traffic) == parts.sum(part => net(part.terms, traffic))
+  }
+
   var terms = List<Term>(), capacity: i128 = 0
   var smallest = parts[0].smallest, largest = parts[0].largest
-  for part in parts {
+  for i, part in parts {
+    invariant every traffic: [Int] {
+      net(terms, traffic) == parts[..i].sum(each => net(each.terms, traffic))
+    }
+
     terms.extend(part.terms)
     capacity += part.capacity
     smallest = min(smallest, part.smallest)
@@ -53,8 +70,12 @@ pub fn Balance.sum(parts: [Balance]) -> Balance {
 
 // Adds up the terms of each counter, which have to be next to each other, and drops any zero.
 fn collected(terms: [Term]) -> List<Term> {
+  claim every traffic: [Int] { net(result, traffic) == net(terms, traffic) }
+
   var sums = List<Term>()
-  for term in terms {
+  for i, term in terms {
+    invariant every traffic: [Int] { net(sums, traffic) == net(terms[..i], traffic) }
+
     var factor = term.factor
     if sums.last() is some(last) and last.counter == term.counter {
       factor += last.factor
@@ -83,8 +104,18 @@ pub fn Balance.shortfall(self, readings: [Series], period: Period) -> Shortfall?
 
 // The least that the terms can add up to, or none if an outflow has no upper limit.
 fn least_net(terms: [Term], readings: [Series], period: Period) -> i128? {
+  claim if result is some(least) {
+    every real: [Int] {
+      if is_possible(real, readings, period) { least <= net(terms, real) }
+    }
+  }
+
   var total: i128 = 0
-  for term in terms {
+  for i, term in terms {
+    invariant every real: [Int] {
+      if is_possible(real, readings, period) { total <= net(terms[..i], real) }
+    }
+
     traffic = readings[term.counter].during(period)
     items = if term.factor >= 0 { traffic.at_least } else { try traffic.at_most }
     total += i128(term.factor) * items
