@@ -1,0 +1,150 @@
+// Turns a description into nodes that each obey one conservation law, with a counter wherever items
+// pass from one node to the next. An item on its way from stage A to stage B passes these:
+//
+//     A --emitted--> fork --sent--> connection --delivered--> merge --received--> B
+
+import ./balance { Balance, Term, Worth }
+import ./description { Connection, Counter, Place, Stage }
+import ./problem { Problem }
+
+// `places` says where a fault in this node is reported. A fork or a merge belongs to its
+// connections.
+pub data Node { balance: Balance, places: List<Size> }
+
+// Nodes refer to places and counters by their positions here.
+pub type Layout {
+  pub readonly nodes: List<Node> = [],
+  pub readonly places: List<Place> = [],
+  pub readonly counters: List<Counter> = [],
+  positions: Map<Counter, Size> = Map(),
+}
+
+// A connection's place, and its `:sent` and `:delivered` counters.
+data Link { place: Size, sent: Size, delivered: Size }
+
+pub fn Layout.new(stages: [Stage], connections: [Connection]) -> Layout fails Problem {
+  check_names(stages, connections)
+
+  var layout = Layout {}
+  var arriving = Map<Text, List<Link>>(), leaving = Map<Text, List<Link>>()
+  outgoing = connections.group_by(connection => connection.from)
+  for stage in stages {
+    layout.add_stage(stage)
+    for connection in outgoing.get(stage.name) else continue {
+      link = layout.add_connection(connection)
+      leaving.get_or_insert(connection.from, []).push(link)
+      arriving.get_or_insert(connection.to, []).push(link)
+    }
+  }
+
+  for stage in stages {
+    if arriving.get(stage.name) is some(links) { layout.add_merge(stage, links) }
+    if leaving.get(stage.name) is some(links) {
+      match stage.fan_out {
+        :split => layout.add_fork(stage, links)
+        :broadcast => for link in links { layout.add_fork(stage, [link]) }
+      }
+    }
+  }
+
+  layout
+}
+
+pub fn Layout.position_of(self, counter: Counter) -> Size? { try @positions.get(counter) }
+
+fn check_names(stages: [Stage], connections: [Connection]) fails Problem {
+  var seen = Set<Place>()
+  for stage in stages {
+    place = Place.stage(stage.name)
+    if not seen.add(place) { fail :repeated_place(place) }
+  }
+
+  for connection in connections {
+    for name in [connection.from, connection.to] {
+      if not seen.has(Place.stage(name)) { fail :unknown_stage(name) }
+    }
+
+    place = Place.connection(connection.from, connection.to)
+    if not seen.add(place) { fail :repeated_place(place) }
+  }
+}
+
+fn Layout.add_stage(edit self, stage: Stage) fails Problem {
+  place = @add_place(:stage(stage.name), stage.buffer)
+  (input, output) = worths(stage) else fail :invalid_ratio(stage.name)
+
+  // A smaller buffer would turn every unfinished batch into a loss.
+  unfinished = (output - 1).ceil_div(input)
+  if stage.buffer < unfinished { fail :buffer_below_batch(stage.name, unfinished) }
+
+  var terms: List<Term> = [
+    Term { counter: @counter(:received(stage.name)), factor: input },
+    Term { counter: @counter(:emitted(stage.name)), factor: -output },
+  ]
+  if stage.may_discard {
+    terms.push(Term { counter: @counter(:discarded(stage.name)), factor: -input })
+  }
+
+  balance = Balance {
+    terms,
+    capacity: i128(stage.buffer) * input,
+    smallest: min(input, output),
+    largest: max(input, output),
+  }
+
+  @nodes.push(Node { balance, places: [place] })
+}
+
+// What an item is worth as the stage receives it and as it emits it, in lowest terms.
+fn worths(stage: Stage) -> (Worth, Worth)? {
+  inputs = try Worth.of(stage.ratio.inputs)
+  outputs = try Worth.of(stage.ratio.outputs)
+  common = inputs.gcd(outputs)
+  (outputs / common, inputs / common)
+}
+
+fn Layout.add_connection(edit self, connection: Connection) -> Link fails Problem {
+  link = Link {
+    place: @add_place(:connection(connection.from, connection.to), connection.buffer),
+    sent: @counter(:sent(connection.from, connection.to)),
+    delivered: @counter(:delivered(connection.from, connection.to)),
+  }
+
+  @nodes.push(Node {
+    balance: passage([link.sent], [link.delivered], connection.buffer),
+    places: [link.place],
+  })
+
+  link
+}
+
+fn Layout.add_fork(edit self, stage: Stage, links: [Link]) {
+  balance = passage([@counter(:emitted(stage.name))], links.map(link => link.sent), 0)
+  @nodes.push(Node { balance, places: links.map(link => link.place) })
+}
+
+fn Layout.add_merge(edit self, stage: Stage, links: [Link]) {
+  balance = passage(links.map(link => link.delivered), [@counter(:received(stage.name))], 0)
+  @nodes.push(Node { balance, places: links.map(link => link.place) })
+}
+
+// The law of a node that passes items on unchanged.
+fn passage(inflows: [Size], outflows: [Size], buffer: Int) -> Balance {
+  terms = inflows.map(counter => Term { counter, factor: 1 })
+    + outflows.map(counter => Term { counter, factor: -1 })
+  Balance { terms, capacity: buffer }
+}
+
+fn Layout.add_place(edit self, take place: Place, buffer: Int) -> Size fails Problem {
+  if buffer < 0 { fail :negative_buffer(place) }
+  @places.push(place)
+  @places.size - 1
+}
+
+// The counter's position, which it's given when it's first mentioned.
+fn Layout.counter(edit self, take counter: Counter) -> Size {
+  if @position_of(counter) is some(position) { return position }
+  @positions[counter] = @counters.size
+  @counters.push(counter)
+  @counters.size - 1
+}

@@ -1,0 +1,23 @@
+// The reasons why a description or its readings can be refused.
+
+import ./description { Place }
+
+pub type Problem =
+  | repeated_place(Place)
+  | unknown_stage(Text)
+  | negative_buffer(Place)
+  | invalid_ratio(Text)
+  | buffer_below_batch(Text, Int)
+
+pub Problem is Shown {
+  fn text(self) -> Text {
+    match self {
+      :repeated_place(place) => "{place} is described twice"
+      :unknown_stage(name) => "a connection names {name}, which isn't a stage"
+      :negative_buffer(place) => "the buffer limit of {place} is negative"
+      :invalid_ratio(stage) => "both sides of the ratio of {stage} have to be from 1 to 2^40"
+      :buffer_below_batch(stage, least) =>
+        "{stage} needs a buffer of at least {least} to fill a batch"
+    }
+  }
+}
