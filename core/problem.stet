@@ -1,6 +1,6 @@
 // The reasons why a description or its readings can be refused.
 
-import ./description { Place }
+import ./description { Counter, Place }
 
 pub type Problem =
   | repeated_place(Place)
@@ -8,6 +8,10 @@ pub type Problem =
   | negative_buffer(Place)
   | invalid_ratio(Text)
   | buffer_below_batch(Text, Int)
+  | unknown_counter(Counter)
+  | negative_reading(Counter, Moment)
+  | conflicting_readings(Counter, Moment)
+  | total_too_large(Counter)
 
 pub Problem is Shown {
   fn text(self) -> Text {
@@ -18,6 +22,10 @@ pub Problem is Shown {
       :invalid_ratio(stage) => "both sides of the ratio of {stage} have to be from 1 to 2^40"
       :buffer_below_batch(stage, least) =>
         "{stage} needs a buffer of at least {least} to fill a batch"
+      :unknown_counter(counter) => "the pipeline has no counter {counter}"
+      :negative_reading(counter, at) => "the reading of {counter} at {at} is negative"
+      :conflicting_readings(counter, at) => "{counter} has two different values at {at}"
+      :total_too_large(counter) => "the traffic of {counter} adds up to 2^63 or more"
     }
   }
 }
