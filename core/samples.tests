@@ -1,20 +1,20 @@
 // Shorthand for the tests of this folder, in which time is counted in seconds.
 
 import ./balance { Balance, Term, Worth }
-import ./series { Count, Period, Sample, Series }
+import ./series { Period, Sample, Series }
 
 pub fn seconds(from: Int, to: Int) -> Period {
   Period { from: Moment.from_seconds(from), to: Moment.from_seconds(to) }
 }
 
 // A counter's readings, as pairs of a second and a value.
-pub fn read_at(readings: [(Int, Count)]) -> Series {
+pub fn read_at(readings: [(Int, Int)]) -> Series {
   samples = readings.map(((second, value)) => Sample { at: Moment.from_seconds(second), value })
   Series.of(samples) else panic("the total is small")
 }
 
 // A counter that was read at 0 s, 10 s, 20 s and so on.
-pub fn read_every_10s(values: [Count]) -> Series {
+pub fn read_every_10s(values: [Int]) -> Series {
   read_at(List.filled_by(values.size, i => (10 * i, values[i])))
 }
 

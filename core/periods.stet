@@ -1,0 +1,139 @@
+// Finds the periods in which a balance falls short, in one pass over its readings.
+//
+// The best evidence always starts and ends at a reading of one of the balance's counters. The pass
+// takes each such moment as an end, and keeps a score for every earlier moment as a start. A score
+// is the least that the balance's terms can add up to from that start to the current end.
+
+import ./balance { Balance, Term }
+import ./scores { Scores }
+import ./series { Period, Series }
+
+// What a step between two readings does to the scores, once the end reaches the moment `due`. It
+// adds `amount` for the starts up to `last_start`, or rules them out if the amount is none.
+data Change { due: Size, last_start: Size, amount: i128? }
+
+// A period, by the positions of its moments. `reach` is the length of the shortest period that
+// showed the loss, which is how closely the readings can place it.
+data Found { start: Size, end: Size, excess: i128, reach: Duration }
+
+// Returns periods that each show a loss, in order and without overlaps. Any other period that shows
+// one overlaps one of these.
+//
+// Each begins as the shortest period that shows a loss, and grows for as long as it finds more
+// within its reach. So a steady leak makes one period, and two separate incidents make two.
+pub fn short_periods(balance: Balance, readings: [Series]) -> List<Period> {
+  // Any amount may have left by an outflow that nobody counted.
+  if balance.terms.any(term => term.factor < 0 and not readings[term.counter].is_counted()) {
+    return []
+  }
+
+  moments = reading_moments(balance.terms, readings)
+  changes = changes_in_order(balance.terms, readings, moments)
+  var search = Search { moments, capacity: balance.capacity, scores: Scores(moments.size) }
+  for i, change in changes {
+    search.apply(change)
+    if changes.get(i + 1)?.due != change.due { search.try_end(change.due) }
+  }
+
+  search.found.map(found => Period { from: moments[found.start], to: moments[found.end] })
+}
+
+fn reading_moments(terms: [Term], readings: [Series]) -> List<Moment> {
+  var moments = List<Moment>()
+  for term in terms {
+    for point in readings[term.counter].points { moments.push(point.at) }
+  }
+
+  moments.sort_by_int(moment => moment.micros())
+  moments.dedup()
+  moments
+}
+
+// An inflow's step counts for a period that holds all of it. An outflow's step counts against a
+// period that holds any of it.
+fn changes_in_order(terms: [Term], readings: [Series], moments: [Moment]) -> List<Change> {
+  var changes = List<Change>()
+  for term in terms {
+    points = readings[term.counter].points
+    positions = points.map(point => moments.partition_point(moment => moment < point.at))
+    for i in 1..points.size {
+      amount = i128(term.factor) * (points[i].counted - points[i - 1].counted)
+      changes.push(
+        if term.factor > 0 {
+          Change { due: positions[i], last_start: positions[i - 1], amount }
+        } else {
+          is_exact = points[i].breaks == points[i - 1].breaks
+          outflow(positions[i - 1], positions[i], if is_exact { amount } else { none })
+        }
+      )
+    }
+
+    // Any amount may have left before an outflow's first reading, or after its last.
+    if term.factor < 0 {
+      (first, last) = (positions[0], positions[positions.size - 1])
+      if first > 0 { changes.push(outflow(0, first, none)) }
+      if last < moments.size - 1 { changes.push(outflow(last, moments.size - 1, none)) }
+    }
+  }
+
+  changes.sort_by_int(change => change.due)
+  changes
+}
+
+fn outflow(from: Size, to: Size, amount: i128?) -> Change {
+  Change { due: from + 1, last_start: to - 1, amount }
+}
+
+type Search {
+  moments: [Moment],
+  capacity: i128,
+  scores: Scores,
+
+  // An earlier start would take in an outflow that has no upper limit.
+  first_start: Size = 0,
+  found: List<Found> = [],
+}
+
+fn Search.apply(edit self, change: Change) {
+  if change.amount is some(amount) {
+    if amount != 0 { @scores.add_up_to(change.last_start, amount) }
+  } else {
+    @first_start = max(@first_start, change.last_start + 1)
+  }
+}
+
+// By how much the period from `start` to the current end exceeds what the buffers can explain.
+fn Search.excess(self, start: Size) -> i128 { @scores.get(start) - @capacity }
+
+fn Search.try_end(edit self, end: Size) {
+  earliest = max(@first_start, @found.last()?.end else 0)
+  if @scores.last_above(@capacity) is some(start) and start >= earliest {
+    if not @extend_last(start, end, @excess(start)) {
+      @found.push(@grown_back(start, end, earliest))
+    }
+  } else {
+    _ = @extend_last(end - 1, end, 1)
+  }
+}
+
+// Extends the last period to `end`, if `from` is within its reach and it gains at least `gain`.
+fn Search.extend_last(edit self, from: Size, end: Size, gain: i128) -> Bool {
+  last = @found.last() else return false
+  if last.start < @first_start or @moments[from] - @moments[last.end] >= last.reach { return false }
+  excess = @excess(last.start)
+  if excess < last.excess + gain { return false }
+  @found[@found.size - 1] = Found { ..last, end, excess }
+  true
+}
+
+// Moves a new period's start back for as long as that shows more within its reach.
+fn Search.grown_back(self, start: Size, end: Size, earliest: Size) -> Found {
+  var best = Found { start, end, excess: @excess(start), reach: @moments[end] - @moments[start] }
+  for earlier in reverse earliest..start {
+    if @moments[best.start] - @moments[earlier + 1] >= best.reach { break }
+    excess = @excess(earlier)
+    if excess > best.excess { best = Found { ..best, start: earlier, excess } }
+  }
+
+  best
+}

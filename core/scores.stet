@@ -1,0 +1,58 @@
+// A row of scores that start at zero. It can add to all of them up to a position, and find the last
+// one that's high enough, each in logarithmic time.
+
+// This is a segment tree. A leaf holds what was added up to its position, so a score is the sum of
+// the leaves from its own to the last. Span 1 is the root, and span n's halves are 2n and 2n + 1.
+pub type Scores { leaf_count: Size, spans: List<Span> }
+
+// `best` is the highest score in the span, counting only the span's own leaves.
+data Span { sum: i128 = 0, best: i128 = 0 }
+
+pub fn Scores.new(size: Size) -> Scores {
+  var leaf_count = 1
+  while leaf_count < size { leaf_count *= 2 }
+  Scores { leaf_count, spans: List.filled(2 * leaf_count, Span {}) }
+}
+
+// Adds to the scores from the first up to and including the one at `position`.
+pub fn Scores.add_up_to(edit self, position: Size, amount: i128) {
+  var span = @leaf_count + position
+  sum = @spans[span].sum + amount
+  @spans[span] = Span { sum, best: sum }
+  while span > 1 {
+    span /= 2
+    left = @spans[2 * span]
+    right = @spans[2 * span + 1]
+    @spans[span] = Span { sum: left.sum + right.sum, best: max(left.best + right.sum, right.best) }
+  }
+}
+
+pub fn Scores.get(self, position: Size) -> i128 {
+  var span = @leaf_count + position
+  var score = @spans[span].sum
+  while span > 1 {
+    if span % 2 == 0 { score += @spans[span + 1].sum }
+    span /= 2
+  }
+
+  score
+}
+
+// The last position whose score is above `threshold`, which can't be negative.
+pub fn Scores.last_above(self, threshold: i128) -> Size? {
+  require threshold >= 0
+
+  if @spans[1].best <= threshold { return none }
+  var span = 1, later: i128 = 0
+  while span < @leaf_count {
+    right = @spans[2 * span + 1]
+    if later + right.best > threshold {
+      span = 2 * span + 1
+    } else {
+      later += right.sum
+      span = 2 * span
+    }
+  }
+
+  span - @leaf_count
+}

@@ -1,0 +1,17 @@
+type RowSize = Int where 1 <= it <= 20
+
+test "the scores agree with a plain list" (
+  size: RowSize,
+  additions: List<(u8, i8)>,
+  threshold: u8,
+) {
+  var scores = Scores(size), plain = List.filled(size, 0)
+  for (pick, amount) in additions {
+    position = Int(pick) % size
+    scores.add_up_to(position, amount)
+    for i in 0..=position { plain[i] += amount }
+
+    for i, score in plain { expect scores.get(i) == score }
+    expect scores.last_above(threshold) == plain.find_last_where(score => score > threshold)
+  }
+}
