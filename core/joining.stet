@@ -5,10 +5,8 @@
 
 import graph
 import ./balance { Balance, Worth }
+import ./crossings { Crossing, End, crossings }
 import ./series { Series }
-
-// A part's use of a counter.
-data End { part: Size, factor: Int }
 
 // Returns none if the ratios multiply up to more than a balance can hold.
 pub fn join(parts: [Balance], readings: [Series]) -> Balance? {
@@ -24,50 +22,45 @@ pub fn join(parts: [Balance], readings: [Series]) -> Balance? {
 // which from then on is only scaled as a whole.
 fn cancelling_weights(parts: [Balance], readings: [Series]) -> List<Worth>? {
   var weights = List<Worth>.filled(parts.size, 1), blocks = graph.UnionFind.new()
-  for ends in inner_counters(parts, readings) {
-    sender = ends.first_where(end => end.factor < 0) else continue
-    receivers = ends.filter(end => end.factor > 0)
-    sending_block = blocks.find(sender.part)
-    receiving_blocks = receivers.map(end => blocks.find(end.part))
+  for crossing in inner_crossings(parts, readings) {
+    sending = crossing.senders.map(end => blocks.find(end.part))
+    receiving = crossing.receivers.map(end => blocks.find(end.part))
 
     // This closes a loop. If the ratios around it don't agree, the counter stays in the law.
-    if receiving_blocks.has(sending_block) { continue }
+    if sending.any(block => receiving.has(block)) { continue }
 
-    sent = try multiplied(weights[sender.part], -sender.factor)
-    var received = 0
-    for end in receivers { received += try multiplied(weights[end.part], end.factor) }
+    sent = try total_worth(crossing.senders, weights)
+    received = try total_worth(crossing.receivers, weights)
     if sent != received {
       common = sent.gcd(received)
       for part in 0..parts.size {
         block = blocks.find(part)
-        if block == sending_block {
+        if sending.has(block) {
           weights[part] = try multiplied(weights[part], received / common)
-        } else if receiving_blocks.has(block) {
-          weights[part] = try multiplied(weights[part], sent / common)
         }
+
+        if receiving.has(block) { weights[part] = try multiplied(weights[part], sent / common) }
       }
     }
 
-    for end in receivers { _ = blocks.union(sender.part, end.part) }
+    for block in sending + receiving { _ = blocks.union(sending[0], block) }
   }
 
   weights
 }
 
+fn total_worth(ends: [End], weights: [Worth]) -> Int? {
+  var total = 0
+  for end in ends { total += try multiplied(weights[end.part], end.worth) }
+  total
+}
+
 fn multiplied(weight: Worth, by: Int) -> Worth? { Worth.of(try weight.checked_mul(by)) }
 
-// The ends of each counter that several parts share. A broadcast comes after its branches have been
-// tied together. Otherwise counters without readings come first, as it matters most that they
-// cancel.
-fn inner_counters(parts: [Balance], readings: [Series]) -> List<List<End>> {
-  var ends = Map<Size, List<End>>()
-  for index, part in parts {
-    for term in part.terms {
-      ends.get_or_insert(term.counter, []).push(End { part: index, factor: term.factor })
-    }
-  }
-
-  var shared = ends.entry_list().filter(entry => entry.value.size > 1)
-  shared.sort_by(entry => (entry.value.size, readings[entry.key].is_counted()))
-  shared.map(entry => entry.value)
+// The crossings from part to part. A broadcast comes after its branches have been tied together.
+// Otherwise counters without readings come first, as it matters most that they cancel.
+fn inner_crossings(parts: [Balance], readings: [Series]) -> List<Crossing> {
+  var inner = crossings(parts).values().filter(crossing => crossing.is_inner())
+  inner.sort_by(crossing => (crossing.end_count(), readings[crossing.counter].is_counted()))
+  inner
 }

@@ -1,17 +1,10 @@
 import ./balance { Term }
-import ./samples { place, read_every_10s }
+import ./samples { junction, place, read_every_10s }
 
 fn counted(count: Size) -> List<Series> { List.filled(count, read_every_10s([0, 0])) }
 
 fn factors(joined: Balance?) -> List<(Int, Int)> {
   (joined else panic("the ratios are small")).terms.map(term => (term.counter, term.factor))
-}
-
-// A place that items enter and leave unchanged, by any number of counters.
-fn junction(inflows: [Size], outflows: [Size]) -> Balance {
-  terms = inflows.map(counter => Term { counter, factor: 1 })
-    + outflows.map(counter => Term { counter, factor: -1 })
-  Balance { terms, capacity: 0 }
 }
 
 test "a chain's inner counters cancel, and its ratios multiply" {
@@ -27,6 +20,7 @@ test "a chain's inner counters cancel, and its ratios multiply" {
 test "an item before a broadcast is worth all of its copies" {
   parts = [place(0, 1, 0), place(1, 2, 0), place(1, 3, 0, outputs: 2), junction([2, 3], [4])]
   expect factors(join(parts, counted(5))) == [(0, 3), (4, -1)]
+  expect factors(join(parts.map(part => part.reversed()), counted(5))) == [(0, -3), (4, 1)]
 }
 
 test "where routes with different ratios meet, a counter that has readings stays" {

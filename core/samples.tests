@@ -33,3 +33,10 @@ pub fn place(
     largest: max(inputs, outputs),
   }
 }
+
+// A place that items enter and leave unchanged, by any number of counters.
+pub fn junction(inflows: [Size], outflows: [Size]) -> Balance {
+  terms = inflows.map(counter => Term { counter, factor: 1 })
+    + outflows.map(counter => Term { counter, factor: -1 })
+  Balance { terms, capacity: 0 }
+}
