@@ -1,0 +1,126 @@
+// Chooses which connected groups of cells to test. A wide pipeline has exponentially many.
+
+import ./balance { Balance }
+import ./crossings { crossings }
+
+// The positions of its cells, in rising order.
+pub type Group = List<Size>
+
+// The groups are in order of size. `is_exhaustive` says whether they're all that there are.
+pub data Choice { groups: List<Group>, is_exhaustive: Bool }
+
+// For each cell, the cells that it feeds, and those that it feeds or is fed by.
+type Links { downstream: List<List<Size>>, neighbors: List<List<Size>> }
+
+// Chooses every single cell, every whole connected pipeline, and up to `limit` other groups.
+pub fn choose_groups(cells: [Balance], limit: Size) -> Choice {
+  links = Links.between(cells)
+  singles = List<Group>.filled_by(cells.size, cell => [cell])
+  var chosen = Set.of(singles)
+  chosen.extend(links.connected_parts(List<Size>.filled_by(cells.size, cell => cell)))
+
+  always = chosen.size
+  links.add_bands(edit chosen, always + limit / 2)
+  is_exhaustive = links.add_smallest_first(edit chosen, singles, always + limit)
+  Choice { groups: chosen.keys().sorted_by(group => group.size), is_exhaustive }
+}
+
+fn Links.between(cells: [Balance]) -> Links {
+  var downstream = List.filled(cells.size, List<Size>())
+  var neighbors = List.filled(cells.size, List<Size>())
+  for _, crossing in crossings(cells) {
+    for sender in crossing.senders {
+      for receiver in crossing.receivers {
+        downstream[sender.part].push(receiver.part)
+        neighbors[sender.part].push(receiver.part)
+        neighbors[receiver.part].push(sender.part)
+      }
+    }
+  }
+
+  Links { downstream, neighbors }
+}
+
+// Grows groups by a cell at a time. Returns false if there were more of them than fit.
+fn Links.add_smallest_first(self, edit chosen: Set<Group>, singles: [Group], most: Int) -> Bool {
+  var smaller = Set.of(singles)
+  while not smaller.is_empty() {
+    var larger = Set<Group>()
+    for group in smaller {
+      for added in @border(group) {
+        grown = (group + [added]).sorted()
+        if chosen.size >= most and not chosen.has(grown) { return false }
+        chosen.add(grown)
+        larger.add(grown)
+      }
+    }
+
+    smaller = larger
+  }
+
+  true
+}
+
+// The cells that touch a group from outside.
+fn Links.border(self, group: Group) -> Set<Size> {
+  Set.of(group.flat_map(cell => @neighbors[cell])).difference(Set.of(group))
+}
+
+// A band is a run of whole tiers, such as a pool of workers with the queues on both sides. It's
+// what shows a loss when all of the workers restart, and growing groups would take too long to
+// reach it.
+fn Links.add_bands(self, edit chosen: Set<Group>, most: Int) {
+  tiers = @tiers()
+  for width in 2..tiers.size {
+    for first in 0..=tiers.size - width {
+      for group in @connected_parts(tiers[first..first + width].flat_map(tier => tier)) {
+        if chosen.size >= most { return }
+        chosen.add(group)
+      }
+    }
+  }
+}
+
+// The cells, by their distance from those that nothing feeds.
+fn Links.tiers(self) -> List<List<Size>> {
+  fed = Set.of(@downstream.flat_map(cells => cells))
+  all = List<Size>.filled_by(@downstream.size, cell => cell)
+  var tiers = List<List<Size>>(), tier = all.filter(cell => not fed.has(cell))
+  var seen = Set.of(tier)
+  while seen.size < all.size or not tier.is_empty() {
+    // A loop that nothing else feeds has no first cell, so any will do.
+    if tier.is_empty() and all.first_where(cell => not seen.has(cell)) is some(cell) {
+      seen.add(cell)
+      tier = [cell]
+    }
+
+    var next = List<Size>()
+    for cell in tier.flat_map(each => @downstream[each]) {
+      if seen.add(cell) { next.push(cell) }
+    }
+
+    tiers.push(replace(edit tier, next))
+  }
+
+  tiers
+}
+
+// Splits some cells into the groups that are connected without the help of any others.
+fn Links.connected_parts(self, cells: [Size]) -> List<Group> {
+  var left = Set.of(cells), parts = List<Group>()
+  for seed in cells {
+    if not left.swap_remove(seed) { continue }
+    var group: Group = [seed], visited = 0
+    while visited < group.size {
+      for neighbor in @neighbors[group[visited]] {
+        if left.swap_remove(neighbor) { group.push(neighbor) }
+      }
+
+      visited += 1
+    }
+
+    parts.push(group.sorted())
+  }
+
+  parts
+}
