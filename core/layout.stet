@@ -52,6 +52,11 @@ pub fn Layout.new(stages: [Stage], connections: [Connection]) -> Layout fails Pr
 
 pub fn Layout.position_of(self, counter: Counter) -> Size? { try @positions.get(counter) }
 
+// The places of some nodes, each once, with every stage before the connections that leave it.
+pub fn Layout.places_of(self, nodes: [Size]) -> List<Place> {
+  Set.of(nodes.flat_map(node => @nodes[node].places)).keys().sorted().map(place => @places[place])
+}
+
 fn check_names(stages: [Stage], connections: [Connection]) fails Problem {
   var seen = Set<Place>()
   for stage in stages {

@@ -12,6 +12,7 @@ pub type Problem =
   | negative_reading(Counter, Moment)
   | conflicting_readings(Counter, Moment)
   | total_too_large(Counter)
+  | ratios_too_large
 
 pub Problem is Shown {
   fn text(self) -> Text {
@@ -26,6 +27,7 @@ pub Problem is Shown {
       :negative_reading(counter, at) => "the reading of {counter} at {at} is negative"
       :conflicting_readings(counter, at) => "{counter} has two different values at {at}"
       :total_too_large(counter) => "the traffic of {counter} adds up to 2^63 or more"
+      :ratios_too_large => "the ratios of connected stages multiply up to more than 2^40"
     }
   }
 }

@@ -1,0 +1,111 @@
+import reconciler { Pipeline, Ratio, Stage, Traffic }
+import ./helpers { chain, connection, findings, passed, read, stage }
+
+test "an empty pipeline, or one without readings, has no findings" {
+  expect Pipeline([], []).reconcile([]).findings.is_empty()
+  expect chain([stage("a"), stage("b")]).reconcile([]).findings.is_empty()
+}
+
+test "each fault is reported once, at its own place and time" {
+  readings = passed("a", [0, 100, 200, 300])
+    + read(:received("b"), [0, 100, 160, 260])
+    + read(:emitted("b"), [0, 107, 167, 267])
+  report = chain([stage("a"), stage("b")], 5).reconcile(readings)
+  expect findings(report) == ["duplication 7..7 at b in 0..10", "loss 35..45 at a -> b in 10..20"]
+  expect report.is_exhaustive
+  expect report.findings[1].evidence == [
+    Traffic { counter: :emitted("a"), at_least: 100, at_most: 100 },
+    Traffic { counter: :received("b"), at_least: 60, at_most: 60 },
+  ]
+}
+
+test "readings at different times aren't mistaken for a loss" {
+  // Nothing passes but a burst at 12 s, which only one of the counters has seen at 15 s.
+  readings = read(:received("a"), [0, 900, 900], start: 5) + read(:emitted("a"), [0, 0, 900])
+  expect chain([stage("a")]).reconcile(readings).findings.is_empty()
+}
+
+test "discards aren't losses, and aren't taken to be zero if nobody counted them" {
+  pipeline = chain([Stage { name: "a", buffer: 0 }])
+  readings = read(:received("a"), [0, 100]) + read(:emitted("a"), [0, 60])
+  expect pipeline.reconcile(readings).findings.is_empty()
+  expect pipeline.reconcile(readings + read(:discarded("a"), [0, 40])).findings.is_empty()
+  expect findings(pipeline.reconcile(readings + read(:discarded("a"), [0, 30])))
+    == ["loss 10..10 at a in 0..10"]
+
+  more_out = read(:received("a"), [0, 100]) + read(:emitted("a"), [0, 101])
+  expect findings(pipeline.reconcile(more_out)) == ["duplication 1.. at a in 0..10"]
+}
+
+test "a group is tested across stages that count nothing, with their ratios and buffers" {
+  pipeline = chain([stage("a"), Stage { ..stage("b", 2), ratio: Ratio { outputs: 3 } }, stage("c")])
+  input = passed("a", [0, 100])
+  expect pipeline.reconcile(input + passed("c", [0, 294])).findings.is_empty()
+  expect findings(pipeline.reconcile(input + passed("c", [0, 270])))
+    == ["loss 8..36 at a -> b, b, b -> c in 0..10"]
+}
+
+test "a restart isn't negative traffic, and the counters around it can still show a loss" {
+  pipeline = chain([stage("a"), stage("b"), stage("c")])
+  upstream = passed("a", [0, 100, 200, 300]) + passed("b", [0, 100, 20, 120])
+  expect pipeline.reconcile(upstream + passed("c", [0, 100, 200, 300])).findings.is_empty()
+  expect findings(pipeline.reconcile(upstream + passed("c", [0, 100, 170, 270])))
+    == ["loss 30..30 at a -> b, b, b -> c in 10..20"]
+}
+
+test "a restart that one of a stage's counters hides isn't a loss" {
+  // The stage emitted its 100 items, 80 before it restarted and 20 after.
+  readings = read(:received("a"), [1000, 20]) + read(:emitted("a"), [10, 20])
+  expect chain([stage("a", 5)]).reconcile(readings).findings.is_empty()
+}
+
+test "a group is reported too if it lost more than its parts account for" {
+  pipeline = chain([stage("a"), stage("b"), stage("c")])
+  readings = passed("a", [0, 100]) + passed("b", [50, 40]) + passed("c", [0, 10])
+  expect findings(pipeline.reconcile(readings))
+    == ["loss 30.. at b -> c in 0..10", "loss 90..90 at a -> b, b, b -> c in 0..10"]
+
+  limited = pipeline.reconcile(readings, max_groups: 0)
+  expect not limited.is_exhaustive
+  expect findings(limited)[1] == "loss 90..90 at a, a -> b, b, b -> c, c in 0..10"
+}
+
+test "a split is checked as a whole, unless its connections have counters" {
+  pipeline =
+    Pipeline([stage("a"), stage("b"), stage("c")], [connection("a", "b"), connection("a", "c")])
+  readings = passed("a", [0, 100]) + passed("b", [0, 30]) + passed("c", [0, 60])
+  expect findings(pipeline.reconcile(readings)) == ["loss 10..10 at a -> b, a -> c in 0..10"]
+  expect findings(pipeline.reconcile(readings + read(:sent("a", "b"), [0, 40])))
+    == ["loss 10..10 at a -> b in 0..10"]
+}
+
+test "each branch of a broadcast is checked by itself" {
+  pipeline = Pipeline(
+    [Stage { ..stage("a"), fan_out: :broadcast }, stage("b"), stage("c")],
+    [connection("a", "b"), connection("a", "c")],
+  )
+  readings = passed("a", [0, 100]) + passed("b", [0, 90]) + passed("c", [0, 110])
+  expect findings(pipeline.reconcile(readings))
+    == ["loss 10..10 at a -> b in 0..10", "duplication 10..10 at a -> c in 0..10"]
+}
+
+test "retries that go around a loop aren't duplications" {
+  pipeline = Pipeline(
+    [stage("a"), stage("work"), stage("z")],
+    [connection("a", "work"), connection("work", "work"), connection("work", "z")],
+  )
+  readings = passed("a", [0, 100, 200]) + passed("work", [0, 150, 300]) + passed("z", [0, 100, 195])
+  expect findings(pipeline.reconcile(readings))
+    == ["loss 5..5 at a -> work, work -> work, work -> z in 10..20"]
+}
+
+test "the largest counts, buffers and ratios don't overflow" {
+  most = Int.max_value()
+  copier = Stage { ..stage("a", 1), ratio: Ratio { outputs: 1 << 40 } }
+  readings = read(:received("a"), [0, most]) + read(:emitted("a"), [0, 0]) + passed("b", [0, most])
+  report = chain([copier, stage("b", most)]).reconcile(readings)
+  expect report.findings.map(finding => finding.at_least) == [most - 1, most]
+  expect report.findings[0].at_most == (i128(most) + 1) * (1 << 40)
+
+  expect chain([copier, Stage { ..copier, name: "b" }]).reconcile(readings) fails :ratios_too_large
+}
