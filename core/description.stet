@@ -36,7 +36,10 @@ pub type Counter =
 // falls is taken as a restart even without it.
 pub data Reading { counter: Counter, at: Moment, value: Int, restarted: Bool = false }
 
-pub type Place = stage(Text) | connection(Text, Text)
+// A stage's `:exit` lies between its `:emitted` and `:sent` counters, and its `:entry` between its
+// `:delivered` and `:received` ones. They're only named apart from some of their connections, which
+// takes one of those counters.
+pub type Place = stage(Text) | connection(Text, Text) | entry(Text) | exit(Text)
 
 // The name of the stage that keeps the counter.
 pub fn Counter.stage(self) -> Str {
@@ -63,6 +66,8 @@ pub Place is Shown {
     match self {
       :stage(name) => name
       :connection(from, to) => "{from} -> {to}"
+      :entry(stage) => "the entry of {stage}"
+      :exit(stage) => "the exit of {stage}"
     }
   }
 }

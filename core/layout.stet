@@ -1,15 +1,14 @@
 // Turns a description into nodes that each obey one conservation law, with a counter wherever items
 // pass from one node to the next. An item on its way from stage A to stage B passes these:
 //
-//     A --emitted--> fork --sent--> connection --delivered--> merge --received--> B
+//     A --emitted--> exit --sent--> connection --delivered--> entry --received--> B
 
 import ./balance { Balance, Term, Worth }
 import ./description { Connection, Counter, Place, Stage }
 import ./problem { Problem }
 
-// `places` says where a fault in this node is reported. A fork or a merge belongs to its
-// connections.
-pub data Node { balance: Balance, places: List<Size> }
+// An entry or an exit also has the nodes of the connections that meet there.
+pub data Node { balance: Balance, place: Size, connections: List<Size> = [] }
 
 // Nodes refer to places and counters by their positions here.
 pub type Layout {
@@ -19,8 +18,8 @@ pub type Layout {
   positions: Map<Counter, Size> = Map(),
 }
 
-// A connection's place, and its `:sent` and `:delivered` counters.
-data Link { place: Size, sent: Size, delivered: Size }
+// A connection's node, and its `:sent` and `:delivered` counters.
+data Link { node: Size, sent: Size, delivered: Size }
 
 pub fn Layout.new(stages: [Stage], connections: [Connection]) -> Layout fails Problem {
   check_names(stages, connections)
@@ -28,8 +27,11 @@ pub fn Layout.new(stages: [Stage], connections: [Connection]) -> Layout fails Pr
   var layout = Layout {}
   var arriving = Map<Text, List<Link>>(), leaving = Map<Text, List<Link>>()
   outgoing = connections.group_by(connection => connection.from)
+  var ends = List<(Size, Size)>()
   for stage in stages {
+    entry = layout.add_place(:entry(stage.name))
     layout.add_stage(stage)
+    ends.push((entry, layout.add_place(:exit(stage.name))))
     for connection in outgoing.get(stage.name) else continue {
       link = layout.add_connection(connection)
       leaving.get_or_insert(connection.from, []).push(link)
@@ -37,12 +39,13 @@ pub fn Layout.new(stages: [Stage], connections: [Connection]) -> Layout fails Pr
     }
   }
 
-  for stage in stages {
-    if arriving.get(stage.name) is some(links) { layout.add_merge(stage, links) }
+  for i, stage in stages {
+    (entry, exit) = ends[i]
+    if arriving.get(stage.name) is some(links) { layout.add_entry(stage, entry, links) }
     if leaving.get(stage.name) is some(links) {
       match stage.fan_out {
-        :split => layout.add_fork(stage, links)
-        :broadcast => for link in links { layout.add_fork(stage, [link]) }
+        :split => layout.add_exit(stage, exit, links)
+        :broadcast => for link in links { layout.add_exit(stage, exit, [link]) }
       }
     }
   }
@@ -52,9 +55,16 @@ pub fn Layout.new(stages: [Stage], connections: [Connection]) -> Layout fails Pr
 
 pub fn Layout.position_of(self, counter: Counter) -> Size? { try @positions.get(counter) }
 
-// The places of some nodes, each once, with every stage before the connections that leave it.
+// The places of some nodes, in the order of the description. An entry or an exit goes without
+// saying if all of its connections are there.
 pub fn Layout.places_of(self, nodes: [Size]) -> List<Place> {
-  Set.of(nodes.flat_map(node => @nodes[node].places)).keys().sorted().map(place => @places[place])
+  members = Set.of(nodes)
+  named = nodes.filter(node => {
+    connections = @nodes[node].connections
+    connections.is_empty() or not connections.all(each => members.has(each))
+  })
+
+  Set.of(named.map(node => @nodes[node].place)).keys().sorted().map(place => @places[place])
 }
 
 fn check_names(stages: [Stage], connections: [Connection]) fails Problem {
@@ -75,7 +85,7 @@ fn check_names(stages: [Stage], connections: [Connection]) fails Problem {
 }
 
 fn Layout.add_stage(edit self, stage: Stage) fails Problem {
-  place = @add_place(:stage(stage.name), stage.buffer)
+  if stage.buffer < 0 { fail :negative_buffer(:stage(stage.name)) }
   (input, output) = worths(stage) else fail :invalid_ratio(stage.name)
 
   // A smaller buffer would turn every unfinished batch into a loss.
@@ -97,7 +107,7 @@ fn Layout.add_stage(edit self, stage: Stage) fails Problem {
     largest: max(input, output),
   }
 
-  @nodes.push(Node { balance, places: [place] })
+  @nodes.push(Node { balance, place: @add_place(:stage(stage.name)) })
 }
 
 // What an item is worth as the stage receives it and as it emits it, in lowest terms.
@@ -109,28 +119,26 @@ fn worths(stage: Stage) -> (Worth, Worth)? {
 }
 
 fn Layout.add_connection(edit self, connection: Connection) -> Link fails Problem {
-  link = Link {
-    place: @add_place(:connection(connection.from, connection.to), connection.buffer),
-    sent: @counter(:sent(connection.from, connection.to)),
-    delivered: @counter(:delivered(connection.from, connection.to)),
-  }
-
+  place = Place.connection(connection.from, connection.to)
+  if connection.buffer < 0 { fail :negative_buffer(place) }
+  sent = @counter(:sent(connection.from, connection.to))
+  delivered = @counter(:delivered(connection.from, connection.to))
   @nodes.push(Node {
-    balance: passage([link.sent], [link.delivered], connection.buffer),
-    places: [link.place],
+    balance: passage([sent], [delivered], connection.buffer),
+    place: @add_place(place),
   })
 
-  link
+  Link { node: @nodes.size - 1, sent, delivered }
 }
 
-fn Layout.add_fork(edit self, stage: Stage, links: [Link]) {
+fn Layout.add_exit(edit self, stage: Stage, place: Size, links: [Link]) {
   balance = passage([@counter(:emitted(stage.name))], links.map(link => link.sent), 0)
-  @nodes.push(Node { balance, places: links.map(link => link.place) })
+  @nodes.push(Node { balance, place, connections: links.map(link => link.node) })
 }
 
-fn Layout.add_merge(edit self, stage: Stage, links: [Link]) {
+fn Layout.add_entry(edit self, stage: Stage, place: Size, links: [Link]) {
   balance = passage(links.map(link => link.delivered), [@counter(:received(stage.name))], 0)
-  @nodes.push(Node { balance, places: links.map(link => link.place) })
+  @nodes.push(Node { balance, place, connections: links.map(link => link.node) })
 }
 
 // The law of a node that passes items on unchanged.
@@ -140,8 +148,7 @@ fn passage(inflows: [Size], outflows: [Size], buffer: Int) -> Balance {
   Balance { terms, capacity: buffer }
 }
 
-fn Layout.add_place(edit self, take place: Place, buffer: Int) -> Size fails Problem {
-  if buffer < 0 { fail :negative_buffer(place) }
+fn Layout.add_place(edit self, take place: Place) -> Size {
   @places.push(place)
   @places.size - 1
 }

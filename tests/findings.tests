@@ -79,6 +79,17 @@ test "a split is checked as a whole, unless its connections have counters" {
     == ["loss 10..10 at a -> b in 0..10"]
 }
 
+test "a finding doesn't name a connection whose own losses it leaves out" {
+  pipeline =
+    Pipeline([stage("a"), stage("b"), stage("c")], [connection("a", "b"), connection("a", "c")])
+  readings = passed("a", [0, 100])
+    + read(:sent("a", "b"), [0, 40])
+    + passed("b", [0, 10])
+    + passed("c", [0, 59])
+  expect findings(pipeline.reconcile(readings))
+    == ["loss 30..30 at a -> b in 0..10", "loss 1..1 at the exit of a, a -> c in 0..10"]
+}
+
 test "each branch of a broadcast is checked by itself" {
   pipeline = Pipeline(
     [Stage { ..stage("a"), fan_out: :broadcast }, stage("b"), stage("c")],

@@ -1,0 +1,71 @@
+// Compares reports with what really happened in random pipelines.
+
+import random
+import reconciler { Fault, Period, Pipeline, Place, Report }
+import ./world { Setup, World, last_second, run }
+
+fn report_on(world: World) -> Report {
+  Pipeline(world.stages, world.connections).reconcile(world.readings)
+}
+
+fn happened(world: World, fault: Fault, places: [Place], period: Period) -> Int {
+  world.mishaps.count(mishap => {
+    mishap.fault == fault and places.has(mishap.place) and period.from < mishap.at <= period.to
+  })
+}
+
+fn opposite(fault: Fault) -> Fault {
+  if fault is :loss { :duplication } else { :loss }
+}
+
+// Returns the number of findings.
+fn check_sizes(world: World) -> Int {
+  found = report_on(world).findings
+  for finding in found {
+    real = happened(world, finding.fault, finding.places, finding.period)
+    expect 1 <= finding.at_least <= real
+    if finding.at_most is some(most) {
+      expect finding.at_least <= most
+      expect real <= most
+        or happened(world, opposite(finding.fault), finding.places, finding.period) > 0
+    }
+  }
+
+  found.size
+}
+
+test "a sound pipeline has no findings, however it's read and restarted" (seed: u32) {
+  expect report_on(run(seed, Setup { faults: [] })).findings.is_empty()
+}
+
+test "what really went wrong is within each finding's bounds" (seed: u32, faults: List<Fault>) {
+  _ = check_sizes(run(seed, Setup { faults }))
+}
+
+test "the random pipelines do give findings to check" {
+  faults: List<Fault> = [each(Fault.all)]
+  expect List.filled_by(20, seed => check_sizes(run(seed, Setup { faults }))).count(n => n > 0) >= 8
+}
+
+test "a fault that a place's buffer can't hide is reported there" (seed: u32, fault: Fault) {
+  world = run(seed, Setup { faults: [fault], is_watched: true })
+  found = report_on(world).findings
+  whole = Period { from: Moment.epoch(), to: Moment.from_seconds(last_second) }
+
+  // A buffer can hide its limit twice over: by draining, and by being taken to have filled.
+  hidden = world.stages.map(s => (Place.stage(s.name), 2 * s.buffer * s.ratio.outputs))
+    + world.connections.map(c => (Place.connection(c.from, c.to), 2 * c.buffer))
+  for (place, most) in hidden {
+    if happened(world, fault, [place], whole) > most {
+      expect found.any(finding => finding.fault == fault and finding.places == [place])
+    }
+  }
+}
+
+test "the order of the readings makes no difference, and nor do repeats" (seed: u32) {
+  var world = run(seed, Setup { faults: [:loss, :loss, :duplication] }), rng = random.new(seed)
+  in_order = report_on(world)
+  world.readings.append(rng.sample(world.readings, world.readings.size / 4))
+  rng.shuffle(edit world.readings)
+  expect report_on(world) == in_order
+}

@@ -1,0 +1,205 @@
+// Runs a random pipeline one item at a time, and records what really happened to compare with a
+// report. It shares no code with the package.
+
+import random { Rng }
+import reconciler { Connection, Counter, Fault, Place, Ratio, Reading, Stage }
+
+pub const last_second = 40
+
+// One item that was lost or duplicated.
+pub data Mishap { fault: Fault, place: Place, at: Moment }
+
+// With `is_watched`, every stage's counters are read every second, and none restarts.
+pub data Setup { faults: List<Fault>, is_watched: Bool = false }
+
+pub data World {
+  setup: Setup,
+  stages: List<Stage> = [],
+  connections: List<Connection> = [],
+  readings: List<Reading> = [],
+  mishaps: List<Mishap> = [],
+  now: Moment = Moment.epoch(),
+
+  // Items by stage, before and after copying, and by connection.
+  waiting: List<Int> = [],
+  ready: List<Int> = [],
+  queued: List<Int> = [],
+  meters: Map<Counter, Meter> = Map(),
+  restarts: List<(Size, Moment)> = [],
+}
+
+// It's read in one second out of `rarity`, or never if that's 0.
+pub data Meter { stage: Size, rarity: Int, value: Int, has_restarted: Bool = false }
+
+pub fn run(seed: Int, setup: Setup) -> World {
+  var rng = random.new(seed), world = World { setup }
+  world.build(edit rng)
+  for second in 0..=last_second {
+    world.now = Moment.from_seconds(second)
+    for _ in 0..rng.below(80) { world.act(edit rng) }
+    if not setup.is_watched and rng.below(12) == 0 { world.restart(rng.below(world.stages.size)) }
+    world.read(edit rng)
+  }
+
+  for stage in 0..world.stages.size {
+    if rng.below(2) == 0 { world.stop_reporting_restarts(stage) }
+  }
+
+  world
+}
+
+// A stage's name is its position.
+fn position(name: Str) -> Size { name.to_int() else panic("a name is a number") }
+
+fn World.build(edit self, edit rng: Rng) {
+  count = 1 + rng.below(5)
+  for i in 0..count {
+    ratio = if rng.below(3) == 0 {
+      Ratio { inputs: 1 + rng.below(3), outputs: 1 + rng.below(3) }
+    } else {
+      Ratio {}
+    }
+
+    name = "{i}"
+    stage = Stage {
+      name,
+      buffer: ratio.inputs + rng.below(3),
+      ratio,
+      fan_out: if rng.below(3) == 0 { :broadcast } else { :split },
+      may_discard: rng.below(3) == 0,
+    }
+
+    @stages.push(stage)
+    @add_meter(edit rng, :received(name), i, 4)
+    @add_meter(edit rng, :emitted(name), i, 4)
+    if stage.may_discard { @add_meter(edit rng, :discarded(name), i, 4) }
+
+    for to in 1..count {
+      if rng.below(10) >= (if to == i + 1 { 8 } else if to > i { 3 } else { 1 }) { continue }
+      @connections.push(Connection { from: name, to: "{to}", buffer: 1 + rng.below(3) })
+      @add_meter(edit rng, :sent(name, "{to}"), i, 1)
+      @add_meter(edit rng, :delivered(name, "{to}"), to, 1)
+    }
+  }
+
+  @waiting = List.filled(count, 0)
+  @ready = List.filled(count, 0)
+  @queued = List.filled(@connections.size, 0)
+}
+
+fn World.add_meter(edit self, edit rng: Rng, counter: Counter, stage: Size, in_five: Int) {
+  rarity = if @setup.is_watched { 1 } else if rng.below(5) < in_five { 1 + rng.below(5) } else { 0 }
+  @meters[counter] = Meter { stage, rarity, value: rng.below(20) }
+}
+
+fn World.count(edit self, counter: Counter) {
+  edit meter = @meters.get(counter) else panic("build added it")
+  meter.value += 1
+}
+
+// Whether a stage stays within its buffer limit with these extra items.
+fn World.has_room(self, i: Size, inputs: Int, outputs: Int) -> Bool {
+  stage = @stages[i]
+  (@waiting[i] + inputs) * stage.ratio.outputs + (@ready[i] + outputs) * stage.ratio.inputs
+    <= stage.buffer * stage.ratio.outputs
+}
+
+fn World.act(edit self, edit rng: Rng) {
+  i = rng.below(@stages.size)
+  stage = copy @stages[i]
+  match rng.below(20) {
+    0..=7 => @receive(edit rng, i)
+    8..=16 => @emit(edit rng, i)
+    17 => if stage.may_discard and @waiting[i] > 0 {
+      @waiting[i] -= 1
+      @count(:discarded(stage.name))
+    }
+    else => if rng.choice(@setup.faults) is some(fault) { @break_something(edit rng, fault, i) }
+  }
+
+  if @waiting[i] >= stage.ratio.inputs and rng.below(2) == 0 {
+    @waiting[i] -= stage.ratio.inputs
+    @ready[i] += stage.ratio.outputs
+  }
+}
+
+fn World.connections_where(self, test: fn(Connection) -> Bool) -> List<Int> {
+  List.filled_by(@connections.size, c => c).filter(c => test(@connections[c]))
+}
+
+fn World.receive(edit self, edit rng: Rng, i: Size) {
+  if not @has_room(i, 1, 0) { return }
+  if rng.choice(@connections_where(c => position(c.to) == i)) is some(c) {
+    if @queued[c] == 0 { return }
+    @queued[c] -= 1
+    @count(:delivered(@connections[c].from, @connections[c].to))
+  }
+
+  @waiting[i] += 1
+  @count(:received(@stages[i].name))
+}
+
+fn World.emit(edit self, edit rng: Rng, i: Size) {
+  var routes = @connections_where(c => position(c.from) == i)
+  if @stages[i].fan_out is :split and rng.choice(routes) is some(route) { routes = [route] }
+  if @ready[i] == 0 or routes.any(c => @queued[c] == @connections[c].buffer) { return }
+  @ready[i] -= 1
+  @count(:emitted(@stages[i].name))
+  for c in routes {
+    @queued[c] += 1
+    @count(:sent(@connections[c].from, @connections[c].to))
+  }
+}
+
+fn World.break_something(edit self, edit rng: Rng, fault: Fault, i: Size) {
+  change = if fault is :loss { -1 } else { 1 }
+  var place = Place.stage(@stages[i].name)
+  match rng.below(3) {
+    0 if @waiting[i] > 0 and @has_room(i, change, 0) => @waiting[i] += change
+    1 if @ready[i] > 0 and @has_room(i, 0, change) => @ready[i] += change
+    else => {
+      c = rng.choice(@connections_where(each => position(each.from) == i)) else return
+      if @queued[c] == 0 or @queued[c] + change > @connections[c].buffer { return }
+      @queued[c] += change
+      place = :connection(@connections[c].from, @connections[c].to)
+    }
+  }
+
+  @mishaps.push(Mishap { fault, place, at: @now })
+}
+
+fn World.restart(edit self, stage: Size) {
+  @restarts.push((stage, @now))
+  for _, edit meter in @meters {
+    if meter.stage == stage { meter = Meter { ..meter, value: 0, has_restarted: true } }
+  }
+}
+
+fn World.read(edit self, edit rng: Rng) {
+  for counter, edit meter in @meters {
+    if meter.rarity == 0 or rng.below(meter.rarity) > 0 { continue }
+    restarted = replace(edit meter.has_restarted, false)
+    @readings.push(Reading { counter, at: @now, value: meter.value, restarted })
+  }
+}
+
+// Takes the flags off a stage's readings, if each of its restarts made one of its counters fall.
+fn World.stop_reporting_restarts(edit self, stage: Size) {
+  var falls = List<(Moment, Moment)>()
+  for counter, meter in @meters {
+    own = @readings.filter(reading => reading.counter == counter)
+    for i in 1..own.size {
+      if meter.stage == stage and own[i].value < own[i - 1].value {
+        falls.push((own[i - 1].at, own[i].at))
+      }
+    }
+  }
+
+  for (restarted, at) in @restarts {
+    if restarted == stage and not falls.any(((from, to)) => from < at <= to) { return }
+  }
+
+  for edit reading in @readings {
+    if @meters.get(reading.counter)?.stage == stage { reading.restarted = false }
+  }
+}
