@@ -5,6 +5,7 @@
 
 pub module
 
+import ./core/advice { blind_spots, weak_counters }
 import ./core/cells { cells_of }
 import ./core/description
 import ./core/findings { find, node_balances }
@@ -27,6 +28,8 @@ pub type Report = report.Report
 pub type Finding = report.Finding
 pub type Fault = report.Fault
 pub type Traffic = report.Traffic
+pub type Advice = report.Advice
+pub type Reason = report.Reason
 pub type Problem = problem.Problem
 
 pub const default_max_groups = 5_000
@@ -40,8 +43,8 @@ pub fn Pipeline.new(stages: [Stage], connections: [Connection]) -> Pipeline fail
   Pipeline { layout: Layout(stages, connections) }
 }
 
-// Finds the losses and duplications that nothing else can explain. The readings may be in any
-// order.
+// Finds the losses and duplications that nothing else can explain, and says where another counter
+// would help. The readings may be in any order.
 //
 // Single places and whole pipelines are always tested. `max_groups` limits how many other connected
 // groups are, for each kind of fault.
@@ -51,14 +54,16 @@ pub fn Pipeline.reconcile(
   max_groups: Size = default_max_groups,
 ) -> Report fails Problem {
   counts = to_series(@layout, readings)
-  var found = List<Finding>(), is_exhaustive = true
+  var found = List<Finding>(), blind = List<Advice>(), is_exhaustive = true
   for fault in Fault.all {
-    cells = cells_of(node_balances(@layout, fault), counts) else fail :ratios_too_large
+    nodes = node_balances(@layout, fault)
+    cells = cells_of(nodes, counts) else fail :ratios_too_large
     choice = choose_groups(cells.map(cell => cell.balance), max_groups)
     found.append(find(@layout, counts, fault, cells, choice.groups))
+    blind.append(blind_spots(@layout, counts, fault, nodes, cells))
     if not choice.is_exhaustive { is_exhaustive = false }
   }
 
   found.sort_by(finding => finding.period.from)
-  Report { findings: found, is_exhaustive }
+  Report { findings: found, advice: blind + weak_counters(@layout, counts, blind), is_exhaustive }
 }

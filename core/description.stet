@@ -49,6 +49,9 @@ pub fn Counter.stage(self) -> Str {
   }
 }
 
+// Whether it counts all of a stage's traffic, and not one connection's.
+pub fn Counter.is_of_stage(self) -> Bool { self is :received(_) | :emitted(_) | :discarded(_) }
+
 pub Counter is Shown {
   fn text(self) -> Text {
     match self {

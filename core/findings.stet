@@ -1,5 +1,6 @@
 // Tests groups from the smallest up, and reports each shortfall that smaller groups don't cover.
 
+import ./advice { would_narrow }
 import ./balance { Balance, Shortfall }
 import ./cells { Cell }
 import ./groups { Group }
@@ -35,7 +36,8 @@ pub fn find(
     incidents = new_incidents(incidents_of(balance, readings), group, by_first_cell)
     if incidents.is_empty() { continue }
 
-    places = layout.places_of(group.flat_map(cell => cells[cell].nodes))
+    nodes = group.flat_map(cell => cells[cell].nodes)
+    places = layout.places_of(nodes)
     for incident in incidents {
       findings.push(Finding {
         fault,
@@ -44,6 +46,7 @@ pub fn find(
         at_least: incident.size.at_least,
         at_most: incident.size.at_most,
         evidence: evidence(layout, readings, balance, incident.period),
+        would_narrow: would_narrow(layout, readings, nodes, incident.period),
       })
     }
 

@@ -20,14 +20,33 @@ pub data Finding {
 
   // The traffic during the period at each counter that the finding rests on.
   evidence: List<Traffic>,
+
+  // Counters among the places that were missing, restarted or read too seldom to say which it was.
+  would_narrow: List<Counter>,
 }
 
 // `at_most` is none if the readings set no upper limit.
 pub data Traffic { counter: Counter, at_least: Int, at_most: Int? }
 
+// A counter that would help at `places`, if it were added or kept running.
+pub data Advice { counter: Counter, reason: Reason, places: List<Place> }
+
+pub type Reason =
+  // It's missing, and so this kind of fault can't be shown in the places, however large.
+  | hides(Fault)
+  // It's missing, and so the places can only be tested together.
+  | merges_places
+  // It restarted in this period, or may have, which a counter that's kept elsewhere would outlast.
+  | restarted(Period)
+  // Its readings start late or stop early, and leave out this period.
+  | unread(Period)
+
 pub data Report {
   // These are in order of time. Findings with places and times in common may count the same items.
   findings: List<Finding>,
+
+  // The counters that hide a kind of fault come first.
+  advice: List<Advice>,
 
   // This is false if the pipeline has more connected groups than `max_groups` let it test.
   is_exhaustive: Bool,

@@ -78,6 +78,23 @@ pub fn Series.of(samples: [Sample]) -> Series? {
 // One reading says nothing about traffic, so it takes two for a counter to count.
 pub fn Series.is_counted(self) -> Bool { @points.size >= 2 }
 
+// From the first reading to the last.
+pub fn Series.span(self) -> Period? {
+  if @is_counted() {
+    Period { from: @points[0].at, to: @points[@points.size - 1].at }
+  } else {
+    none
+  }
+}
+
+// From each reading to the next.
+pub fn Series.steps(self) -> List<Period> {
+  List.filled_by(max(@points.size - 1, 0), i => Period {
+    from: @points[i].at,
+    to: @points[i + 1].at,
+  })
+}
+
 pub fn Series.during(self, period: Period) -> Bounds {
   claim result.at_least <= (result.at_most else result.at_least)
 

@@ -1,0 +1,114 @@
+// Says where another counter would help.
+
+import ./balance { Balance }
+import ./cells { Cell, blind_nodes }
+import ./crossings { crossings }
+import ./description { Counter }
+import ./layout { Layout }
+import ./report { Advice, Fault, Reason }
+import ./series { Period, Series }
+
+// The missing counters without which a kind of fault can't be shown somewhere. `nodes` and `cells`
+// have to be those for that fault.
+pub fn blind_spots(
+  layout: Layout,
+  readings: [Series],
+  fault: Fault,
+  nodes: [Balance],
+  cells: [Cell],
+) -> List<Advice> {
+  var advice = List<Advice>()
+  is_blind = blind_nodes(nodes, readings)
+  for counter, crossing in crossings(nodes) {
+    if readings[counter].is_counted() or not layout.counters[counter].is_of_stage() { continue }
+    senders = crossing.senders.map(end => end.part)
+    if not senders.is_empty() and crossing.receivers.all(end => is_blind[end.part]) {
+      advice.push(advise(layout, counter, :hides(fault), senders))
+    }
+  }
+
+  // A cell is left with an uncounted outflow if routes with different ratios meet inside it.
+  for counter, crossing in crossings(cells.map(cell => cell.balance)) {
+    if not readings[counter].is_counted() and crossing.receivers.is_empty() {
+      inside = crossing.senders.flat_map(end => cells[end.part].nodes)
+      advice.push(advise(layout, counter, :hides(fault), inside))
+    }
+  }
+
+  advice
+}
+
+// The stages' other missing counters, and the periods in which a counter sets no upper limit.
+pub fn weak_counters(layout: Layout, readings: [Series], blind: [Advice]) -> List<Advice> {
+  advised = Set.of(blind.map(each => each.counter))
+  whole = whole_period(readings)
+  var advice = List<Advice>()
+  for position, crossing in crossings(layout.nodes.map(node => node.balance)) {
+    counter = layout.counters[position]
+    if not readings[position].is_counted() {
+      if counter.is_of_stage() and not advised.has(counter) {
+        advice.push(advise(layout, position, :merges_places, crossing.parts()))
+      }
+    } else if whole is some(period) {
+      for reason in interruptions(readings[position], period) {
+        advice.push(advise(layout, position, reason, crossing.parts()))
+      }
+    }
+  }
+
+  advice
+}
+
+fn advise(layout: Layout, counter: Size, take reason: Reason, nodes: [Size]) -> Advice {
+  with_connections = nodes + nodes.flat_map(node => layout.nodes[node].connections)
+  Advice { counter: layout.counters[counter], reason, places: layout.places_of(with_connections) }
+}
+
+// From the first reading of any counter to the last.
+fn whole_period(readings: [Series]) -> Period? {
+  spans = readings.filter_map(series => series.span())
+  Period { from: try spans.map(span => span.from).min(), to: try spans.map(span => span.to).max() }
+}
+
+// Counters are read at different times, so one only counts as starting late or stopping early if it
+// misses more than its longest step.
+fn interruptions(series: Series, whole: Period) -> List<Reason> {
+  span = series.span() else return []
+  usual = series.steps().map(step => step.to - step.from).max() else 0s
+  var reasons = List<Reason>()
+  if span.from - whole.from > usual {
+    reasons.push(:unread(Period { from: whole.from, to: span.from }))
+  }
+
+  for step in series.steps() {
+    if series.during(step).at_most is none { reasons.push(:restarted(step)) }
+  }
+
+  if whole.to - span.to > usual {
+    reasons.push(:unread(Period { from: span.to, to: whole.to }))
+  }
+
+  reasons
+}
+
+// The counters between some nodes that could tell them apart, if they were exact in the period.
+pub fn would_narrow(
+  layout: Layout,
+  readings: [Series],
+  nodes: [Size],
+  period: Period,
+) -> List<Counter> {
+  var counters = List<Counter>()
+  for position, crossing in crossings(nodes.map(node => layout.nodes[node].balance)) {
+    traffic = readings[position].during(period)
+    if not crossing.is_inner() or traffic.at_most == traffic.at_least { continue }
+
+    // The only connection of an entry or an exit carries what the stage's own counter counts.
+    counter = layout.counters[position]
+    is_redundant = not counter.is_of_stage()
+      and crossing.parts().any(part => layout.nodes[nodes[part]].connections.size == 1)
+    if not is_redundant { counters.push(counter) }
+  }
+
+  counters
+}

@@ -1,0 +1,104 @@
+import reconciler { Counter, Fault, Pipeline, Ratio, Reading, Stage }
+import ./helpers { chain, connection, findings, passed, read, stage }
+import ./world { Setup, run }
+
+fn advice(pipeline: Pipeline, readings: [Reading]) -> List<Text> {
+  pipeline.reconcile(readings).advice.map(each => {
+    reason = match each.reason {
+      :hides(fault) => "hides {fault.name}"
+      :merges_places => "merges"
+      :restarted(period) => "restarted in {period.from.seconds()}..{period.to.seconds()}"
+      :unread(period) => "unread in {period.from.seconds()}..{period.to.seconds()}"
+    }
+
+    "{each.counter} {reason} at {each.places.map(place => "{place}").join(", ")}"
+  })
+}
+
+test "a pipeline with all of its counters needs no advice, even if they're read out of step" {
+  readings = passed("a", [0, 9])
+    + read(:received("b"), [0, 9], start: 7)
+    + read(:emitted("b"), [0, 9], start: 10)
+  expect advice(chain([stage("a"), stage("b")]), readings).is_empty()
+}
+
+test "uncounted discards hide losses" {
+  expect advice(chain([Stage { name: "a", buffer: 0 }]), passed("a", [0, 9]))
+    == ["discarded(a) hides loss at a"]
+}
+
+test "a missing counter hides a fault at either end of a pipeline, and merges places in between" {
+  pipeline = chain([stage("a"), stage("b"), stage("c")])
+  readings = read(:emitted("a"), [0, 9]) + read(:received("b"), [0]) + read(:emitted("b"), [0, 9])
+  expect advice(pipeline, readings) == [
+    "received(c) hides loss at b -> c",
+    "emitted(c) hides loss at c",
+    "received(a) hides duplication at a",
+    "received(b) merges at a -> b, b",
+  ]
+}
+
+test "restarts, and readings that start late or stop early, are pointed out" {
+  readings = read(:received("a"), [0, 5, 1, 2, 3, 4]) + read(:emitted("a"), [0, 1], start: 20)
+  expect advice(chain([stage("a")]), readings) == [
+    "received(a) restarted in 10..20 at a",
+    "emitted(a) unread in 0..20 at a",
+    "emitted(a) unread in 30..50 at a",
+  ]
+}
+
+test "routes with different ratios need a counter on one of them" {
+  pipeline = Pipeline(
+    [
+      stage("a"),
+      stage("once"),
+      Stage { ..stage("twice"), ratio: Ratio { outputs: 2 } },
+      stage("z"),
+    ],
+    [
+      connection("a", "once"),
+      connection("a", "twice"),
+      connection("once", "z"),
+      connection("twice", "z"),
+    ],
+  )
+  readings = passed("a", [0, 100]) + passed("z", [0, 120])
+  report = pipeline.reconcile(readings)
+  expect report.findings.is_empty() and report.advice.any(each => each.reason is :hides(_))
+  expect pipeline.reconcile(readings + read(:received("twice"), [0, 30])).findings
+      .map(each => each.fault)
+    == [Fault.loss]
+}
+
+test "a finding names the counters that would narrow it, and they do" {
+  pipeline = chain([stage("a"), stage("b"), stage("c")])
+  ends = passed("a", [0, 100]) + passed("c", [0, 90])
+  expect pipeline.reconcile(ends).findings.map(finding => finding.would_narrow)
+    == [[Counter.received("b"), :emitted("b")]]
+
+  seldom = read(:received("b"), [0, 900], start: -5)
+  expect pipeline.reconcile(ends + passed("b", [7, 0])).findings[0].would_narrow.size == 2
+  expect pipeline.reconcile(ends + seldom).findings[0].would_narrow.has(:received("b"))
+
+  narrowed = pipeline.reconcile(ends + passed("b", [0, 90]))
+  expect findings(narrowed) == ["loss 10..10 at a -> b in 0..10"]
+  expect narrowed.findings[0].would_narrow.is_empty()
+}
+
+test "a loss after a split would be narrowed by counting what's sent each way" {
+  pipeline =
+    Pipeline([stage("a"), stage("b"), stage("c")], [connection("a", "b"), connection("a", "c")])
+  report = pipeline.reconcile(passed("a", [0, 100]) + passed("b", [0, 30]) + passed("c", [0, 60]))
+  expect report.findings[0].would_narrow == [Counter.sent("a", "b"), :sent("a", "c")]
+}
+
+test "every missing counter of a stage gets advice, and no other is called missing" (seed: u32) {
+  world = run(seed, Setup { faults: [] })
+  given = Pipeline(world.stages, world.connections).reconcile(world.readings).advice
+  for counter, _ in world.meters {
+    is_missing = world.readings.count(reading => reading.counter == counter) < 2
+    is_advised =
+      given.any(each => each.counter == counter and each.reason is :hides(_) | :merges_places)
+    expect is_advised == is_missing or (is_missing and counter is :sent(_, _) | :delivered(_, _))
+  }
+}
