@@ -48,7 +48,8 @@ fn Links.add_smallest_first(self, edit chosen: Set<Group>, singles: [Group], mos
     var larger = Set<Group>()
     for group in smaller {
       for added in @border(group) {
-        grown = (group + [added]).sorted()
+        var grown = copy group
+        grown.insert(group.partition_point(cell => cell < added), added)
         if chosen.size >= most and not chosen.has(grown) { return false }
         chosen.add(grown)
         larger.add(grown)

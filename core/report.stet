@@ -51,3 +51,51 @@ pub data Report {
   // This is false if the pipeline has more connected groups than `max_groups` let it test.
   is_exhaustive: Bool,
 }
+
+pub Report is Shown {
+  fn text(self) -> Text {
+    var lines = @findings.map(finding => "{finding}")
+    if lines.is_empty() { lines.push("The readings show no loss or duplication.") }
+    lines.append(@advice.map(advice => "{advice}"))
+    if not @is_exhaustive {
+      lines.push("Some groups weren't tested. Raise max_groups to test more.")
+    }
+
+    lines.join("\n")
+  }
+}
+
+pub Finding is Shown {
+  fn text(self) -> Text {
+    size = match @at_most {
+      none => "at least {@at_least}"
+      some(most) if most == @at_least => "{most}"
+      some(most) => "{@at_least} to {most}"
+    }
+
+    verb = if @fault is :loss { "Lost" } else { "Duplicated" }
+    preposition = if @places.size > 1 { "somewhere in" } else { "in" }
+    var line = "{verb} {size} {preposition} {listed(@places)} {during(@period)}."
+    if not @would_narrow.is_empty() {
+      line.add(" To narrow that down, read {@would_narrow.map(counter => "{counter}").join(", ")}.")
+    }
+
+    line
+  }
+}
+
+pub Advice is Shown {
+  fn text(self) -> Text {
+    places = listed(@places)
+    match @reason {
+      :hides(fault) => "Add {@counter}, without which a {fault.name} in {places} can't be seen."
+      :merges_places => "Add {@counter} to test {places} separately."
+      :restarted(period) => "{@counter} may have restarted {during(period)}. One that outlasts restarts would help in {places}."
+      :unread(period) =>
+        "{@counter} wasn't read {during(period)}, which limits the tests of {places}."
+    }
+  }
+}
+
+fn listed(places: [Place]) -> Text { "[{places.map(place => "{place}").join(", ")}]" }
+fn during(period: Period) -> Text { "between {period.from} and {period.to}" }

@@ -1,0 +1,32 @@
+import reconciler { Problem, Reading }
+import ./helpers { chain, passed, read, stage }
+
+const first_10s = "between 1970-01-01T00:00:00.000Z and 1970-01-01T00:00:10.000Z"
+
+test "a clean report says so, and says if groups were left out" {
+  pipeline = chain([stage("a"), stage("b")])
+  readings = passed("a", [0, 5]) + passed("b", [0, 5])
+  expect "{pipeline.reconcile(readings)}" == "The readings show no loss or duplication."
+  expect "{pipeline.reconcile(readings, 0)}".lines()[1].starts_with("Some groups weren't tested.")
+}
+
+test "a size is exact or open-ended, and a wide finding says how to narrow it" {
+  pipeline = chain([stage("a"), stage("b")])
+  output = read(:emitted("b"), [0, 2])
+  expect "{pipeline.reconcile(passed("a", [0, 5]) + output)}".lines() == [
+    "Lost 3 somewhere in [a -> b, b] {first_10s}. To narrow that down, read received(b).",
+    "Add received(b) to test [a -> b, b] separately.",
+  ]
+  restarted = read(:received("b"), [9, 5]).map(reading => Reading { ..reading, restarted: true })
+  expect "{pipeline.reconcile(restarted + output).findings[0]}"
+    == "Lost at least 3 in [b] {first_10s}."
+}
+
+test "a counter that stops early is named" {
+  readings = read(:received("a"), [0, 0, 0, 0]) + read(:emitted("a"), [0, 0])
+  expect "{chain([stage("a")]).reconcile(readings).advice[0]}"
+    == "emitted(a) wasn't read between 1970-01-01T00:00:10.000Z and 1970-01-01T00:00:30.000Z, which limits the tests of [a]."
+}
+
+expect "{Problem.unknown_counter(:sent("a", "b"))}" == "the pipeline has no counter sent(a -> b)"
+expect "{Problem.buffer_below_batch("a", 9)}" == "a needs a buffer of at least 9 to fill a batch"
