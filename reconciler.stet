@@ -9,7 +9,7 @@ import ./core/advice { blind_spots, weak_counters }
 import ./core/cells { cells_of }
 import ./core/description
 import ./core/findings { find, node_balances }
-import ./core/groups { choose_groups }
+import ./core/groups { choose_groups, work_of }
 import ./core/layout { Layout }
 import ./core/problem
 import ./core/readings { to_series }
@@ -32,7 +32,8 @@ pub type Advice = report.Advice
 pub type Reason = report.Reason
 pub type Problem = problem.Problem
 
-pub const default_max_groups = 5_000
+// This is some seconds of work, and enough to test every group of a 30-stage chain over a day.
+pub const default_max_work = 50_000_000
 
 // A description that has been checked. It can reconcile any number of sets of readings.
 pub type Pipeline { layout: Layout }
@@ -46,19 +47,17 @@ pub fn Pipeline.new(stages: [Stage], connections: [Connection]) -> Pipeline fail
 // Finds the losses and duplications that nothing else can explain, and says where another counter
 // would help. The readings may be in any order.
 //
-// Single places and whole pipelines are always tested. `max_groups` limits how many other connected
-// groups are, for each kind of fault.
-pub fn Pipeline.reconcile(
-  self,
-  readings: [Reading],
-  max_groups: Size = default_max_groups,
-) -> Report fails Problem {
+// Single places and whole pipelines are always tested. A wide pipeline has too many other groups,
+// so `max_work` limits roughly how many readings are searched in those, for each kind of fault.
+pub fn Pipeline.reconcile(self, readings: [Reading], max_work: Size = default_max_work) -> Report
+    fails Problem {
   counts = to_series(@layout, readings)
   var found = List<Finding>(), blind = List<Advice>(), is_exhaustive = true
   for fault in Fault.all {
     nodes = node_balances(@layout, fault)
     cells = cells_of(nodes, counts) else fail :ratios_too_large
-    choice = choose_groups(cells.map(cell => cell.balance), max_groups)
+    balances = cells.map(cell => cell.balance)
+    choice = choose_groups(balances, max_work, group => work_of(group, balances, counts))
     found.append(find(@layout, counts, fault, cells, choice.groups))
     blind.append(blind_spots(@layout, counts, fault, nodes, cells))
     if not choice.is_exhaustive { is_exhaustive = false }

@@ -2,6 +2,10 @@
 
 import ./balance { Balance }
 import ./crossings { crossings }
+import ./series { Series }
+
+// Joining a counter into a group takes about as long as searching this many readings.
+const work_per_counter = 20
 
 // The positions of its cells, in rising order.
 pub type Group = List<Size>
@@ -12,17 +16,47 @@ pub data Choice { groups: List<Group>, is_exhaustive: Bool }
 // For each cell, the cells that it feeds, and those that it feeds or is fed by.
 type Links { downstream: List<List<Size>>, neighbors: List<List<Size>> }
 
-// Chooses every single cell, every whole connected pipeline, and up to `limit` other groups.
-pub fn choose_groups(cells: [Balance], limit: Size) -> Choice {
+// The groups so far, and what there is left to spend on more.
+type Chosen { groups: Set<Group>, budget: Int }
+
+// Chooses every single cell, every whole connected pipeline, and as many other groups as the budget
+// pays for.
+pub fn choose_groups(cells: [Balance], budget: Size, cost: fn(Group) -> Int) -> Choice {
   links = Links.between(cells)
   singles = List<Group>.filled_by(cells.size, cell => [cell])
-  var chosen = Set.of(singles)
-  chosen.extend(links.connected_parts(List<Size>.filled_by(cells.size, cell => cell)))
+  wholes = links.connected_parts(List<Size>.filled_by(cells.size, cell => cell))
 
-  always = chosen.size
-  links.add_bands(edit chosen, always + limit / 2)
-  is_exhaustive = links.add_smallest_first(edit chosen, singles, always + limit)
-  Choice { groups: chosen.keys().sorted_by(group => group.size), is_exhaustive }
+  // Bands may only spend half, so that some is left for the smallest groups.
+  var chosen = Chosen { groups: Set.of(singles + wholes), budget: budget / 2 }
+  links.add_bands(edit chosen, cost)
+  chosen.budget += budget - budget / 2
+  is_exhaustive = links.add_smallest_first(edit chosen, singles, cost)
+  Choice { groups: chosen.groups.keys().sorted_by(group => group.size), is_exhaustive }
+}
+
+// Returns false if the group is new, and costs more than is left.
+fn Chosen.add(edit self, group: Group, cost: fn(Group) -> Int) -> Bool {
+  if @groups.has(group) { return true }
+  price = cost(group)
+  if price > @budget { return false }
+  @budget -= price
+  @groups.add(group)
+  true
+}
+
+// The work of testing a group, in readings. Only the counters at its edge are searched.
+pub fn work_of(group: Group, cells: [Balance], readings: [Series]) -> Int {
+  var uses = Map<Size, Int>()
+  for cell in group {
+    for term in cells[cell].terms { uses.increment(term.counter) }
+  }
+
+  var work = work_per_counter * uses.size
+  for counter, count in uses {
+    if count == 1 { work += readings[counter].points.size }
+  }
+
+  work
 }
 
 fn Links.between(cells: [Balance]) -> Links {
@@ -41,8 +75,13 @@ fn Links.between(cells: [Balance]) -> Links {
   Links { downstream, neighbors }
 }
 
-// Grows groups by a cell at a time. Returns false if there were more of them than fit.
-fn Links.add_smallest_first(self, edit chosen: Set<Group>, singles: [Group], most: Int) -> Bool {
+// Grows groups by a cell at a time. Returns false if there were more of them than it could pay for.
+fn Links.add_smallest_first(
+  self,
+  edit chosen: Chosen,
+  singles: [Group],
+  cost: fn(Group) -> Int,
+) -> Bool {
   var smaller = Set.of(singles)
   while not smaller.is_empty() {
     var larger = Set<Group>()
@@ -50,8 +89,7 @@ fn Links.add_smallest_first(self, edit chosen: Set<Group>, singles: [Group], mos
       for added in @border(group) {
         var grown = copy group
         grown.insert(group.partition_point(cell => cell < added), added)
-        if chosen.size >= most and not chosen.has(grown) { return false }
-        chosen.add(grown)
+        if not chosen.add(grown, cost) { return false }
         larger.add(grown)
       }
     }
@@ -70,13 +108,12 @@ fn Links.border(self, group: Group) -> Set<Size> {
 // A band is a run of whole tiers, such as a pool of workers with the queues on both sides. It's
 // what shows a loss when all of the workers restart, and growing groups would take too long to
 // reach it.
-fn Links.add_bands(self, edit chosen: Set<Group>, most: Int) {
+fn Links.add_bands(self, edit chosen: Chosen, cost: fn(Group) -> Int) {
   tiers = @tiers()
   for width in 2..tiers.size {
     for first in 0..=tiers.size - width {
       for group in @connected_parts(tiers[first..first + width].flat_map(tier => tier)) {
-        if chosen.size >= most { return }
-        chosen.add(group)
+        if not chosen.add(group, cost) { return }
       }
     }
   }

@@ -1,4 +1,4 @@
-import ./samples { junction, place }
+import ./samples { junction, place, read_every_10s }
 
 // Cell 0 shares its items among the workers, which are cells 1 to `workers`. The next cell gathers
 // them, and feeds one more.
@@ -11,21 +11,31 @@ fn pool(workers: Size) -> List<Balance> {
 }
 
 test "a chain's groups are its runs, smallest first" {
-  choice = choose_groups([place(0, 1, 0), place(1, 2, 0), place(2, 3, 0)], 2)
+  choice = choose_groups([place(0, 1, 0), place(1, 2, 0), place(2, 3, 0)], 2, _ => 1)
   expect choice.groups == [[0], [1], [2], [0, 1], [1, 2], [0, 1, 2]] and choice.is_exhaustive
 }
 
 test "single cells and whole pipelines are tested whatever the limit" {
-  choice = choose_groups([place(0, 1, 0), place(1, 2, 0), place(2, 3, 0), place(8, 9, 0)], 0)
+  choice =
+    choose_groups([place(0, 1, 0), place(1, 2, 0), place(2, 3, 0), place(8, 9, 0)], 0, _ => 1)
   expect choice.groups == [[0], [1], [2], [3], [0, 1, 2]] and not choice.is_exhaustive
-  expect choose_groups([], 0) == Choice { groups: [], is_exhaustive: true }
+  expect choose_groups([], 0, _ => 1) == Choice { groups: [], is_exhaustive: true }
 }
 
 test "a wide pool gets its small groups, and its band" {
-  choice = choose_groups(pool(50), 200)
+  choice = choose_groups(pool(50), 200, _ => 1)
   expect not choice.is_exhaustive and choice.groups.size == 53 + 1 + 200
   expect choice.groups.has([0, 50]) and choice.groups.has([50, 51])
   expect choice.groups.has(List<Size>.filled_by(52, cell => cell))
+}
+
+test "a group's work grows with the readings at its edge, and it's left out if that's too much" {
+  cells = [place(0, 1, 0), place(1, 2, 0), place(2, 3, 0)]
+  readings = [1, 100, 2, 1000].map(count => read_every_10s(List.filled(count, 0)))
+  expect work_of([0, 1], cells, readings) == 3 * 20 + 1 + 2
+
+  choice = choose_groups(cells, 1000, group => work_of(group, cells, readings))
+  expect choice.groups == [[0], [1], [2], [0, 1], [0, 1, 2]] and not choice.is_exhaustive
 }
 
 type Cell = Int where 0 <= it < 6
@@ -59,7 +69,8 @@ test "the groups are connected, and are all of them exactly when it says so" (
     if is_connected(group, links) { connected.add(group) }
   }
 
-  choice = choose_groups(List.filled_by(6, cell => junction(inflows[cell], outflows[cell])), limit)
+  choice =
+    choose_groups(List.filled_by(6, cell => junction(inflows[cell], outflows[cell])), limit, _ => 1)
   expect connected.has_all(Set.of(choice.groups))
     and Set.of(choice.groups).size == choice.groups.size
   expect choice.is_exhaustive == (choice.groups.size == connected.size)

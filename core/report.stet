@@ -48,7 +48,7 @@ pub data Report {
   // The counters that hide a kind of fault come first.
   advice: List<Advice>,
 
-  // This is false if the pipeline has more connected groups than `max_groups` let it test.
+  // This is false if the pipeline has more connected groups than `max_work` let it test.
   is_exhaustive: Bool,
 }
 
@@ -58,7 +58,7 @@ pub Report is Shown {
     if lines.is_empty() { lines.push("The readings show no loss or duplication.") }
     lines.append(@advice.map(advice => "{advice}"))
     if not @is_exhaustive {
-      lines.push("Some groups weren't tested. Raise max_groups to test more.")
+      lines.push("Some groups weren't tested. Raise max_work to test more.")
     }
 
     lines.join("\n")

@@ -65,7 +65,7 @@ test "a group is reported too if it lost more than its parts account for" {
   expect findings(pipeline.reconcile(readings))
     == ["loss 30.. at b -> c in 0..10", "loss 90..90 at a -> b, b, b -> c in 0..10"]
 
-  limited = pipeline.reconcile(readings, max_groups: 0)
+  limited = pipeline.reconcile(readings, max_work: 0)
   expect not limited.is_exhaustive
   expect findings(limited)[1] == "loss 90..90 at a, a -> b, b, b -> c, c in 0..10"
 }

@@ -49,7 +49,9 @@ test "the random pipelines do give findings to check" {
 
 test "a fault that a place's buffer can't hide is reported there" (seed: u32, fault: Fault) {
   world = run(seed, Setup { faults: [fault], is_watched: true })
-  found = report_on(world).findings
+
+  // This is about single places, which are tested whatever the limit.
+  found = Pipeline(world.stages, world.connections).reconcile(world.readings, max_work: 0).findings
   whole = Period { from: Moment.epoch(), to: Moment.from_seconds(last_second) }
 
   // A buffer can hide its limit twice over: by draining, and by being taken to have filled.
