@@ -30,20 +30,22 @@ pub spec fn is_multiple(product: [Term], terms: [Term], weight: Int) -> Bool {
 }
 
 // However the readings came about, at least one item was lost, and no fewer than `at_least`. No
-// more than `at_most` were lost, unless a duplication made up for some of them.
+// more than `at_most` were lost, unless a duplication made up for some of them. The amounts are
+// given part by part, so that their totals have no limit.
 pub proof fn shortfall_is_real(
   balance: Balance,
   readings: [Series],
   period: Period,
   traffic: [Int],
-  lost: Int,
-  duplicated: Int,
+  lost: [Int],
+  duplicated: [Int],
 ) {
-  require is_possible(traffic, readings, period), balance.explains(traffic, lost, duplicated)
+  require is_possible(traffic, readings, period),
+    balance.explains(traffic, lost.sum(), duplicated.sum())
 
   claim if balance.shortfall(readings, period) is some(size) {
-    1 <= size.at_least <= lost
-      and if size.at_most is some(most) and duplicated == 0 { lost <= most }
+    1 <= size.at_least <= lost.sum()
+      and if size.at_most is some(most) and duplicated.sum() == 0 { lost.sum() <= most }
   }
 
   net_of_multiple(times(balance.terms, -1), balance.terms, -1, traffic)

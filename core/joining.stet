@@ -4,7 +4,7 @@
 // decides how much the law can show.
 
 import graph
-import ./balance { Balance, Worth }
+import ./balance { Balance, Worth, scaling_keeps_the_faults, summing_adds_the_faults }
 import ./crossings { Crossing, End, crossings }
 import ./series { Series }
 
@@ -12,10 +12,43 @@ import ./series { Series }
 pub fn join(parts: [Balance], readings: [Series]) -> Balance? {
   require not parts.is_empty()
 
-  weights = try cancelling_weights(parts, readings)
+  Balance.sum(try weighted(parts, try cancelling_weights(parts, readings)))
+}
+
+fn weighted(parts: [Balance], weights: [Worth]) -> List<Balance>? {
+  claim if result is some(scaled) {
+    scaled.size == parts.size
+      and every i in 0..parts.size { parts[i].scaled(weights[i]) == scaled[i] }
+  }
+
   var scaled = List<Balance>()
   for i, part in parts { scaled.push(try part.scaled(weights[i])) }
-  Balance.sum(scaled)
+  scaled
+}
+
+// What a group lost or duplicated is the total of what its parts did, whatever their weights.
+pub proof fn joining_adds_the_faults(
+  parts: [Balance],
+  readings: [Series],
+  traffic: [Int],
+  lost: [Int],
+  duplicated: [Int],
+) {
+  require parts.size > 0, lost.size == parts.size, duplicated.size == parts.size
+  require every i in 0..parts.size { parts[i].explains(traffic, lost[i], duplicated[i]) }
+
+  claim if join(parts, readings) is some(group) {
+    group.explains(traffic, lost.sum(), duplicated.sum())
+  }
+
+  if cancelling_weights(parts, readings) is some(weights)
+      and weighted(parts, weights) is some(scaled) {
+    prove every i in 0..parts.size { scaled[i].explains(traffic, lost[i], duplicated[i]) } by {
+      scaling_keeps_the_faults(parts[i], weights[i], traffic, lost[i], duplicated[i])
+    }
+
+    summing_adds_the_faults(scaled, traffic, lost, duplicated)
+  }
 }
 
 // Cancels one counter at a time. The parts whose weights have been tied together form a block,

@@ -96,7 +96,8 @@ pub fn Series.steps(self) -> List<Period> {
 }
 
 pub fn Series.during(self, period: Period) -> Bounds {
-  claim result.at_least <= (result.at_most else result.at_least)
+  claim never panics
+  claim 0 <= result.at_least <= (result.at_most else result.at_least)
 
   Bounds { at_least: @least_during(period), at_most: @most_during(period) }
 }
