@@ -111,11 +111,7 @@ fn least_net(terms: [Term], readings: [Series], period: Period) -> i128? {
   }
 
   var total: i128 = 0
-  for i, term in terms {
-    invariant every real: [Int] {
-      if is_possible(real, readings, period) { total <= net(terms[..i], real) }
-    }
-
+  for term in terms {
     traffic = readings[term.counter].during(period)
     items = if term.factor >= 0 { traffic.at_least } else { try traffic.at_most }
     total += i128(term.factor) * items

@@ -47,8 +47,6 @@ pub proof fn shortfall_is_real(
     1 <= size.at_least <= lost.sum()
       and if size.at_most is some(most) and duplicated.sum() == 0 { lost.sum() <= most }
   }
-
-  net_of_multiple(times(balance.terms, -1), balance.terms, -1, traffic)
 }
 
 pub proof fn reversing_swaps_the_faults(
@@ -60,8 +58,6 @@ pub proof fn reversing_swaps_the_faults(
   require balance.explains(traffic, lost, duplicated)
 
   claim balance.reversed().explains(traffic, duplicated, lost)
-
-  net_of_multiple(times(balance.terms, -1), balance.terms, -1, traffic)
 }
 
 pub proof fn scaling_keeps_the_faults(

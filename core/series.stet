@@ -50,17 +50,10 @@ pub fn Series.of(samples: [Sample]) -> Series? {
 
   var points = List<Point>(), counted: Count = 0, breaks: Count = 0
   for i, sample in samples {
+    // The points so far allow all that their samples do, and the totals are the last point's.
     invariant records(points, samples[..i])
     invariant if i > 0 {
       counted == points[i - 1].counted and breaks == points[i - 1].breaks
-    }
-
-    invariant every j in 0..points.size {
-      every k in 0..j {
-        points[k].at < points[j].at
-          and points[k].counted <= points[j].counted
-          and points[k].breaks <= points[j].breaks
-      }
     }
 
     if i > 0 {

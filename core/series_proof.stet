@@ -57,10 +57,7 @@ proof fn least_holds(series: Series, samples: [Sample], history: [Moment], perio
 
   first = series.points.partition_point(point => point.at < period.from)
   last = series.points.partition_point(point => point.at <= period.to) - 1
-  if first < last {
-    steps_add_up(series, samples, history, first, last)
-    wider_has_more(history, period.from, series.points[first].at, series.points[last].at, period.to)
-  }
+  if first < last { steps_add_up(series, samples, history, first, last) }
 }
 
 proof fn most_holds(series: Series, samples: [Sample], history: [Moment], period: Period) {
@@ -74,7 +71,6 @@ proof fn most_holds(series: Series, samples: [Sample], history: [Moment], period
   last = series.points.partition_point(point => point.at < period.to)
   if 0 <= first and last < series.points.size {
     steps_add_up(series, samples, history, first, last)
-    wider_has_more(history, series.points[first].at, period.from, period.to, series.points[last].at)
   }
 }
 
@@ -88,20 +84,5 @@ proof fn steps_add_up(series: Series, samples: [Sample], history: [Moment], firs
     passed(history, samples[first].at, samples[last].at),
   )
 
-  if first < last {
-    steps_add_up(series, samples, history, first, last - 1)
-    periods_add_up(history, samples[first].at, samples[last - 1].at, samples[last].at)
-  }
-}
-
-proof fn periods_add_up(history: [Moment], a: Moment, b: Moment, c: Moment) {
-  require a <= b <= c
-
-  claim passed(history, a, c) == passed(history, a, b) + passed(history, b, c)
-}
-
-proof fn wider_has_more(history: [Moment], a: Moment, b: Moment, c: Moment, d: Moment) {
-  require a <= b, c <= d
-
-  claim passed(history, b, c) <= passed(history, a, d)
+  if first < last { steps_add_up(series, samples, history, first, last - 1) }
 }
