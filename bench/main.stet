@@ -1,4 +1,4 @@
-// Times a reconciliation. Usage: bench chain|pool STAGES READINGS_PER_COUNTER
+// Times a reconciliation. Usage: bench chain|pool STAGES READINGS_PER_COUNTER MAX_WORK
 //
 // Each counter is read once a minute at an offset of its own, and the middle stage leaks.
 
@@ -29,9 +29,10 @@ fn add_stage(
 }
 
 fn main() -> u8 {
-  [shape, size_text, count_text] = Env.args() else return 2
+  [shape, size_text, count_text, work_text] = Env.args() else return 2
   size = size_text.to_int() else return 2
   count = count_text.to_int() else return 2
+  max_work = work_text.to_int() else return 2
 
   var stages = List<Stage>(), connections = List<Connection>(), readings = List<Reading>()
   if shape == "pool" {
@@ -54,7 +55,7 @@ fn main() -> u8 {
   }
 
   start = Clock.monotonic()
-  report = Pipeline(stages, connections).reconcile(readings)
+  report = Pipeline(stages, connections).reconcile(readings, max_work)
   Console.print("{report}")
   Log.line("{readings.size} readings took {Clock.monotonic() - start}")
   0
