@@ -51,7 +51,7 @@ A `Report` prints as above, and has these fields (core/report.stet):
 - `advice`: counters that are missing, restarted or stopped being read, with the places that they affect.
 - `is_exhaustive`: whether every connected group was tested. Single places and the whole pipeline always are, and then others until `reconcile`'s `max_work` is spent.
 
-With a day of readings a minute apart, a chain of 30 stages takes about 4 s and is tested exhaustively. A pool of 100 workers takes about 13 s and isn't. With `max_work: 0`, either takes about a second or less. bench/main.stet measures these.
+With a day of readings a minute apart, a chain of 30 stages takes about 4 s and is tested exhaustively. A pool of 100 workers takes about 13 s and isn't. With `max_work: 0`, either takes under a second. bench/main.stet measures these.
 
 ## What it takes on trust
 - The buffer limits hold, and the readings' times come from one clock. If the clocks differ, add the traffic of that difference to the buffers.

@@ -74,7 +74,7 @@ fn whole_period(readings: [Series]) -> Period? {
 // misses more than its longest step.
 fn interruptions(series: Series, whole: Period) -> List<Reason> {
   span = series.span() else return []
-  usual = series.steps().map(step => step.to - step.from).max() else 0s
+  usual = series.steps().map(step => step.to - step.from).max() else panic("a span has a step")
   var reasons = List<Reason>()
   if span.from - whole.from > usual {
     reasons.push(:unread(Period { from: whole.from, to: span.from }))

@@ -90,6 +90,12 @@ test "a finding doesn't name a connection whose own losses it leaves out" {
     == ["loss 30..30 at a -> b in 0..10", "loss 1..1 at the exit of a, a -> c in 0..10"]
 }
 
+test "a loss between what's delivered and what's received is at the stage's entry" {
+  readings = passed("a", [0, 100]) + read(:delivered("a", "b"), [0, 100]) + passed("b", [0, 96])
+  expect findings(chain([stage("a"), stage("b")], 50).reconcile(readings))
+    == ["loss 4..4 at the entry of b in 0..10"]
+}
+
 test "each branch of a broadcast is checked by itself" {
   pipeline = Pipeline(
     [Stage { ..stage("a"), fan_out: :broadcast }, stage("b"), stage("c")],
@@ -119,4 +125,6 @@ test "the largest counts, buffers and ratios don't overflow" {
   expect report.findings[0].at_most == (i128(most) + 1) * (1 << 40)
 
   expect chain([copier, Stage { ..copier, name: "b" }]).reconcile(readings) fails :ratios_too_large
+  expect chain([copier, Stage { ..copier, name: "b" }])
+    .reconcile(read(:emitted("b"), [0, 0])) fails :ratios_too_large
 }
