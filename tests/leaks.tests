@@ -1,0 +1,110 @@
+// Leaks that last for many readings. Here time is counted in milliseconds.
+
+import reconciler { Reading, Report, Traffic }
+import ./helpers { chain, stage }
+
+const minute = 60_000
+
+fn on_time(k: Int) -> Int { k * minute }
+
+fn wobbling(k: Int) -> Int {
+  k * minute + if k % 6 < 3 { -50 } else { 50 }
+}
+
+fn wobbling_late_first(k: Int) -> Int { 2 * on_time(k) - wobbling(k) }
+
+fn flowing(per_second: Int, ms: Int) -> Int { 1000 + per_second * ms / 1000 }
+
+// What a burst that takes the first 50 s after the minute `k` has come to.
+fn burst(items: Int, k: Int, ms: Int) -> Int { items * (ms - k * minute).clamp(0, 50_000) / 50_000 }
+
+// A stage whose two counters agree, and are read together around each minute up to `last`.
+fn scraped(name: Str, last: Int, time: fn(Int) -> Int, value: fn(Int) -> Int) -> List<Reading> {
+  var readings = List<Reading>()
+  for k in 0..=last {
+    reading = Reading {
+      counter: :received(name),
+      at: Moment.from_ms(time(k)),
+      value: value(time(k)),
+    }
+
+    readings.extend([reading, Reading { ..reading, counter: :emitted(name) }])
+  }
+
+  readings
+}
+
+// Stage a passes 1,000 items a second to b, and is read on the minute.
+fn report_on(last: Int, b_time: fn(Int) -> Int, b_value: fn(Int) -> Int) -> Report {
+  readings =
+    scraped("a", last, on_time, ms => flowing(1000, ms)) + scraped("b", last, b_time, b_value)
+  chain([stage("a", 100), stage("b", 100)], 500).reconcile(readings)
+}
+
+// Each finding in a line, such as "loss 5..9 at a -> b in 1m..2m".
+fn findings(report: Report) -> List<Text> {
+  report.findings.map(finding => {
+    size = "{finding.at_least}..{finding.at_most.map(most => "{most}") else ""}"
+    places = finding.places.map(place => "{place}").join(", ")
+    "{finding.fault.name} {size} at {places} in {clock(finding.period.from)}..{clock(finding.period.to)}"
+  })
+}
+
+fn clock(at: Moment) -> Text {
+  if at.ms() % minute == 0 { "{at.ms() / minute}m" } else { "{at.ms()}ms" }
+}
+
+test "a steady leak is one finding though the readings wobble, with the whole period's evidence" {
+  report = report_on(11, wobbling, ms => flowing(980, ms))
+  expect findings(report) == ["loss 12602..131202 at a -> b in 0m..11m"]
+  expect report.findings[0].evidence == [
+    Traffic { counter: :emitted("a"), at_least: 660_000, at_most: 660_000 },
+    Traffic { counter: :received("b"), at_least: 529_298, at_most: 646_898 },
+  ]
+}
+
+test "a day of steady loss is one finding" {
+  expect findings(report_on(1439, wobbling, ms => flowing(980, ms)))
+    == ["loss 1726202..1844802 at a -> b in 0m..1439m"]
+}
+
+test "a day of steady duplication is one finding" {
+  expect findings(report_on(1439, wobbling_late_first, ms => flowing(1020, ms)))
+    == ["duplication 1726198..1847198 at a -> b in 50ms..{1439 * minute - 50}ms"]
+}
+
+test "a slow leak is one finding though the queue fills and drains" {
+  queued = [0, 500, 400, 300, 200, 100]
+  expect findings(report_on(19, on_time, ms => flowing(999, ms) - (queued.get(ms / minute) else 0)))
+    == ["loss 640..1640 at a -> b in 0m..19m"]
+}
+
+test "bursts with a quiet minute between them stay apart" {
+  report =
+    report_on(59, on_time, ms => flowing(1000, ms) - burst(50_000, 10, ms) - burst(50_000, 12, ms))
+  expect findings(report)
+    == ["loss 49500..50500 at a -> b in 10m..11m", "loss 49500..50500 at a -> b in 12m..13m"]
+}
+
+test "bursts that are far apart stay apart though the readings wobble" {
+  report =
+    report_on(59, wobbling, ms => flowing(1000, ms) - burst(50_000, 8, ms) - burst(50_000, 38, ms))
+  expect findings(report)
+    == ["loss 49400..60500 at a -> b in 8m..9m", "loss 49400..60500 at a -> b in 38m..39m"]
+}
+
+test "a restart of the outflow parts a leak" {
+  restart = 1_830_000
+  report = report_on(59, on_time, ms => if ms < restart {
+    flowing(980, ms)
+  } else {
+    980 * (ms - restart) / 1000
+  })
+
+  expect findings(report)
+    == ["loss 35500..36500 at a -> b in 0m..30m", "loss 33100..34100 at a -> b in 31m..59m"]
+}
+
+test "a day of wobble alone is no finding" {
+  expect report_on(1439, wobbling, ms => flowing(1000, ms)).findings.is_empty()
+}
