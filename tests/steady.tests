@@ -1,0 +1,90 @@
+// Draws chains with one steady leak, whose buffers fill and drain, and reads them at uneven times.
+// Time is counted in ticks of 10 ms, and the leak is one item in each.
+
+import random { Rng }
+import reconciler { Counter, Fault, Finding, Place, Reading }
+import ./helpers { chain, stage }
+
+const ticks_per_minute = 6000
+
+// A buffer that fills and drains by turns, by an item every `slowness` ticks.
+data Tide { limit: Int, slowness: Int, phase: Int }
+
+fn Tide.level(self, tick: Int) -> Int {
+  ((@phase + tick / @slowness) % (2 * @limit) - @limit).abs()
+}
+
+// The places are numbered along the chain, so that stages are even and connections are odd. Counter
+// n is the one before place n.
+data Leak { fault: Fault, place: Int, flow: Int, tides: List<Tide> }
+
+fn Leak.value(self, counter: Int, tick: Int) -> Int {
+  leaked = if counter <= @place { 0 } else if @fault is :loss { tick } else { -tick }
+  1_000_000 + @flow * tick - leaked - @tides[..counter].sum(tide => tide.level(tick))
+}
+
+fn Leak.named_place(self) -> Place {
+  from = @place / 2
+  if @place % 2 == 0 { :stage("{from}") } else { :connection("{from}", "{from + 1}") }
+}
+
+fn draw_leak(edit rng: Rng, stage_count: Int) -> Leak {
+  limit = 1 + rng.below(1 << rng.below(16))
+  tides = List.filled_by(2 * stage_count - 1, _ => Tide {
+    limit,
+    slowness: 1 + rng.below(10),
+    phase: rng.below(2 * limit),
+  })
+
+  Leak {
+    fault: Fault.all[rng.below(2)],
+    place: rng.below(tides.size),
+    flow: 10 + rng.below(1 << rng.below(9)),
+    tides,
+  }
+}
+
+// When a counter is read: each minute, on time or not, and perhaps at an offset of its own.
+fn draw_ticks(edit rng: Rng, minutes: Int) -> List<Int> {
+  jitter = [0, 1, 5, 1000][rng.below(4)]
+  offset = if rng.below(4) == 0 { rng.below(ticks_per_minute) } else { 0 }
+  List.filled_by(minutes, k => (k + 1) * ticks_per_minute + offset + rng.between(-jitter, jitter))
+}
+
+fn findings_of(edit rng: Rng, leak: Leak, minutes: Int) -> List<Finding> {
+  var readings = List<Reading>(), ticks = List<Int>()
+  for n in 0..=leak.tides.size {
+    counter: Counter = if n % 2 == 0 { :received("{n / 2}") } else { :emitted("{n / 2}") }
+    if ticks.is_empty() or rng.below(3) > 0 { ticks = draw_ticks(edit rng, minutes) }
+    for tick in ticks {
+      readings.push(Reading { counter, at: Moment.from_ms(10 * tick), value: leak.value(n, tick) })
+    }
+  }
+
+  limit = leak.tides[0].limit
+  stages = List.filled_by(leak.tides.size / 2 + 1, i => stage("{i}", limit))
+  chain(stages, limit).reconcile(readings).findings
+}
+
+fn check_size(finding: Finding, leak: Leak) {
+  real = (finding.period.to - finding.period.from).ms() / 10
+  expect finding.fault == leak.fault and finding.places.has(leak.named_place())
+  expect 1 <= finding.at_least <= real <= (finding.at_most else real)
+}
+
+test "a steady leak is reported at most once in any places, within its bounds" (seed: u32) {
+  var rng = random.new(seed)
+  leak = draw_leak(edit rng, 1 + rng.below(3))
+  minutes = 10 + rng.below(80)
+  found = findings_of(edit rng, leak, minutes)
+  for finding in found {
+    check_size(finding, leak)
+    expect found.count(other => other.places == finding.places) == 1
+  }
+}
+
+test "a steady leak that's too large to hide is reported in its own place" (seed: u32) {
+  var rng = random.new(seed)
+  leak = Leak { ..draw_leak(edit rng, 1 + rng.below(2)), flow: 10 }
+  expect findings_of(edit rng, leak, 80).count(each => each.places == [leak.named_place()]) == 1
+}
