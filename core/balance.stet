@@ -94,12 +94,18 @@ pub fn Balance.shortfall(self, readings: [Series], period: Period) -> Shortfall?
   least = try least_net(@terms, readings, period)
   if least <= @capacity { return none }
 
-  // The fewest were lost if the buffer filled up, and the most if it drained.
-  most = least_net(times(@terms, -1), readings, period).map(negated => @capacity - negated)
+  // The fewest were lost if the buffer filled up.
   Shortfall {
     at_least: items_worth(least - @capacity, @largest),
-    at_most: most.map(amount => items_worth(amount, @smallest)),
+    at_most: @most_lost(readings, period),
   }
+}
+
+// The upper bound for any period, whether or not it shows a loss, or none if the readings set none.
+// It's a net amount, so a duplication can make it negative.
+pub fn Balance.most_lost(self, readings: [Series], period: Period) -> i128? {
+  // The most were lost if the buffer drained.
+  items_worth(@capacity - try least_net(times(@terms, -1), readings, period), @smallest)
 }
 
 // The least that the terms can add up to, or none if an outflow has no upper limit.

@@ -11,6 +11,14 @@ test "a buffer explains a difference up to its limit, and widens the bounds both
   expect lost(place(0, 1, 0), 100, 89) == (11, 11)
 }
 
+test "a period that shows no loss has an upper bound too, unless the inflow restarted" {
+  came = read_every_10s([0, 100, 200, 5])
+  went = read_every_10s([0, 100, 230, 235])
+  expect place(0, 1, 10).most_lost([came, went], seconds(0, 10)) == 10
+  expect place(0, 1, 10).most_lost([came, went], seconds(10, 20)) == -20
+  expect place(0, 1, 10).most_lost([came, went], seconds(20, 30)) is none
+}
+
 test "a duplication is a loss of the reversed balance" {
   expect lost(place(0, 1, 10), 100, 150) is none
   expect lost(place(0, 1, 10).reversed(), 100, 150) == (40, 60)

@@ -49,6 +49,19 @@ pub proof fn shortfall_is_real(
   }
 }
 
+// The upper bound holds for a period that shows no loss too.
+pub proof fn most_lost_holds(
+  balance: Balance,
+  readings: [Series],
+  period: Period,
+  traffic: [Int],
+  lost: Int,
+) {
+  require is_possible(traffic, readings, period), balance.explains(traffic, lost, 0)
+
+  claim if balance.most_lost(readings, period) is some(most) { lost <= most }
+}
+
 pub proof fn reversing_swaps_the_faults(
   balance: Balance,
   traffic: [Int],
