@@ -1,20 +1,16 @@
 // Tests groups from the smallest up, and reports each shortfall that smaller groups don't cover.
 
 import ./advice { would_narrow }
-import ./balance { Balance, Shortfall }
+import ./balance { Balance }
 import ./cells { Cell }
+import ./covering { Reported, uncovered }
 import ./groups { Group }
+import ./incidents { incidents_of, joined }
 import ./joining { join }
 import ./layout { Layout }
-import ./periods { short_periods }
 import ./problem { Problem }
 import ./report { Fault, Finding, Traffic }
 import ./series { Period, Series }
-
-data Incident { period: Period, size: Shortfall }
-
-// What was reported for one group, in order of time.
-data Reported { group: Group, incidents: List<Incident> }
 
 // The balances of the layout's nodes, turned so that this kind of fault looks like a loss.
 pub fn node_balances(layout: Layout, fault: Fault) -> List<Balance> {
@@ -30,12 +26,15 @@ pub fn find(
   groups: [Group],
 ) -> List<Finding> fails Problem {
   var findings = List<Finding>()
-  var by_first_cell = List.filled(cells.size, List<Reported>())
+  var by_first_cell = List.filled(cells.size, List<Frozen<Reported>>())
   for group in groups {
     balance = join(group.map(cell => cells[cell].balance), readings) else fail :ratios_too_large
-    incidents = new_incidents(incidents_of(balance, readings), group, by_first_cell)
-    if incidents.is_empty() { continue }
+    shown = incidents_of(balance, readings)
+    if shown.is_empty() { continue }
+    pieces = uncovered(shown, reported_inside(group, by_first_cell), readings)
+    if pieces.is_empty() { continue }
 
+    incidents = joined(pieces, balance, readings)
     nodes = group.flat_map(cell => cells[cell].nodes)
     places = layout.places_of(nodes)
     for incident in incidents {
@@ -50,55 +49,20 @@ pub fn find(
       })
     }
 
-    by_first_cell[group[0]].push(Reported { group, incidents })
+    by_first_cell[group[0]].push(Frozen.of(Reported { group, balance, pieces, incidents }))
   }
 
   findings
 }
 
-// The search only proposes periods. Each size comes from `shortfall`, which is proved.
-fn incidents_of(balance: Balance, readings: [Series]) -> List<Incident> {
-  short_periods(balance, readings).map(period => Incident {
-    period,
-    size: balance.shortfall(readings, period) else panic("the search finds only short periods"),
-  })
-}
-
-// A loss in one place also shows in the groups around it. This keeps a group's incident only if
-// it's more than what was reported inside the group at that time could come to.
-fn new_incidents(
-  incidents: [Incident],
+fn reported_inside(
   group: Group,
-  by_first_cell: [List<Reported>],
-) -> List<Incident> {
-  if incidents.is_empty() { return [] }
+  by_first_cell: [List<Frozen<Reported>>],
+) -> List<Frozen<Reported>> {
   members = Set.of(group)
-  var covered = List<i128>.filled(incidents.size, 0)
-  for cell in group {
-    for inner in by_first_cell[cell] {
-      if not inner.group.all(each => members.has(each)) { continue }
-      for i, incident in incidents { covered[i] += inner.amount_during(incident.period) }
-    }
-  }
-
-  var kept = List<Incident>()
-  for i, incident in incidents {
-    if incident.size.at_least > covered[i] { kept.push(incident) }
-  }
-
-  kept
-}
-
-// An incident with no upper bound counts as its lower one, or a small one could hide any other.
-fn Reported.amount_during(self, period: Period) -> i128 {
-  first = @incidents.partition_point(incident => incident.period.to <= period.from)
-  var amount: i128 = 0
-  for incident in @incidents[first..] {
-    if not incident.period.overlaps(period) { break }
-    amount += incident.size.at_most else incident.size.at_least
-  }
-
-  amount
+  group.flat_map(
+    cell => by_first_cell[cell].filter(inner => inner.group.all(each => members.has(each)))
+  )
 }
 
 fn evidence(layout: Layout, readings: [Series], balance: Balance, period: Period) -> List<Traffic> {

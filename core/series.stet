@@ -8,6 +8,24 @@ pub type Count = Int where it >= 0
 pub data Period { from: Moment, to: Moment } where from < to
 
 pub fn Period.overlaps(self, other: Period) -> Bool { @from < other.to and other.from < @to }
+pub fn Period.micros(self) -> Int { @to.micros() - @from.micros() }
+
+// The shortest period that holds both.
+pub fn Period.hull(self, other: Period) -> Period {
+  Period { from: min(@from, other.from), to: max(@to, other.to) }
+}
+
+pub fn Period.shared_with(self, other: Period) -> Period {
+  require @overlaps(other)
+
+  Period { from: max(@from, other.from), to: min(@to, other.to) }
+}
+
+// The time between two periods, in either order, or none if they touch or overlap.
+pub fn Period.gap_to(self, other: Period) -> Period? {
+  (from, to) = (min(@to, other.to), max(@from, other.from))
+  if from < to { Period { from, to } } else { none }
+}
 
 // What's known of the time since a counter's previous reading.
 pub type Restart = not_reported | possible | reported

@@ -1,0 +1,46 @@
+// A loss in one place also shows in the groups around it. This leaves out a group's incidents that
+// the findings inside it account for.
+
+import ./balance { Balance }
+import ./groups { Group }
+import ./incidents { Incident }
+import ./series { Period, Series }
+
+// What was reported for one group, in order of time. The incidents were joined from the pieces.
+pub data Reported {
+  group: Group,
+  balance: Balance,
+  pieces: List<Incident>,
+  incidents: List<Incident>,
+}
+
+// Keeps a group's piece only if it's more than what was reported inside the group at that time
+// could come to.
+pub fn uncovered(
+  pieces: [Incident],
+  inside: [Frozen<Reported>],
+  readings: [Series],
+) -> List<Incident> {
+  pieces.filter(piece => not is_covered(piece, inside, readings))
+}
+
+fn is_covered(incident: Incident, inside: [Frozen<Reported>], readings: [Series]) -> Bool {
+  incident.size.at_least <= inside.sum(inner => inner.amount_during(incident.period, readings))
+}
+
+// A joined incident counts only for the period and its own pieces in it, or a day's leak could hide
+// a burst. With no upper bound it counts as its lower one, or a small one could hide any other.
+fn Reported.amount_during(self, period: Period, readings: [Series]) -> i128 {
+  var wide = period
+  for piece in overlapping(@pieces, period) { wide = wide.hull(piece.period) }
+  overlapping(@incidents, period).sum(incident => {
+    shared = wide.shared_with(incident.period)
+    @balance.most_lost(readings, shared) else @balance.shortfall(readings, shared)?.at_least else 0
+  })
+}
+
+// The incidents have to be in order of time, without overlaps.
+fn overlapping(incidents: [Incident], period: Period) -> [Incident] {
+  rest = incidents[incidents.partition_point(incident => incident.period.to <= period.from)..]
+  rest[..rest.partition_point(incident => incident.period.overlaps(period))]
+}

@@ -1,0 +1,32 @@
+import ./incidents { incidents_of, joined }
+import ./samples { place, read_every_10s, seconds }
+
+// The periods that are left of a group's, when a place inside it has been reported. Both receive
+// 100 items every 10 s, lose these amounts of them, and have the place's buffer of 5.
+fn left_over(by_place: [Int], by_group: [Int]) -> List<Period> {
+  readings = [passing(by_place.map(_ => 0)), passing(by_place), passing(by_group)]
+  balance = place(0, 1, 5)
+  pieces = incidents_of(balance, readings)
+  inner = Reported { group: [0], balance, pieces, incidents: joined(pieces, balance, readings) }
+  uncovered(incidents_of(place(0, 2, 5), readings), [Frozen.of(inner)], readings)
+    .map(piece => piece.period)
+}
+
+fn passing(losses: [Int]) -> Series {
+  read_every_10s(List.filled_by(losses.size + 1, i => 100 * i - losses[..i].sum()))
+}
+
+test "a joined incident covers the time between its pieces" {
+  expect left_over([10, 0, 10], [0, 10, 0]).is_empty()
+}
+
+test "a long leak doesn't hide a burst that's more than it came to at that time" {
+  leak = [10, 0, 10, 0, 10, 0, 10]
+  expect left_over(leak, [10, 0, 20, 0, 10, 0, 10]).is_empty()
+  expect left_over(leak, [10, 0, 21, 0, 10, 0, 10]) == [seconds(20, 30)]
+}
+
+test "an incident that's in one piece counts whole" {
+  expect left_over([10, 10, 10], [0, 40, 0]).is_empty()
+  expect left_over([10, 10, 10], [0, 41, 0]) == [seconds(10, 20)]
+}

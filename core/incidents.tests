@@ -1,0 +1,106 @@
+import random
+import ./balance { Term }
+import ./samples { place, read_at, read_every_10s, seconds }
+
+// Joins the given periods of a place that receives 100 items every 10 s, and loses these amounts.
+fn joining(buffer: Int, losses: [Int], periods: [Period]) -> List<Period> {
+  came = List.filled_by(losses.size + 1, i => 100 * i)
+  went = List.filled_by(losses.size + 1, i => 100 * i - losses[..i].sum())
+  readings = [read_every_10s(came), read_every_10s(went)]
+  balance = place(0, 1, buffer)
+  incidents = periods.map(period => Incident {
+    period,
+    size: balance.shortfall(readings, period) else panic("the test gives short periods"),
+  })
+
+  joined(incidents, balance, readings).map(incident => incident.period)
+}
+
+test "a pause is an upper bound that's strictly less than the faster one would have come to" {
+  ends = [seconds(0, 10), seconds(20, 30)]
+  expect joining(5, [10, 10, 20], ends) == [seconds(0, 30)]
+  expect joining(5, [10, 9, 20], ends) == ends
+  expect joining(5, [20, 9, 10], ends) == ends
+}
+
+test "a joined incident may join the one before it" {
+  // The second is too fast for the pause before it, until the third has slowed it down.
+  losses = [6, 0, 19, 2, 2, 2]
+  apart = [seconds(0, 10), seconds(20, 30)]
+  expect joining(5, losses, apart) == apart
+  expect joining(5, losses, apart + [seconds(30, 60)]) == [seconds(0, 60)]
+}
+
+test "time without an upper bound is no pause, but joining never lowers what's shown" {
+  came = read_every_10s([0, 100, 90, 190])
+  for (passed, count) in [(90, 1), (91, 2)] {
+    readings = [came, read_every_10s([0, 50, 50 + passed, 100 + passed])]
+    pieces = incidents_of(place(0, 1, 0), readings)
+    expect pieces.size == 2 and joined(pieces, place(0, 1, 0), readings).size == count
+  }
+}
+
+test is_slower {
+  1, 3, 333, 1000                           => false
+  333, 1000, 1, 3                           => true
+  2, 6, 1, 3                                => false
+  -1, 3, 0, 1                               => true
+  1 << 100, 1 << 60, 1 << 99, 1 << 59       => false
+  (1 << 100) - 1, 1 << 60, 1 << 99, 1 << 59 => true
+}
+
+// README.md's rule in its own words, for a place whose inflow is counter 0 and outflow counter 1.
+fn stay_apart(first: Incident, second: Incident, balance: Balance, readings: [Series]) -> Bool {
+  if first.period.to < second.period.from {
+    between = Period { from: first.period.to, to: second.period.from }
+    if readings[0].during(between).at_most is some(came) {
+      went = readings[1].during(between).at_least
+      worth = balance.capacity + came * balance.terms[0].factor + went * balance.terms[1].factor
+      for each in [first, second] {
+        length = (each.period.to - each.period.from).seconds()
+        would_be = each.size.at_least * (between.to - between.from).seconds()
+        if -(-worth).floor_div(balance.smallest) * length < would_be { return true }
+      }
+    }
+  }
+
+  both = balance.shortfall(readings, Period { from: first.period.from, to: second.period.to })
+  (both?.at_least else 0) < first.size.at_least + second.size.at_least
+}
+
+// A counter that's read in most of 60 seconds, and seldom restarts.
+fn random_series(edit rng: random.Rng, per_second: Int) -> Series {
+  var readings = List<(Int, Int)>(), value = 0
+  for second in 0..60 {
+    value = per_second + rng.below(6) + if rng.below(40) == 0 { 0 } else { value }
+    if rng.below(5) > 0 { readings.push((second, value)) }
+  }
+
+  read_at(readings)
+}
+
+test "joining agrees with applying the rule to one pair at a time" (seed: u32) {
+  var rng = random.new(seed)
+  (inputs, outputs) = (1 + rng.below(2), 1 + rng.below(2))
+  balance = place(0, 1, rng.below(4), inputs, outputs)
+  readings = [
+    random_series(edit rng, 10 * inputs + rng.below(3)),
+    random_series(edit rng, 10 * outputs),
+  ]
+  pieces = incidents_of(balance, readings)
+
+  var model = copy pieces, i = 1
+  while i < model.size {
+    if stay_apart(model[i - 1], model[i], balance, readings) {
+      i += 1
+    } else {
+      second = model.remove(i)
+      period = Period { from: model[i - 1].period.from, to: second.period.to }
+      size = balance.shortfall(readings, period) else panic("it shows at least their sum")
+      model[i - 1] = Incident { period, size }
+      i = 1
+    }
+  }
+
+  expect joined(pieces, balance, readings) == model
+}
