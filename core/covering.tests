@@ -8,7 +8,8 @@ fn left_over(by_place: [Int], by_group: [Int]) -> List<Period> {
   balance = place(0, 1, 5)
   pieces = incidents_of(balance, readings)
   inner = Reported { group: [0], balance, pieces, incidents: joined(pieces, balance, readings) }
-  uncovered(incidents_of(place(0, 2, 5), readings), [Frozen.of(inner)], readings)
+  group = place(0, 2, 5)
+  uncovered(incidents_of(group, readings), group, [Frozen.of(inner)], readings)
     .map(piece => piece.period)
 }
 
@@ -29,4 +30,13 @@ test "a long leak doesn't hide a burst that's more than it came to at that time"
 test "an incident that's in one piece counts whole" {
   expect left_over([10, 10, 10], [0, 40, 0]).is_empty()
   expect left_over([10, 10, 10], [0, 41, 0]) == [seconds(10, 20)]
+}
+
+test "the end of a group's leak is left out only if the inner bounds have room for the whole leak" {
+  expect left_over([10, 0, 0, 0, 0], [10, 0, 10, 0, 0]).is_empty()
+  expect left_over([10, 0, 0, 0, 0], [10, 0, 10, 0, 10]) == [seconds(20, 30), seconds(40, 50)]
+}
+
+test "the end of a group's leak is kept if the leak inside had stopped" {
+  expect left_over([11, 0, 0], [10, 0, 6]) == [seconds(20, 30)]
 }

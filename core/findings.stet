@@ -31,7 +31,7 @@ pub fn find(
     balance = join(group.map(cell => cells[cell].balance), readings) else fail :ratios_too_large
     shown = incidents_of(balance, readings)
     if shown.is_empty() { continue }
-    pieces = uncovered(shown, reported_inside(group, by_first_cell), readings)
+    pieces = uncovered(shown, balance, reported_inside(group, by_first_cell), readings)
     if pieces.is_empty() { continue }
 
     incidents = joined(pieces, balance, readings)

@@ -33,8 +33,7 @@ pub fn joined(incidents: [Incident], balance: Balance, readings: [Series]) -> Li
 // Returns none if the readings show a pause between the two, or one period would show less.
 fn as_one(first: Incident, second: Incident, balance: Balance, readings: [Series]) -> Incident? {
   if first.period.gap_to(second.period) is some(gap)
-      and balance.most_lost(readings, gap) is some(most)
-      and (first.outruns(most, gap) or second.outruns(most, gap)) {
+      and (first.paused(gap, balance, readings) or second.paused(gap, balance, readings)) {
     return none
   }
 
@@ -44,9 +43,10 @@ fn as_one(first: Incident, second: Incident, balance: Balance, readings: [Series
   Incident { period, size }
 }
 
-// Whether it would have come to more than `amount` in that time, at the rate of its lower bound.
-fn Incident.outruns(self, amount: i128, time: Period) -> Bool {
-  is_slower(amount, time.micros(), @size.at_least, @period.micros())
+// Whether the upper bound for some other time is less than it would have come to at its own rate.
+pub fn Incident.paused(self, time: Period, balance: Balance, readings: [Series]) -> Bool {
+  most = balance.most_lost(readings, time) else return false
+  is_slower(most, time.micros(), @size.at_least, @period.micros())
 }
 
 // Compares two rates exactly. An amount times a time may not fit in an i128, but a remainder does.

@@ -108,3 +108,27 @@ test "a restart of the outflow parts a leak" {
 test "a day of wobble alone is no finding" {
   expect report_on(1439, wobbling, ms => flowing(1000, ms)).findings.is_empty()
 }
+
+// The leak is in a -> b, and b is read too late in the first minutes to show it there. But c isn't.
+fn report_with_c(b_last: Int) -> Report {
+  readings = scraped("a", 59, on_time, ms => flowing(1000, ms))
+    + scraped(
+      "b",
+      b_last,
+      k => if k < 6 { on_time(k) + 50 } else { wobbling(k) },
+      ms => flowing(980, ms),
+    )
+    + scraped("c", 59, wobbling, ms => flowing(980, ms))
+  chain([stage("a", 100), stage("b", 100), stage("c", 100)], 500).reconcile(readings)
+}
+
+test "a wider group that sees a leak sooner doesn't report it again" {
+  expect findings(report_with_c(59)) == ["loss 63002..181602 at a -> b in 6m..59m"]
+}
+
+test "a wider group goes on reporting a leak when the counters inside it stop" {
+  expect findings(report_with_c(23)) == [
+    "loss 19802..138402 at a -> b in 6m..23m",
+    "loss 40802..160602 at a -> b, b, b -> c in 24m..59m",
+  ]
+}

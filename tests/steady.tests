@@ -45,17 +45,17 @@ fn draw_leak(edit rng: Rng, stage_count: Int) -> Leak {
 }
 
 // When a counter is read: each minute, on time or not, and perhaps at an offset of its own.
-fn draw_ticks(edit rng: Rng, minutes: Int) -> List<Int> {
+fn draw_ticks(edit rng: Rng, minutes: Int, has_offsets: Bool) -> List<Int> {
   jitter = [0, 1, 5, 1000][rng.below(4)]
-  offset = if rng.below(4) == 0 { rng.below(ticks_per_minute) } else { 0 }
+  offset = if has_offsets and rng.below(4) == 0 { rng.below(ticks_per_minute) } else { 0 }
   List.filled_by(minutes, k => (k + 1) * ticks_per_minute + offset + rng.between(-jitter, jitter))
 }
 
-fn findings_of(edit rng: Rng, leak: Leak, minutes: Int) -> List<Finding> {
+fn findings_of(edit rng: Rng, leak: Leak, minutes: Int, has_offsets: Bool = true) -> List<Finding> {
   var readings = List<Reading>(), ticks = List<Int>()
   for n in 0..=leak.tides.size {
     counter: Counter = if n % 2 == 0 { :received("{n / 2}") } else { :emitted("{n / 2}") }
-    if ticks.is_empty() or rng.below(3) > 0 { ticks = draw_ticks(edit rng, minutes) }
+    if ticks.is_empty() or rng.below(3) > 0 { ticks = draw_ticks(edit rng, minutes, has_offsets) }
     for tick in ticks {
       readings.push(Reading { counter, at: Moment.from_ms(10 * tick), value: leak.value(n, tick) })
     }
@@ -87,4 +87,12 @@ test "a steady leak that's too large to hide is reported in its own place" (seed
   var rng = random.new(seed)
   leak = Leak { ..draw_leak(edit rng, 1 + rng.below(2)), flow: 10 }
   expect findings_of(edit rng, leak, 80).count(each => each.places == [leak.named_place()]) == 1
+}
+
+test "a steady leak is the only finding, if its bounds have room for all of it" (seed: u32) {
+  var rng = random.new(seed)
+  leak = Leak { ..draw_leak(edit rng, 2 + rng.below(2)), flow: 10 + rng.below(20) }
+  found = findings_of(edit rng, leak, 100, has_offsets: false)
+  own = found.first_where(each => each.places == [leak.named_place()]) else panic("it can't hide")
+  if own.at_most is some(most) and most >= 100 * ticks_per_minute { expect found == [own] }
 }
