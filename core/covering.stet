@@ -21,13 +21,12 @@ pub data Reported {
 // ends are left out too, if the whole leak is covered and may have gone on inside until then.
 pub fn uncovered(
   pieces: [Incident],
-  balance: Balance,
   inside: [Frozen<Reported>],
   readings: [Series],
 ) -> List<Incident> {
   left = pieces.filter(piece => not is_covered(piece, inside, readings))
   if left.is_empty() or inside.is_empty() { return left }
-  joined(pieces, balance, readings).flat_map(leak => {
+  joined(pieces, readings).flat_map(leak => {
     is_known = is_covered(leak, inside, readings)
     overlapping(left, leak.period).filter(piece => {
       not (is_known and inside.any(inner => inner.may_reach(piece.period, leak.period, readings)))
@@ -59,7 +58,8 @@ fn Reported.may_reach(self, piece: Period, leak: Period, readings: [Series]) -> 
   nearest.any(incident => {
     gap = incident.period.gap_to(piece) else return true
     @balance.terms.all(term => readings[term.counter].during(gap).at_most is not none)
-      and not incident.paused(gap, @balance, readings)
+      and @balance.most_lost(readings, gap) is some(most)
+      and not incident.outruns(most, gap)
   })
 }
 

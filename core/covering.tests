@@ -1,15 +1,14 @@
 import ./incidents { incidents_of, joined }
-import ./samples { place, read_every_10s, seconds }
+import ./samples { law_of, place, read_every_10s, seconds }
 
 // The periods that are left of a group's, when a place inside it has been reported. Both receive
 // 100 items every 10 s, lose these amounts of them, and have the place's buffer of 5.
 fn left_over(by_place: [Int], by_group: [Int]) -> List<Period> {
   readings = [passing(by_place.map(_ => 0)), passing(by_place), passing(by_group)]
   balance = place(0, 1, 5)
-  pieces = incidents_of(balance, readings)
-  inner = Reported { group: [0], balance, pieces, incidents: joined(pieces, balance, readings) }
-  group = place(0, 2, 5)
-  uncovered(incidents_of(group, readings), group, [Frozen.of(inner)], readings)
+  pieces = incidents_of(law_of(balance), readings)
+  inner = Reported { group: [0], balance, pieces, incidents: joined(pieces, readings) }
+  uncovered(incidents_of(law_of(place(0, 2, 5), 1), readings), [Frozen.of(inner)], readings)
     .map(piece => piece.period)
 }
 

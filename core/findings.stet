@@ -4,8 +4,9 @@ import ./advice { would_narrow }
 import ./balance { Balance }
 import ./cells { Cell }
 import ./covering { Reported, uncovered }
+import ./description { Place }
 import ./groups { Group }
-import ./incidents { incidents_of, joined }
+import ./incidents { Incident, Law, incidents_of, joined }
 import ./joining { join }
 import ./layout { Layout }
 import ./problem { Problem }
@@ -25,35 +26,45 @@ pub fn find(
   cells: [Cell],
   groups: [Group],
 ) -> List<Finding> fails Problem {
-  var findings = List<Finding>()
+  // An entry or an exit often goes without saying, so several groups can have the same places.
+  var by_places = Map<List<Place>, List<Incident>>()
   var by_first_cell = List.filled(cells.size, List<Frozen<Reported>>())
-  for group in groups {
+  for position, group in groups {
     balance = join(group.map(cell => cells[cell].balance), readings) else fail :ratios_too_large
-    shown = incidents_of(balance, readings)
+    shown = incidents_of(Frozen.of(Law { position, balance }), readings)
     if shown.is_empty() { continue }
-    pieces = uncovered(shown, balance, reported_inside(group, by_first_cell), readings)
+    pieces = uncovered(shown, reported_inside(group, by_first_cell), readings)
     if pieces.is_empty() { continue }
 
-    incidents = joined(pieces, balance, readings)
-    nodes = group.flat_map(cell => cells[cell].nodes)
-    places = layout.places_of(nodes)
-    for incident in incidents {
-      findings.push(Finding {
-        fault,
-        places,
-        period: incident.period,
-        at_least: incident.size.at_least,
-        at_most: incident.size.at_most,
-        evidence: evidence(layout, readings, balance, incident.period),
-        would_narrow: would_narrow(layout, readings, nodes, incident.period),
-      })
-    }
-
+    edit same = by_places.get_or_insert(layout.places_of(nodes_of(group, cells)), [])
+    incidents = joined_between(same, pieces, readings)
+    same = joined((same + incidents).sorted_by(incident => incident.period.from), readings)
     by_first_cell[group[0]].push(Frozen.of(Reported { group, balance, pieces, incidents }))
   }
 
-  findings
+  all = by_places.values().flat_map(incidents => incidents)
+  all.sorted_by(incident => incident.law.position).map(incident => {
+    nodes = nodes_of(groups[incident.law.position], cells)
+    Finding {
+      fault,
+      places: layout.places_of(nodes),
+      period: incident.period,
+      at_least: incident.size.at_least,
+      at_most: incident.size.at_most,
+      evidence: evidence(layout, readings, incident.law.balance, incident.period),
+      would_narrow: would_narrow(layout, readings, nodes, incident.period),
+    }
+  })
 }
+
+// Two pieces aren't successive if another finding in their places comes between them.
+fn joined_between(others: [Incident], pieces: [Incident], readings: [Series]) -> List<Incident> {
+  pieces
+    .chunks_by(piece => others.partition_point(other => other.period.from <= piece.period.from))
+    .flat_map(successive => joined(successive, readings))
+}
+
+fn nodes_of(group: Group, cells: [Cell]) -> List<Size> { group.flat_map(cell => cells[cell].nodes) }
 
 fn reported_inside(
   group: Group,

@@ -4,22 +4,30 @@ import ./balance { Balance, Shortfall }
 import ./periods { short_periods }
 import ./series { Period, Series }
 
-pub data Incident { period: Period, size: Shortfall }
+// The balance of a group that's being tested, and the group's position among those that are.
+pub data Law { position: Size, balance: Balance }
+
+pub data Incident { law: Frozen<Law>, period: Period, size: Shortfall }
 
 // The search only proposes periods. Each size comes from `shortfall`, which is proved.
-pub fn incidents_of(balance: Balance, readings: [Series]) -> List<Incident> {
-  short_periods(balance, readings).map(period => Incident {
-    period,
-    size: balance.shortfall(readings, period) else panic("the search finds only short periods"),
+pub fn incidents_of(law: Frozen<Law>, readings: [Series]) -> List<Incident> {
+  short_periods(law.balance, readings).map(period => {
+    shown(law, period, readings) else panic("the search finds only short periods")
   })
 }
 
-// The incidents have to be in order of time. No two that are left side by side can be joined.
-pub fn joined(incidents: [Incident], balance: Balance, readings: [Series]) -> List<Incident> {
+fn shown(law: Frozen<Law>, period: Period, readings: [Series]) -> Incident? {
+  size = try law.balance.shortfall(readings, period)
+  Incident { law, period, size }
+}
+
+// The incidents have to be in the same places, and in order of time. No two that are left side by
+// side can be joined.
+pub fn joined(incidents: [Incident], readings: [Series]) -> List<Incident> {
   var apart = List<Incident>()
   for incident in incidents {
     var latest = incident
-    while apart.last() is some(last) and as_one(last, latest, balance, readings) is some(both) {
+    while apart.last() is some(last) and as_one(last, latest, readings) is some(both) {
       _ = apart.pop()
       latest = both
     }
@@ -30,23 +38,25 @@ pub fn joined(incidents: [Incident], balance: Balance, readings: [Series]) -> Li
   apart
 }
 
-// Returns none if the readings show a pause between the two, or one period would show less.
-fn as_one(first: Incident, second: Incident, balance: Balance, readings: [Series]) -> Incident? {
-  if first.period.gap_to(second.period) is some(gap)
-      and (first.paused(gap, balance, readings) or second.paused(gap, balance, readings)) {
-    return none
+// Returns none if the readings show a pause between the two, or one period would show less. If they
+// have different laws, either may show the pause, and the one that shows more gives the size.
+fn as_one(first: Incident, second: Incident, readings: [Series]) -> Incident? {
+  var laws: List<Frozen<Law>> = [first.law]
+  if second.law.position != first.law.position { laws.push(second.law) }
+  if first.period.gap_to(second.period) is some(gap) {
+    for most in laws.filter_map(law => law.balance.most_lost(readings, gap)) {
+      if first.outruns(most, gap) or second.outruns(most, gap) { return none }
+    }
   }
 
   period = first.period.hull(second.period)
-  size = try balance.shortfall(readings, period)
-  if size.at_least < first.size.at_least + second.size.at_least { return none }
-  Incident { period, size }
+  both = try laws.filter_map(law => shown(law, period, readings)).max_by(each => each.size.at_least)
+  if both.size.at_least < first.size.at_least + second.size.at_least { none } else { both }
 }
 
-// Whether the upper bound for some other time is less than it would have come to at its own rate.
-pub fn Incident.paused(self, time: Period, balance: Balance, readings: [Series]) -> Bool {
-  most = balance.most_lost(readings, time) else return false
-  is_slower(most, time.micros(), @size.at_least, @period.micros())
+// Whether it would have come to more than `amount` in that time, at the rate of its lower bound.
+pub fn Incident.outruns(self, amount: i128, time: Period) -> Bool {
+  is_slower(amount, time.micros(), @size.at_least, @period.micros())
 }
 
 // Compares two rates exactly. An amount times a time may not fit in an i128, but a remainder does.

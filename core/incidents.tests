@@ -1,19 +1,15 @@
 import random
 import ./balance { Term }
-import ./samples { place, read_at, read_every_10s, seconds }
+import ./samples { law_of, place, read_at, read_every_10s, seconds }
 
 // Joins the given periods of a place that receives 100 items every 10 s, and loses these amounts.
 fn joining(buffer: Int, losses: [Int], periods: [Period]) -> List<Period> {
   came = List.filled_by(losses.size + 1, i => 100 * i)
   went = List.filled_by(losses.size + 1, i => 100 * i - losses[..i].sum())
   readings = [read_every_10s(came), read_every_10s(went)]
-  balance = place(0, 1, buffer)
-  incidents = periods.map(period => Incident {
-    period,
-    size: balance.shortfall(readings, period) else panic("the test gives short periods"),
-  })
-
-  joined(incidents, balance, readings).map(incident => incident.period)
+  law = law_of(place(0, 1, buffer))
+  incidents = periods.map(period => shown(law, period, readings) else panic("the period is short"))
+  joined(incidents, readings).map(incident => incident.period)
 }
 
 test "a pause is an upper bound that's strictly less than the faster one would have come to" {
@@ -35,8 +31,17 @@ test "time without an upper bound is no pause, but joining never lowers what's s
   came = read_every_10s([0, 100, 90, 190])
   for (passed, count) in [(90, 1), (91, 2)] {
     readings = [came, read_every_10s([0, 50, 50 + passed, 100 + passed])]
-    pieces = incidents_of(place(0, 1, 0), readings)
-    expect pieces.size == 2 and joined(pieces, place(0, 1, 0), readings).size == count
+    pieces = incidents_of(law_of(place(0, 1, 0)), readings)
+    expect pieces.size == 2 and joined(pieces, readings).size == count
+  }
+}
+
+test "between incidents with different laws, either may show a pause" {
+  readings = [read_every_10s([0, 100, 200, 300]), read_every_10s([0, 80, 180, 260])]
+  for (first_buffer, second_buffer, count) in [(10, 11, 1), (9, 11, 2), (11, 9, 2)] {
+    first = shown(law_of(place(0, 1, first_buffer), 0), seconds(0, 10), readings)
+    second = shown(law_of(place(0, 1, second_buffer), 1), seconds(20, 30), readings)
+    expect joined([first, second].filter_map(each => each), readings).size == count
   }
 }
 
@@ -87,7 +92,7 @@ test "joining agrees with applying the rule to one pair at a time" (seed: u32) {
     random_series(edit rng, 10 * inputs + rng.below(3)),
     random_series(edit rng, 10 * outputs),
   ]
-  pieces = incidents_of(balance, readings)
+  pieces = incidents_of(law_of(balance), readings)
 
   var model = copy pieces, i = 1
   while i < model.size {
@@ -97,10 +102,10 @@ test "joining agrees with applying the rule to one pair at a time" (seed: u32) {
       second = model.remove(i)
       period = Period { from: model[i - 1].period.from, to: second.period.to }
       size = balance.shortfall(readings, period) else panic("it shows at least their sum")
-      model[i - 1] = Incident { period, size }
+      model[i - 1] = Incident { law: second.law, period, size }
       i = 1
     }
   }
 
-  expect joined(pieces, balance, readings) == model
+  expect joined(pieces, readings) == model
 }

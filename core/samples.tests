@@ -1,6 +1,7 @@
 // Shorthand for the tests of this folder, in which time is counted in seconds.
 
 import ./balance { Balance, Term, Worth }
+import ./incidents { Law }
 import ./series { Period, Sample, Series }
 
 pub fn seconds(from: Int, to: Int) -> Period {
@@ -39,4 +40,8 @@ pub fn junction(inflows: [Size], outflows: [Size]) -> Balance {
   terms = inflows.map(counter => Term { counter, factor: 1 })
     + outflows.map(counter => Term { counter, factor: -1 })
   Balance { terms, capacity: 0 }
+}
+
+pub fn law_of(balance: Balance, position: Size = 0) -> Frozen<Law> {
+  Frozen.of(Law { position, balance })
 }

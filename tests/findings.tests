@@ -1,4 +1,4 @@
-import reconciler { Pipeline, Ratio, Stage, Traffic }
+import reconciler { Counter, Pipeline, Ratio, Stage, Traffic }
 import ./helpers { chain, connection, findings, passed, read, stage }
 
 test "an empty pipeline, or one without readings, has no findings" {
@@ -127,4 +127,28 @@ test "the largest counts, buffers and ratios don't overflow" {
   expect chain([copier, Stage { ..copier, name: "b" }]).reconcile(readings) fails :ratios_too_large
   expect chain([copier, Stage { ..copier, name: "b" }])
     .reconcile(read(:emitted("b"), [0, 0])) fails :ratios_too_large
+}
+
+test "findings in the same places are joined though they rest on different counters" {
+  // The connection's own counter shows the first loss, and is no longer read at the second.
+  readings = passed("a", [0, 100, 200, 300])
+    + read(:sent("a", "b"), [0, 100])
+    + passed("b", [0, 90, 190, 280])
+  report = chain([stage("a"), stage("b")], 5).reconcile(readings)
+  expect findings(report) == ["loss 15..25 at a -> b in 0..30"]
+  expect report.findings[0].evidence.map(each => each.counter)
+    == [Counter.emitted("a"), :received("b")]
+  expect findings(chain([stage("a"), stage("b")], 4).reconcile(readings))
+    == ["loss 6..14 at a -> b in 0..10", "loss 6..14 at a -> b in 20..30"]
+}
+
+test "two findings aren't joined across a third in the same places" {
+  readings = passed("a", [0, 100, 200, 300, 400, 500, 600, 700])
+    + read(:sent("a", "b"), [300, 400], start: 30)
+    + passed("b", [0, 90, 190, 290, 340, 440, 540, 630])
+  expect findings(chain([stage("a"), stage("b")], 5).reconcile(readings)) == [
+    "loss 5..15 at a -> b in 0..10",
+    "loss 45..55 at a -> b in 30..40",
+    "loss 5..15 at a -> b in 60..70",
+  ]
 }
