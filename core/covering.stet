@@ -29,7 +29,7 @@ pub fn uncovered(
   joined(pieces, readings).flat_map(leak => {
     is_known = is_covered(leak, inside, readings)
     overlapping(left, leak.period).filter(piece => {
-      not (is_known and inside.any(inner => inner.may_reach(piece.period, leak.period, readings)))
+      not (is_known and inside.any(inner => inner.may_reach(piece, leak.period, readings)))
     })
   })
 }
@@ -49,18 +49,29 @@ fn Reported.amount_during(self, period: Period, readings: [Series]) -> i128 {
   })
 }
 
-// Whether one of the incidents during a group's leak may have gone on as far as a piece of it,
-// while its counters were still being read and didn't restart.
-fn Reported.may_reach(self, piece: Period, leak: Period, readings: [Series]) -> Bool {
+// Whether a piece of a group's leak may be the start or the end of an incident during that leak.
+fn Reported.may_reach(self, piece: Incident, leak: Period, readings: [Series]) -> Bool {
+  if @balance.most_lost(readings, piece.period) is some(most) and most < piece.size.at_least {
+    return false
+  }
+
   during = overlapping(@incidents, leak)
-  before = during.partition_point(incident => incident.period.to <= piece.from)
+  before = during.partition_point(incident => incident.period.to <= piece.period.from)
   nearest = during[..before].last_items(1) + during[before..].first_items(1)
   nearest.any(incident => {
-    gap = incident.period.gap_to(piece) else return true
-    @balance.terms.all(term => readings[term.counter].during(gap).at_most is not none)
-      and @balance.most_lost(readings, gap) is some(most)
-      and not incident.outruns(most, gap)
+    most = incident.size.at_most else return false
+    if piece.outruns(most, incident.period) { return false }
+    gap = incident.period.gap_to(piece.period) else return true
+    may_last(incident, gap, readings)
   })
+}
+
+// Whether its counters were still being read and didn't restart, and show no pause in that time.
+fn may_last(incident: Incident, time: Period, readings: [Series]) -> Bool {
+  balance = incident.law.balance
+  balance.terms.all(term => readings[term.counter].during(time).at_most is not none)
+    and balance.most_lost(readings, time) is some(most)
+    and not incident.outruns(most, time)
 }
 
 // The incidents have to be in order of time, without overlaps.

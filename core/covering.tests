@@ -39,3 +39,13 @@ test "the end of a group's leak is left out only if the inner bounds have room f
 test "the end of a group's leak is kept if the leak inside had stopped" {
   expect left_over([11, 0, 0], [10, 0, 6]) == [seconds(20, 30)]
 }
+
+test "a burst beside a leak is kept if it's faster than the leak's upper bound allows" {
+  leak = [6, 2, 2, 2, 0, 0]
+  expect left_over(leak, [6, 2, 2, 2, 0, 9]).is_empty()
+  expect left_over(leak, [6, 2, 2, 2, 0, 10]) == [seconds(50, 60)]
+}
+
+test "the end of a group's leak is kept if the counters inside show that it wasn't there" {
+  expect left_over([10, 0, -1], [10, 0, 10]) == [seconds(20, 30)]
+}
