@@ -1,9 +1,7 @@
 # Notes
 
 ## Open questions
-- **What is an item when a stage copies or batches?** If a stage makes 3 copies and 30 are missing, 10 inputs or 30 copies may have gone. The spec doesn't say which to count, so the bounds cover both: 10 to 30.
-- **What is the upper bound after a restart?** Nobody knows what a counter reached before it restarted, and the spec gives no top rate. So such a finding has a lower bound only.
-- **Do a stage's counters restart together?** When one falls without warning, the others may have restarted too and already passed their old values. We allow for both, which can hide a loss and can't invent one.
+- **May a wider group report a steady leak a second time?** Its counters are read at other times, so it can show minutes that the leak's own place doesn't. We take rule 4 to be met if a finding inside the group overlaps the leak and could add up to all of it, even if that finding's period is shorter. Otherwise rule 4 outranks "one finding", and both are reported. So are two overlapping groups, if nothing inside both shows the leak.
 
 ## Rules that must always hold
 1. I'm never told of a loss or a duplication that the readings and buffer limits could explain.
@@ -12,6 +10,8 @@
 4. If the counters around a stage or a tested group show a loss, I'm told of one there, at that time.
 5. A counter that I didn't supply is never taken to be zero, and I'm told what it would reveal.
 6. The order in which I supply the readings makes no difference.
+7. A leak that keeps one rate in the same places, while its counters keep being read and don't restart, is one finding there, however its readings are timed and its buffers move. So is a steady duplication.
+8. Incidents that README.md's rule for joining keeps apart are reported apart.
 
 ## Other rules
 - A period is the time after its `from`, up to and including its `to`, and both are times of readings.
@@ -19,9 +19,12 @@
 - A counter with only one reading counts as missing.
 - Discards are counted as they were received, before the stage's ratio applies. A broadcast counts each item as emitted once.
 - A stage with a connection into it receives nothing from outside, and one with a connection out of it emits nothing to outside.
-- A restart that's marked applies to that counter alone. A fall that isn't marked removes the upper limit from all of its stage's counters for that time.
-- A steady leak is one finding. Incidents are reported apart if there's more time between them than it took to show the first.
-- A group's finding is left out if the findings inside it at that time could add up to as much. One with no upper bound counts as its lower bound.
+- A restart that's marked applies to that counter alone. A fall that isn't marked removes the upper limit from all of its stage's counters for that time, since the others may have restarted too.
+- When a stage copies or batches, the bounds cover both lost inputs and lost outputs. If it makes 3 copies and 30 are missing, they're 10 to 30.
+- Before any joining, a finding grows for as long as more is shown within the time that it took to show it. Joining never splits one, and goes from the earliest to the latest.
+- Two findings in the same places may rest on different counters. Either's counters can then keep them apart, and those that show more give the joined finding its bounds.
+- A group's finding is left out if the findings inside it at that time could add up to as much. One with no upper bound counts as its lower bound. A joined one counts only for that time and its own pieces in it, so a long leak doesn't hide a burst.
+- The start or end of a group's leak is left out too, if the findings inside could add up to all of that leak, and one of them may have gone on until then. It's kept if it's faster than that finding can be, or if the counters inside show too little then, show a pause, restarted or stopped being read.
 - A stage's entry or exit is named as a place only when a finding has it without all of its connections.
 - If routes with different ratios meet and none of them has a counter, one kind of fault can't be shown there, and the advice names a counter.
 - A counter is advised as unread if it starts late or stops early by more than its longest time between readings.

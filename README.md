@@ -51,6 +51,16 @@ A `Report` prints as above, and has these fields (core/report.stet):
 - `advice`: counters that are missing, restarted or stopped being read, with the places that they affect.
 - `is_exhaustive`: whether every connected group was tested. Single places and the whole pipeline always are, and then others until `reconcile`'s `max_work` is spent.
 
+## One leak, one finding
+Readings can't always tell a pause from a leak that went on, so incidents which the readings can't separate are reported together. Two successive findings of the same fault in the same places become one, unless either of these holds:
+- There's time between them, and the upper bound for that time is less than the faster of them would have come to in it. A finding's rate is its lower bound divided by its length. If that time has no upper bound, it's never less.
+- One period over both would have a lower bound below the sum of theirs.
+
+The joined finding runs from the first's start to the second's end, and its bounds, `evidence` and `would_narrow` are those of that whole period. It may join its neighbors again.
+
+A wider group can still have a finding for the same leak, if its counters show more than the finding inside it accounts for.
+
+## Speed
 With a day of readings a minute apart, a chain of 30 stages takes about 4 s and is tested exhaustively. A pool of 100 workers takes about 13 s and isn't. With `max_work: 0`, either takes under a second. bench/main.stet measures these.
 
 ## What it takes on trust
@@ -63,8 +73,10 @@ An empty report doesn't show that nothing was lost. A loss can hide in a buffer,
 ## What's proved
 - A counter's bounds for a period are never negative, and hold for every history of traffic and restarts that could have given its readings.
 - Given each place's conservation law, if a place or a group is found to be short, every history that fits the readings and the buffer limits has a loss there of at least `at_least` items, which is 1 or more. It's at most `at_most`, unless something was also duplicated there in that period. The same holds for duplications (proved.stet).
+- Given the same law, the upper bound for the time between two findings is no less than what was lost in it, unless something was also duplicated. Two rates are compared exactly, without overflow.
 
-These cover the calculation that every finding's size comes from, when it returns. The rest is only tested:
+These cover the calculation that every finding's size comes from, joined or not, when it returns. The rest is only tested:
 - Turning your description into those laws, sorting the readings, deciding which counters a restart puts in doubt, and naming a finding's places. Reports are compared with what really happened in random pipelines that are simulated an item at a time.
 - That a loss which the counters show is found. The search for periods is compared with trying every period, and the choice of groups with trying every group.
+- Which findings are joined, which is compared with applying the rule to one pair at a time, and which of a group's are left out. Random steady leaks, with uneven readings and moving buffers, have to give one finding in their place.
 - The advice, and that the order of the readings doesn't matter.

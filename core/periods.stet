@@ -20,7 +20,7 @@ data Found { start: Size, end: Size, excess: i128, reach: Duration }
 // one overlaps one of these.
 //
 // Each begins as the shortest period that shows a loss, and grows for as long as it finds more
-// within its reach. So a steady leak makes one period, and two separate incidents make two.
+// within its reach. A steady leak can still make many, which incidents.stet joins.
 pub fn short_periods(balance: Balance, readings: [Series]) -> List<Period> {
   // Any amount may have left by an outflow that nobody counted.
   if balance.terms.any(term => term.factor < 0 and not readings[term.counter].is_counted()) {
