@@ -18,24 +18,24 @@ pub data Reported {
 // could come to.
 //
 // A group's counters are read at other times, so it may see a leak begin sooner or end later. Those
-// ends are left out too, if the whole leak is covered and may have gone on inside until then.
+// ends are left out too, if the findings inside have room for the whole leak, and it may have gone
+// on there until then.
 pub fn uncovered(
   pieces: [Incident],
   inside: [Frozen<Reported>],
   readings: [Series],
 ) -> List<Incident> {
-  left = pieces.filter(piece => not is_covered(piece, inside, readings))
+  left = pieces.filter(piece => {
+    piece.size.at_least > inside.sum(inner => inner.amount_during(piece.period, readings))
+  })
+
   if left.is_empty() or inside.is_empty() { return left }
   joined(pieces, readings).flat_map(leak => {
-    is_known = is_covered(leak, inside, readings)
+    is_known = leak.size.at_least <= inside.sum(inner => inner.room_for(leak.period))
     overlapping(left, leak.period).filter(piece => {
       not (is_known and inside.any(inner => inner.may_reach(piece, leak.period, readings)))
     })
   })
-}
-
-fn is_covered(incident: Incident, inside: [Frozen<Reported>], readings: [Series]) -> Bool {
-  incident.size.at_least <= inside.sum(inner => inner.amount_during(incident.period, readings))
 }
 
 // A joined incident counts only for the period and its own pieces in it, or a day's leak could hide
@@ -47,6 +47,11 @@ fn Reported.amount_during(self, period: Period, readings: [Series]) -> i128 {
     shared = wide.shared_with(incident.period)
     @balance.most_lost(readings, shared) else @balance.shortfall(readings, shared)?.at_least else 0
   })
+}
+
+// What the incidents that overlap a period add up to, by the bounds that the user is given.
+fn Reported.room_for(self, period: Period) -> i128 {
+  overlapping(@incidents, period).sum(incident => incident.size.at_most else incident.size.at_least)
 }
 
 // Whether a piece of a group's leak may be the start or the end of an incident during that leak.

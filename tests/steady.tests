@@ -89,10 +89,18 @@ test "a steady leak that's too large to hide is reported in its own place" (seed
   expect findings_of(edit rng, leak, 80).count(each => each.places == [leak.named_place()]) == 1
 }
 
-test "a steady leak is the only finding, if its bounds have room for all of it" (seed: u32) {
+fn check_only_finding(seed: u32) {
   var rng = random.new(seed)
   leak = Leak { ..draw_leak(edit rng, 2 + rng.below(2)), flow: 10 + rng.below(20) }
   found = findings_of(edit rng, leak, 100, has_offsets: false)
   own = found.first_where(each => each.places == [leak.named_place()]) else panic("it can't hide")
   if own.at_most is some(most) and most >= 100 * ticks_per_minute { expect found == [own] }
+}
+
+test "a steady leak is the only finding, if its bounds have room for all of it" (seed: u32) {
+  check_only_finding(seed)
+}
+
+test "the room may come from a part of the finding that a wider group doesn't see" {
+  check_only_finding(3831454918)
 }
