@@ -71,14 +71,6 @@ fn is_slower(amount: i128, time: Int, other_amount: i128, other_time: Int) -> Bo
     (other_amount.floor_div(other_time), other_amount.floor_mod(other_time))
   prove amount * other_time == whole * time * other_time + rest * other_time
   prove other_amount * time == other_whole * time * other_time + other_rest * time
-  prove 0 <= rest * other_time < time * other_time and 0 <= other_rest * time < time * other_time
-  prove if whole < other_whole {
-    (whole + 1) * time * other_time <= other_whole * time * other_time
-  }
-
-  prove if other_whole < whole {
-    (other_whole + 1) * time * other_time <= whole * time * other_time
-  }
 
   if whole == other_whole { rest * other_time < other_rest * time } else { whole < other_whole }
 }
