@@ -1,12 +1,8 @@
 // Compares reports with what really happened in random pipelines.
 
 import random
-import reconciler { Fault, Period, Pipeline, Place, Report }
+import reconciler { Fault, Period, Pipeline, Place }
 import ./world { Setup, World, last_second, run }
-
-fn report_on(world: World) -> Report {
-  Pipeline(world.stages, world.connections).reconcile(world.readings)
-}
 
 fn happened(world: World, fault: Fault, places: [Place], period: Period) -> Int {
   world.mishaps.count(mishap => {
@@ -20,7 +16,7 @@ fn opposite(fault: Fault) -> Fault {
 
 // Returns the number of findings.
 fn check_sizes(world: World) -> Int {
-  found = report_on(world).findings
+  found = world.report().findings
   for finding in found {
     real = happened(world, finding.fault, finding.places, finding.period)
     expect 1 <= finding.at_least <= real
@@ -35,7 +31,7 @@ fn check_sizes(world: World) -> Int {
 }
 
 test "a sound pipeline has no findings, however it's read and restarted" (seed: u32) {
-  expect report_on(run(seed, Setup { faults: [] })).findings.is_empty()
+  expect run(seed, Setup { faults: [] }).report().findings.is_empty()
 }
 
 test "what really went wrong is within each finding's bounds" (seed: u32, faults: List<Fault>) {
@@ -66,8 +62,8 @@ test "a fault that a place's buffer can't hide is reported there" (seed: u32, fa
 
 test "the order of the readings makes no difference, and nor do repeats" (seed: u32) {
   var world = run(seed, Setup { faults: [:loss, :loss, :duplication] }), rng = random.new(seed)
-  in_order = report_on(world)
+  in_order = world.report()
   world.readings.append(rng.sample(world.readings, world.readings.size / 4))
   rng.shuffle(edit world.readings)
-  expect report_on(world) == in_order
+  expect world.report() == in_order
 }

@@ -1,8 +1,8 @@
 // Runs a random pipeline one item at a time, and records what really happened to compare with a
-// report. It shares no code with the package.
+// report. The run shares no code with the package.
 
 import random { Rng }
-import reconciler { Connection, Counter, Fault, Place, Ratio, Reading, Stage }
+import reconciler { Connection, Counter, Fault, Pipeline, Place, Ratio, Reading, Report, Stage }
 
 pub const last_second = 40
 
@@ -28,8 +28,18 @@ pub data World {
   restarts: List<(Size, Moment)> = [],
 }
 
-// It's read in one second out of `rarity`, or never if that's 0.
-pub data Meter { stage: Size, rarity: Int, value: Int, has_restarted: Bool = false }
+// From the second `first` to `last`, it's read in one out of `rarity`, or never if that's 0.
+pub data Meter {
+  stage: Size,
+  rarity: Int,
+  first: Int = 0,
+  last: Int = last_second,
+  value: Int,
+  has_restarted: Bool = false,
+
+  // When each item really passed it.
+  passages: List<Moment> = [],
+}
 
 pub fn run(seed: Int, setup: Setup) -> World {
   var rng = random.new(seed), world = World { setup }
@@ -47,6 +57,8 @@ pub fn run(seed: Int, setup: Setup) -> World {
 
   world
 }
+
+pub fn World.report(self) -> Report { Pipeline(@stages, @connections).reconcile(@readings) }
 
 // A stage's name is its position.
 fn position(name: Str) -> Size { name.to_int() else panic("a name is a number") }
@@ -89,12 +101,16 @@ fn World.build(edit self, edit rng: Rng) {
 
 fn World.add_meter(edit self, edit rng: Rng, counter: Counter, stage: Size, in_five: Int) {
   rarity = if @setup.is_watched { 1 } else if rng.below(5) < in_five { 1 + rng.below(5) } else { 0 }
-  @meters[counter] = Meter { stage, rarity, value: rng.below(20) }
+  var meter = Meter { stage, rarity, value: rng.below(20) }
+  if not @setup.is_watched and rng.below(8) == 0 { meter.first = rng.below(last_second / 2) }
+  if not @setup.is_watched and rng.below(8) == 0 { meter.last -= rng.below(last_second / 2) }
+  @meters[counter] = meter
 }
 
 fn World.count(edit self, counter: Counter) {
   edit meter = @meters.get(counter) else panic("build added it")
   meter.value += 1
+  meter.passages.push(@now)
 }
 
 // Whether a stage stays within its buffer limit with these extra items.
@@ -177,6 +193,7 @@ fn World.restart(edit self, stage: Size) {
 
 fn World.read(edit self, edit rng: Rng) {
   for counter, edit meter in @meters {
+    if not (meter.first <= @now.seconds() <= meter.last) { continue }
     if meter.rarity == 0 or rng.below(meter.rarity) > 0 { continue }
     restarted = replace(edit meter.has_restarted, false)
     @readings.push(Reading { counter, at: @now, value: meter.value, restarted })

@@ -1,0 +1,76 @@
+// Checks what a finding says beside its size, in random pipelines.
+
+import reconciler { Counter, Finding, Place }
+import ./logbook { Logbook }
+import ./world { Setup, World, run }
+
+const setup = Setup { faults: [:loss, :loss, :duplication] }
+
+test "the evidence is what the readings say of that period, and holds the real traffic" (
+  seed: u32,
+) {
+  world = run(seed, setup)
+  logbook = Logbook(world.readings)
+  for finding in world.report().findings {
+    period = finding.period
+    expect not finding.evidence.is_empty()
+    for traffic in finding.evidence {
+      expect traffic == logbook.traffic(traffic.counter, period)
+      expect finding.evidence.count(other => other.counter == traffic.counter) == 1
+
+      meter = world.meters.get(traffic.counter) else panic("the pipeline has no such counter")
+      real = meter.passages.count(at => period.from < at <= period.to)
+      expect traffic.at_least <= real <= (traffic.at_most else real)
+    }
+  }
+}
+
+// The place that a counter belongs to, if it could tell that place from its neighbor. A
+// connection's counter can only do that at a split or a merge.
+fn place_told_apart(world: World, counter: Counter) -> Place? {
+  match counter {
+    :received(stage) | :emitted(stage) => :stage(stage)
+    :discarded(_) => none
+    :sent(from, to) => {
+      is_split = world.stages.any(stage => stage.name == from and stage.fan_out is :split)
+      is_shared = world.connections.count(each => each.from == from) > 1
+      if is_split and is_shared { :connection(from, to) } else { none }
+    }
+    :delivered(from, to) => {
+      is_shared = world.connections.count(each => each.to == to) > 1
+      if is_shared { :connection(from, to) } else { none }
+    }
+  }
+}
+
+// Returns how many counters the finding names.
+fn check_would_narrow(world: World, logbook: Logbook, finding: Finding) -> Int {
+  for counter, _ in world.meters {
+    traffic = logbook.traffic(counter, finding.period)
+    could_help = traffic.at_most != traffic.at_least
+      and place_told_apart(world, counter) is some(place)
+      and finding.places.has(place)
+
+    // One that the finding rests on is at the edge of its places, unless ratios meet there.
+    is_inside = not finding.evidence.any(each => each.counter == counter)
+    times_named = finding.would_narrow.count(each => each == counter)
+    expect times_named <= if could_help { 1 } else { 0 }
+    expect times_named == 1 or not (could_help and is_inside)
+  }
+
+  finding.would_narrow.size
+}
+
+fn count_would_narrow(seed: Int) -> Int {
+  world = run(seed, setup)
+  logbook = Logbook(world.readings)
+  world.report().findings.sum(finding => check_would_narrow(world, logbook, finding))
+}
+
+test "a finding names the inexact counters between its places, and no others" (seed: u32) {
+  _ = count_would_narrow(seed)
+}
+
+test "the random pipelines do give counters to name" {
+  expect List.filled_by(30, count_would_narrow).count(n => n > 0) >= 5
+}

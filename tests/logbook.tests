@@ -1,0 +1,60 @@
+// What some readings say about each counter, worked out plainly from README.md and NOTES.md. It
+// shares no code with the package.
+
+import reconciler { Counter, Period, Reading, Traffic }
+
+// The time from one reading to the next. It isn't exact if the counter may have restarted.
+pub data Step { period: Period, items: Int, is_exact: Bool }
+
+pub type Logbook { by_counter: Map<Counter, List<Step>> }
+
+// No reading may be repeated.
+pub fn Logbook.new(readings: [Reading]) -> Logbook {
+  var by_counter = Map<Counter, List<Step>>(), falls = List<(Text, Period)>()
+  for counter, own in readings.sorted_by(each => each.at).group_by(each => each.counter) {
+    for i in 1..own.size {
+      period = Period { from: own[i - 1].at, to: own[i].at }
+      rise = own[i].value - own[i - 1].value
+      is_exact = rise >= 0 and not own[i].restarted
+      items = if is_exact { rise } else { own[i].value }
+      by_counter.get_or_insert(counter, []).push(Step { period, items, is_exact })
+      if rise < 0 and not own[i].restarted { falls.push((keeper(counter), period)) }
+    }
+  }
+
+  for counter, edit steps in by_counter {
+    for edit step in steps {
+      if falls.any(((stage, fall)) => stage == keeper(counter) and overlap(fall, step.period)) {
+        step.is_exact = false
+      }
+    }
+  }
+
+  Logbook { by_counter }
+}
+
+fn keeper(counter: Counter) -> Text {
+  match counter {
+    :received(stage) | :emitted(stage) | :discarded(stage) => stage
+    :sent(stage, _) | :delivered(_, stage) => stage
+  }
+}
+
+pub fn overlap(a: Period, b: Period) -> Bool { max(a.from, b.from) < min(a.to, b.to) }
+
+pub fn Logbook.steps(self, counter: Counter) -> List<Step> { @by_counter.get(counter) else [] }
+
+pub fn Logbook.traffic(self, counter: Counter, period: Period) -> Traffic {
+  var at_least = 0, at_most = 0, known = 0s
+  for step in @by_counter.get(counter) else return Traffic { counter, at_least, at_most: none } {
+    if not overlap(step.period, period) { continue }
+    if period.from <= step.period.from and step.period.to <= period.to { at_least += step.items }
+    at_most += step.items
+    if step.is_exact {
+      known += min(step.period.to, period.to) - max(step.period.from, period.from)
+    }
+  }
+
+  is_known = known == period.to - period.from
+  Traffic { counter, at_least, at_most: if is_known { at_most } else { none } }
+}
