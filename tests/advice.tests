@@ -1,6 +1,7 @@
-import reconciler { Counter, Fault, Pipeline, Ratio, Reading, Stage }
+import reconciler { Counter, Fault, Period, Pipeline, Place, Ratio, Reading, Reason, Stage }
 import ./helpers { chain, connection, findings, passed, read, stage }
-import ./world { Setup, run }
+import ./logbook { Logbook }
+import ./world { Setup, World, run }
 
 fn advice(pipeline: Pipeline, readings: [Reading]) -> List<Text> {
   pipeline.reconcile(readings).advice.map(each => {
@@ -94,11 +95,80 @@ test "a loss after a split would be narrowed by counting what's sent each way" {
 
 test "every missing counter of a stage gets advice, and no other is called missing" (seed: u32) {
   world = run(seed, Setup { faults: [] })
-  given = Pipeline(world.stages, world.connections).reconcile(world.readings).advice
+  given = world.report().advice
   for counter, _ in world.meters {
     is_missing = world.readings.count(reading => reading.counter == counter) < 2
     is_advised =
       given.any(each => each.counter == counter and each.reason is :hides(_) | :merges_places)
     expect is_advised == is_missing or (is_missing and counter is :sent(_, _) | :delivered(_, _))
   }
+}
+
+// The restarts and unread times that NOTES.md has a counter advised for, in order of time.
+fn interruptions(world: World, logbook: Logbook, counter: Counter) -> List<Reason> {
+  steps = logbook.steps(counter)
+  longest = steps.map(step => step.period.to - step.period.from).max() else return []
+  all = world.meters.keys().flat_map(each => logbook.steps(each))
+  first = all.map(step => step.period.from).min() else panic("the counter has a step")
+  last = all.map(step => step.period.to).max() else panic("the counter has a step")
+  (start, stop) = (steps[0].period.from, steps[steps.size - 1].period.to)
+
+  var reasons = List<Reason>()
+  if first + longest < start { reasons.push(:unread(Period { from: first, to: start })) }
+  reasons.extend(steps.filter(step => not step.is_exact).map(step => Reason.restarted(step.period)))
+  if stop + longest < last { reasons.push(:unread(Period { from: stop, to: last })) }
+  reasons
+}
+
+// The places on both sides of a counter, with all the connections of an entry or an exit.
+fn places_beside(world: World, counter: Counter) -> Set<Place> {
+  links = world.connections.filter(link => match counter {
+    :received(stage) | :delivered(_, stage) => link.to == stage
+    :emitted(stage) => link.from == stage
+    :discarded(_) => false
+    :sent(from, to) => link.from == from
+      and (link.to == to or world.stages.any(each => each.name == from and each.fan_out is :split))
+  })
+
+  var places = Set.of(links.map(link => Place.connection(link.from, link.to)))
+  if counter is :received(stage) | :emitted(stage) | :discarded(stage) { places.add(:stage(stage)) }
+  places
+}
+
+// Returns the reasons that were given.
+fn check_interruptions(seed: Int) -> List<Reason> {
+  world = run(seed, Setup { faults: [] })
+  logbook = Logbook(world.readings)
+  given = world.report().advice.filter(each => each.reason is :restarted(_) | :unread(_))
+  for counter, meter in world.meters {
+    own = given.filter(each => each.counter == counter)
+    expect own.map(each => each.reason) == interruptions(world, logbook, counter)
+    for each in own { expect Set.of(each.places) == places_beside(world, counter) }
+
+    // Whatever the rule, no real restart between two readings goes unmentioned.
+    for (stage, at) in world.restarts {
+      for step in logbook.steps(counter) {
+        if stage == meter.stage and step.period.from < at <= step.period.to {
+          expect own.any(each => each.reason == :restarted(step.period))
+        }
+      }
+    }
+  }
+
+  given.map(each => each.reason)
+}
+
+test "each restart and unread time is advised once, with the places beside it" (seed: u32) {
+  _ = check_interruptions(seed)
+}
+
+test "the random pipelines do have restarts and unread times" {
+  reasons = List.filled_by(10, check_interruptions).flat_map(each => each)
+  expect reasons.count(reason => reason is :restarted(_)) >= 10
+  expect reasons.count(reason => reason is :unread(_)) >= 5
+}
+
+test "the advice on hidden faults comes first" (seed: u32) {
+  given = run(seed, Setup { faults: [] }).report().advice
+  expect given.map(each => each.reason is not :hides(_)).is_sorted()
 }
