@@ -25,7 +25,7 @@
 - Two findings in the same places may rest on different counters. Either's counters can then keep them apart, and those that show more give the joined finding its bounds.
 - A group's finding is left out if the findings inside it at that time could add up to as much. One with no upper bound counts as its lower bound. A joined one counts only for that time and its own pieces in it, so a long leak doesn't hide a burst.
 - The start or end of a group's leak is left out too, if the findings inside could add up to all of that leak, and one of them may have gone on until then. It's kept if it's faster than that finding can be, or if the counters inside show too little then, show a pause, restarted or stopped being read.
-- A stage's entry or exit is named as a place only when a finding has it without all of its connections.
+- A stage's entry or exit is named as a place only when a finding has it without all of its connections, or when a missing counter hides a fault there but not in all of them.
 - If routes with different ratios meet and none of them has a counter, one kind of fault can't be shown there, and the advice names a counter.
 - A counter is advised as unread if it starts late or stops early by more than its longest time between readings.
 - A reading may be repeated, but two values for one counter at one time are refused. So is a negative value, or a counter that the pipeline doesn't have, including the discards of a stage that never discards.

@@ -23,7 +23,7 @@ pub fn blind_spots(
     if readings[counter].is_counted() or not layout.counters[counter].is_of_stage() { continue }
     senders = crossing.senders.map(end => end.part)
     if not senders.is_empty() and crossing.receivers.all(end => is_blind[end.part]) {
-      advice.push(advise(layout, counter, :hides(fault), senders))
+      advice.push(advise(layout, counter, :hides(fault), senders, node => is_blind[node]))
     }
   }
 
@@ -31,7 +31,7 @@ pub fn blind_spots(
   for counter, crossing in crossings(cells.map(cell => cell.balance)) {
     if not readings[counter].is_counted() and crossing.receivers.is_empty() {
       inside = crossing.senders.flat_map(end => cells[end.part].nodes)
-      advice.push(advise(layout, counter, :hides(fault), inside))
+      advice.push(advise(layout, counter, :hides(fault), inside, node => is_blind[node]))
     }
   }
 
@@ -47,11 +47,11 @@ pub fn weak_counters(layout: Layout, readings: [Series], blind: [Advice]) -> Lis
     counter = layout.counters[position]
     if not readings[position].is_counted() {
       if counter.is_of_stage() and not advised.has(counter) {
-        advice.push(advise(layout, position, :merges_places, crossing.parts()))
+        advice.push(advise(layout, position, :merges_places, crossing.parts(), _ => true))
       }
     } else if whole is some(period) {
       for reason in interruptions(readings[position], period) {
-        advice.push(advise(layout, position, reason, crossing.parts()))
+        advice.push(advise(layout, position, reason, crossing.parts(), _ => true))
       }
     }
   }
@@ -59,8 +59,16 @@ pub fn weak_counters(layout: Layout, readings: [Series], blind: [Advice]) -> Lis
   advice
 }
 
-fn advise(layout: Layout, counter: Size, take reason: Reason, nodes: [Size]) -> Advice {
-  with_connections = nodes + nodes.flat_map(node => layout.nodes[node].connections)
+// An entry or an exit is named by those of its connections that are affected too.
+fn advise(
+  layout: Layout,
+  counter: Size,
+  take reason: Reason,
+  nodes: [Size],
+  is_affected: fn(Size) -> Bool,
+) -> Advice {
+  with_connections =
+    nodes + nodes.flat_map(node => layout.nodes[node].connections.filter(is_affected))
   Advice { counter: layout.counters[counter], reason, places: layout.places_of(with_connections) }
 }
 

@@ -39,6 +39,14 @@ test "a missing counter hides a fault at either end of a pipeline, and merges pl
   ]
 }
 
+test "a missing counter doesn't hide a connection that has counters of its own" {
+  pipeline = chain([stage("a"), stage("b")])
+  readings = passed("a", [0, 9]) + read(:delivered("a", "b"), [0, 5])
+  expect findings(pipeline.reconcile(readings)) == ["loss 4..4 at a -> b in 0..10"]
+  expect advice(pipeline, readings)
+    == ["received(b) hides loss at the entry of b", "emitted(b) hides loss at b"]
+}
+
 test "restarts, and readings that start late or stop early, are pointed out" {
   readings = read(:received("a"), [0, 5, 1, 2, 3, 4]) + read(:emitted("a"), [0, 1], start: 20)
   expect advice(chain([stage("a")]), readings) == [
@@ -166,6 +174,17 @@ test "the random pipelines do have restarts and unread times" {
   reasons = List.filled_by(10, check_interruptions).flat_map(each => each)
   expect reasons.count(reason => reason is :restarted(_)) >= 10
   expect reasons.count(reason => reason is :unread(_)) >= 5
+}
+
+test "no fault is reported in places where the advice says that it can't be seen" (seed: u32) {
+  report = run(seed, Setup { faults: [:loss, :duplication] }).report()
+  for each in report.advice {
+    :hides(fault) = each.reason else continue
+    expect not each.places.is_empty()
+    for finding in report.findings.filter(finding => finding.fault == fault) {
+      expect not finding.places.all(place => each.places.has(place))
+    }
+  }
 }
 
 test "the advice on hidden faults comes first" (seed: u32) {
