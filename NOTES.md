@@ -2,6 +2,7 @@
 
 ## Open questions
 - **May a wider group report a steady leak a second time?** Its counters are read at other times, so it can show minutes that the leak's own place doesn't. We take rule 4 to be met if a finding inside the group overlaps the leak and could add up to all of it, even if that finding's period is shorter. Otherwise rule 4 outranks "one finding", and both are reported. So are two overlapping groups, if nothing inside both shows the leak.
+- **May a steady leak be reported twice in the same places?** With counters on some connections, several sets of counters can surround the same places, each read at its own times. If no one period shows enough to stand for their findings, all are reported, since rules 4 and 8 outrank rule 7. That's about 1 in 10,000 drawn leaks.
 
 ## Rules that must always hold
 1. I'm never told of a loss or a duplication that the readings and buffer limits could explain.
@@ -23,6 +24,8 @@
 - When a stage copies or batches, the bounds cover both lost inputs and lost outputs. If it makes 3 copies and 30 are missing, they're 10 to 30.
 - Before any joining, a finding grows for as long as more is shown within the time that it took to show it. Joining never splits one, and goes from the earliest to the latest.
 - Two findings in the same places may rest on different counters. Either's counters can then keep them apart, and those that show more give the joined finding its bounds.
+- Findings in the same places that all overlap count the same items. They become one if their whole period shows as much as each of them.
+- Each branch of a broadcast has an exit of its own, though all are named alike. A finding there counts only the branches whose `sent` counters are in its evidence, or whose connections it names.
 - A group's finding is left out if the findings inside it at that time could add up to as much. One with no upper bound counts as its lower bound. A joined one counts only for that time and its own pieces in it, so a long leak doesn't hide a burst.
 - The start or end of a group's leak is left out too, if the findings inside could add up to all of that leak, and one of them may have gone on until then. It's kept if it's faster than that finding can be, or if the counters inside show too little then, show a pause, restarted or stopped being read.
 - A stage's entry or exit is named as a place only when a finding has it without all of its connections, or when a missing counter hides a fault there but not in all of them.

@@ -1,5 +1,5 @@
 import ./incidents { incidents_of, joined }
-import ./samples { law_of, place, read_every_10s, seconds }
+import ./samples { law_of, passing, place, seconds }
 
 // The periods that are left of a group's, when a place inside it has been reported. Both receive
 // 100 items every 10 s, lose these amounts of them, and have the place's buffer of 5.
@@ -10,10 +10,6 @@ fn left_over(by_place: [Int], by_group: [Int]) -> List<Period> {
   inner = Reported { group: [0], balance, pieces, incidents: joined(pieces, readings) }
   uncovered(incidents_of(law_of(place(0, 2, 5), 1), readings), [Frozen.of(inner)], readings)
     .map(piece => piece.period)
-}
-
-fn passing(losses: [Int]) -> Series {
-  read_every_10s(List.filled_by(losses.size + 1, i => 100 * i - losses[..i].sum()))
 }
 
 test "a joined incident covers the time between its pieces" {

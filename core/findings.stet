@@ -4,9 +4,8 @@ import ./advice { would_narrow }
 import ./balance { Balance }
 import ./cells { Cell }
 import ./covering { Reported, uncovered }
-import ./description { Place }
 import ./groups { Group }
-import ./incidents { Incident, Law, incidents_of, joined }
+import ./incidents { Incident, Law, incidents_of, joined, without_repeats }
 import ./joining { join }
 import ./layout { Layout }
 import ./problem { Problem }
@@ -27,7 +26,7 @@ pub fn find(
   groups: [Group],
 ) -> List<Finding> fails Problem {
   // An entry or an exit often goes without saying, so several groups can have the same places.
-  var by_places = Map<List<Place>, List<Incident>>()
+  var by_places = Map<List<Size>, List<Incident>>()
   var by_first_cell = List.filled(cells.size, List<Frozen<Reported>>())
   for position, group in groups {
     balance = join(group.map(cell => cells[cell].balance), readings) else fail :ratios_too_large
@@ -36,13 +35,13 @@ pub fn find(
     pieces = uncovered(shown, reported_inside(group, by_first_cell), readings)
     if pieces.is_empty() { continue }
 
-    edit same = by_places.get_or_insert(layout.places_of(nodes_of(group, cells)), [])
+    edit same = by_places.get_or_insert(layout.named(nodes_of(group, cells)), [])
     incidents = joined_between(same, pieces, readings)
     same = joined((same + incidents).sorted_by(incident => incident.period.from), readings)
     by_first_cell[group[0]].push(Frozen.of(Reported { group, balance, pieces, incidents }))
   }
 
-  all = by_places.values().flat_map(incidents => incidents)
+  all = by_places.values().flat_map(incidents => without_repeats(incidents, readings))
   all.sorted_by(incident => incident.law.position).map(incident => {
     nodes = nodes_of(groups[incident.law.position], cells)
     Finding {

@@ -49,9 +49,44 @@ fn as_one(first: Incident, second: Incident, readings: [Series]) -> Incident? {
     }
   }
 
-  period = first.period.hull(second.period)
-  both = try laws.filter_map(law => shown(law, period, readings)).max_by(each => each.size.at_least)
+  both = try best_shown(laws, first.period.hull(second.period), readings)
   if both.size.at_least < first.size.at_least + second.size.at_least { none } else { both }
+}
+
+fn best_shown(laws: [Frozen<Law>], period: Period, readings: [Series]) -> Incident? {
+  laws.filter_map(law => shown(law, period, readings)).max_by(each => each.size.at_least)
+}
+
+// Different laws of the same places can show one incident at the same time. The incidents have to
+// be in order of their starts.
+pub fn without_repeats(incidents: [Incident], readings: [Series]) -> List<Incident> {
+  var kept = List<Incident>(), rest = incidents
+  while rest.first() is some(first) {
+    var whole = first.period, count = 1
+    while rest.get(count) is some(next) and next.period.overlaps(whole) {
+      whole = whole.hull(next.period)
+      count += 1
+    }
+
+    if as_same(rest[..count], whole, readings) is some(one) {
+      kept.push(one)
+    } else {
+      kept.extend(rest[..count])
+    }
+
+    rest = rest[count..]
+  }
+
+  joined(kept, readings)
+}
+
+// They count the same items, so their whole period only has to show as much as each. Returns none
+// if two of them follow each other, since the rule for joining has kept those apart.
+fn as_same(views: [Incident], whole: Period, readings: [Series]) -> Incident? {
+  last = try views.last()
+  if not views.all(view => view.period.overlaps(last.period)) { return none }
+  one = try best_shown(views.map(view => view.law), whole, readings)
+  if views.all(view => view.size.at_least <= one.size.at_least) { one } else { none }
 }
 
 // Whether it would have come to more than `amount` in that time, at the rate of its lower bound.

@@ -1,12 +1,10 @@
 import random
 import ./balance { Term }
-import ./samples { law_of, place, read_at, read_every_10s, seconds }
+import ./samples { law_of, passing, place, read_at, read_every_10s, seconds }
 
 // Joins the given periods of a place that receives 100 items every 10 s, and loses these amounts.
 fn joining(buffer: Int, losses: [Int], periods: [Period]) -> List<Period> {
-  came = List.filled_by(losses.size + 1, i => 100 * i)
-  went = List.filled_by(losses.size + 1, i => 100 * i - losses[..i].sum())
-  readings = [read_every_10s(came), read_every_10s(went)]
+  readings = [passing(losses.map(_ => 0)), passing(losses)]
   law = law_of(place(0, 1, buffer))
   incidents = periods.map(period => shown(law, period, readings) else panic("the period is short"))
   joined(incidents, readings).map(incident => incident.period)
@@ -43,6 +41,30 @@ test "between incidents with different laws, either may show a pause" {
     second = shown(law_of(place(0, 1, second_buffer), 1), seconds(20, 30), readings)
     expect joined([first, second].filter_map(each => each), readings).size == count
   }
+}
+
+// One place has two outflow counters, which each show these losses. Returns what's left of the
+// first one's periods and the second one's, with the position of the law that each rests on.
+fn seen_twice(by_first: [Int], by_second: [Int]) -> List<(Int, Period)> {
+  readings = [passing(by_first.map(_ => 0)), passing(by_first), passing(by_second)]
+  views = incidents_of(law_of(place(0, 1, 0), 0), readings)
+    + incidents_of(law_of(place(0, 2, 0), 1), readings)
+  without_repeats(views.sorted_by(view => view.period.from), readings)
+    .map(each => (each.law.position, each.period))
+}
+
+test "two laws that show one incident give one, by the law that shows more" {
+  expect seen_twice([9, 9, 0], [0, 9, 8]) == [(0, seconds(0, 30))]
+  expect seen_twice([9, 9, 0], [0, 9, 10]) == [(1, seconds(0, 30))]
+}
+
+test "both are kept if their whole period would show less than one of them" {
+  expect seen_twice([9, 9, -1], [-1, 9, 8]) == [(0, seconds(0, 20)), (1, seconds(10, 30))]
+}
+
+test "another law's long incident doesn't join two that a pause keeps apart" {
+  expect seen_twice([0, 9, 0, 9], [9, 9, 9, 9])
+    == [(1, seconds(0, 40)), (0, seconds(10, 20)), (0, seconds(30, 40))]
 }
 
 test is_slower {

@@ -55,16 +55,18 @@ pub fn Layout.new(stages: [Stage], connections: [Connection]) -> Layout fails Pr
 
 pub fn Layout.position_of(self, counter: Counter) -> Size? { try @positions.get(counter) }
 
-// The places of some nodes, in the order of the description. An entry or an exit goes without
-// saying if all of its connections are there.
+// The places of some nodes, in the order of the description.
 pub fn Layout.places_of(self, nodes: [Size]) -> List<Place> {
+  Set.of(@named(nodes).map(node => @nodes[node].place)).keys().sorted().map(place => @places[place])
+}
+
+// Leaves out an entry or an exit that goes without saying, as all of its connections are there.
+pub fn Layout.named(self, nodes: [Size]) -> List<Size> {
   members = Set.of(nodes)
-  named = nodes.filter(node => {
+  nodes.sorted().filter(node => {
     connections = @nodes[node].connections
     connections.is_empty() or not connections.all(each => members.has(each))
   })
-
-  Set.of(named.map(node => @nodes[node].place)).keys().sorted().map(place => @places[place])
 }
 
 fn check_names(stages: [Stage], connections: [Connection]) fails Problem {

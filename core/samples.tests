@@ -19,6 +19,11 @@ pub fn read_every_10s(values: [Int]) -> Series {
   read_at(List.filled_by(values.size, i => (10 * i, values[i])))
 }
 
+// A counter that passes 100 items every 10 s, less these amounts.
+pub fn passing(losses: [Int]) -> Series {
+  read_every_10s(List.filled_by(losses.size + 1, i => 100 * i - losses[..i].sum()))
+}
+
 // A place that's entered by one counter and left by another, and turns `inputs` into `outputs`.
 pub fn place(
   inflow: Size,

@@ -2,7 +2,7 @@
 
 import reconciler { Counter, Finding, Place }
 import ./logbook { Logbook }
-import ./regions { Region, Spot, spots_of }
+import ./regions { enclosed, spots_of }
 import ./world { Setup, World, run }
 
 const setup = Setup { faults: [:loss, :loss, :duplication] }
@@ -24,27 +24,6 @@ test "the evidence is what the readings say of that period, and holds the real t
       expect traffic.at_least <= real <= (traffic.at_most else real)
     }
   }
-}
-
-// Spreads from a finding's first place until it meets the counters of its evidence. Returns none if
-// it has several branches of a broadcast, since a law can weigh those in any way.
-fn enclosed(finding: Finding, all: [Spot]) -> Region? {
-  is_evidence = Set.of(finding.evidence.map(each => each.counter))
-  [first] = all.filter(spot => spot.place == finding.places[0]) else return none
-  var region = Region.of(first)
-  while region.edge.keys().first_where(counter => not is_evidence.has(counter)) is some(counter) {
-    named = region.beyond(counter, all).filter(spot => {
-      spot.place is not :exit(_) or spot.terms.any(((each, _)) => {
-        each is :sent(from, to)
-          and (is_evidence.has(each) or finding.places.has(:connection(from, to)))
-      })
-    })
-
-    if named.size > 1 or not region.is_regular() { return none }
-    region.cross(counter, named.first() else panic("{counter} is missing from the evidence"))
-  }
-
-  if region.is_regular() and region.has_all(finding.places) { region } else { none }
 }
 
 // Returns how many of the findings the model has a law for, and how many there are.

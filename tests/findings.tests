@@ -152,3 +152,22 @@ test "two findings aren't joined across a third in the same places" {
     "loss 5..15 at a -> b in 60..70",
   ]
 }
+
+test "a leak that two sets of counters show in the same places at once is one finding" {
+  // The connection's own counter starts late, and so shows less than the stage's.
+  readings = passed("a", [0, 100, 200, 300, 400])
+    + read(:sent("a", "b"), [150, 250, 350], start: 15)
+    + passed("b", [0, 10, 20, 30, 40])
+  expect findings(chain([stage("a"), stage("b")]).reconcile(readings))
+    == ["loss 360..360 at a -> b in 0..40"]
+}
+
+test "each branch at a broadcast's exit has its own findings" {
+  pipeline = Pipeline(
+    [Stage { ..stage("a"), fan_out: :broadcast }, stage("b"), stage("c")],
+    [connection("a", "b"), connection("a", "c")],
+  )
+  readings = passed("a", [0, 100]) + read(:sent("a", "b"), [0, 90]) + read(:sent("a", "c"), [0, 80])
+  expect findings(pipeline.reconcile(readings))
+    == ["loss 10..10 at the exit of a in 0..10", "loss 20..20 at the exit of a in 0..10"]
+}

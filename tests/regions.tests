@@ -1,7 +1,7 @@
 // A plain model of the conservation laws of places and of connected regions. It shares no code with
 // the package.
 
-import reconciler { Connection, Counter, Fault, Period, Place, Stage }
+import reconciler { Connection, Counter, Fault, Finding, Period, Place, Stage }
 import ./logbook { Logbook }
 
 // `terms` says what an item is worth at each counter, and is negative for those that it leaves by.
@@ -110,4 +110,25 @@ fn Region.least_net(self, sign: Int, logbook: Logbook, period: Period) -> Int? {
   }
 
   net
+}
+
+// Spreads from a finding's first place until it meets the counters of its evidence. Returns none if
+// it has several branches of a broadcast, since a law can weigh those in any way.
+pub fn enclosed(finding: Finding, all: [Spot]) -> Region? {
+  is_evidence = Set.of(finding.evidence.map(each => each.counter))
+  [first] = all.filter(spot => spot.place == finding.places[0]) else return none
+  var region = Region.of(first)
+  while region.edge.keys().first_where(counter => not is_evidence.has(counter)) is some(counter) {
+    named = region.beyond(counter, all).filter(spot => {
+      spot.place is not :exit(_) or spot.terms.any(((each, _)) => {
+        each is :sent(from, to)
+          and (is_evidence.has(each) or finding.places.has(:connection(from, to)))
+      })
+    })
+
+    if named.size > 1 or not region.is_regular() { return none }
+    region.cross(counter, named.first() else panic("{counter} is missing from the evidence"))
+  }
+
+  if region.is_regular() and region.has_all(finding.places) { region } else { none }
 }

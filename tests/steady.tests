@@ -3,16 +3,8 @@
 
 import random { Rng }
 import reconciler { Counter, Fault, Finding, Place, Reading }
+import ./flows { Tide, draw_tide, draw_ticks, ticks_per_minute }
 import ./helpers { chain, stage }
-
-const ticks_per_minute = 6000
-
-// A buffer that fills and drains by turns, by an item every `slowness` ticks.
-data Tide { limit: Int, slowness: Int, phase: Int }
-
-fn Tide.level(self, tick: Int) -> Int {
-  ((@phase + tick / @slowness) % (2 * @limit) - @limit).abs()
-}
 
 // The places are numbered along the chain, so that stages are even and connections are odd. Counter
 // n is the one before place n.
@@ -30,11 +22,7 @@ fn Leak.named_place(self) -> Place {
 
 fn draw_leak(edit rng: Rng, stage_count: Int) -> Leak {
   limit = 1 + rng.below(1 << rng.below(16))
-  tides = List.filled_by(2 * stage_count - 1, _ => Tide {
-    limit,
-    slowness: 1 + rng.below(10),
-    phase: rng.below(2 * limit),
-  })
+  tides = List.filled_by(2 * stage_count - 1, _ => draw_tide(edit rng, limit))
 
   Leak {
     fault: Fault.all[rng.below(2)],
@@ -42,13 +30,6 @@ fn draw_leak(edit rng: Rng, stage_count: Int) -> Leak {
     flow: 10 + rng.below(1 << rng.below(9)),
     tides,
   }
-}
-
-// When a counter is read: each minute, on time or not, and perhaps at an offset of its own.
-fn draw_ticks(edit rng: Rng, minutes: Int, has_offsets: Bool) -> List<Int> {
-  jitter = [0, 1, 5, 1000][rng.below(4)]
-  offset = if has_offsets and rng.below(4) == 0 { rng.below(ticks_per_minute) } else { 0 }
-  List.filled_by(minutes, k => (k + 1) * ticks_per_minute + offset + rng.between(-jitter, jitter))
 }
 
 fn findings_of(edit rng: Rng, leak: Leak, minutes: Int, has_offsets: Bool = true) -> List<Finding> {
