@@ -78,24 +78,15 @@ fn whole_period(readings: [Series]) -> Period? {
   Period { from: try spans.map(span => span.from).min(), to: try spans.map(span => span.to).max() }
 }
 
-// Counters are read at different times, so one only counts as starting late or stopping early if it
-// misses more than its longest step.
 fn interruptions(series: Series, whole: Period) -> List<Reason> {
-  span = series.span() else return []
-  usual = series.steps().map(step => step.to - step.from).max() else panic("a span has a step")
+  (before, after) = series.unread_ends(whole)
   var reasons = List<Reason>()
-  if span.from - whole.from > usual {
-    reasons.push(:unread(Period { from: whole.from, to: span.from }))
-  }
-
+  if before is some(period) { reasons.push(:unread(period)) }
   for step in series.steps() {
     if series.during(step).at_most is none { reasons.push(:restarted(step)) }
   }
 
-  if whole.to - span.to > usual {
-    reasons.push(:unread(Period { from: span.to, to: whole.to }))
-  }
-
+  if after is some(period) { reasons.push(:unread(period)) }
   reasons
 }
 

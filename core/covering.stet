@@ -3,7 +3,8 @@
 
 import ./balance { Balance }
 import ./groups { Group }
-import ./incidents { Incident, joined }
+import ./incidents { Incident, Law, incident_in, joined }
+import ./periods { ShortPeriods }
 import ./series { Period, Series }
 
 // What was reported for one group, in order of time. The incidents were joined from the pieces.
@@ -15,26 +16,51 @@ pub data Reported {
 }
 
 // Keeps a group's piece only if it's more than what was reported inside the group at that time
-// could come to.
+// could come to. Of the others, it keeps the parts that show a loss when nothing is reported.
 //
 // A group's counters are read at other times, so it may see a leak begin sooner or end later. Those
 // ends are left out too, if the findings inside have room for the whole leak, and it may have gone
 // on there until then.
 pub fn uncovered(
-  pieces: [Incident],
+  law: Frozen<Law>,
+  periods: ShortPeriods,
   inside: [Frozen<Reported>],
   readings: [Series],
 ) -> List<Incident> {
-  left = pieces.filter(piece => {
-    piece.size.at_least > inside.sum(inner => inner.amount_during(piece.period, readings))
+  pieces = periods.grown.map(period => incident_in(period, law, readings))
+  if inside.is_empty() { return pieces }
+
+  known = joined(pieces, readings).filter(leak => {
+    leak.size.at_least <= inside.sum(inner => inner.room_for(leak.period))
   })
 
-  if left.is_empty() or inside.is_empty() { return left }
-  joined(pieces, readings).flat_map(leak => {
-    is_known = leak.size.at_least <= inside.sum(inner => inner.room_for(leak.period))
-    overlapping(left, leak.period).filter(piece => {
-      not (is_known and inside.any(inner => inner.may_reach(piece, leak.period, readings)))
-    })
+  kept = pieces.filter(piece => {
+    piece.size.at_least > inside.sum(inner => inner.amount_during(piece.period, readings))
+      and not is_end_of(known, piece, inside, readings)
+  })
+
+  var parts = List<Incident>()
+  for period in periods.shortest {
+    is_told = inside.any(inner => any_overlaps(inner.incidents, period))
+      or any_overlaps(kept, period)
+      or any_overlaps(parts.last_items(1), period)
+    if is_told { continue }
+    part = incident_in(period, law, readings)
+    if not is_end_of(known, part, inside, readings) { parts.push(part) }
+  }
+
+  (kept + parts).sorted_by(piece => piece.period.from)
+}
+
+// Whether a piece may be the start or the end of one of these leaks, as it was reported inside.
+fn is_end_of(
+  leaks: [Incident],
+  piece: Incident,
+  inside: [Frozen<Reported>],
+  readings: [Series],
+) -> Bool {
+  overlapping(leaks, piece.period).any(leak => {
+    inside.any(inner => inner.may_reach(piece, leak.period, readings))
   })
 }
 
@@ -57,6 +83,10 @@ fn Reported.room_for(self, period: Period) -> i128 {
 // Whether a piece of a group's leak may be the start or the end of an incident during that leak.
 fn Reported.may_reach(self, piece: Incident, leak: Period, readings: [Series]) -> Bool {
   if @balance.most_lost(readings, piece.period) is some(most) and most < piece.size.at_least {
+    return false
+  }
+
+  if not @balance.terms.all(term => readings[term.counter].kept_running(piece.period)) {
     return false
   }
 
@@ -83,4 +113,8 @@ fn may_last(incident: Incident, time: Period, readings: [Series]) -> Bool {
 fn overlapping(incidents: [Incident], period: Period) -> [Incident] {
   rest = incidents[incidents.partition_point(incident => incident.period.to <= period.from)..]
   rest[..rest.partition_point(incident => incident.period.overlaps(period))]
+}
+
+fn any_overlaps(incidents: [Incident], period: Period) -> Bool {
+  not overlapping(incidents, period).is_empty()
 }

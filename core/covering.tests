@@ -1,5 +1,5 @@
-import ./incidents { incidents_of, joined }
-import ./samples { law_of, passing, place, seconds }
+import ./periods { short_periods }
+import ./samples { incidents_of, law_of, passing, place, seconds }
 
 // The periods that are left of a group's, when a place inside it has been reported. Both receive
 // 100 items every 10 s, lose these amounts of them, and have the place's buffer of 5.
@@ -8,7 +8,8 @@ fn left_over(by_place: [Int], by_group: [Int]) -> List<Period> {
   balance = place(0, 1, 5)
   pieces = incidents_of(law_of(balance), readings)
   inner = Reported { group: [0], balance, pieces, incidents: joined(pieces, readings) }
-  uncovered(incidents_of(law_of(place(0, 2, 5), 1), readings), [Frozen.of(inner)], readings)
+  group = place(0, 2, 5)
+  uncovered(law_of(group, 1), short_periods(group, readings), [Frozen.of(inner)], readings)
     .map(piece => piece.period)
 }
 

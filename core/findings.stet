@@ -5,9 +5,10 @@ import ./balance { Balance }
 import ./cells { Cell }
 import ./covering { Reported, uncovered }
 import ./groups { Group }
-import ./incidents { Incident, Law, incidents_of, joined, without_repeats }
+import ./incidents { Incident, Law, joined, without_repeats }
 import ./joining { join }
 import ./layout { Layout }
+import ./periods { short_periods }
 import ./problem { Problem }
 import ./report { Fault, Finding, Traffic }
 import ./series { Period, Series }
@@ -30,9 +31,10 @@ pub fn find(
   var by_first_cell = List.filled(cells.size, List<Frozen<Reported>>())
   for position, group in groups {
     balance = join(group.map(cell => cells[cell].balance), readings) else fail :ratios_too_large
-    shown = incidents_of(Frozen.of(Law { position, balance }), readings)
-    if shown.is_empty() { continue }
-    pieces = uncovered(shown, reported_inside(group, by_first_cell), readings)
+    periods = short_periods(balance, readings)
+    if periods.grown.is_empty() { continue }
+    law = Frozen.of(Law { position, balance })
+    pieces = uncovered(law, periods, reported_inside(group, by_first_cell), readings)
     if pieces.is_empty() { continue }
 
     edit same = by_places.get_or_insert(layout.named(nodes_of(group, cells)), [])

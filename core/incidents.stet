@@ -1,7 +1,6 @@
 // Joins the incidents that the readings can't tell from one leak that went on.
 
 import ./balance { Balance, Shortfall }
-import ./periods { short_periods }
 import ./series { Period, Series }
 
 // The balance of a group that's being tested, and the group's position among those that are.
@@ -10,10 +9,8 @@ pub data Law { position: Size, balance: Balance }
 pub data Incident { law: Frozen<Law>, period: Period, size: Shortfall }
 
 // The search only proposes periods. Each size comes from `shortfall`, which is proved.
-pub fn incidents_of(law: Frozen<Law>, readings: [Series]) -> List<Incident> {
-  short_periods(law.balance, readings).map(period => {
-    shown(law, period, readings) else panic("the search finds only short periods")
-  })
+pub fn incident_in(period: Period, law: Frozen<Law>, readings: [Series]) -> Incident {
+  shown(law, period, readings) else panic("the search finds only short periods")
 }
 
 fn shown(law: Frozen<Law>, period: Period, readings: [Series]) -> Incident? {

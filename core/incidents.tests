@@ -1,6 +1,6 @@
 import random
 import ./balance { Term }
-import ./samples { law_of, passing, place, read_at, read_every_10s, seconds }
+import ./samples { incidents_of, law_of, passing, place, read_at, read_every_10s, seconds }
 
 // Joins the given periods of a place that receives 100 items every 10 s, and loses these amounts.
 fn joining(buffer: Int, losses: [Int], periods: [Period]) -> List<Period> {

@@ -16,15 +16,21 @@ data Change { due: Size, last_start: Size, amount: i128? }
 // showed the loss, which is how closely the readings can place it.
 data Found { start: Size, end: Size, excess: i128, reach: Duration }
 
-// Returns periods that each show a loss, in order and without overlaps. Any other period that shows
-// one overlaps one of these.
-//
-// Each begins as the shortest period that shows a loss, and grows for as long as it finds more
-// within its reach. A steady leak can still make many, which incidents.stet joins.
-pub fn short_periods(balance: Balance, readings: [Series]) -> List<Period> {
+// Periods that each show a loss, in order.
+pub data ShortPeriods {
+  // Any period that shows a loss holds one of these. They may overlap.
+  shortest: List<Period> = [],
+
+  // Any period that shows a loss overlaps one of these, and they don't overlap each other. Each
+  // begins as a shortest one, and grows for as long as it finds more within its reach. A steady
+  // leak can still make many, which incidents.stet joins.
+  grown: List<Period> = [],
+}
+
+pub fn short_periods(balance: Balance, readings: [Series]) -> ShortPeriods {
   // Any amount may have left by an outflow that nobody counted.
   if balance.terms.any(term => term.factor < 0 and not readings[term.counter].is_counted()) {
-    return []
+    return ShortPeriods {}
   }
 
   moments = reading_moments(balance.terms, readings)
@@ -35,7 +41,8 @@ pub fn short_periods(balance: Balance, readings: [Series]) -> List<Period> {
     if changes.get(i + 1)?.due != change.due { search.try_end(change.due) }
   }
 
-  search.found.map(found => Period { from: moments[found.start], to: moments[found.end] })
+  grown = search.found.map(found => Period { from: moments[found.start], to: moments[found.end] })
+  ShortPeriods { shortest: search.shortest, grown }
 }
 
 fn reading_moments(terms: [Term], readings: [Series]) -> List<Moment> {
@@ -91,6 +98,7 @@ type Search {
 
   // An earlier start would take in an outflow that has no upper limit.
   first_start: Size = 0,
+  shortest: List<Period> = [],
   found: List<Found> = [],
 }
 
@@ -106,8 +114,15 @@ fn Search.apply(edit self, change: Change) {
 fn Search.excess(self, start: Size) -> i128 { @scores.get(start) - @capacity }
 
 fn Search.try_end(edit self, end: Size) {
+  latest = @scores.last_above(@capacity)
+  if latest is some(start)
+      and start >= @first_start
+      and @shortest.last_items(1).all(last => last.from < @moments[start]) {
+    @shortest.push(Period { from: @moments[start], to: @moments[end] })
+  }
+
   earliest = max(@first_start, @found.last()?.end else 0)
-  if @scores.last_above(@capacity) is some(start) and start >= earliest {
+  if latest is some(start) and start >= earliest {
     if not @extend_last(start, end, @excess(start)) {
       @found.push(@grown_back(start, end, earliest))
     }

@@ -5,7 +5,7 @@ import ./samples { place, read_at, read_every_10s, seconds }
 fn periods_with(buffer: Int, losses: [Int]) -> List<Period> {
   came = List.filled_by(losses.size + 1, i => 100 * i)
   went = List.filled_by(losses.size + 1, i => 100 * i - losses[..i].sum())
-  short_periods(place(0, 1, buffer), [read_every_10s(came), read_every_10s(went)])
+  short_periods(place(0, 1, buffer), [read_every_10s(came), read_every_10s(went)]).grown
 }
 
 test "separate incidents get a period each, and one that goes on gets one" {
@@ -31,7 +31,7 @@ test "a duplication doesn't hide the losses on either side of it" {
 
 test "a period stops at a restart of the outflow, and resumes after it" {
   readings = [read_every_10s([0, 100, 200, 300]), read_every_10s([0, 50, 10, 60])]
-  expect short_periods(place(0, 1, 0), readings) == [seconds(0, 10), seconds(20, 30)]
+  expect short_periods(place(0, 1, 0), readings).grown == [seconds(0, 10), seconds(20, 30)]
 }
 
 // Readings at random seconds below 16, of a counter that sometimes restarts.
@@ -56,13 +56,18 @@ test "the periods agree with trying every start and end" (seed: u32) {
 
   balance = Balance { terms, capacity: rng.below(10) }
 
-  periods = short_periods(balance, readings)
-  expect periods.all(period => balance.shortfall(readings, period) is not none)
-  for i in 1..periods.size { expect periods[i - 1].to <= periods[i].from }
+  ShortPeriods { shortest, grown } = short_periods(balance, readings)
+  expect (shortest + grown).all(period => balance.shortfall(readings, period) is not none)
+  for i in 1..grown.size { expect grown[i - 1].to <= grown[i].from }
+  for i in 1..shortest.size {
+    expect shortest[i - 1].from < shortest[i].from and shortest[i - 1].to < shortest[i].to
+  }
+
   for to in 0..17 {
     for from in -1..to {
       if balance.shortfall(readings, seconds(from, to)) is not none {
-        expect periods.any(period => period.overlaps(seconds(from, to)))
+        expect grown.any(period => period.overlaps(seconds(from, to)))
+        expect shortest.any(period => period.hull(seconds(from, to)) == seconds(from, to))
       }
     }
   }

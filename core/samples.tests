@@ -1,7 +1,8 @@
 // Shorthand for the tests of this folder, in which time is counted in seconds.
 
 import ./balance { Balance, Term, Worth }
-import ./incidents { Law }
+import ./incidents { Incident, Law, incident_in }
+import ./periods { short_periods }
 import ./series { Period, Sample, Series }
 
 pub fn seconds(from: Int, to: Int) -> Period {
@@ -49,4 +50,8 @@ pub fn junction(inflows: [Size], outflows: [Size]) -> Balance {
 
 pub fn law_of(balance: Balance, position: Size = 0) -> Frozen<Law> {
   Frozen.of(Law { position, balance })
+}
+
+pub fn incidents_of(law: Frozen<Law>, readings: [Series]) -> List<Incident> {
+  short_periods(law.balance, readings).grown.map(period => incident_in(period, law, readings))
 }

@@ -106,6 +106,29 @@ pub fn Series.steps(self) -> List<Period> {
   })
 }
 
+// The time from a period's start to the first reading, and from the last reading to its end.
+// Counters are read at different times, so each only counts if it's more than the longest step.
+pub fn Series.unread_ends(self, period: Period) -> (Period?, Period?) {
+  span = @span() else return (period, none)
+  if span.from <= period.from and period.to <= span.to { return (none, none) }
+  usual = @steps().map(step => step.to - step.from).max() else panic("a span has a step")
+  (
+    if span.from - period.from > usual {
+      Period { from: period.from, to: span.from }
+    } else {
+      none
+    },
+    if period.to - span.to > usual { Period { from: span.to, to: period.to } } else { none },
+  )
+}
+
+// Whether it was being read in the period, and didn't restart.
+pub fn Series.kept_running(self, period: Period) -> Bool {
+  span = @span() else return false
+  @unread_ends(period) is (none, none)
+    and (not span.overlaps(period) or @most_during(span.shared_with(period)) is not none)
+}
+
 pub fn Series.during(self, period: Period) -> Bounds {
   claim never panics
   claim 0 <= result.at_least <= (result.at_most else result.at_least)

@@ -5,6 +5,7 @@ import random { Rng }
 import reconciler {
   Connection, Counter, Fault, Period, Pipeline, Place, Ratio, Reading, Report, Stage,
 }
+import ./logbook { keeper }
 
 pub const ticks_per_minute = 6000
 
@@ -150,6 +151,16 @@ pub fn Flow.draw_readings(self, edit rng: Rng, minutes: Int, has_offsets: Bool) 
   }
 
   readings
+}
+
+// Starts a stage's counters again from zero at a tick.
+pub fn Flow.restart(self, edit readings: List<Reading>, stage: Str, tick: Int) {
+  values = @values(tick)
+  for edit reading in readings {
+    if keeper(reading.counter) == stage and reading.at.ms() > 10 * tick {
+      reading.value -= values[reading.counter]
+    }
+  }
 }
 
 pub fn Flow.report(self, readings: [Reading]) -> Report {

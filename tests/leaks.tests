@@ -132,3 +132,33 @@ test "a wider group goes on reporting a leak when the counters inside it stop" {
     "loss 40802..160602 at a -> b, b, b -> c in 24m..59m",
   ]
 }
+
+// Stages a and c are read on the minute, so their group sees the leak in one piece. The wobble of b
+// leaves room for 118,600 more items in the bounds of a -> b.
+fn report_beside_leak(b_last: Int, b_value: fn(Int) -> Int, c_value: fn(Int) -> Int) -> Report {
+  readings = scraped("a", 59, on_time, ms => flowing(1000, ms))
+    + scraped("b", b_last, wobbling, b_value)
+    + scraped("c", 59, on_time, c_value)
+  chain([stage("a", 100), stage("b", 100), stage("c", 100)], 500).reconcile(readings)
+}
+
+test "the rest of a leak is reported when the counters inside it stop, however wide its bounds" {
+  expect findings(report_beside_leak(23, ms => flowing(980, ms), ms => flowing(980, ms))) == [
+    "loss 27002..145602 at a -> b in 0m..23m",
+    "loss 40900..43100 at a -> b, b, b -> c in 24m..59m",
+  ]
+}
+
+test "a burst at a restart isn't hidden by the bounds of the leak around it" {
+  restart = 30 * minute + 55_000
+  report = report_beside_leak(
+    59,
+    ms => if ms < restart { flowing(980, ms) } else { 980 * (ms - restart) / 1000 },
+    ms => flowing(980, ms) - burst(40_000, 30, ms),
+  )
+  expect findings(report) == [
+    "loss 34202..152802 at a -> b in 0m..29m",
+    "loss 41300..43500 at a -> b, b, b -> c in 29m..31m",
+    "loss 33002..151602 at a -> b in 31m..59m",
+  ]
+}

@@ -33,7 +33,8 @@ pub fn Logbook.new(readings: [Reading]) -> Logbook {
   Logbook { by_counter }
 }
 
-fn keeper(counter: Counter) -> Text {
+// The stage that restarts with a counter.
+pub fn keeper(counter: Counter) -> Text {
   match counter {
     :received(stage) | :emitted(stage) | :discarded(stage) => stage
     :sent(stage, _) | :delivered(_, stage) => stage

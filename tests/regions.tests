@@ -94,12 +94,17 @@ pub fn Region.has_all(self, places: [Place]) -> Bool {
 
 // The bounds on a fault, or none if the readings can be explained without one.
 pub fn Region.size(self, fault: Fault, logbook: Logbook, period: Period) -> (Int, Int?)? {
-  sign = if fault is :loss { 1 } else { -1 }
-  excess = try @least_net(sign, logbook, period) - @capacity
+  excess = try @least_net(sign_of(fault), logbook, period) - @capacity
   if excess <= 0 { return none }
-  (smallest, largest) = (try @worths.min(), try @worths.max())
-  most = @least_net(-sign, logbook, period).map(net => (@capacity - net).ceil_div(smallest))
-  (excess.ceil_div(largest), most)
+  (excess.ceil_div(try @worths.max()), @at_most(fault, logbook, period))
+}
+
+pub fn Region.at_most(self, fault: Fault, logbook: Logbook, period: Period) -> Int? {
+  (@capacity - try @least_net(-sign_of(fault), logbook, period)).ceil_div(try @worths.min())
+}
+
+fn sign_of(fault: Fault) -> Int {
+  if fault is :loss { 1 } else { -1 }
 }
 
 fn Region.least_net(self, sign: Int, logbook: Logbook, period: Period) -> Int? {
