@@ -1,5 +1,6 @@
+import random
 import ./periods { short_periods }
-import ./samples { incidents_of, law_of, passing, place, seconds }
+import ./samples { incidents_of, law_of, passing, place, read_at, seconds }
 
 // The periods that are left of a group's, when a place inside it has been reported. Both receive
 // 100 items every 10 s, lose these amounts of them, and have the place's buffer of 5.
@@ -45,4 +46,131 @@ test "a burst beside a leak is kept if it's faster than the leak's upper bound a
 
 test "the end of a group's leak is kept if the counters inside show that it wasn't there" {
   expect left_over([10, 0, -1], [10, 0, 10]) == [seconds(20, 30)]
+}
+
+// NOTES.md's rules for leaving out, in its own words and with no searches.
+data Model { readings: List<Series>, inside: List<Reported>, leaks: List<Incident> }
+
+fn during(incidents: [Incident], period: Period) -> List<Incident> {
+  incidents.filter(incident => incident.period.overlaps(period))
+}
+
+fn Model.could_add_up_to(self, period: Period) -> i128 {
+  var total: i128 = 0
+  for inner in @inside {
+    times = [period] + during(inner.pieces, period).map(piece => piece.period)
+    (starts, ends) = (times.map(time => time.from).sorted(), times.map(time => time.to).sorted())
+    for incident in during(inner.incidents, period) {
+      time = Period {
+        from: max(starts[0], incident.period.from),
+        to: min(ends[ends.size - 1], incident.period.to),
+      }
+
+      least = inner.balance.shortfall(@readings, time)?.at_least else 0
+      total += inner.balance.most_lost(@readings, time) else least
+    }
+  }
+
+  total
+}
+
+fn Model.is_start_or_end(self, piece: Incident) -> Bool {
+  during(@leaks, piece.period).any(leak => {
+    known = @inside.flat_map(inner => during(inner.incidents, leak.period))
+    known.sum(each => each.size.at_most else each.size.at_least) >= leak.size.at_least
+      and @inside.any(inner => {
+        own = during(inner.incidents, leak.period)
+        before = own.filter(each => each.period.to <= piece.period.from).last_items(1)
+        after = own.filter(each => each.period.to > piece.period.from).first_items(1)
+        (before + after).any(each => @may_have_gone_on(each, piece))
+      })
+  })
+}
+
+fn Model.may_have_gone_on(self, incident: Incident, piece: Incident) -> Bool {
+  balance = incident.law.balance
+  most = incident.size.at_most else return false
+  if piece.size.at_least * incident.period.micros() > most * piece.period.micros() { return false }
+  if balance.most_lost(@readings, piece.period) is some(then) and then < piece.size.at_least {
+    return false
+  }
+
+  counters = balance.terms.map(term => @readings[term.counter])
+  if counters.any(series => restarts_or_stops(series, piece.period)) { return false }
+
+  gap = incident.period.gap_to(piece.period) else return true
+  counters.all(series => series.during(gap).at_most is not none)
+    and balance.most_lost(@readings, gap) is some(between)
+    and between * incident.period.micros() >= incident.size.at_least * gap.micros()
+}
+
+fn restarts_or_stops(series: Series, period: Period) -> Bool {
+  steps = series.steps()
+  longest = steps.map(step => step.to - step.from).max() else return true
+  steps.any(step => step.overlaps(period) and series.during(step).at_most is none)
+    or period.from + longest < steps[0].from
+    or steps[steps.size - 1].to + longest < period.to
+}
+
+// Three counters in a row, with now and then a leak or a burst in each place between them. They're
+// read in most of 80 seconds, seldom restart, and may start late or stop early.
+fn random_chain(edit rng: random.Rng) -> List<Series> {
+  var passed = List.filled(80, 20), readings = List<Series>()
+  for _ in 0..3 {
+    var samples = List<(Int, Int)>(), value = 1000, leak = 0
+    (first, last, rarity) =
+      (rng.below(1 << rng.below(6)), 80 - rng.below(1 << rng.below(6)), 1 + rng.below(12))
+    for second, edit items in passed {
+      value = items + if rng.below(100) == 0 { 0 } else { value }
+      if first <= second < last and rng.below(rarity + 1) > 0 { samples.push((second, value)) }
+      if rng.below(12) == 0 { leak = rng.below(4) }
+      items -= if rng.below(30) == 0 { 9 } else { leak }
+    }
+
+    readings.push(read_at(samples))
+  }
+
+  readings
+}
+
+// Returns how many pieces were kept whole, how many parts were kept, and how many ends weren't.
+fn compare_with_model(seed: Int) -> [Int; 3] {
+  var rng = random.new(seed)
+  readings = random_chain(edit rng)
+  buffers = [rng.below(8), rng.below(8)]
+  inside = List.filled_by(2, i => {
+    balance = place(i, i + 1, buffers[i])
+    pieces = incidents_of(law_of(balance, i), readings)
+    Reported { group: [i], balance, pieces, incidents: joined(pieces, readings) }
+  })
+
+  law = law_of(place(0, 2, buffers.sum()), 2)
+  periods = short_periods(law.balance, readings)
+  pieces = incidents_of(law, readings)
+  model = Model { readings, inside, leaks: joined(pieces, readings) }
+
+  var kept = pieces.filter(
+    piece => piece.size.at_least > model.could_add_up_to(piece.period)
+      and not model.is_start_or_end(piece)
+  )
+  whole_count = kept.size
+  var end_count = 0
+  for period in periods.shortest {
+    if not during(kept + inside.flat_map(inner => inner.incidents), period).is_empty() { continue }
+    part = incident_in(period, law, readings)
+    if model.is_start_or_end(part) { end_count += 1 } else { kept.push(part) }
+  }
+
+  expect uncovered(law, periods, inside.map(inner => Frozen.of(inner)), readings)
+    == kept.sorted_by(piece => piece.period.from)
+  [whole_count, kept.size - whole_count, end_count]
+}
+
+test "what's left out agrees with a plain model of the rules" (seed: u32) {
+  for i in 0..10 { _ = compare_with_model(10 * Int(seed) + i) }
+}
+
+test "the random chains do reach each of those rules" {
+  counts = List.filled_by(200, compare_with_model)
+  for rule in 0..3 { expect counts.count(each => each[rule] > 0) >= 5 }
 }
