@@ -41,6 +41,9 @@ pub data Reading { counter: Counter, at: Moment, value: Int, restarted: Bool = f
 // takes one of those counters.
 pub type Place = stage(Text) | connection(Text, Text) | entry(Text) | exit(Text)
 
+// A broadcast has an exit for each connection, and `branch` is the stage that it leads to.
+pub data Site { place: Place, branch: Text? = none }
+
 // The name of the stage that keeps the counter.
 pub fn Counter.stage(self) -> Str {
   match self {

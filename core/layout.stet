@@ -1,8 +1,8 @@
 // Numbers a pipeline's sites and counters, and turns those numbers back into places.
 
 import ./balance { Balance, Term }
-import ./description { Connection, Counter, Place, Stage }
-import ./ledgers { Ledger, Site, ledgers_of }
+import ./description { Connection, Counter, Place, Site, Stage }
+import ./ledgers { Ledger, ledgers_of }
 import ./problem { Problem }
 
 // Places are listed in order of `rank`. An entry or an exit also has the nodes of the connections

@@ -1,0 +1,86 @@
+// The words of the package's main claim: what may really have happened in a pipeline. Nothing here
+// runs, and it calls none of the code that it judges.
+
+import ./description { Connection, Counter, Place, Site, Stage }
+import ./report { Fault }
+import ./series { Period, passed }
+
+// One item that was lost or duplicated. In a stage, it's either an input or an output.
+pub data Mishap { fault: Fault, site: Site, is_output: Bool }
+
+// When each item ever passed each counter, and all that went wrong in one period.
+pub data Story { passages: Map<Counter, List<Moment>>, period: Period, mishaps: List<Mishap> }
+
+pub spec fn Story.history(self, counter: Counter) -> [Moment] { @passages.get(counter) else [] }
+
+pub spec fn Story.items(self, counter: Counter) -> Int {
+  passed(@history(counter), @period.from, @period.to)
+}
+
+pub spec fn Story.faults(self, fault: Fault, site: Site) -> Int {
+  @mishaps.count(each => each.fault == fault and each.site == site)
+}
+
+// How many more items were lost than duplicated at a site.
+pub spec fn Story.missing(self, site: Site) -> Int {
+  @faults(:loss, site) - @faults(:duplication, site)
+}
+
+pub spec fn Story.faults_of_outputs(self, fault: Fault, site: Site) -> Int {
+  @mishaps.count(each => each.fault == fault and each.site == site and each.is_output)
+}
+
+// Whether every item is accounted for, and no buffer grew or shrank by more than its limit.
+pub spec fn Story.fits_description(self, stages: [Stage], connections: [Connection]) -> Bool {
+  (every link in connections { @fits_connection(link) }) and every stage in stages {
+    @fits_stage(stage)
+      and @fits_entry(stage.name, connections.filter(link => link.to == stage.name))
+      and @fits_exit(stage, connections.filter(link => link.from == stage.name))
+  }
+}
+
+pub spec fn Story.fits_connection(self, link: Connection) -> Bool {
+  queued = @items(:sent(link.from, link.to))
+    - @items(:delivered(link.from, link.to))
+    - @missing(Site { place: :connection(link.from, link.to) })
+  -link.buffer <= queued <= link.buffer
+}
+
+// What a stage holds is counted as it was received, so both sides are multiplied by the ratio.
+pub spec fn Story.fits_stage(self, stage: Stage) -> Bool {
+  site = Site { place: :stage(stage.name) }
+  outputs_missing = @faults_of_outputs(:loss, site) - @faults_of_outputs(:duplication, site)
+  discarded = if stage.may_discard { @items(:discarded(stage.name)) } else { 0 }
+  kept = @items(:received(stage.name)) - discarded - (@missing(site) - outputs_missing)
+  made = @items(:emitted(stage.name)) + outputs_missing
+  held = kept * stage.ratio.outputs - made * stage.ratio.inputs
+  -stage.buffer * stage.ratio.outputs <= held <= stage.buffer * stage.ratio.outputs
+}
+
+pub spec fn Story.fits_entry(self, stage: Text, links: [Connection]) -> Bool {
+  links.is_empty()
+    or links.sum(link => @items(:delivered(link.from, link.to)))
+      == @items(:received(stage)) + @missing(Site { place: :entry(stage) })
+}
+
+pub spec fn Story.fits_exit(self, stage: Stage, links: [Connection]) -> Bool {
+  match stage.fan_out {
+    :split => links.is_empty() or @shares_out(stage.name, none, links)
+    :broadcast => every link in links { @shares_out(stage.name, link.to, [link]) }
+  }
+}
+
+pub spec fn Story.shares_out(self, stage: Text, branch: Text?, links: [Connection]) -> Bool {
+  @items(:emitted(stage))
+    == links.sum(link => @items(:sent(link.from, link.to)))
+      + @missing(Site { place: :exit(stage), branch })
+}
+
+// Whether a connection arrives at this entry, or leaves by this exit.
+pub spec fn meets(site: Site, link: Connection) -> Bool {
+  match site.place {
+    :entry(stage) => link.to == stage
+    :exit(stage) => link.from == stage and (site.branch is none or site.branch == link.to)
+    :stage(_) | :connection(_, _) => false
+  }
+}
