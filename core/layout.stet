@@ -1,9 +1,12 @@
 // Numbers a pipeline's sites and counters, and turns those numbers back into places.
 
-import ./balance { Balance, Term }
+part layout_proof
+
+import ./balance { Balance, Term, net }
 import ./description { Connection, Counter, Place, Site, Stage }
-import ./ledgers { Ledger, ledgers_of }
+import ./ledgers { Flow, Ledger, ledgers_of }
 import ./problem { Problem }
+import ./story { Story, is_among, meets }
 
 // Places are listed in order of `rank`. An entry or an exit also has the nodes of the connections
 // that meet there.
@@ -15,31 +18,79 @@ pub type Layout {
   pub readonly counters: List<Counter>,
   positions: Map<Counter, Size>,
 }
-
-pub fn Layout.new(stages: [Stage], connections: [Connection]) -> Layout fails Problem {
-  ledgers = ledgers_of(stages, connections)
-  var sites = Map<Site, Size>(), counters = List<Counter>(), positions = Map<Counter, Size>()
-  for node, ledger in ledgers {
-    if sites.put(ledger.site, node) is not none { fail :repeated_place(ledger.site.place) }
-    for flow in ledger.flows {
-      if positions.has(flow.counter) { continue }
-      positions[flow.counter] = counters.size
-      counters.push(flow.counter)
-    }
+  claim is_index(@positions, @counters)
+  claim every j in 0..@nodes.size {
+    every i in 0..j { @nodes[i].site != @nodes[j].site }
   }
 
+pub fn Layout.new(stages: [Stage], connections: [Connection]) -> Layout fails Problem {
+  claim if succeeds { result.follows_from(stages, connections) }
+
+  ledgers = ledgers_of(stages, connections)
+  sites = site_positions(ledgers)
+  (counters, positions) = counters_of(ledgers)
   var order = Map<Text, Int>()
   for i, stage in stages { order[stage.name] = i }
-  nodes = ledgers.map(ledger => Node {
-    site: ledger.site,
-    rank: rank(ledger.site.place, order),
-    balance: numbered(ledger, positions),
-    connections: ledger.connections.map(
-      link => sites[Site { place: :connection(link.from, link.to) }]
-    ),
-  })
 
-  Layout { nodes, counters, positions }
+  var nodes = List<Node>()
+  for i, ledger in ledgers {
+    invariant nodes.size == i
+    invariant every k in 0..i {
+      nodes[k].site == ledgers[k].site and is_numbered(nodes[k], ledgers[k], sites, counters)
+    }
+
+    nodes.push(Node {
+      site: ledger.site,
+      rank: rank(ledger.site.place, order),
+      balance: numbered(ledger, positions),
+      connections: ledger.connections.map(
+        link => sites[Site { place: :connection(link.from, link.to) }]
+      ),
+    })
+  }
+
+  layout = Layout { nodes, counters, positions }
+  prove every k, node in layout.nodes { layout.node_follows_from(node, stages, connections) } by {
+    numbering_keeps_the_law(layout, node, ledgers[k], sites, stages, connections)
+  }
+
+  layout
+}
+
+fn site_positions(ledgers: [Ledger]) -> Map<Site, Size> fails Problem {
+  claim if succeeds {
+    every i, ledger in ledgers { result.get(ledger.site) == i }
+  }
+
+  claim if succeeds {
+    every site, i in result { i < ledgers.size and ledgers[i].site == site }
+  }
+
+  var sites = Map<Site, Size>()
+  for node, ledger in ledgers {
+    invariant every i in 0..node { sites.get(ledgers[i].site) == i }
+    invariant every site, i in sites { i < node and ledgers[i].site == site }
+
+    if sites.put(ledger.site, node) is not none { fail :repeated_place(ledger.site.place) }
+  }
+
+  sites
+}
+
+// The counters in the order of their first mention, and each one's position.
+fn counters_of(ledgers: [Ledger]) -> (List<Counter>, Map<Counter, Size>) {
+  claim is_index(result.1, result.0)
+
+  var counters = List<Counter>(), positions = Map<Counter, Size>()
+  for flow in ledgers.flat_map(ledger => ledger.flows) {
+    invariant is_index(positions, counters)
+
+    if positions.has(flow.counter) { continue }
+    positions[flow.counter] = counters.size
+    counters.push(flow.counter)
+  }
+
+  (counters, positions)
 }
 
 fn numbered(ledger: Ledger, positions: Map<Counter, Size>) -> Balance {
@@ -61,16 +112,38 @@ fn rank(place: Place, order: Map<Text, Int>) -> Int {
   }
 }
 
-pub fn Layout.position_of(self, counter: Counter) -> Size? { try @positions.get(counter) }
+pub fn Layout.position_of(self, counter: Counter) -> Size? {
+  claim every i, each in @counters { (result == i) == (each == counter) }
+  claim if result is some(i) { i < @counters.size }
+
+  try @positions.get(counter)
+}
 
 // The places of some nodes, in the order of the description.
 pub fn Layout.places_of(self, nodes: [Size]) -> List<Place> {
+  require every node in nodes { node < @nodes.size }
+
+  claim every place in result {
+    any node in nodes { @nodes[node].site.place == place }
+  }
+
+  claim every node in nodes {
+    if @is_named(node, nodes) { result.has(@nodes[node].site.place) }
+  }
+
   in_order = @named(nodes).sorted_by(node => @nodes[node].rank)
   Set.of(in_order.map(node => @nodes[node].site.place)).keys()
 }
 
 // Leaves out an entry or an exit that goes without saying, as all of its connections are there.
 pub fn Layout.named(self, nodes: [Size]) -> List<Size> {
+  require every node in nodes { node < @nodes.size }
+
+  claim every node in result { nodes.has(node) }
+  claim every node in nodes {
+    if @is_named(node, nodes) { result.has(node) }
+  }
+
   members = Set.of(nodes)
   nodes.sorted().filter(node => {
     connections = @nodes[node].connections

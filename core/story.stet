@@ -84,3 +84,12 @@ pub spec fn meets(site: Site, link: Connection) -> Bool {
     :stage(_) | :connection(_, _) => false
   }
 }
+
+// Whether a finding in these places takes in a site. An entry or an exit goes without saying if all
+// of its connections are there.
+pub spec fn is_among(site: Site, places: [Place], connections: [Connection]) -> Bool {
+  places.has(site.place)
+    or (site.place is :entry(_) | :exit(_) and every link in connections {
+      if meets(site, link) { places.has(:connection(link.from, link.to)) }
+    })
+}
