@@ -15,7 +15,7 @@ pub spec fn could_read(history: [Moment], samples: [Sample]) -> Bool {
   }
 }
 
-spec fn could_step(before: Sample, after: Sample, items: Int) -> Bool {
+pub spec fn could_step(before: Sample, after: Sample, items: Int) -> Bool {
   ran_on = after.restart is not :reported and after.value == before.value + items
   may_have_restarted = after.restart is not :not_reported or after.value < before.value
   items >= 0 and (ran_on or (may_have_restarted and after.value <= items))

@@ -1,7 +1,7 @@
 // The words of the package's main claim: what may really have happened in a pipeline. Nothing here
 // runs, and it calls none of the code that it judges.
 
-import ./description { Connection, Counter, Place, Site, Stage }
+import ./description { Connection, Counter, Place, Reading, Site, Stage }
 import ./report { Fault }
 import ./series { Period, passed }
 
@@ -74,6 +74,59 @@ pub spec fn Story.shares_out(self, stage: Text, branch: Text?, links: [Connectio
   @items(:emitted(stage))
     == links.sum(link => @items(:sent(link.from, link.to)))
       + @missing(Site { place: :exit(stage), branch })
+}
+
+// Whether every counter could have given its readings. From one to the next it either ran on, or
+// restarted and counted again from zero, having lost any amount.
+pub spec fn Story.fits_readings(self, readings: [Reading]) -> Bool {
+  every before in readings {
+    every after in readings {
+      if are_successive(before, after, readings) { @fits_step(before, after, readings) }
+    }
+  }
+}
+
+pub spec fn Story.fits_step(self, before: Reading, after: Reading, readings: [Reading]) -> Bool {
+  items = passed(@history(after.counter), before.at, after.at)
+  is_known = is_marked(after.counter, after.at, readings)
+  ran_on = not is_known and after.value == before.value + items
+  may_have_restarted = is_known or has_fall(keeper(after.counter), before.at, after.at, readings)
+  ran_on or (may_have_restarted and after.value <= items)
+}
+
+pub spec fn are_successive(before: Reading, after: Reading, readings: [Reading]) -> Bool {
+  before.counter == after.counter and before.at < after.at and every other in readings {
+    other.counter != after.counter or not (before.at < other.at < after.at)
+  }
+}
+
+pub spec fn is_marked(counter: Counter, at: Moment, readings: [Reading]) -> Bool {
+  any each in readings { each.counter == counter and each.at == at and each.restarted }
+}
+
+// Whether one of a stage's counters fell without a mark, at a time that overlaps this one.
+pub spec fn has_fall(stage: Text, from: Moment, to: Moment, readings: [Reading]) -> Bool {
+  any before in readings {
+    any after in readings {
+      is_fall(before, after, readings)
+        and keeper(after.counter) == stage
+        and before.at < to
+        and from < after.at
+    }
+  }
+}
+
+pub spec fn is_fall(before: Reading, after: Reading, readings: [Reading]) -> Bool {
+  are_successive(before, after, readings)
+    and after.value < before.value
+    and not is_marked(after.counter, after.at, readings)
+}
+
+pub spec fn keeper(counter: Counter) -> Text {
+  match counter {
+    :received(stage) | :emitted(stage) | :discarded(stage) => stage
+    :sent(stage, _) | :delivered(_, stage) => stage
+  }
 }
 
 // Whether a connection arrives at this entry, or leaves by this exit.

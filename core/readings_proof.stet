@@ -1,0 +1,211 @@
+// Proves that each series bounds its counter's traffic in every story that fits the user's
+// readings.
+
+part of readings
+
+pub spec fn bounds_every_story(series: Series, counter: Counter, readings: [Reading]) -> Bool {
+  every story: Story {
+    if story.fits_readings(readings) { series.during(story.period).allows(story.items(counter)) }
+  }
+}
+
+spec fn is_in_order(samples: [Sample]) -> Bool {
+  every j in 0..samples.size {
+    every i in 0..j { samples[i].at < samples[j].at }
+  }
+}
+
+// Whether the samples say all that a counter's readings do, and nothing else.
+spec fn has_readings(samples: [Sample], counter: Counter, readings: [Reading]) -> Bool {
+  (every reading in readings {
+    if reading.counter == counter {
+      any sample in samples {
+        sample.at == reading.at
+          and sample.value == reading.value
+          and (sample.restart is :reported or not reading.restarted)
+      }
+    }
+  })
+    and every sample in samples {
+      sample.restart is not :possible and any reading in readings {
+        reading.counter == counter
+          and reading.at == sample.at
+          and reading.value == sample.value
+          and (reading.restarted or sample.restart is :not_reported)
+      }
+    }
+}
+
+spec fn says_the_same(merged: [Sample], samples: [Sample]) -> Bool {
+  (every sample in merged { samples.has(sample) }) and every sample in samples {
+    any each in merged {
+      each.at == sample.at
+        and each.value == sample.value
+        and (each.restart is :reported or sample.restart is not :reported)
+    }
+  }
+}
+
+spec fn are_samples_of(samples: [List<Sample>], layout: Layout, readings: [Reading]) -> Bool {
+  samples.size == layout.counters.size
+    and (every reading in readings { layout.counters.has(reading.counter) })
+    and every c, own in samples {
+      is_in_order(own) and has_readings(own, layout.counters[c], readings)
+    }
+}
+
+spec fn has_falls(periods: [Period], samples: [Sample]) -> Bool {
+  every i in 1..samples.size {
+    if samples[i].value < samples[i - 1].value and samples[i].restart is :not_reported {
+      any period in periods {
+        period.from == samples[i - 1].at and period.to == samples[i].at
+      }
+    }
+  }
+}
+
+spec fn has_falls_of(stage: Text, periods: [Period], readings: [Reading]) -> Bool {
+  every before in readings {
+    every after in readings {
+      if is_fall(before, after, readings) and keeper(after.counter) == stage {
+        any period in periods { period.from == before.at and period.to == after.at }
+      }
+    }
+  }
+}
+
+spec fn only_adds_doubt(doubted: [Sample], samples: [Sample]) -> Bool {
+  doubted.size == samples.size and every i, sample in samples {
+    doubted[i].at == sample.at
+      and doubted[i].value == sample.value
+      and (doubted[i].restart == sample.restart
+        or (sample.restart is :not_reported and doubted[i].restart is :possible))
+  }
+}
+
+// Whether each step that overlaps a fall allows for a restart.
+spec fn is_doubted(samples: [Sample], fall: Period) -> Bool {
+  every i in 1..samples.size {
+    if samples[i - 1].at < fall.to and fall.from < samples[i].at {
+      samples[i].restart is not :not_reported
+    }
+  }
+}
+
+proof fn falls_are_found(
+  layout: Layout,
+  readings: [Reading],
+  samples: [List<Sample>],
+  stage: Text,
+  periods: [Period],
+) {
+  require are_samples_of(samples, layout, readings)
+  require every c, counter in layout.counters {
+    if keeper(counter) == stage { has_falls(periods, samples[c]) }
+  }
+
+  claim has_falls_of(stage, periods, readings)
+
+  prove every before in readings {
+    every after in readings {
+      if is_fall(before, after, readings) and keeper(after.counter) == stage {
+        any period in periods { period.from == before.at and period.to == after.at }
+      }
+    }
+  } by {
+    if layout.counters.find(after.counter) is some(c) {
+      fall_is_found(before, after, readings, samples[c], periods)
+    }
+  }
+}
+
+proof fn fall_is_found(
+  before: Reading,
+  after: Reading,
+  readings: [Reading],
+  samples: [Sample],
+  periods: [Period],
+) {
+  require readings.has(before), readings.has(after), is_fall(before, after, readings)
+  require is_in_order(samples),
+    has_readings(samples, after.counter, readings),
+    has_falls(periods, samples)
+
+  claim any period in periods { period.from == before.at and period.to == after.at }
+
+  if samples.find_where(each => each.at == before.at) is some(i)
+      and samples.find_where(each => each.at == after.at) is some(j) {
+    prove i < j
+    prove samples[j - 1].at == before.at
+    prove samples[j - 1].value == before.value and samples[j].value == after.value
+    prove samples[j].restart is :not_reported
+  }
+}
+
+proof fn series_bounds_every_story(
+  series: Series,
+  samples: [Sample],
+  doubted: [Sample],
+  periods: [Period],
+  counter: Counter,
+  readings: [Reading],
+) {
+  require is_in_order(samples), has_readings(samples, counter, readings)
+  require has_falls_of(keeper(counter), periods, readings)
+  require only_adds_doubt(doubted, samples), every fall in periods { is_doubted(doubted, fall) }
+  require records(series.points, doubted)
+
+  claim bounds_every_story(series, counter, readings)
+
+  prove every story: Story {
+    if story.fits_readings(readings) { series.during(story.period).allows(story.items(counter)) }
+  } by {
+    prove every i in 1..doubted.size {
+      could_step(
+        doubted[i - 1],
+        doubted[i],
+        passed(story.history(counter), doubted[i - 1].at, doubted[i].at),
+      )
+    } by {
+      step_fits(story, samples, doubted, i, periods, counter, readings)
+    }
+
+    bounds_hold(series, doubted, story.history(counter), story.period)
+  }
+}
+
+proof fn step_fits(
+  story: Story,
+  samples: [Sample],
+  doubted: [Sample],
+  i: Int,
+  periods: [Period],
+  counter: Counter,
+  readings: [Reading],
+) {
+  require 1 <= i < samples.size, story.fits_readings(readings)
+  require is_in_order(samples), has_readings(samples, counter, readings)
+  require has_falls_of(keeper(counter), periods, readings)
+  require only_adds_doubt(doubted, samples), every fall in periods { is_doubted(doubted, fall) }
+
+  claim could_step(
+    doubted[i - 1],
+    doubted[i],
+    passed(story.history(counter), doubted[i - 1].at, doubted[i].at),
+  )
+
+  (first, second) = (samples[i - 1], samples[i])
+  if readings.first_where(
+    each => each.counter == counter and each.at == first.at and each.value == first.value
+  ) is some(before)
+      and readings.first_where(
+        each => each.counter == counter and each.at == second.at and each.value == second.value
+      ) is some(after) {
+    prove are_successive(before, after, readings)
+    prove story.fits_step(before, after, readings)
+    prove is_marked(counter, after.at, readings) == (doubted[i].restart is :reported)
+    prove if has_fall(keeper(counter), before.at, after.at, readings) {
+      doubted[i].restart is not :not_reported
+    }
+  }
+}
