@@ -6,15 +6,17 @@
 pub module
 
 import ./core/advice { blind_spots, weak_counters }
+import ./core/balance { is_possible }
 import ./core/cells { cells_of }
 import ./core/description
-import ./core/findings { find, node_balances }
+import ./core/findings { Description, cells_keep_the_laws, find, is_true, node_balances }
 import ./core/groups { choose_groups, work_of }
 import ./core/layout { Layout }
 import ./core/problem
-import ./core/readings { to_series }
+import ./core/readings { bounds_every_story, to_series }
 import ./core/report
 import ./core/series
+import ./core/story { Story }
 
 pub type Stage = description.Stage
 pub type Ratio = description.Ratio
@@ -36,12 +38,22 @@ pub type Problem = problem.Problem
 pub const default_max_work = 50_000_000
 
 // A description that has been checked. It can reconcile any number of sets of readings.
-pub type Pipeline { layout: Layout }
+pub type Pipeline { layout: Layout, description: ProofOnly<Description> }
+  claim @layout.follows_from(@description.stages, @description.connections)
+
+pub spec fn Pipeline.is_described_by(self, stages: [Stage], connections: [Connection]) -> Bool {
+  @description.stages == stages and @description.connections == connections
+}
 
 // A stage with no connection into it receives from outside, and one with none out emits to outside.
 // Connections may fork, merge and loop.
 pub fn Pipeline.new(stages: [Stage], connections: [Connection]) -> Pipeline fails Problem {
-  Pipeline { layout: Layout(stages, connections) }
+  claim if succeeds { result.is_described_by(stages, connections) }
+
+  Pipeline {
+    layout: Layout(stages, connections),
+    description: proof_only(Description { stages, connections }),
+  }
 }
 
 // Finds the losses and duplications that nothing else can explain, and says where another counter
@@ -51,11 +63,27 @@ pub fn Pipeline.new(stages: [Stage], connections: [Connection]) -> Pipeline fail
 // so `max_work` limits roughly how many readings are searched in those, for each kind of fault.
 pub fn Pipeline.reconcile(self, readings: [Reading], max_work: Size = default_max_work) -> Report
     fails Problem {
+  // Whatever really happened, if it fits the description and the readings, each finding is true.
+  claim if succeeds {
+    every finding in result.findings {
+      every story: Story {
+        if story.period == finding.period
+            and story.fits_description(@description.stages, @description.connections)
+            and story.fits_readings(readings) {
+          story.bears_out(finding, @description.stages, @description.connections)
+        }
+      }
+    }
+  }
+
   counts = to_series(@layout, readings)
   var found = List<Finding>(), blind = List<Advice>(), is_exhaustive = true
   for fault in Fault.all {
+    invariant every finding in found { is_true(finding, @layout, counts) }
+
     nodes = node_balances(@layout, fault)
     cells = cells_of(nodes, counts) else fail :ratios_too_large
+    proof cells_keep_the_laws(cells, nodes, @layout, counts, fault)
     balances = cells.map(cell => cell.balance)
     choice = choose_groups(balances, max_work, group => work_of(group, balances, counts))
     found.append(find(@layout, counts, fault, cells, choice.groups))
@@ -64,5 +92,10 @@ pub fn Pipeline.reconcile(self, readings: [Reading], max_work: Size = default_ma
   }
 
   found.sort_by(finding => finding.period.from)
+  prove every finding in found { is_true(finding, @layout, counts) }
+  prove every story: Story {
+    if story.fits_readings(readings) { is_possible(@layout.traffic(story), counts, story.period) }
+  }
+
   Report { findings: found, advice: blind + weak_counters(@layout, counts, blind), is_exhaustive }
 }

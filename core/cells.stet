@@ -9,9 +9,31 @@ import ./series { Series }
 // Nodes that have to be tested as one, because the counters between them have no readings.
 pub data Cell { nodes: List<Size>, balance: Balance }
 
+pub spec fn Cell.is_joined_from(self, nodes: [Balance], readings: [Series]) -> Bool {
+  @nodes.size > 0
+    and (every node in @nodes { node < nodes.size })
+    and @nodes.all_distinct(node => node)
+    and join(@nodes.map(node => nodes[node]), readings) == @balance
+}
+
+// Whether no node is in two cells, or twice in one.
+pub spec fn are_disjoint(cells: [Cell]) -> Bool {
+  every j, cell in cells {
+    cell.nodes.all_distinct(node => node) and every i in 0..j {
+      every node in cell.nodes { not cells[i].nodes.has(node) }
+    }
+  }
+}
+
 // Returns the cells of the nodes that aren't blind, or none if a cell's ratios are too large to
 // join.
 pub fn cells_of(nodes: [Balance], readings: [Series]) -> List<Cell>? {
+  claim if result is some(cells) {
+    every cell in cells { cell.is_joined_from(nodes, readings) }
+  }
+
+  claim if result is some(cells) { are_disjoint(cells) }
+
   is_blind = blind_nodes(nodes, readings)
   var merged = graph.UnionFind.new()
   for counter, crossing in crossings(nodes) {
@@ -25,12 +47,24 @@ pub fn cells_of(nodes: [Balance], readings: [Series]) -> List<Cell>? {
   }
 
   var members = Map<Size, List<Size>>()
-  for node, root in merged.labels(nodes.size) {
+  roots = merged.labels(nodes.size)
+  for node, root in roots {
+    invariant every key, inside in members {
+      inside.all_distinct(each => each)
+        and every each in inside { each < node and roots[each] == key }
+    }
+
     if not is_blind[node] { members.get_or_insert(root, []).push(node) }
   }
 
   var cells = List<Cell>()
   for _, inside in members {
+    invariant every cell in cells { cell.is_joined_from(nodes, readings) }
+    invariant are_disjoint(cells)
+    invariant every cell in cells {
+      every node in cell.nodes { node < roots.size and not _rest.has(roots[node]) }
+    }
+
     cells.push(Cell { nodes: inside, balance: try join(inside.map(node => nodes[node]), readings) })
   }
 

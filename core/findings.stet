@@ -1,24 +1,50 @@
 // Tests groups from the smallest up, and reports each shortfall that smaller groups don't cover.
 
+part findings_proof
+
 import ./advice { would_narrow }
-import ./balance { Balance }
-import ./cells { Cell }
+import ./balance { Balance, is_possible, reversing_swaps_the_faults, shortfall_is_real }
+import ./cells { Cell, are_disjoint }
 import ./covering { Reported, uncovered }
-import ./groups { Group }
+import ./description { Connection, Site, Stage }
+import ./groups { Group, has_no_repeats }
 import ./incidents { Incident, Law, joined, without_repeats }
-import ./joining { join }
+import ./joining { join, joining_adds_the_faults }
 import ./layout { Layout }
 import ./periods { short_periods }
 import ./problem { Problem }
 import ./report { Fault, Finding, Traffic }
 import ./series { Period, Series }
+import ./story { Story, is_among, is_broadcast_exit }
 
 // The balances of the layout's nodes, turned so that this kind of fault looks like a loss.
 pub fn node_balances(layout: Layout, fault: Fault) -> List<Balance> {
-  layout.nodes.map(node => if fault is :loss { node.balance } else { node.balance.reversed() })
+  claim result.size == layout.nodes.size
+  claim every node, balance in result { is_law_of(balance, [node], layout, fault) }
+
+  var balances = List<Balance>()
+  for position, node in layout.nodes {
+    invariant balances.size == position
+    invariant every done, balance in balances { is_law_of(balance, [done], layout, fault) }
+
+    balance = if fault is :loss { node.balance } else { node.balance.reversed() }
+    prove every story: Story {
+      if obeys(story, layout) { holds_for(balance, [position], layout, fault, story) }
+    } by {
+      reversing_swaps_the_faults(
+        node.balance,
+        layout.traffic(story),
+        story.faults(:loss, node.site),
+        story.faults(:duplication, node.site),
+      )
+    }
+
+    balances.push(balance)
+  }
+
+  balances
 }
 
-// The cells have to be made from `node_balances` for the same fault.
 pub fn find(
   layout: Layout,
   readings: [Series],
@@ -26,6 +52,85 @@ pub fn find(
   cells: [Cell],
   groups: [Group],
 ) -> List<Finding> fails Problem {
+  proved require every cell in cells { is_law_of(cell.balance, cell.nodes, layout, fault) }
+  proved require are_disjoint(cells), every group in groups { has_no_repeats(group) }
+
+  claim if succeeds {
+    every finding in result { is_true(finding, layout, readings) }
+  }
+
+  claim if succeeds {
+    every finding in result {
+      finding.fault == fault
+        and any group in groups { is_shortfall_of(group, finding, layout, readings, cells) }
+    }
+  }
+
+  var findings = List<Finding>()
+  for incident in search(layout, readings, cells, groups) {
+    invariant every finding in findings { is_true(finding, layout, readings) }
+    invariant every finding in findings {
+      finding.fault == fault
+        and any group in groups { is_shortfall_of(group, finding, layout, readings, cells) }
+    }
+
+    finding =
+      finding_in(groups[incident.law.position], incident.period, layout, readings, fault, cells)
+    findings.push(finding else panic("the search keeps only short periods"))
+  }
+
+  findings
+}
+
+// The search only proposes a group and a period. All that a finding says is worked out from those
+// here, so that no change to the search can make a finding false.
+fn finding_in(
+  group: Group,
+  period: Period,
+  layout: Layout,
+  readings: [Series],
+  fault: Fault,
+  cells: [Cell],
+) -> Finding? {
+  proved require every cell in cells { is_law_of(cell.balance, cell.nodes, layout, fault) }
+  proved require are_disjoint(cells), has_no_repeats(group)
+
+  claim if result is some(finding) { is_true(finding, layout, readings) }
+  claim if result is some(finding) {
+    finding.fault == fault and is_shortfall_of(group, finding, layout, readings, cells)
+  }
+
+  nodes = nodes_of(group, cells)
+  balance = try join(group.map(cell => cells[cell].balance), readings)
+  size = try balance.shortfall(readings, period)
+  finding = Finding {
+    fault,
+    places: layout.places_of(nodes),
+    period,
+    at_least: size.at_least,
+    at_most: size.at_most,
+    evidence: evidence(layout, readings, balance, period),
+    would_narrow: would_narrow(layout, readings, nodes, period),
+  }
+
+  proof nodes_are_flattened(group, cells)
+  proof nodes_are_distinct(group, cells)
+  proof joining_keeps_the_laws(
+    balance,
+    group.map(cell => cells[cell].balance),
+    group.map(cell => cells[cell].nodes),
+    nodes,
+    layout,
+    readings,
+    fault,
+  )
+  proof shortfall_is_true(finding, balance, nodes, layout, readings)
+  finding
+}
+
+// The incidents to report, in the order of their groups.
+fn search(layout: Layout, readings: [Series], cells: [Cell], groups: [Group]) -> List<Incident>
+    fails Problem {
   // An entry or an exit often goes without saying, so several groups can have the same places.
   var by_places = Map<List<Size>, List<Incident>>()
   var by_first_cell = List.filled(cells.size, List<Frozen<Reported>>())
@@ -44,18 +149,7 @@ pub fn find(
   }
 
   all = by_places.values().flat_map(incidents => without_repeats(incidents, readings))
-  all.sorted_by(incident => incident.law.position).map(incident => {
-    nodes = nodes_of(groups[incident.law.position], cells)
-    Finding {
-      fault,
-      places: layout.places_of(nodes),
-      period: incident.period,
-      at_least: incident.size.at_least,
-      at_most: incident.size.at_most,
-      evidence: evidence(layout, readings, incident.law.balance, incident.period),
-      would_narrow: would_narrow(layout, readings, nodes, incident.period),
-    }
-  })
+  all.sorted_by(incident => incident.law.position)
 }
 
 // Two pieces aren't successive if another finding in their places comes between them.
@@ -78,6 +172,8 @@ fn reported_inside(
 }
 
 fn evidence(layout: Layout, readings: [Series], balance: Balance, period: Period) -> List<Traffic> {
+  claim every traffic in result { is_read(traffic, layout, readings, period) }
+
   balance.terms.map(term => {
     bounds = readings[term.counter].during(period)
     Traffic {

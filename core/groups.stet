@@ -18,10 +18,15 @@ type Links { downstream: List<List<Size>>, neighbors: List<List<Size>> }
 
 // The groups so far, and what there is left to spend on more.
 type Chosen { groups: Set<Group>, budget: Int }
+  claim every group in @groups { has_no_repeats(group) }
+
+pub spec fn has_no_repeats(group: [Size]) -> Bool { group.all_distinct(cell => cell) }
 
 // Chooses every single cell, every whole connected pipeline, and as many other groups as the budget
 // pays for.
 pub fn choose_groups(cells: [Balance], budget: Size, cost: fn(Group) -> Int) -> Choice {
+  claim every group in result.groups { has_no_repeats(group) }
+
   links = Links.between(cells)
   singles = List<Group>.filled_by(cells.size, cell => [cell])
   wholes = links.connected_parts(List<Size>.filled_by(cells.size, cell => cell))
@@ -36,6 +41,8 @@ pub fn choose_groups(cells: [Balance], budget: Size, cost: fn(Group) -> Int) -> 
 
 // Returns false if the group is new, and costs more than is left.
 fn Chosen.add(edit self, group: Group, cost: fn(Group) -> Int) -> Bool {
+  proved require has_no_repeats(group)
+
   if @groups.has(group) { return true }
   price = cost(group)
   if price > @budget { return false }
@@ -82,11 +89,19 @@ fn Links.add_smallest_first(
   singles: [Group],
   cost: fn(Group) -> Int,
 ) -> Bool {
+  proved require every group in singles { has_no_repeats(group) }
+
   var smaller = Set.of(singles)
   while not smaller.is_empty() {
+    invariant every group in smaller { has_no_repeats(group) }
+
     var larger = Set<Group>()
     for group in smaller {
+      invariant every each in larger { has_no_repeats(each) }
+
       for added in @border(group) {
+        invariant every each in larger { has_no_repeats(each) }
+
         var grown = copy group
         grown.insert(group.partition_point(cell => cell < added), added)
         if not chosen.add(grown, cost) { return false }
@@ -145,12 +160,20 @@ fn Links.tiers(self) -> List<List<Size>> {
 
 // Splits some cells into the groups that are connected without the help of any others.
 fn Links.connected_parts(self, cells: [Size]) -> List<Group> {
+  claim every group in result { has_no_repeats(group) }
+
   var left = Set.of(cells), parts = List<Group>()
   for seed in cells {
+    invariant every group in parts { has_no_repeats(group) }
+
     if not left.swap_remove(seed) { continue }
     var group: Group = [seed], visited = 0
     while visited < group.size {
+      invariant has_no_repeats(group), every cell in group { not left.has(cell) }
+
       for neighbor in @neighbors[group[visited]] {
+        invariant has_no_repeats(group), every cell in group { not left.has(cell) }
+
         if left.swap_remove(neighbor) { group.push(neighbor) }
       }
 

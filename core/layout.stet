@@ -6,7 +6,7 @@ import ./balance { Balance, Term, net }
 import ./description { Connection, Counter, Place, Site, Stage }
 import ./ledgers { Flow, Ledger, ledgers_of }
 import ./problem { Problem }
-import ./story { Story, is_among, meets }
+import ./story { Story, is_broadcast_exit, meets }
 
 // Places are listed in order of `rank`. An entry or an exit also has the nodes of the connections
 // that meet there.
@@ -123,13 +123,7 @@ pub fn Layout.position_of(self, counter: Counter) -> Size? {
 pub fn Layout.places_of(self, nodes: [Size]) -> List<Place> {
   require every node in nodes { node < @nodes.size }
 
-  claim every place in result {
-    any node in nodes { @nodes[node].site.place == place }
-  }
-
-  claim every node in nodes {
-    if @is_named(node, nodes) { result.has(@nodes[node].site.place) }
-  }
+  claim @names(nodes, result)
 
   in_order = @named(nodes).sorted_by(node => @nodes[node].rank)
   Set.of(in_order.map(node => @nodes[node].site.place)).keys()

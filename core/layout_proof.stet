@@ -1,4 +1,4 @@
-// Proves that numbering keeps each site's law, and that a node is among the places that it's given.
+// Proves that numbering keeps each site's law.
 
 part of layout
 
@@ -22,15 +22,17 @@ pub spec fn Layout.node_follows_from(
   stages: [Stage],
   connections: [Connection],
 ) -> Bool {
-  @has_its_connections(node, connections) and every story: Story {
-    if story.fits_description(stages, connections) {
-      node.balance.explains(
-        @traffic(story),
-        story.faults(:loss, node.site),
-        story.faults(:duplication, node.site),
-      )
+  (node.site.branch is none or is_broadcast_exit(node.site.place, stages))
+    and @has_its_connections(node, connections)
+    and every story: Story {
+      if story.fits_description(stages, connections) {
+        node.balance.explains(
+          @traffic(story),
+          story.faults(:loss, node.site),
+          story.faults(:duplication, node.site),
+        )
+      }
     }
-  }
 }
 
 pub spec fn Layout.has_its_connections(self, node: Node, connections: [Connection]) -> Bool {
@@ -102,4 +104,14 @@ proof fn numbering_keeps_the_net(layout: Layout, terms: [Term], flows: [Flow], s
   if terms.size > 0 {
     numbering_keeps_the_net(layout, terms[..terms.size - 1], flows[..terms.size - 1], story)
   }
+}
+
+// Whether the places are all those of the nodes, but for any that go without saying.
+pub spec fn Layout.names(self, nodes: [Size], places: [Place]) -> Bool {
+  (every place in places {
+    any node in nodes { node < @nodes.size and @nodes[node].site.place == place }
+  })
+    and every node in nodes {
+      node < @nodes.size and if @is_named(node, nodes) { places.has(@nodes[node].site.place) }
+    }
 }

@@ -8,7 +8,7 @@ part ledgers_proof
 import ./balance { Worth }
 import ./description { Connection, Counter, Place, Site, Stage }
 import ./problem { Problem }
-import ./story { Story, meets }
+import ./story { Story, is_broadcast_exit, meets }
 
 // `factor` is the worth of each item that passes the counter, and is negative for an outflow.
 pub data Flow { counter: Counter, factor: Int }
@@ -66,7 +66,7 @@ pub fn ledgers_of(stages: [Stage], connections: [Connection]) -> List<Ledger> fa
 
 fn stage_ledger(stage: Stage) -> Ledger fails Problem {
   claim if succeeds {
-    result.site.place is :stage(_) and result.connections.is_empty()
+    result.site == Site { place: :stage(stage.name) } and result.connections.is_empty()
   }
 
   claim if succeeds {
@@ -121,7 +121,7 @@ fn worths(stage: Stage) -> (Worth, Worth)? {
 
 fn connection_ledger(link: Connection) -> Ledger fails Problem {
   claim if succeeds {
-    result.site.place is :connection(_, _) and result.connections.is_empty()
+    result.site == Site { place: :connection(link.from, link.to) } and result.connections.is_empty()
   }
 
   claim if succeeds {

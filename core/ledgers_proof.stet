@@ -23,9 +23,11 @@ pub spec fn Ledger.has_its_connections(self, connections: [Connection]) -> Bool 
 }
 
 pub spec fn Ledger.follows_from(self, stages: [Stage], connections: [Connection]) -> Bool {
-  @has_its_connections(connections) and every story: Story {
-    if story.fits_description(stages, connections) { @explains(story) }
-  }
+  (@site.branch is none or is_broadcast_exit(@site.place, stages))
+    and @has_its_connections(connections)
+    and every story: Story {
+      if story.fits_description(stages, connections) { @explains(story) }
+    }
 }
 
 proof fn stage_is_explained(ledger: Ledger, stage: Stage, input: Int, output: Int, story: Story) {

@@ -2,7 +2,7 @@
 // runs, and it calls none of the code that it judges.
 
 import ./description { Connection, Counter, Place, Reading, Site, Stage }
-import ./report { Fault }
+import ./report { Fault, Finding }
 import ./series { Period, passed }
 
 // One item that was lost or duplicated. In a stage, it's either an input or an output.
@@ -145,4 +145,37 @@ pub spec fn is_among(site: Site, places: [Place], connections: [Connection]) -> 
     or (site.place is :entry(_) | :exit(_) and every link in connections {
       if meets(site, link) { places.has(:connection(link.from, link.to)) }
     })
+}
+
+pub spec fn is_broadcast_exit(place: Place, stages: [Stage]) -> Bool {
+  any stage in stages { stage.fan_out is :broadcast and place == :exit(stage.name) }
+}
+
+// Whether a finding is true of this story. Its upper bound is on a net amount, and leaves out a
+// broadcast's exit, since it may be about only some of the branches there.
+pub spec fn Story.bears_out(
+  self,
+  finding: Finding,
+  stages: [Stage],
+  connections: [Connection],
+) -> Bool {
+  among = @mishaps.count(
+    each => each.fault == finding.fault and is_among(each.site, finding.places, connections)
+  )
+  opposite = @mishaps.count(
+    each => each.fault != finding.fault and is_among(each.site, finding.places, connections)
+  )
+  named = @mishaps.count(each => {
+    each.fault == finding.fault
+      and finding.places.has(each.site.place)
+      and each.site.branch is none
+      and not is_broadcast_exit(each.site.place, stages)
+  })
+
+  1 <= finding.at_least <= among
+    and (if finding.at_most is some(most) and opposite == 0 { named <= most })
+    and every traffic in finding.evidence {
+      traffic.at_least <= @items(traffic.counter)
+        and if traffic.at_most is some(most) { @items(traffic.counter) <= most }
+    }
 }
