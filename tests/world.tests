@@ -7,7 +7,7 @@ import reconciler { Connection, Counter, Fault, Pipeline, Place, Ratio, Reading,
 pub const last_second = 40
 
 // One item that was lost or duplicated.
-pub data Mishap { fault: Fault, place: Place, at: Moment }
+pub data Mishap { fault: Fault, place: Place, at: Moment, is_output: Bool }
 
 // With `is_watched`, every stage's counters are read every second, and none restarts.
 pub data Setup { faults: List<Fault>, is_watched: Bool = false }
@@ -169,10 +169,13 @@ fn World.emit(edit self, edit rng: Rng, i: Size) {
 
 fn World.break_something(edit self, edit rng: Rng, fault: Fault, i: Size) {
   change = if fault is :loss { -1 } else { 1 }
-  var place = Place.stage(@stages[i].name)
+  var place = Place.stage(@stages[i].name), is_output = false
   match rng.below(3) {
     0 if @waiting[i] > 0 and @has_room(i, change, 0) => @waiting[i] += change
-    1 if @ready[i] > 0 and @has_room(i, 0, change) => @ready[i] += change
+    1 if @ready[i] > 0 and @has_room(i, 0, change) => {
+      @ready[i] += change
+      is_output = true
+    }
     else => {
       c = rng.choice(@connections_where(each => position(each.from) == i)) else return
       if @queued[c] == 0 or @queued[c] + change > @connections[c].buffer { return }
@@ -181,7 +184,7 @@ fn World.break_something(edit self, edit rng: Rng, fault: Fault, i: Size) {
     }
   }
 
-  @mishaps.push(Mishap { fault, place, at: @now })
+  @mishaps.push(Mishap { fault, place, at: @now, is_output })
 }
 
 fn World.restart(edit self, stage: Size) {
