@@ -1,0 +1,56 @@
+// The proofs are about calls that return. This looks for one that doesn't, with the largest and
+// smallest of everything.
+
+import random { Rng }
+import reconciler { Connection, Pipeline, Ratio, Reading, Stage }
+import ./world { Setup, run }
+
+const most = Int.max_value()
+
+fn pick(edit rng: Rng, values: [Int]) -> Int { values[rng.below(values.size)] }
+
+// Returns how many findings there were, or none if the input was refused.
+fn reconcile_extremes(seed: Int) -> Int? {
+  var rng = random.new(seed)
+  world = run(seed, Setup { faults: [] })
+  stages = world.stages.map(stage => {
+    sides = List.filled_by(2, _ => pick(edit rng, [1, 1, 1, 1, 1, 1, 3, 1 << 20, 1 << 40]))
+    buffer = pick(edit rng, [sides[0], sides[0], most])
+    Stage { ..stage, buffer, ratio: Ratio { inputs: sides[0], outputs: sides[1] } }
+  })
+
+  connections =
+    world.connections.map(link => Connection { ..link, buffer: pick(edit rng, [0, 1, most]) })
+
+  // These are the ends of time, and two moments that are as close as can be.
+  far = Moment.from_seconds(500_000_000_000) - Moment.epoch()
+  times = [Moment.epoch() - far, Moment.epoch(), Moment.epoch() + 1us, Moment.epoch() + far]
+  var readings = List<Reading>()
+  for counter, _ in world.meters {
+    for at in times {
+      value = pick(edit rng, [0, 0, 1, 1 << 40, most / 3, most / 3])
+      if rng.below(4) > 0 {
+        readings.push(Reading { counter, at, value, restarted: rng.below(12) == 0 })
+      }
+    }
+  }
+
+  report = Pipeline(stages, connections).reconcile(readings, 10_000) catch :ratios_too_large {
+    return none
+  }
+
+  for finding in report.findings {
+    expect 1 <= finding.at_least <= (finding.at_most else finding.at_least)
+  }
+
+  expect not "{report}".is_empty()
+  report.findings.size
+}
+
+test "extreme input gives a report, or is refused for its ratios" (seed: u32) {
+  _ = reconcile_extremes(seed)
+}
+
+test "most extreme input does give findings" {
+  expect List.filled_by(40, reconcile_extremes).count(found => (found else 0) > 0) >= 20
+}
