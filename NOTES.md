@@ -3,6 +3,7 @@
 ## Open questions
 - **May a wider group report a steady leak a second time?** Its counters are read at other times, so it can show minutes that the leak's own place doesn't. We take rule 4 to be met if a finding inside the group overlaps the leak and could add up to all of it, even if that finding's period is shorter. Otherwise rule 4 outranks "one finding", and both are reported. So are two overlapping groups, if nothing inside both shows the leak.
 - **May a steady leak be reported twice in the same places?** With counters on some connections, several sets of counters can surround the same places, each read at its own times. If no one period shows enough to stand for their findings, all are reported, since rules 4 and 8 outrank rule 7. That's about 1 in 10,000 drawn leaks.
+- **Should part of some places be tested when no counter separates it from the rest?** Today they're only tested together, with all of their buffers, and rule 4 is about them as a whole. So at a merge, the unused buffer of an idle connection can hide a loss in a busy one until the loss outgrows both. A `delivered` counter would show it, but the advice doesn't ask for one there.
 
 ## Rules that must always hold
 1. I'm never told of a loss or a duplication that the readings and buffer limits could explain.

@@ -171,3 +171,14 @@ test "each branch at a broadcast's exit has its own findings" {
   expect findings(pipeline.reconcile(readings))
     == ["loss 10..10 at the exit of a in 0..10", "loss 20..20 at the exit of a in 0..10"]
 }
+
+test "places that no counter separates are only tested together, with all of their buffers" {
+  pipeline = Pipeline(
+    [stage("a"), stage("b"), stage("c")],
+    [connection("a", "c", 5), connection("b", "c", 1000)],
+  )
+  readings = passed("a", [0, 100]) + passed("b", [0, 0]) + passed("c", [0, 10])
+  expect pipeline.reconcile(readings).findings.is_empty()
+  expect findings(pipeline.reconcile(readings + read(:delivered("b", "c"), [0, 0])))
+    == ["loss 85..95 at a -> c, the entry of c in 0..10"]
+}
