@@ -58,6 +58,10 @@ test "two laws that show one incident give one, by the law that shows more" {
   expect seen_twice([9, 9, 0], [0, 9, 10]) == [(1, seconds(0, 30))]
 }
 
+test "the one that's left may join its neighbor" {
+  expect seen_twice([9, 9, 0, 9], [0, 9, 8, 0]) == [(0, seconds(0, 40))]
+}
+
 test "both are kept if their whole period would show less than one of them" {
   expect seen_twice([9, 9, -1], [-1, 9, 8]) == [(0, seconds(0, 20)), (1, seconds(10, 30))]
 }

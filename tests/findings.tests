@@ -182,3 +182,12 @@ test "places that no counter separates are only tested together, with all of the
   expect findings(pipeline.reconcile(readings + read(:delivered("b", "c"), [0, 0])))
     == ["loss 85..95 at a -> c, the entry of c in 0..10"]
 }
+
+test "a joined leak doesn't hide a burst during it that only their group shows" {
+  // Stage a loses 20 items while its emitted counter restarts.
+  readings = read(:received("a"), [0, 100, 200, 300, 400, 500, 600, 700])
+    + read(:emitted("a"), [0, 100, 200, 80, 180, 280, 380, 480])
+    + passed("b", [0, 90, 190, 260, 360, 450, 550, 640])
+  expect findings(chain([stage("a"), stage("b")], 5).reconcile(readings))
+    == ["loss 35.. at a -> b in 0..70", "loss 25.. at a, a -> b in 20..30"]
+}

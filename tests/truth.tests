@@ -67,3 +67,19 @@ test "the order of the readings makes no difference, and nor do repeats" (seed: 
   rng.shuffle(edit world.readings)
   expect world.report() == in_order
 }
+
+test "findings are in order of time, and places in the order of the description" (seed: u32) {
+  world = run(seed, Setup { faults: [:loss, :duplication] })
+  described = world.stages.flat_map(stage => {
+    own: List<Place> = [:entry(stage.name), :stage(stage.name), :exit(stage.name)]
+    own + world.connections
+      .filter(link => link.from == stage.name)
+      .map(link => Place.connection(link.from, link.to))
+  })
+
+  report = world.report()
+  expect report.findings.map(finding => finding.period.from).is_sorted()
+  for places in report.findings.map(each => each.places) + report.advice.map(each => each.places) {
+    expect places == described.filter(place => places.has(place))
+  }
+}
