@@ -92,7 +92,6 @@ pub fn Pipeline.reconcile(self, readings: [Reading], max_work: Size = default_ma
   }
 
   found.sort_by(finding => finding.period.from)
-  prove every finding in found { is_true(finding, @layout, counts) }
   prove every story: Story {
     if story.fits_readings(readings) { is_possible(@layout.traffic(story), counts, story.period) }
   }

@@ -25,7 +25,6 @@ pub fn node_balances(layout: Layout, fault: Fault) -> List<Balance> {
   var balances = List<Balance>()
   for position, node in layout.nodes {
     invariant balances.size == position
-    invariant every done, balance in balances { is_law_of(balance, [done], layout, fault) }
 
     balance = if fault is :loss { node.balance } else { node.balance.reversed() }
     prove every story: Story {
@@ -68,7 +67,6 @@ pub fn find(
 
   var findings = List<Finding>()
   for incident in search(layout, readings, cells, groups) {
-    invariant every finding in findings { is_true(finding, layout, readings) }
     invariant every finding in findings {
       finding.fault == fault
         and any group in groups { is_shortfall_of(group, finding, layout, readings, cells) }

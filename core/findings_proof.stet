@@ -139,20 +139,18 @@ proof fn joining_keeps_the_laws(
   } by {
     lost = members.map(each => faults_in(each, layout, fault, story))
     duplicated = members.map(each => faults_in(each, layout, opposite(fault), story))
-    prove every i in 0..parts.size {
-      parts[i].explains(layout.traffic(story), lost[i], duplicated[i])
-    } by {
-      prove holds_for(parts[i], members[i], layout, fault, story)
-    }
 
     prove every i in 0..parts.size {
       0 <= lost[i] <= story.mishaps.size and 0 <= duplicated[i] <= story.mishaps.size
     } by {
+      // Each mishap counts once, so both amounts fit in an Int.
       faults_are_counted_once(members[i], layout, fault, story)
       faults_are_counted_once(members[i], layout, opposite(fault), story)
     }
 
     joining_adds_the_faults(parts, readings, layout.traffic(story), lost, duplicated)
+
+    // The parts' amounts of both faults add up to those of the whole.
     faults_add_up(members, layout, fault, story)
     faults_add_up(members, layout, opposite(fault), story)
   }

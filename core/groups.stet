@@ -100,8 +100,6 @@ fn Links.add_smallest_first(
       invariant every each in larger { has_no_repeats(each) }
 
       for added in @border(group) {
-        invariant every each in larger { has_no_repeats(each) }
-
         var grown = copy group
         grown.insert(group.partition_point(cell => cell < added), added)
         if not chosen.add(grown, cost) { return false }
@@ -164,16 +162,12 @@ fn Links.connected_parts(self, cells: [Size]) -> List<Group> {
 
   var left = Set.of(cells), parts = List<Group>()
   for seed in cells {
-    invariant every group in parts { has_no_repeats(group) }
-
     if not left.swap_remove(seed) { continue }
     var group: Group = [seed], visited = 0
     while visited < group.size {
       invariant has_no_repeats(group), every cell in group { not left.has(cell) }
 
       for neighbor in @neighbors[group[visited]] {
-        invariant has_no_repeats(group), every cell in group { not left.has(cell) }
-
         if left.swap_remove(neighbor) { group.push(neighbor) }
       }
 

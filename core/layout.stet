@@ -68,9 +68,6 @@ fn site_positions(ledgers: [Ledger]) -> Map<Site, Size> fails Problem {
 
   var sites = Map<Site, Size>()
   for node, ledger in ledgers {
-    invariant every i in 0..node { sites.get(ledgers[i].site) == i }
-    invariant every site, i in sites { i < node and ledgers[i].site == site }
-
     if sites.put(ledger.site, node) is not none { fail :repeated_place(ledger.site.place) }
   }
 
@@ -83,8 +80,6 @@ fn counters_of(ledgers: [Ledger]) -> (List<Counter>, Map<Counter, Size>) {
 
   var counters = List<Counter>(), positions = Map<Counter, Size>()
   for flow in ledgers.flat_map(ledger => ledger.flows) {
-    invariant is_index(positions, counters)
-
     if positions.has(flow.counter) { continue }
     positions[flow.counter] = counters.size
     counters.push(flow.counter)

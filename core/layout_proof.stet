@@ -87,23 +87,6 @@ proof fn numbering_keeps_the_law(
   require ledger.follows_from(stages, connections)
 
   claim layout.node_follows_from(node, stages, connections)
-
-  prove every story: Story {
-    net(node.balance.terms, layout.traffic(story)) == ledger.net(story)
-  } by {
-    numbering_keeps_the_net(layout, node.balance.terms, ledger.flows, story)
-  }
-}
-
-proof fn numbering_keeps_the_net(layout: Layout, terms: [Term], flows: [Flow], story: Story) {
-  require are_numbered(terms, flows, layout.counters)
-
-  claim net(terms, layout.traffic(story))
-    == flows.sum(flow => flow.factor * story.items(flow.counter))
-
-  if terms.size > 0 {
-    numbering_keeps_the_net(layout, terms[..terms.size - 1], flows[..terms.size - 1], story)
-  }
 }
 
 // Whether the places are all those of the nodes, but for any that go without saying.

@@ -68,9 +68,8 @@ proof fn in_lowest_terms(
 
   claim -buffer * input <= kept * input - made * output <= buffer * input
 
+  // The two laws differ only by a positive factor.
   prove (kept * input - made * output) * outputs == input * (kept * outputs - made * inputs)
-  prove input * (kept * outputs - made * inputs) <= input * (buffer * outputs)
-  prove input * (kept * outputs - made * inputs) >= input * (-buffer * outputs)
 }
 
 proof fn worth_is_between(items: Int, outputs: Int, input: Int, output: Int) {

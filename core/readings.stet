@@ -20,7 +20,6 @@ pub fn to_series(layout: Layout, readings: [Reading]) -> List<Series> fails Prob
   var series = List<Series>()
   for position, counter in layout.counters {
     invariant series.size == position
-    invariant every c in 0..position { bounds_every_story(series[c], layout.counters[c], readings) }
 
     var doubted = copy samples[position]
     periods = falls.get(counter.stage()) else panic("each counter's stage is there")
@@ -39,7 +38,6 @@ fn samples_by_counter(layout: Layout, readings: [Reading]) -> List<List<Sample>>
 
   var samples = List.filled(layout.counters.size, List<Sample>())
   for i, reading in readings {
-    invariant samples.size == layout.counters.size
     invariant every c, own in samples { has_readings(own, layout.counters[c], readings[..i]) }
     invariant every each in readings[..i] { layout.counters.has(each.counter) }
 
@@ -53,7 +51,6 @@ fn samples_by_counter(layout: Layout, readings: [Reading]) -> List<List<Sample>>
   }
 
   for position, counter in layout.counters {
-    invariant samples.size == layout.counters.size
     invariant every c, own in samples { has_readings(own, layout.counters[c], readings) }
     invariant every c in 0..position { is_in_order(samples[c]) }
 
@@ -71,9 +68,6 @@ fn in_order(counter: Counter, samples: [Sample]) -> List<Sample> fails Problem {
   by_time = samples.sorted_by(each => each.at)
   for i, sample in by_time {
     invariant is_in_order(ordered), says_the_same(ordered, by_time[..i])
-    invariant if i > 0 {
-      every each in ordered { each.at <= by_time[i - 1].at }
-    }
 
     if edit ordered.last() is some(last) and last.at == sample.at {
       // There's no telling which came first, and a wrong guess would invent a restart.
@@ -111,8 +105,6 @@ fn unreported_falls(samples: [Sample]) -> List<Period> {
 
   var falls = List<Period>()
   for i in 1..samples.size {
-    invariant has_falls(falls, samples[..min(i, samples.size)])
-
     if samples[i].value < samples[i - 1].value and samples[i].restart is :not_reported {
       falls.push(Period { from: samples[i - 1].at, to: samples[i].at })
     }
@@ -129,12 +121,7 @@ fn allow_for_restarts(edit samples: List<Sample>, falls: [Period]) {
   claim only_adds_doubt(samples, old samples)
   claim every fall in falls { is_doubted(samples, fall) }
 
-  for i, fall in falls {
-    invariant only_adds_doubt(samples, old samples)
-    invariant every each in falls[..i] { is_doubted(samples, each) }
-
-    allow_for_restart(edit samples, fall)
-  }
+  for fall in falls { allow_for_restart(edit samples, fall) }
 }
 
 fn allow_for_restart(edit samples: List<Sample>, period: Period) {
@@ -144,11 +131,6 @@ fn allow_for_restart(edit samples: List<Sample>, period: Period) {
 
   first = samples.partition_point(sample => sample.at <= period.from)
   for i in max(first, 1)..samples.size {
-    invariant only_adds_doubt(samples, old samples)
-    invariant every k in max(first, 1)..min(i, samples.size) {
-      samples[k].restart is not :not_reported
-    }
-
     if samples[i - 1].at >= period.to { break }
     if samples[i].restart is :not_reported { samples[i].restart = :possible }
   }

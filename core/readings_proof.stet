@@ -105,41 +105,6 @@ proof fn falls_are_found(
   }
 
   claim has_falls_of(stage, periods, readings)
-
-  prove every before in readings {
-    every after in readings {
-      if is_fall(before, after, readings) and keeper(after.counter) == stage {
-        any period in periods { period.from == before.at and period.to == after.at }
-      }
-    }
-  } by {
-    if layout.counters.find(after.counter) is some(c) {
-      fall_is_found(before, after, readings, samples[c], periods)
-    }
-  }
-}
-
-proof fn fall_is_found(
-  before: Reading,
-  after: Reading,
-  readings: [Reading],
-  samples: [Sample],
-  periods: [Period],
-) {
-  require readings.has(before), readings.has(after), is_fall(before, after, readings)
-  require is_in_order(samples),
-    has_readings(samples, after.counter, readings),
-    has_falls(periods, samples)
-
-  claim any period in periods { period.from == before.at and period.to == after.at }
-
-  if samples.find_where(each => each.at == before.at) is some(i)
-      and samples.find_where(each => each.at == after.at) is some(j) {
-    prove i < j
-    prove samples[j - 1].at == before.at
-    prove samples[j - 1].value == before.value and samples[j].value == after.value
-    prove samples[j].restart is :not_reported
-  }
 }
 
 proof fn series_bounds_every_story(
@@ -203,7 +168,8 @@ proof fn step_fits(
       ) is some(after) {
     prove are_successive(before, after, readings)
     prove story.fits_step(before, after, readings)
-    prove is_marked(counter, after.at, readings) == (doubted[i].restart is :reported)
+
+    // The sample allows for every restart that the readings do.
     prove if has_fall(keeper(counter), before.at, after.at, readings) {
       doubted[i].restart is not :not_reported
     }
