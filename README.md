@@ -49,7 +49,7 @@ demo/main.stet has a larger example, with a broadcast, batches and a restart.
 A `Report` prints as above, and has these fields (core/report.stet):
 - `findings`: each has a `fault` (`:loss` or `:duplication`), `places`, a `period`, and the bounds `at_least` and `at_most`. `at_most` is none if a restart or a missing counter leaves it open. `evidence` has the counters' traffic, and `would_narrow` the counters that could place it more closely. Findings that overlap may count the same items, so don't add them up.
 - `advice`: counters that are missing, restarted or stopped being read, with the places that they affect.
-- `is_exhaustive`: whether every connected group was tested. Single places and the whole pipeline always are, and then others until `reconcile`'s `max_work` is spent.
+- `is_exhaustive`: whether every connected group was tested. Single places and the whole pipeline always are, and then others until `reconcile`'s `max_work` is spent. Places with no counter between them count as one here.
 
 ## One leak, one finding
 Readings can't always tell a pause from a leak that went on, so incidents which the readings can't separate are reported together. Two successive findings of the same fault in the same places become one, unless either of these holds:
@@ -58,7 +58,7 @@ Readings can't always tell a pause from a leak that went on, so incidents which 
 
 The joined finding runs from the first's start to the second's end, and its bounds, `evidence` and `would_narrow` are those of that whole period. It may join its neighbors again.
 
-A wider group can still have a finding for the same leak, if its counters show more than the finding inside it accounts for.
+A wider group can still have a finding for the same leak, if its counters show more than the finding inside it accounts for, or show it at a time when the counters inside had restarted or stopped being read. Rarely, two sets of counters around the same places each give a finding (NOTES.md).
 
 ## Speed
 With a day of readings a minute apart, a chain of 30 stages takes about 4 s and is tested exhaustively. A pool of 100 workers takes about 13 s and isn't. With `max_work: 0`, either takes under a second. bench/main.stet measures these.
@@ -71,12 +71,25 @@ With a day of readings a minute apart, a chain of 30 stages takes about 4 s and 
 An empty report doesn't show that nothing was lost. A loss can hide in a buffer, between readings, or behind a duplication in the same place.
 
 ## What's proved
-- A counter's bounds for a period are never negative, and hold for every history of traffic and restarts that could have given its readings.
-- Given each place's conservation law, if a place or a group is found to be short, every history that fits the readings and the buffer limits has a loss there of at least `at_least` items, which is 1 or more. It's at most `at_most`, unless something was also duplicated there in that period. The same holds for duplications (proved.stet).
-- Given the same law, the upper bound for the time between two findings is no less than what was lost in it, unless something was also duplicated. Two rates are compared exactly, without overflow.
+Every finding that `reconcile` returns is true, from your description and readings to its `places`, `period` and bounds (proved.stet). Take anything that could have happened: any traffic and restarts that could have given the readings, with every buffer within its limit. Then, for a loss:
+- At least `at_least` items were lost in those places in that period, and that's 1 or more. The places take in a stage's entry or exit if they have all of its connections.
+- No more than `at_most` were lost in the places that are named, unless something was also duplicated there in that period. This leaves out a broadcast's exit, where a finding may be about only some of the branches.
+- The traffic of each counter in `evidence` was within the bounds that are given for it.
 
-These cover the calculation that every finding's size comes from, joined or not, when it returns. The rest is only tested:
-- Turning your description into those laws, sorting the readings, deciding which counters a restart puts in doubt, and naming a finding's places. Reports are compared with what really happened in random pipelines that are simulated an item at a time.
-- That a loss which the counters show is found. The search for periods is compared with trying every period, and the choice of groups with trying every group.
-- Which findings are joined, which is compared with applying the rule to one pair at a time, and which of a group's are left out. Random steady leaks, with uneven readings and moving buffers, have to give one finding in their place.
-- The advice, and that the order of the readings doesn't matter.
+The same holds for a duplication. So no finding comes from reading counters at different times, from a restart, or from taking a missing counter to be zero. core/story.stet says exactly what "could have happened" means, and that assumes what's listed above as taken on trust.
+
+These are proved too:
+- A finding's bounds, joined or not, are exactly those that the law of a tested group in its places gives for its period. That this law is as tight as it can be is only tested.
+- A counter's bounds for a period are never negative.
+- Given a group's law, the upper bound for the time between two findings is no less than what was lost in it, unless something was also duplicated. Two rates are compared exactly, without overflow.
+
+The proofs are about calls that return, and an empty report would meet them. Overflow and indexes are checked at run time, and so is that each period which the search proposes does show a fault. If one didn't, `reconcile` would panic and not report it.
+
+## What's only tested
+- That a fault which the counters show is reported there, at that time. A plain model tries every period of random regions, in pipelines that are simulated an item at a time, and with a burst during or beside a leak. The search for periods is also compared with trying every period, and the choice of groups with trying every group.
+- Which findings are joined, and which of a group's are left out. Each is compared with a plain model of its rules.
+- That a steady leak is one finding in its places. Leaks are drawn in pipelines with ratios, discards, splits, broadcasts and merges, but no loops, with uneven readings and moving buffers.
+- That `evidence` has all the counters around a finding, `would_narrow`, and the advice. They're compared with a plain model in random pipelines.
+- That the order of the readings doesn't matter, that bad input is refused, and that extreme input doesn't cause a panic.
+- That what really happens in the simulated pipelines is among what the proof says could have happened.
+- The report's text, and the example above, which test/readme.sh runs.
