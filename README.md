@@ -79,7 +79,7 @@ Every finding that `reconcile` returns is true, from your description and readin
 The same holds for a duplication. So no finding comes from reading counters at different times, from a restart, or from taking a missing counter to be zero. core/story.stet says exactly what "could have happened" means, and that assumes what's listed above as taken on trust.
 
 These are proved too:
-- A finding's bounds, joined or not, are exactly those that the law of a tested group in its places gives for its period. That this law is as tight as it can be is only tested.
+- A finding's bounds, joined or not, are exactly those that the law of a tested group in its places gives for its period. That's proved of `find` in core/findings.stet, whose findings `reconcile` collects and sorts. That the law is as tight as it can be is only tested.
 - A counter's bounds for a period are never negative.
 - Given a group's law, the upper bound for the time between two findings is no less than what was lost in it, unless something was also duplicated. Two rates are compared exactly, without overflow.
 
