@@ -51,35 +51,69 @@ pub proof fn joining_adds_the_faults(
   }
 }
 
-// Cancels one counter at a time. The parts whose weights have been tied together form a block,
-// which from then on is only scaled as a whole.
+// The parts whose weights have been tied together form a block, which from then on is only scaled
+// as a whole.
+type Ties { weights: List<Worth>, blocks: graph.UnionFind }
+
+// Cancels one counter at a time.
 fn cancelling_weights(parts: [Balance], readings: [Series]) -> List<Worth>? {
-  var weights = List<Worth>.filled(parts.size, 1), blocks = graph.UnionFind.new()
-  for crossing in inner_crossings(parts, readings) {
-    sending = crossing.senders.map(end => blocks.find(end.part))
-    receiving = crossing.receivers.map(end => blocks.find(end.part))
+  var ties = Ties { weights: List.filled(parts.size, 1), blocks: graph.UnionFind.new() }
+  var inner = crossings(parts).values().filter(crossing => crossing.is_inner())
 
-    // This closes a loop. If the ratios around it don't agree, the counter stays in the law.
-    if sending.any(block => receiving.has(block)) { continue }
-
-    sent = try total_worth(crossing.senders, weights)
-    received = try total_worth(crossing.receivers, weights)
-    if sent != received {
-      common = sent.gcd(received)
-      for part in 0..parts.size {
-        block = blocks.find(part)
-        if sending.has(block) {
-          weights[part] = try multiplied(weights[part], received / common)
-        }
-
-        if receiving.has(block) { weights[part] = try multiplied(weights[part], sent / common) }
-      }
+  // It matters most that counters without readings cancel. Where routes with different ratios meet,
+  // only one can. If that's the one whose items are worth most, the others are left as inflows,
+  // which may be taken as zero. An outflow without readings would hide every loss.
+  uncounted =
+    inner.filter(each => each.end_count() == 2 and not readings[each.counter].is_counted())
+  for meeting in by_receiver(uncounted, parts.size) {
+    for crossing in meeting.sorted_by(each => -ties.sender_worth(each)) {
+      try ties.cancel(crossing)
     }
-
-    for block in sending + receiving { _ = blocks.union(sending[0], block) }
   }
 
-  weights
+  // A broadcast comes after its branches have been tied together.
+  inner.sort_by(crossing => (crossing.end_count(), readings[crossing.counter].is_counted()))
+  for crossing in inner { try ties.cancel(crossing) }
+  ties.weights
+}
+
+// Groups crossings that each have two ends. Loops aside, a part comes after all that feed it.
+fn by_receiver(links: [Crossing], part_count: Size) -> List<List<Crossing>> {
+  if links.is_empty() { return [] }
+  var arriving = List.filled(part_count, List<Crossing>())
+  for link in links { arriving[link.receivers[0].part].push(link) }
+  feeders = graph.Graph.of_lists(arriving.map(each => each.map(link => Int(link.senders[0].part))))
+  feeders.postorder(List.filled_by(part_count, part => part)).map(part => arriving[part])
+}
+
+// What an item is worth as it's sent, in the receiver's items. This only ranks senders in one
+// block.
+fn Ties.sender_worth(self, link: Crossing) -> F64 {
+  sender = link.senders[0]
+  F64(@weights[sender.part]) * F64(sender.worth) / F64(link.receivers[0].worth)
+}
+
+// Returns none if a weight would be too large.
+fn Ties.cancel(edit self, crossing: Crossing) -> ()? {
+  sending = crossing.senders.map(end => @blocks.find(end.part))
+  receiving = crossing.receivers.map(end => @blocks.find(end.part))
+
+  // These are tied already. If the ratios between them don't agree, the counter stays in the law.
+  if sending.any(block => receiving.has(block)) { return () }
+
+  sent = try total_worth(crossing.senders, @weights)
+  received = try total_worth(crossing.receivers, @weights)
+  if sent != received {
+    common = sent.gcd(received)
+    for part, edit weight in @weights {
+      block = @blocks.find(part)
+      if sending.has(block) { weight = try multiplied(weight, received / common) }
+      if receiving.has(block) { weight = try multiplied(weight, sent / common) }
+    }
+  }
+
+  for block in sending + receiving { _ = @blocks.union(sending[0], block) }
+  ()
 }
 
 fn total_worth(ends: [End], weights: [Worth]) -> Int? {
@@ -89,11 +123,3 @@ fn total_worth(ends: [End], weights: [Worth]) -> Int? {
 }
 
 fn multiplied(weight: Worth, by: Int) -> Worth? { Worth.of(try weight.checked_mul(by)) }
-
-// The crossings from part to part. A broadcast comes after its branches have been tied together.
-// Otherwise counters without readings come first, as it matters most that they cancel.
-fn inner_crossings(parts: [Balance], readings: [Series]) -> List<Crossing> {
-  var inner = crossings(parts).values().filter(crossing => crossing.is_inner())
-  inner.sort_by(crossing => (crossing.end_count(), readings[crossing.counter].is_counted()))
-  inner
-}

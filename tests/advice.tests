@@ -56,7 +56,7 @@ test "restarts, and readings that start late or stop early, are pointed out" {
   ]
 }
 
-test "routes with different ratios need a counter on one of them" {
+test "a counter on one of two routes with different ratios shows a smaller loss" {
   pipeline = Pipeline(
     [
       stage("a"),
@@ -73,10 +73,22 @@ test "routes with different ratios need a counter on one of them" {
   )
   readings = passed("a", [0, 100]) + passed("z", [0, 120])
   report = pipeline.reconcile(readings)
-  expect report.findings.is_empty() and report.advice.any(each => each.reason is :hides(_))
+  expect report.findings.is_empty() and report.advice.all(each => each.reason is :merges_places)
+  expect report.advice.any(each => each.counter == :received("twice"))
   expect pipeline.reconcile(readings + read(:received("twice"), [0, 30])).findings
       .map(each => each.fault)
     == [Fault.loss]
+}
+
+test "a loop that copies could make any amount, and needs a counter to show a duplication" {
+  pipeline = Pipeline(
+    [stage("a"), Stage { ..stage("twice"), ratio: Ratio { outputs: 2 } }, stage("z")],
+    [connection("a", "twice"), connection("twice", "twice"), connection("twice", "z")],
+  )
+  report = pipeline.reconcile(passed("a", [0, 100]) + passed("z", [0, 9000]))
+  expect report.findings.is_empty()
+  expect report.advice.map(each => each.reason).filter(reason => reason is :hides(_))
+    == [Reason.hides(:duplication)]
 }
 
 test "a finding names the counters that would narrow it, and they do" {
