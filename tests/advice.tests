@@ -47,6 +47,31 @@ test "a missing counter doesn't hide a connection that has counters of its own" 
     == ["received(b) hides loss at the entry of b", "emitted(b) hides loss at b"]
 }
 
+test "an uncounted branch hides a loss in the branch beside it" {
+  pipeline =
+    Pipeline([stage("a"), stage("b"), stage("c")], [connection("a", "b"), connection("a", "c")])
+  readings = passed("a", [0, 9000]) + passed("b", [0, 0])
+  expect pipeline.reconcile(readings).findings.is_empty()
+  expect advice(pipeline, readings).has("sent(a -> b) hides loss at a -> b")
+  expect findings(pipeline.reconcile(readings + read(:sent("a", "b"), [0, 9000])))
+    == ["loss 9000..9000 at a -> b in 0..10"]
+}
+
+test "a loss after a stage that may discard is hidden if nobody counts what it emits" {
+  pipeline = chain([Stage { name: "a", buffer: 0 }, stage("b")])
+  readings = read(:received("a"), [0, 9000]) + passed("b", [0, 0])
+  expect pipeline.reconcile(readings).findings.is_empty()
+  expect advice(pipeline, readings)
+    == ["discarded(a) hides loss at a", "emitted(a) hides loss at a -> b"]
+}
+
+test "a missing counter at either end hides both kinds of fault" {
+  counter = each(Counter.received("a"), :emitted("a"))
+  readings = passed("a", [0, 9]).filter(reading => reading.counter != counter)
+  expect advice(chain([stage("a")]), readings)
+    == ["{counter} hides loss at a", "{counter} hides duplication at a"]
+}
+
 test "restarts, and readings that start late or stop early, are pointed out" {
   readings = read(:received("a"), [0, 5, 1, 2, 3, 4]) + read(:emitted("a"), [0, 1], start: 20)
   expect advice(chain([stage("a")]), readings) == [
