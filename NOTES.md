@@ -4,6 +4,7 @@
 - **May a wider group report a steady leak a second time?** Its counters are read at other times, so it can show minutes that the leak's own place doesn't. We take rule 4 to be met if a finding inside the group overlaps the leak and could add up to all of it, even if that finding's period is shorter. Otherwise rule 4 outranks "one finding", and both are reported. So are two overlapping groups, if nothing inside both shows the leak.
 - **May a steady leak be reported twice in the same places?** With counters on some connections, several sets of counters can surround the same places, each read at its own times. If no one period shows enough to stand for their findings, all are reported, since rules 4 and 8 outrank rule 7. That's about 1 in 10,000 drawn leaks.
 - **Should part of some places be tested when no counter separates it from the rest?** Today they're only tested together, with all of their buffers, and rule 4 is about them as a whole. So at a merge, the unused buffer of an idle connection can hide a loss in a busy one until the loss outgrows both. A `delivered` counter would show it, but the advice doesn't ask for one there.
+- **Is it enough to ask for `emitted` when a broadcast feeds itself?** If a broadcast on a loop has no `emitted` readings, the advice asks for them, but may say only that they'd separate places when a fault there can't be seen at all.
 
 ## Rules that must always hold
 1. I'm never told of a loss or a duplication that the readings and buffer limits could explain.
@@ -31,6 +32,7 @@
 - The start or end of a group's leak is left out too, if the findings inside could add up to all of that leak, and one of them may have gone on until then. It's kept if it's faster than that finding can be, or if the counters inside show too little then, show a pause, restarted or stopped being read.
 - A stage's entry or exit is named as a place only when a finding has it without all of its connections, or when a missing counter hides a fault there but not in all of them.
 - If routes with different ratios meet and none of them has a counter, a fault shows there once it's beyond what any route could make, and has no upper bound. But if they loop, or pass a broadcast with no `emitted` readings, a kind of fault may not show at all, and the advice names a counter.
+- A missing counter hides a fault on both of its sides: where items could leave uncounted, and where none are known to have come. A connection's own counter is asked for beside a branch that nobody counts.
 - A counter is advised as unread if it starts late or stops early by more than its longest time between readings.
 - A reading may be repeated, but two values for one counter at one time are refused. So is a negative value, or a counter that the pipeline doesn't have, including the discards of a stage that never discards.
 - A stage's buffer has to hold an unfinished batch. A counter's total traffic has to be below 2^63, and connected stages' ratios can't multiply up past 2^40. On routes that run side by side and meet, that can apply to their least common multiple.

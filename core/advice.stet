@@ -7,6 +7,7 @@ import ./description { Counter }
 import ./layout { Layout }
 import ./report { Advice, Fault, Reason }
 import ./series { Period, Series }
+import ./unfed { unfed_by_counter }
 
 // The missing counters without which a kind of fault can't be shown somewhere. `nodes` and `cells`
 // have to be those for that fault.
@@ -27,12 +28,24 @@ pub fn blind_spots(
     }
   }
 
-  // A cell is left with an uncounted outflow if routes with different ratios meet inside it.
-  for counter, crossing in crossings(cells.map(cell => cell.balance)) {
-    if not readings[counter].is_counted() and crossing.receivers.is_empty() {
+  // A loop or a broadcast inside a cell can leave it with an uncounted outflow.
+  balances = cells.map(cell => cell.balance)
+  is_cell_blind = blind_nodes(balances, readings)
+  for counter, crossing in crossings(balances) {
+    if readings[counter].is_counted() or crossing.senders.is_empty() { continue }
+    if crossing.receivers.all(end => is_cell_blind[end.part]) {
       inside = crossing.senders.flat_map(end => cells[end.part].nodes)
       advice.push(advise(layout, counter, :hides(fault), inside, node => is_blind[node]))
     }
+  }
+
+  var seeing = List<Cell>()
+  for position, cell in cells {
+    if not is_cell_blind[position] { seeing.push(cell) }
+  }
+
+  for counter, unfed in unfed_by_counter(layout.counters, nodes, seeing, readings) {
+    advice.push(advise(layout, counter, :hides(fault), unfed, _ => false))
   }
 
   advice

@@ -34,7 +34,10 @@ test "a missing counter hides a fault at either end of a pipeline, and merges pl
   expect advice(pipeline, readings) == [
     "received(c) hides loss at b -> c",
     "emitted(c) hides loss at c",
+    "received(a) hides loss at a",
     "received(a) hides duplication at a",
+    "received(c) hides duplication at b -> c",
+    "emitted(c) hides duplication at c",
     "received(b) merges at a -> b, b",
   ]
 }
@@ -43,8 +46,12 @@ test "a missing counter doesn't hide a connection that has counters of its own" 
   pipeline = chain([stage("a"), stage("b")])
   readings = passed("a", [0, 9]) + read(:delivered("a", "b"), [0, 5])
   expect findings(pipeline.reconcile(readings)) == ["loss 4..4 at a -> b in 0..10"]
-  expect advice(pipeline, readings)
-    == ["received(b) hides loss at the entry of b", "emitted(b) hides loss at b"]
+  expect advice(pipeline, readings) == [
+    "received(b) hides loss at the entry of b",
+    "emitted(b) hides loss at b",
+    "received(b) hides duplication at the entry of b",
+    "emitted(b) hides duplication at b",
+  ]
 }
 
 test "an uncounted branch hides a loss in the branch beside it" {

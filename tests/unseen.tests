@@ -6,17 +6,14 @@ import ./helpers { read }
 import ./regions { Spot, spots_of }
 import ./world { Setup, run }
 
-// Where items can get to from a counter without passing another that's read. For a duplication,
-// it's where they can have come from.
-fn reached_from(start: Counter, fault: Fault, counted: [Counter], all: [Spot]) -> Set<Place> {
+// Where items can get to from a counter. For a duplication, it's where they can have come from.
+fn reached_from(start: Counter, fault: Fault, spots: [Spot]) -> Set<Place> {
   sign = if fault is :loss { 1 } else { -1 }
   var places = Set<Place>()
   _ = graph.reachable([start], counter => {
-    entered = all.filter(spot => spot.terms.any(((c, worth)) => c == counter and sign * worth > 0))
+    entered = spots.filter(spot => spot.terms.any(term => term.0 == counter and sign * term.1 > 0))
     places.extend(entered.map(spot => spot.place))
-    entered
-      .flat_map(spot => spot.terms.filter(((c, worth)) => sign * worth < 0 and not counted.has(c)))
-      .map(term => term.0)
+    entered.flat_map(spot => spot.terms.filter(term => sign * term.1 < 0)).map(term => term.0)
   })
 
   places
@@ -37,11 +34,17 @@ fn check_unseen(seed: Int, fault: Fault) -> (Int, Int) {
   // No fault is plainer than a flood of items at one counter, and none at any other.
   for flooded in counted {
     readings = counted.flat_map(each => read(each, [0, if each == flooded { 1 << 40 } else { 0 }]))
-    reached = reached_from(flooded, fault, counted, all)
+    reached = reached_from(flooded, fault, all)
     for finding in pipeline.reconcile(readings).findings.filter(each => each.fault == fault) {
       seen.extend(finding.places.filter(place => reached.has(place)))
       expect not finding.places.all(place => hidden.has(place))
     }
+  }
+
+  // NOTES.md has this exception as an open question.
+  for stage in world.stages {
+    if stage.fan_out is :split or counted.has(:emitted(stage.name)) { continue }
+    if reached_from(:emitted(stage.name), :loss, all).has(:stage(stage.name)) { return (0, 0) }
   }
 
   for spot in all {
