@@ -40,6 +40,16 @@ test "a group's work grows with the readings at its edge, and it's left out if t
 
 type Cell = Int where 0 <= it < 6
 
+fn linked_cells(links: [(Cell, Cell)]) -> List<Balance> {
+  var inflows = List.filled(6, List<Size>()), outflows = List.filled(6, List<Size>())
+  for counter, (from, to) in links {
+    outflows[from].push(counter)
+    inflows[to].push(counter)
+  }
+
+  List.filled_by(6, cell => junction(inflows[cell], outflows[cell]))
+}
+
 // Whether every way of cutting the group in two cuts a link.
 fn is_connected(group: [Size], links: [(Cell, Cell)]) -> Bool {
   for cut in 1..(1 << group.size) - 1 {
@@ -57,22 +67,31 @@ test "the groups are connected, and are all of them exactly when it says so" (
   links: List<(Cell, Cell)>,
   limit: u8,
 ) {
-  var inflows = List.filled(6, List<Size>()), outflows = List.filled(6, List<Size>())
-  for counter, (from, to) in links {
-    outflows[from].push(counter)
-    inflows[to].push(counter)
-  }
-
   var connected = Set<Group>()
   for mask in 1..64 {
     group = List<Size>.filled_by(6, cell => cell).filter(cell => (mask >> cell) & 1 == 1)
     if is_connected(group, links) { connected.add(group) }
   }
 
-  choice =
-    choose_groups(List.filled_by(6, cell => junction(inflows[cell], outflows[cell])), limit, _ => 1)
+  choice = choose_groups(linked_cells(links), limit, _ => 1)
   expect connected.has_all(Set.of(choice.groups))
     and Set.of(choice.groups).size == choice.groups.size
   expect choice.is_exhaustive == (choice.groups.size == connected.size)
   expect choice.is_exhaustive or choice.groups.size > limit
+}
+
+// A group that's known already is free, so the budget only limits bands that each bring a new one.
+test "every run of tiers has a group that reaches from its first tier to its last" (
+  links: List<(Cell, Cell)>,
+) {
+  between = Links.between(linked_cells(links))
+  tiers = between.tiers()
+  expect tiers.flat_map(tier => tier).sorted() == [0, 1, 2, 3, 4, 5]
+  for last in 0..tiers.size {
+    for first in 0..last {
+      expect between.connected_parts(tiers[first..=last].flat_map(tier => tier)).any(group => {
+        group.any(cell => tiers[first].has(cell)) and group.any(cell => tiers[last].has(cell))
+      })
+    }
+  }
 }
