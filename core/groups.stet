@@ -136,24 +136,23 @@ fn Links.add_bands(self, edit chosen: Chosen, cost: fn(Group) -> Int) {
 fn Links.tiers(self) -> List<List<Size>> {
   fed = Set.of(@downstream.flat_map(cells => cells))
   all = List<Size>.filled_by(@downstream.size, cell => cell)
-  var tiers = List<List<Size>>(), tier = all.filter(cell => not fed.has(cell))
-  var seen = Set.of(tier)
-  while seen.size < all.size or not tier.is_empty() {
-    // A loop that nothing else feeds has no first cell, so any will do.
-    if tier.is_empty() and all.first_where(cell => not seen.has(cell)) is some(cell) {
-      seen.add(cell)
-      tier = [cell]
-    }
+  var tiers = List<List<Size>>(), seen = Set<Size>()
+  @add_tiers(edit tiers, edit seen, all.filter(cell => not fed.has(cell)))
 
-    var next = List<Size>()
-    for cell in tier.flat_map(each => @downstream[each]) {
-      if seen.add(cell) { next.push(cell) }
-    }
-
-    tiers.push(replace(edit tier, next))
-  }
-
+  // A loop that nothing else feeds has no first cell, so any will do.
+  for cell in all { @add_tiers(edit tiers, edit seen, [cell]) }
   tiers
+}
+
+// Puts the starts in the first tier and what they feed in the next ones, unless they've been seen.
+fn Links.add_tiers(self, edit tiers: List<List<Size>>, edit seen: Set<Size>, starts: [Size]) {
+  var tier = starts.filter(cell => seen.add(cell)), distance = 0
+  while not tier.is_empty() {
+    tiers.grow_to(distance + 1, [])
+    tiers[distance].extend(tier)
+    tier = tier.flat_map(cell => @downstream[cell]).filter(cell => seen.add(cell))
+    distance += 1
+  }
 }
 
 // Splits some cells into the groups that are connected without the help of any others.
