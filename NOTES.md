@@ -1,9 +1,13 @@
 # Notes
 
 ## Open questions
-- **May a wider group report a steady leak a second time?** Its counters are read at other times, so it can show minutes that the leak's own place doesn't. We take rule 4 to be met if a finding inside the group overlaps the leak and could add up to all of it, even if that finding's period is shorter. Otherwise rule 4 outranks "one finding", and both are reported. So are two overlapping groups, if nothing inside both shows the leak.
+- **Should a marked restart put the stage's other counters in doubt too?** Today only an unmarked fall does. If `received` goes from 1,000 to 20 and is marked, while `emitted` restarts unmarked and goes from 10 to 20, a loss is reported that didn't happen. With no marks, none is. So marking just the counters that fell is worse than marking none. Doubting them all would end that, but a user could no longer say that one counter outlasts restarts.
+- **Should a first or last stage be allowed in a loop?** It's taken to get nothing from outside, or to give nothing. So a retry loop on the first stage reports all input as duplicated, and one on the last reports all output as lost. The user has to add a stage before or after it. We could refuse such a description.
+- **Should a long gap in a counter's readings be advised?** It isn't, and it also lets the counter stop that much early without advice. A counter that's out for 10 hours of a day, and then stops for the last 9, gets none, though no loss can be seen in those 9.
+- **May a wider group report a steady leak a second time?** Its counters are read at other times, so it can show minutes that the leak's own place doesn't. We take rule 4 to be met if a finding inside the group overlaps the leak and could add up to all of it, even if that finding's period is shorter. Otherwise rule 4 outranks "one finding", and both are reported. So are two overlapping groups, if nothing inside both shows the leak. That can be many: a faint leak before 14 workers gave 71 findings, and a loss in a broadcast with no `emitted` readings gives one for each branch.
 - **May a steady leak be reported twice in the same places?** With counters on some connections, several sets of counters can surround the same places, each read at its own times. If no one period shows enough to stand for their findings, all are reported, since rules 4 and 8 outrank rule 7. That's about 1 in 10,000 drawn leaks.
-- **Should part of some places be tested when no counter separates it from the rest?** Today they're only tested together, with all of their buffers, and rule 4 is about them as a whole. So at a merge, the unused buffer of an idle connection can hide a loss in a busy one until the loss outgrows both. A `delivered` counter would show it, but the advice doesn't ask for one there.
+- **Should part of some places be tested when no counter separates it from the rest?** Today they're only tested together, with all of their buffers, and rule 4 is about them as a whole. So at a merge, the unused buffer of an idle connection can hide a loss in a busy one until the loss outgrows both. A `delivered` counter would show it, but the advice doesn't ask for one there, and a very large buffer hides any loss. For the same reason, a counter goes unused if an uncounted route joins its two sides.
+- **May a slow finding take in a later burst?** Findings grow before the rule for joining is applied, and rule 8 doesn't split them. With a buffer of 500, losses of 300 at hours 0 and 10 and of 50,000 in one minute at hour 18 are one finding of 18 hours, though the readings show the quiet between them.
 - **Is it enough to ask for `emitted` when a broadcast feeds itself?** If a broadcast on a loop has no `emitted` readings, the advice asks for them, but may say only that they'd separate places when a fault there can't be seen at all.
 
 ## Rules that must always hold

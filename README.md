@@ -39,7 +39,7 @@ demo/main.stet has a larger example, with a broadcast, batches and a restart.
 | | |
 |-|-|
 | `Stage` | A `name`, and a `buffer`, the most items that it ever holds. Optionally a `ratio`, such as `Ratio { outputs: 3 }` for copies or `Ratio { inputs: 50 }` for batches. With `fan_out: :broadcast`, each connection gets every emitted item, and otherwise they share them. Set `may_discard: false` if it never discards. |
-| `Connection` | `from`, `to`, and a `buffer`, the most items that are ever on their way. Connections may fork, merge and loop. |
+| `Connection` | `from`, `to`, and a `buffer`, the most items that are ever on their way. Connections may fork, merge and loop, but a loop needs a stage before it and one after. |
 | `Reading` | A `counter`, its running `value` and when it was read, `at`. Set `restarted: true` if it began again from zero since its last reading. |
 | `Counter` | `:received(stage)`, `:emitted(stage)` or `:discarded(stage)`. To tell connections apart, also `:sent(from, to)` or `:delivered(from, to)`. Any of them may be left out. |
 
@@ -48,8 +48,8 @@ demo/main.stet has a larger example, with a broadcast, batches and a restart.
 ## What you get
 A `Report` prints as above, and has these fields (core/report.stet):
 - `findings`: each has a `fault` (`:loss` or `:duplication`), `places`, a `period`, and the bounds `at_least` and `at_most`. `at_most` is none if a restart or a missing counter leaves it open. `evidence` has the counters' traffic, and `would_narrow` the counters that could place it more closely. Findings that overlap may count the same items, so don't add them up.
-- `advice`: counters that are missing, restarted or stopped being read, with the places that they affect.
-- `is_exhaustive`: whether every connected group was tested. Single places and the whole pipeline always are, and then others until `reconcile`'s `max_work` is spent. Places with no counter between them count as one here.
+- `advice`: counters that are missing, restarted, started late or stopped early, with the places that they affect. It says where a loss or a duplication can't be seen at all.
+- `is_exhaustive`: whether every connected group was tested. Single places and the whole pipeline always are, and then others until `reconcile`'s `max_work` is spent. Places with no counter between them count as one here, except for a broadcast and its branches.
 
 ## One leak, one finding
 Readings can't always tell a pause from a leak that went on, so incidents which the readings can't separate are reported together. Two successive findings of the same fault in the same places become one, unless either of these holds:
@@ -65,10 +65,11 @@ With a day of readings a minute apart, a chain of 30 stages takes about 4 s and 
 
 ## What it takes on trust
 - The buffer limits hold, and the readings' times come from one clock. If the clocks differ, add the traffic of that difference to the buffers.
-- Every restart is either marked, or makes one of its stage's counters fall. One that leaves no trace can look like a loss.
-- A value that falls is a restart, and not a stale reading.
+- Items come in only at stages with no connection into them. Discards aside, they leave only from stages with none out.
+- A restart is marked on every counter that restarted, or makes one of its stage's counters fall without a mark. So mark all of them or none. A restart that's partly marked, or leaves no trace, can look like a loss.
+- A value that falls is a restart, and not a stale reading. A stale one can look like a fault as large as the counter's whole value.
 
-An empty report doesn't show that nothing was lost. A loss can hide in a buffer, between readings, or behind a duplication in the same place.
+An empty report doesn't show that nothing was lost. A loss can hide between readings, behind a duplication in the same place, or in a buffer, even that of a neighbor with no counter in between.
 
 ## What's proved
 Every finding that `reconcile` returns is true, from your description and readings to its `places`, `period` and bounds (proved.stet). Take anything that could have happened: any traffic and restarts that could have given the readings, with every buffer within its limit. Then, for a loss:
@@ -79,7 +80,7 @@ Every finding that `reconcile` returns is true, from your description and readin
 The same holds for a duplication. So no finding comes from reading counters at different times, from a restart, or from taking a missing counter to be zero. core/story.stet says exactly what "could have happened" means, and that assumes what's listed above as taken on trust.
 
 These are proved too:
-- A finding's bounds, joined or not, are exactly those that the law of a tested group in its places gives for its period. That's proved of `find` in core/findings.stet, whose findings `reconcile` collects and sorts. That the law is as tight as it can be is only tested.
+- A finding's bounds, joined or not, are exactly those that the law of a tested group in its places gives for its period. That's proved of `find` in core/findings.stet, whose findings `reconcile` collects and sorts. Nothing proves that these are the tightest bounds, and at a fork or a merge they may not be.
 - A counter's bounds for a period are never negative.
 - Given a group's law, the upper bound for the time between two findings is no less than what was lost in it, unless something was also duplicated. Two rates are compared exactly, without overflow.
 
@@ -89,6 +90,8 @@ The proofs are about calls that return, and an empty report would meet them. Ove
 - That a fault which the counters show is reported there, at that time. A plain model tries every period of random regions, in pipelines that are simulated an item at a time, and with a burst during or beside a leak. The search for periods is also compared with trying every period, and the choice of groups with trying every group.
 - Which findings are joined, and which of a group's are left out. Each is compared with a plain model of its rules.
 - That a steady leak is one finding in its places. Leaks are drawn in pipelines with ratios, discards, splits, broadcasts and merges, but no loops, with uneven readings and moving buffers.
+- That where uncounted routes with different ratios meet, a fault shows once no route could explain it. They're drawn with splits and merges, from one first stage to one last.
+- That a fault in each stage and connection can be reported, or else the advice says that it can't be seen. This leaves out a broadcast on a loop with no `emitted` readings (NOTES.md).
 - That `evidence` has all the counters around a finding, `would_narrow`, and the advice. They're compared with a plain model in random pipelines.
 - That the order of the readings doesn't matter, that bad input is refused, and that extreme input doesn't cause a panic.
 - That what really happens in the simulated pipelines is among what the proof says could have happened.
