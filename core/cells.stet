@@ -65,6 +65,11 @@ pub fn cells_of(nodes: [Balance], readings: [Series]) -> List<Cell>? {
       every node in cell.nodes { node < roots.size and not _rest.has(roots[node]) }
     }
 
+    // This makes the proof quicker.
+    prove every cell in cells {
+      every node in inside { not cell.nodes.has(node) }
+    }
+
     cells.push(Cell { nodes: inside, balance: try join(inside.map(node => nodes[node]), readings) })
   }
 
