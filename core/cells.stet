@@ -65,7 +65,7 @@ pub fn cells_of(nodes: [Balance], readings: [Series]) -> List<Cell>? {
       every node in cell.nodes { node < roots.size and not _rest.has(roots[node]) }
     }
 
-    // This makes the proof quicker.
+    // This is why the cells stay disjoint, and saves the prover a longer search.
     prove every cell in cells {
       every node in inside { not cell.nodes.has(node) }
     }

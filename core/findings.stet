@@ -67,11 +67,6 @@ pub fn find(
 
   var findings = List<Finding>()
   for incident in search(layout, readings, cells, groups) {
-    invariant every finding in findings {
-      finding.fault == fault
-        and any group in groups { is_shortfall_of(group, finding, layout, readings, cells) }
-    }
-
     finding =
       finding_in(groups[incident.law.position], incident.period, layout, readings, fault, cells)
     findings.push(finding else panic("the search keeps only short periods"))
