@@ -1,20 +1,7 @@
 import reconciler { Counter, Fault, Period, Pipeline, Place, Ratio, Reading, Reason, Stage }
-import ./helpers { chain, connection, findings, passed, read, stage }
+import ./helpers { advice, chain, connection, findings, passed, read, stage }
 import ./logbook { Logbook }
 import ./world { Setup, World, run }
-
-fn advice(pipeline: Pipeline, readings: [Reading]) -> List<Text> {
-  pipeline.reconcile(readings).advice.map(each => {
-    reason = match each.reason {
-      :hides(fault) => "hides {fault.name}"
-      :merges_places => "merges"
-      :restarted(period) => "restarted in {period.from.seconds()}..{period.to.seconds()}"
-      :unread(period) => "unread in {period.from.seconds()}..{period.to.seconds()}"
-    }
-
-    "{each.counter} {reason} at {each.places.map(place => "{place}").join(", ")}"
-  })
-}
 
 test "a pipeline with all of its counters needs no advice, even if they're read out of step" {
   readings = passed("a", [0, 9])

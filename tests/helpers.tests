@@ -25,6 +25,14 @@ pub fn read(counter: Counter, values: [Int], start: Int = 0) -> List<Reading> {
   })
 }
 
+// A counter that was read at 0 s and at 60 s.
+pub fn in_a_minute(counter: Counter, first: Int, last: Int, is_marked: Bool = false) -> List<Reading> {
+  [
+    Reading { counter, at: Moment.epoch(), value: first },
+    Reading { counter, at: Moment.from_seconds(60), value: last, restarted: is_marked },
+  ]
+}
+
 // A stage whose two counters were read together, and agreed.
 pub fn passed(name: Str, values: [Int]) -> List<Reading> {
   read(:received(name), values) + read(:emitted(name), values)
@@ -36,5 +44,19 @@ pub fn findings(report: Report) -> List<Text> {
     size = "{finding.at_least}..{finding.at_most.map(most => "{most}") else ""}"
     places = finding.places.map(place => "{place}").join(", ")
     "{finding.fault.name} {size} at {places} in {finding.period.from.seconds()}..{finding.period.to.seconds()}"
+  })
+}
+
+// Each piece of advice in a line, such as "emitted(a) unread in 0..20 at a".
+pub fn advice(pipeline: Pipeline, readings: [Reading]) -> List<Text> {
+  pipeline.reconcile(readings).advice.map(each => {
+    reason = match each.reason {
+      :hides(fault) => "hides {fault.name}"
+      :merges_places => "merges"
+      :restarted(period) => "restarted in {period.from.seconds()}..{period.to.seconds()}"
+      :unread(period) => "unread in {period.from.seconds()}..{period.to.seconds()}"
+    }
+
+    "{each.counter} {reason} at {each.places.map(place => "{place}").join(", ")}"
   })
 }

@@ -1,0 +1,31 @@
+// Restarts that show on only some of a stage's counters.
+
+import reconciler { Reading }
+import ./helpers { advice, chain, in_a_minute, read, stage }
+
+test "marking just the counter that fell is the same as marking none" {
+  pipeline = chain([stage("a")])
+  readings = in_a_minute(:received("a"), 1000, 20, is_marked: each(true, false))
+    + in_a_minute(:emitted("a"), 10, 20)
+  expect pipeline.reconcile(readings).findings.is_empty()
+  expect advice(pipeline, readings)
+    == ["received(a) restarted in 0..60 at a", "emitted(a) restarted in 0..60 at a"]
+}
+
+test "a mark on a counter's first reading puts the others in doubt until then" {
+  pipeline = chain([stage("a")])
+  late = Reading { counter: :received("a"), at: Moment.from_seconds(20), value: 5, restarted: true }
+  readings = [late] + read(:received("a"), [15], start: 30) + read(:emitted("a"), [0, 1, 5, 15])
+  expect advice(pipeline, readings) == [
+    "received(a) unread in 0..20 at a",
+    "emitted(a) restarted in 0..10 at a",
+    "emitted(a) restarted in 10..20 at a",
+  ]
+}
+
+test "a restart isn't a loss though only a counter that starts late is marked" {
+  // Stage b received all 100 items, 80 before it restarted and 20 after.
+  late = Reading { counter: :emitted("b"), at: Moment.from_seconds(60), value: 20, restarted: true }
+  readings = in_a_minute(:emitted("a"), 0, 100) + in_a_minute(:received("b"), 10, 20) + [late]
+  expect chain([stage("a"), stage("b")]).reconcile(readings).findings.is_empty()
+}
