@@ -6,7 +6,7 @@ import ./description { Counter, Reading }
 import ./layout { Layout }
 import ./problem { Problem }
 import ./series { Count, Period, Sample, Series, bounds_hold, could_step, passed, records }
-import ./story { Story, are_successive, has_fall, is_fall, is_marked, keeper }
+import ./story { Story, are_successive, is_marked, keeper }
 
 // Returns a series for each of the layout's counters. It's empty if the counter wasn't read.
 pub fn to_series(layout: Layout, readings: [Reading]) -> List<Series> fails Problem {

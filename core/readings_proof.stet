@@ -67,7 +67,10 @@ spec fn has_falls(periods: [Period], samples: [Sample]) -> Bool {
 spec fn has_falls_of(stage: Text, periods: [Period], readings: [Reading]) -> Bool {
   every before in readings {
     every after in readings {
-      if is_fall(before, after, readings) and keeper(after.counter) == stage {
+      if are_successive(before, after, readings)
+          and after.value < before.value
+          and not is_marked(after.counter, after.at, readings)
+          and keeper(after.counter) == stage {
         any period in periods { period.from == before.at and period.to == after.at }
       }
     }
@@ -168,10 +171,5 @@ proof fn step_fits(
       ) is some(after) {
     prove are_successive(before, after, readings)
     prove story.fits_step(before, after, readings)
-
-    // The sample allows for every restart that the readings do.
-    prove if has_fall(keeper(counter), before.at, after.at, readings) {
-      doubted[i].restart is not :not_reported
-    }
   }
 }

@@ -90,7 +90,12 @@ pub spec fn Story.fits_step(self, before: Reading, after: Reading, readings: [Re
   items = passed(@history(after.counter), before.at, after.at)
   is_known = is_marked(after.counter, after.at, readings)
   ran_on = not is_known and after.value == before.value + items
-  may_have_restarted = is_known or has_fall(keeper(after.counter), before.at, after.at, readings)
+  may_have_restarted = any sign in readings {
+    keeper(sign.counter) == keeper(after.counter)
+      and shows_restart(sign, readings)
+      and looks_back_on(sign, before.at, after.at, readings)
+  }
+
   ran_on or (may_have_restarted and after.value <= items)
 }
 
@@ -104,22 +109,18 @@ pub spec fn is_marked(counter: Counter, at: Moment, readings: [Reading]) -> Bool
   any each in readings { each.counter == counter and each.at == at and each.restarted }
 }
 
-// Whether one of a stage's counters fell without a mark, at a time that overlaps this one.
-pub spec fn has_fall(stage: Text, from: Moment, to: Moment, readings: [Reading]) -> Bool {
-  any before in readings {
-    any after in readings {
-      is_fall(before, after, readings)
-        and keeper(after.counter) == stage
-        and before.at < to
-        and from < after.at
-    }
+// Whether a reading is marked, or is below the one before it.
+pub spec fn shows_restart(reading: Reading, readings: [Reading]) -> Bool {
+  reading.restarted or any before in readings {
+    are_successive(before, reading, readings) and reading.value < before.value
   }
 }
 
-pub spec fn is_fall(before: Reading, after: Reading, readings: [Reading]) -> Bool {
-  are_successive(before, after, readings)
-    and after.value < before.value
-    and not is_marked(after.counter, after.at, readings)
+// Whether the time since the counter was last read, if it ever was, overlaps this one.
+pub spec fn looks_back_on(reading: Reading, from: Moment, to: Moment, readings: [Reading]) -> Bool {
+  from < reading.at and every other in readings {
+    other.counter != reading.counter or not (to <= other.at < reading.at)
+  }
 }
 
 pub spec fn keeper(counter: Counter) -> Text {

@@ -26,7 +26,12 @@ pub fn read(counter: Counter, values: [Int], start: Int = 0) -> List<Reading> {
 }
 
 // A counter that was read at 0 s and at 60 s.
-pub fn in_a_minute(counter: Counter, first: Int, last: Int, is_marked: Bool = false) -> List<Reading> {
+pub fn in_a_minute(
+  counter: Counter,
+  first: Int,
+  last: Int,
+  is_marked: Bool = false,
+) -> List<Reading> {
   [
     Reading { counter, at: Moment.epoch(), value: first },
     Reading { counter, at: Moment.from_seconds(60), value: last, restarted: is_marked },

@@ -52,7 +52,10 @@ pub fn run(seed: Int, setup: Setup) -> World {
   }
 
   for stage in 0..world.stages.size {
-    if rng.below(2) == 0 { world.stop_reporting_restarts(stage) }
+    // The user marks all of a stage's restarts, about half of its counters' or none.
+    in_two = rng.below(3)
+    own = world.meters.keys().filter(counter => world.meters[counter].stage == stage)
+    world.unmark(stage, own.filter(_ => rng.below(2) < in_two))
   }
 
   world
@@ -203,23 +206,26 @@ fn World.read(edit self, edit rng: Rng) {
   }
 }
 
-// Takes the flags off a stage's readings, if each of its restarts made one of its counters fall.
-fn World.stop_reporting_restarts(edit self, stage: Size) {
-  var falls = List<(Moment, Moment)>()
+// Takes the marks off some of a stage's counters, if each of its restarts would still show on one.
+fn World.unmark(edit self, stage: Size, counters: [Counter]) {
+  var signs = List<(Moment, Moment)>()
   for counter, meter in @meters {
-    own = @readings.filter(reading => reading.counter == counter)
-    for i in 1..own.size {
-      if meter.stage == stage and own[i].value < own[i - 1].value {
-        falls.push((own[i - 1].at, own[i].at))
+    if meter.stage != stage { continue }
+    var (since, value) = (Moment.epoch() - 1s, 0)
+    for reading in @readings.filter(each => each.counter == counter) {
+      if reading.value < value or (reading.restarted and not counters.has(counter)) {
+        signs.push((since, reading.at))
       }
+
+      (since, value) = (reading.at, reading.value)
     }
   }
 
   for (restarted, at) in @restarts {
-    if restarted == stage and not falls.any(((from, to)) => from < at <= to) { return }
+    if restarted == stage and not signs.any(((from, to)) => from < at <= to) { return }
   }
 
   for edit reading in @readings {
-    if @meters.get(reading.counter)?.stage == stage { reading.restarted = false }
+    if counters.has(reading.counter) { reading.restarted = false }
   }
 }
