@@ -1,7 +1,6 @@
 # Notes
 
 ## Open questions
-- **Should a marked restart put the stage's other counters in doubt too?** Today only an unmarked fall does. If `received` goes from 1,000 to 20 and is marked, while `emitted` restarts unmarked and goes from 10 to 20, a loss is reported that didn't happen. With no marks, none is. So marking just the counters that fell is worse than marking none. Doubting them all would end that, but a user could no longer say that one counter outlasts restarts.
 - **Should a first or last stage be allowed in a loop?** It's taken to get nothing from outside, or to give nothing. So a retry loop on the first stage reports all input as duplicated, and one on the last reports all output as lost. The user has to add a stage before or after it. We could refuse such a description.
 - **Should a long gap in a counter's readings be advised?** It isn't, and it also lets the counter stop that much early without advice. A counter that's out for 10 hours of a day, and then stops for the last 9, gets none, though no loss can be seen in those 9.
 - **May a wider group report a steady leak a second time?** Its counters are read at other times, so it can show minutes that the leak's own place doesn't. We take rule 4 to be met if a finding inside the group overlaps the leak and could add up to all of it, even if that finding's period is shorter. Otherwise rule 4 outranks "one finding", and both are reported. So are two overlapping groups, if nothing inside both shows the leak. That can be many: a faint leak before 14 workers gave 71 findings, and a loss in a broadcast with no `emitted` readings gives one for each branch.
@@ -19,6 +18,7 @@
 6. The order in which I supply the readings makes no difference.
 7. A leak that keeps one rate in the same places, while its counters keep being read and don't restart, is one finding there, however its readings are timed and its buffers move. So is a steady duplication.
 8. Incidents that README.md's rule for joining keeps apart are reported apart.
+9. A restart that shows on any of its stage's counters never causes a false finding.
 
 ## Other rules
 - A period is the time after its `from`, up to and including its `to`, and both are times of readings.
@@ -26,7 +26,7 @@
 - A counter with only one reading counts as missing.
 - Discards are counted as they were received, before the stage's ratio applies. A broadcast counts each item as emitted once.
 - A stage with a connection into it receives nothing from outside, and one with a connection out of it emits nothing to outside.
-- A restart that's marked applies to that counter alone. A fall that isn't marked removes the upper limit from all of its stage's counters for that time, since the others may have restarted too.
+- A mark or a fall removes the upper limit from all of its stage's counters for the time since that counter's previous reading, since the others may have restarted too. A mark on a counter's first reading does so for all the time before it.
 - When a stage copies or batches, the bounds cover both lost inputs and lost outputs. If it makes 3 copies and 30 are missing, they're 10 to 30.
 - Before any joining, a finding grows for as long as more is shown within the time that it took to show it. Joining never splits one, and goes from the earliest to the latest.
 - Two findings in the same places may rest on different counters. Either's counters can then keep them apart, and those that show more give the joined finding its bounds.

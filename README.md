@@ -66,7 +66,7 @@ With a day of readings a minute apart, a chain of 30 stages takes about 4 s and 
 ## What it takes on trust
 - The buffer limits hold, and the readings' times come from one clock. If the clocks differ, add the traffic of that difference to the buffers.
 - Items come in only at stages with no connection into them. Discards aside, they leave only from stages with none out.
-- A restart is marked on every counter that restarted, or makes one of its stage's counters fall without a mark. So mark all of them or none. A restart that's partly marked, or leaves no trace, can look like a loss.
+- A restart shows on at least one of its stage's counters, as a mark or as a fall. One that leaves no trace can look like a loss.
 - A value that falls is a restart, and not a stale reading. A stale one can look like a fault as large as the counter's whole value.
 
 An empty report doesn't show that nothing was lost. A loss can hide between readings, behind a duplication in the same place, or in a buffer, even that of a neighbor with no counter in between.

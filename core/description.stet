@@ -33,8 +33,8 @@ pub type Counter =
   | delivered(Text, Text)
 
 // Set `restarted` if the counter began again from zero since its previous reading. A value that
-// falls is taken as a restart even without it. If a whole stage restarted, set it for all of that
-// stage's counters or for none, since a mark says nothing about the others.
+// falls is taken as a restart even without it. Either way, its stage's other counters may have
+// restarted with it.
 pub data Reading { counter: Counter, at: Moment, value: Int, restarted: Bool = false }
 
 // A stage's `:exit` lies between its `:emitted` and `:sent` counters, and its `:entry` between its

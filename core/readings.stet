@@ -5,8 +5,12 @@ part readings_proof
 import ./description { Counter, Reading }
 import ./layout { Layout }
 import ./problem { Problem }
-import ./series { Count, Period, Sample, Series, bounds_hold, could_step, passed, records }
-import ./story { Story, are_successive, is_marked, keeper }
+import ./series { Count, Sample, Series, bounds_hold, could_step, passed, records }
+import ./story { Story, are_successive, keeper, looks_back_on, shows_restart }
+
+// A counter was marked or had fallen `at` a reading, and so restarted at some time after the one
+// before, if there was one.
+data Sign { since: Moment?, at: Moment }
 
 // Returns a series for each of the layout's counters. It's empty if the counter wasn't read.
 pub fn to_series(layout: Layout, readings: [Reading]) -> List<Series> fails Problem {
@@ -16,17 +20,17 @@ pub fn to_series(layout: Layout, readings: [Reading]) -> List<Series> fails Prob
   }
 
   samples = samples_by_counter(layout, readings)
-  falls = falls_by_stage(layout.counters, samples)
+  by_stage = signs_by_stage(layout.counters, samples)
   var series = List<Series>()
   for position, counter in layout.counters {
     invariant series.size == position
 
     var doubted = copy samples[position]
-    periods = falls.get(counter.stage()) else panic("each counter's stage is there")
-    allow_for_restarts(edit doubted, periods)
+    signs = by_stage.get(counter.stage()) else panic("each counter's stage is there")
+    allow_for_restarts(edit doubted, signs)
     one = Series.of(doubted) else fail :total_too_large(counter)
-    proof falls_are_found(layout, readings, samples, keeper(counter), periods)
-    proof series_bounds_every_story(one, samples[position], doubted, periods, counter, readings)
+    proof signs_are_found(layout, readings, samples, keeper(counter), signs)
+    proof series_bounds_every_story(one, samples[position], doubted, signs, counter, readings)
     series.push(one)
   }
 
@@ -81,57 +85,62 @@ fn in_order(counter: Counter, samples: [Sample]) -> List<Sample> fails Problem {
   ordered
 }
 
-fn falls_by_stage(counters: [Counter], samples: [List<Sample>]) -> Map<Text, List<Period>> {
+fn signs_by_stage(counters: [Counter], samples: [List<Sample>]) -> Map<Text, List<Sign>> {
   require samples.size == counters.size
 
   claim every c, counter in counters {
-    result.get(keeper(counter)) is some(periods) and has_falls(periods, samples[c])
+    result.get(keeper(counter)) is some(signs) and has_signs(signs, samples[c])
   }
 
-  var falls = Map<Text, List<Period>>()
+  var by_stage = Map<Text, List<Sign>>()
   for position, counter in counters {
     invariant every c in 0..position {
-      falls.get(keeper(counters[c])) is some(periods) and has_falls(periods, samples[c])
+      by_stage.get(keeper(counters[c])) is some(signs) and has_signs(signs, samples[c])
     }
 
-    falls.get_or_insert(counter.stage(), []).extend(unreported_falls(samples[position]))
+    by_stage.get_or_insert(counter.stage(), []).extend(signs_of_restarts(samples[position]))
   }
 
-  falls
+  by_stage
 }
 
-fn unreported_falls(samples: [Sample]) -> List<Period> {
-  claim has_falls(result, samples)
+fn signs_of_restarts(samples: [Sample]) -> List<Sign> {
+  claim has_signs(result, samples)
 
-  var falls = List<Period>()
-  for i in 1..samples.size {
-    if samples[i].value < samples[i - 1].value and samples[i].restart is :not_reported {
-      falls.push(Period { from: samples[i - 1].at, to: samples[i].at })
+  var signs = List<Sign>()
+  for i, sample in samples {
+    if sample.restart is :reported or (i > 0 and sample.value < samples[i - 1].value) {
+      signs.push(Sign { since: samples.get(i - 1)?.at, at: sample.at })
     }
   }
 
-  falls
+  signs
 }
 
-// A fall that nobody reported shows that the stage may have restarted in that period. Its other
-// counters may then have passed their old values by their next readings, and so show no sign of it.
-fn allow_for_restarts(edit samples: List<Sample>, falls: [Period]) {
+// When one counter restarts, its whole stage may have. The other counters may then have passed
+// their old values by their next readings, and so show no sign of it.
+fn allow_for_restarts(edit samples: List<Sample>, signs: [Sign]) {
   proved require is_in_order(samples)
 
   claim only_adds_doubt(samples, old samples)
-  claim every fall in falls { is_doubted(samples, fall) }
+  claim every sign in signs { is_doubted(samples, sign) }
 
-  for fall in falls { allow_for_restart(edit samples, fall) }
+  for sign in signs { allow_for_restart(edit samples, sign) }
 }
 
-fn allow_for_restart(edit samples: List<Sample>, period: Period) {
+fn allow_for_restart(edit samples: List<Sample>, sign: Sign) {
   proved require is_in_order(samples)
 
-  claim only_adds_doubt(samples, old samples), is_doubted(samples, period)
+  claim only_adds_doubt(samples, old samples), is_doubted(samples, sign)
 
-  first = samples.partition_point(sample => sample.at <= period.from)
+  first = if sign.since is some(since) {
+    samples.partition_point(each => each.at <= since)
+  } else {
+    0
+  }
+
   for i in max(first, 1)..samples.size {
-    if samples[i - 1].at >= period.to { break }
+    if samples[i - 1].at >= sign.at { break }
     if samples[i].restart is :not_reported { samples[i].restart = :possible }
   }
 }

@@ -29,7 +29,7 @@ test "a restart is kept if any copy of a reading reports it" {
   expect traffic(readings, a, 0, 10) == (4, none)
 }
 
-test "a fall that wasn't reported puts the stage's other counters in doubt at that time" {
+test "a fall, marked or not, puts the stage's other counters in doubt at that time" {
   is_reported = each(true, false)
   var readings: List<Reading> = [
     reading(:received("a"), 10, 50),
@@ -40,9 +40,8 @@ test "a fall that wasn't reported puts the stage's other counters in doubt at th
     readings.push(reading(:emitted("b"), second, second))
   }
 
-  doubted: Int? = if is_reported { 5 } else { none }
-  expect traffic(readings, :emitted("a"), 10, 15) == (5, doubted)
-  expect traffic(readings, :emitted("a"), 15, 20) == (5, doubted)
+  expect traffic(readings, :emitted("a"), 10, 15) == (5, none)
+  expect traffic(readings, :emitted("a"), 15, 20) == (5, none)
   expect traffic(readings, :emitted("a"), 0, 10) == (10, 10)
   expect traffic(readings, :emitted("a"), 20, 30) == (10, 10)
   expect traffic(readings, :emitted("b"), 0, 30) == (30, 30)

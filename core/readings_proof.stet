@@ -54,24 +54,28 @@ spec fn are_samples_of(samples: [List<Sample>], layout: Layout, readings: [Readi
     }
 }
 
-spec fn has_falls(periods: [Period], samples: [Sample]) -> Bool {
-  every i in 1..samples.size {
-    if samples[i].value < samples[i - 1].value and samples[i].restart is :not_reported {
-      any period in periods {
-        period.from == samples[i - 1].at and period.to == samples[i].at
+spec fn has_signs(signs: [Sign], samples: [Sample]) -> Bool {
+  every i, sample in samples {
+    if sample.restart is :reported or (i > 0 and sample.value < samples[i - 1].value) {
+      any sign in signs {
+        sign.at == sample.at and sign.since == samples.get(i - 1)?.at
       }
     }
   }
 }
 
-spec fn has_falls_of(stage: Text, periods: [Period], readings: [Reading]) -> Bool {
-  every before in readings {
-    every after in readings {
-      if are_successive(before, after, readings)
-          and after.value < before.value
-          and not is_marked(after.counter, after.at, readings)
-          and keeper(after.counter) == stage {
-        any period in periods { period.from == before.at and period.to == after.at }
+// Whether each restart that shows on a stage's counters has a sign that begins at an earlier
+// reading.
+spec fn has_signs_of(stage: Text, signs: [Sign], readings: [Reading]) -> Bool {
+  every reading in readings {
+    if keeper(reading.counter) == stage and shows_restart(reading, readings) {
+      any sign in signs {
+        sign.at == reading.at
+          and if sign.since is some(since) {
+            since < reading.at and any before in readings {
+              before.counter == reading.counter and before.at == since
+            }
+          }
       }
     }
   }
@@ -86,41 +90,41 @@ spec fn only_adds_doubt(doubted: [Sample], samples: [Sample]) -> Bool {
   }
 }
 
-// Whether each step that overlaps a fall allows for a restart.
-spec fn is_doubted(samples: [Sample], fall: Period) -> Bool {
+// Whether each step that overlaps a sign's time allows for a restart.
+spec fn is_doubted(samples: [Sample], sign: Sign) -> Bool {
   every i in 1..samples.size {
-    if samples[i - 1].at < fall.to and fall.from < samples[i].at {
+    if samples[i - 1].at < sign.at and (if sign.since is some(since) { since < samples[i].at }) {
       samples[i].restart is not :not_reported
     }
   }
 }
 
-proof fn falls_are_found(
+proof fn signs_are_found(
   layout: Layout,
   readings: [Reading],
   samples: [List<Sample>],
   stage: Text,
-  periods: [Period],
+  signs: [Sign],
 ) {
   require are_samples_of(samples, layout, readings)
   require every c, counter in layout.counters {
-    if keeper(counter) == stage { has_falls(periods, samples[c]) }
+    if keeper(counter) == stage { has_signs(signs, samples[c]) }
   }
 
-  claim has_falls_of(stage, periods, readings)
+  claim has_signs_of(stage, signs, readings)
 }
 
 proof fn series_bounds_every_story(
   series: Series,
   samples: [Sample],
   doubted: [Sample],
-  periods: [Period],
+  signs: [Sign],
   counter: Counter,
   readings: [Reading],
 ) {
   require is_in_order(samples), has_readings(samples, counter, readings)
-  require has_falls_of(keeper(counter), periods, readings)
-  require only_adds_doubt(doubted, samples), every fall in periods { is_doubted(doubted, fall) }
+  require has_signs_of(keeper(counter), signs, readings)
+  require only_adds_doubt(doubted, samples), every sign in signs { is_doubted(doubted, sign) }
   require records(series.points, doubted)
 
   claim bounds_every_story(series, counter, readings)
@@ -135,7 +139,7 @@ proof fn series_bounds_every_story(
         passed(story.history(counter), doubted[i - 1].at, doubted[i].at),
       )
     } by {
-      step_fits(story, samples, doubted, i, periods, counter, readings)
+      step_fits(story, samples, doubted, i, signs, counter, readings)
     }
 
     bounds_hold(series, doubted, story.history(counter), story.period)
@@ -147,14 +151,14 @@ proof fn step_fits(
   samples: [Sample],
   doubted: [Sample],
   i: Int,
-  periods: [Period],
+  signs: [Sign],
   counter: Counter,
   readings: [Reading],
 ) {
   require 1 <= i < samples.size, story.fits_readings(readings)
   require is_in_order(samples), has_readings(samples, counter, readings)
-  require has_falls_of(keeper(counter), periods, readings)
-  require only_adds_doubt(doubted, samples), every fall in periods { is_doubted(doubted, fall) }
+  require has_signs_of(keeper(counter), signs, readings)
+  require only_adds_doubt(doubted, samples), every sign in signs { is_doubted(doubted, sign) }
 
   claim could_step(
     doubted[i - 1],

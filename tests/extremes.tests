@@ -30,7 +30,7 @@ fn reconcile_extremes(seed: Int) -> Int? {
     for at in times {
       value = pick(edit rng, [0, 0, 1, 1 << 40, most / 3, most / 3])
       if rng.below(4) > 0 {
-        readings.push(Reading { counter, at, value, restarted: rng.below(12) == 0 })
+        readings.push(Reading { counter, at, value, restarted: rng.below(40) == 0 })
       }
     }
   }

@@ -3,6 +3,9 @@
 
 import reconciler { Counter, Period, Reading, Traffic }
 
+// This is before any reading in these tests.
+const long_ago = Moment.from_seconds(-1_000_000)
+
 // The time from one reading to the next. It isn't exact if the counter may have restarted.
 pub data Step { period: Period, items: Int, is_exact: Bool }
 
@@ -10,21 +13,25 @@ pub type Logbook { by_counter: Map<Counter, List<Step>> }
 
 // No reading may be repeated.
 pub fn Logbook.new(readings: [Reading]) -> Logbook {
-  var by_counter = Map<Counter, List<Step>>(), falls = List<(Text, Period)>()
+  var by_counter = Map<Counter, List<Step>>(), restarts = List<(Text, Period)>()
   for counter, own in readings.sorted_by(each => each.at).group_by(each => each.counter) {
+    if own[0].restarted {
+      restarts.push((keeper(counter), Period { from: long_ago, to: own[0].at }))
+    }
+
     for i in 1..own.size {
       period = Period { from: own[i - 1].at, to: own[i].at }
       rise = own[i].value - own[i - 1].value
       is_exact = rise >= 0 and not own[i].restarted
       items = if is_exact { rise } else { own[i].value }
       by_counter.get_or_insert(counter, []).push(Step { period, items, is_exact })
-      if rise < 0 and not own[i].restarted { falls.push((keeper(counter), period)) }
+      if not is_exact { restarts.push((keeper(counter), period)) }
     }
   }
 
   for counter, edit steps in by_counter {
     for edit step in steps {
-      if falls.any(((stage, fall)) => stage == keeper(counter) and overlap(fall, step.period)) {
+      if restarts.any(((stage, time)) => stage == keeper(counter) and overlap(time, step.period)) {
         step.is_exact = false
       }
     }

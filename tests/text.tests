@@ -17,9 +17,9 @@ test "a size is exact or open-ended, and a wide finding says how to narrow it" {
     "Lost 3 somewhere in [a -> b, b] {first_10s}. To narrow that down, read received(b).",
     "Add received(b) to test [a -> b, b] separately.",
   ]
-  restarted = read(:received("b"), [9, 5]).map(reading => Reading { ..reading, restarted: true })
+  restarted = read(:emitted("a"), [9, 5]).map(reading => Reading { ..reading, restarted: true })
   expect "{pipeline.reconcile(restarted + output).findings[0]}"
-    == "Lost at least 3 in [b] {first_10s}."
+    == "Lost at least 3 somewhere in [a -> b, b] {first_10s}. To narrow that down, read received(b)."
 }
 
 test "a counter that stops early is named" {
