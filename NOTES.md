@@ -26,7 +26,7 @@
 - A counter with only one reading counts as missing.
 - Discards are counted as they were received, before the stage's ratio applies. A broadcast counts each item as emitted once.
 - A stage with a connection into it receives nothing from outside, and one with a connection out of it emits nothing to outside.
-- A mark or a fall removes the upper limit from all of its stage's counters for the time since that counter's previous reading, since the others may have restarted too. A mark on a counter's first reading does so for all the time before it.
+- A mark or a fall removes the upper limit from all of its stage's counters for the time since that counter's previous reading, since the others may have restarted too. A mark on a counter's first reading does so for all the time before it. Counters that are described as outlasting restarts are spared, but their own marks and falls count like any other.
 - When a stage copies or batches, the bounds cover both lost inputs and lost outputs. If it makes 3 copies and 30 are missing, they're 10 to 30.
 - Before any joining, a finding grows for as long as more is shown within the time that it took to show it. Joining never splits one, and goes from the earliest to the latest.
 - Two findings in the same places may rest on different counters. Either's counters can then keep them apart, and those that show more give the joined finding its bounds.

@@ -43,6 +43,8 @@ demo/main.stet has a larger example, with a broadcast, batches and a restart.
 | `Reading` | A `counter`, its running `value` and when it was read, `at`. Set `restarted: true` if it began again from zero since its last reading. |
 | `Counter` | `:received(stage)`, `:emitted(stage)` or `:discarded(stage)`. To tell connections apart, also `:sent(from, to)` or `:delivered(from, to)`. Any of them may be left out. |
 
+A restart of one counter, whether it's marked or the value falls, puts its stage's other counters in doubt at that time. If some keep their values when their stage restarts, say so with `Pipeline(stages, connections, outlasting: [:emitted("parse")])`. Another counter's restart then never puts those in doubt.
+
 `Pipeline(…)` and `reconcile` fail with a `Problem` that says what's wrong with their input.
 
 ## What you get
@@ -66,7 +68,7 @@ With a day of readings a minute apart, a chain of 30 stages takes about 4 s and 
 ## What it takes on trust
 - The buffer limits hold, and the readings' times come from one clock. If the clocks differ, add the traffic of that difference to the buffers.
 - Items come in only at stages with no connection into them. Discards aside, they leave only from stages with none out.
-- A restart shows on at least one of its stage's counters, as a mark or as a fall. One that leaves no trace can look like a loss.
+- A restart shows on at least one of its stage's counters, as a mark or as a fall. One that leaves no trace can look like a loss. An `outlasting` counter restarts only if it shows that itself.
 - A value that falls is a restart, and not a stale reading. A stale one can look like a fault as large as the counter's whole value.
 
 An empty report doesn't show that nothing was lost. A loss can hide between readings, behind a duplication in the same place, or in a buffer, even that of a neighbor with no counter in between.

@@ -38,7 +38,11 @@ pub type Problem = problem.Problem
 pub const default_max_work = 50_000_000
 
 // A description that has been checked. It can reconcile any number of sets of readings.
-pub type Pipeline { layout: Layout, description: ProofOnly<Description> }
+pub type Pipeline {
+  layout: Layout,
+  pub readonly outlasting: List<Counter>,
+  description: ProofOnly<Description>,
+}
   claim @layout.follows_from(@description.stages, @description.connections)
 
 pub spec fn Pipeline.is_described_by(self, stages: [Stage], connections: [Connection]) -> Bool {
@@ -47,13 +51,24 @@ pub spec fn Pipeline.is_described_by(self, stages: [Stage], connections: [Connec
 
 // A stage with no connection into it receives from outside, and one with none out emits to outside.
 // Connections may fork, merge and loop.
-pub fn Pipeline.new(stages: [Stage], connections: [Connection]) -> Pipeline fails Problem {
-  claim if succeeds { result.is_described_by(stages, connections) }
-
-  Pipeline {
-    layout: Layout(stages, connections),
-    description: proof_only(Description { stages, connections }),
+//
+// The `outlasting` counters keep their values when their stages restart, so another counter's
+// restart never puts them in doubt.
+pub fn Pipeline.new(
+  stages: [Stage],
+  connections: [Connection],
+  outlasting: [Counter] = [],
+) -> Pipeline fails Problem {
+  claim if succeeds {
+    result.is_described_by(stages, connections) and result.outlasting == outlasting
   }
+
+  layout = Layout(stages, connections)
+  for counter in outlasting {
+    if layout.position_of(counter) is none { fail :unknown_counter(counter) }
+  }
+
+  Pipeline { layout, outlasting, description: proof_only(Description { stages, connections }) }
 }
 
 // Finds the losses and duplications that nothing else can explain, and says where another counter
@@ -69,14 +84,14 @@ pub fn Pipeline.reconcile(self, readings: [Reading], max_work: Size = default_ma
       every story: Story {
         if story.period == finding.period
             and story.fits_description(@description.stages, @description.connections)
-            and story.fits_readings(readings) {
+            and story.fits_readings(readings, @outlasting) {
           story.bears_out(finding, @description.stages, @description.connections)
         }
       }
     }
   }
 
-  counts = to_series(@layout, readings)
+  counts = to_series(@layout, readings, @outlasting)
   var found = List<Finding>(), blind = List<Advice>(), is_exhaustive = true
   for fault in Fault.all {
     invariant every finding in found { is_true(finding, @layout, counts) }
@@ -93,7 +108,9 @@ pub fn Pipeline.reconcile(self, readings: [Reading], max_work: Size = default_ma
 
   found.sort_by(finding => finding.period.from)
   prove every story: Story {
-    if story.fits_readings(readings) { is_possible(@layout.traffic(story), counts, story.period) }
+    if story.fits_readings(readings, @outlasting) {
+      is_possible(@layout.traffic(story), counts, story.period)
+    }
   }
 
   Report { findings: found, advice: blind + weak_counters(@layout, counts, blind), is_exhaustive }

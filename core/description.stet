@@ -34,7 +34,7 @@ pub type Counter =
 
 // Set `restarted` if the counter began again from zero since its previous reading. A value that
 // falls is taken as a restart even without it. Either way, its stage's other counters may have
-// restarted with it.
+// restarted with it, except those that the pipeline describes as `outlasting`.
 pub data Reading { counter: Counter, at: Moment, value: Int, restarted: Bool = false }
 
 // A stage's `:exit` lies between its `:emitted` and `:sent` counters, and its `:entry` between its

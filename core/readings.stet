@@ -13,24 +13,36 @@ import ./story { Story, are_successive, keeper, looks_back_on, shows_restart }
 data Sign { since: Moment?, at: Moment }
 
 // Returns a series for each of the layout's counters. It's empty if the counter wasn't read.
-pub fn to_series(layout: Layout, readings: [Reading]) -> List<Series> fails Problem {
+pub fn to_series(layout: Layout, readings: [Reading], outlasting: [Counter] = []) -> List<Series>
+    fails Problem {
   claim if succeeds { result.size == layout.counters.size }
   claim if succeeds {
-    every c, series in result { bounds_every_story(series, layout.counters[c], readings) }
+    every c, series in result {
+      bounds_every_story(series, layout.counters[c], readings, outlasting)
+    }
   }
 
   samples = samples_by_counter(layout, readings)
   by_stage = signs_by_stage(layout.counters, samples)
+  outlasts = Set.of(outlasting)
   var series = List<Series>()
   for position, counter in layout.counters {
     invariant series.size == position
 
     var doubted = copy samples[position]
     signs = by_stage.get(counter.stage()) else panic("each counter's stage is there")
-    allow_for_restarts(edit doubted, signs)
+    if not outlasts.has(counter) { allow_for_restarts(edit doubted, signs) }
     one = Series.of(doubted) else fail :total_too_large(counter)
     proof signs_are_found(layout, readings, samples, keeper(counter), signs)
-    proof series_bounds_every_story(one, samples[position], doubted, signs, counter, readings)
+    proof series_bounds_every_story(
+      one,
+      samples[position],
+      doubted,
+      signs,
+      counter,
+      readings,
+      outlasting,
+    )
     series.push(one)
   }
 

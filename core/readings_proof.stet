@@ -3,9 +3,16 @@
 
 part of readings
 
-pub spec fn bounds_every_story(series: Series, counter: Counter, readings: [Reading]) -> Bool {
+pub spec fn bounds_every_story(
+  series: Series,
+  counter: Counter,
+  readings: [Reading],
+  outlasting: [Counter],
+) -> Bool {
   every story: Story {
-    if story.fits_readings(readings) { series.during(story.period).allows(story.items(counter)) }
+    if story.fits_readings(readings, outlasting) {
+      series.during(story.period).allows(story.items(counter))
+    }
   }
 }
 
@@ -121,16 +128,20 @@ proof fn series_bounds_every_story(
   signs: [Sign],
   counter: Counter,
   readings: [Reading],
+  outlasting: [Counter],
 ) {
   require is_in_order(samples), has_readings(samples, counter, readings)
   require has_signs_of(keeper(counter), signs, readings)
-  require only_adds_doubt(doubted, samples), every sign in signs { is_doubted(doubted, sign) }
+  require only_adds_doubt(doubted, samples)
+  require outlasting.has(counter) or every sign in signs { is_doubted(doubted, sign) }
   require records(series.points, doubted)
 
-  claim bounds_every_story(series, counter, readings)
+  claim bounds_every_story(series, counter, readings, outlasting)
 
   prove every story: Story {
-    if story.fits_readings(readings) { series.during(story.period).allows(story.items(counter)) }
+    if story.fits_readings(readings, outlasting) {
+      series.during(story.period).allows(story.items(counter))
+    }
   } by {
     prove every i in 1..doubted.size {
       could_step(
@@ -139,7 +150,7 @@ proof fn series_bounds_every_story(
         passed(story.history(counter), doubted[i - 1].at, doubted[i].at),
       )
     } by {
-      step_fits(story, samples, doubted, i, signs, counter, readings)
+      step_fits(story, samples, doubted, i, signs, counter, readings, outlasting)
     }
 
     bounds_hold(series, doubted, story.history(counter), story.period)
@@ -154,11 +165,13 @@ proof fn step_fits(
   signs: [Sign],
   counter: Counter,
   readings: [Reading],
+  outlasting: [Counter],
 ) {
-  require 1 <= i < samples.size, story.fits_readings(readings)
+  require 1 <= i < samples.size, story.fits_readings(readings, outlasting)
   require is_in_order(samples), has_readings(samples, counter, readings)
   require has_signs_of(keeper(counter), signs, readings)
-  require only_adds_doubt(doubted, samples), every sign in signs { is_doubted(doubted, sign) }
+  require only_adds_doubt(doubted, samples)
+  require outlasting.has(counter) or every sign in signs { is_doubted(doubted, sign) }
 
   claim could_step(
     doubted[i - 1],
@@ -174,6 +187,6 @@ proof fn step_fits(
         each => each.counter == counter and each.at == second.at and each.value == second.value
       ) is some(after) {
     prove are_successive(before, after, readings)
-    prove story.fits_step(before, after, readings)
+    prove story.fits_step(before, after, readings, outlasting)
   }
 }

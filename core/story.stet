@@ -77,21 +77,29 @@ pub spec fn Story.shares_out(self, stage: Text, branch: Text?, links: [Connectio
 }
 
 // Whether every counter could have given its readings. From one to the next it either ran on, or
-// restarted and counted again from zero, having lost any amount.
-pub spec fn Story.fits_readings(self, readings: [Reading]) -> Bool {
+// restarted and counted again from zero, having lost any amount. Those that are `outlasting` only
+// restart if they show it themselves.
+pub spec fn Story.fits_readings(self, readings: [Reading], outlasting: [Counter]) -> Bool {
   every before in readings {
     every after in readings {
-      if are_successive(before, after, readings) { @fits_step(before, after, readings) }
+      if are_successive(before, after, readings) { @fits_step(before, after, readings, outlasting) }
     }
   }
 }
 
-pub spec fn Story.fits_step(self, before: Reading, after: Reading, readings: [Reading]) -> Bool {
+pub spec fn Story.fits_step(
+  self,
+  before: Reading,
+  after: Reading,
+  readings: [Reading],
+  outlasting: [Counter],
+) -> Bool {
   items = passed(@history(after.counter), before.at, after.at)
   is_known = is_marked(after.counter, after.at, readings)
   ran_on = not is_known and after.value == before.value + items
   may_have_restarted = any sign in readings {
     keeper(sign.counter) == keeper(after.counter)
+      and (sign.counter == after.counter or not outlasting.has(after.counter))
       and shows_restart(sign, readings)
       and looks_back_on(sign, before.at, after.at, readings)
   }

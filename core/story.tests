@@ -17,7 +17,7 @@ fn story_of(world: World, period: Period) -> Story {
 
 fn simulated(seed: u8) -> (World, Story) {
   tested claim result.1.fits_description(result.0.stages, result.0.connections)
-  tested claim result.1.fits_readings(result.0.readings)
+  tested claim result.1.fits_readings(result.0.readings, result.0.outlasting)
 
   // A stage's readings are judged apart from the others', and all of them would take too long.
   var world = run(seed, Setup { faults: [:loss, :duplication] })

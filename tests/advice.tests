@@ -177,7 +177,7 @@ fn places_beside(world: World, counter: Counter) -> Set<Place> {
 // Returns the reasons that were given.
 fn check_interruptions(seed: Int) -> List<Reason> {
   world = run(seed, Setup { faults: [] })
-  logbook = Logbook(world.readings)
+  logbook = Logbook(world.readings, world.outlasting)
   given = world.report().advice.filter(each => each.reason is :restarted(_) | :unread(_))
   for counter, meter in world.meters {
     own = given.filter(each => each.counter == counter)
@@ -187,7 +187,9 @@ fn check_interruptions(seed: Int) -> List<Reason> {
     // Whatever the rule, no real restart between two readings goes unmentioned.
     for (stage, at) in world.restarts {
       for step in logbook.steps(counter) {
-        if stage == meter.stage and step.period.from < at <= step.period.to {
+        if stage == meter.stage
+            and not world.outlasting.has(counter)
+            and step.period.from < at <= step.period.to {
           expect own.any(each => each.reason == :restarted(step.period))
         }
       }

@@ -11,7 +11,7 @@ test "the evidence is what the readings say of that period, and holds the real t
   seed: u32,
 ) {
   world = run(seed, setup)
-  logbook = Logbook(world.readings)
+  logbook = Logbook(world.readings, world.outlasting)
   for finding in world.report().findings {
     period = finding.period
     expect not finding.evidence.is_empty()
@@ -29,7 +29,7 @@ test "the evidence is what the readings say of that period, and holds the real t
 // Returns how many of the findings the model has a law for, and how many there are.
 fn check_laws(seed: Int) -> (Int, Int) {
   world = run(seed, setup)
-  logbook = Logbook(world.readings)
+  logbook = Logbook(world.readings, world.outlasting)
   all = spots_of(world.stages, world.connections)
   found = world.report().findings
   var checked = 0
@@ -95,7 +95,7 @@ fn check_would_narrow(world: World, logbook: Logbook, finding: Finding) -> Int {
 
 fn count_would_narrow(seed: Int) -> Int {
   world = run(seed, setup)
-  logbook = Logbook(world.readings)
+  logbook = Logbook(world.readings, world.outlasting)
   world.report().findings.sum(finding => check_would_narrow(world, logbook, finding))
 }
 

@@ -27,10 +27,12 @@ fn reconcile_extremes(seed: Int) -> Int? {
   times = [Moment.epoch() - far, Moment.epoch(), Moment.epoch() + 1us, Moment.epoch() + far]
   var readings = List<Reading>()
   for counter, _ in world.meters {
-    for at in times {
-      value = pick(edit rng, [0, 0, 1, 1 << 40, most / 3, most / 3])
+    // A fall leaves a whole stage in doubt, so most counters only rise.
+    var values = times.map(_ => pick(edit rng, [0, 0, 1, 1 << 40, most / 3, most / 3]))
+    if rng.below(4) > 0 { values.sort() }
+    for i, at in times {
       if rng.below(4) > 0 {
-        readings.push(Reading { counter, at, value, restarted: rng.below(40) == 0 })
+        readings.push(Reading { counter, at, value: values[i], restarted: rng.below(40) == 0 })
       }
     }
   }

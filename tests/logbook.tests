@@ -12,7 +12,7 @@ pub data Step { period: Period, items: Int, is_exact: Bool }
 pub type Logbook { by_counter: Map<Counter, List<Step>> }
 
 // No reading may be repeated.
-pub fn Logbook.new(readings: [Reading]) -> Logbook {
+pub fn Logbook.new(readings: [Reading], outlasting: [Counter] = []) -> Logbook {
   var by_counter = Map<Counter, List<Step>>(), restarts = List<(Text, Period)>()
   for counter, own in readings.sorted_by(each => each.at).group_by(each => each.counter) {
     if own[0].restarted {
@@ -30,6 +30,7 @@ pub fn Logbook.new(readings: [Reading]) -> Logbook {
   }
 
   for counter, edit steps in by_counter {
+    if outlasting.has(counter) { continue }
     for edit step in steps {
       if restarts.any(((stage, time)) => stage == keeper(counter) and overlap(time, step.period)) {
         step.is_exact = false

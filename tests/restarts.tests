@@ -1,7 +1,7 @@
 // Restarts that show on only some of a stage's counters.
 
-import reconciler { Reading }
-import ./helpers { advice, chain, in_a_minute, read, stage }
+import reconciler { Counter, Pipeline, Reading }
+import ./helpers { advice, chain, findings, in_a_minute, read, stage }
 
 test "marking just the counter that fell is the same as marking none" {
   pipeline = chain([stage("a")])
@@ -28,4 +28,30 @@ test "a restart isn't a loss though only a counter that starts late is marked" {
   late = Reading { counter: :emitted("b"), at: Moment.from_seconds(60), value: 20, restarted: true }
   readings = in_a_minute(:emitted("a"), 0, 100) + in_a_minute(:received("b"), 10, 20) + [late]
   expect chain([stage("a"), stage("b")]).reconcile(readings).findings.is_empty()
+}
+
+test "another counter's restart doesn't put one that outlasts restarts in doubt" {
+  pipeline = Pipeline([stage("a")], [], outlasting: [:emitted("a")])
+  readings = in_a_minute(:received("a"), 1000, 20, is_marked: each(true, false))
+    + in_a_minute(:emitted("a"), 10, 20)
+  expect findings(pipeline.reconcile(readings)) == ["loss 10.. at a in 0..60"]
+  expect advice(pipeline, readings) == ["received(a) restarted in 0..60 at a"]
+}
+
+test "an outlasting counter's own fall or mark is a restart like any other" {
+  (first, is_marked) = each((1000, false), (1000, true), (0, true))
+  readings = in_a_minute(:received("a"), first, 20, is_marked) + in_a_minute(:emitted("a"), 10, 20)
+  pipeline = Pipeline([stage("a")], [], outlasting: [:received("a")])
+  expect pipeline.reconcile(readings).findings.is_empty()
+  expect advice(pipeline, readings)
+    == ["received(a) restarted in 0..60 at a", "emitted(a) restarted in 0..60 at a"]
+
+  both = Pipeline([stage("a")], [], outlasting: [:received("a"), :emitted("a")])
+  expect advice(both, readings) == ["received(a) restarted in 0..60 at a"]
+}
+
+test "only a counter that the pipeline has can outlast restarts" {
+  counter = each(Counter.emitted("z"), :discarded("a"), :sent("a", "a"))
+  expect Pipeline([stage("a")], [], outlasting: [counter]) fails :unknown_counter(named)
+    and named == counter
 }

@@ -2,7 +2,7 @@
 // inside that region overlaps the period.
 
 import random { Rng }
-import reconciler { Counter, Fault, Finding, Period, Reading, Report }
+import reconciler { Counter, Fault, Finding, Period, Report }
 import ./flows { Leak, draw_flow, ticks_per_minute }
 import ./logbook { Logbook, keeper, overlap }
 import ./regions { Region, Spot, enclosed, spots_of }
@@ -72,9 +72,8 @@ fn may_reach(finding: Finding, period: Period, amount: Int, all: [Spot], logbook
 }
 
 // Returns how many periods showed a fault in a region, when no single place in it had a finding.
-fn check_told(edit rng: Rng, all: [Spot], readings: [Reading], report: Report) -> Int {
+fn check_told(edit rng: Rng, all: [Spot], logbook: Logbook, report: Report) -> Int {
   if not report.is_exhaustive { return 0 }
-  logbook = Logbook(readings)
   var count = 0
   for region in draw_regions(edit rng, all, logbook) + draw_regions(edit rng, all, logbook) {
     for fault in Fault.all {
@@ -98,7 +97,8 @@ fn check_told(edit rng: Rng, all: [Spot], readings: [Reading], report: Report) -
 fn check_world(seed: Int) -> Int {
   world = run(seed, Setup { faults: [:loss, :loss, :duplication] })
   var rng = random.stream(seed, 1)
-  check_told(edit rng, spots_of(world.stages, world.connections), world.readings, world.report())
+  logbook = Logbook(world.readings, world.outlasting)
+  check_told(edit rng, spots_of(world.stages, world.connections), logbook, world.report())
 }
 
 test "whatever a region shows in a random pipeline is reported inside it, at that time" (
@@ -145,7 +145,7 @@ fn check_burst(seed: Int) -> Int {
     expect finding.fault == fault and 1 <= finding.at_least <= real <= (finding.at_most else real)
   }
 
-  check_told(edit rng, spots_of(flow.stages, flow.connections), readings, report)
+  check_told(edit rng, spots_of(flow.stages, flow.connections), Logbook(readings), report)
 }
 
 test "a burst during or beside a leak elsewhere is reported at its time" (seed: u32) {

@@ -16,6 +16,7 @@ pub data World {
   setup: Setup,
   stages: List<Stage> = [],
   connections: List<Connection> = [],
+  outlasting: List<Counter> = [],
   readings: List<Reading> = [],
   mishaps: List<Mishap> = [],
   now: Moment = Moment.epoch(),
@@ -61,7 +62,9 @@ pub fn run(seed: Int, setup: Setup) -> World {
   world
 }
 
-pub fn World.report(self) -> Report { Pipeline(@stages, @connections).reconcile(@readings) }
+pub fn World.report(self) -> Report {
+  Pipeline(@stages, @connections, @outlasting).reconcile(@readings)
+}
 
 // A stage's name is its position.
 fn position(name: Str) -> Size { name.to_int() else panic("a name is a number") }
@@ -107,6 +110,7 @@ fn World.add_meter(edit self, edit rng: Rng, counter: Counter, stage: Size, in_f
   var meter = Meter { stage, rarity, value: rng.below(20) }
   if not @setup.is_watched and rng.below(8) == 0 { meter.first = rng.below(last_second / 2) }
   if not @setup.is_watched and rng.below(8) == 0 { meter.last -= rng.below(last_second / 2) }
+  if rng.below(6) == 0 { @outlasting.push(counter) }
   @meters[counter] = meter
 }
 
@@ -192,8 +196,10 @@ fn World.break_something(edit self, edit rng: Rng, fault: Fault, i: Size) {
 
 fn World.restart(edit self, stage: Size) {
   @restarts.push((stage, @now))
-  for _, edit meter in @meters {
-    if meter.stage == stage { meter = Meter { ..meter, value: 0, has_restarted: true } }
+  for counter, edit meter in @meters {
+    if meter.stage == stage and not @outlasting.has(counter) {
+      meter = Meter { ..meter, value: 0, has_restarted: true }
+    }
   }
 }
 
