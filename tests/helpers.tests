@@ -43,6 +43,11 @@ pub fn passed(name: Str, values: [Int]) -> List<Reading> {
   read(:received(name), values) + read(:emitted(name), values)
 }
 
+// A stage whose two counters both went from 0 at 0 s to this value at 60 s.
+pub fn passes(name: Str, items: Int) -> List<Reading> {
+  in_a_minute(:received(name), 0, items) + in_a_minute(:emitted(name), 0, items)
+}
+
 // Each finding in a line, such as "loss 5..9 at a, a -> b in 10..20".
 pub fn findings(report: Report) -> List<Text> {
   report.findings.map(finding => {
