@@ -1,7 +1,6 @@
 # Notes
 
 ## Open questions
-- **Should a first or last stage be allowed in a loop?** It's taken to get nothing from outside, or to give nothing. So a retry loop on the first stage reports all input as duplicated, and one on the last reports all output as lost. The user has to add a stage before or after it. We could refuse such a description.
 - **Should a long gap in a counter's readings be advised?** It isn't, and it also lets the counter stop that much early without advice. A counter that's out for 10 hours of a day, and then stops for the last 9, gets none, though no loss can be seen in those 9.
 - **May a wider group report a steady leak a second time?** Its counters are read at other times, so it can show minutes that the leak's own place doesn't. We take rule 4 to be met if a finding inside the group overlaps the leak and could add up to all of it, even if that finding's period is shorter. Otherwise rule 4 outranks "one finding", and both are reported. So are two overlapping groups, if nothing inside both shows the leak. That can be many: a faint leak before 14 workers gave 71 findings, and a loss in a broadcast with no `emitted` readings gives one for each branch.
 - **May a steady leak be reported twice in the same places?** With counters on some connections, several sets of counters can surround the same places, each read at its own times. If no one period shows enough to stand for their findings, all are reported, since rules 4 and 8 outrank rule 7. That's about 1 in 10,000 drawn leaks.

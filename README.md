@@ -39,7 +39,7 @@ demo/main.stet has a larger example, with a broadcast, batches and a restart.
 | | |
 |-|-|
 | `Stage` | A `name`, and a `buffer`, the most items that it ever holds. Optionally a `ratio`, such as `Ratio { outputs: 3 }` for copies or `Ratio { inputs: 50 }` for batches. With `fan_out: :broadcast`, each connection gets every emitted item, and otherwise they share them. Set `may_discard: false` if it never discards. |
-| `Connection` | `from`, `to`, and a `buffer`, the most items that are ever on their way. Connections may fork, merge and loop, but a loop needs a stage before it and one after. |
+| `Connection` | `from`, `to`, and a `buffer`, the most items that are ever on their way. Connections may fork, merge and loop, but a loop needs a stage before it and one after. A description is refused unless every stage is on a route from a stage with no connection into it to one with none out, as a lone stage is. |
 | `Reading` | A `counter`, its running `value` and when it was read, `at`. Set `restarted: true` if it began again from zero since its last reading. |
 | `Counter` | `:received(stage)`, `:emitted(stage)` or `:discarded(stage)`. To tell connections apart, also `:sent(from, to)` or `:delivered(from, to)`. Any of them may be left out. |
 
@@ -67,7 +67,7 @@ With a day of readings a minute apart, a chain of 30 stages takes about 4 s and 
 
 ## What it takes on trust
 - The buffer limits hold, and the readings' times come from one clock. If the clocks differ, add the traffic of that difference to the buffers.
-- Items come in only at stages with no connection into them. Discards aside, they leave only from stages with none out.
+- Items come in only at stages with no connection into them. Discards aside, they leave only from stages with none out. Any other traffic from or to the outside needs such a stage of its own too. Leaving that out isn't detected, and the traffic then looks like a fault.
 - A restart shows on at least one of its stage's counters, as a mark or as a fall. One that leaves no trace can look like a loss. An `outlasting` counter restarts only if it shows that itself.
 - A value that falls is a restart, and not a stale reading. A stale one can look like a fault as large as the counter's whole value.
 

@@ -12,6 +12,7 @@ import ./core/description
 import ./core/findings { Description, cells_keep_the_laws, find, is_true, node_balances }
 import ./core/groups { choose_groups, work_of }
 import ./core/layout { Layout }
+import ./core/loops { check_loops }
 import ./core/problem
 import ./core/readings { bounds_every_story, to_series }
 import ./core/report
@@ -50,7 +51,7 @@ pub spec fn Pipeline.is_described_by(self, stages: [Stage], connections: [Connec
 }
 
 // A stage with no connection into it receives from outside, and one with none out emits to outside.
-// Connections may fork, merge and loop.
+// Connections may fork, merge and loop, but every stage has to be on a route from one to the other.
 //
 // The `outlasting` counters keep their values when their stages restart, so another counter's
 // restart never puts them in doubt.
@@ -64,6 +65,7 @@ pub fn Pipeline.new(
   }
 
   layout = Layout(stages, connections)
+  check_loops(stages, connections)
   for counter in outlasting {
     if layout.position_of(counter) is none { fail :unknown_counter(counter) }
   }

@@ -8,6 +8,8 @@ pub type Problem =
   | negative_buffer(Place)
   | invalid_ratio(Text)
   | buffer_below_batch(Text, Int)
+  | loop_without_entry(Text)
+  | loop_without_exit(Text)
   | unknown_counter(Counter)
   | negative_reading(Counter, Moment)
   | conflicting_readings(Counter, Moment)
@@ -23,6 +25,9 @@ pub Problem is Shown {
       :invalid_ratio(stage) => "both sides of the ratio of {stage} have to be from 1 to 2^40"
       :buffer_below_batch(stage, least) =>
         "{stage} needs a buffer of at least {least} to fill a batch"
+      :loop_without_entry(stage) =>
+        "{stage} is on a loop that nothing feeds, so add a stage before it"
+      :loop_without_exit(stage) => "{stage} is on a loop with no way out, so add a stage after it"
       :unknown_counter(counter) => "the pipeline has no counter {counter}"
       :negative_reading(counter, at) => "the reading of {counter} at {at} is negative"
       :conflicting_readings(counter, at) => "{counter} has two different values at {at}"

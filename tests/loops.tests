@@ -40,13 +40,14 @@ fn after(name: Str, connections: [Connection]) -> Set<Text> {
   reached
 }
 
-// How many stages no item can get to from a first stage, and how many it can't leave for a last
-// one.
+// How many of the drawn stages no item can get to from a first stage, and how many it can't leave
+// for a last one.
 fn count_stranded(names: [Text], connections: [Connection]) -> Int {
   firsts = names.filter(name => not connections.any(link => link.to == name))
   lasts = names.filter(name => not connections.any(link => link.from == name))
-  names.count(name => not firsts.any(first => first == name or after(first, connections).has(name)))
-    + names.count(name => not lasts.any(last => last == name or after(name, connections).has(last)))
+  drawn = names[..Name.all.size]
+  drawn.count(name => not firsts.any(first => first == name or after(first, connections).has(name)))
+    + drawn.count(name => not lasts.any(last => last == name or after(name, connections).has(last)))
 }
 
 test "a description is refused just if a stage is off every route, and doing as told mends it" (

@@ -135,5 +135,13 @@ pub fn enclosed(finding: Finding, all: [Spot]) -> Region? {
     region.cross(counter, named.first() else panic("{counter} is missing from the evidence"))
   }
 
+  // On a loop, one branch can be reached from behind, and another is then beyond the evidence.
+  for spot in all.filter(spot => spot.place is :exit(_) and not region.spots.has(spot)) {
+    is_counted = spot.terms.any(((each, _)) => each is :sent(_, _) and is_evidence.has(each))
+    if is_counted and finding.places.has(spot.place) and region.has_all([spot.place]) {
+      return none
+    }
+  }
+
   if region.is_regular() and region.has_all(finding.places) { region } else { none }
 }

@@ -1,6 +1,7 @@
 // Runs a random pipeline one item at a time, and records what really happened to compare with a
 // report. The run shares no code with the package.
 
+import graph
 import random { Rng }
 import reconciler { Connection, Counter, Fault, Pipeline, Place, Ratio, Reading, Report, Stage }
 
@@ -72,37 +73,69 @@ fn position(name: Str) -> Size { name.to_int() else panic("a name is a number") 
 fn World.build(edit self, edit rng: Rng) {
   count = 1 + rng.below(5)
   for i in 0..count {
-    ratio = if rng.below(3) == 0 {
-      Ratio { inputs: 1 + rng.below(3), outputs: 1 + rng.below(3) }
-    } else {
-      Ratio {}
-    }
-
-    name = "{i}"
-    stage = Stage {
-      name,
-      buffer: ratio.inputs + rng.below(3),
-      ratio,
-      fan_out: if rng.below(3) == 0 { :broadcast } else { :split },
-      may_discard: rng.below(3) == 0,
-    }
-
-    @stages.push(stage)
-    @add_meter(edit rng, :received(name), i, 4)
-    @add_meter(edit rng, :emitted(name), i, 4)
-    if stage.may_discard { @add_meter(edit rng, :discarded(name), i, 4) }
-
+    _ = @add_stage(edit rng)
     for to in 1..count {
-      if rng.below(10) >= (if to == i + 1 { 8 } else if to > i { 3 } else { 1 }) { continue }
-      @connections.push(Connection { from: name, to: "{to}", buffer: 1 + rng.below(3) })
-      @add_meter(edit rng, :sent(name, "{to}"), i, 1)
-      @add_meter(edit rng, :delivered(name, "{to}"), to, 1)
+      if rng.below(10) < (if to == i + 1 { 8 } else if to > i { 3 } else { 1 }) {
+        @connect(edit rng, i, to)
+      }
     }
   }
 
-  @waiting = List.filled(count, 0)
-  @ready = List.filled(count, 0)
+  // A loop needs a stage before it and one after.
+  for i in 0..count {
+    if not @leads_to_end(i, link => (link.to, link.from)) {
+      @connect(edit rng, @add_stage(edit rng), i)
+    }
+
+    if not @leads_to_end(i, link => (link.from, link.to)) {
+      @connect(edit rng, i, @add_stage(edit rng))
+    }
+  }
+
+  @waiting = List.filled(@stages.size, 0)
+  @ready = List.filled(@stages.size, 0)
   @queued = List.filled(@connections.size, 0)
+}
+
+// Returns its position.
+fn World.add_stage(edit self, edit rng: Rng) -> Size {
+  ratio = if rng.below(3) == 0 {
+    Ratio { inputs: 1 + rng.below(3), outputs: 1 + rng.below(3) }
+  } else {
+    Ratio {}
+  }
+
+  i = @stages.size
+  name = "{i}"
+  stage = Stage {
+    name,
+    buffer: ratio.inputs + rng.below(3),
+    ratio,
+    fan_out: if rng.below(3) == 0 { :broadcast } else { :split },
+    may_discard: rng.below(3) == 0,
+  }
+
+  @stages.push(stage)
+  @add_meter(edit rng, :received(name), i, 4)
+  @add_meter(edit rng, :emitted(name), i, 4)
+  if stage.may_discard { @add_meter(edit rng, :discarded(name), i, 4) }
+  i
+}
+
+fn World.connect(edit self, edit rng: Rng, from: Size, to: Size) {
+  @connections.push(Connection { from: "{from}", to: "{to}", buffer: 1 + rng.below(3) })
+  @add_meter(edit rng, :sent("{from}", "{to}"), from, 1)
+  @add_meter(edit rng, :delivered("{from}", "{to}"), to, 1)
+}
+
+// Whether following connections in some direction can lead to a stage that has no more of them.
+fn World.leads_to_end(self, stage: Size, ends_of: fn(Connection) -> (Text, Text)) -> Bool {
+  links = @connections.map(ends_of)
+  reached = graph.reachable<Text>(
+    ["{stage}"],
+    name => links.filter(link => link.0 == name).map(link => link.1),
+  )
+  reached.any(name => not links.any(link => link.0 == name))
 }
 
 fn World.add_meter(edit self, edit rng: Rng, counter: Counter, stage: Size, in_five: Int) {
