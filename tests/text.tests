@@ -1,5 +1,5 @@
-import reconciler { Problem, Reading }
-import ./helpers { chain, passed, read, stage }
+import reconciler { Pipeline, Problem, Reading, Stage }
+import ./helpers { chain, connection, passed, read, stage }
 
 const first_10s = "between 1970-01-01T00:00:00.000Z and 1970-01-01T00:00:10.000Z"
 
@@ -26,6 +26,22 @@ test "a counter that stops early is named" {
   readings = read(:received("a"), [0, 0, 0, 0]) + read(:emitted("a"), [0, 0])
   expect "{chain([stage("a")]).reconcile(readings).advice[0]}"
     == "emitted(a) wasn't read between 1970-01-01T00:00:10.000Z and 1970-01-01T00:00:30.000Z, which limits the tests of [a]."
+}
+
+test "a finding at a broadcast's exit names its branch" {
+  pipeline = Pipeline(
+    [Stage { ..stage("a"), fan_out: :broadcast }, stage("b"), stage("c")],
+    [connection("a", "b"), connection("a", "c")],
+  )
+  readings = passed("a", [0, 100])
+    + read(:sent("a", "b"), [0, 90])
+    + read(:sent("a", "c"), [0, 90])
+    + passed("b", [0, 90])
+    + passed("c", [0, 90])
+  expect "{pipeline.reconcile(readings)}".lines() == [
+    "Lost 10 in [the exit of a to b] {first_10s}.",
+    "Lost 10 in [the exit of a to c] {first_10s}.",
+  ]
 }
 
 expect "{Problem.unknown_counter(:sent("a", "b"))}" == "the pipeline has no counter sent(a -> b)"
