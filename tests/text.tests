@@ -1,5 +1,7 @@
-import reconciler { Pipeline, Problem, Reading, Stage }
+import random
+import reconciler { Counter, Finding, Pipeline, Problem, Reading, Stage }
 import ./helpers { chain, connection, passed, read, stage }
+import ./world { Setup, run }
 
 const first_10s = "between 1970-01-01T00:00:00.000Z and 1970-01-01T00:00:10.000Z"
 
@@ -42,6 +44,52 @@ test "a finding at a broadcast's exit names its branch" {
     "Lost 10 in [the exit of a to b] {first_10s}.",
     "Lost 10 in [the exit of a to c] {first_10s}.",
   ]
+}
+
+fn branches_named(finding: Finding, broadcast: Str) -> List<Text> {
+  line = "{finding}"
+  rest = line.cut_text("the exit of {broadcast} to ").1 else return []
+  rest.split_in(ascii_set(",]"))[0].split_text(" and to ").map(name => Text(name))
+}
+
+// Returns how many branches were named at each broadcast's exit that a finding has.
+fn check_lines(seed: Int) -> List<Int> {
+  world = run(seed, Setup { faults: [] })
+
+  // With counts drawn at random, there's a fault nearly everywhere.
+  var rng = random.new(seed), readings = List<Reading>(), counts = List<Int>()
+  for counter, _ in world.meters {
+    if rng.below(4) > 0 { readings.append(read(counter, [0, 100 * rng.below(3)])) }
+  }
+
+  found = Pipeline(world.stages, world.connections).reconcile(readings, max_work: 10_000).findings
+  expect Set.of(found.map(finding => "{finding}")).size == found.size
+  for finding in found {
+    for sender in world.stages.filter(each => each.fan_out is :broadcast) {
+      if not finding.places.has(:exit(sender.name)) { continue }
+      named = branches_named(finding, sender.name)
+      counts.push(named.size)
+
+      // A finding counts a branch if it follows the items into it, or ends at its counter. With
+      // both, it may only begin there.
+      for link in world.connections.filter(link => link.from == sender.name) {
+        is_followed = finding.places.has(:connection(link.from, link.to))
+        is_read = finding.evidence.any(each => each.counter == Counter.sent(link.from, link.to))
+        expect named.has(link.to) == (is_followed or is_read) or (is_followed and is_read)
+      }
+    }
+  }
+
+  counts
+}
+
+test "no two findings print the same line, and each names the branches that it counts" (seed: u32) {
+  _ = check_lines(seed)
+}
+
+test "the random pipelines do have findings for one branch and for several" {
+  counts = List.filled_by(100, check_lines).flat_map(each => each)
+  expect counts.count(n => n == 1) >= 10 and counts.count(n => n > 1) >= 2
 }
 
 expect "{Problem.unknown_counter(:sent("a", "b"))}" == "the pipeline has no counter sent(a -> b)"
