@@ -30,7 +30,7 @@
 - Before any joining, a finding grows for as long as more is shown within the time that it took to show it. Joining never splits one, and goes from the earliest to the latest.
 - Two findings in the same places may rest on different counters. Either's counters can then keep them apart, and those that show more give the joined finding its bounds.
 - Findings in the same places that all overlap count the same items. They become one if their whole period shows as much as each of them.
-- Each branch of a broadcast has an exit of its own, though all are named alike. A finding there counts only the branches whose `sent` counters are in its evidence, or whose connections it names.
+- Each branch of a broadcast has an exit of its own, though they're one `Place`. A finding there counts only its `branches`, and its text names them, as in "the exit of a to b and to c".
 - A group's finding is left out if the findings inside it at that time could add up to as much. One with no upper bound counts as its lower bound. A joined one counts only for that time and its own pieces in it. But a part of the group's finding that shows a loss by itself is kept, if nothing inside is reported at that part's time.
 - The start or end of a group's leak is left out too, if the findings inside could add up to all of that leak, and one of them may have gone on until then. It's kept if it's faster than that finding can be, or if the counters inside show too little then, show a pause, restarted or stopped being read.
 - A stage's entry or exit is named as a place only when a finding has it without all of its connections, or when a missing counter hides a fault there but not in all of them.

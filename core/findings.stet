@@ -99,6 +99,7 @@ fn finding_in(
   finding = Finding {
     fault,
     places: layout.places_of(nodes),
+    branches: layout.branches_of(nodes),
     period,
     at_least: size.at_least,
     at_most: size.at_most,

@@ -124,6 +124,17 @@ pub fn Layout.places_of(self, nodes: [Size]) -> List<Place> {
   Set.of(in_order.map(node => @nodes[node].site.place)).keys()
 }
 
+// Each broadcast's exit among some nodes, as the stages at the two ends of its branch.
+pub fn Layout.branches_of(self, nodes: [Size]) -> List<(Text, Text)> {
+  var branches = List<(Text, Text)>()
+  for node in nodes.sorted() {
+    site = @nodes[node].site
+    if site.place is :exit(from) and site.branch is some(to) { branches.push((from, to)) }
+  }
+
+  branches
+}
+
 // Leaves out an entry or an exit that goes without saying, as all of its connections are there.
 pub fn Layout.named(self, nodes: [Size]) -> List<Size> {
   require every node in nodes { node < @nodes.size }

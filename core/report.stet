@@ -9,6 +9,10 @@ pub type Fault = loss | duplication
 pub data Finding {
   fault: Fault,
   places: List<Place>,
+
+  // A broadcast has an exit for each branch. These are the ones that the finding counts, each as
+  // the broadcast and the stage that the branch leads to.
+  branches: List<(Text, Text)> = [],
   period: Period,
 
   // This is 1 or more, and holds whatever else went wrong.
@@ -75,13 +79,21 @@ pub Finding is Shown {
 
     verb = if @fault is :loss { "Lost" } else { "Duplicated" }
     preposition = if @places.size > 1 { "somewhere in" } else { "in" }
-    var line = "{verb} {size} {preposition} {listed(@places)} {during(@period)}."
+    places = @places.map(place => @with_branches(place)).join(", ")
+    var line = "{verb} {size} {preposition} [{places}] {during(@period)}."
     if not @would_narrow.is_empty() {
       line.add(" To narrow that down, read {@would_narrow.map(counter => "{counter}").join(", ")}.")
     }
 
     line
   }
+}
+
+// Such as "the exit of a to b and to c".
+fn Finding.with_branches(self, place: Place) -> Text {
+  :exit(stage) = place else return "{place}"
+  own = @branches.filter(branch => branch.0 == stage).map(branch => " to {branch.1}")
+  "{place}{own.join(" and")}"
 }
 
 pub Advice is Shown {

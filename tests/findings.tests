@@ -170,6 +170,8 @@ test "each branch at a broadcast's exit has its own findings" {
   readings = passed("a", [0, 100]) + read(:sent("a", "b"), [0, 90]) + read(:sent("a", "c"), [0, 80])
   expect findings(pipeline.reconcile(readings))
     == ["loss 10..10 at the exit of a in 0..10", "loss 20..20 at the exit of a in 0..10"]
+  expect pipeline.reconcile(readings).findings.map(finding => finding.branches)
+    == [[("a", "b")], [("a", "c")]]
 }
 
 test "places that no counter separates are only tested together, with all of their buffers" {

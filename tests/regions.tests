@@ -120,6 +120,7 @@ fn Region.least_net(self, sign: Int, logbook: Logbook, period: Period) -> Int? {
 // Spreads from a finding's first place until it meets the counters of its evidence. Returns none if
 // it has several branches of a broadcast, since a law can weigh those in any way.
 pub fn enclosed(finding: Finding, all: [Spot]) -> Region? {
+  if Set.of(finding.branches.map(branch => branch.0)).size < finding.branches.size { return none }
   is_evidence = Set.of(finding.evidence.map(each => each.counter))
   [first] = all.filter(spot => spot.place == finding.places[0]) else return none
   var region = Region.of(first)
@@ -133,14 +134,6 @@ pub fn enclosed(finding: Finding, all: [Spot]) -> Region? {
 
     if named.size > 1 or not region.is_regular() { return none }
     region.cross(counter, named.first() else panic("{counter} is missing from the evidence"))
-  }
-
-  // On a loop, one branch can be reached from behind, and another is then beyond the evidence.
-  for spot in all.filter(spot => spot.place is :exit(_) and not region.spots.has(spot)) {
-    is_counted = spot.terms.any(((each, _)) => each is :sent(_, _) and is_evidence.has(each))
-    if is_counted and finding.places.has(spot.place) and region.has_all([spot.place]) {
-      return none
-    }
   }
 
   if region.is_regular() and region.has_all(finding.places) { region } else { none }

@@ -1,5 +1,5 @@
 import random
-import reconciler { Counter, Finding, Pipeline, Problem, Reading, Stage }
+import reconciler { Counter, Finding, Period, Pipeline, Problem, Reading, Stage }
 import ./helpers { chain, connection, passed, read, stage }
 import ./world { Setup, run }
 
@@ -52,12 +52,12 @@ fn branches_named(finding: Finding, broadcast: Str) -> List<Text> {
   rest.split_in(ascii_set(",]"))[0].split_text(" and to ").map(name => Text(name))
 }
 
-// Returns how many branches were named at each broadcast's exit that a finding has.
-fn check_lines(seed: Int) -> List<Int> {
+// Returns how many times a finding had a broadcast's exit.
+fn check_lines(seed: Int) -> Int {
   world = run(seed, Setup { faults: [] })
 
   // With counts drawn at random, there's a fault nearly everywhere.
-  var rng = random.new(seed), readings = List<Reading>(), counts = List<Int>()
+  var rng = random.new(seed), readings = List<Reading>(), count = 0
   for counter, _ in world.meters {
     if rng.below(4) > 0 { readings.append(read(counter, [0, 100 * rng.below(3)])) }
   }
@@ -68,7 +68,7 @@ fn check_lines(seed: Int) -> List<Int> {
     for sender in world.stages.filter(each => each.fan_out is :broadcast) {
       if not finding.places.has(:exit(sender.name)) { continue }
       named = branches_named(finding, sender.name)
-      counts.push(named.size)
+      count += 1
 
       // A finding counts a branch if it follows the items into it, or ends at its counter. With
       // both, it may only begin there.
@@ -80,16 +80,31 @@ fn check_lines(seed: Int) -> List<Int> {
     }
   }
 
-  counts
+  count
 }
 
 test "no two findings print the same line, and each names the branches that it counts" (seed: u32) {
   _ = check_lines(seed)
 }
 
-test "the random pipelines do have findings for one branch and for several" {
-  counts = List.filled_by(100, check_lines).flat_map(each => each)
-  expect counts.count(n => n == 1) >= 10 and counts.count(n => n > 1) >= 2
+test "the random pipelines do have findings at a broadcast's exit" {
+  expect List.filled_by(100, check_lines).sum() >= 10
+}
+
+test "a finding that counts several branches names them all" {
+  finding = Finding {
+    fault: :loss,
+    places: [:exit("a"), :connection("a", "c"), :connection("c", "d")],
+    branches: [("a", "b"), ("a", "c"), ("c", "d")],
+    period: Period { from: Moment.epoch(), to: Moment.from_seconds(10) },
+    at_least: 3,
+    at_most: 3,
+    evidence: [],
+    would_narrow: [],
+  }
+
+  expect "{finding}"
+    == "Lost 3 somewhere in [the exit of a to b and to c, a -> c, c -> d] {first_10s}."
 }
 
 expect "{Problem.unknown_counter(:sent("a", "b"))}" == "the pipeline has no counter sent(a -> b)"
