@@ -146,7 +146,7 @@ test "every missing counter of a stage gets advice, and no other is called missi
 // The restarts and unread times that NOTES.md has a counter advised for, in order of time.
 fn interruptions(world: World, logbook: Logbook, counter: Counter) -> List<Reason> {
   steps = logbook.steps(counter)
-  longest = steps.map(step => step.period.to - step.period.from).max() else return []
+  longest = logbook.leeway(counter) else return []
   all = world.meters.keys().flat_map(each => logbook.steps(each))
   first = all.map(step => step.period.from).min() else panic("the counter has a step")
   last = all.map(step => step.period.to).max() else panic("the counter has a step")
@@ -154,7 +154,11 @@ fn interruptions(world: World, logbook: Logbook, counter: Counter) -> List<Reaso
 
   var reasons = List<Reason>()
   if first + longest < start { reasons.push(:unread(Period { from: first, to: start })) }
-  reasons.extend(steps.filter(step => not step.is_exact).map(step => Reason.restarted(step.period)))
+  for step in steps {
+    if logbook.is_gap(counter, step) { reasons.push(:unread(step.period)) }
+    if not step.is_exact { reasons.push(:restarted(step.period)) }
+  }
+
   if stop + longest < last { reasons.push(:unread(Period { from: stop, to: last })) }
   reasons
 }

@@ -42,3 +42,33 @@ test "the traffic across a gap keeps its bounds" {
   expect findings(chain([stage("a")]).reconcile(readings))
     == ["loss 7..7 at a in {2 * hour}..{12 * hour}"]
 }
+
+type Pause = Int where 1 <= it <= 1000
+
+test "no counter goes unread for long without advice, and none is advised while it's read" (
+  pauses: List<Pause>,
+  late: Pause,
+  early: Pause,
+) {
+  // The counter is read each second for most of its steps, and then after each of these pauses.
+  var seconds = List.filled_by(pauses.size + 2, i => late + i)
+  for pause in pauses { seconds.push(seconds[seconds.size - 1] + pause) }
+  end = seconds[seconds.size - 1] + early
+  readings = seconds.map(second => (Counter.emitted("a"), second))
+    + [(Counter.received("a"), 0), (Counter.received("a"), end)]
+  report = chain([stage("a")]).reconcile(readings.map(((counter, second)) => Reading {
+    counter,
+    at: Moment.from_seconds(second),
+    value: 0,
+  }))
+
+  var advised = List<(Int, Int)>()
+  for each in report.advice {
+    if each.reason is :unread(period) { advised.push((period.from.seconds(), period.to.seconds())) }
+  }
+
+  times = [0] + seconds + [end]
+  unread = List.filled_by(times.size - 1, i => (times[i], times[i + 1]))
+  expect unread.all(time => time.1 - time.0 <= 5 or advised.has(time))
+  expect advised.all(time => time.1 - time.0 > 1 and unread.has(time))
+}

@@ -53,6 +53,19 @@ pub fn overlap(a: Period, b: Period) -> Bool { max(a.from, b.from) < min(a.to, b
 
 pub fn Logbook.steps(self, counter: Counter) -> List<Step> { @by_counter.get(counter) else [] }
 
+// A step is a gap if it's more than five times as long as each of half the steps, or more of them.
+pub fn Logbook.is_gap(self, counter: Counter, step: Step) -> Bool {
+  steps = @steps(counter)
+  length = step.period.to - step.period.from
+  2 * steps.count(other => (other.period.to - other.period.from) * 5 < length) >= steps.size
+}
+
+// How late a counter may start, or how early it may stop, and still count as being read.
+pub fn Logbook.leeway(self, counter: Counter) -> Duration? {
+  ordinary = @steps(counter).filter(step => not @is_gap(counter, step))
+  ordinary.map(step => step.period.to - step.period.from).max()
+}
+
 pub fn Logbook.traffic(self, counter: Counter, period: Period) -> Traffic {
   var at_least = 0, at_most = 0, known = 0s
   for step in @by_counter.get(counter) else return Traffic { counter, at_least, at_most: none } {

@@ -38,10 +38,10 @@ fn shortest_shown(region: Region, fault: Fault, logbook: Logbook) -> List<Period
   periods
 }
 
-// Whether a counter was read without a restart in a period, give or take its longest step.
+// Whether a counter was read without a restart in a period, give or take its leeway.
 fn kept_running(counter: Counter, period: Period, logbook: Logbook) -> Bool {
   steps = logbook.steps(counter)
-  longest = steps.map(step => step.period.to - step.period.from).max() else return false
+  longest = logbook.leeway(counter) else return false
   steps.all(step => step.is_exact or not overlap(step.period, period))
     and steps[0].period.from - longest <= period.from
     and period.to <= steps[steps.size - 1].period.to + longest
