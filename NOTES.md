@@ -1,7 +1,6 @@
 # Notes
 
 ## Open questions
-- **Should a long gap in a counter's readings be advised?** It isn't, and it also lets the counter stop that much early without advice. A counter that's out for 10 hours of a day, and then stops for the last 9, gets none, though no loss can be seen in those 9.
 - **May a wider group report a steady leak a second time?** Its counters are read at other times, so it can show minutes that the leak's own place doesn't. We take rule 4 to be met if a finding inside the group overlaps the leak and could add up to all of it, even if that finding's period is shorter. Otherwise rule 4 outranks "one finding", and both are reported. So are two overlapping groups, if nothing inside both shows the leak. That can be many: a faint leak before 14 workers gave 71 findings, and a loss in a broadcast with no `emitted` readings gives one for each branch.
 - **May a steady leak be reported twice in the same places?** With counters on some connections, several sets of counters can surround the same places, each read at its own times. If no one period shows enough to stand for their findings, all are reported, since rules 4 and 8 outrank rule 7. That's about 1 in 10,000 drawn leaks.
 - **Should part of some places be tested when no counter separates it from the rest?** Today they're only tested together, with all of their buffers, and rule 4 is about them as a whole. So at a merge, the unused buffer of an idle connection can hide a loss in a busy one until the loss outgrows both. A `delivered` counter would show it, but the advice doesn't ask for one there, and a very large buffer hides any loss. For the same reason, a counter goes unused if an uncounted route joins its two sides.
@@ -36,6 +35,6 @@
 - A stage's entry or exit is named as a place only when a finding has it without all of its connections, or when a missing counter hides a fault there but not in all of them.
 - If routes with different ratios meet and none of them has a counter, a fault shows there once it's beyond what any route could make, and has no upper bound. But if they loop, or pass a broadcast with no `emitted` readings, a kind of fault may not show at all, and the advice names a counter.
 - A missing counter hides a fault on both of its sides: where items could leave uncounted, and where none are known to have come. A connection's own counter is asked for beside a branch that nobody counts.
-- A counter is advised as unread if it starts late or stops early by more than its longest time between readings.
+- A counter's usual step is the median time between its readings, or the lower of the middle two. A step of more than five times that is a gap, and is advised as unread, though its traffic keeps its bounds. A counter is also advised as unread if it starts late or stops early by more than its longest step that isn't a gap.
 - A reading may be repeated, but two values for one counter at one time are refused. So is a negative value, or a counter that the pipeline doesn't have, including the discards of a stage that never discards.
 - A stage's buffer has to hold an unfinished batch. A counter's total traffic has to be below 2^63, and connected stages' ratios can't multiply up past 2^40. On routes that run side by side and meet, that can apply to their least common multiple.

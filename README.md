@@ -50,7 +50,7 @@ A restart of one counter, whether it's marked or the value falls, puts its stage
 ## What you get
 A `Report` prints as above, and has these fields (core/report.stet):
 - `findings`: each has a `fault` (`:loss` or `:duplication`), `places`, a `period`, and the bounds `at_least` and `at_most`. `at_most` is none if a restart or a missing counter leaves it open. `evidence` has the counters' traffic, and `would_narrow` the counters that could place it more closely. At a broadcast's exit, `branches` and the text say which branches it counts. Findings that overlap may count the same items, so don't add them up.
-- `advice`: counters that are missing, restarted, started late or stopped early, with the places that they affect. It says where a loss or a duplication can't be seen at all.
+- `advice`: counters that are missing, restarted, started late, stopped early or had a gap of more than five times their usual step, with the places that they affect. It says where a loss or a duplication can't be seen at all.
 - `is_exhaustive`: whether every connected group was tested. Single places and the whole pipeline always are, and then others until `reconcile`'s `max_work` is spent. Places with no counter between them count as one here, except for a broadcast and its branches.
 
 ## One leak, one finding

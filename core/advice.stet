@@ -51,7 +51,7 @@ pub fn blind_spots(
   advice
 }
 
-// The stages' other missing counters, and the periods in which a counter sets no upper limit.
+// The stages' other missing counters, and the periods in which a counter restarted or went unread.
 pub fn weak_counters(layout: Layout, readings: [Series], blind: [Advice]) -> List<Advice> {
   advised = Set.of(blind.map(each => each.counter))
   whole = whole_period(readings)
@@ -96,6 +96,7 @@ fn interruptions(series: Series, whole: Period) -> List<Reason> {
   var reasons = List<Reason>()
   if before is some(period) { reasons.push(:unread(period)) }
   for step in series.steps() {
+    if series.is_gap(step) { reasons.push(:unread(step)) }
     if series.during(step).at_most is none { reasons.push(:restarted(step)) }
   }
 

@@ -106,7 +106,9 @@ fn Model.may_have_gone_on(self, incident: Incident, piece: Incident) -> Bool {
 
 fn restarts_or_stops(series: Series, period: Period) -> Bool {
   steps = series.steps()
-  longest = steps.map(step => step.to - step.from).max() else return true
+  lengths = steps.map(step => step.to - step.from).sorted()
+  usual = lengths.first_items(lengths.size.ceil_div(2)).last() else return true
+  longest = lengths.filter(length => length <= usual * 5).max() else return true
   steps.any(step => step.overlaps(period) and series.during(step).at_most is none)
     or period.from + longest < steps[0].from
     or steps[steps.size - 1].to + longest < period.to

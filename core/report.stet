@@ -42,7 +42,7 @@ pub type Reason =
   | merges_places
   // It restarted in this period, or may have, which a counter that's kept elsewhere would outlast.
   | restarted(Period)
-  // Its readings start late or stop early, and leave out this period.
+  // Its readings start late, have a gap or stop early, and leave out this period.
   | unread(Period)
 
 pub data Report {

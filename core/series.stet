@@ -40,7 +40,8 @@ pub data Bounds { at_least: Count, at_most: Count? }
 // more.
 pub data Point { at: Moment, counted: Count, breaks: Count }
 
-pub type Series { pub readonly points: List<Point> = [] }
+// `longest_step` is the longest time between readings that isn't a gap.
+pub type Series { pub readonly points: List<Point> = [], longest_step: Duration = 0s }
   claim every j in 0..@points.size {
     every i in 0..j {
       @points[i].at < @points[j].at
@@ -83,7 +84,16 @@ pub fn Series.of(samples: [Sample]) -> Series? {
     points.push(Point { at: sample.at, counted, breaks })
   }
 
-  Series { points }
+  Series { points, longest_step: longest_without_gaps(samples) }
+}
+
+// The usual step is the median, or the lower of the middle two. A gap is over five times as long.
+fn longest_without_gaps(samples: [Sample]) -> Duration {
+  if samples.size < 2 { return 0s }
+  var steps = List.filled_by(samples.size - 1, i => samples[i + 1].at - samples[i].at)
+  steps.sort_by_int(step => step.micros())
+  usual = steps[(steps.size - 1) / 2]
+  steps.last_where(step => step <= usual * 5) else panic("the usual step isn't a gap")
 }
 
 // One reading says nothing about traffic, so it takes two for a counter to count.
@@ -106,19 +116,23 @@ pub fn Series.steps(self) -> List<Period> {
   })
 }
 
+pub fn Series.is_gap(self, step: Period) -> Bool { step.to - step.from > @longest_step }
+
 // The time from a period's start to the first reading, and from the last reading to its end.
 // Counters are read at different times, so each only counts if it's more than the longest step.
 pub fn Series.unread_ends(self, period: Period) -> (Period?, Period?) {
   span = @span() else return (period, none)
-  if span.from <= period.from and period.to <= span.to { return (none, none) }
-  usual = @steps().map(step => step.to - step.from).max() else panic("a span has a step")
   (
-    if span.from - period.from > usual {
+    if span.from - period.from > @longest_step {
       Period { from: period.from, to: span.from }
     } else {
       none
     },
-    if period.to - span.to > usual { Period { from: span.to, to: period.to } } else { none },
+    if period.to - span.to > @longest_step {
+      Period { from: span.to, to: period.to }
+    } else {
+      none
+    },
   )
 }
 

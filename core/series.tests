@@ -73,3 +73,8 @@ test "the real traffic of every period is within its bounds" (seconds: List<Seco
     }
   }
 }
+
+test "of two middle steps, the lower is the usual one" {
+  series = Series.of([at(0, 0), at(1, 0), at(7, 0)]) else panic("the total is small")
+  expect series.steps().map(step => series.is_gap(step)) == [false, true]
+}
