@@ -1,6 +1,6 @@
 // What one connection shows at a merge or a split, where no counter tells it from the others.
 
-import reconciler { Counter, Pipeline, Reading }
+import reconciler { Connection, Counter, Fault, Pipeline, Place, Reading, Stage }
 import ./helpers { connection, findings, in_a_minute, passed, passes, read, stage }
 
 fn merge(idle_buffer: Int = 1_000_000) -> Pipeline {
@@ -88,4 +88,37 @@ test "bursts that the whole merge keeps apart aren't reported again as one" {
     "loss 8500..9500 at live -> store, backfill -> store in 0..10",
     "loss 8500..9500 at live -> store, backfill -> store in 30..40",
   ]
+}
+
+data Feeder { items: u8, buffer: u8 }
+type Feeders = List<Feeder> where 2 <= it.size <= 5
+
+test "a merge or a split has its own finding, and one for each connection that shows more" (
+  feeders: Feeders,
+  passing_hub: u8,
+  fault: Fault,
+) {
+  var stages: List<Stage> = [stage("hub")], connections = List<Connection>()
+  var readings = passes("hub", passing_hub)
+  for i, feeder in feeders {
+    (from, to) = if fault is :loss { ("{i}", "hub") } else { ("hub", "{i}") }
+    stages.push(stage("{i}"))
+    connections.push(connection(from, to, feeder.buffer))
+    readings.append(passes("{i}", feeder.items))
+  }
+
+  places = connections.map(link => Place.connection(link.from, link.to))
+  whole = feeders.sum(feeder => Int(feeder.items) - feeder.buffer) - passing_hub
+  var expected = List<(List<Place>, i128)>()
+  if whole > 0 { expected.push((places, whole)) }
+  for i, feeder in feeders {
+    shown = Int(feeder.items) - feeder.buffer - passing_hub
+    if shown > max(whole, 0) { expected.push(([places[i]], shown)) }
+  }
+
+  found = Pipeline(stages, connections).reconcile(readings).findings
+  expect found
+      .filter(each => each.fault == fault)
+      .map(each => (each.places.filter(place => place is :connection(_, _)), each.at_least))
+    == expected
 }

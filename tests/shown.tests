@@ -2,7 +2,7 @@
 // inside that region overlaps the period.
 
 import random { Rng }
-import reconciler { Counter, Fault, Finding, Period, Report }
+import reconciler { Counter, Fault, Finding, Period, Place, Report }
 import ./flows { Leak, draw_flow, ticks_per_minute }
 import ./logbook { Logbook, keeper, overlap }
 import ./regions { Region, Spot, enclosed, spots_of }
@@ -77,18 +77,35 @@ fn check_told(edit rng: Rng, all: [Spot], logbook: Logbook, report: Report) -> I
   var count = 0
   for region in draw_regions(edit rng, all, logbook) + draw_regions(edit rng, all, logbook) {
     for fault in Fault.all {
-      inside = report.findings.filter(each => each.fault == fault and region.has_all(each.places))
-      for period in shortest_shown(region, fault, logbook) {
-        then = inside.filter(finding => overlap(finding.period, period))
-        if not then.any(finding => finding.places.size == 1) { count += 1 }
-
-        // The one exception in NOTES.md is the start or the end of a leak that's reported inside.
-        (amount, _) = region.size(fault, logbook, period) else panic("the period shows it")
-        has_room = amount <= inside.sum(finding => finding.at_most else finding.at_least)
-        expect not then.is_empty()
-          or (has_room and inside.any(finding => may_reach(finding, period, amount, all, logbook)))
-      }
+      count += check_region(region, fault, all, logbook, report, [])
     }
+  }
+
+  count
+}
+
+// A finding that has any of the places in `also` tells of the region's faults too.
+fn check_region(
+  region: Region,
+  fault: Fault,
+  all: [Spot],
+  logbook: Logbook,
+  report: Report,
+  also: [Place],
+) -> Int {
+  found = report.findings.filter(each => each.fault == fault)
+  inside = found.filter(each => region.has_all(each.places))
+  telling = inside + found.filter(each => also.any(place => each.places.has(place)))
+  var count = 0
+  for period in shortest_shown(region, fault, logbook) {
+    then = telling.filter(finding => overlap(finding.period, period))
+    if not then.any(finding => finding.places.size == 1) { count += 1 }
+
+    // The one exception in NOTES.md is the start or the end of a leak that's reported inside.
+    (amount, _) = region.size(fault, logbook, period) else panic("the period shows it")
+    has_room = amount <= inside.sum(finding => finding.at_most else finding.at_least)
+    expect not then.is_empty()
+      or (has_room and inside.any(finding => may_reach(finding, period, amount, all, logbook)))
   }
 
   count
@@ -105,6 +122,65 @@ test "whatever a region shows in a random pipeline is reported inside it, at tha
   seed: u32,
 ) {
   _ = check_world(seed)
+}
+
+// One connection with the merge or the split that it has at `near`, as if there were no others. It
+// reaches along plain routes to the nearest counters, with and without its own at the far end.
+fn alone(link: Spot, near: Counter, far: Counter, all: [Spot], logbook: Logbook) -> List<Region> {
+  var region = Region.of(link), regions = List<Region>()
+  [junction] = region.beyond(near, all) else return []
+  if junction.terms.size == 2 { return [] }
+  region.cross(near, junction)
+  region.edge.retain((counter, _) => counter == far or counter.is_of_stage())
+  loop {
+    open = region.edge.keys().filter(counter => {
+      region.beyond(counter, all) is [next] and (next.place is :stage(_) or next.terms.size == 2)
+    })
+
+    missing = open.filter(counter => logbook.steps(counter).is_empty())
+    if not region.is_regular() { return regions }
+    if missing.is_empty() { regions.push(region) }
+    counter = missing.first() else open.first_where(each => each == far) else return regions
+    region.cross(counter, region.beyond(counter, all)[0])
+  }
+}
+
+// Returns how many periods showed a fault on one connection.
+fn check_connections(seed: Int) -> Int {
+  var world = run(seed, Setup { faults: [:loss, :loss, :duplication] })
+  var rng = random.stream(seed, 1)
+  for edit link in world.connections {
+    if rng.below(3) == 0 { link.buffer = 1_000_000 }
+  }
+
+  report = world.report()
+  if not report.is_exhaustive { return 0 }
+  all = spots_of(world.stages, world.connections)
+  logbook = Logbook(world.readings, world.outlasting)
+  var count = 0
+  for link in all {
+    :connection(from, to) = link.place else continue
+    (sent, delivered) = (Counter.sent(from, to), Counter.delivered(from, to))
+    for region in alone(link, delivered, sent, all, logbook) {
+      count += check_region(region, :loss, all, logbook, report, [link.place, :entry(to)])
+    }
+
+    for region in alone(link, sent, delivered, all, logbook) {
+      count += check_region(region, :duplication, all, logbook, report, [link.place, :exit(from)])
+    }
+  }
+
+  count
+}
+
+test "what one connection shows at a merge or a split is reported, whatever the other buffers" (
+  seed: u32,
+) {
+  _ = check_connections(seed)
+}
+
+test "the random pipelines do have faults that one connection shows" {
+  expect List.filled_by(200, check_connections).count(n => n > 0) >= 8
 }
 
 const minutes = 20
