@@ -51,7 +51,7 @@ A restart of one counter, whether it's marked or the value falls, puts its stage
 A `Report` prints as above, and has these fields (core/report.stet):
 - `findings`: each has a `fault` (`:loss` or `:duplication`), `places`, a `period`, and the bounds `at_least` and `at_most`. `at_most` is none if a restart or a missing counter leaves it open. `evidence` has the counters' traffic, and `would_narrow` the counters that could place it more closely. At a broadcast's exit, `branches` and the text say which branches it counts. Findings that overlap may count the same items, so don't add them up.
 - `advice`: counters that are missing, restarted, started late, stopped early or had a gap of more than five times their usual step, with the places that they affect. It says where a loss or a duplication can't be seen at all.
-- `is_exhaustive`: whether every connected group was tested. Single places and the whole pipeline always are, and then others until `reconcile`'s `max_work` is spent. Places with no counter between them count as one here, except for a broadcast and its branches.
+- `is_exhaustive`: whether every connected group was tested. Single places, the whole pipeline and each connection at a merge or a split (below) always are, and then others until `reconcile`'s `max_work` is spent. Places with no counter between them count as one here, except for a broadcast and its branches.
 
 ## One leak, one finding
 Readings can't always tell a pause from a leak that went on, so incidents which the readings can't separate are reported together. Two successive findings of the same fault in the same places become one, unless either of these holds:
@@ -61,6 +61,9 @@ Readings can't always tell a pause from a leak that went on, so incidents which 
 The joined finding runs from the first's start to the second's end, and its bounds, `evidence` and `would_narrow` are those of that whole period. It may join its neighbors again.
 
 A wider group can still have a finding for the same leak, if its counters show more than the finding inside it accounts for, or show it at a time when the counters inside had restarted or stopped being read. Rarely, two sets of counters around the same places each give a finding (NOTES.md).
+
+## Merges and splits
+Connections that no counter tells apart are tested together, with all of their buffers. Each connection at a merge is also tested for a loss with only its own buffer, supposing that all that the stage received came by it. So is each at a split for a duplication, supposing that it got all that was emitted. Such a finding has no upper bound, and is left out where the one for the whole merge or split shows as much at that time.
 
 ## Speed
 With a day of readings a minute apart, a chain of 30 stages takes about 4 s and is tested exhaustively. A pool of 100 workers takes about 13 s and isn't. With `max_work: 0`, either takes under a second. bench/main.stet measures these.
@@ -82,7 +85,7 @@ Every finding that `reconcile` returns is true, from your description and readin
 The same holds for a duplication. So no finding comes from reading counters at different times, from a restart, or from taking a missing counter to be zero. core/story.stet says exactly what "could have happened" means, and that assumes what's listed above as taken on trust.
 
 These are proved too:
-- A finding's bounds, joined or not, are exactly those that the law of a tested group in its places gives for its period. That's proved of `find` in core/findings.stet, whose findings `reconcile` collects and sorts. Nothing proves that these are the tightest bounds, and at a fork or a merge they may not be.
+- A finding's bounds, joined or not, are exactly those that the law of a tested group in its places, or of one connection at a merge or a split, gives for its period. That's proved of `find` in core/findings.stet, whose findings `reconcile` collects and sorts. Nothing proves that these are the tightest bounds, and at a fork or a merge they may not be.
 - A counter's bounds for a period are never negative.
 - Given a group's law, the upper bound for the time between two findings is no less than what was lost in it, unless something was also duplicated. Two rates are compared exactly, without overflow.
 
@@ -90,6 +93,7 @@ The proofs are about calls that return, and an empty report would meet them. Ove
 
 ## What's only tested
 - That a fault which the counters show is reported there, at that time. A plain model tries every period of random regions, in pipelines that are simulated an item at a time, and with a burst during or beside a leak. The search for periods is also compared with trying every period, and the choice of groups with trying every group.
+- That what one connection shows at a merge or a split is reported, whatever the other buffers. A plain model tries every period of each such connection. Its size, and that it isn't added where the whole shows as much, are tested on drawn hubs and steady leaks.
 - Which findings are joined, and which of a group's are left out. Each is compared with a plain model of its rules.
 - That a steady leak is one finding in its places. Leaks are drawn in pipelines with ratios, discards, splits, broadcasts and merges, but no loops, with uneven readings and moving buffers.
 - That where uncounted routes with different ratios meet, a fault shows once no route could explain it. They're drawn with splits and merges, from one first stage to one last.

@@ -7,10 +7,11 @@ pub module
 
 import ./core/advice { blind_spots, weak_counters }
 import ./core/balance { is_possible }
-import ./core/cells { cells_of }
+import ./core/cells { cells_of, single_cells }
 import ./core/description
 import ./core/findings { Description, cells_keep_the_laws, find, is_true, node_balances }
 import ./core/groups { choose_groups, work_of }
+import ./core/lanes { lanes_of }
 import ./core/layout { Layout }
 import ./core/loops { check_loops }
 import ./core/problem
@@ -76,8 +77,9 @@ pub fn Pipeline.new(
 // Finds the losses and duplications that nothing else can explain, and says where another counter
 // would help. The readings may be in any order.
 //
-// Single places and whole pipelines are always tested. A wide pipeline has too many other groups,
-// so `max_work` limits roughly how many readings are searched in those, for each kind of fault.
+// Single places, whole pipelines and each connection at a merge or a split are always tested. A
+// wide pipeline has too many other groups, so `max_work` limits roughly how many readings are
+// searched in those, for each kind of fault.
 pub fn Pipeline.reconcile(self, readings: [Reading], max_work: Size = default_max_work) -> Report
     fails Problem {
   // Whatever really happened, if it fits the description and the readings, each finding is true.
@@ -103,8 +105,9 @@ pub fn Pipeline.reconcile(self, readings: [Reading], max_work: Size = default_ma
     proof cells_keep_the_laws(cells, nodes, @layout, counts, fault)
     balances = cells.map(cell => cell.balance)
     choice = choose_groups(balances, max_work, group => work_of(group, balances, counts))
-    found.append(find(@layout, counts, fault, cells, choice.groups))
-    blind.append(blind_spots(@layout, counts, fault, nodes, cells))
+    lanes = lanes_of(@layout, nodes, cells, counts) else fail :ratios_too_large
+    found.append(find(@layout, counts, fault, cells, choice.groups, single_cells(nodes), lanes))
+    blind.append(blind_spots(@layout, counts, fault, nodes, cells, lanes))
     if not choice.is_exhaustive { is_exhaustive = false }
   }
 

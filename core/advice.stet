@@ -4,19 +4,21 @@ import ./balance { Balance }
 import ./cells { Cell, blind_nodes }
 import ./crossings { crossings }
 import ./description { Counter }
+import ./lanes { Lane }
 import ./layout { Layout }
 import ./report { Advice, Fault, Reason }
 import ./series { Period, Series }
 import ./unfed { unfed_by_counter }
 
-// The missing counters without which a kind of fault can't be shown somewhere. `nodes` and `cells`
-// have to be those for that fault.
+// The missing counters without which a kind of fault can't be shown somewhere. `nodes`, `cells`
+// and `lanes` have to be those for that fault.
 pub fn blind_spots(
   layout: Layout,
   readings: [Series],
   fault: Fault,
   nodes: [Balance],
   cells: [Cell],
+  lanes: [Lane],
 ) -> List<Advice> {
   var advice = List<Advice>()
   is_blind = blind_nodes(nodes, readings)
@@ -28,13 +30,19 @@ pub fn blind_spots(
     }
   }
 
+  // A lane may see into a cell that shows nothing as a whole.
+  in_lanes = Set.of(lanes.flat_map(lane => lane.seen))
+
   // A loop or a broadcast inside a cell can leave it with an uncounted outflow.
   balances = cells.map(cell => cell.balance)
   is_cell_blind = blind_nodes(balances, readings)
   for counter, crossing in crossings(balances) {
     if readings[counter].is_counted() or crossing.senders.is_empty() { continue }
     if crossing.receivers.all(end => is_cell_blind[end.part]) {
-      inside = crossing.senders.flat_map(end => cells[end.part].nodes)
+      inside = crossing.senders
+        .flat_map(end => cells[end.part].nodes)
+        .filter(node => not in_lanes.has(node))
+      if inside.is_empty() { continue }
       advice.push(advise(layout, counter, :hides(fault), inside, node => is_blind[node]))
     }
   }
@@ -45,7 +53,9 @@ pub fn blind_spots(
   }
 
   for counter, unfed in unfed_by_counter(layout.counters, nodes, seeing, readings) {
-    advice.push(advise(layout, counter, :hides(fault), unfed, _ => false))
+    unseen = unfed.filter(node => not in_lanes.has(node))
+    if unseen.is_empty() { continue }
+    advice.push(advise(layout, counter, :hides(fault), unseen, _ => false))
   }
 
   advice

@@ -76,6 +76,14 @@ pub fn cells_of(nodes: [Balance], readings: [Series]) -> List<Cell>? {
   cells
 }
 
+// Each node as a cell by itself.
+pub fn single_cells(nodes: [Balance]) -> List<Cell> {
+  claim result.size == nodes.size, are_disjoint(result)
+  claim every node, cell in result { cell.nodes == [node] and cell.balance == nodes[node] }
+
+  List.filled_by(nodes.size, node => Cell { nodes: [node], balance: nodes[node] })
+}
+
 // A node is blind if its items can leave the pipeline without passing a counter that has readings.
 // No loss can be shown there, or in any group that has it.
 pub fn blind_nodes(nodes: [Balance], readings: [Series]) -> List<Bool> {

@@ -1,5 +1,5 @@
 // A loss in one place also shows in the groups around it. This leaves out a group's incidents that
-// the findings inside it account for.
+// the findings inside it account for, and a lane's that add nothing to the whole merge's.
 
 import ./balance { Balance }
 import ./groups { Group }
@@ -7,7 +7,8 @@ import ./incidents { Incident, Law, incident_in, joined }
 import ./periods { ShortPeriods }
 import ./series { Period, Series }
 
-// What was reported for one group, in order of time. The incidents were joined from the pieces.
+// What was reported for one group of cells, or a lane's group of nodes, in order of time. The
+// incidents were joined from the pieces.
 pub data Reported {
   group: Group,
   balance: Balance,
@@ -39,17 +40,64 @@ pub fn uncovered(
       and not is_end_of(known, piece, inside, readings)
   })
 
+  with_untold(
+    kept,
+    law,
+    periods,
+    inside,
+    readings,
+    part => not is_end_of(known, part, inside, readings),
+  )
+}
+
+// Leaves out a lane's pieces where a finding for the whole merge shows as much at that time, both
+// of the piece and of the incident that it would be part of. Upper bounds don't count here, since
+// they have the other connections' buffers in them.
+pub fn beyond_whole(
+  pieces: [Incident],
+  law: Frozen<Law>,
+  periods: ShortPeriods,
+  wholes: [Frozen<Reported>],
+  readings: [Series],
+) -> List<Incident> {
+  shown = joined(pieces, readings)
+    .filter(incident => wholes.any(whole => whole.shows(incident, readings)))
+  kept = pieces.filter(piece => {
+    not (any_overlaps(shown, piece.period) and wholes.any(whole => whole.shows(piece, readings)))
+  })
+
+  with_untold(kept, law, periods, wholes, readings, part => any_overlaps(pieces, part.period))
+}
+
+// Adds the shortest periods that are wanted, and during which nothing is kept or reported.
+fn with_untold(
+  kept: [Incident],
+  law: Frozen<Law>,
+  periods: ShortPeriods,
+  others: [Frozen<Reported>],
+  readings: [Series],
+  is_wanted: fn(Incident) -> Bool,
+) -> List<Incident> {
   var parts = List<Incident>()
   for period in periods.shortest {
-    is_told = inside.any(inner => any_overlaps(inner.incidents, period))
+    is_told = others.any(other => any_overlaps(other.incidents, period))
       or any_overlaps(kept, period)
       or any_overlaps(parts.last_items(1), period)
     if is_told { continue }
     part = incident_in(period, law, readings)
-    if not is_end_of(known, part, inside, readings) { parts.push(part) }
+    if is_wanted(part) { parts.push(part) }
   }
 
   (kept + parts).sorted_by(piece => piece.period.from)
+}
+
+// Whether it has incidents at that time which come to as much. Each of several allows for the
+// buffers again, so it's also enough if its law shows as much in the one period.
+fn Reported.shows(self, other: Incident, readings: [Series]) -> Bool {
+  during = overlapping(@incidents, other.period)
+  if during.is_empty() { return false }
+  during.sum(incident => incident.size.at_least) >= other.size.at_least
+    or (@balance.shortfall(readings, other.period)?.at_least else 0) >= other.size.at_least
 }
 
 // Whether a piece may be the start or the end of one of these leaks, as it was reported inside.

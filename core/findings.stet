@@ -1,15 +1,17 @@
 // Tests groups from the smallest up, and reports each shortfall that smaller groups don't cover.
+// Then it does the same for the lanes.
 
 part findings_proof
 
 import ./advice { would_narrow }
 import ./balance { Balance, is_possible, reversing_swaps_the_faults, shortfall_is_real }
 import ./cells { Cell, are_disjoint }
-import ./covering { Reported, uncovered }
+import ./covering { Reported, beyond_whole, uncovered }
 import ./description { Connection, Site, Stage }
 import ./groups { Group, has_no_repeats }
 import ./incidents { Incident, Law, joined, without_repeats }
 import ./joining { join, joining_adds_the_faults }
+import ./lanes { Lane }
 import ./layout { Layout }
 import ./periods { short_periods }
 import ./problem { Problem }
@@ -44,15 +46,20 @@ pub fn node_balances(layout: Layout, fault: Fault) -> List<Balance> {
   balances
 }
 
+// A lane is a group too, if each node is taken as a cell. `singles` has those cells.
 pub fn find(
   layout: Layout,
   readings: [Series],
   fault: Fault,
   cells: [Cell],
   groups: [Group],
+  singles: [Cell],
+  lanes: [Lane],
 ) -> List<Finding> fails Problem {
   proved require every cell in cells { is_law_of(cell.balance, cell.nodes, layout, fault) }
   proved require are_disjoint(cells), every group in groups { has_no_repeats(group) }
+  proved require every cell in singles { is_law_of(cell.balance, cell.nodes, layout, fault) }
+  proved require are_disjoint(singles), every lane in lanes { has_no_repeats(lane.nodes) }
 
   claim if succeeds {
     every finding in result { is_true(finding, layout, readings) }
@@ -61,14 +68,22 @@ pub fn find(
   claim if succeeds {
     every finding in result {
       finding.fault == fault
-        and any group in groups { is_shortfall_of(group, finding, layout, readings, cells) }
+        and ((any group in groups { is_shortfall_of(group, finding, layout, readings, cells) })
+          or any lane in lanes {
+            is_shortfall_of(lane.nodes, finding, layout, readings, singles)
+          })
     }
   }
 
   var findings = List<Finding>()
-  for incident in search(layout, readings, cells, groups) {
-    finding =
-      finding_in(groups[incident.law.position], incident.period, layout, readings, fault, cells)
+  for incident in search(layout, readings, cells, groups, lanes) {
+    (position, period) = (incident.law.position, incident.period)
+    finding = if position < groups.size {
+      finding_in(groups[position], period, layout, readings, fault, cells)
+    } else {
+      finding_in(lanes[position - groups.size].nodes, period, layout, readings, fault, singles)
+    }
+
     findings.push(finding else panic("the search keeps only short periods"))
   }
 
@@ -122,9 +137,14 @@ fn finding_in(
   finding
 }
 
-// The incidents to report, in the order of their groups.
-fn search(layout: Layout, readings: [Series], cells: [Cell], groups: [Group]) -> List<Incident>
-    fails Problem {
+// The incidents to report, in the order of their groups and then of their lanes.
+fn search(
+  layout: Layout,
+  readings: [Series],
+  cells: [Cell],
+  groups: [Group],
+  lanes: [Lane],
+) -> List<Incident> fails Problem {
   // An entry or an exit often goes without saying, so several groups can have the same places.
   var by_places = Map<List<Size>, List<Incident>>()
   var by_first_cell = List.filled(cells.size, List<Frozen<Reported>>())
@@ -137,13 +157,36 @@ fn search(layout: Layout, readings: [Series], cells: [Cell], groups: [Group]) ->
     if pieces.is_empty() { continue }
 
     edit same = by_places.get_or_insert(layout.named(nodes_of(group, cells)), [])
-    incidents = joined_between(same, pieces, readings)
-    same = joined((same + incidents).sorted_by(incident => incident.period.from), readings)
+    incidents = add_pieces(edit same, pieces, readings)
     by_first_cell[group[0]].push(Frozen.of(Reported { group, balance, pieces, incidents }))
+  }
+
+  var by_first_node = List.filled(layout.nodes.size, List<Frozen<Reported>>())
+  for i, lane in lanes {
+    (group, balance) = (lane.nodes, lane.balance)
+    periods = short_periods(balance, readings)
+    if periods.grown.is_empty() { continue }
+    law = Frozen.of(Law { position: groups.size + i, balance })
+    inside = reported_inside(lane.enclosed, by_first_cell) + reported_inside(group, by_first_node)
+    wholes =
+      reported_inside(lane.touched, by_first_cell).filter(whole => whole.group.has(lane.merge_cell))
+    pieces = beyond_whole(uncovered(law, periods, inside, readings), law, periods, wholes, readings)
+    if pieces.is_empty() { continue }
+
+    edit same = by_places.get_or_insert(layout.named(group), [])
+    incidents = add_pieces(edit same, pieces, readings)
+    by_first_node[group[0]].push(Frozen.of(Reported { group, balance, pieces, incidents }))
   }
 
   all = by_places.values().flat_map(incidents => without_repeats(incidents, readings))
   all.sorted_by(incident => incident.law.position)
+}
+
+// Adds one law's pieces to the incidents in the same places, and returns what they're joined into.
+fn add_pieces(edit same: List<Incident>, pieces: [Incident], readings: [Series]) -> List<Incident> {
+  incidents = joined_between(same, pieces, readings)
+  same = joined((same + incidents).sorted_by(incident => incident.period.from), readings)
+  incidents
 }
 
 // Two pieces aren't successive if another finding in their places comes between them.
@@ -155,13 +198,10 @@ fn joined_between(others: [Incident], pieces: [Incident], readings: [Series]) ->
 
 fn nodes_of(group: Group, cells: [Cell]) -> List<Size> { group.flat_map(cell => cells[cell].nodes) }
 
-fn reported_inside(
-  group: Group,
-  by_first_cell: [List<Frozen<Reported>>],
-) -> List<Frozen<Reported>> {
+fn reported_inside(group: Group, by_first: [List<Frozen<Reported>>]) -> List<Frozen<Reported>> {
   members = Set.of(group)
   group.flat_map(
-    cell => by_first_cell[cell].filter(inner => inner.group.all(each => members.has(each)))
+    first => by_first[first].filter(inner => inner.group.all(each => members.has(each)))
   )
 }
 

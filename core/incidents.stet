@@ -3,7 +3,7 @@
 import ./balance { Balance, Shortfall }
 import ./series { Period, Series }
 
-// The balance of a group that's being tested, and the group's position among those that are.
+// The balance of a group or a lane that's being tested, and its position among those that are.
 pub data Law { position: Size, balance: Balance }
 
 pub data Incident { law: Frozen<Law>, period: Period, size: Shortfall }

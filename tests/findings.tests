@@ -174,13 +174,13 @@ test "each branch at a broadcast's exit has its own findings" {
     == [[("a", "b")], [("a", "c")]]
 }
 
-test "places that no counter separates are only tested together, with all of their buffers" {
+test "a counter on the other connection at a merge gives a loss its upper bound" {
   pipeline = Pipeline(
     [stage("a"), stage("b"), stage("c")],
     [connection("a", "c", 5), connection("b", "c", 1000)],
   )
   readings = passed("a", [0, 100]) + passed("b", [0, 0]) + passed("c", [0, 10])
-  expect pipeline.reconcile(readings).findings.is_empty()
+  expect findings(pipeline.reconcile(readings)) == ["loss 85.. at a -> c, the entry of c in 0..10"]
   expect findings(pipeline.reconcile(readings + read(:delivered("b", "c"), [0, 0])))
     == ["loss 85..95 at a -> c, the entry of c in 0..10"]
 }

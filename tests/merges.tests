@@ -1,6 +1,9 @@
 // What one connection shows at a merge or a split, where no counter tells it from the others.
 
+import random { Rng }
 import reconciler { Connection, Counter, Fault, Pipeline, Place, Reading, Stage }
+import ./flows { draw_tide, draw_ticks }
+import ./logbook { overlap }
 import ./helpers { connection, findings, in_a_minute, passed, passes, read, stage }
 
 fn merge(idle_buffer: Int = 1_000_000) -> Pipeline {
@@ -90,6 +93,18 @@ test "bursts that the whole merge keeps apart aren't reported again as one" {
   ]
 }
 
+test "a counter with an uncounted route around it still tests its connection" {
+  pipeline = Pipeline(
+    [stage("a"), stage("b"), stage("z")],
+    [connection("a", "b"), connection("a", "z", 1_000_000), connection("b", "z", 5)],
+  )
+  report = pipeline.reconcile(in_a_minute(:emitted("b"), 0, 100) + passes("z", 10))
+  expect findings(report) == ["loss 85.. at b -> z, the entry of z in 0..60"]
+  expect not report.advice.any(
+    each => each.reason == :hides(:loss) and each.places.has(:connection("b", "z"))
+  )
+}
+
 data Feeder { items: u8, buffer: u8 }
 type Feeders = List<Feeder> where 2 <= it.size <= 5
 
@@ -121,4 +136,51 @@ test "a merge or a split has its own finding, and one for each connection that s
       .filter(each => each.fault == fault)
       .map(each => (each.places.filter(place => place is :connection(_, _)), each.at_least))
     == expected
+}
+
+// A stage whose counters agree, and are read at uneven times. Time is counted in ticks of 10 ms.
+fn scraped(edit rng: Rng, name: Str, value: fn(Int) -> Int) -> List<Reading> {
+  draw_ticks(edit rng, 40, has_offsets: true).flat_map(tick => {
+    reading = Reading {
+      counter: :received(name),
+      at: Moment.from_ms(10 * tick),
+      value: value(tick),
+    }
+
+    [reading, Reading { ..reading, counter: :emitted(name) }][..]
+  })
+}
+
+// Returns how many findings the whole merge has, and how many the busy connection has.
+fn check_steady_leak(seed: Int) -> (Int, Int) {
+  var rng = random.new(seed)
+  (tide, side_rate, leak) = (draw_tide(edit rng, 500), rng.below(20), 1 + rng.below(80))
+  readings = scraped(edit rng, "live", tick => 1000 + 100 * tick)
+    + scraped(edit rng, "backfill", tick => side_rate * tick)
+    + scraped(edit rng, "store", tick => 1000 + (100 + side_rate - leak) * tick - tide.level(tick))
+  found = merge(rng.below(1 << rng.below(26))).reconcile(readings).findings
+  wholes = found.filter(each => each.places.has(:connection("backfill", "store")))
+  alone = found.filter(each => not wholes.has(each))
+  expect wholes.size <= 1 and alone.size <= 1
+  for finding in found {
+    real = leak * (finding.period.to - finding.period.from).ms() / 10
+    expect finding.fault is :loss and finding.at_least <= real <= (finding.at_most else real)
+  }
+
+  for own in alone {
+    expect not wholes.any(
+      whole => overlap(whole.period, own.period) and whole.at_least >= own.at_least
+    )
+  }
+
+  (wholes.size, alone.size)
+}
+
+test "a steady leak at a merge is one finding on its connection, if that shows more" (seed: u32) {
+  _ = check_steady_leak(seed)
+}
+
+test "the drawn leaks are shown by the whole merge, by the connection, and by both" {
+  counts = List.filled_by(200, check_steady_leak)
+  for kind in [(1, 0), (0, 1), (1, 1)] { expect counts.count(each => each == kind) >= 3 }
 }

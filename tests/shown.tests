@@ -139,7 +139,9 @@ fn alone(link: Spot, near: Counter, far: Counter, all: [Spot], logbook: Logbook)
 
     missing = open.filter(counter => logbook.steps(counter).is_empty())
     if not region.is_regular() { return regions }
-    if missing.is_empty() { regions.push(region) }
+    is_counted =
+      region.edge.keys().all(each => each is :discarded(_) or not logbook.steps(each).is_empty())
+    if is_counted { regions.push(region) }
     counter = missing.first() else open.first_where(each => each == far) else return regions
     region.cross(counter, region.beyond(counter, all)[0])
   }
@@ -152,6 +154,10 @@ fn check_connections(seed: Int) -> Int {
   for edit link in world.connections {
     if rng.below(3) == 0 { link.buffer = 1_000_000 }
   }
+
+  // Real faults seldom outweigh a whole merge's traffic, so some counters count double or triple.
+  factors = Map.of(world.meters.keys(), counter => (counter, 1 + rng.below(3)))
+  for edit reading in world.readings { reading.value *= factors[reading.counter] }
 
   report = world.report()
   if not report.is_exhaustive { return 0 }
@@ -179,8 +185,12 @@ test "what one connection shows at a merge or a split is reported, whatever the 
   _ = check_connections(seed)
 }
 
+test "a connection's fault isn't left to a narrower finding that was itself left out" {
+  _ = check_connections(2030)
+}
+
 test "the random pipelines do have faults that one connection shows" {
-  expect List.filled_by(200, check_connections).count(n => n > 0) >= 8
+  expect List.filled_by(100, check_connections).count(n => n > 0) >= 8
 }
 
 const minutes = 20

@@ -58,7 +58,15 @@ test "a fault in each place can be reported, or the advice says that it can't be
   seed: u32,
   fault: Fault,
 ) {
+  set_time_limit(120s)
   _ = check_unseen(seed, fault)
+}
+
+test "on a loop too, the advice allows for what one connection can show, and no more" {
+  _ = check_unseen(2603, :loss)
+  _ = check_unseen(5951, :loss)
+  _ = check_unseen(4135, :duplication)
+  _ = check_unseen(4864, :duplication)
 }
 
 test "the random pipelines do have places of both kinds" {

@@ -1,0 +1,209 @@
+// A cell is tested with all of its buffers, so at a merge, an idle connection's could hide any loss
+// in a busy one. This finds the part of the pipeline that tests each connection there by itself.
+// In the reversed laws, a split is a merge.
+
+import graph
+import ./balance { Balance }
+import ./cells { Cell }
+import ./crossings { crossings }
+import ./groups { has_no_repeats }
+import ./joining { join }
+import ./layout { Layout }
+import ./series { Series }
+
+// The nodes from the counters before one connection at a merge, to those after the merge. Any
+// amount may have come by the other connections, so a lane sets no upper bound.
+pub data Lane {
+  nodes: List<Size>,
+
+  // Those of them in which it can show a loss.
+  seen: List<Size>,
+
+  // The law to search. It leaves out the other connections, since a merge may have thousands.
+  balance: Balance,
+
+  // The cells that it has any of, and those that it has all of.
+  touched: List<Size>,
+  enclosed: List<Size>,
+
+  // The cell of the merge itself.
+  merge_cell: Size,
+}
+
+// How the nodes of the cells are tied together. Items can leave any other node uncounted.
+type Routes {
+  cell_of: Map<Size, Size>,
+  merges: Set<Size>,
+  feeders: List<List<Feeder>>,
+
+  // For each node, where each of its uncounted outflows leads. Only a broadcast's has a choice.
+  onward: List<List<List<Size>>>,
+
+  // The nodes that counted items enter, and those that choose a branch of an uncounted broadcast.
+  heads: Set<Size>,
+}
+
+// `is_counted` says whether the counter on the way from this node has readings.
+data Feeder { node: Size, is_counted: Bool }
+
+// The heads from which items come to a merge. They alone decide a lane, unless it has to cross a
+// counter to get to the merge, which is then `across`.
+data Approach { heads: List<Size>, across: Size? = none }
+
+// The lanes that leave out an uncounted connection, in order of size. Any other is a group of
+// cells. Returns none if one's ratios are too large to join.
+pub fn lanes_of(
+  layout: Layout,
+  nodes: [Balance],
+  cells: [Cell],
+  readings: [Series],
+) -> List<Lane>? {
+  claim if result is some(lanes) {
+    every lane in lanes { has_no_repeats(lane.nodes) }
+  }
+
+  routes = Routes(layout, nodes, cells, readings)
+  var lanes = List<Lane>(), tried = Set<Approach>()
+  for merge in routes.merges {
+    invariant every lane in lanes { has_no_repeats(lane.nodes) }
+
+    for approach in routes.approaches(merge, layout) {
+      invariant every lane in lanes { has_no_repeats(lane.nodes) }
+
+      heads = approach.heads
+      if heads.is_empty() or not tried.add(approach) { continue }
+
+      members = routes.reached_from(heads + [merge])
+      inside = in_order(members)
+      parts = routes.laws_alone(inside, Set.of(heads), nodes, readings) else continue
+      balance = try join(parts, readings)
+      fed = routes.reached_from(telling(heads, balance, nodes, readings))
+      touched = Set.of(inside.map(node => routes.cell_of[node])).keys()
+      lanes.push(Lane {
+        nodes: inside,
+        seen: inside.filter(node => fed.has(node)),
+        balance,
+        touched,
+        enclosed: touched.filter(cell => cells[cell].nodes.all(node => members.has(node))),
+        merge_cell: routes.cell_of[merge],
+      })
+    }
+  }
+
+  lanes.sorted_by(lane => lane.nodes.size)
+}
+
+fn in_order(nodes: Set<Size>) -> List<Size> {
+  claim has_no_repeats(result)
+
+  nodes.keys().sorted()
+}
+
+// The heads at which more items would make a lane's law fall short. A loop can cancel a head's
+// counter, or leave an uncounted outflow.
+fn telling(heads: [Size], law: Balance, nodes: [Balance], readings: [Series]) -> List<Size> {
+  if law.terms.any(term => term.factor < 0 and not readings[term.counter].is_counted()) {
+    return []
+  }
+
+  counted = law.terms.filter(term => term.factor > 0 and readings[term.counter].is_counted())
+  inflows = Set.of(counted.map(term => term.counter))
+  heads.filter(head => nodes[head].terms.any(term => term.factor > 0 and inflows.has(term.counter)))
+}
+
+fn Routes.new(layout: Layout, nodes: [Balance], cells: [Cell], readings: [Series]) -> Routes {
+  var cell_of = Map<Size, Size>(), heads = Set<Size>(), merges = Set<Size>()
+  for position, cell in cells {
+    for node in cell.nodes { cell_of[node] = position }
+  }
+
+  var feeders = List.filled(nodes.size, List<Feeder>())
+  var onward = List.filled(nodes.size, List<List<Size>>())
+  for counter, crossing in crossings(nodes) {
+    is_counted = readings[counter].is_counted()
+    receivers = crossing.receivers.map(end => end.part).filter(node => cell_of.has(node))
+    if is_counted or receivers.size > 1 { heads.extend(receivers) }
+    for sender in crossing.senders.filter(end => cell_of.has(end.part)) {
+      for node in receivers { feeders[node].push(Feeder { node: sender.part, is_counted }) }
+      if not is_counted { onward[sender.part].push(receivers) }
+    }
+  }
+
+  for position, node in layout.nodes {
+    if node.connections.size > 1 and feeders[position].size > 1 { merges.add(position) }
+  }
+
+  Routes { cell_of, merges, feeders, onward, heads }
+}
+
+// A connection's own counters may be read seldom or stop, so it's also tested from before each.
+fn Routes.approaches(self, merge: Size, layout: Layout) -> List<Approach> {
+  var found = List<Approach>()
+  if @heads.has(merge) { found.push(Approach { heads: [merge] }) }
+
+  for feeder in @feeders[merge] {
+    across: Size? = if feeder.is_counted { merge } else { none }
+    found.push(Approach { heads: @heads_before([feeder.node], merge), across })
+    if @feeders[feeder.node] is [exit]
+        and exit.is_counted
+        and layout.nodes[exit.node].connections.size == 1 {
+      found.push(Approach { heads: @heads_before([feeder.node, exit.node], merge), across })
+    }
+  }
+
+  found
+}
+
+// The heads from which items get to these nodes uncounted, without going through the merge.
+fn Routes.heads_before(self, nodes: [Size], merge: Size) -> List<Size> {
+  before = graph.reachable(nodes, node => {
+    @feeders[node].filter(each => not each.is_counted and each.node != merge).map(each => each.node)
+  })
+
+  before.keys().filter(node => @heads.has(node)).sorted()
+}
+
+// Wherever items can get to uncounted. Of a broadcast, that's the branches among these if any are.
+fn Routes.reached_from(self, nodes: [Size]) -> Set<Size> {
+  starts = Set.of(nodes)
+  graph.reachable(nodes, node => {
+    @onward[node].filter(choice => not choice.any(next => starts.has(next))).flat_map(all => all)
+  })
+}
+
+// The nodes' laws, where each merge has only the inflows that the lane follows, and one uncounted
+// one to stand for the others. Returns none if no merge has such an inflow.
+fn Routes.laws_alone(
+  self,
+  lane: [Size],
+  heads: Set<Size>,
+  nodes: [Balance],
+  readings: [Series],
+) -> List<Balance>? {
+  outflows = lane.flat_map(node => nodes[node].terms.filter(term => term.factor < 0))
+  followed = Set.of(outflows.map(term => term.counter))
+  var laws = List<Balance>(), is_open = false
+  for node in lane {
+    law = nodes[node]
+    if not @merges.has(node) {
+      laws.push(law)
+      continue
+    }
+
+    is_head = heads.has(node)
+    var terms = law.terms.filter(term => {
+      followed.has(term.counter) or (is_head and readings[term.counter].is_counted())
+    })
+
+    if law.terms.first_where(
+      term => not followed.has(term.counter) and not readings[term.counter].is_counted()
+    ) is some(other) {
+      terms.push(other)
+      is_open = true
+    }
+
+    laws.push(Balance { ..law, terms })
+  }
+
+  if is_open { laws } else { none }
+}
