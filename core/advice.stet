@@ -61,7 +61,8 @@ pub fn blind_spots(
   advice
 }
 
-// The stages' other missing counters, and the periods in which a counter restarted or went unread.
+// The other missing counters that are worth adding, and the periods in which a counter restarted or
+// went unread.
 pub fn weak_counters(layout: Layout, readings: [Series], blind: [Advice]) -> List<Advice> {
   advised = Set.of(blind.map(each => each.counter))
   whole = whole_period(readings)
@@ -75,6 +76,31 @@ pub fn weak_counters(layout: Layout, readings: [Series], blind: [Advice]) -> Lis
     } else if whole is some(period) {
       for reason in interruptions(readings[position], period) {
         advice.push(advise(layout, position, reason, crossing.parts(), _ => true))
+      }
+    }
+  }
+
+  advice + outsized_buffers(layout, readings).filter(each => not advised.has(each.counter))
+}
+
+// Among the connections that no counter tells apart at a split or a merge, a buffer of more than
+// ten times the smallest could hold what the others lose.
+fn outsized_buffers(layout: Layout, readings: [Series]) -> List<Advice> {
+  var advice = List<Advice>()
+  for junction, node in layout.nodes {
+    var missing = List<(Size, Size)>()
+    for link in node.connections {
+      [sent, delivered] = layout.nodes[link].balance.terms else panic("a connection has two ends")
+      counter = if node.site.place is :exit(_) { sent.counter } else { delivered.counter }
+      if not readings[counter].is_counted() { missing.push((link, counter)) }
+    }
+
+    links = missing.map(each => each.0)
+    smallest = links.map(link => layout.nodes[link].balance.capacity).min() else continue
+    places = layout.places_of(links + [junction])
+    for (link, counter) in missing {
+      if layout.nodes[link].balance.capacity > 10 * smallest {
+        advice.push(Advice { counter: layout.counters[counter], reason: :merges_places, places })
       }
     }
   }

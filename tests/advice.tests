@@ -1,3 +1,4 @@
+import random
 import reconciler { Counter, Fault, Period, Pipeline, Place, Ratio, Reading, Reason, Stage }
 import ./helpers { advice, chain, connection, findings, passed, read, stage }
 import ./logbook { Logbook }
@@ -141,6 +142,46 @@ test "every missing counter of a stage gets advice, and no other is called missi
       given.any(each => each.counter == counter and each.reason is :hides(_) | :merges_places)
     expect is_advised == is_missing or (is_missing and counter is :sent(_, _) | :delivered(_, _))
   }
+}
+
+// Returns how many counters were advised for their connections' buffers.
+fn check_outsized(seed: Int) -> Int {
+  var world = run(seed, Setup { faults: [] }), rng = random.stream(seed, 1), count = 0
+  for edit link in world.connections { link.buffer = [0, 3, 3, 30, 31][rng.below(5)] }
+  given = Pipeline(world.stages, world.connections).reconcile(world.readings, max_work: 0).advice
+  logbook = Logbook(world.readings)
+
+  // Each connection's end that has no counter, with the place at which it meets others.
+  var ends = List<(Counter, Place, Int)>()
+  for link in world.connections {
+    ends.push((:delivered(link.from, link.to), :entry(link.to), link.buffer))
+    if world.stages.any(each => each.name == link.from and each.fan_out is :split) {
+      ends.push((:sent(link.from, link.to), :exit(link.from), link.buffer))
+    }
+  }
+
+  ends.retain(end => logbook.steps(end.0).is_empty())
+  for counter, _ in world.meters {
+    if counter is not :sent(_, _) | :delivered(_, _) { continue }
+    is_outsized = ends.any(own => {
+      own.0 == counter and ends.any(other => other.1 == own.1 and own.2 > 10 * other.2)
+    })
+
+    reasons = given.filter(each => each.counter == counter).map(each => each.reason)
+    is_due = is_outsized and not reasons.any(reason => reason is :hides(_))
+    expect reasons.count(reason => reason is :merges_places) == if is_due { 1 } else { 0 }
+    if is_due { count += 1 }
+  }
+
+  count
+}
+
+test "a connection's counter is advised once, if its buffer dwarfs one beside it" (seed: u32) {
+  _ = check_outsized(seed)
+}
+
+test "the random pipelines do have such buffers" {
+  expect List.filled_by(40, check_outsized).count(n => n > 0) >= 8
 }
 
 // The restarts and unread times that NOTES.md has a counter advised for, in order of time.

@@ -4,7 +4,7 @@ import random { Rng }
 import reconciler { Connection, Counter, Fault, Pipeline, Place, Reading, Stage }
 import ./flows { draw_tide, draw_ticks }
 import ./logbook { overlap }
-import ./helpers { connection, findings, in_a_minute, passed, passes, read, stage }
+import ./helpers { advice, connection, findings, in_a_minute, passed, passes, read, stage }
 
 fn merge(idle_buffer: Int = 1_000_000) -> Pipeline {
   Pipeline(
@@ -103,6 +103,31 @@ test "a counter with an uncounted route around it still tests its connection" {
   expect not report.advice.any(
     each => each.reason == :hides(:loss) and each.places.has(:connection("b", "z"))
   )
+}
+
+test "a counter is advised on a queue that could hold what the connection beside it loses" {
+  expect advice(merge(), merged(100_000))
+    == ["delivered(backfill -> store) merges at live -> store, backfill -> store"]
+
+  readings = routed(600_000, 100_000)
+  asked: List<Text> = ["sent(route -> dead) merges at route -> store, route -> dead"]
+  expect split().reconcile(readings).findings.is_empty()
+  expect advice(split(), readings) == asked and advice(split(5001), readings) == asked
+  expect advice(split(5000), readings).is_empty()
+
+  counted = readings + in_a_minute(:sent("route", "dead"), 0, 0)
+  expect findings(split().reconcile(counted))
+    == ["loss 499500..500500 at the exit of route, route -> store in 0..60"]
+  expect advice(split(), counted).is_empty()
+}
+
+test "the largest buffers are compared without overflow" {
+  most = Int.max_value()
+  pipeline = Pipeline(
+    [stage("live"), stage("backfill"), stage("store")],
+    [connection("live", "store", most / 2), connection("backfill", "store", most)],
+  )
+  expect advice(pipeline, merged(0)).is_empty()
 }
 
 data Feeder { items: u8, buffer: u8 }
