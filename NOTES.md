@@ -1,20 +1,16 @@
 # Notes
 
 ## Open questions
-- **May a wider group report a steady leak a second time?** Its counters are read at other times, so it can show minutes that the leak's own place doesn't. We take rule 4 to be met if a finding inside the group overlaps the leak and could add up to all of it, even if that finding's period is shorter. Otherwise rule 4 outranks "one finding", and both are reported. So are two overlapping groups, if nothing inside both shows the leak. That can be many: a faint leak before 14 workers gave 71 findings, and a loss in a broadcast with no `emitted` readings gives one for each branch.
-- **May a steady leak be reported twice in the same places?** With counters on some connections, several sets of counters can surround the same places, each read at its own times. If no one period shows enough to stand for their findings, all are reported, since rules 4 and 8 outrank rule 7. That's about 1 in 10,000 drawn leaks.
-- **Should part of some places be tested when no counter separates it from the rest?** Today they're only tested together, with all of their buffers, and rule 4 is about them as a whole. So at a merge, the unused buffer of an idle connection can hide a loss in a busy one until the loss outgrows both. A `delivered` counter would show it, but the advice doesn't ask for one there, and a very large buffer hides any loss. For the same reason, a counter goes unused if an uncounted route joins its two sides.
-- **May a slow finding take in a later burst?** Findings grow before the rule for joining is applied, and rule 8 doesn't split them. With a buffer of 500, losses of 300 at hours 0 and 10 and of 50,000 in one minute at hour 18 are one finding of 18 hours, though the readings show the quiet between them.
-- **Is it enough to ask for `emitted` when a broadcast feeds itself?** If a broadcast on a loop has no `emitted` readings, the advice asks for them, but may say only that they'd separate places when a fault there can't be seen at all.
+None.
 
 ## Rules that must always hold
 1. I'm never told of a loss or a duplication that the readings and buffer limits could explain.
 2. What really went missing lies within the whole-number bounds that I'm given.
 3. A restart never counts as negative traffic. It only makes the answer less certain.
-4. If the counters around a stage or a tested group show a loss, I'm told of one there, at that time.
+4. If the counters around a stage or a tested group show a loss, I'm told of one there, at that time. That means that the periods overlap, and a leak's first or last minutes may lie outside its finding.
 5. A counter that I didn't supply is never taken to be zero, and I'm told what it would reveal.
 6. The order in which I supply the readings makes no difference.
-7. A leak that keeps one rate in the same places, while its counters keep being read and don't restart, is one finding there, however its readings are timed and its buffers move. So is a steady duplication.
+7. A leak that keeps one rate in the same places, while its counters keep being read and don't restart, is one finding there, however its readings are timed and its buffers move. So is a steady duplication. Rules 4 and 8 outrank this one.
 8. Incidents that README.md's rule for joining keeps apart are reported apart.
 9. A restart that shows on any of its stage's counters never causes a false finding.
 10. Another connection's buffer, however large, never hides a loss that one connection at a merge shows alone. Nor does it hide such a duplication at a split.
@@ -41,3 +37,7 @@
 - A counter's usual step is the median time between its readings, or the lower of the middle two. A step of more than five times that is a gap, and is advised as unread, though its traffic keeps its bounds. A counter is also advised as unread if it starts late or stops early by more than its longest step that isn't a gap.
 - A reading may be repeated, but two values for one counter at one time are refused. So is a negative value, or a counter that the pipeline doesn't have, including the discards of a stage that never discards.
 - A stage's buffer has to hold an unfinished batch. A counter's total traffic has to be below 2^63, and connected stages' ratios can't multiply up past 2^40. On routes that run side by side and meet, that can apply to their least common multiple.
+- Wider or overlapping groups may report a leak again. Rarely, so may the same places, when several sets of counters surround them and no one period shows enough to stand for all of their findings.
+- A slow finding may take in a later burst, even if the readings show the quiet between them.
+- Places that no counter separates are tested together, apart from one connection at a merge or a split. So a counter with an uncounted route around it may go unused.
+- For a broadcast on a loop with no `emitted` readings, it's enough that the advice asks for them. It may say only that they'd separate places, when a fault there can't be seen at all.

@@ -50,7 +50,7 @@ A restart of one counter, whether it's marked or the value falls, puts its stage
 ## What you get
 A `Report` prints as above, and has these fields (core/report.stet):
 - `findings`: each has a `fault` (`:loss` or `:duplication`), `places`, a `period`, and the bounds `at_least` and `at_most`. `at_most` is none if a restart or a missing counter leaves it open. `evidence` has the counters' traffic, and `would_narrow` the counters that could place it more closely. At a broadcast's exit, `branches` and the text say which branches it counts. Findings that overlap may count the same items, so don't add them up.
-- `advice`: counters that are missing, restarted, started late, stopped early or had a gap of more than five times their usual step, with the places that they affect. It says where a loss or a duplication can't be seen at all.
+- `advice`: counters that are missing, restarted, started late, stopped early or had a gap of more than five times their usual step, with the places that they affect. It says where a loss or a duplication can't be seen at all, though for a broadcast on a loop it may only ask for `emitted`.
 - `is_exhaustive`: whether every connected group was tested. Single places, the whole pipeline and each connection at a merge or a split (below) always are, and then others until `reconcile`'s `max_work` is spent. Places with no counter between them count as one here, except for a broadcast and its branches.
 
 ## One leak, one finding
@@ -60,7 +60,9 @@ Readings can't always tell a pause from a leak that went on, so incidents which 
 
 The joined finding runs from the first's start to the second's end, and its bounds, `evidence` and `would_narrow` are those of that whole period. It may join its neighbors again.
 
-A wider group can still have a finding for the same leak, if its counters show more than the finding inside it accounts for, or show it at a time when the counters inside had restarted or stopped being read. Rarely, two sets of counters around the same places each give a finding (NOTES.md).
+A wider group can still have a finding for the same leak, if its counters show more than the finding inside it accounts for, or show it at a time when the counters inside had restarted or stopped being read. So can each of several overlapping groups, if nothing inside them shows it. Rarely, two sets of counters around the same places each give a finding, since reporting every loss and keeping incidents apart come first.
+
+A finding overlaps the time at which the counters show a fault, but a leak's first or last minutes may lie outside it. A slow finding may take in a later burst.
 
 ## Merges and splits
 Connections that no counter tells apart are tested together, with all of their buffers. Each connection at a merge is also tested for a loss with only its own buffer, supposing that all that the stage received came by it. So is each at a split for a duplication, supposing that it got all that was emitted. Such a finding has no upper bound, and is left out where the one for the whole merge or split shows as much at that time.
@@ -76,7 +78,7 @@ With a day of readings a minute apart, a chain of 30 stages takes about 4 s and 
 - A restart shows on at least one of its stage's counters, as a mark or as a fall. One that leaves no trace can look like a loss. An `outlasting` counter restarts only if it shows that itself.
 - A value that falls is a restart, and not a stale reading. A stale one can look like a fault as large as the counter's whole value.
 
-An empty report doesn't show that nothing was lost. A loss can hide between readings, behind a duplication in the same place, or in a buffer, even that of a neighbor with no counter in between.
+An empty report doesn't show that nothing was lost. A loss can hide between readings, behind a duplication in the same place, or in a buffer, even that of a neighbor with no counter in between. A counter with an uncounted route around it may go unused, except to test its connection at a merge or a split.
 
 ## What's proved
 Every finding that `reconcile` returns is true, from your description and readings to its `places`, `period` and bounds (proved.stet). Take anything that could have happened: any traffic and restarts that could have given the readings, with every buffer within its limit. Then, for a loss:
@@ -84,7 +86,7 @@ Every finding that `reconcile` returns is true, from your description and readin
 - No more than `at_most` were lost in the places that are named, unless something was also duplicated there in that period. This leaves out a broadcast's exit, where a finding may be about only some of the branches.
 - The traffic of each counter in `evidence` was within the bounds that are given for it.
 
-The same holds for a duplication. So no finding comes from reading counters at different times, from a restart, or from taking a missing counter to be zero. core/story.stet says exactly what "could have happened" means, and that assumes what's listed above as taken on trust.
+The same holds for a duplication. So no finding comes from reading counters at different times, from a restart that shows on any of its stage's counters, or from taking a missing counter to be zero. core/story.stet says exactly what "could have happened" means, and that assumes what's listed above as taken on trust.
 
 These are proved too:
 - A finding's bounds, joined or not, are exactly those that the law of a tested group in its places, or of one connection at a merge or a split, gives for its period. That's proved of `find` in core/findings.stet, whose findings `reconcile` collects and sorts. Nothing proves that these are the tightest bounds, and at a fork or a merge they may not be.
@@ -99,8 +101,8 @@ The proofs are about calls that return, and an empty report would meet them. Ove
 - Which findings are joined, and which of a group's are left out. Each is compared with a plain model of its rules.
 - That a steady leak is one finding in its places. Leaks are drawn in pipelines with ratios, discards, splits, broadcasts and merges, but no loops, with uneven readings and moving buffers.
 - That where uncounted routes with different ratios meet, a fault shows once no route could explain it. They're drawn with splits and merges, from one first stage to one last.
-- That a fault in each stage and connection can be reported, or else the advice says that it can't be seen. This leaves out a broadcast on a loop with no `emitted` readings (NOTES.md).
-- That `evidence` has all the counters around a finding, `would_narrow`, and the advice. They're compared with a plain model in random pipelines.
-- That the order of the readings doesn't matter, that bad input is refused, and that extreme input doesn't cause a panic.
+- That a fault in each stage and connection can be reported, or else the advice says that it can't be seen. This leaves out a broadcast on a loop with no `emitted` readings.
+- That `evidence` has all the counters around a finding, its `branches`, `would_narrow`, and the advice. They're compared with a plain model in random pipelines.
+- That the order of the readings doesn't matter, that bad input is refused, including a loop with no way in or out, and that extreme input doesn't cause a panic.
 - That what really happens in the simulated pipelines is among what the proof says could have happened.
 - The report's text, and the example above, which test/readme.sh runs.

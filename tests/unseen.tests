@@ -41,7 +41,7 @@ fn check_unseen(seed: Int, fault: Fault) -> (Int, Int) {
     }
   }
 
-  // NOTES.md has this exception as an open question.
+  // NOTES.md has this exception.
   for stage in world.stages {
     if stage.fan_out is :split or counted.has(:emitted(stage.name)) { continue }
     if reached_from(:emitted(stage.name), :loss, all).has(:stage(stage.name)) { return (0, 0) }
