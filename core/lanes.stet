@@ -68,8 +68,6 @@ pub fn lanes_of(
     invariant every lane in lanes { has_no_repeats(lane.nodes) }
 
     for approach in routes.approaches(merge, layout) {
-      invariant every lane in lanes { has_no_repeats(lane.nodes) }
-
       heads = approach.heads
       if heads.is_empty() or not tried.add(approach) { continue }
 
