@@ -65,7 +65,7 @@ A wider group can still have a finding for the same leak, if its counters show m
 A finding overlaps the time at which the counters show a fault, but a leak's first or last minutes may lie outside it. A slow finding may take in a later burst.
 
 ## Merges and splits
-Connections that no counter tells apart are tested together, with all of their buffers. Each connection at a merge is also tested for a loss with only its own buffer, supposing that all that the stage received came by it. So is each at a split for a duplication, supposing that it got all that was emitted. Such a finding has no upper bound, and is left out where the one for the whole merge or split shows as much at that time.
+Connections that no counter tells apart are tested together, with all of their buffers. Each connection at a merge is also tested for a loss with only its own buffer, supposing that all that the stage received came by it. So is each at a split for a duplication, supposing that it got all that was emitted. Such a finding has no upper bound, and is left out where the one for the whole merge or split shows as much at that time. If all of the other connections have their own counters there, this is a group like any other.
 
 A large buffer can still hold what's lost beside it at a split, or duplicated beside it at a merge. So among the connections with no `sent` readings at a split, or no `delivered` readings at a merge, the advice asks for that counter on each whose buffer is more than ten times the smallest.
 
