@@ -4,31 +4,36 @@
 None.
 
 ## Rules that must always hold
-1. I'm never told of a loss or a duplication that the readings and buffer limits could explain.
+1. I'm never told of a loss or a duplication that the readings and buffer limits could explain, within the top rates that I gave.
 2. What really went missing lies within the whole-number bounds that I'm given.
 3. A restart never counts as negative traffic. It only makes the answer less certain.
-4. If the counters around a stage or a tested group show a loss, I'm told of one there, at that time. That means that the periods overlap, and a leak's first or last minutes may lie outside its finding.
+4. If the counters around a stage or a tested group show a loss, with their top rates, I'm told of one there, at that time. That means that the periods overlap, and a leak's first or last minutes may lie outside its finding.
 5. A counter that I didn't supply is never taken to be zero, and I'm told what it would reveal.
 6. The order in which I supply the readings makes no difference.
 7. A leak that keeps one rate in the same places, while its counters keep being read and don't restart, is one finding there, however its readings are timed and its buffers move. So is a steady duplication. Rules 4 and 8 outrank this one.
 8. Incidents that README.md's rule for joining keeps apart are reported apart.
 9. A restart that shows on any of its stage's counters never causes a false finding.
 10. Another connection's buffer, however large, never hides a loss that one connection at a merge shows alone. Nor does it hide such a duplication at a split.
+11. A top rate that the readings contradict is never relied on: the findings are just those that I'd get without it.
+12. A description with no top rates needs no word about them, and they change neither its report nor its speed.
 
 ## Other rules
 - A period is the time after its `from`, up to and including its `to`, and both are times of readings.
 - A buffer may hold anything up to its limit at the first reading. There's no unlimited buffer, so give a large number.
-- A counter with only one reading counts as missing.
+- A counter with only one reading counts as missing, whatever its top rate.
 - Discards are counted as they were received, before the stage's ratio applies. A broadcast counts each item as emitted once.
 - A stage with a connection into it receives nothing from outside, and one with a connection out of it emits nothing to outside.
-- A mark or a fall removes the upper limit from all of its stage's counters for the time since that counter's previous reading, since the others may have restarted too. A mark on a counter's first reading does so for all the time before it. Counters that are described as outlasting restarts are spared, but their own marks and falls count like any other.
+- A mark or a fall leaves no upper limit, except by a top rate, on all of its stage's counters for the time since that counter's previous reading, since the others may have restarted too. A mark on a counter's first reading does so for all the time before it. Counters that are described as outlasting restarts are spared, but their own marks and falls count like any other.
+- A rated counter's traffic in a period is added up over its steps. In all or part of a step, it's at most the allowance for that part, and no more than the step's traffic where that's exact. It's at least the step's known traffic, less the allowances for the step's parts before and after the period, and never below 0. Before the first reading or after the last, it's from 0 to the allowance for that time. An upper bound of 2^63 or more is none.
+- Those bounds serve for findings, their sizes, `evidence` and `would_narrow`, joining and leaving out. The periods that are tried for a group begin and end at readings of the counters around it. A rate has no say in which groups are tested, or in the advice on restarts, gaps and missing counters.
+- A rate is too low if the known traffic between any two of its counter's readings is more than the allowance for that time. It's advised once, with the period that ends first, and the shortest of those.
 - When a stage copies or batches, the bounds cover both lost inputs and lost outputs. If it makes 3 copies and 30 are missing, they're 10 to 30.
 - Before any joining, a finding grows for as long as more is shown within the time that it took to show it. Joining never splits one, and goes from the earliest to the latest.
 - Two findings in the same places may rest on different counters. Either's counters can then keep them apart, and those that show more give the joined finding its bounds.
 - Findings in the same places that all overlap count the same items. They become one if their whole period shows as much as each of them.
 - Each branch of a broadcast has an exit of its own, though they're one `Place`. A finding there counts only its `branches`, and its text names them, as in "the exit of a to b and to c".
 - A group's finding is left out if the findings inside it at that time could add up to as much. One with no upper bound counts as its lower bound. A joined one counts only for that time and its own pieces in it. But a part of the group's finding that shows a loss by itself is kept, if nothing inside is reported at that part's time.
-- The start or end of a group's leak is left out too, if the findings inside could add up to all of that leak, and one of them may have gone on until then. It's kept if it's faster than that finding can be, or if the counters inside show too little then, show a pause, restarted or stopped being read.
+- The start or end of a group's leak is left out too, if the findings inside could add up to all of that leak, and one of them may have gone on until then. It's kept if it's faster than that finding can be, or if the counters inside show too little then, show a pause, restarted or stopped being read. A restart or a stop counts even if a top rate bounds it, and even during that finding.
 - A connection at a merge is tested alone between the nearest counters with readings on each side, and again without its own `sent` and `delivered`. It's searched as if all that the stage received came by it. Its finding has no upper bound, and its lower bound also counts what the others are known to have delivered. If all of the others have `delivered` readings, it's a group like any other, which `max_work` may leave out. The same goes for a duplication at a split.
 - That finding is left out if the whole merge's or split's findings overlap it and their lower bounds come to as much, or their counters show as much in its period. A part of it is kept if it shows more than they do, or if none of them overlaps it.
 - A stage's entry or exit is named as a place only when a finding has it without all of its connections, or when a missing counter hides a fault there but not in all of them.
@@ -36,6 +41,7 @@ None.
 - A missing counter hides a fault on both of its sides: where items could leave uncounted, and where none are known to have come. A connection's own counter is asked for beside a branch that nobody counts.
 - A counter's usual step is the median time between its readings, or the lower of the middle two. A step of more than five times that is a gap, and is advised as unread, though its traffic keeps its bounds. A counter is also advised as unread if it starts late or stops early by more than its longest step that isn't a gap.
 - A reading may be repeated, but two values for one counter at one time are refused. So is a negative value, or a counter that the pipeline doesn't have, including the discards of a stage that never discards.
+- A top rate is refused for a counter that the pipeline doesn't have or that has one already, and for fewer than 1 item, a time that isn't positive or a negative burst.
 - A stage's buffer has to hold an unfinished batch. A counter's total traffic has to be below 2^63, and connected stages' ratios can't multiply up past 2^40. On routes that run side by side and meet, that can apply to their least common multiple.
 - Wider or overlapping groups may report a leak again. Rarely, so may the same places, when several sets of counters surround them and no one period shows enough to stand for all of their findings.
 - A slow finding may take in a later burst, even if the readings show the quiet between them.
