@@ -15,6 +15,7 @@ import ./core/lanes { lanes_of }
 import ./core/layout { Layout }
 import ./core/loops { check_loops }
 import ./core/problem
+import ./core/rates { check_rates }
 import ./core/readings { bounds_every_story, to_series }
 import ./core/report
 import ./core/series
@@ -25,6 +26,7 @@ pub type Ratio = description.Ratio
 pub type FanOut = description.FanOut
 pub type Connection = description.Connection
 pub type Counter = description.Counter
+pub type TopRate = description.TopRate
 pub type Reading = description.Reading
 pub type Place = description.Place
 pub type Period = series.Period
@@ -43,6 +45,7 @@ pub const default_max_work = 50_000_000
 pub type Pipeline {
   layout: Layout,
   pub readonly outlasting: List<Counter>,
+  pub readonly rates: List<TopRate>,
   description: ProofOnly<Description>,
 }
   claim @layout.follows_from(@description.stages, @description.connections)
@@ -55,14 +58,18 @@ pub spec fn Pipeline.is_described_by(self, stages: [Stage], connections: [Connec
 // Connections may fork, merge and loop, but every stage has to be on a route from one to the other.
 //
 // The `outlasting` counters keep their values when their stages restart, so another counter's
-// restart never puts them in doubt.
+// restart never puts them in doubt. Any counter may have one of the `rates`, which narrows its
+// traffic between readings and across restarts.
 pub fn Pipeline.new(
   stages: [Stage],
   connections: [Connection],
   outlasting: [Counter] = [],
+  rates: [TopRate] = [],
 ) -> Pipeline fails Problem {
   claim if succeeds {
-    result.is_described_by(stages, connections) and result.outlasting == outlasting
+    result.is_described_by(stages, connections)
+      and result.outlasting == outlasting
+      and result.rates == rates
   }
 
   layout = Layout(stages, connections)
@@ -71,7 +78,13 @@ pub fn Pipeline.new(
     if layout.position_of(counter) is none { fail :unknown_counter(counter) }
   }
 
-  Pipeline { layout, outlasting, description: proof_only(Description { stages, connections }) }
+  check_rates(layout, rates)
+  Pipeline {
+    layout,
+    outlasting,
+    rates,
+    description: proof_only(Description { stages, connections }),
+  }
 }
 
 // Finds the losses and duplications that nothing else can explain, and says where another counter

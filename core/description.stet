@@ -37,6 +37,11 @@ pub type Counter =
 // restarted with it, except those that the pipeline describes as `outlasting`.
 pub data Reading { counter: Counter, at: Moment, value: Int, restarted: Bool = false }
 
+// A promise that no period has more traffic at the counter than its allowance, restarts or not.
+// That's `burst`, plus what `items` in each `per` comes to in that time, rounded up. A counter
+// that's updated in lumps needs a burst.
+pub data TopRate { counter: Counter, items: Int, per: Duration, burst: Int = 0 }
+
 // A stage's `:exit` lies between its `:emitted` and `:sent` counters, and its `:entry` between its
 // `:delivered` and `:received` ones. They're only named apart from some of their connections, which
 // takes one of those counters.

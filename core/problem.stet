@@ -11,6 +11,8 @@ pub type Problem =
   | loop_without_entry(Text)
   | loop_without_exit(Text)
   | unknown_counter(Counter)
+  | repeated_rate(Counter)
+  | invalid_rate(Counter)
   | negative_reading(Counter, Moment)
   | conflicting_readings(Counter, Moment)
   | total_too_large(Counter)
@@ -29,6 +31,9 @@ pub Problem is Shown {
         "{stage} is on a loop that nothing feeds, so add a stage before it"
       :loop_without_exit(stage) => "{stage} is on a loop with no way out, so add a stage after it"
       :unknown_counter(counter) => "the pipeline has no counter {counter}"
+      :repeated_rate(counter) => "{counter} has two top rates"
+      :invalid_rate(counter) =>
+        "the top rate of {counter} needs 1 item or more, a positive time and a burst of 0 or more"
       :negative_reading(counter, at) => "the reading of {counter} at {at} is negative"
       :conflicting_readings(counter, at) => "{counter} has two different values at {at}"
       :total_too_large(counter) => "the traffic of {counter} adds up to 2^63 or more"
