@@ -15,7 +15,7 @@ import ./core/lanes { lanes_of }
 import ./core/layout { Layout }
 import ./core/loops { check_loops }
 import ./core/problem
-import ./core/rates { check_rates }
+import ./core/rates { apply_rates, check_rates }
 import ./core/readings { bounds_every_story, to_series }
 import ./core/report
 import ./core/series
@@ -108,7 +108,8 @@ pub fn Pipeline.reconcile(self, readings: [Reading], max_work: Size = default_ma
     }
   }
 
-  counts = to_series(@layout, readings, @outlasting)
+  var counts = to_series(@layout, readings, @outlasting)
+  apply_rates(edit counts, @layout, @rates)
   var found = List<Finding>(), blind = List<Advice>(), is_exhaustive = true
   for fault in Fault.all {
     invariant every finding in found { is_true(finding, @layout, counts) }

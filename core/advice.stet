@@ -61,8 +61,8 @@ pub fn blind_spots(
   advice
 }
 
-// The other missing counters that are worth adding, and the periods in which a counter restarted or
-// went unread.
+// The other missing counters that are worth adding, and the periods in which a counter restarted,
+// went unread or outran its top rate.
 pub fn weak_counters(layout: Layout, readings: [Series], blind: [Advice]) -> List<Advice> {
   advised = Set.of(blind.map(each => each.counter))
   whole = whole_period(readings)
@@ -77,6 +77,11 @@ pub fn weak_counters(layout: Layout, readings: [Series], blind: [Advice]) -> Lis
       for reason in interruptions(readings[position], period) {
         advice.push(advise(layout, position, reason, crossing.parts(), _ => true))
       }
+    }
+
+    if readings[position].excess is some(period) {
+      reason = Reason.rate_too_low(period, readings[position].during(period).at_least)
+      advice.push(advise(layout, position, reason, crossing.parts(), _ => true))
     }
   }
 

@@ -32,7 +32,7 @@ pub data Finding {
 // `at_most` is none if the readings set no upper limit.
 pub data Traffic { counter: Counter, at_least: Int, at_most: Int? }
 
-// A counter that would help at `places`, if it were added or kept running.
+// A counter that would help at `places`, if it were added, kept running or given a truer top rate.
 pub data Advice { counter: Counter, reason: Reason, places: List<Place> }
 
 pub type Reason =
@@ -44,6 +44,9 @@ pub type Reason =
   | restarted(Period)
   // Its readings start late, have a gap or stop early, and leave out this period.
   | unread(Period)
+  // At least this many items passed it in this period. Its top rate allows fewer, so it wasn't
+  // used.
+  | rate_too_low(Period, Int)
 
 pub data Report {
   // These are in order of time. Findings with places and times in common may count the same items.
@@ -105,6 +108,7 @@ pub Advice is Shown {
       :restarted(period) => "{@counter} may have restarted {during(period)}. One that outlasts restarts would help in {places}."
       :unread(period) =>
         "{@counter} wasn't read {during(period)}, which limits the tests of {places}."
+      :rate_too_low(period, items) => "{@counter} passed at least {items} {during(period)}. Its top rate allows fewer, so that rate wasn't used in {places}."
     }
   }
 }

@@ -1,6 +1,8 @@
 // Bounds the traffic that passed one counter in any period, from its readings.
 
-part series_proof
+part series_proof, series_rated
+
+import ./allowances { Rate }
 
 pub type Count = Int where it >= 0
 
@@ -40,8 +42,15 @@ pub data Bounds { at_least: Count, at_most: Count? }
 // more.
 pub data Point { at: Moment, counted: Count, breaks: Count }
 
-// `longest_step` is the longest time between readings that isn't a gap.
-pub type Series { pub readonly points: List<Point> = [], longest_step: Duration = 0s }
+pub type Series {
+  pub readonly points: List<Point> = [],
+
+  // The longest time between readings that isn't a gap.
+  longest_step: Duration = 0s,
+
+  // The period that shows the counter's top rate to be too low, if one does.
+  pub readonly excess: Period? = none,
+}
   claim every j in 0..@points.size {
     every i in 0..j {
       @points[i].at < @points[j].at

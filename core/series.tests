@@ -78,3 +78,31 @@ test "of two middle steps, the lower is the usual one" {
   series = Series.of([at(0, 0), at(1, 0), at(7, 0)]) else panic("the total is small")
   expect series.steps().map(step => series.is_gap(step)) == [false, true]
 }
+
+data Stride { seconds: u8, value: u8 }
+
+test "an excess is the one that trying every two readings finds" (
+  strides: List<Stride>,
+  items: u8,
+  burst: u8,
+) {
+  var samples = List<Sample>(), second = -100
+  for stride in strides {
+    second += 1 + stride.seconds % 8
+    samples.push(at(second, stride.value))
+  }
+
+  var series = Series.of(samples) else panic("the total is small")
+  rate = Rate { items: Int(items) + 1, per: 7s, burst }
+  var excesses = List<Period>()
+  for end, last in samples {
+    for first in reverse samples[..end] {
+      period = Period { from: first.at, to: last.at }
+      allowance = rate.burst + (rate.items * (last.at - first.at).seconds()).ceil_div(7)
+      if series.during(period).at_least > allowance { excesses.push(period) }
+    }
+  }
+
+  series.limit_to(rate)
+  expect series.excess == excesses.first()
+}

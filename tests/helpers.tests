@@ -65,6 +65,8 @@ pub fn advice(pipeline: Pipeline, readings: [Reading]) -> List<Text> {
       :merges_places => "merges"
       :restarted(period) => "restarted in {period.from.seconds()}..{period.to.seconds()}"
       :unread(period) => "unread in {period.from.seconds()}..{period.to.seconds()}"
+      :rate_too_low(period, items) =>
+        "passed {items} in {period.from.seconds()}..{period.to.seconds()}"
     }
 
     "{each.counter} {reason} at {each.places.map(place => "{place}").join(", ")}"

@@ -1,7 +1,7 @@
 // Examples of counters with top rates.
 
-import reconciler { Counter, Pipeline, Problem, TopRate }
-import ./helpers { connection, in_a_minute, stage }
+import reconciler { Counter, Pipeline, Problem, Reading, TopRate }
+import ./helpers { advice, connection, in_a_minute, stage }
 
 fn per_second(counter: Counter, items: Int, burst: Int = 0) -> TopRate {
   TopRate { counter, items, per: 1s, burst }
@@ -12,6 +12,30 @@ fn lone(rates: [TopRate]) -> Pipeline { Pipeline([stage("a")], [], rates: rates)
 fn a_to_b(rates: [TopRate]) -> Pipeline {
   Pipeline([stage("a"), stage("b")], [connection("a", "b", 500)], rates: rates)
 }
+
+// A counter that was read each minute, beginning at the second `start`.
+fn each_minute(counter: Counter, values: [Int], start: Int = 0) -> List<Reading> {
+  List.filled_by(values.size, i => Reading {
+    counter,
+    at: Moment.from_seconds(start + 60 * i),
+    value: values[i],
+  })
+}
+
+// A stage whose two counters were read together, and agreed.
+fn both(name: Str, values: [Int], start: Int = 0) -> List<Reading> {
+  each_minute(:received(name), values, start) + each_minute(:emitted(name), values, start)
+}
+
+// Stage a passes 60,000 in a minute, and b is read a second later.
+fn read_apart(b_last: Int) -> List<Reading> { both("a", [0, 60_000]) + both("b", [0, b_last], 1) }
+
+fn b_restarts() -> List<Reading> { both("a", [0, 60_000]) + both("b", [90_000, 20_000]) }
+
+const b_restarted: List<Text> = [
+  "received(b) restarted in 0..60 at a -> b, b",
+  "emitted(b) restarted in 0..60 at b",
+]
 
 test "only a counter that the pipeline has can have a rate" {
   counter = each(Counter.emitted("z"), :discarded("a"), :sent("b", "a"))
@@ -37,6 +61,33 @@ test "a rate needs an item, some time, and a burst that isn't negative" {
 test "a counter with fewer than two readings is missing, whatever its rate" {
   readings = in_a_minute(:received("a"), 0, 1000) + in_a_minute(:emitted("a"), 0, 0)[..each(0, 1)]
   expect lone([per_second(:emitted("a"), 1)]).reconcile(readings) == lone([]).reconcile(readings)
+}
+
+test "a rate that the readings contradict is advised, and isn't used" {
+  pipeline = a_to_b([per_second(:received("b"), 900)])
+  expect "{pipeline.reconcile(read_apart(55_000))}".lines() == [
+    "The readings show no loss or duplication.",
+    "received(b) passed at least 55000 between 1970-01-01T00:00:01.000Z and 1970-01-01T00:01:01.000Z. Its top rate allows fewer, so that rate wasn't used in [a -> b, b].",
+  ]
+}
+
+test "what a counter shows after a restart can contradict its rate" {
+  pipeline = a_to_b([per_second(:received("b"), 300)])
+  expect pipeline.reconcile(b_restarts()).findings.is_empty()
+  expect advice(pipeline, b_restarts())
+    == [b_restarted[0], "received(b) passed 20000 in 0..60 at a -> b, b", b_restarted[1]]
+}
+
+test "steps that are each within their allowance can contradict a rate together" {
+  pipeline = lone([per_second(:emitted("a"), 10, burst: 100)])
+  expect advice(pipeline, both("a", [0, 650, 1301])) == ["emitted(a) passed 1301 in 0..120 at a"]
+  expect advice(pipeline, both("a", [0, 650, 1300])).is_empty()
+}
+
+test "a rate that's too low is advised once, for the shortest period of those that end first" {
+  pipeline = lone([per_second(:emitted("a"), 10, burst: 100)])
+  expect advice(pipeline, both("a", [0, 610, 1260, 1911, 9000]))
+    == ["emitted(a) passed 1301 in 60..180 at a"]
 }
 
 expect "{Problem.repeated_rate(:emitted("a"))}" == "emitted(a) has two top rates"
