@@ -138,7 +138,7 @@ fn interruptions(series: Series, whole: Period) -> List<Reason> {
   if before is some(period) { reasons.push(:unread(period)) }
   for step in series.steps() {
     if series.is_gap(step) { reasons.push(:unread(step)) }
-    if series.during(step).at_most is none { reasons.push(:restarted(step)) }
+    if not series.is_unbroken(step) { reasons.push(:restarted(step)) }
   }
 
   if after is some(period) { reasons.push(:unread(period)) }

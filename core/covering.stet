@@ -134,9 +134,7 @@ fn Reported.may_reach(self, piece: Incident, leak: Period, readings: [Series]) -
     return false
   }
 
-  if not @balance.terms.all(term => readings[term.counter].kept_running(piece.period)) {
-    return false
-  }
+  if not @kept_running(piece.period, readings) { return false }
 
   during = overlapping(@incidents, leak)
   before = during.partition_point(incident => incident.period.to <= piece.period.from)
@@ -144,15 +142,22 @@ fn Reported.may_reach(self, piece: Incident, leak: Period, readings: [Series]) -
   nearest.any(incident => {
     most = incident.size.at_most else return false
     if piece.outruns(most, incident.period) { return false }
+
+    // A top rate can give an upper bound to an incident whose counters restarted or stopped.
+    if not @kept_running(incident.period, readings) { return false }
     gap = incident.period.gap_to(piece.period) else return true
     may_last(incident, gap, readings)
   })
 }
 
+fn Reported.kept_running(self, period: Period, readings: [Series]) -> Bool {
+  @balance.terms.all(term => readings[term.counter].kept_running(period))
+}
+
 // Whether its counters were still being read and didn't restart, and show no pause in that time.
 fn may_last(incident: Incident, time: Period, readings: [Series]) -> Bool {
   balance = incident.law.balance
-  balance.terms.all(term => readings[term.counter].during(time).at_most is not none)
+  balance.terms.all(term => readings[term.counter].is_unbroken(time))
     and balance.most_lost(readings, time) is some(most)
     and not incident.outruns(most, time)
 }

@@ -1,11 +1,14 @@
 import random
 import ./periods { short_periods }
-import ./samples { incidents_of, law_of, passing, place, read_at, seconds }
+import ./samples { incidents_of, law_of, passing, place, rated, read_at, read_every_10s, seconds }
 
 // The periods that are left of a group's, when a place inside it has been reported. Both receive
 // 100 items every 10 s, lose these amounts of them, and have the place's buffer of 5.
 fn left_over(by_place: [Int], by_group: [Int]) -> List<Period> {
-  readings = [passing(by_place.map(_ => 0)), passing(by_place), passing(by_group)]
+  left_of_group([passing(by_place.map(_ => 0)), passing(by_place), passing(by_group)])
+}
+
+fn left_of_group(readings: [Series]) -> List<Period> {
   balance = place(0, 1, 5)
   pieces = incidents_of(law_of(balance), readings)
   inner = Reported { group: [0], balance, pieces, incidents: joined(pieces, readings) }
@@ -46,6 +49,14 @@ test "a burst beside a leak is kept if it's faster than the leak's upper bound a
 
 test "the end of a group's leak is kept if the counters inside show that it wasn't there" {
   expect left_over([10, 0, -1], [10, 0, 10]) == [seconds(20, 30)]
+}
+
+test "the end of a group's leak is kept if a counter inside restarted, whatever its rate" {
+  // The place's inflow starts again from zero at one of these readings, or else never.
+  restart = each(1, 2, 3, 4)
+  came = List.filled_by(4, i => if i < restart { 1000 + 100 * i } else { 100 * (i - restart + 1) })
+  readings = [rated(read_every_10s(came), 10), passing([10, 0, 0]), passing([10, 0, 10])]
+  expect left_of_group(readings) == if restart < 4 { [seconds(20, 30)][..] } else { [] }
 }
 
 // NOTES.md's rules for leaving out, in its own words and with no searches.
@@ -96,10 +107,12 @@ fn Model.may_have_gone_on(self, incident: Incident, piece: Incident) -> Bool {
   }
 
   counters = balance.terms.map(term => @readings[term.counter])
-  if counters.any(series => restarts_or_stops(series, piece.period)) { return false }
+  for period in [piece.period, incident.period] {
+    if counters.any(series => restarts_or_stops(series, period)) { return false }
+  }
 
   gap = incident.period.gap_to(piece.period) else return true
-  counters.all(series => series.during(gap).at_most is not none)
+  counters.all(series => series.is_unbroken(gap))
     and balance.most_lost(@readings, gap) is some(between)
     and between * incident.period.micros() >= incident.size.at_least * gap.micros()
 }
@@ -109,7 +122,7 @@ fn restarts_or_stops(series: Series, period: Period) -> Bool {
   lengths = steps.map(step => step.to - step.from).sorted()
   usual = lengths.first_items(lengths.size.ceil_div(2)).last() else return true
   longest = lengths.filter(length => length <= usual * 5).max() else return true
-  steps.any(step => step.overlaps(period) and series.during(step).at_most is none)
+  steps.any(step => step.overlaps(period) and not series.is_unbroken(step))
     or period.from + longest < steps[0].from
     or steps[steps.size - 1].to + longest < period.to
 }
@@ -136,9 +149,10 @@ fn random_chain(edit rng: random.Rng) -> List<Series> {
 }
 
 // Returns how many pieces were kept whole, how many parts were kept, and how many ends weren't.
-fn compare_with_model(seed: Int) -> [Int; 3] {
+fn compare_with_model(seed: Int, has_rates: Bool = false) -> [Int; 3] {
   var rng = random.new(seed)
   readings = random_chain(edit rng)
+    .map(series => if has_rates { rated(series, 20 + rng.below(5)) } else { series })
   buffers = [rng.below(8), rng.below(8)]
   inside = List.filled_by(2, i => {
     balance = place(i, i + 1, buffers[i])
@@ -169,10 +183,13 @@ fn compare_with_model(seed: Int) -> [Int; 3] {
 }
 
 test "what's left out agrees with a plain model of the rules" (seed: u32) {
-  for i in 0..10 { _ = compare_with_model(10 * Int(seed) + i) }
+  for i in 0..10 {
+    for has_rates in [false, true] { _ = compare_with_model(10 * Int(seed) + i, has_rates) }
+  }
 }
 
 test "the random chains do reach each of those rules" {
-  counts = List.filled_by(200, compare_with_model)
+  has_rates = each(false, true)
+  counts = List.filled_by(200, seed => compare_with_model(seed, has_rates))
   for rule in 0..3 { expect counts.count(each => each[rule] > 0) >= 5 }
 }

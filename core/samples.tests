@@ -1,5 +1,6 @@
 // Shorthand for the tests of this folder, in which time is counted in seconds.
 
+import ./allowances { Rate }
 import ./balance { Balance, Term, Worth }
 import ./incidents { Incident, Law, incident_in }
 import ./periods { short_periods }
@@ -18,6 +19,12 @@ pub fn read_at(readings: [(Int, Int)]) -> Series {
 // A counter that was read at 0 s, 10 s, 20 s and so on.
 pub fn read_every_10s(values: [Int]) -> Series {
   read_at(List.filled_by(values.size, i => (10 * i, values[i])))
+}
+
+// The same readings, with a top rate.
+pub fn rated(take series: Series, items: Int, per: Duration = 1s, burst: Int = 0) -> Series {
+  series.limit_to(Rate { items, per, burst })
+  series
 }
 
 // A counter that passes 100 items every 10 s, less these amounts.

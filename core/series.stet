@@ -48,6 +48,11 @@ pub type Series {
   // The longest time between readings that isn't a gap.
   longest_step: Duration = 0s,
 
+  // The counter's top rate, if it's used. `ceilings` is then the most traffic that can have passed
+  // from the first reading to each one.
+  pub readonly rate: Rate? = none,
+  ceilings: List<i128> = [],
+
   // The period that shows the counter's top rate to be too low, if one does.
   pub readonly excess: Period? = none,
 }
@@ -149,13 +154,17 @@ pub fn Series.unread_ends(self, period: Period) -> (Period?, Period?) {
 pub fn Series.kept_running(self, period: Period) -> Bool {
   span = @span() else return false
   @unread_ends(period) is (none, none)
-    and (not span.overlaps(period) or @most_during(span.shared_with(period)) is not none)
+    and (not span.overlaps(period) or @is_unbroken(span.shared_with(period)))
 }
+
+// Whether exact steps cover the period. A top rate makes no difference to that.
+pub fn Series.is_unbroken(self, period: Period) -> Bool { @most_during(period) is not none }
 
 pub fn Series.during(self, period: Period) -> Bounds {
   claim never panics
   claim 0 <= result.at_least <= (result.at_most else result.at_least)
 
+  if @rate is some(rate) and @rated_during(rate, period) is some(bounds) { return bounds }
   Bounds { at_least: @least_during(period), at_most: @most_during(period) }
 }
 

@@ -2,8 +2,9 @@ fn at(second: Int, value: Count, restart: Restart = :not_reported) -> Sample {
   Sample { at: Moment.from_seconds(second), value, restart }
 }
 
-fn traffic(samples: [Sample], from: Int, to: Int) -> (Int, Int?) {
-  series = Series.of(samples) else panic("the total is small")
+fn traffic(samples: [Sample], from: Int, to: Int, rate: Rate? = none) -> (Int, Int?) {
+  var series = Series.of(samples) else panic("the total is small")
+  if rate is some(top) { series.limit_to(top) }
   bounds = series.during(Period { from: Moment.from_seconds(from), to: Moment.from_seconds(to) })
   (bounds.at_least, bounds.at_most)
 }
@@ -77,6 +78,39 @@ test "the real traffic of every period is within its bounds" (seconds: List<Seco
 test "of two middle steps, the lower is the usual one" {
   series = Series.of([at(0, 0), at(1, 0), at(7, 0)]) else panic("the total is small")
   expect series.steps().map(step => series.is_gap(step)) == [false, true]
+}
+
+const ten_a_second = Rate { items: 10, per: 1s, burst: 0 }
+
+test "a rate narrows the parts of steps at a period's ends" {
+  samples = [at(0, 0), at(10, 80), at(20, 100), at(30, 190)]
+  expect traffic(samples, 0, 30, ten_a_second) == (190, 190)
+  expect traffic(samples, 3, 10, ten_a_second) == (50, 70)
+  expect traffic(samples, 10, 15, ten_a_second) == (0, 20)
+  expect traffic(samples, 3, 28, ten_a_second) == (50 + 20 + 70, 70 + 20 + 80)
+}
+
+test "a rate bounds a restart, the doubt of one, and the times outside the readings" {
+  samples = [at(0, 50), at(10, 30), at(20, 70, :possible)]
+  expect traffic(samples, 0, 10, ten_a_second) == (30, 100)
+  expect traffic(samples, 10, 19, ten_a_second) == (30, 90)
+  expect traffic(samples, -2, 23, Rate { ..ten_a_second, burst: 1 }) == (70, 21 + 101 + 101 + 31)
+}
+
+test "a rate isn't used for a period with no reading in it or at its start" {
+  samples = [at(0, 0), at(10, 100), at(20, 5)]
+  expect traffic(samples, 1, 9, ten_a_second) == (0, 100)
+  expect traffic(samples, 11, 19, ten_a_second) == (0, none)
+  expect traffic(samples, 21, 22, ten_a_second) == (0, none)
+  expect traffic(samples, 20, 22, ten_a_second) == (0, 20)
+}
+
+test "an upper bound that's too large to hold is none" {
+  most = Int.max_value()
+  rate = Rate { items: most, per: 10s, burst: 0 }
+  samples = [at(0, 5), at(10, 0), at(20, 0), at(30, 1)]
+  expect traffic(samples, 0, 20, rate) == (0, most)
+  expect traffic(samples, 0, 30, rate) == (1, none)
 }
 
 data Stride { seconds: u8, value: u8 }

@@ -1,7 +1,7 @@
 // Examples of counters with top rates.
 
 import reconciler { Counter, Pipeline, Problem, Reading, TopRate }
-import ./helpers { advice, connection, in_a_minute, stage }
+import ./helpers { advice, connection, findings, in_a_minute, stage }
 
 fn per_second(counter: Counter, items: Int, burst: Int = 0) -> TopRate {
   TopRate { counter, items, per: 1s, burst }
@@ -61,6 +61,14 @@ test "a rate needs an item, some time, and a burst that isn't negative" {
 test "a counter with fewer than two readings is missing, whatever its rate" {
   readings = in_a_minute(:received("a"), 0, 1000) + in_a_minute(:emitted("a"), 0, 0)[..each(0, 1)]
   expect lone([per_second(:emitted("a"), 1)]).reconcile(readings) == lone([]).reconcile(readings)
+}
+
+test "a rate gives an upper bound to a loss after a counter that restarted" {
+  readings = both("a", [90_000, 50_000]) + both("b", [0, 20_000])
+  rated = a_to_b([per_second(:emitted("a"), 1000)])
+  expect findings(a_to_b([]).reconcile(readings)) == ["loss 29500.. at a -> b in 0..60"]
+  expect findings(rated.reconcile(readings)) == ["loss 29500..40500 at a -> b in 0..60"]
+  expect advice(rated, readings) == advice(a_to_b([]), readings)
 }
 
 test "a rate that the readings contradict is advised, and isn't used" {
