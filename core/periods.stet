@@ -1,12 +1,15 @@
 // Finds the periods in which a balance falls short, in one pass over its readings.
 //
-// The best evidence always starts and ends at a reading of one of the balance's counters. The pass
-// takes each such moment as an end, and keeps a score for every earlier moment as a start. A score
-// is the least that the balance's terms can add up to from that start to the current end.
+// A period starts and ends at a reading of one of the balance's counters. The pass takes each such
+// moment as an end, and keeps a score for every earlier moment as a start. A score is the least
+// that the balance's terms can add up to from that start to the current end.
 
+part periods_rated
+
+import ./allowances { Rate }
 import ./balance { Balance, Term }
 import ./scores { Scores }
-import ./series { Period, Series }
+import ./series { Count, Period, Series }
 
 // What a step between two readings does to the scores, once the end reaches the moment `due`. It
 // adds `amount` for the starts up to `last_start`, or rules them out if the amount is none.
@@ -36,9 +39,20 @@ pub fn short_periods(balance: Balance, readings: [Series]) -> ShortPeriods {
   moments = reading_moments(balance.terms, readings)
   changes = changes_in_order(balance.terms, readings, moments)
   var search = Search { moments, capacity: balance.capacity, scores: Scores(moments.size) }
-  for i, change in changes {
-    search.apply(change)
-    if changes.get(i + 1)?.due != change.due { search.try_end(change.due) }
+  var rated = rated_terms(balance.terms, readings, moments), applied = 0
+  for end in 0..moments.size {
+    before = applied
+    while changes.get(applied) is some(change) and change.due == end {
+      search.apply(change)
+      applied += 1
+    }
+
+    if not rated.is_empty() {
+      too_late = search.follow(edit rated, end)
+      search.try_end(end, search.scores.last_above_before(balance.capacity, too_late))
+    } else if applied > before {
+      search.try_end(end, search.scores.last_above(balance.capacity))
+    }
   }
 
   grown = search.found.map(found => Period { from: moments[found.start], to: moments[found.end] })
@@ -57,10 +71,11 @@ fn reading_moments(terms: [Term], readings: [Series]) -> List<Moment> {
 }
 
 // An inflow's step counts for a period that holds all of it. An outflow's step counts against a
-// period that holds any of it.
+// period that holds any of it. This leaves out the counters that have top rates.
 fn changes_in_order(terms: [Term], readings: [Series], moments: [Moment]) -> List<Change> {
   var changes = List<Change>()
   for term in terms {
+    if readings[term.counter].rate is not none { continue }
     points = readings[term.counter].points
     positions = points.map(point => moments.partition_point(moment => moment < point.at))
     for i in 1..points.size {
@@ -113,8 +128,8 @@ fn Search.apply(edit self, change: Change) {
 // By how much the period from `start` to the current end exceeds what the buffers can explain.
 fn Search.excess(self, start: Size) -> i128 { @scores.get(start) - @capacity }
 
-fn Search.try_end(edit self, end: Size) {
-  latest = @scores.last_above(@capacity)
+// `latest` is the last start whose score is above the capacity.
+fn Search.try_end(edit self, end: Size, latest: Size?) {
   if latest is some(start)
       and start >= @first_start
       and @shortest.last_items(1).all(last => last.from < @moments[start]) {
@@ -126,7 +141,7 @@ fn Search.try_end(edit self, end: Size) {
     if not @extend_last(start, end, @excess(start)) {
       @found.push(@grown_back(start, end, earliest))
     }
-  } else {
+  } else if end > 0 {
     _ = @extend_last(end - 1, end, 1)
   }
 }

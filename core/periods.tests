@@ -1,5 +1,6 @@
 import random
-import ./samples { place, read_at, read_every_10s, seconds }
+import ./samples { place, rated, read_at, read_every_10s, seconds }
+import ./series { Sample }
 
 // The periods of a place that receives 100 items every 10 s, and loses these amounts of them.
 fn periods_with(buffer: Int, losses: [Int]) -> List<Period> {
@@ -46,9 +47,8 @@ fn random_series(edit rng: random.Rng, most_per_second: Int) -> Series {
   read_at(readings)
 }
 
-test "the periods agree with trying every start and end" (seed: u32) {
-  var rng = random.new(seed)
-  readings = List.filled_by(4, _ => random_series(edit rng, 1 + rng.below(6)))
+// `times` are the starts and ends to try, given the moments of the balance's readings.
+fn check_periods(edit rng: random.Rng, readings: [Series], times: fn([Moment]) -> List<Moment>) {
   terms = List.filled_by(1 + rng.below(4), counter => Term {
     counter,
     factor: (1 + rng.below(3)) * if rng.below(3) == 0 { -1 } else { 1 },
@@ -63,12 +63,60 @@ test "the periods agree with trying every start and end" (seed: u32) {
     expect shortest[i - 1].from < shortest[i].from and shortest[i - 1].to < shortest[i].to
   }
 
-  for to in 0..17 {
-    for from in -1..to {
-      if balance.shortfall(readings, seconds(from, to)) is not none {
-        expect grown.any(period => period.overlaps(seconds(from, to)))
-        expect shortest.any(period => period.hull(seconds(from, to)) == seconds(from, to))
+  moments = times(terms.flat_map(term => readings[term.counter].points.map(point => point.at)))
+  for to in moments {
+    for from in moments.filter(moment => moment < to) {
+      tried = Period { from, to }
+      if balance.shortfall(readings, tried) is not none {
+        expect grown.any(period => period.overlaps(tried))
+        expect shortest.any(period => period.hull(tried) == tried)
       }
     }
   }
+}
+
+test "the periods agree with trying every start and end" (seed: u32) {
+  var rng = random.new(seed)
+  readings = List.filled_by(4, _ => random_series(edit rng, 1 + rng.below(6)))
+  check_periods(edit rng, readings, _ => List.filled_by(18, i => Moment.from_seconds(i - 1)))
+}
+
+test "with top rates, they agree with trying every two readings" (seed: u32) {
+  var rng = random.new(seed)
+  for _ in 0..10 {
+    readings = List.filled_by(4, _ => {
+      most = 1 + rng.below(6)
+      series = random_series(edit rng, most)
+      if rng.below(4) == 0 { return series }
+      rated(series, 2 * most + rng.below(4), 3s, rng.below(3))
+    })
+
+    check_periods(edit rng, readings, moments => Set.of(moments).keys())
+  }
+}
+
+test "they agree too where an upper bound may be too large to hold" (seed: u32) {
+  var rng = random.new(seed)
+  unit = Int.max_value() / 8
+  for _ in 0..10 {
+    // Each counter restarts before every reading, and its total is nearly the most that it can be.
+    readings = List.filled_by(4, _ => {
+      times = rng.sample(List.filled_by(16, second => second), 8).sorted()
+      samples = List.filled_by(8, i => Sample {
+        at: Moment.from_seconds(times[i]),
+        value: unit,
+        restart: :reported,
+      })
+
+      rated(Series.of(samples) else panic("the total fits"), unit * (1 + rng.below(3)))
+    })
+
+    check_periods(edit rng, readings, moments => Set.of(moments).keys())
+  }
+}
+
+test "the largest allowances don't add up to an overflow" {
+  falling = read_at(List.filled_by(200, i => (i, 200 - i)))
+  balance = Balance { terms: [Term { counter: 0, factor: -(1 << 60) }], capacity: 0 }
+  expect short_periods(balance, [rated(falling, Int.max_value())]) == ShortPeriods {}
 }

@@ -27,6 +27,11 @@ pub fn Scores.add_up_to(edit self, position: Size, amount: i128) {
   }
 }
 
+// Takes back what was added up to exactly this position, which leaves the later scores as they are.
+pub fn Scores.forget(edit self, position: Size) {
+  @add_up_to(position, -@spans[@leaf_count + position].sum)
+}
+
 pub fn Scores.get(self, position: Size) -> i128 {
   var span = @leaf_count + position
   var score = @spans[span].sum
@@ -43,7 +48,28 @@ pub fn Scores.last_above(self, threshold: i128) -> Size? {
   require threshold >= 0
 
   if @spans[1].best <= threshold { return none }
-  var span = 1, later: i128 = 0
+  @last_within(1, 0, threshold)
+}
+
+// The same, among the positions before `end`.
+pub fn Scores.last_above_before(self, threshold: i128, end: Size) -> Size? {
+  var span = @leaf_count + end, later = @get(end)
+  while span > 1 {
+    if span % 2 == 1 {
+      left = @spans[span - 1]
+      if later + left.best > threshold { return @last_within(span - 1, later, threshold) }
+      later += left.sum
+    }
+
+    span /= 2
+  }
+
+  none
+}
+
+// The span has to have such a position. `after` is the sum of the leaves that come after it.
+fn Scores.last_within(self, top: Size, after: i128, threshold: i128) -> Size {
+  var span = top, later = after
   while span < @leaf_count {
     right = @spans[2 * span + 1]
     if later + right.best > threshold {

@@ -13,5 +13,9 @@ test "the scores agree with a plain list" (
 
     for i, score in plain { expect scores.get(i) == score }
     expect scores.last_above(threshold) == plain.find_last_where(score => score > threshold)
+    for end in 0..size {
+      expect scores.last_above_before(threshold, end)
+        == plain[..end].find_last_where(score => score > threshold)
+    }
   }
 }

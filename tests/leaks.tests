@@ -1,7 +1,8 @@
 // Leaks that last for many readings. Here time is counted in milliseconds.
 
-import reconciler { Reading, Report, Traffic }
-import ./helpers { chain, stage }
+import random
+import reconciler { Counter, Pipeline, Reading, Report, TopRate, Traffic }
+import ./helpers { chain, connection, stage }
 
 const minute = 60_000
 
@@ -161,4 +162,47 @@ test "a burst at a restart isn't hidden by the bounds of the leak around it" {
     "loss 41300..43500 at a -> b, b, b -> c in 29m..31m",
     "loss 33002..151602 at a -> b in 31m..59m",
   ]
+}
+
+// Stages a and b have no buffers, and their four counters have this top rate, if any.
+fn rated_report(readings: [Reading], per_second: Int? = 2000) -> Report {
+  counters: List<Counter> = [:received("a"), :emitted("a"), :received("b"), :emitted("b")]
+  rates = counters.filter_map(counter => TopRate { counter, items: try per_second, per: 1s })
+  Pipeline([stage("a"), stage("b")], [connection("a", "b", 500)], rates: rates).reconcile(readings)
+}
+
+fn read_a_second_later(last: Int, b_value: fn(Int) -> Int) -> List<Reading> {
+  scraped("a", last, on_time, ms => flowing(1000, ms))
+    + scraped("b", last, k => on_time(k) + 1000, b_value)
+}
+
+test "rates find nothing in an hour of sound readings that are a second apart" {
+  expect rated_report(read_a_second_later(60, ms => flowing(1000, ms))).findings.is_empty()
+}
+
+test "rates show a small burst in an hour of readings that are a second apart" {
+  readings =
+    read_a_second_later(60, ms => flowing(1000, ms) - if ms > 1_830_000 { 5000 } else { 0 })
+  expect rated_report(readings, none).findings.is_empty()
+  expect findings(rated_report(readings)) == ["loss 2500..7500 at a -> b in 1801000ms..31m"]
+}
+
+test "a day of steady loss that's read up to 2 s late is one finding, with rates or without" {
+  var rng = random.new(each(0..5))
+  offset = each(0, 1000)
+  late = List.filled_by(2, _ => List.filled_by(1441, _ => rng.below(2001)))
+  readings = scraped("a", 1440, k => on_time(k) + late[0][k], ms => flowing(1000, ms))
+    + scraped("b", 1440, k => on_time(k) + offset + late[1][k], ms => flowing(980, ms))
+  for rate in [some(2000), none] {
+    expect rated_report(readings, rate).findings.map(finding => finding.places)
+      == [[:connection("a", "b")]]
+  }
+}
+
+test "rates show a day's 1% leak between hourly restarts" {
+  hour = 60 * minute
+  readings = read_a_second_later(1440, ms => 990 * ((ms + hour / 2) % hour) / 1000)
+  expect rated_report(readings, none).findings.is_empty()
+  found = rated_report(readings).findings
+  expect found.size == 25 and found.all(finding => finding.places == [:connection("a", "b")])
 }

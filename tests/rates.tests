@@ -1,6 +1,6 @@
 // Examples of counters with top rates.
 
-import reconciler { Counter, Pipeline, Problem, Reading, TopRate }
+import reconciler { Counter, Pipeline, Problem, Reading, TopRate, Traffic }
 import ./helpers { advice, connection, findings, in_a_minute, stage }
 
 fn per_second(counter: Counter, items: Int, burst: Int = 0) -> TopRate {
@@ -61,6 +61,60 @@ test "a rate needs an item, some time, and a burst that isn't negative" {
 test "a counter with fewer than two readings is missing, whatever its rate" {
   readings = in_a_minute(:received("a"), 0, 1000) + in_a_minute(:emitted("a"), 0, 0)[..each(0, 1)]
   expect lone([per_second(:emitted("a"), 1)]).reconcile(readings) == lone([]).reconcile(readings)
+}
+
+test "a rate shows a loss between stages that are read a second apart" {
+  expect a_to_b([]).reconcile(read_apart(55_000)).findings.is_empty()
+
+  pipeline = a_to_b([per_second(:received("b"), 2000)])
+  report = pipeline.reconcile(read_apart(55_000))
+  expect findings(report) == ["loss 2500..7500 at a -> b in 0..60"]
+  expect report.findings[0].evidence[1]
+    == Traffic { counter: :received("b"), at_least: 53_000, at_most: 57_000 }
+  expect findings(pipeline.reconcile(read_apart(57_499))) == ["loss 1..5001 at a -> b in 0..60"]
+  expect pipeline.reconcile(read_apart(57_500)).findings.is_empty()
+}
+
+test "rates show a duplication too" {
+  pipeline = a_to_b([per_second(:received("b"), 2000), per_second(:emitted("a"), 2000)])
+  expect findings(pipeline.reconcile(read_apart(65_000)))
+    == ["duplication 2500..7500 at a -> b in 1..60"]
+}
+
+test "a burst widens the bounds" {
+  expect findings(a_to_b([per_second(:received("b"), 2000, 1000)]).reconcile(read_apart(55_000)))
+    == ["loss 1500..8500 at a -> b in 0..60"]
+  expect findings(a_to_b([per_second(:received("b"), 2000, 2500)]).reconcile(read_apart(55_000)))
+    .is_empty()
+}
+
+test "an allowance is rounded up" {
+  pipeline = lone([TopRate { counter: :emitted("a"), items: 7, per: 2s }])
+  readings = each_minute(:received("a"), [0, 100]) + each_minute(:emitted("a"), [0, 90], 1)
+  expect findings(pipeline.reconcile(readings)) == ["loss 6..14 at a in 0..60"]
+}
+
+test "a rate can show a loss across a restart, which is still advised" {
+  pipelines = [a_to_b([])] + [1000, 500].map(items => a_to_b([per_second(:received("b"), items)]))
+  expect pipelines.map(pipeline => findings(pipeline.reconcile(b_restarts())))
+    == [[], [], ["loss 29500..40500 at a -> b in 0..60"]]
+  expect pipelines.all(pipeline => advice(pipeline, b_restarts()) == b_restarted)
+}
+
+test "a rate that's too low leaves the other counters theirs" {
+  pipeline = a_to_b([per_second(:emitted("a"), 900), per_second(:received("b"), 2000)])
+  expect findings(pipeline.reconcile(read_apart(55_000))) == ["loss 2500..7500 at a -> b in 0..60"]
+  expect advice(pipeline, read_apart(55_000)) == ["emitted(a) passed 60000 in 0..60 at a, a -> b"]
+}
+
+test "a rate serves one connection at a merge" {
+  pipeline = Pipeline(
+    [stage("a"), stage("idle"), stage("b")],
+    [connection("a", "b", 500), connection("idle", "b", 1_000_000)],
+    rates: [per_second(:received("b"), 2000)],
+  )
+  expect findings(pipeline.reconcile(read_apart(55_000) + both("idle", [0, 0])))
+    == ["loss 2500.. at a -> b, the entry of b in 0..60"]
 }
 
 test "a rate gives an upper bound to a loss after a counter that restarted" {
