@@ -5,13 +5,16 @@ import ./logbook { Logbook }
 import ./regions { enclosed, spots_of }
 import ./world { Setup, World, run }
 
-const setup = Setup { faults: [:loss, :loss, :duplication] }
+// Each test runs without top rates, and with them.
+fn draw_world(seed: Int, has_rates: Bool) -> World {
+  run(seed, Setup { faults: [:loss, :loss, :duplication], has_rates })
+}
 
 test "the evidence is what the readings say of that period, and holds the real traffic" (
   seed: u32,
 ) {
-  world = run(seed, setup)
-  logbook = Logbook(world.readings, world.outlasting)
+  world = draw_world(seed, each(false, true))
+  logbook = world.logbook()
   for finding in world.report().findings {
     period = finding.period
     expect not finding.evidence.is_empty()
@@ -27,9 +30,9 @@ test "the evidence is what the readings say of that period, and holds the real t
 }
 
 // Returns how many of the findings the model has a law for, and how many there are.
-fn check_laws(seed: Int) -> (Int, Int) {
-  world = run(seed, setup)
-  logbook = Logbook(world.readings, world.outlasting)
+fn check_laws(seed: Int, has_rates: Bool) -> (Int, Int) {
+  world = draw_world(seed, has_rates)
+  logbook = world.logbook()
   all = spots_of(world.stages, world.connections)
   found = world.report().findings
   var checked = 0
@@ -49,11 +52,12 @@ fn check_laws(seed: Int) -> (Int, Int) {
 }
 
 test "the evidence surrounds a finding's places, and gives exactly its size" (seed: u32) {
-  _ = check_laws(seed)
+  _ = check_laws(seed, each(false, true))
 }
 
 test "the model has a law for nearly every finding" {
-  counts = List.filled_by(30, check_laws)
+  has_rates = each(false, true)
+  counts = List.filled_by(30, seed => check_laws(seed, has_rates))
   expect 10 * counts.sum(each => each.0) >= 9 * counts.sum(each => each.1) > 0
 }
 
@@ -93,16 +97,17 @@ fn check_would_narrow(world: World, logbook: Logbook, finding: Finding) -> Int {
   finding.would_narrow.size
 }
 
-fn count_would_narrow(seed: Int) -> Int {
-  world = run(seed, setup)
-  logbook = Logbook(world.readings, world.outlasting)
+fn count_would_narrow(seed: Int, has_rates: Bool) -> Int {
+  world = draw_world(seed, has_rates)
+  logbook = world.logbook()
   world.report().findings.sum(finding => check_would_narrow(world, logbook, finding))
 }
 
 test "a finding names the inexact counters between its places, and no others" (seed: u32) {
-  _ = count_would_narrow(seed)
+  _ = count_would_narrow(seed, each(false, true))
 }
 
 test "the random pipelines do give counters to name" {
-  expect List.filled_by(30, count_would_narrow).count(n => n > 0) >= 5
+  has_rates = each(false, true)
+  expect List.filled_by(30, seed => count_would_narrow(seed, has_rates)).count(n => n > 0) >= 5
 }

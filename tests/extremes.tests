@@ -2,7 +2,7 @@
 // smallest of everything.
 
 import random { Rng }
-import reconciler { Connection, Pipeline, Ratio, Reading, Stage }
+import reconciler { Connection, Pipeline, Ratio, Reading, Stage, TopRate }
 import ./world { Setup, run }
 
 const most = Int.max_value()
@@ -10,7 +10,7 @@ const most = Int.max_value()
 fn pick(edit rng: Rng, values: [Int]) -> Int { values[rng.below(values.size)] }
 
 // Returns how many findings there were, or none if the input was refused.
-fn reconcile_extremes(seed: Int) -> Int? {
+fn reconcile_extremes(seed: Int, has_rates: Bool = false) -> Int? {
   var rng = random.new(seed)
   world = run(seed, Setup { faults: [] })
   stages = world.stages.map(stage => {
@@ -37,7 +37,15 @@ fn reconcile_extremes(seed: Int) -> Int? {
     }
   }
 
-  report = Pipeline(stages, connections).reconcile(readings, 10_000) catch :ratios_too_large {
+  rates = world.meters.keys().filter(_ => has_rates).map(counter => TopRate {
+    counter,
+    items: pick(edit rng, [1, 5, 1 << 40, most]),
+    per: [1us, 1us, 1s, far * 2][rng.below(4)],
+    burst: pick(edit rng, [0, most / 3, most / 2, most]),
+  })
+
+  report = Pipeline(stages, connections, rates: rates)
+      .reconcile(readings, 10_000) catch :ratios_too_large {
     return none
   }
 
@@ -50,9 +58,13 @@ fn reconcile_extremes(seed: Int) -> Int? {
 }
 
 test "extreme input gives a report, or is refused for its ratios" (seed: u32) {
-  _ = reconcile_extremes(seed)
+  _ = reconcile_extremes(seed, each(false, true))
 }
 
 test "most extreme input does give findings" {
-  expect List.filled_by(40, reconcile_extremes).count(found => (found else 0) > 0) >= 20
+  has_rates = each(false, true)
+  expect List
+      .filled_by(40, seed => reconcile_extremes(seed, has_rates))
+      .count(found => (found else 0) > 0)
+    >= 20
 }

@@ -1,7 +1,7 @@
 // What some readings say about each counter, worked out plainly from README.md and NOTES.md. It
 // shares no code with the package.
 
-import reconciler { Counter, Period, Reading, Traffic }
+import reconciler { Counter, Period, Reading, TopRate, Traffic }
 
 // This is before any reading in these tests.
 const long_ago = Moment.from_seconds(-1_000_000)
@@ -9,10 +9,14 @@ const long_ago = Moment.from_seconds(-1_000_000)
 // The time from one reading to the next. It isn't exact if the counter may have restarted.
 pub data Step { period: Period, items: Int, is_exact: Bool }
 
-pub type Logbook { by_counter: Map<Counter, List<Step>> }
+pub type Logbook { by_counter: Map<Counter, List<Step>>, rates: Map<Counter, TopRate> = Map() }
 
 // No reading may be repeated.
-pub fn Logbook.new(readings: [Reading], outlasting: [Counter] = []) -> Logbook {
+pub fn Logbook.new(
+  readings: [Reading],
+  outlasting: [Counter] = [],
+  rates: [TopRate] = [],
+) -> Logbook {
   var by_counter = Map<Counter, List<Step>>(), restarts = List<(Text, Period)>()
   for counter, own in readings.sorted_by(each => each.at).group_by(each => each.counter) {
     if own[0].restarted {
@@ -38,7 +42,33 @@ pub fn Logbook.new(readings: [Reading], outlasting: [Counter] = []) -> Logbook {
     }
   }
 
-  Logbook { by_counter }
+  unrated = Logbook { by_counter }
+  usable = rates.filter(rate => unrated.excesses(rate).is_empty())
+  Logbook { ..unrated, rates: Map.of(usable, rate => (rate.counter, rate)) }
+}
+
+fn allowance(rate: TopRate, time: Duration) -> Int {
+  if time <= 0s {
+    0
+  } else {
+    rate.burst + (rate.items * time.ms()).ceil_div(rate.per.ms())
+  }
+}
+
+// Each period whose known traffic is more than a rate allows, by their ends and then their lengths.
+pub fn Logbook.excesses(self, rate: TopRate) -> List<(Period, Int)> {
+  steps = @steps(rate.counter)
+  var found = List<(Period, Int)>()
+  for i, last in steps {
+    var items = 0
+    for first in reverse steps[..i + 1] {
+      items += first.items
+      period = Period { from: first.period.from, to: last.period.to }
+      if items > allowance(rate, period.to - period.from) { found.push((period, items)) }
+    }
+  }
+
+  found
 }
 
 // The stage that restarts with a counter.
@@ -67,6 +97,10 @@ pub fn Logbook.leeway(self, counter: Counter) -> Duration? {
 }
 
 pub fn Logbook.traffic(self, counter: Counter, period: Period) -> Traffic {
+  if @rates.get(counter) is some(rate) and @is_read_in(counter, period) {
+    return @rated_traffic(rate, period)
+  }
+
   var at_least = 0, at_most = 0, known = 0s
   for step in @by_counter.get(counter) else return Traffic { counter, at_least, at_most: none } {
     if not overlap(step.period, period) { continue }
@@ -79,4 +113,29 @@ pub fn Logbook.traffic(self, counter: Counter, period: Period) -> Traffic {
 
   is_known = known == period.to - period.from
   Traffic { counter, at_least, at_most: if is_known { at_most } else { none } }
+}
+
+fn Logbook.is_read_in(self, counter: Counter, period: Period) -> Bool {
+  steps = @by_counter.get(counter) else return false
+  steps.any(step => [step.period.from, step.period.to].any(at => period.from <= at <= period.to))
+}
+
+fn Logbook.rated_traffic(self, rate: TopRate, period: Period) -> Traffic {
+  steps = @by_counter[rate.counter]
+  var at_least = 0
+  var at_most = allowance(rate, steps[0].period.from - period.from)
+    + allowance(rate, period.to - steps[steps.size - 1].period.to)
+  for step in steps {
+    if not overlap(step.period, period) { continue }
+    (from, to) = (max(step.period.from, period.from), min(step.period.to, period.to))
+    outside = allowance(rate, from - step.period.from) + allowance(rate, step.period.to - to)
+    at_least += max(step.items - outside, 0)
+    at_most += if step.is_exact {
+      min(allowance(rate, to - from), step.items)
+    } else {
+      allowance(rate, to - from)
+    }
+  }
+
+  Traffic { counter: rate.counter, at_least, at_most }
 }

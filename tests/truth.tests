@@ -38,6 +38,26 @@ test "what really went wrong is within each finding's bounds" (seed: u32, faults
   _ = check_sizes(run(seed, Setup { faults }))
 }
 
+test "a sound pipeline that keeps its top rates has no findings, and no advice on them" (
+  seed: u32,
+) {
+  report = run(seed, Setup { faults: [], has_rates: true }).report()
+  expect report.findings.is_empty()
+  expect not report.advice.any(each => each.reason is :rate_too_low(_, _))
+}
+
+test "what really went wrong is within the bounds that top rates give" (
+  seed: u32,
+  faults: List<Fault>,
+) {
+  _ = check_sizes(run(seed, Setup { faults, has_rates: true }))
+}
+
+test "the drawn rates do change the findings" {
+  worlds = List.filled_by(20, seed => run(seed, Setup { faults: [:loss], has_rates: true }))
+  expect worlds.count(world => world.report() != World { ..world, rates: [] }.report()) >= 5
+}
+
 test "the random pipelines do give findings to check" {
   faults: List<Fault> = [each(Fault.all)]
   expect List.filled_by(20, seed => check_sizes(run(seed, Setup { faults }))).count(n => n > 0) >= 8

@@ -3,21 +3,27 @@
 
 import graph
 import random { Rng }
-import reconciler { Connection, Counter, Fault, Pipeline, Place, Ratio, Reading, Report, Stage }
+import reconciler {
+  Connection, Counter, Fault, Pipeline, Place, Ratio, Reading, Report, Stage, TopRate,
+}
+import ./logbook { Logbook }
+import ./promises { draw_rate }
 
 pub const last_second = 40
 
 // One item that was lost or duplicated.
 pub data Mishap { fault: Fault, place: Place, at: Moment, is_output: Bool }
 
-// With `is_watched`, every stage's counters are read every second, and none restarts.
-pub data Setup { faults: List<Fault>, is_watched: Bool = false }
+// With `is_watched`, every stage's counters are read every second, and none restarts. With
+// `has_rates`, most counters have top rates, which they keep.
+pub data Setup { faults: List<Fault>, is_watched: Bool = false, has_rates: Bool = false }
 
 pub data World {
   setup: Setup,
   stages: List<Stage> = [],
   connections: List<Connection> = [],
   outlasting: List<Counter> = [],
+  rates: List<TopRate> = [],
   readings: List<Reading> = [],
   mishaps: List<Mishap> = [],
   now: Moment = Moment.epoch(),
@@ -60,11 +66,22 @@ pub fn run(seed: Int, setup: Setup) -> World {
     world.unmark(stage, own.filter(_ => rng.below(2) < in_two))
   }
 
+  if setup.has_rates { world.add_rates(edit rng) }
   world
 }
 
+fn World.add_rates(edit self, edit rng: Rng) {
+  times = List.filled_by(last_second + 1, second => Moment.from_seconds(second))
+  for counter, meter in @meters {
+    totals = times.map(time => (time, meter.passages.count(at => at <= time)))
+    if draw_rate(edit rng, counter, totals) is some(rate) { @rates.push(rate) }
+  }
+}
+
+pub fn World.logbook(self) -> Logbook { Logbook(@readings, @outlasting, @rates) }
+
 pub fn World.report(self) -> Report {
-  Pipeline(@stages, @connections, @outlasting).reconcile(@readings)
+  Pipeline(@stages, @connections, @outlasting, @rates).reconcile(@readings)
 }
 
 // A stage's name is its position.
