@@ -3,9 +3,10 @@
 
 import random { Rng }
 import reconciler {
-  Connection, Counter, Fault, Period, Pipeline, Place, Ratio, Reading, Report, Stage,
+  Connection, Counter, Fault, Period, Pipeline, Place, Ratio, Reading, Report, Stage, TopRate,
 }
 import ./logbook { keeper }
+import ./promises { draw_rate }
 
 pub const ticks_per_minute = 6000
 
@@ -50,6 +51,7 @@ pub data Flow {
   connections: List<Connection> = [],
   tides: Map<Place, Tide> = Map(),
   leaks: List<Leak> = [],
+  rates: List<TopRate> = [],
 }
 
 // This is enough to leave every place several items in each tick.
@@ -153,6 +155,15 @@ pub fn Flow.draw_readings(self, edit rng: Rng, minutes: Int, has_offsets: Bool) 
   readings
 }
 
+// Gives most counters top rates, which they keep from any of these readings to any other.
+pub fn Flow.add_rates(edit self, edit rng: Rng, readings: [Reading]) {
+  times = Set.of(readings.map(reading => reading.at)).keys().sorted()
+  values = times.map(time => (time, @values(time.ms() / 10)))
+  @rates = @values(0).keys().filter_map(counter => {
+    draw_rate(edit rng, counter, values.map(((time, all)) => (time, all[counter])))
+  })
+}
+
 // Starts a stage's counters again from zero at a tick.
 pub fn Flow.restart(self, edit readings: List<Reading>, stage: Str, tick: Int) {
   values = @values(tick)
@@ -164,5 +175,5 @@ pub fn Flow.restart(self, edit readings: List<Reading>, stage: Str, tick: Int) {
 }
 
 pub fn Flow.report(self, readings: [Reading]) -> Report {
-  Pipeline(@stages, @connections).reconcile(readings)
+  Pipeline(@stages, @connections, rates: @rates).reconcile(readings)
 }

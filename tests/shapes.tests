@@ -29,16 +29,21 @@ fn check_apart(same: [Finding], flow: Flow, readings: [Reading]) {
   enough = if starts[last] < ends[0] { sizes[last] } else { sizes.sum() }
   for finding in same {
     region = enclosed(finding, spots_of(flow.stages, flow.connections)) else continue
-    size = region.size(finding.fault, Logbook(readings), Period { from: starts[0], to: ends[last] })
+    size = region.size(finding.fault, Logbook(readings, rates: flow.rates), Period {
+      from: starts[0],
+      to: ends[last],
+    })
+
     expect (size?.0 else 0) < enough
   }
 }
 
 // Returns whether the leak was reported more than once in some places.
-fn check_steady_leak(seed: Int) -> Bool {
+fn check_steady_leak(seed: Int, has_rates: Bool = false) -> Bool {
   var rng = random.new(seed), is_repeated = false
-  flow = draw_leaky_flow(edit rng, 5 + rng.below(1 << rng.below(9)))
+  var flow = draw_leaky_flow(edit rng, 5 + rng.below(1 << rng.below(9)))
   readings = flow.draw_readings(edit rng, 10 + rng.below(50), has_offsets: true)
+  if has_rates { flow.add_rates(edit rng, readings) }
   leak = flow.leaks[0]
   for places, same in flow.report(readings).findings.group_by(finding => finding.places) {
     expect places.has(leak.place)
@@ -61,8 +66,13 @@ test "a steady leak is reported once in any places, within its bounds" (seed: u3
   _ = check_steady_leak(seed)
 }
 
+test "a steady leak is reported once in any places with top rates too" (seed: u32) {
+  _ = check_steady_leak(seed, has_rates: true)
+}
+
 test "findings that are let stay apart are rare" {
-  expect List.filled_by(1000, check_steady_leak).count(is_repeated => is_repeated) <= 1
+  expect List.filled_by(1000, seed => check_steady_leak(seed)).count(is_repeated => is_repeated)
+    <= 1
 }
 
 test "a large steady leak is found, and not again by a wider group if its bounds have room" (

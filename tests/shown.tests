@@ -111,10 +111,10 @@ fn check_region(
   count
 }
 
-fn check_world(seed: Int) -> Int {
-  world = run(seed, Setup { faults: [:loss, :loss, :duplication] })
+fn check_world(seed: Int, has_rates: Bool = false) -> Int {
+  world = run(seed, Setup { faults: [:loss, :loss, :duplication], has_rates })
   var rng = random.stream(seed, 1)
-  logbook = Logbook(world.readings, world.outlasting)
+  logbook = world.logbook()
   check_told(edit rng, spots_of(world.stages, world.connections), logbook, world.report())
 }
 
@@ -148,8 +148,8 @@ fn alone(link: Spot, near: Counter, far: Counter, all: [Spot], logbook: Logbook)
 }
 
 // Returns how many periods showed a fault on one connection.
-fn check_connections(seed: Int) -> Int {
-  var world = run(seed, Setup { faults: [:loss, :loss, :duplication] })
+fn check_connections(seed: Int, has_rates: Bool = false) -> Int {
+  var world = run(seed, Setup { faults: [:loss, :loss, :duplication], has_rates })
   var rng = random.stream(seed, 1)
   for edit link in world.connections {
     if rng.below(3) == 0 { link.buffer = 1_000_000 }
@@ -158,11 +158,15 @@ fn check_connections(seed: Int) -> Int {
   // Real faults seldom outweigh a whole merge's traffic, so some counters count double or triple.
   factors = Map.of(world.meters.keys(), counter => (counter, 1 + rng.below(3)))
   for edit reading in world.readings { reading.value *= factors[reading.counter] }
+  for edit rate in world.rates {
+    rate.items *= factors[rate.counter]
+    rate.burst *= factors[rate.counter]
+  }
 
   report = world.report()
   if not report.is_exhaustive { return 0 }
   all = spots_of(world.stages, world.connections)
-  logbook = Logbook(world.readings, world.outlasting)
+  logbook = world.logbook()
   var count = 0
   for link in all {
     :connection(from, to) = link.place else continue
@@ -190,14 +194,15 @@ test "a connection's fault isn't left to a narrower finding that was itself left
 }
 
 test "the random pipelines do have faults that one connection shows" {
-  expect List.filled_by(100, check_connections).count(n => n > 0) >= 8
+  has_rates = each(false, true)
+  expect List.filled_by(100, seed => check_connections(seed, has_rates)).count(n => n > 0) >= 8
 }
 
 const minutes = 20
 
 // A leak may stop, and a burst comes during it or after it. At that time, a stage beside the burst
 // may restart or stop being read.
-fn check_burst(seed: Int) -> Int {
+fn check_burst(seed: Int, has_rates: Bool = false) -> Int {
   var rng = random.new(seed), flow = draw_flow(edit rng, 2 + rng.below(2))
   fault = Fault.all[rng.below(2)]
   start = (3 + rng.below(minutes - 6)) * ticks_per_minute + rng.below(1000)
@@ -212,6 +217,7 @@ fn check_burst(seed: Int) -> Int {
   ]
 
   var readings = flow.draw_readings(edit rng, minutes, has_offsets: true)
+  if has_rates { flow.add_rates(edit rng, readings) }
   stage = match flow.leaks[1].place {
     :connection(from, to) => if rng.below(2) == 0 { from } else { to }
     :stage(name) | :entry(name) | :exit(name) => name
@@ -231,14 +237,32 @@ fn check_burst(seed: Int) -> Int {
     expect finding.fault == fault and 1 <= finding.at_least <= real <= (finding.at_most else real)
   }
 
-  check_told(edit rng, spots_of(flow.stages, flow.connections), Logbook(readings), report)
+  check_told(
+    edit rng,
+    spots_of(flow.stages, flow.connections),
+    Logbook(readings, rates: flow.rates),
+    report,
+  )
 }
 
 test "a burst during or beside a leak elsewhere is reported at its time" (seed: u32) {
   _ = check_burst(seed)
 }
 
+test "whatever a region shows with its top rates is reported" (seed: u32) {
+  _ = check_world(seed, has_rates: true)
+}
+
+test "whatever one connection shows with its top rates is reported" (seed: u32) {
+  _ = check_connections(seed, has_rates: true)
+}
+
+test "a burst during or beside a leak is reported at its time with top rates too" (seed: u32) {
+  _ = check_burst(seed, has_rates: true)
+}
+
 test "the draws do have faults that only several places together show" {
-  expect List.filled_by(30, check_world).count(n => n > 0) >= 8
-  expect List.filled_by(60, check_burst).count(n => n > 0) >= 8
+  has_rates = each(false, true)
+  expect List.filled_by(30, seed => check_world(seed, has_rates)).count(n => n > 0) >= 8
+  expect List.filled_by(60, seed => check_burst(seed, has_rates)).count(n => n > 0) >= 8
 }
