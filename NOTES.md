@@ -33,7 +33,7 @@ None.
 - Findings in the same places that all overlap count the same items. They become one if their whole period shows as much as each of them.
 - Each branch of a broadcast has an exit of its own, though they're one `Place`. A finding there counts only its `branches`, and its text names them, as in "the exit of a to b and to c".
 - A group's finding is left out if the findings inside it at that time could add up to as much. One with no upper bound counts as its lower bound. A joined one counts only for that time and its own pieces in it. But a part of the group's finding that shows a loss by itself is kept, if nothing inside is reported at that part's time.
-- The start or end of a group's leak is left out too, if the findings inside could add up to all of that leak, and one of them may have gone on until then. It's kept if it's faster than that finding can be, or if the counters inside show too little then, show a pause, restarted or stopped being read. A restart or a stop counts even if a top rate bounds it, and even during that finding.
+- The start or end of a group's leak is left out too, if the findings inside could add up to all of that leak, and one of them may have gone on until then. It's kept if it's faster than that finding can be, or if the counters inside show too little then, show a pause, restarted or stopped being read. That's so even if a top rate bounds the restart or the stop. It's also kept if a finding inside during that leak has an upper bound only because a rate bounds one.
 - A connection at a merge is tested alone between the nearest counters with readings on each side, and again without its own `sent` and `delivered`. It's searched as if all that the stage received came by it. Its finding has no upper bound, and its lower bound also counts what the others are known to have delivered. If all of the others have `delivered` readings, it's a group like any other, which `max_work` may leave out. The same goes for a duplication at a split.
 - That finding is left out if the whole merge's or split's findings overlap it and their lower bounds come to as much, or their counters show as much in its period. A part of it is kept if it shows more than they do, or if none of them overlaps it.
 - A stage's entry or exit is named as a place only when a finding has it without all of its connections, or when a missing counter hides a fault there but not in all of them.

@@ -33,6 +33,7 @@ pub fn uncovered(
 
   known = joined(pieces, readings).filter(leak => {
     leak.size.at_least <= inside.sum(inner => inner.room_for(leak.period))
+      and not inside.any(inner => inner.bridges_a_break(leak.period, readings))
   })
 
   kept = pieces.filter(piece => {
@@ -128,6 +129,14 @@ fn Reported.room_for(self, period: Period) -> i128 {
   overlapping(@incidents, period).sum(incident => incident.size.at_most else incident.size.at_least)
 }
 
+// Whether an incident that overlaps a period has an upper bound though its counters restarted or
+// stopped, as only a top rate allows. That isn't room for a leak's ends.
+fn Reported.bridges_a_break(self, period: Period, readings: [Series]) -> Bool {
+  overlapping(@incidents, period).any(incident => {
+    incident.size.at_most is not none and not @kept_running(incident.period, readings)
+  })
+}
+
 // Whether a piece of a group's leak may be the start or the end of an incident during that leak.
 fn Reported.may_reach(self, piece: Incident, leak: Period, readings: [Series]) -> Bool {
   if @balance.most_lost(readings, piece.period) is some(most) and most < piece.size.at_least {
@@ -142,9 +151,6 @@ fn Reported.may_reach(self, piece: Incident, leak: Period, readings: [Series]) -
   nearest.any(incident => {
     most = incident.size.at_most else return false
     if piece.outruns(most, incident.period) { return false }
-
-    // A top rate can give an upper bound to an incident whose counters restarted or stopped.
-    if not @kept_running(incident.period, readings) { return false }
     gap = incident.period.gap_to(piece.period) else return true
     may_last(incident, gap, readings)
   })
@@ -157,7 +163,8 @@ fn Reported.kept_running(self, period: Period, readings: [Series]) -> Bool {
 // Whether its counters were still being read and didn't restart, and show no pause in that time.
 fn may_last(incident: Incident, time: Period, readings: [Series]) -> Bool {
   balance = incident.law.balance
-  balance.terms.all(term => readings[term.counter].is_unbroken(time))
+  balance.terms.all(term => readings[term.counter].kept_running(time))
+    and balance.terms.all(term => readings[term.counter].during(time).at_most is not none)
     and balance.most_lost(readings, time) is some(most)
     and not incident.outruns(most, time)
 }

@@ -89,6 +89,12 @@ fn Model.is_start_or_end(self, piece: Incident) -> Bool {
   during(@leaks, piece.period).any(leak => {
     known = @inside.flat_map(inner => during(inner.incidents, leak.period))
     known.sum(each => each.size.at_most else each.size.at_least) >= leak.size.at_least
+      and known.all(
+        each => each.size.at_most is none
+          or not each.law.balance.terms.any(
+            term => restarts_or_stops(@readings[term.counter], each.period)
+          )
+      )
       and @inside.any(inner => {
         own = during(inner.incidents, leak.period)
         before = own.filter(each => each.period.to <= piece.period.from).last_items(1)
@@ -107,12 +113,12 @@ fn Model.may_have_gone_on(self, incident: Incident, piece: Incident) -> Bool {
   }
 
   counters = balance.terms.map(term => @readings[term.counter])
-  for period in [piece.period, incident.period] {
-    if counters.any(series => restarts_or_stops(series, period)) { return false }
-  }
+  if counters.any(series => restarts_or_stops(series, piece.period)) { return false }
 
   gap = incident.period.gap_to(piece.period) else return true
-  counters.all(series => series.is_unbroken(gap))
+  counters.all(
+    series => not restarts_or_stops(series, gap) and series.during(gap).at_most is not none
+  )
     and balance.most_lost(@readings, gap) is some(between)
     and between * incident.period.micros() >= incident.size.at_least * gap.micros()
 }
@@ -189,7 +195,7 @@ test "what's left out agrees with a plain model of the rules" (seed: u32) {
 }
 
 test "the random chains do reach each of those rules" {
-  has_rates = each(false, true)
-  counts = List.filled_by(200, seed => compare_with_model(seed, has_rates))
+  (has_rates, draws) = each((false, 200), (true, 400))
+  counts = List.filled_by(draws, seed => compare_with_model(seed, has_rates))
   for rule in 0..3 { expect counts.count(each => each[rule] > 0) >= 5 }
 }

@@ -261,6 +261,10 @@ test "a burst during or beside a leak is reported at its time with top rates too
   _ = check_burst(seed, has_rates: true)
 }
 
+test "a leak's start isn't left to a finding that a rate carries on after its counter stopped" {
+  _ = check_burst(1157, has_rates: true)
+}
+
 test "the draws do have faults that only several places together show" {
   has_rates = each(false, true)
   expect List.filled_by(30, seed => check_world(seed, has_rates)).count(n => n > 0) >= 8

@@ -2,9 +2,10 @@
 // Time is counted in ticks of 10 ms, and the leak is one item in each.
 
 import random { Rng }
-import reconciler { Counter, Fault, Finding, Pipeline, Place, Reading, TopRate }
+import reconciler { Counter, Fault, Finding, Period, Pipeline, Place, Reading, TopRate }
 import ./flows { Tide, draw_tide, draw_ticks, ticks_per_minute }
 import ./helpers { connection, stage }
+import ./logbook { overlap }
 import ./promises { draw_rate }
 
 // The places are numbered along the chain, so that stages are even and connections are odd. Counter
@@ -84,12 +85,19 @@ test "a steady leak that's too large to hide is reported in its own place" (seed
   expect findings_of(edit rng, leak, 80).count(each => each.places == [leak.named_place()]) == 1
 }
 
-fn check_only_finding(seed: u32, has_rates: Bool = false) {
+fn check_only_finding(seed: u32, has_rates: Bool = false, is_exact: Bool = false) {
   var rng = random.new(seed)
   leak = Leak { ..draw_leak(edit rng, 2 + rng.below(2)), flow: 10 + rng.below(20), has_rates }
   found = findings_of(edit rng, leak, 100, has_offsets: false)
   own = found.first_where(each => each.places == [leak.named_place()]) else panic("it can't hide")
-  if own.at_most is some(most) and most >= 100 * ticks_per_minute { expect found == [own] }
+
+  // With rates, a wider group may show the leak before all the counters are read, or after some
+  // stop.
+  all_read = Period { from: Moment.from_seconds(70), to: Moment.from_seconds(5990) }
+  if own.at_most is some(most) and most >= 100 * ticks_per_minute {
+    expect found.filter(each => is_exact or not has_rates or overlap(each.period, all_read))
+      == [own]
+  }
 }
 
 test "a steady leak is the only finding, if its bounds have room for all of it" (seed: u32) {
@@ -98,4 +106,12 @@ test "a steady leak is the only finding, if its bounds have room for all of it" 
 
 test "the room may come from a part of the finding that a wider group doesn't see" {
   check_only_finding(3831454918)
+}
+
+test "a rate lets a leak reach a little past its counter's last reading" {
+  check_only_finding(each(468, 903), has_rates: true, is_exact: true)
+}
+
+test "a wider group may show a leak by its rates once the counters inside have stopped" {
+  check_only_finding(each(5142, 5580, 7441), has_rates: true)
 }
