@@ -1,8 +1,9 @@
-// Times a reconciliation. Usage: bench chain|pool STAGES READINGS_PER_COUNTER MAX_WORK
+// Times a reconciliation. Usage: bench chain|pool STAGES READINGS_PER_COUNTER MAX_WORK [rated]
 //
-// Each counter is read once a minute at an offset of its own, and the middle stage leaks.
+// Each counter is read once a minute at an offset of its own, and the middle stage leaks. With
+// `rated`, each has a top rate of about twice its traffic.
 
-import reconciler { Connection, Counter, Pipeline, Reading, Stage }
+import reconciler { Connection, Counter, Pipeline, Reading, Stage, TopRate }
 
 const items_per_second = 100
 
@@ -28,8 +29,14 @@ fn add_stage(
   Stage { name, buffer: 100 }
 }
 
+fn top_rate(readings: [Reading]) -> TopRate {
+  (first, second) = (readings[0], readings[1])
+  TopRate { counter: first.counter, items: 1 + 2 * (second.value - first.value), per: 1m }
+}
+
 fn main() -> u8 {
-  [shape, size_text, count_text, work_text] = Env.args() else return 2
+  args = Env.args()
+  [shape, size_text, count_text, work_text, ..] = args else return 2
   size = size_text.to_int() else return 2
   count = count_text.to_int() else return 2
   max_work = work_text.to_int() else return 2
@@ -54,8 +61,9 @@ fn main() -> u8 {
     }
   }
 
+  rates = if args[4..] is ["rated"] { readings.chunks(count).map(top_rate) } else { [] }
   start = Clock.monotonic()
-  report = Pipeline(stages, connections).reconcile(readings, max_work)
+  report = Pipeline(stages, connections, rates: rates).reconcile(readings, max_work)
   Console.print("{report}")
   Log.line("{readings.size} readings took {Clock.monotonic() - start}")
   0
