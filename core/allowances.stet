@@ -3,7 +3,26 @@
 pub data Rate { items: Int, per: Duration, burst: Int } where items >= 1, per > 0s, burst >= 0
 
 // An i128 has room for the fastest rate over the longest time.
-pub fn Rate.allowance(self, time: Duration) -> i128 {
+pub inline fn Rate.allowance(self, time: Duration) -> i128 {
   if time <= 0s { return 0 }
+
+  // Dividing an i128 is slow, and is seldom needed.
+  if @items.checked_mul(time.micros()) is some(amount) {
+    return i128(@burst) + ((amount - 1) / @per.micros() + 1)
+  }
+
   @burst + (i128(@items) * time.micros() + @per.micros() - 1) / @per.micros()
+}
+
+// The time between two readings in a row, and the traffic that's known to have passed in it. The
+// default is for a time outside the readings.
+pub data Step { length: Duration = 0s, known: Int = 0, is_exact: Bool = false } where known >= 0
+
+// The least traffic in a part that's at either end of the step.
+pub inline fn Step.least(self, rate: Rate, part: Duration) -> Int {
+  Int(max(@known - rate.allowance(@length - part), 0))
+}
+
+pub inline fn Step.most(self, rate: Rate, part: Duration) -> i128 {
+  if @is_exact { min(rate.allowance(part), @known) } else { rate.allowance(part) }
 }

@@ -6,7 +6,7 @@
 
 part periods_rated
 
-import ./allowances { Rate }
+import ./allowances { Rate, Step }
 import ./balance { Balance, Term }
 import ./scores { Scores }
 import ./series { Count, Period, Series }
@@ -113,6 +113,9 @@ type Search {
 
   // An earlier start would take in an outflow that has no upper limit.
   first_start: Size = 0,
+
+  // Counters with top rates add to the starts from here on together, once for each end.
+  first_recent: Size = 0,
   shortest: List<Period> = [],
   found: List<Found> = [],
 }

@@ -1,5 +1,5 @@
-// Keeps the search's scores up to date for a counter with a top rate. Its bound for a part of a
-// step changes at every moment, and not just at its own readings.
+// Keeps the search's scores up to date for the counters with top rates. Their bounds for a part of
+// a step change at every moment, and not just at their own readings.
 
 part of periods
 
@@ -8,18 +8,18 @@ type RatedTerm {
   series: read Series,
   rate: Rate,
 
-  // The step that the end is in, and the first start inside that step. Periods from there on have
-  // none of its readings, and so don't use the rate.
-  step: Size = 0,
+  // The step that the end is in, and the reading that will finish it.
+  step: Step = Step {},
+  number: Size = 0,
+  until: Moment?,
+
+  // The first start inside that step. Periods from there have no reading, and don't use the rate.
   inside: Size = 0,
 
-  // What that step has added to the starts inside it, and to those before. The first is none for an
-  // outflow that has no upper limit there.
-  unrated: i128?,
+  // What the step has added to the starts before that.
   tail: i128 = 0,
 
-  // If it's an outflow whose upper bound can be too large to hold, the first start for which it
-  // isn't.
+  // For an outflow whose upper bound may be too large to hold, the first start for which it isn't.
   first_fitting: Size?,
 }
 
@@ -33,7 +33,7 @@ fn rated_terms(terms: [Term], readings: [Series], moments: [Moment]) -> List<Rat
       factor,
       series: readings[counter],
       rate,
-      unrated: if factor < 0 { none } else { 0 },
+      until: readings[counter].points[0].at,
       first_fitting: if may_not_fit { 0 } else { none },
     })
   }
@@ -42,68 +42,83 @@ fn rated_terms(terms: [Term], readings: [Series], moments: [Moment]) -> List<Rat
 }
 
 // The least that it adds for a part of its step, at either end of that step.
-fn RatedTerm.amount(self, part: Duration) -> i128 {
-  if @factor > 0 {
-    return i128(@factor) * @series.least_in_step(@rate, @step, part)
-  }
+inline fn RatedTerm.amount(self, part: Duration) -> i128 {
+  if @factor > 0 { return i128(@factor) * @step.least(@rate, part) }
 
   // A start whose bound doesn't fit is ruled out, so its score doesn't matter.
-  i128(@factor) * (Count.of(@series.most_in_step(@rate, @step, part)) else 0)
+  i128(@factor) * (Count.of(@step.most(@rate, part)) else 0)
 }
+
+// What it adds for a period inside its step. All of an outflow's step counts against that.
+fn RatedTerm.unrated_amount(self) -> i128 {
+  if @factor < 0 and @step.is_exact { i128(@factor) * @step.known } else { 0 }
+}
+
+fn RatedTerm.is_idle(self) -> Bool { @step.is_exact and @step.known == 0 }
 
 // Moves each term on to `end`. Returns the first start from which a period would have an outflow
 // with no upper limit, for want of a reading.
 fn Search.follow(edit self, edit terms: List<RatedTerm>, end: Size) -> Size {
   now = @moments[end]
+  @first_recent = max(end - 2 * terms.size, 0)
   var too_late = end
   for edit term in terms {
-    if term.step > 0 {
+    if term.inside > 0 and not term.is_idle() {
       tail = term.amount(now - @moments[term.inside - 1])
-      if tail != term.tail { @scores.add_up_to(term.inside - 1, tail - term.tail) }
-      term.tail = tail
+      @add(term.inside - 1, tail - replace(edit term.tail, tail))
     }
 
-    if term.series.points.get(term.step)?.at == now {
-      @finish_step(term, end)
+    if term.until == now {
+      if not term.is_idle() { @finish_step(term, end) }
       @begin_step(edit term, end)
-    } else if term.unrated is none {
+    } else if term.factor < 0 and not term.step.is_exact {
       too_late = min(too_late, term.inside)
     }
 
     if term.first_fitting is some(start) { term.first_fitting = @skip_unfitting(term, start, end) }
   }
 
+  @scores.catch_up(@first_recent, end)
   too_late
+}
+
+// Counters that are read about as often as each other change the same few starts at every end.
+inline fn Search.add(edit self, last_start: Size, amount: i128) {
+  if last_start >= @first_recent {
+    @scores.add_later(last_start, amount)
+  } else if amount != 0 {
+    @scores.add_up_to(last_start, amount)
+  }
 }
 
 // The starts inside the step now have a reading after them, and each gets its own part of the step.
 fn Search.finish_step(edit self, term: RatedTerm, end: Size) {
+  unrated = term.unrated_amount()
   var later: i128 = 0
   for start in reverse term.inside..end {
-    gain = term.amount(@moments[end] - @moments[start]) - (term.unrated else 0)
-    if gain != later { @scores.add_up_to(start, gain - later) }
+    gain = term.amount(@moments[end] - @moments[start]) - unrated
+    @add(start, gain - later)
     later = gain
   }
 
-  if term.inside > 0 { @scores.add_up_to(term.inside - 1, -later) }
+  if term.inside > 0 { @add(term.inside - 1, -later) }
 }
 
 fn Search.begin_step(edit self, edit term: RatedTerm, end: Size) {
-  term.step += 1
+  term.number += 1
+  term.step = term.series.step_at(term.number)
+  term.until = term.series.points.get(term.number)?.at
   term.inside = end + 1
   term.tail = 0
-  if term.factor > 0 { return }
 
-  // All of an outflow's step counts against a period that's inside it.
-  term.unrated = term.series.exact_step(term.step).map(items => i128(term.factor) * items)
-  amount = term.unrated else return
-  next = @moments.partition_point(moment => moment < term.series.points[term.step].at)
+  amount = term.unrated_amount()
+  if amount == 0 { return }
+  next = @moments.partition_point(moment => moment < @moments[end] + term.step.length)
   @scores.add_up_to(next - 1, amount)
-  @scores.add_up_to(end, -amount)
+  @add(end, -amount)
 }
 
-// Rules out the starts from which an outflow's upper bound is too large to hold, and returns the
-// next.
+// Rules out the starts from which an outflow's upper bound is too large to hold. Returns the next.
 fn Search.skip_unfitting(edit self, term: RatedTerm, first: Size, end: Size) -> Size {
   var start = first
   while start < min(term.inside, end)

@@ -21,10 +21,30 @@ pub fn Scores.add_up_to(edit self, position: Size, amount: i128) {
   @spans[span] = Span { sum, best: sum }
   while span > 1 {
     span /= 2
-    left = @spans[2 * span]
-    right = @spans[2 * span + 1]
-    @spans[span] = Span { sum: left.sum + right.sum, best: max(left.best + right.sum, right.best) }
+    @spans[span] = joined(@spans[2 * span], @spans[2 * span + 1])
   }
+}
+
+// The same, but no score may be asked for until `catch_up` has covered the position. That's faster
+// for many positions that are close together.
+pub fn Scores.add_later(edit self, position: Size, amount: i128) {
+  edit leaf = @spans[@leaf_count + position]
+  leaf.sum += amount
+  leaf.best = leaf.sum
+}
+
+pub fn Scores.catch_up(edit self, first: Size, last: Size) {
+  var low = @leaf_count + first, high = @leaf_count + last
+  while low > 1 {
+    (low, high) = (low / 2, high / 2)
+    for span in low..=high {
+      @spans[span] = joined(@spans[2 * span], @spans[2 * span + 1])
+    }
+  }
+}
+
+fn joined(left: Span, right: Span) -> Span {
+  Span { sum: left.sum + right.sum, best: max(left.best + right.sum, right.best) }
 }
 
 // Takes back what was added up to exactly this position, which leaves the later scores as they are.

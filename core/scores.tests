@@ -19,3 +19,19 @@ test "the scores agree with a plain list" (
     }
   }
 }
+
+test "adding later and catching up is the same as adding at once" (
+  size: RowSize,
+  additions: List<(u8, i8)>,
+) {
+  var at_once = Scores(size), later = Scores(size), first = Int(size) - 1, last = 0
+  for (pick, amount) in additions {
+    position = Int(pick) % size
+    at_once.add_up_to(position, amount)
+    later.add_later(position, amount)
+    (first, last) = (min(first, position), max(last, position))
+  }
+
+  later.catch_up(first, last)
+  expect later == at_once
+}

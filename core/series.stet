@@ -2,7 +2,7 @@
 
 part series_proof, series_rated
 
-import ./allowances { Rate }
+import ./allowances { Rate, Step }
 
 pub type Count = Int where it >= 0
 

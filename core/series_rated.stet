@@ -10,7 +10,7 @@ pub fn Series.limit_to(edit self, rate: Rate) {
 
   var ceilings: List<i128> = [0]
   for i in 1..@points.size {
-    ceilings.push(ceilings[i - 1] + @most_in_step(rate, i, @points[i].at - @points[i - 1].at))
+    ceilings.push(ceilings[i - 1] + @step_at(i).most(rate, @points[i].at - @points[i - 1].at))
   }
 
   @ceilings = ceilings
@@ -26,33 +26,25 @@ fn Series.rated_during(self, rate: Rate, period: Period) -> Bounds? {
   if first > last { return none }
 
   (head, tail) = (@points[first].at - period.from, period.to - @points[last].at)
-  least = @least_in_step(rate, first, head)
+  least = @step_at(first).least(rate, head)
     + (@points[last].counted - @points[first].counted)
-    + @least_in_step(rate, last + 1, tail)
-  most = @most_in_step(rate, first, head)
+    + @step_at(last + 1).least(rate, tail)
+  most = @step_at(first).most(rate, head)
     + (@ceilings[last] - @ceilings[first])
-    + @most_in_step(rate, last + 1, tail)
+    + @step_at(last + 1).most(rate, tail)
   Bounds { at_least: least, at_most: Count.of(most) }
 }
 
-// The least traffic in a part of step `i` that's at either end of it. A step has the number of the
-// reading that ends it, so the first and the last are the times outside the readings.
-pub fn Series.least_in_step(self, rate: Rate, i: Size, part: Duration) -> Count {
-  if i == 0 or i == @points.size { return 0 }
+// A step has the number of the reading that ends it, so the first and the last are the times
+// outside the readings.
+pub fn Series.step_at(self, i: Size) -> Step {
+  if i == 0 or i == @points.size { return Step {} }
   (before, after) = (@points[i - 1], @points[i])
-  Count(max(after.counted - before.counted - rate.allowance(after.at - before.at - part), 0))
-}
-
-// The most traffic in such a part.
-pub fn Series.most_in_step(self, rate: Rate, i: Size, part: Duration) -> i128 {
-  allowed = rate.allowance(part)
-  min(allowed, @exact_step(i) else return allowed)
-}
-
-// The traffic of step `i`, if the readings show all of it.
-pub fn Series.exact_step(self, i: Size) -> Count? {
-  if i == 0 or i == @points.size or @points[i - 1].breaks != @points[i].breaks { return none }
-  @points[i].counted - @points[i - 1].counted
+  Step {
+    length: after.at - before.at,
+    known: after.counted - before.counted,
+    is_exact: before.breaks == after.breaks,
+  }
 }
 
 // Of the periods between two readings that had more than their allowance, the one that ends first,
