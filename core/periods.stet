@@ -8,6 +8,7 @@ part periods_rated
 
 import ./allowances { Rate, Step }
 import ./balance { Balance, Term }
+import ./even_flow { holds_with_even_flow }
 import ./scores { Scores }
 import ./series { Count, Period, Series }
 
@@ -37,9 +38,14 @@ pub fn short_periods(balance: Balance, readings: [Series]) -> ShortPeriods {
   }
 
   moments = reading_moments(balance.terms, readings)
+  var rated = rated_terms(balance.terms, readings, moments)
+  if not rated.is_empty() and holds_with_even_flow(balance, readings, moments) {
+    return ShortPeriods {}
+  }
+
   changes = changes_in_order(balance.terms, readings, moments)
   var search = Search { moments, capacity: balance.capacity, scores: Scores(moments.size) }
-  var rated = rated_terms(balance.terms, readings, moments), applied = 0
+  var applied = 0
   for end in 0..moments.size {
     before = applied
     while changes.get(applied) is some(change) and change.due == end {

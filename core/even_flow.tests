@@ -1,0 +1,61 @@
+import random
+import ./balance { Term }
+import ./samples { place, rated, read_at, seconds }
+
+fn holds(balance: Balance, readings: [Series]) -> Bool {
+  moments = readings.flat_map(series => series.points.map(point => point.at))
+  holds_with_even_flow(balance, readings, Set.of(moments).keys().sorted())
+}
+
+test "steady traffic that's read at different times holds, unless more is lost than can be buffered" {
+  came = read_at([(0, 0), (10, 100), (20, 200)])
+  expect holds(place(0, 1, 5), [came, read_at([(0, 0), (7, 70), (20, 200)])])
+  expect not holds(place(0, 1, 5), [came, read_at([(0, 0), (7, 70), (20, 194)])])
+}
+
+test "an outflow that starts late, restarts or stops early may have passed its allowance then" {
+  came = read_at([(0, 0), (10, 100), (20, 200), (30, 300)])
+  went = read_at([(3, 30), (13, 130), (23, 5), (27, 45)])
+  expect holds(place(0, 1, 5), [came, went]) and holds(place(0, 1, 5), [came, rated(went, 10)])
+  expect not holds(place(0, 1, 5), [came, rated(read_at([(3, 0), (30, 0)]), 10)])
+}
+
+test "a loss that only shows because an allowance is rounded isn't ruled out" {
+  readings = [rated(read_at([(0, 0), (3, 2)]), 1, 2s), read_at([(0, 0), (2, 2), (3, 2)])]
+  expect place(0, 1, 0).shortfall(readings, seconds(2, 3)) is not none
+  expect not holds(place(0, 1, 0), readings)
+}
+
+// Finds the smallest capacity with which some counters hold, and tries every period with that.
+test "no period shows a loss if the balance holds" (seed: u32) {
+  var rng = random.new(seed)
+  scale = 1 << rng.below(56)
+  readings = List.filled_by(1 + rng.below(3), _ => {
+    times = rng.sample(List.filled_by(12, second => second), 2 + rng.below(5)).sorted()
+    items = scale * (1 + rng.below(6))
+    restart = rng.below(24)
+    series = read_at(times.map(second => {
+      (second, (items * if second < restart { second } else { second - restart }).ceil_div(5))
+    }))
+
+    if rng.below(4) == 0 { series } else { rated(series, items, 5s, rng.below(2)) }
+  })
+
+  terms = List.filled_by(readings.size, counter => Term {
+    counter,
+    factor: (1 + rng.below(3)) * if rng.below(2) == 0 { -1 } else { 1 },
+  })
+
+  var capacity: i128 = (1 << 70) - 1
+  expect holds(Balance { terms, capacity }, readings)
+  for bit in reverse 0..70 {
+    smaller = capacity - (i128(1) << bit)
+    if holds(Balance { terms, capacity: smaller }, readings) { capacity = smaller }
+  }
+
+  for to in 1..12 {
+    for from in 0..to {
+      expect Balance { terms, capacity }.shortfall(readings, seconds(from, to)) is none
+    }
+  }
+}
