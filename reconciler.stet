@@ -15,8 +15,8 @@ import ./core/lanes { lanes_of }
 import ./core/layout { Layout }
 import ./core/loops { check_loops }
 import ./core/problem
-import ./core/rates { apply_rates, check_rates }
-import ./core/readings { bounds_every_story, to_series }
+import ./core/rates { apply_rates, check_rates, kept_rates_bound_the_traffic }
+import ./core/readings { to_series }
 import ./core/report
 import ./core/series
 import ./core/story { Story }
@@ -96,12 +96,14 @@ pub fn Pipeline.new(
 pub fn Pipeline.reconcile(self, readings: [Reading], max_work: Size = default_max_work) -> Report
     fails Problem {
   // Whatever really happened, if it fits the description and the readings, each finding is true.
+  // A rate that's advised as too low needn't have been kept.
   claim if succeeds {
     every finding in result.findings {
       every story: Story {
         if story.period == finding.period
             and story.fits_description(@description.stages, @description.connections)
-            and story.fits_readings(readings, @outlasting) {
+            and story.fits_readings(readings, @outlasting)
+            and story.keeps_rates(@rates, result.advice) {
           story.bears_out(finding, @description.stages, @description.connections)
         }
       }
@@ -113,6 +115,7 @@ pub fn Pipeline.reconcile(self, readings: [Reading], max_work: Size = default_ma
   var found = List<Finding>(), blind = List<Advice>(), is_exhaustive = true
   for fault in Fault.all {
     invariant every finding in found { is_true(finding, @layout, counts) }
+    invariant every each in blind { each.reason is :hides(_) }
 
     nodes = node_balances(@layout, fault)
     cells = cells_of(nodes, counts) else fail :ratios_too_large
@@ -126,11 +129,14 @@ pub fn Pipeline.reconcile(self, readings: [Reading], max_work: Size = default_ma
   }
 
   found.sort_by(finding => finding.period.from)
+  advice = blind + weak_counters(@layout, counts, blind)
   prove every story: Story {
-    if story.fits_readings(readings, @outlasting) {
+    if story.fits_readings(readings, @outlasting) and story.keeps_rates(@rates, advice) {
       is_possible(@layout.traffic(story), counts, story.period)
     }
+  } by {
+    kept_rates_bound_the_traffic(story, @layout, counts, @rates, advice)
   }
 
-  Report { findings: found, advice: blind + weak_counters(@layout, counts, blind), is_exhaustive }
+  Report { findings: found, advice, is_exhaustive }
 }

@@ -6,6 +6,7 @@ import ./crossings { crossings }
 import ./description { Counter }
 import ./lanes { Lane }
 import ./layout { Layout }
+import ./rates { is_heeded }
 import ./report { Advice, Fault, Reason }
 import ./series { Period, Series }
 import ./unfed { unfed_by_counter }
@@ -20,6 +21,8 @@ pub fn blind_spots(
   cells: [Cell],
   lanes: [Lane],
 ) -> List<Advice> {
+  claim every each in result { each.reason is :hides(_) }
+
   var advice = List<Advice>()
   is_blind = blind_nodes(nodes, readings)
   for counter, crossing in crossings(nodes) {
@@ -64,10 +67,14 @@ pub fn blind_spots(
 // The other missing counters that are worth adding, and the periods in which a counter restarted,
 // went unread or outran its top rate.
 pub fn weak_counters(layout: Layout, readings: [Series], blind: [Advice]) -> List<Advice> {
+  claim is_heeded(result, layout, readings)
+
   advised = Set.of(blind.map(each => each.counter))
   whole = whole_period(readings)
   var advice = List<Advice>()
   for position, crossing in crossings(layout.nodes.map(node => node.balance)) {
+    invariant is_heeded(advice, layout, readings)
+
     counter = layout.counters[position]
     if not readings[position].is_counted() {
       if counter.is_of_stage() and not advised.has(counter) {
@@ -75,6 +82,8 @@ pub fn weak_counters(layout: Layout, readings: [Series], blind: [Advice]) -> Lis
       }
     } else if whole is some(period) {
       for reason in interruptions(readings[position], period) {
+        invariant is_heeded(advice, layout, readings)
+
         advice.push(advise(layout, position, reason, crossing.parts(), _ => true))
       }
     }
@@ -91,6 +100,8 @@ pub fn weak_counters(layout: Layout, readings: [Series], blind: [Advice]) -> Lis
 // Among the connections that no counter tells apart at a split or a merge, a buffer of more than
 // ten times the smallest could hold what the others lose.
 fn outsized_buffers(layout: Layout, readings: [Series]) -> List<Advice> {
+  claim every each in result { each.reason is :merges_places }
+
   var advice = List<Advice>()
   for junction, node in layout.nodes {
     var missing = List<(Size, Size)>()
@@ -133,6 +144,8 @@ fn whole_period(readings: [Series]) -> Period? {
 }
 
 fn interruptions(series: Series, whole: Period) -> List<Reason> {
+  claim every reason in result { reason is :restarted(_) | :unread(_) }
+
   (before, after) = series.unread_ends(whole)
   var reasons = List<Reason>()
   if before is some(period) { reasons.push(:unread(period)) }

@@ -1,10 +1,13 @@
 // Checks the top rates in a description, and gives each to its counter's series.
 
 import ./allowances { Rate }
+import ./balance { is_possible }
 import ./description { Counter, TopRate }
 import ./layout { Layout }
 import ./problem { Problem }
-import ./series { Series }
+import ./report { Advice }
+import ./series { Series, agrees, bounds_hold, keeps }
+import ./story { Story }
 
 pub fn check_rates(layout: Layout, rates: [TopRate]) fails Problem {
   var rated = Set<Counter>()
@@ -18,8 +21,64 @@ pub fn check_rates(layout: Layout, rates: [TopRate]) fails Problem {
 
 // The rates have to have been checked.
 pub fn apply_rates(edit readings: List<Series>, layout: Layout, rates: [TopRate]) {
+  proved require readings.size == layout.counters.size,
+    every series in readings { series.rate is none }
+
+  claim readings.size == layout.counters.size and are_rated_by(readings, layout, rates)
+  claim every c, series in readings { series.points == (old readings)[c].points }
+
   for top in rates {
+    invariant readings.size == layout.counters.size and are_rated_by(readings, layout, rates)
+    invariant every c, series in readings { series.points == (old readings)[c].points }
+
     position = layout.position_of(top.counter) else panic("the pipeline has the counter")
     readings[position].limit_to(Rate { items: top.items, per: top.per, burst: top.burst })
+  }
+}
+
+// Whether each rate that's used was given for that counter.
+pub spec fn are_rated_by(readings: [Series], layout: Layout, rates: [TopRate]) -> Bool {
+  every c, series in readings {
+    if series.rate is some(rate) {
+      c < layout.counters.size
+        and any top in rates { top.counter == layout.counters[c] and is_same(top, rate) }
+    }
+  }
+}
+
+spec fn is_same(top: TopRate, rate: Rate) -> Bool {
+  top.items == rate.items and top.per == rate.per and top.burst == rate.burst
+}
+
+// Whether each rate that's advised as too low is one that isn't used.
+pub spec fn is_heeded(advice: [Advice], layout: Layout, readings: [Series]) -> Bool {
+  every each in advice {
+    if each.reason is :rate_too_low(_, _) {
+      every c, series in readings {
+        if layout.counters.get(c) == each.counter { series.rate is none }
+      }
+    }
+  }
+}
+
+pub proof fn kept_rates_bound_the_traffic(
+  story: Story,
+  layout: Layout,
+  readings: [Series],
+  rates: [TopRate],
+  advice: [Advice],
+) {
+  require readings.size == layout.counters.size, are_rated_by(readings, layout, rates)
+  require every c, series in readings { agrees(series.points, story.history(layout.counters[c])) }
+  require story.keeps_rates(rates, advice), is_heeded(advice, layout, readings)
+
+  claim is_possible(layout.traffic(story), readings, story.period)
+
+  prove every c, series in readings {
+    series.during(story.period).allows(story.items(layout.counters[c]))
+  } by {
+    history = story.history(layout.counters[c])
+    prove if series.rate is some(rate) { keeps(history, rate) }
+    bounds_hold(series, history, story.period)
   }
 }

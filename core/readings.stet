@@ -5,7 +5,7 @@ part readings_proof
 import ./description { Counter, Reading }
 import ./layout { Layout }
 import ./problem { Problem }
-import ./series { Count, Sample, Series, bounds_hold, could_step, passed, records }
+import ./series { Count, Point, Sample, Series, agrees, could_step, passed, records, records_agree }
 import ./story { Story, are_successive, keeper, looks_back_on, shows_restart }
 
 // A counter was marked or had fallen `at` a reading, and so restarted at some time after the one
@@ -18,7 +18,8 @@ pub fn to_series(layout: Layout, readings: [Reading], outlasting: [Counter] = []
   claim if succeeds { result.size == layout.counters.size }
   claim if succeeds {
     every c, series in result {
-      bounds_every_story(series, layout.counters[c], readings, outlasting)
+      series.rate is none
+        and agrees_with_every_story(series.points, layout.counters[c], readings, outlasting)
     }
   }
 
@@ -34,7 +35,7 @@ pub fn to_series(layout: Layout, readings: [Reading], outlasting: [Counter] = []
     if not outlasts.has(counter) { allow_for_restarts(edit doubted, signs) }
     one = Series.of(doubted) else fail :total_too_large(counter)
     proof signs_are_found(layout, readings, samples, keeper(counter), signs)
-    proof series_bounds_every_story(
+    proof series_agrees_with_every_story(
       one,
       samples[position],
       doubted,

@@ -1,18 +1,16 @@
-// Proves that each series bounds its counter's traffic in every story that fits the user's
+// Proves that each series agrees with its counter's traffic in every story that fits the user's
 // readings.
 
 part of readings
 
-pub spec fn bounds_every_story(
-  series: Series,
+pub spec fn agrees_with_every_story(
+  points: [Point],
   counter: Counter,
   readings: [Reading],
   outlasting: [Counter],
 ) -> Bool {
   every story: Story {
-    if story.fits_readings(readings, outlasting) {
-      series.during(story.period).allows(story.items(counter))
-    }
+    if story.fits_readings(readings, outlasting) { agrees(points, story.history(counter)) }
   }
 }
 
@@ -121,7 +119,7 @@ proof fn signs_are_found(
   claim has_signs_of(stage, signs, readings)
 }
 
-proof fn series_bounds_every_story(
+proof fn series_agrees_with_every_story(
   series: Series,
   samples: [Sample],
   doubted: [Sample],
@@ -136,12 +134,10 @@ proof fn series_bounds_every_story(
   require outlasting.has(counter) or every sign in signs { is_doubted(doubted, sign) }
   require records(series.points, doubted)
 
-  claim bounds_every_story(series, counter, readings, outlasting)
+  claim agrees_with_every_story(series.points, counter, readings, outlasting)
 
   prove every story: Story {
-    if story.fits_readings(readings, outlasting) {
-      series.during(story.period).allows(story.items(counter))
-    }
+    if story.fits_readings(readings, outlasting) { agrees(series.points, story.history(counter)) }
   } by {
     prove every i in 1..doubted.size {
       could_step(
@@ -153,7 +149,7 @@ proof fn series_bounds_every_story(
       step_fits(story, samples, doubted, i, signs, counter, readings, outlasting)
     }
 
-    bounds_hold(series, doubted, story.history(counter), story.period)
+    records_agree(series.points, doubted, story.history(counter))
   }
 }
 

@@ -2,7 +2,7 @@
 
 part series_proof, series_rated
 
-import ./allowances { Rate, Step }
+import ./allowances { Rate, Step, parts_allow_as_much }
 
 pub type Count = Int where it >= 0
 
@@ -51,7 +51,7 @@ pub type Series {
   // The counter's top rate, if it's used. `ceilings` is then the most traffic that can have passed
   // from the first reading to each one.
   pub readonly rate: Rate? = none,
-  ceilings: List<i128> = [],
+  ceilings: List<Ceiling> = [],
 
   // The period that shows the counter's top rate to be too low, if one does.
   pub readonly excess: Period? = none,
@@ -63,6 +63,9 @@ pub type Series {
         and @points[i].breaks <= @points[j].breaks
     }
   }
+  // A rate that the readings contradict is never used.
+  claim if @rate is some(rate) { @excess is none and is_within(@points, rate) }
+  claim if @rate is some(rate) { are_ceilings(@ceilings, @points, rate) }
 
 // The traffic between two readings in a row.
 fn step(before: Sample, after: Sample) -> Bounds {
@@ -79,7 +82,7 @@ fn step(before: Sample, after: Sample) -> Bounds {
 pub fn Series.of(samples: [Sample]) -> Series? {
   require every i in 1..samples.size { samples[i - 1].at < samples[i].at }
 
-  claim if result is some(series) { records(series.points, samples) }
+  claim if result is some(series) { records(series.points, samples) and series.rate is none }
 
   var points = List<Point>(), counted: Count = 0, breaks: Count = 0
   for i, sample in samples {

@@ -41,27 +41,71 @@ spec fn spans(first: Point, last: Point, items: Int) -> Bool {
   known <= items and if first.breaks == last.breaks { known == items }
 }
 
-pub proof fn bounds_hold(series: Series, samples: [Sample], history: [Moment], period: Period) {
-  require records(series.points, samples), could_read(history, samples)
+// Whether each step's traffic is what the points say.
+pub spec fn agrees(points: [Point], history: [Moment]) -> Bool {
+  every i in 1..points.size {
+    spans(points[i - 1], points[i], passed(history, points[i - 1].at, points[i].at))
+  }
+}
+
+pub spec fn keeps(history: [Moment], rate: Rate) -> Bool {
+  every period: Period {
+    passed(history, period.from, period.to) <= rate.allowance(period.to - period.from)
+  }
+}
+
+pub spec fn Series.fits(self, history: [Moment]) -> Bool {
+  agrees(@points, history) and if @rate is some(rate) { keeps(history, rate) }
+}
+
+// Whether the known traffic between any two readings is within its allowance.
+pub spec fn is_within(points: [Point], rate: Rate) -> Bool {
+  every j in 0..points.size {
+    every i in 0..j {
+      points[j].counted - points[i].counted <= rate.allowance(points[j].at - points[i].at)
+    }
+  }
+}
+
+spec fn are_ceilings(ceilings: [Ceiling], points: [Point], rate: Rate) -> Bool {
+  ceilings.size == points.size and every i in 1..points.size {
+    ceilings[i] - ceilings[i - 1]
+      == if points[i - 1].breaks == points[i].breaks {
+        points[i].counted - points[i - 1].counted
+      } else {
+        rate.allowance(points[i].at - points[i - 1].at)
+      }
+  }
+}
+
+pub proof fn records_agree(points: [Point], samples: [Sample], history: [Moment]) {
+  require records(points, samples), could_read(history, samples)
+
+  claim agrees(points, history)
+}
+
+pub proof fn bounds_hold(series: Series, history: [Moment], period: Period) {
+  require series.fits(history)
 
   claim series.during(period).allows(passed(history, period.from, period.to))
 
-  least_holds(series, samples, history, period)
-  most_holds(series, samples, history, period)
+  least_holds(series, history, period)
+  most_holds(series, history, period)
+  if series.rate is some(rate) { rated_bounds_hold(series, rate, history, period) }
 }
 
-proof fn least_holds(series: Series, samples: [Sample], history: [Moment], period: Period) {
-  require records(series.points, samples), could_read(history, samples)
+proof fn least_holds(series: Series, history: [Moment], period: Period) {
+  require agrees(series.points, history)
 
   claim series.least_during(period) <= passed(history, period.from, period.to)
 
   first = series.points.partition_point(point => point.at < period.from)
   last = series.points.partition_point(point => point.at <= period.to) - 1
-  if first < last { steps_add_up(series, samples, history, first, last) }
+  if first < last { steps_add_up(series, history, first, last) }
 }
 
-proof fn most_holds(series: Series, samples: [Sample], history: [Moment], period: Period) {
-  require records(series.points, samples), could_read(history, samples)
+proof fn most_holds(series: Series, history: [Moment], period: Period) {
+  require agrees(series.points, history)
 
   claim if series.most_during(period) is some(most) {
     passed(history, period.from, period.to) <= most
@@ -69,20 +113,126 @@ proof fn most_holds(series: Series, samples: [Sample], history: [Moment], period
 
   first = series.points.partition_point(point => point.at <= period.from) - 1
   last = series.points.partition_point(point => point.at < period.to)
-  if 0 <= first and last < series.points.size {
-    steps_add_up(series, samples, history, first, last)
+  if 0 <= first and last < series.points.size { steps_add_up(series, history, first, last) }
+}
+
+proof fn steps_add_up(series: Series, history: [Moment], first: Int, last: Int) {
+  require agrees(series.points, history), 0 <= first <= last < series.points.size
+
+  spec points = series.points
+
+  claim spans(points[first], points[last], passed(history, points[first].at, points[last].at))
+
+  if first < last {
+    steps_add_up(series, history, first, last - 1)
+    traffic_adds_up(history, points[first].at, points[last - 1].at, points[last].at)
   }
 }
 
-proof fn steps_add_up(series: Series, samples: [Sample], history: [Moment], first: Int, last: Int) {
-  require records(series.points, samples), could_read(history, samples)
-  require 0 <= first <= last < samples.size
+proof fn traffic_adds_up(history: [Moment], from: Moment, middle: Moment, to: Moment) {
+  require from <= middle <= to
 
-  claim spans(
-    series.points[first],
-    series.points[last],
-    passed(history, samples[first].at, samples[last].at),
-  )
+  claim passed(history, from, to) == passed(history, from, middle) + passed(history, middle, to)
+}
 
-  if first < last { steps_add_up(series, samples, history, first, last - 1) }
+proof fn rated_bounds_hold(series: Series, rate: Rate, history: [Moment], period: Period) {
+  require series.fits(history), series.rate == rate
+
+  claim if series.rated_during(rate, period) is some(bounds) {
+    bounds.allows(passed(history, period.from, period.to))
+  }
+
+  points = series.points
+  first = points.partition_point(point => point.at < period.from)
+  last = points.partition_point(point => point.at <= period.to) - 1
+  if first <= last {
+    part_holds(series, rate, history, first, period.from, points[first].at)
+    steps_add_up(series, history, first, last)
+    ceilings_hold(series, rate, history, first, last)
+    part_holds(series, rate, history, last + 1, points[last].at, period.to)
+    traffic_adds_up(history, period.from, points[first].at, period.to)
+    traffic_adds_up(history, points[first].at, points[last].at, period.to)
+  }
+}
+
+// The time is a part of step `i`, at either end of it.
+proof fn part_holds(
+  series: Series,
+  rate: Rate,
+  history: [Moment],
+  i: Size,
+  from: Moment,
+  to: Moment,
+) {
+  spec points = series.points
+
+  require agrees(points, history), keeps(history, rate), i <= points.size, from <= to
+  require if 0 < i < points.size {
+    points[i - 1].at <= from
+      and to <= points[i].at
+      and (points[i - 1].at == from or to == points[i].at)
+  }
+
+  claim series.step_at(i).least(rate, to - from) <= passed(history, from, to)
+  claim passed(history, from, to) <= series.step_at(i).most(rate, to - from)
+
+  is_allowed(history, rate, from, to)
+  if 0 < i < points.size {
+    is_allowed(history, rate, points[i - 1].at, from)
+    is_allowed(history, rate, to, points[i].at)
+    traffic_adds_up(history, points[i - 1].at, from, points[i].at)
+    traffic_adds_up(history, from, to, points[i].at)
+  }
+}
+
+proof fn is_allowed(history: [Moment], rate: Rate, from: Moment, to: Moment) {
+  require keeps(history, rate)
+
+  claim passed(history, from, to) <= rate.allowance(to - from)
+
+  if from < to {
+    period = Period { from, to }
+    prove passed(history, period.from, period.to) <= rate.allowance(period.to - period.from)
+  }
+}
+
+proof fn ceilings_hold(series: Series, rate: Rate, history: [Moment], first: Int, last: Int) {
+  require series.fits(history), series.rate == rate, 0 <= first <= last < series.points.size
+
+  spec points = series.points
+
+  claim passed(history, points[first].at, points[last].at)
+    <= series.ceilings[last] - series.ceilings[first]
+
+  if first < last {
+    ceilings_hold(series, rate, history, first, last - 1)
+    is_allowed(history, rate, points[last - 1].at, points[last].at)
+    traffic_adds_up(history, points[first].at, points[last - 1].at, points[last].at)
+  }
+}
+
+// These two say why a lower bound is never above an upper one, if the rate isn't contradicted.
+proof fn part_is_consistent(series: Series, rate: Rate, i: Size, part: Duration) {
+  require series.rate == rate, i <= series.points.size, part >= 0s
+  require if 0 < i < series.points.size { part <= series.step_at(i).length }
+
+  claim series.step_at(i).least(rate, part) <= series.step_at(i).most(rate, part)
+
+  if 0 < i < series.points.size { parts_allow_as_much(rate, series.step_at(i).length, part) }
+}
+
+proof fn ceilings_cover_the_counts(series: Series, rate: Rate, first: Int, last: Int) {
+  require series.rate == rate, 0 <= first <= last < series.points.size
+
+  claim series.points[last].counted - series.points[first].counted
+    <= series.ceilings[last] - series.ceilings[first]
+
+  if first < last { ceilings_cover_the_counts(series, rate, first, last - 1) }
+}
+
+proof fn excess_is_a_lead(first: Point, last: Point, rate: Rate) {
+  require first.at < last.at
+
+  claim exceeds(first, last, rate)
+    == (lead(last, rate) - lead(first, rate) >= (rate.burst + 1) * rate.per.micros())
 }

@@ -2,15 +2,26 @@
 
 part of series
 
+// Even the fastest rate comes to less than this over all time.
+type Ceiling = i128 where 0 <= it <= 1 << 125
+
 // Takes the rate on trust, unless the readings contradict it. It adds nothing to a missing counter.
 pub fn Series.limit_to(edit self, rate: Rate) {
+  require @rate is none
+
+  claim @points == old @points
+  claim @rate == if @points.size >= 2 and is_within(@points, rate) { some(rate) } else { none }
+
   if not @is_counted() { return }
   @excess = first_excess(@points, rate)
   if @excess is not none { return }
 
-  var ceilings: List<i128> = [0]
+  var ceilings: List<Ceiling> = [0]
   for i in 1..@points.size {
-    ceilings.push(ceilings[i - 1] + @step_at(i).most(rate, @points[i].at - @points[i - 1].at))
+    invariant are_ceilings(ceilings, @points[..i], rate)
+
+    step = @step_at(i)
+    ceilings.push(Ceiling(ceilings[i - 1] + step.most(rate, step.length)))
   }
 
   @ceilings = ceilings
@@ -21,11 +32,19 @@ pub fn Series.limit_to(edit self, rate: Rate) {
 // side. Returns none if it has no reading, even at its start. The search for periods relies on
 // that: with a reading in between, what a start adds doesn't depend on the end.
 fn Series.rated_during(self, rate: Rate, period: Period) -> Bounds? {
+  proved require @rate == rate
+
+  claim never panics
+  claim if result is some(bounds) { bounds.at_least <= (bounds.at_most else bounds.at_least) }
+
   first = @points.partition_point(point => point.at < period.from)
   last = @points.partition_point(point => point.at <= period.to) - 1
   if first > last { return none }
 
   (head, tail) = (@points[first].at - period.from, period.to - @points[last].at)
+  proof part_is_consistent(self, rate, first, head)
+  proof part_is_consistent(self, rate, last + 1, tail)
+  proof ceilings_cover_the_counts(self, rate, first, last)
   least = @step_at(first).least(rate, head)
     + (@points[last].counted - @points[first].counted)
     + @step_at(last + 1).least(rate, tail)
@@ -50,10 +69,27 @@ pub fn Series.step_at(self, i: Size) -> Step {
 // Of the periods between two readings that had more than their allowance, the one that ends first,
 // and the shortest of those.
 fn first_excess(points: [Point], rate: Rate) -> Period? {
+  proved require not points.is_empty()
+  proved require every j in 0..points.size {
+    every i in 0..j { points[i].at < points[j].at }
+  }
+
+  claim (result is none) == is_within(points, rate)
+
   // If any start shows an excess, so does the one at which the counter was furthest behind the
   // rate.
   var behind = 0
   for end in 1..points.size {
+    invariant behind < end and is_within(points[..end], rate)
+    invariant every i in 0..end { lead(points[behind], rate) <= lead(points[i], rate) }
+
+    prove every i in 0..end {
+      if exceeds(points[i], points[end], rate) { exceeds(points[behind], points[end], rate) }
+    } by {
+      excess_is_a_lead(points[i], points[end], rate)
+      excess_is_a_lead(points[behind], points[end], rate)
+    }
+
     if exceeds(points[behind], points[end], rate) {
       start = points[..end].last_where(point => exceeds(point, points[end], rate))
       return Period { from: start?.at else panic("one start does"), to: points[end].at }

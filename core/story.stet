@@ -1,8 +1,8 @@
 // The words of the package's main claim: what may really have happened in a pipeline. Nothing here
 // runs, and it calls none of the code that it judges.
 
-import ./description { Connection, Counter, Place, Reading, Site, Stage }
-import ./report { Fault, Finding }
+import ./description { Connection, Counter, Place, Reading, Site, Stage, TopRate }
+import ./report { Advice, Fault, Finding }
 import ./series { Period, passed }
 
 // One item that was lost or duplicated. In a stage, it's either an input or an output.
@@ -105,6 +105,22 @@ pub spec fn Story.fits_step(
   }
 
   ran_on or (may_have_restarted and after.value <= items)
+}
+
+// Whether each counter kept its top rate, unless that was advised as too low.
+pub spec fn Story.keeps_rates(self, rates: [TopRate], advice: [Advice]) -> Bool {
+  every rate in rates {
+    @keeps_rate(rate) or any each in advice {
+      each.counter == rate.counter and each.reason is :rate_too_low(_, _)
+    }
+  }
+}
+
+pub spec fn Story.keeps_rate(self, rate: TopRate) -> Bool {
+  rate.per > 0s and every period: Period {
+    passed(@history(rate.counter), period.from, period.to)
+      <= rate.burst + (rate.items * (period.to - period.from).micros()).ceil_div(rate.per.micros())
+  }
 }
 
 pub spec fn are_successive(before: Reading, after: Reading, readings: [Reading]) -> Bool {

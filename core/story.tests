@@ -34,3 +34,19 @@ test "what really happens in a pipeline is a story that fits" {
   stories = List.filled_by(30, seed => simulated(u8(seed)).1)
   expect stories.count(story => story.mishaps.any(each => each.is_output)) >= 5
 }
+
+// The drawn rates are kept from one whole second to another. A second's items all pass at its end,
+// so it takes a larger burst to keep them in every period.
+fn rated(seed: u8) -> (List<TopRate>, Story) {
+  tested claim result.1.keeps_rates(result.0, [])
+
+  world = run(seed, Setup { faults: [], has_rates: true })
+  rates = world.rates.map(rate => TopRate { ..rate, burst: rate.burst + rate.items })
+  (rates, story_of(world, Period { from: Moment.epoch(), to: Moment.from_seconds(1) }))
+}
+
+test "what really happens in a pipeline keeps the rates that were drawn for it" {
+  set_max_claim_steps(200_000_000)
+
+  expect List.filled_by(10, seed => rated(u8(seed)).0.size).sum() >= 10
+}
