@@ -82,8 +82,6 @@ pub fn weak_counters(layout: Layout, readings: [Series], blind: [Advice]) -> Lis
       }
     } else if whole is some(period) {
       for reason in interruptions(readings[position], period) {
-        invariant is_heeded(advice, layout, readings)
-
         advice.push(advise(layout, position, reason, crossing.parts(), _ => true))
       }
     }

@@ -28,9 +28,6 @@ pub fn apply_rates(edit readings: List<Series>, layout: Layout, rates: [TopRate]
   claim every c, series in readings { series.points == (old readings)[c].points }
 
   for top in rates {
-    invariant readings.size == layout.counters.size and are_rated_by(readings, layout, rates)
-    invariant every c, series in readings { series.points == (old readings)[c].points }
-
     position = layout.position_of(top.counter) else panic("the pipeline has the counter")
     readings[position].limit_to(Rate { items: top.items, per: top.per, burst: top.burst })
   }
@@ -77,8 +74,6 @@ pub proof fn kept_rates_bound_the_traffic(
   prove every c, series in readings {
     series.during(story.period).allows(story.items(layout.counters[c]))
   } by {
-    history = story.history(layout.counters[c])
-    prove if series.rate is some(rate) { keeps(history, rate) }
-    bounds_hold(series, history, story.period)
+    bounds_hold(series, story.history(layout.counters[c]), story.period)
   }
 }

@@ -5,7 +5,7 @@ part readings_proof
 import ./description { Counter, Reading }
 import ./layout { Layout }
 import ./problem { Problem }
-import ./series { Count, Point, Sample, Series, agrees, could_step, passed, records, records_agree }
+import ./series { Count, Point, Sample, Series, agrees, could_step, passed, records }
 import ./story { Story, are_successive, keeper, looks_back_on, shows_restart }
 
 // A counter was marked or had fallen `at` a reading, and so restarted at some time after the one

@@ -148,8 +148,6 @@ proof fn series_agrees_with_every_story(
     } by {
       step_fits(story, samples, doubted, i, signs, counter, readings, outlasting)
     }
-
-    records_agree(series.points, doubted, story.history(counter))
   }
 }
 

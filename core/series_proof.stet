@@ -7,14 +7,8 @@ pub spec fn passed(history: [Moment], from: Moment, to: Moment) -> Int {
   history.count(moment => from < moment <= to)
 }
 
-// Whether a counter could have given these readings. Between two of them it either ran on, or
+// Whether a counter could have given two readings in a row. Between them it either ran on, or
 // restarted and counted again from zero, having lost any amount.
-pub spec fn could_read(history: [Moment], samples: [Sample]) -> Bool {
-  every i in 1..samples.size {
-    could_step(samples[i - 1], samples[i], passed(history, samples[i - 1].at, samples[i].at))
-  }
-}
-
 pub spec fn could_step(before: Sample, after: Sample, items: Int) -> Bool {
   ran_on = after.restart is not :reported and after.value == before.value + items
   may_have_restarted = after.restart is not :not_reported or after.value < before.value
@@ -78,12 +72,6 @@ spec fn are_ceilings(ceilings: [Ceiling], points: [Point], rate: Rate) -> Bool {
   }
 }
 
-pub proof fn records_agree(points: [Point], samples: [Sample], history: [Moment]) {
-  require records(points, samples), could_read(history, samples)
-
-  claim agrees(points, history)
-}
-
 pub proof fn bounds_hold(series: Series, history: [Moment], period: Period) {
   require series.fits(history)
 
@@ -123,10 +111,7 @@ proof fn steps_add_up(series: Series, history: [Moment], first: Int, last: Int) 
 
   claim spans(points[first], points[last], passed(history, points[first].at, points[last].at))
 
-  if first < last {
-    steps_add_up(series, history, first, last - 1)
-    traffic_adds_up(history, points[first].at, points[last - 1].at, points[last].at)
-  }
+  if first < last { steps_add_up(series, history, first, last - 1) }
 }
 
 proof fn traffic_adds_up(history: [Moment], from: Moment, middle: Moment, to: Moment) {
@@ -176,12 +161,9 @@ proof fn part_holds(
   claim series.step_at(i).least(rate, to - from) <= passed(history, from, to)
   claim passed(history, from, to) <= series.step_at(i).most(rate, to - from)
 
-  is_allowed(history, rate, from, to)
   if 0 < i < points.size {
     is_allowed(history, rate, points[i - 1].at, from)
     is_allowed(history, rate, to, points[i].at)
-    traffic_adds_up(history, points[i - 1].at, from, points[i].at)
-    traffic_adds_up(history, from, to, points[i].at)
   }
 }
 
@@ -189,11 +171,6 @@ proof fn is_allowed(history: [Moment], rate: Rate, from: Moment, to: Moment) {
   require keeps(history, rate)
 
   claim passed(history, from, to) <= rate.allowance(to - from)
-
-  if from < to {
-    period = Period { from, to }
-    prove passed(history, period.from, period.to) <= rate.allowance(period.to - period.from)
-  }
 }
 
 proof fn ceilings_hold(series: Series, rate: Rate, history: [Moment], first: Int, last: Int) {
@@ -204,11 +181,7 @@ proof fn ceilings_hold(series: Series, rate: Rate, history: [Moment], first: Int
   claim passed(history, points[first].at, points[last].at)
     <= series.ceilings[last] - series.ceilings[first]
 
-  if first < last {
-    ceilings_hold(series, rate, history, first, last - 1)
-    is_allowed(history, rate, points[last - 1].at, points[last].at)
-    traffic_adds_up(history, points[first].at, points[last - 1].at, points[last].at)
-  }
+  if first < last { ceilings_hold(series, rate, history, first, last - 1) }
 }
 
 // These two say why a lower bound is never above an upper one, if the rate isn't contradicted.

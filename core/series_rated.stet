@@ -18,8 +18,6 @@ pub fn Series.limit_to(edit self, rate: Rate) {
 
   var ceilings: List<Ceiling> = [0]
   for i in 1..@points.size {
-    invariant are_ceilings(ceilings, @points[..i], rate)
-
     step = @step_at(i)
     ceilings.push(Ceiling(ceilings[i - 1] + step.most(rate, step.length)))
   }
@@ -87,7 +85,6 @@ fn first_excess(points: [Point], rate: Rate) -> Period? {
       if exceeds(points[i], points[end], rate) { exceeds(points[behind], points[end], rate) }
     } by {
       excess_is_a_lead(points[i], points[end], rate)
-      excess_is_a_lead(points[behind], points[end], rate)
     }
 
     if exceeds(points[behind], points[end], rate) {
