@@ -38,27 +38,22 @@ pub fn short_periods(balance: Balance, readings: [Series]) -> ShortPeriods {
   }
 
   moments = reading_moments(balance.terms, readings)
-  var rated = rated_terms(balance.terms, readings, moments)
+  rated = rated_terms(balance.terms, readings, moments)
   if not rated.is_empty() and holds_with_even_flow(balance, readings, moments) {
     return ShortPeriods {}
   }
 
   changes = changes_in_order(balance.terms, readings, moments)
   var search = Search { moments, capacity: balance.capacity, scores: Scores(moments.size) }
-  var applied = 0
-  for end in 0..moments.size {
-    before = applied
-    while changes.get(applied) is some(change) and change.due == end {
+  if rated.is_empty() {
+    for i, change in changes {
       search.apply(change)
-      applied += 1
+      if changes.get(i + 1)?.due != change.due {
+        search.try_end(change.due, search.scores.last_above(balance.capacity))
+      }
     }
-
-    if not rated.is_empty() {
-      too_late = search.follow(edit rated, end)
-      search.try_end(end, search.scores.last_above_before(balance.capacity, too_late))
-    } else if applied > before {
-      search.try_end(end, search.scores.last_above(balance.capacity))
-    }
+  } else {
+    search.try_every_end(changes, rated)
   }
 
   grown = search.found.map(found => Period { from: moments[found.start], to: moments[found.end] })
@@ -138,7 +133,7 @@ fn Search.apply(edit self, change: Change) {
 fn Search.excess(self, start: Size) -> i128 { @scores.get(start) - @capacity }
 
 // `latest` is the last start whose score is above the capacity.
-fn Search.try_end(edit self, end: Size, latest: Size?) {
+inline fn Search.try_end(edit self, end: Size, latest: Size?) {
   if latest is some(start)
       and start >= @first_start
       and @shortest.last_items(1).all(last => last.from < @moments[start]) {
@@ -150,7 +145,7 @@ fn Search.try_end(edit self, end: Size, latest: Size?) {
     if not @extend_last(start, end, @excess(start)) {
       @found.push(@grown_back(start, end, earliest))
     }
-  } else if end > 0 {
+  } else {
     _ = @extend_last(end - 1, end, 1)
   }
 }

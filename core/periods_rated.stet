@@ -56,6 +56,22 @@ fn RatedTerm.unrated_amount(self) -> i128 {
 
 fn RatedTerm.is_idle(self) -> Bool { @step.is_exact and @step.known == 0 }
 
+// The `changes` are those of the counters that have no rates.
+fn Search.try_every_end(edit self, changes: [Change], take terms: List<RatedTerm>) {
+  var applied = 0
+  for end in 0..@moments.size {
+    while changes.get(applied) is some(change) and change.due == end {
+      @apply(change)
+      applied += 1
+    }
+
+    too_late = @follow(edit terms, end)
+    if end > 0 {
+      @try_end(end, @scores.last_above_before(@capacity, too_late))
+    }
+  }
+}
+
 // Moves each term on to `end`. Returns the first start from which a period would have an outflow
 // with no upper limit, for want of a reading.
 fn Search.follow(edit self, edit terms: List<RatedTerm>, end: Size) -> Size {
