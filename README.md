@@ -42,15 +42,46 @@ demo/main.stet has a larger example, with a broadcast, batches and a restart.
 | `Connection` | `from`, `to`, and a `buffer`, the most items that are ever on their way. Connections may fork, merge and loop, but a loop needs a stage before it and one after. A description is refused unless every stage is on a route from a stage with no connection into it to one with none out, as a lone stage is. |
 | `Reading` | A `counter`, its running `value` and when it was read, `at`. Set `restarted: true` if it began again from zero since its last reading. |
 | `Counter` | `:received(stage)`, `:emitted(stage)` or `:discarded(stage)`. To tell connections apart, also `:sent(from, to)` or `:delivered(from, to)`. Any of them may be left out. |
+| `TopRate` | Optionally, the fastest that a `counter` goes: `items` in each `per`, and a `burst`, which is 0 unless you give one. See below. |
 
 A restart of one counter, whether it's marked or the value falls, puts its stage's other counters in doubt at that time. If some keep their values when their stage restarts, say so with `Pipeline(stages, connections, outlasting: [:emitted("parse")])`. Another counter's restart then never puts those in doubt.
 
 `Pipeline(…)` and `reconcile` fail with a `Problem` that says what's wrong with their input.
 
+## Top rates
+If two stages are never read at the same instant, a whole step's traffic could lie between their readings, and hide a loss that large. A restart can hide any loss. Giving a counter's top rate narrows both.
+
+```stet
+import local/reconciler { Connection, Counter, Pipeline, Reading, Stage, TopRate }
+
+fn both(stage: Str, second: Int, value: Int) -> List<Reading> {
+  at = Moment.from_seconds(second)
+  [Counter.received(stage), :emitted(stage)].map(counter => Reading { counter, at, value })
+}
+
+fn main() {
+  pipeline = Pipeline(
+    ["a", "b"].map(name => Stage { name, buffer: 0, may_discard: false }),
+    [Connection { from: "a", to: "b", buffer: 500 }],
+    rates: [TopRate { counter: :received("b"), items: 2000, per: 1s, burst: 1000 }],
+  )
+  readings = both("a", 0, 0) + both("a", 60, 60_000) + both("b", 1, 0) + both("b", 61, 55_000)
+  Console.print("{pipeline.reconcile(readings)}")
+}
+```
+```
+Lost 1500 to 8500 in [a -> b] between 1970-01-01T00:00:00.000Z and 1970-01-01T00:01:00.000Z.
+```
+A counter's *allowance* for a length of time is its burst plus what its rate comes to in that time, rounded up. You promise that no period has more traffic than that, restarts or not. So a counter that's updated in lumps needs a burst, at least as large as a lump. A rate says nothing of any other counter, and one with fewer than two readings is still missing.
+
+The allowance bounds a counter's traffic in part of a step between readings, in a step with a restart, and before its first reading or after its last. The rate isn't used for a period that has none of the counter's readings in it, at its start or at its end.
+
+If the known traffic between any two of a counter's readings is more than the allowance, its rate isn't used anywhere in that report, and the advice says so once, as `:rate_too_low(period, items)`. A rate that the readings don't contradict is taken on trust, so one that's too low can still cause a false finding.
+
 ## What you get
 A `Report` prints as above, and has these fields (core/report.stet):
-- `findings`: each has a `fault` (`:loss` or `:duplication`), `places`, a `period`, and the bounds `at_least` and `at_most`. `at_most` is none if a restart or a missing counter leaves it open. `evidence` has the counters' traffic, and `would_narrow` the counters that could place it more closely. At a broadcast's exit, `branches` and the text say which branches it counts. Findings that overlap may count the same items, so don't add them up.
-- `advice`: counters that are missing, restarted, started late, stopped early or had a gap of more than five times their usual step, with the places that they affect. It says where a loss or a duplication can't be seen at all, though for a broadcast on a loop it may only ask for `emitted`.
+- `findings`: each has a `fault` (`:loss` or `:duplication`), `places`, a `period`, and the bounds `at_least` and `at_most`. `at_most` is none if a missing counter leaves it open, or a restart that no top rate bounds. `evidence` has the counters' traffic, and `would_narrow` the counters that could place it more closely. At a broadcast's exit, `branches` and the text say which branches it counts. Findings that overlap may count the same items, so don't add them up.
+- `advice`: counters that are missing, restarted, started late, stopped early, had a gap of more than five times their usual step or outran their top rates, with the places that they affect. It says where a loss or a duplication can't be seen at all, though for a broadcast on a loop it may only ask for `emitted`.
 - `is_exhaustive`: whether every connected group was tested. Single places, the whole pipeline and each connection at a merge or a split (below) always are, and then others until `reconcile`'s `max_work` is spent. Places with no counter between them count as one here, except for a broadcast and its branches.
 
 ## One leak, one finding
@@ -72,8 +103,11 @@ A large buffer can still hold what's lost beside it at a split, or duplicated be
 ## Speed
 With a day of readings a minute apart, a chain of 30 stages takes about 4 s and is tested exhaustively. A pool of 100 workers takes about 13 s and isn't. With `max_work: 0`, either takes under a second. bench/main.stet measures these.
 
+With every counter rated, the same groups are tested. The chain then takes about 10 s and the pool about 11 s, and with `max_work: 0` either still takes under a second. That's for steady traffic with one leak, where most groups are seen at once to show nothing. Any other group is searched at a cost that grows with the square of the number of rated counters around it. If every group has to be, as with very uneven traffic, the two take about 20 s and 4 minutes, so lower `max_work` for a wide pipeline.
+
 ## What it takes on trust
 - The buffer limits hold, and the readings' times come from one clock. If the clocks differ, add the traffic of that difference to the buffers.
+- A top rate that the readings don't contradict is kept, in every period.
 - Items come in only at stages with no connection into them. Discards aside, they leave only from stages with none out. Any other traffic from or to the outside needs such a stage of its own too. Leaving that out isn't detected, and the traffic then looks like a fault.
 - A restart shows on at least one of its stage's counters, as a mark or as a fall. One that leaves no trace can look like a loss. An `outlasting` counter restarts only if it shows that itself.
 - A value that falls is a restart, and not a stale reading. A stale one can look like a fault as large as the counter's whole value.
@@ -81,7 +115,7 @@ With a day of readings a minute apart, a chain of 30 stages takes about 4 s and 
 An empty report doesn't show that nothing was lost. A loss can hide between readings, behind a duplication in the same place, or in a buffer, even that of a neighbor with no counter in between. A counter with an uncounted route around it may go unused, except to test its connection at a merge or a split.
 
 ## What's proved
-Every finding that `reconcile` returns is true, from your description and readings to its `places`, `period` and bounds (proved.stet). Take anything that could have happened: any traffic and restarts that could have given the readings, with every buffer within its limit. Then, for a loss:
+Every finding that `reconcile` returns is true, from your description and readings to its `places`, `period` and bounds (proved.stet). Take anything that could have happened: any traffic and restarts that could have given the readings, with every buffer within its limit, and every counter within its top rate, unless the report advises that rate as too low. Then, for a loss:
 - At least `at_least` items were lost in those places in that period, and that's 1 or more. The places take in a stage's entry or exit if they have all of its connections.
 - No more than `at_most` were lost in the places that are named, unless something was also duplicated there in that period. This leaves out a broadcast's exit, where a finding may be about only some of the branches.
 - The traffic of each counter in `evidence` was within the bounds that are given for it.
@@ -90,13 +124,16 @@ The same holds for a duplication. So no finding comes from reading counters at d
 
 These are proved too:
 - A finding's bounds, joined or not, are exactly those that the law of a tested group in its places, or of one connection at a merge or a split, gives for its period. That's proved of `find` in core/findings.stet, whose findings `reconcile` collects and sorts. Nothing proves that these are the tightest bounds, and at a fork or a merge they may not be.
-- A counter's bounds for a period are never negative.
+- A counter's bounds for a period are never negative, the lower is never above the upper, and working them out never panics, whatever its rate.
+- A counter's bounds use a rate only if the known traffic between every two of its readings is within the allowance.
 - Given a group's law, the upper bound for the time between two findings is no less than what was lost in it, unless something was also duplicated. Two rates are compared exactly, without overflow.
 
 The proofs are about calls that return, and an empty report would meet them. Overflow and indexes are checked at run time, and so is that each period which the search proposes does show a fault. If one didn't, `reconcile` would panic and not report it.
 
 ## What's only tested
-- That a fault which the counters show is reported there, at that time. A plain model tries every period of random regions, in pipelines that are simulated an item at a time, and with a burst during or beside a leak. The search for periods is also compared with trying every period, and the choice of groups with trying every group.
+- That a fault which the counters show is reported there, at that time. A plain model tries every period of random regions, in pipelines that are simulated an item at a time, and with a burst during or beside a leak. The search for periods is also compared with trying every period, and the choice of groups with trying every group. There's one known miss, in about 1 draw of 20,000: a leak's start or end is left to a finding inside it, which is then joined into one whose bounds don't cover that time.
+- That a counter's bounds are as tight as its top rate allows by NOTES.md, and that a fault which they show is reported. The plain models run with drawn rates as well as without.
+- That a rate which is too low is advised with the right period and traffic, and that the findings and the other advice are then just those without it.
 - That what one connection shows at a merge or a split is reported, whatever the other buffers. A plain model tries every period of each such connection. Its size, and that it isn't added where the whole shows as much, are tested on drawn hubs and steady leaks.
 - Which findings are joined, and which of a group's are left out. Each is compared with a plain model of its rules.
 - That a steady leak is one finding in its places. Leaks are drawn in pipelines with ratios, discards, splits, broadcasts and merges, but no loops, with uneven readings and moving buffers.
@@ -105,4 +142,4 @@ The proofs are about calls that return, and an empty report would meet them. Ove
 - That `evidence` has all the counters around a finding, its `branches`, `would_narrow`, and the advice. They're compared with a plain model in random pipelines.
 - That the order of the readings doesn't matter, that bad input is refused, including a loop with no way in or out, and that extreme input doesn't cause a panic.
 - That what really happens in the simulated pipelines is among what the proof says could have happened.
-- The report's text, and the example above, which test/readme.sh runs.
+- The report's text, and the examples above, which test/readme.sh runs.

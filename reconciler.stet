@@ -39,6 +39,7 @@ pub type Reason = report.Reason
 pub type Problem = problem.Problem
 
 // This is some seconds of work, and enough to test every group of a 30-stage chain over a day.
+// Top rates can make the same groups take many times as long.
 pub const default_max_work = 50_000_000
 
 // A description that has been checked. It can reconcile any number of sets of readings.

@@ -18,8 +18,9 @@ pub data Finding {
   // This is 1 or more, and holds whatever else went wrong.
   at_least: i128,
 
-  // This is none if a counter restarted or wasn't read. It's a bound on the net amount, since no
-  // counter can show a loss that a duplication in the same places and period made up for.
+  // This is none if a counter is missing, or restarted or wasn't read with no top rate to bound it.
+  // It's a bound on the net amount, since no counter can show a loss that a duplication in the same
+  // places and period made up for.
   at_most: i128?,
 
   // The traffic during the period at each counter that the finding rests on.

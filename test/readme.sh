@@ -15,8 +15,10 @@ cd "$work"
 stet new app tool empty
 cd app
 stet add "$package" local/reconciler
-block 1 > src/main.stet
-block 2 > ../expected
-test -s ../expected
-stet run > ../printed
-diff ../expected ../printed
+for program in 1 3; do
+  block "$program" > src/main.stet
+  block $((program + 1)) > ../expected
+  test -s ../expected
+  stet run > ../printed
+  diff ../expected ../printed
+done
