@@ -15,7 +15,7 @@ None.
 9. A restart that shows on any of its stage's counters never causes a false finding.
 10. Another connection's buffer, however large, never hides a loss that one connection at a merge shows alone. Nor does it hide such a duplication at a split.
 11. A top rate that the readings contradict is never relied on: the findings are just those that I'd get without it.
-12. A description with no top rates needs no word about them, and they change neither its report nor its speed.
+12. A description needn't mention top rates, and one that has none pays nothing for them, in its report or its speed.
 
 ## Other rules
 - A period is the time after its `from`, up to and including its `to`, and both are times of readings.
@@ -23,7 +23,7 @@ None.
 - A counter with only one reading counts as missing, whatever its top rate.
 - Discards are counted as they were received, before the stage's ratio applies. A broadcast counts each item as emitted once.
 - A stage with a connection into it receives nothing from outside, and one with a connection out of it emits nothing to outside.
-- A mark or a fall leaves no upper limit, except by a top rate, on all of its stage's counters for the time since that counter's previous reading, since the others may have restarted too. A mark on a counter's first reading does so for all the time before it. Counters that are described as outlasting restarts are spared, but their own marks and falls count like any other.
+- A mark or a fall removes the upper limit, other than a top rate's, from all of its stage's counters for the time since that counter's previous reading, since the others may have restarted too. A mark on a counter's first reading does so for all the time before it. Counters that are described as outlasting restarts are spared, but their own marks and falls count like any other.
 - A rated counter's traffic in a period is added up over its steps. In all or part of a step, it's at most the allowance for that part, and no more than the step's traffic where that's exact. It's at least the step's known traffic, less the allowances for the step's parts before and after the period, and never below 0. Before the first reading or after the last, it's from 0 to the allowance for that time. An upper bound of 2^63 or more is none.
 - Those bounds serve for findings, their sizes, `evidence` and `would_narrow`, joining and leaving out. The periods that are tried for a group begin and end at readings of the counters around it. A rate has no say in which groups are tested, or in the advice on restarts, gaps and missing counters.
 - A rate is too low if the known traffic between any two of its counter's readings is more than the allowance for that time. It's advised once, with the period that ends first, and the shortest of those.

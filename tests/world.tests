@@ -71,7 +71,8 @@ pub fn run(seed: Int, setup: Setup) -> World {
 }
 
 fn World.add_rates(edit self, edit rng: Rng) {
-  times = List.filled_by(last_second + 1, second => Moment.from_seconds(second))
+  // Items pass in the second up to the first readings too.
+  times = List.filled_by(last_second + 2, i => Moment.from_seconds(i - 1))
   for counter, meter in @meters {
     totals = times.map(time => (time, meter.passages.count(at => at <= time)))
     if draw_rate(edit rng, counter, totals) is some(rate) { @rates.push(rate) }
