@@ -113,9 +113,10 @@ pub fn Pipeline.reconcile(self, readings: [Reading], max_work: Size = default_ma
 
   var counts = to_series(@layout, readings, @outlasting)
   apply_rates(edit counts, @layout, @rates)
-  var found = List<Finding>(), blind = List<Advice>(), is_exhaustive = true
+  var findings = List<Finding>(), blind = List<Advice>(), is_exhaustive = true
+  var total_lost: i128 = 0, total_duplicated: i128 = 0
   for fault in Fault.all {
-    invariant every finding in found { is_true(finding, @layout, counts) }
+    invariant every finding in findings { is_true(finding, @layout, counts) }
     invariant every each in blind { each.reason is :hides(_) }
 
     nodes = node_balances(@layout, fault)
@@ -124,12 +125,18 @@ pub fn Pipeline.reconcile(self, readings: [Reading], max_work: Size = default_ma
     balances = cells.map(cell => cell.balance)
     choice = choose_groups(balances, max_work, group => work_of(group, balances, counts))
     lanes = lanes_of(@layout, nodes, cells, counts) else fail :ratios_too_large
-    found.append(find(@layout, counts, fault, cells, choice.groups, single_cells(nodes), lanes))
+    found = find(@layout, counts, fault, cells, choice.groups, single_cells(nodes), lanes)
+    match fault {
+      :loss => total_lost = found.total
+      :duplication => total_duplicated = found.total
+    }
+
+    findings.append(found.findings)
     blind.append(blind_spots(@layout, counts, fault, nodes, cells, lanes))
     if not choice.is_exhaustive { is_exhaustive = false }
   }
 
-  found.sort_by(finding => finding.period.from)
+  findings.sort_by(finding => finding.period.from)
   advice = blind + weak_counters(@layout, counts, blind)
   prove every story: Story {
     if story.fits_readings(readings, @outlasting) and story.keeps_rates(@rates, advice) {
@@ -139,5 +146,5 @@ pub fn Pipeline.reconcile(self, readings: [Reading], max_work: Size = default_ma
     kept_rates_bound_the_traffic(story, @layout, counts, @rates, advice)
   }
 
-  Report { findings: found, advice, is_exhaustive }
+  Report { findings, total_lost, total_duplicated, advice, is_exhaustive }
 }

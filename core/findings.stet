@@ -18,6 +18,10 @@ import ./problem { Problem }
 import ./report { Fault, Finding, Traffic }
 import ./series { Period, Series }
 import ./story { Story, is_among, is_broadcast_exit }
+import ./totals { Share, total_of }
+
+// The findings of one kind of fault, and the least that they come to in all.
+pub data Found { findings: List<Finding>, total: i128 }
 
 // The balances of the layout's nodes, turned so that this kind of fault looks like a loss.
 pub fn node_balances(layout: Layout, fault: Fault) -> List<Balance> {
@@ -55,18 +59,18 @@ pub fn find(
   groups: [Group],
   singles: [Cell],
   lanes: [Lane],
-) -> List<Finding> fails Problem {
+) -> Found fails Problem {
   proved require every cell in cells { is_law_of(cell.balance, cell.nodes, layout, fault) }
   proved require are_disjoint(cells), every group in groups { has_no_repeats(group) }
   proved require every cell in singles { is_law_of(cell.balance, cell.nodes, layout, fault) }
   proved require are_disjoint(singles), every lane in lanes { has_no_repeats(lane.nodes) }
 
   claim if succeeds {
-    every finding in result { is_true(finding, layout, readings) }
+    every finding in result.findings { is_true(finding, layout, readings) }
   }
 
   claim if succeeds {
-    every finding in result {
+    every finding in result.findings {
       finding.fault == fault
         and ((any group in groups { is_shortfall_of(group, finding, layout, readings, cells) })
           or any lane in lanes {
@@ -75,19 +79,22 @@ pub fn find(
     }
   }
 
-  var findings = List<Finding>()
+  var findings = List<Finding>(), shares = List<Share>()
   for incident in search(layout, readings, cells, groups, lanes) {
     (position, period) = (incident.law.position, incident.period)
-    finding = if position < groups.size {
-      finding_in(groups[position], period, layout, readings, fault, cells)
+    (group, parts) = if position < groups.size {
+      (groups[position][..], cells)
     } else {
-      finding_in(lanes[position - groups.size].nodes, period, layout, readings, fault, singles)
+      (lanes[position - groups.size].nodes[..], singles)
     }
 
-    findings.push(finding else panic("the search keeps only short periods"))
+    finding = finding_in(group, period, layout, readings, fault, parts)
+      else panic("the search keeps only short periods")
+    shares.push(Share { nodes: nodes_of(group, parts), period, items: finding.at_least })
+    findings.push(finding)
   }
 
-  findings
+  Found { findings, total: total_of(shares) }
 }
 
 // The search only proposes a group and a period. All that a finding says is worked out from those

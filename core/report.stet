@@ -53,6 +53,11 @@ pub data Report {
   // These are in order of time. Findings with places and times in common may count the same items.
   findings: List<Finding>,
 
+  // At least this many items were lost in all, and this many duplicated. Each adds up the lower
+  // bounds of its kind of findings, but of two that may count the same items, it has only one.
+  total_lost: i128,
+  total_duplicated: i128,
+
   // The counters that hide a kind of fault come first.
   advice: List<Advice>,
 

@@ -48,6 +48,20 @@ pub fn passes(name: Str, items: Int) -> List<Reading> {
   in_a_minute(:received(name), 0, items) + in_a_minute(:emitted(name), 0, items)
 }
 
+// A counter that was read each minute, beginning at the second `start`.
+pub fn each_minute(counter: Counter, values: [Int], start: Int = 0) -> List<Reading> {
+  List.filled_by(values.size, i => Reading {
+    counter,
+    at: Moment.from_seconds(start + 60 * i),
+    value: values[i],
+  })
+}
+
+// A stage whose two counters were read together, and agreed.
+pub fn both(name: Str, values: [Int], start: Int = 0) -> List<Reading> {
+  each_minute(:received(name), values, start) + each_minute(:emitted(name), values, start)
+}
+
 // Each finding in a line, such as "loss 5..9 at a, a -> b in 10..20".
 pub fn findings(report: Report) -> List<Text> {
   report.findings.map(finding => {

@@ -1,7 +1,7 @@
 // Examples of counters with top rates.
 
 import reconciler { Counter, Pipeline, Problem, Reading, TopRate, Traffic }
-import ./helpers { advice, connection, findings, in_a_minute, stage }
+import ./helpers { advice, both, connection, each_minute, findings, in_a_minute, stage }
 
 fn per_second(counter: Counter, items: Int, burst: Int = 0) -> TopRate {
   TopRate { counter, items, per: 1s, burst }
@@ -11,20 +11,6 @@ fn lone(rates: [TopRate]) -> Pipeline { Pipeline([stage("a")], [], rates: rates)
 
 fn a_to_b(rates: [TopRate]) -> Pipeline {
   Pipeline([stage("a"), stage("b")], [connection("a", "b", 500)], rates: rates)
-}
-
-// A counter that was read each minute, beginning at the second `start`.
-fn each_minute(counter: Counter, values: [Int], start: Int = 0) -> List<Reading> {
-  List.filled_by(values.size, i => Reading {
-    counter,
-    at: Moment.from_seconds(start + 60 * i),
-    value: values[i],
-  })
-}
-
-// A stage whose two counters were read together, and agreed.
-fn both(name: Str, values: [Int], start: Int = 0) -> List<Reading> {
-  each_minute(:received(name), values, start) + each_minute(:emitted(name), values, start)
 }
 
 // Stage a passes 60,000 in a minute, and b is read a second later.

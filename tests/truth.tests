@@ -1,7 +1,8 @@
 // Compares reports with what really happened in random pipelines.
 
 import random
-import reconciler { Fault, Period, Pipeline, Place }
+import reconciler { Fault, Finding, Period, Pipeline, Place, Report }
+import ./logbook { overlap }
 import ./world { Setup, World, last_second, run }
 
 fn happened(world: World, fault: Fault, places: [Place], period: Period) -> Int {
@@ -16,8 +17,8 @@ fn opposite(fault: Fault) -> Fault {
 
 // Returns the number of findings.
 fn check_sizes(world: World) -> Int {
-  found = world.report().findings
-  for finding in found {
+  report = world.report()
+  for finding in report.findings {
     real = happened(world, finding.fault, finding.places, finding.period)
     expect 1 <= finding.at_least <= real
     if finding.at_most is some(most) {
@@ -27,14 +28,43 @@ fn check_sizes(world: World) -> Int {
     }
   }
 
-  found.size
+  for fault in Fault.all { check_total(world, report, fault) }
+  report.findings.size
+}
+
+fn check_total(world: World, report: Report, fault: Fault) {
+  total = if fault is :loss { report.total_lost } else { report.total_duplicated }
+  expect total <= world.mishaps.count(mishap => mishap.fault == fault)
+
+  own = report.findings.filter(finding => finding.fault == fault)
+  expect own.all(finding => finding.at_least <= total)
+
+  // Only a finding that overlaps another may be left out.
+  apart = own.filter(finding => own.count(other => may_overlap(finding, other)) == 1)
+  expect apart.sum(finding => finding.at_least) <= total <= own.sum(finding => finding.at_least)
+}
+
+fn may_overlap(a: Finding, b: Finding) -> Bool {
+  overlap(a.period, b.period) and Set.of(with_ends(a.places)).has_any(Set.of(with_ends(b.places)))
+}
+
+// A finding doesn't say whether it has the exit and the entry at the ends of its connections.
+fn with_ends(places: [Place]) -> List<Place> {
+  places.flat_map(place => if place is :connection(from, to) {
+    [place, Place.exit(from), Place.entry(to)][..]
+  } else {
+    [place][..]
+  })
 }
 
 test "a sound pipeline has no findings, however it's read and restarted" (seed: u32) {
   expect run(seed, Setup { faults: [] }).report().findings.is_empty()
 }
 
-test "what really went wrong is within each finding's bounds" (seed: u32, faults: List<Fault>) {
+test "what really went wrong is within each finding's bounds, and the totals" (
+  seed: u32,
+  faults: List<Fault>,
+) {
   _ = check_sizes(run(seed, Setup { faults }))
 }
 
@@ -61,6 +91,12 @@ test "the drawn rates do change the findings" {
 test "the random pipelines do give findings to check" {
   faults: List<Fault> = [each(Fault.all)]
   expect List.filled_by(20, seed => check_sizes(run(seed, Setup { faults }))).count(n => n > 0) >= 8
+}
+
+test "the random pipelines do give totals that leave a finding out" {
+  reports = List.filled_by(40, seed => run(seed, Setup { faults: [:loss] }).report())
+  expect reports.count(report => report.total_lost < report.findings.sum(each => each.at_least))
+    >= 3
 }
 
 test "a fault that a place's buffer can't hide is reported there" (seed: u32, fault: Fault) {

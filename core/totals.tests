@@ -1,0 +1,44 @@
+import ./samples { seconds }
+
+fn share(items: i128, nodes: [Size], from: Int, to: Int) -> Share {
+  Share { nodes, period: seconds(from, to), items }
+}
+
+test "shares add up unless they overlap in both place and time" {
+  first = share(5, [0, 1], 0, 10)
+  expect total_of([first, share(7, [2], 0, 10)]) == 12
+  expect total_of([first, share(7, [1], 10, 20)]) == 12
+  expect total_of([first, share(7, [1, 2], 9, 20)]) == 7
+}
+
+test "a share that's skipped keeps no other out" {
+  expect total_of([share(3, [2], 0, 10), share(5, [1, 2], 0, 10), share(7, [0, 1], 0, 10)]) == 10
+}
+
+test "the earlier of two equal shares is taken" {
+  expect total_of([share(5, [0], 5, 15), share(5, [0], 0, 10), share(1, [0], 10, 20)]) == 6
+}
+
+data Drawn { items: u8, nodes: List<u8>, from: u8, length: u8 }
+
+test "the total matches a plain model, which marks each second of each node" (drawn: List<Drawn>) {
+  shares = drawn.map(each => {
+    from = Int(each.from % 16)
+    nodes = Set.of(each.nodes.map(node => Size(node % 8))).keys()
+    share(1 + each.items % 8, nodes, from, from + 1 + each.length % 6)
+  })
+
+  var marked = Set<(Size, Int)>(), expected: i128 = 0
+  for each in shares.sorted_by(each => each.period.from).sorted_by(each => -each.items) {
+    var wanted = Set<(Size, Int)>()
+    for second in each.period.from.seconds()..each.period.to.seconds() {
+      wanted.extend(each.nodes.map(node => (node, second)))
+    }
+
+    if marked.has_any(wanted) { continue }
+    marked.add_all(wanted)
+    expected += each.items
+  }
+
+  expect total_of(shares) == expected
+}
