@@ -69,6 +69,12 @@ pub Report is Shown {
   fn text(self) -> Text {
     var lines = @findings.map(finding => "{finding}")
     if lines.is_empty() { lines.push("The readings show no loss or duplication.") }
+    for (fault, total) in [(Fault.loss, @total_lost), (Fault.duplication, @total_duplicated)] {
+      if @findings.count(finding => finding.fault == fault) >= 2 {
+        lines.push("{verb(fault)} at least {total} in all.")
+      }
+    }
+
     lines.append(@advice.map(advice => "{advice}"))
     if not @is_exhaustive {
       lines.push("Some groups weren't tested. Raise max_work to test more.")
@@ -86,10 +92,9 @@ pub Finding is Shown {
       some(most) => "{@at_least} to {most}"
     }
 
-    verb = if @fault is :loss { "Lost" } else { "Duplicated" }
     preposition = if @places.size > 1 { "somewhere in" } else { "in" }
     places = @places.map(place => @with_branches(place)).join(", ")
-    var line = "{verb} {size} {preposition} [{places}] {during(@period)}."
+    var line = "{verb(@fault)} {size} {preposition} [{places}] {during(@period)}."
     if not @would_narrow.is_empty() {
       line.add(" To narrow that down, read {@would_narrow.map(counter => "{counter}").join(", ")}.")
     }
@@ -117,6 +122,10 @@ pub Advice is Shown {
       :rate_too_low(period, items) => "{@counter} passed at least {items} {during(period)}. Its top rate allows fewer, so that rate wasn't used in {places}."
     }
   }
+}
+
+fn verb(fault: Fault) -> Str {
+  if fault is :loss { "Lost" } else { "Duplicated" }
 }
 
 fn listed(places: [Place]) -> Text { "[{places.map(place => "{place}").join(", ")}]" }

@@ -43,6 +43,7 @@ test "a finding at a broadcast's exit names its branch" {
   expect "{pipeline.reconcile(readings)}".lines() == [
     "Lost 10 in [the exit of a to b] {first_10s}.",
     "Lost 10 in [the exit of a to c] {first_10s}.",
+    "Lost at least 20 in all.",
   ]
 }
 

@@ -4,6 +4,8 @@ import reconciler { Pipeline, Ratio, Report, Stage }
 import ./helpers { both, chain, connection, findings, in_a_minute, passes, stage }
 
 fn totals(report: Report) -> (i128, i128) { (report.total_lost, report.total_duplicated) }
+fn lines(report: Report) -> List<Text> { "{report}".lines().map(line => Text(line)) }
+fn finding_lines(report: Report) -> List<Text> { report.findings.map(finding => "{finding}") }
 fn a_to_b() -> Pipeline { chain([stage("a"), stage("b")], 500) }
 
 // The connection loses this many in each minute, or duplicates them if the number is negative.
@@ -18,6 +20,7 @@ test "two losses in one place add up" {
   expect findings(report)
     == ["loss 49500..50500 at a -> b in 60..120", "loss 19500..20500 at a -> b in 180..240"]
   expect totals(report) == (69_000, 0)
+  expect lines(report) == finding_lines(report) + ["Lost at least 69000 in all."]
 }
 
 test "a kind with one finding has its lower bound as its total, and a kind with none has 0" {
@@ -28,11 +31,24 @@ test "a kind with one finding has its lower bound as its total, and a kind with 
   )
   report = losing(amounts)
   expect report.total_lost == expected.0 and report.total_duplicated == expected.1
+  expect lines(report)
+    == if report.findings.is_empty() {
+      [Text("The readings show no loss or duplication.")][..]
+    } else {
+      finding_lines(report)[..]
+    }
+}
+
+test "only a kind with two findings gets a line" {
+  report = losing([-3000, 0, 50_000, 0, -20_000])
+  expect lines(report) == finding_lines(report) + ["Duplicated at least 22000 in all."]
 }
 
 test "losses and duplications never cancel each other" {
   report = losing([-3000, 0, 50_000, 0, -20_000, 0, 8000])
   expect report.findings.size == 4 and totals(report) == (57_000, 22_000)
+  expect lines(report)
+    == finding_lines(report) + ["Lost at least 57000 in all.", "Duplicated at least 22000 in all."]
 }
 
 test "losses in two places at one time add up" {
@@ -52,6 +68,9 @@ test "a finding with no upper bound counts like any other" {
   expect findings(report)
     == ["loss 29500.. at a -> b in 0..60", "loss 9500..10500 at a -> b in 120..180"]
   expect totals(report) == (39_000, 0)
+  expect report.advice.size == 2
+  expect lines(report)
+    == finding_lines(report) + ["Lost at least 39000 in all."] + report.advice.map(each => "{each}")
 }
 
 test "items count as they do in their findings, whatever the ratio" {
@@ -70,6 +89,7 @@ test "a total can be more than an Int holds" {
 
   report = Pipeline([stage("a"), stage("b")], []).reconcile(readings)
   expect totals(report) == (18_446_744_073_709_551_614, 0)
+  expect lines(report)[2] == "Lost at least 18446744073709551614 in all."
 }
 
 test "a day's leak before a stage that restarts hourly adds up" {
@@ -95,6 +115,7 @@ test "a loss that a merge and one of its connections both show is counted once" 
   )
   expect report.findings.map(each => each.at_least).sorted() == [10_000, 99_500, 499_500]
   expect totals(report) == (509_500, 0)
+  expect lines(report)[3] == "Lost at least 509500 in all."
 }
 
 test "a loss that a place and a group around it both show is counted once" {
