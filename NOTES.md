@@ -39,7 +39,7 @@
 - A connection at a merge is tested alone between the nearest counters with readings on each side, and again without its own `sent` and `delivered`. It's searched as if all that the stage received came by it. Its finding has no upper bound, and its lower bound also counts what the others are known to have delivered. If all of the others have `delivered` readings, it's a group like any other, which `max_work` may leave out. The same goes for a duplication at a split.
 - That finding is left out if the whole merge's or split's findings overlap it and their lower bounds come to as much, or their counters show as much in its period. A part of it is kept if it shows more than they do, or if none of them overlaps it.
 - A total takes the findings of its kind from the largest lower bound down, and in the report's order if they tie. It skips each that may count the same items as one that it has taken. Another choice of findings may come to more.
-- Two findings may count the same items if their periods overlap and they have a place in common, even an entry or an exit that isn't named. Periods that only touch don't overlap, and each branch of a broadcast has its own exit.
+- Two findings may count the same items if their periods overlap and they have a place in common, even an entry or an exit that isn't named. Periods that only touch don't overlap, and each branch of a broadcast has its own exit. A merge's entry is in common only if they both count the items of one connection there, by having that connection or its known deliveries. The same goes for a duplication at a split's exit.
 - A stage's entry or exit is named as a place only when a finding has it without all of its connections, or when a missing counter hides a fault there but not in all of them.
 - If routes with different ratios meet and none of them has a counter, a fault shows there once it's beyond what any route could make, and has no upper bound. But if they loop, or pass a broadcast with no `emitted` readings, a kind of fault may not show at all, and the advice names a counter.
 - A missing counter hides a fault on both of its sides: where items could leave uncounted, and where none are known to have come. A connection's own counter is asked for beside a branch that nobody counts.

@@ -18,7 +18,7 @@ import ./problem { Problem }
 import ./report { Fault, Finding, Traffic }
 import ./series { Period, Series }
 import ./story { Story, is_among, is_broadcast_exit }
-import ./totals { Share, total_of }
+import ./totals { Share, spots_of, total_of }
 
 // The findings of one kind of fault, and the least that they come to in all.
 pub data Found { findings: List<Finding>, total: i128 }
@@ -90,7 +90,8 @@ pub fn find(
 
     finding = finding_in(group, period, layout, readings, fault, parts)
       else panic("the search keeps only short periods")
-    shares.push(Share { nodes: nodes_of(group, parts), period, items: finding.at_least })
+    spots = spots_of(nodes_of(group, parts), period, layout, readings, singles)
+    shares.push(Share { spots, period, items: finding.at_least })
     findings.push(finding)
   }
 

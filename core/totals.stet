@@ -2,21 +2,57 @@
 // the same items, so only one of them goes into the total, or it could be more than went wrong.
 
 import sorted { SortedMap }
-import ./series { Period }
+import ./cells { Cell }
+import ./layout { Layout }
+import ./series { Period, Series }
+
+// A node, or at a merge, just the items that come to it by the counter `inflow`.
+pub data Spot { node: Size, inflow: Size? = none }
 
 // A finding's lower bound, with where and when it counts those items.
-pub data Share { nodes: List<Size>, period: Period, items: i128 }
+pub data Share { spots: List<Spot>, period: Period, items: i128 }
 
-// Takes the shares from the largest down, and skips each that overlaps one that was taken.
-pub fn total_of(shares: [Share]) -> i128 {
-  var taken = Map<Size, Timetable>(), total: i128 = 0
-  for share in shares.sorted_by(share => (-share.items, share.period.from)) {
-    if share.nodes.any(node => taken.get(node) is some(times) and times.overlaps(share.period)) {
+// Where a finding in these nodes counts items. `singles` has each node's law.
+//
+// An item comes to a merge by one connection, and isn't held there. So a finding counts only the
+// items of the connections that it has, and of any other that's known to have delivered some.
+pub fn spots_of(
+  nodes: [Size],
+  period: Period,
+  layout: Layout,
+  readings: [Series],
+  singles: [Cell],
+) -> List<Spot> {
+  outflows = nodes.flat_map(node => singles[node].balance.terms.filter(term => term.factor < 0))
+  followed = Set.of(outflows.map(term => term.counter))
+  var spots = List<Spot>()
+  for node in nodes {
+    if layout.nodes[node].connections.size <= 1 {
+      spots.push(Spot { node })
       continue
     }
 
-    for node in share.nodes {
-      taken.get_or_insert_by(node, Timetable.new).add(share.period)
+    for term in singles[node].balance.terms {
+      if term.factor > 0
+          and (followed.has(term.counter) or readings[term.counter].during(period).at_least > 0) {
+        spots.push(Spot { node, inflow: term.counter })
+      }
+    }
+  }
+
+  spots
+}
+
+// Takes the shares from the largest down, and skips each that overlaps one that was taken.
+pub fn total_of(shares: [Share]) -> i128 {
+  var taken = Map<Spot, Timetable>(), total: i128 = 0
+  for share in shares.sorted_by(share => (-share.items, share.period.from)) {
+    if share.spots.any(spot => taken.get(spot) is some(times) and times.overlaps(share.period)) {
+      continue
+    }
+
+    for spot in share.spots {
+      taken.get_or_insert_by(spot, Timetable.new).add(share.period)
     }
 
     total += share.items

@@ -1,7 +1,7 @@
 import ./samples { seconds }
 
 fn share(items: i128, nodes: [Size], from: Int, to: Int) -> Share {
-  Share { nodes, period: seconds(from, to), items }
+  Share { spots: nodes.map(node => Spot { node }), period: seconds(from, to), items }
 }
 
 test "shares add up unless they overlap in both place and time" {
@@ -28,11 +28,11 @@ test "the total matches a plain model, which marks each second of each node" (dr
     share(1 + each.items % 8, nodes, from, from + 1 + each.length % 6)
   })
 
-  var marked = Set<(Size, Int)>(), expected: i128 = 0
+  var marked = Set<(Spot, Int)>(), expected: i128 = 0
   for each in shares.sorted_by(each => each.period.from).sorted_by(each => -each.items) {
-    var wanted = Set<(Size, Int)>()
+    var wanted = Set<(Spot, Int)>()
     for second in each.period.from.seconds()..each.period.to.seconds() {
-      wanted.extend(each.nodes.map(node => (node, second)))
+      wanted.extend(each.spots.map(spot => (spot, second)))
     }
 
     if marked.has_any(wanted) { continue }
