@@ -17,7 +17,7 @@ import ./core/loops { check_loops }
 import ./core/problem
 import ./core/rates { apply_rates, check_rates, kept_rates_bound_the_traffic }
 import ./core/readings { to_series }
-import ./core/report
+import ./core/report { is_within_sizes }
 import ./core/series
 import ./core/story { Story }
 
@@ -111,11 +111,19 @@ pub fn Pipeline.reconcile(self, readings: [Reading], max_work: Size = default_ma
     }
   }
 
+  claim if succeeds {
+    is_within_sizes(result.total_lost, :loss, result.findings)
+      and is_within_sizes(result.total_duplicated, :duplication, result.findings)
+  }
+
   var counts = to_series(@layout, readings, @outlasting)
   apply_rates(edit counts, @layout, @rates)
   var findings = List<Finding>(), blind = List<Advice>(), is_exhaustive = true
   var total_lost: i128 = 0, total_duplicated: i128 = 0
-  for fault in Fault.all {
+  for i, fault in Fault.all {
+    invariant every finding in findings { Int(finding.fault) < i }
+    invariant is_within_sizes(total_lost, :loss, findings)
+    invariant is_within_sizes(total_duplicated, :duplication, findings)
     invariant every finding in findings { is_true(finding, @layout, counts) }
     invariant every each in blind { each.reason is :hides(_) }
 

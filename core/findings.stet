@@ -15,7 +15,7 @@ import ./lanes { Lane }
 import ./layout { Layout }
 import ./periods { short_periods }
 import ./problem { Problem }
-import ./report { Fault, Finding, Traffic }
+import ./report { Fault, Finding, Traffic, is_within_sizes }
 import ./series { Period, Series }
 import ./story { Story, is_among, is_broadcast_exit }
 import ./totals { Share, spots_of, total_of }
@@ -79,8 +79,14 @@ pub fn find(
     }
   }
 
+  claim if succeeds { is_within_sizes(result.total, fault, result.findings) }
+
   var findings = List<Finding>(), shares = List<Share>()
   for incident in search(layout, readings, cells, groups, lanes) {
+    invariant shares.size == findings.size
+    invariant every i, each in findings { each.fault == fault and each.at_least == shares[i].items }
+    invariant shares.sum(each => each.items) == findings.sum(each => each.at_least)
+
     (position, period) = (incident.law.position, incident.period)
     (group, parts) = if position < groups.size {
       (groups[position][..], cells)

@@ -65,6 +65,14 @@ pub data Report {
   is_exhaustive: Bool,
 }
 
+// Whether a total is at least each lower bound among one kind's findings, and at most their sum.
+pub spec fn is_within_sizes(total: Int, fault: Fault, findings: [Finding]) -> Bool {
+  0 <= total <= findings.sum(each => if each.fault == fault { each.at_least } else { 0 })
+    and every each in findings {
+      if each.fault == fault { each.at_least <= total }
+    }
+}
+
 pub Report is Shown {
   fn text(self) -> Text {
     var lines = @findings.map(finding => "{finding}")

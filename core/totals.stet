@@ -1,6 +1,8 @@
 // Adds up the findings of one kind of fault. Those that overlap in both place and time may count
 // the same items, so only one of them goes into the total, or it could be more than went wrong.
 
+part totals_proof
+
 import sorted { SortedMap }
 import ./cells { Cell }
 import ./layout { Layout }
@@ -10,7 +12,7 @@ import ./series { Period, Series }
 pub data Spot { node: Size, inflow: Size? = none }
 
 // A finding's lower bound, with where and when it counts those items.
-pub data Share { spots: List<Spot>, period: Period, items: i128 }
+pub data Share { spots: List<Spot>, period: Period, items: i128 } where items >= 1
 
 // Where a finding in these nodes counts items. `singles` has each node's law.
 //
@@ -45,28 +47,118 @@ pub fn spots_of(
 
 // Takes the shares from the largest down, and skips each that overlaps one that was taken.
 pub fn total_of(shares: [Share]) -> i128 {
-  var taken = Map<Spot, Timetable>(), total: i128 = 0
-  for share in shares.sorted_by(share => (-share.items, share.period.from)) {
-    if share.spots.any(spot => taken.get(spot) is some(times) and times.overlaps(share.period)) {
+  claim every share in shares { share.items <= result }
+  claim 0 <= result <= shares.sum(share => share.items)
+  claim if are_apart(shares) { result == shares.sum(share => share.items) }
+
+  // No item is counted twice. If each share is true, then so is the total.
+  claim every items: [Item] {
+    if every share in shares { share.is_true_of(items) } { result <= items.size }
+  }
+
+  in_order = shares.sorted_by(share => (-share.items, share.period.from))
+  var timetables = Map<Spot, Timetable>(), total: i128 = 0
+  spec var taken: [Share] = []
+  for i, share in in_order {
+    invariant total == taken.sum(each => each.items)
+    invariant 0 <= total <= in_order[..i].sum(each => each.items)
+    invariant every each in taken { in_order[..i].has(each) }
+    invariant are_apart(taken)
+    invariant if i > 0 { in_order[0].items <= total }
+    invariant if are_apart(in_order) { total == in_order[..i].sum(each => each.items) }
+    invariant every spot: Spot {
+      every period: Period {
+        is_booked(timetables, spot, period)
+          == any each in taken { each.spots.has(spot) and each.period == period }
+      }
+    }
+
+    is_skipped = overlaps_any(timetables, share)
+    prove is_skipped == any each in taken { each.overlaps(share) }
+    if is_skipped {
+      prove any k in 0..i { in_order[k].overlaps(in_order[i]) }
       continue
     }
 
-    for spot in share.spots {
-      taken.get_or_insert_by(spot, Timetable.new).add(share.period)
-    }
-
+    book(edit timetables, share)
     total += share.items
+    spec taken = taken + [share]
+  }
+
+  prove every items: [Item] {
+    if every share in shares { share.is_true_of(items) } { total <= items.size }
+  } by {
+    items_are_counted_once(taken, items)
   }
 
   total
 }
 
-// Periods that don't overlap each other, as the start of each by its end.
-type Timetable { starts: SortedMap<Moment, Moment> }
+fn overlaps_any(timetables: Map<Spot, Timetable>, share: Share) -> Bool {
+  claim result == any spot in share.spots {
+    any period: Period {
+      is_booked(timetables, spot, period) and period.overlaps(share.period)
+    }
+  }
 
-fn Timetable.new() -> Timetable { Timetable { starts: SortedMap.new() } }
-fn Timetable.add(edit self, period: Period) { _ = @starts.put(period.to, period.from) }
+  share.spots.any(spot => timetables.get(spot) is some(times) and times.overlaps(share.period))
+}
+
+fn book(edit timetables: Map<Spot, Timetable>, share: Share) {
+  proved require every spot in share.spots {
+    every period: Period {
+      if is_booked(timetables, spot, period) { not period.overlaps(share.period) }
+    }
+  }
+
+  claim every spot: Spot {
+    every period: Period {
+      is_booked(timetables, spot, period)
+        == (is_booked(old timetables, spot, period)
+          or (share.spots.has(spot) and period == share.period))
+    }
+  }
+
+  for i, spot in share.spots {
+    invariant every each: Spot {
+      every period: Period {
+        is_booked(timetables, each, period)
+          == (is_booked(old timetables, each, period)
+            or (share.spots[..i].has(each) and period == share.period))
+      }
+    }
+
+    timetables.get_or_insert_by(spot, Timetable.new).add(share.period)
+  }
+}
+
+// Periods that don't overlap each other, in order of their ends.
+type Timetable { by_end: SortedMap<Moment, Period> }
+  claim @by_end.is_valid()
+  claim every entry in @by_end.entries() { entry.key == entry.value.to }
+  claim every a in @by_end.entries() {
+    every b in @by_end.entries() { a.value == b.value or not a.value.overlaps(b.value) }
+  }
+
+fn Timetable.new() -> Timetable {
+  claim every period: Period { not result.has(period) }
+
+  Timetable { by_end: SortedMap.new() }
+}
+
+fn Timetable.add(edit self, period: Period) {
+  proved require every other: Period {
+    if @has(other) { other == period or not other.overlaps(period) }
+  }
+
+  claim every other: Period { @has(other) == (other == period or (old self).has(other)) }
+
+  _ = @by_end.put(period.to, period)
+}
 
 fn Timetable.overlaps(self, period: Period) -> Bool {
-  @starts.iter().greater_than(period.from).first() is some(next) and next.value < period.to
+  claim result == any other: Period { @has(other) and other.overlaps(period) }
+
+  var later = @by_end.iter().greater_than(period.from)
+  later.next() is some(next) and next.value.overlaps(period)
 }
