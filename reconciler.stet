@@ -125,6 +125,8 @@ pub fn Pipeline.reconcile(self, readings: [Reading], max_work: Size = default_ma
     invariant is_within_sizes(total_lost, :loss, findings)
     invariant is_within_sizes(total_duplicated, :duplication, findings)
     invariant every finding in findings { is_true(finding, @layout, counts) }
+
+    // So any advice on a rate comes from `weak_counters`.
     invariant every each in blind { each.reason is :hides(_) }
 
     nodes = node_balances(@layout, fault)

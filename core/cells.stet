@@ -60,6 +60,8 @@ pub fn cells_of(nodes: [Balance], readings: [Series]) -> List<Cell>? {
   var cells = List<Cell>()
   for _, inside in members {
     invariant every cell in cells { cell.is_joined_from(nodes, readings) }
+
+    // Each cell has the nodes of one root, and no root comes up twice.
     invariant are_disjoint(cells)
     invariant every cell in cells {
       every node in cell.nodes { node < roots.size and not _rest.has(roots[node]) }
