@@ -1,7 +1,7 @@
-// Large descriptions, which have to finish within a test's usual time limit.
+// Large descriptions and reports, which have to finish within a test's usual time limit.
 
 import reconciler { Connection, Pipeline, Reading, Stage }
-import ./helpers { connection, findings, passed, stage }
+import ./helpers { chain, connection, findings, passed, stage }
 
 test "a thousand pipelines with retries take no longer than their readings need" {
   var stages = List<Stage>(), connections = List<Connection>(), readings = List<Reading>()
@@ -15,4 +15,15 @@ test "a thousand pipelines with retries take no longer than their readings need"
 
   expect findings(Pipeline(stages, connections).reconcile(readings, max_work: 0))
     == ["loss 10..10 at source 7 -> work 7, work 7 -> work 7, work 7 -> sink 7 in 0..10"]
+}
+
+test "thousands of findings in one place add up" {
+  // Every other step loses from 1 to 1,000 items, in no order of size.
+  lost = List.filled_by(10_000, i => if i % 2 == 0 { 1 + i * 7919 % 1000 } else { 0 })
+  var arrived: List<Int> = [0]
+  for i, items in lost { arrived.push(arrived[i] + 1000 - items) }
+
+  readings = passed("a", List.filled_by(arrived.size, i => 1000 * i)) + passed("b", arrived)
+  report = chain([stage("a"), stage("b")]).reconcile(readings)
+  expect report.findings.size == 5000 and report.total_lost == lost.sum()
 }
