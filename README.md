@@ -80,9 +80,42 @@ If the known traffic between any two of a counter's readings is more than the al
 
 ## What you get
 A `Report` prints as above, and has these fields (core/report.stet):
-- `findings`: each has a `fault` (`:loss` or `:duplication`), `places`, a `period`, and the bounds `at_least` and `at_most`. `at_most` is none if a missing counter leaves it open, or a restart that no top rate bounds. `evidence` has the counters' traffic, and `would_narrow` the counters that could place it more closely. At a broadcast's exit, `branches` and the text say which branches it counts. Findings that overlap may count the same items, so don't add them up.
+- `findings`: each has a `fault` (`:loss` or `:duplication`), `places`, a `period`, and the bounds `at_least` and `at_most`. `at_most` is none if a missing counter leaves it open, or a restart that no top rate bounds. `evidence` has the counters' traffic, and `would_narrow` the counters that could place it more closely. At a broadcast's exit, `branches` and the text say which branches it counts. Findings that overlap may count the same items, so use the totals and don't add them up yourself.
+- `total_lost` and `total_duplicated`: at least how many items were lost in all, and how many were duplicated. See below.
 - `advice`: counters that are missing, restarted, started late, stopped early, had a gap of more than five times their usual step or outran their top rates, with the places that they affect. It says where a loss or a duplication can't be seen at all, though for a broadcast on a loop it may only ask for `emitted`.
 - `is_exhaustive`: whether every connected group was tested. Single places, the whole pipeline and each connection at a merge or a split (below) always are, and then others until `reconcile`'s `max_work` is spent. Places with no counter between them count as one here, except for a broadcast and its branches.
+
+## Totals
+`total_lost` and `total_duplicated` are whole numbers of type i128, like a finding's bounds.
+
+```stet
+import local/reconciler { Counter, Pipeline, Reading, Stage }
+
+fn each_minute(counter: Counter, values: [Int]) -> List<Reading> {
+  List.filled_by(values.size, i => Reading { counter, at: Moment.from_seconds(60 * i), value: values[i] })
+}
+
+fn main() {
+  pipeline = Pipeline([Stage { name: "parse", buffer: 10, may_discard: false }], [])
+  report = pipeline.reconcile(
+    each_minute(:received("parse"), [0, 1000, 2000, 3000])
+      + each_minute(:emitted("parse"), [0, 500, 1500, 2300])
+  )
+  Console.print("{report}")
+  if report.total_lost > 600 or report.total_duplicated > 0 {
+    Console.print("Alert: {report.total_lost} lost, {report.total_duplicated} duplicated")
+  }
+}
+```
+```
+Lost 490 to 510 in [parse] between 1970-01-01T00:00:00.000Z and 1970-01-01T00:01:00.000Z.
+Lost 190 to 210 in [parse] between 1970-01-01T00:02:00.000Z and 1970-01-01T00:03:00.000Z.
+Lost at least 680 in all.
+Alert: 680 lost, 0 duplicated
+```
+Each adds up the lower bounds of the findings of its kind, and is 0 if there are none. Losses and duplications never cancel each other. Items count as they do in their findings, with no converting for copies or batches. The text has a line for each kind with two or more findings.
+
+**Findings that may count the same items aren't added together,** since their sum could be more than really went wrong. That's when they overlap in both place and time, as a place's finding and a wider group's may. NOTES.md has the details for broadcasts, merges and splits. The total takes the findings from the largest down, and skips each that overlaps one that it has taken. So it can be less than the sum of the lower bounds, but never less than the largest.
 
 ## One leak, one finding
 Readings can't always tell a pause from a leak that went on, so incidents which the readings can't separate are reported together. Two successive findings of the same fault in the same places become one, unless either of these holds:
@@ -101,7 +134,7 @@ Connections that no counter tells apart are tested together, with all of their b
 A large buffer can still hold what's lost beside it at a split, or duplicated beside it at a merge. So among the connections with no `sent` readings at a split, or no `delivered` readings at a merge, the advice asks for that counter on each whose buffer is more than ten times the smallest.
 
 ## Speed
-With a day of readings a minute apart, a chain of 30 stages takes about 4 s and is tested exhaustively. A pool of 100 workers takes about 13 s and isn't. With `max_work: 0`, either takes under a second. bench/main.stet measures these.
+With a day of readings a minute apart, a chain of 30 stages takes about 4 s and is tested exhaustively. A pool of 100 workers takes about 13 s and isn't. With `max_work: 0`, either takes under a second. bench/main.stet measures these. The totals add about 5% to a report with thousands of findings.
 
 With every counter rated, the same groups are tested. The chain then takes about 10 s and the pool about 11 s, and with `max_work: 0` either still takes under a second. That's for steady traffic with one leak, where most groups are seen at once to show nothing. Any other group is searched at a cost that grows with the square of the number of rated counters around it. If every group has to be, as with very uneven traffic, the two take about 20 s and 4 minutes, so lower `max_work` for a wide pipeline.
 
@@ -124,6 +157,8 @@ The same holds for a duplication. So no finding comes from reading counters at d
 
 These are proved too:
 - A finding's bounds, joined or not, are exactly those that the law of a tested group in its places, or of one connection at a merge or a split, gives for its period. That's proved of `find` in core/findings.stet, whose findings `reconcile` collects and sorts. Nothing proves that these are the tightest bounds, and at a fork or a merge they may not be.
+- A total is never less than the largest lower bound among the findings of its kind, nor more than their sum. It's 0 if there are none.
+- Given where and when each finding counts its items, a total counts none twice, and is the whole sum if no two overlap. That's proved of `total_of` in core/totals.stet. Working out where a finding counts its items is only tested.
 - A counter's bounds for a period are never negative, the lower is never above the upper, and working them out never panics, whatever its rate.
 - A counter's bounds use a rate only if the known traffic between every two of its readings is within the allowance.
 - Given a group's law, the upper bound for the time between two findings is no less than what was lost in it, unless something was also duplicated. Two rates are compared exactly, without overflow.
@@ -135,6 +170,7 @@ The proofs are about calls that return, and an empty report would meet them. Ove
 - That a counter's bounds are as tight as its top rate allows by NOTES.md, and that a fault which they show is reported. The plain models run with drawn rates as well as without.
 - That a rate which is too low is advised with the right period and traffic, and that the findings and the other advice are then just those without it.
 - That what one connection shows at a merge or a split is reported, whatever the other buffers. A plain model tries every period of each such connection. Its size, and that it isn't added where the whole shows as much, are tested on drawn hubs and steady leaks.
+- That a total is never more than was really lost or duplicated, in the simulated pipelines, nor than the fewest items that would explain a drawn merge or split. Which of several overlapping findings it takes is compared with a plain model.
 - Which findings are joined, and which of a group's are left out. Each is compared with a plain model of its rules.
 - That a steady leak is one finding in its places. Leaks are drawn in pipelines with ratios, discards, splits, broadcasts and merges, but no loops, with uneven readings and moving buffers.
 - That where uncounted routes with different ratios meet, a fault shows once no route could explain it. They're drawn with splits and merges, from one first stage to one last.

@@ -15,7 +15,7 @@ cd "$work"
 stet new app tool empty
 cd app
 stet add "$package" local/reconciler
-for program in 1 3; do
+for program in 1 3 5; do
   block "$program" > src/main.stet
   block $((program + 1)) > ../expected
   test -s ../expected
