@@ -149,21 +149,25 @@ An empty report doesn't show that nothing was lost. A loss can hide between read
 
 ## What's proved
 Every finding that `reconcile` returns is true, from your description and readings to its `places`, `period` and bounds (proved.stet). Take anything that could have happened: any traffic and restarts that could have given the readings, with every buffer within its limit, and every counter within its top rate, unless the report advises that rate as too low. Then, for a loss:
-- At least `at_least` items were lost in those places in that period, and that's 1 or more. The places take in a stage's entry or exit if they have all of its connections.
-- No more than `at_most` were lost in the places that are named, unless something was also duplicated there in that period. This leaves out a broadcast's exit, where a finding may be about only some of the branches.
+- At least `at_least` items were lost in those places in that period, and that's 1 or more. A stage's entry or exit counts as one of the places if all of its connections do, even though it isn't named.
+- No more than `at_most` were lost in the places that are named, unless something was also duplicated there in that period. This isn't proved for a broadcast's exit, where a finding may be about only some of the branches.
 - The traffic of each counter in `evidence` was within the bounds that are given for it.
 
 The same holds for a duplication. So no finding comes from reading counters at different times, from a restart that shows on any of its stage's counters, or from taking a missing counter to be zero. core/story.stet says exactly what "could have happened" means, and that assumes what's listed above as taken on trust.
 
-These are proved too:
-- A finding's bounds, joined or not, are exactly those that the law of a tested group in its places, or of one connection at a merge or a split, gives for its period. That's proved of `find` in core/findings.stet, whose findings `reconcile` collects and sorts. Nothing proves that these are the tightest bounds, and at a fork or a merge they may not be.
+For the totals, less is proved:
 - A total is never less than the largest lower bound among the findings of its kind, nor more than their sum. It's 0 if there are none.
-- Given where and when each finding counts its items, a total counts none twice, and is the whole sum if no two overlap. That's proved of `total_of` in core/totals.stet. Working out where a finding counts its items is only tested.
-- A counter's bounds for a period are never negative, the lower is never above the upper, and working them out never panics, whatever its rate.
-- A counter's bounds use a rate only if the known traffic between every two of its readings is within the allowance.
-- Given a group's law, the upper bound for the time between two findings is no less than what was lost in it, unless something was also duplicated. Two rates are compared exactly, without overflow.
+- A total should never be more than was really lost or duplicated, but only the adding up is proved (`total_of` in core/totals.stet). Told where and when each finding counts its items, it counts no item twice, and gives the whole sum if no two findings overlap. That it's told correctly, and that the report gets its answer, are only tested.
 
-The proofs are about calls that return, and an empty report would meet them. Overflow and indexes are checked at run time, and so is that each period which the search proposes does show a fault. If one didn't, `reconcile` would panic and not report it.
+These are proved of the parts:
+- A finding's bounds, joined or not, are exactly what the counters, ratios and buffers around its places give for its whole period (`find` in core/findings.stet). They may not be the tightest bounds, as at a fork or a merge.
+- A counter's bounds for a period are never negative, the lower is never above the upper, and working them out never panics, whatever its rate.
+- A counter's bounds use a top rate only if the known traffic between every two of its readings is within the allowance.
+- When findings are joined, the upper bound for the time between them is no less than what was lost then, unless something was also duplicated. Their rates are compared exactly, without overflow.
+
+**Nothing proves that a report has all that the counters show.** An empty report would meet the proofs, and the findings and totals can come to far less than the readings show. REVIEWS.md has examples.
+
+The proofs are about calls that return. Overflow and indexes are checked at run time, and so is that each period which the search proposes does show a fault. If one didn't, `reconcile` would panic and not report it.
 
 ## What's only tested
 - That a fault which the counters show is reported there, at that time. A plain model tries every period of random regions, in pipelines that are simulated an item at a time, and with a burst during or beside a leak. The search for periods is also compared with trying every period, and the choice of groups with trying every group. There's one known miss, in about 1 draw of 20,000: a leak's start or end is left to a finding inside it, which is then joined into one whose bounds don't cover that time.
