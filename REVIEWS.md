@@ -37,3 +37,51 @@ README.md or NOTES.md allows each of these, but they could hurt a user.
 - **Very many findings in a long chain are slow.** With 100 stages and a day of readings, where every connection loses 20 in every other minute, a report took 130 s. It took 4 s with no losses, and 0.3 s with `max_work: 0`, for the same number of findings and the same total. With 30 stages it took 11 s.
 
 I didn't try to reproduce README.md's known miss, in 1 draw of 20,000.
+
+## 2027-01-09, a second look: broadcasts, loops and brokers
+The bugs above are still open. This looked where that review didn't, through a separate caller, which isn't committed:
+- Chains and trees of broadcasts, and the same description in another order. That found bugs 3 and 4. In 10,000 random pipelines of up to 7 stages, reversing the order changed the findings of only 2, which had ratios, and their totals by 7% at most.
+- The speed of brokers, meshes, wide broadcasts, rated pools, and counters read every second beside ones read hourly. That found bug 5. The others each took under 20 s.
+- 16,000 steady leaks and duplications in pipelines with and without loops, with ratios, top rates and uneven readings. None was reported twice in the same places, in the wrong place, or where the advice said that it couldn't be seen.
+- 8,000 pipelines with and without true top rates. No total was more than what was really lost.
+- 60,000 short chains with leaks and bursts, against a separate model that tries every period. Each loss with no finding at its time was within the upper bounds of the findings inside its group. In 3 chains, one was a little faster than any of those findings. I didn't confirm that this is README.md's known miss.
+
+Below, unless it says otherwise, ratios are 1 to 1, connections have buffers of 500, stages have no buffers and don't discard, and a stage's `received` and `emitted` have the same readings, taken each minute.
+
+### Bugs
+**3. With broadcasts in a row, whether a loss is reported depends on the order of the description.** Eight relays, s0 to s7, each broadcast to nine subscribers of their own and to the next relay, which makes 80 stages. s0 and all of the subscribers are read for a day, and s1 to s7 have no readings. 60,000 a minute pass everywhere, but s6 -> s7 loses half, so s7's subscribers get 30,000. Connections are listed from upstream down.
+
+| The list of stages | `total_lost` | With `max_work: 0` |
+|-|-|-|
+| From upstream down: s0, its subscribers, s1, … | **0** | **0** |
+| The same list, reversed | 6,168,929 | 5,397,750 |
+
+- Right answer: a loss, in either order. s0 emitted 86,400,000, each of s7's subscribers received 43,200,000, and the buffers between them hold 4,000. README.md says that the whole pipeline is always tested, and the reversed list shows that its counters are enough, so this is against NOTES.md's rule 4.
+- What it did: in the natural order, it printed "The readings show no loss or duplication." It does say that some groups weren't tested, but no advice says that a loss can't be seen. With seven relays, and the leak in the last link, the two orders give 1,105 and 7,197,750.
+
+**4. A pipeline with no ratios at all is refused for its ratios.** `Pipeline(…)` accepts each of these, and then `reconcile` fails with "the ratios of connected stages multiply up to more than 2^40". Every stage is read at 0 and 60 s, and passes 60,000. Stages are listed from upstream down.
+
+| Input | Refused | Gives a report |
+|-|-|-|
+| A root broadcasts to 12 regions, which broadcast to 20, 21, … 31 subscribers | In either order, even with `max_work: 0` | Without the last region |
+| Bug 3's shape, with 13 relays | Even with `max_work: 0` | With the list reversed, or 12 relays |
+| A chain of 42 stages, each of which also broadcasts to one audit log | Even with `max_work: 0` | With the list reversed, or 41 stages |
+
+- Right answer: a report. Every ratio is 1 to 1 and no routes meet, so NOTES.md's limit on ratios doesn't apply. One item becomes at most 306 copies.
+- What it did: there's no report at all, even of a plain loss in one connection, and the message names nothing that the user could change. Such trees aren't rare. Of 100 with 20 regions of 2 to 50 subscribers each, drawn at random, 53 were refused.
+
+**5. A broker with no counters takes minutes, and `max_work` doesn't help.** n producers feed one stage, q, with a buffer of 500, which splits to n consumers. Each producer and consumer passes 6,000 a minute and is read for a day, at its own second of the minute. Nothing is lost, and `max_work` is 0.
+
+| n | With q's readings | Without them |
+|-|-|-|
+| 100 | | 2.6 s |
+| 500 | 1.2 s | 65 s |
+| 1,000 | 2.5 s | **310 s** |
+
+- Right answer: the same empty findings in seconds. It's the same pipeline with two counters fewer. README.md says that any counter may be left out, and its only remedy for a slow, wide pipeline is to lower `max_work`.
+- What it did: the time grows with the square of n. With every counter read at the same instants, n = 500 still took 43 s. Other runs shared the machine, so these times are rough.
+
+### For the owner to decide
+README.md or NOTES.md allows each of these, but they could hurt a user.
+- **Losing one more item can take the total from 59,500 to 1.** In a -> b -> c, a passes 60,000 a minute for half an hour, and b is read 30 s after the others. From 00:10 to 00:20, a -> b steadily loses 60,500, and the total is 59,500. If it loses 60,501, the only finding is "Lost 1 to 114950 in [a -> b]", and the total is 1, though a and c still show 59,501. The wider finding is left out because it's within the inner one's *upper* bound, but a total adds *lower* bounds. Unlike bug 1, this takes just one leak, so a fix for that may leave it. Should a wider finding be kept, or count toward the total, when its lower bound is much the larger?
+- **A true top rate can turn an alert off in the same way.** In one minute of a -> b -> c, a passes 60,000, c passes 10,000, and b reads 90,000 and then 5,000, so it restarted. The total is 49,000. Give b's counters a top rate of 990 a second, and it's 100. True rates lowered 70 of the 4,069 totals above 0 in my random pipelines, by up to a third.
