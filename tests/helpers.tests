@@ -62,6 +62,11 @@ pub fn both(name: Str, values: [Int], start: Int = 0) -> List<Reading> {
   each_minute(:received(name), values, start) + each_minute(:emitted(name), values, start)
 }
 
+// The readings of a counter that passes this many items in each minute.
+pub fn steadily(per_minute: Int, minutes: Int, start: Int = 0) -> List<Int> {
+  List.filled_by(minutes + 1, i => per_minute * (60 * i + start) / 60)
+}
+
 // Each finding in a line, such as "loss 5..9 at a, a -> b in 10..20".
 pub fn findings(report: Report) -> List<Text> {
   report.findings.map(finding => {

@@ -1,0 +1,106 @@
+// A small finding beside a large loss, which a wider group shows or another finding has.
+
+import reconciler { Counter, Fault, Pipeline, Place, Reading, Report, Stage, TopRate }
+import ./helpers {
+  both, chain, connection, each_minute, findings, in_a_minute, passes, stage, steadily,
+}
+
+const day = 1440
+
+// A day of a counter that restarts 30 s before each hour.
+fn restarting(per_minute: Int) -> List<Int> {
+  List.filled_by(day + 1, i => per_minute * (i % 60) + if i < 60 { 0 } else { per_minute / 2 })
+}
+
+// The pipeline is a -> b -> c for a loss. Turned around, it has the same fault as a duplication.
+fn in_a_row(fault: Fault, readings: [Reading], rates: [TopRate] = []) -> Report {
+  names = if fault is :loss { ["a", "b", "c"] } else { ["c", "b", "a"] }
+  links = [connection(names[0], names[1], 500), connection(names[1], names[2], 500)]
+  Pipeline(names.map(name => stage(name)), links, rates: rates).reconcile(readings)
+}
+
+fn total(report: Report, fault: Fault) -> i128 {
+  if fault is :loss { report.total_lost } else { report.total_duplicated }
+}
+
+fn sizes(report: Report) -> List<(i128, i128?)> {
+  report.findings.map(each => (each.at_least, each.at_most))
+}
+
+test "a small leak doesn't hide a large one beside it" {
+  fault = each(Fault.all)
+  readings = both("a", steadily(60_000, day))
+    + both("b", steadily(59_950, day, 30), 30)
+    + both("c", restarting(59_050))
+  report = in_a_row(fault, readings)
+  leaky: Place = if fault is :loss { :connection("b", "c") } else { :connection("c", "b") }
+  (wider, own) = (
+    report.findings.filter(each => each.places.has(leaky)),
+    report.findings.filter(each => not each.places.has(leaky)),
+  )
+  expect own.map(each => each.at_least) == [11_500]
+  expect wider.map(each => (each.at_least, each.places.size)) == List.filled(24, (55_050, 3))
+  expect total(report, fault) == 1_321_200
+}
+
+test "an ordinary leak doesn't gain a wider finding" {
+  readings = both("a", steadily(60_000, day))
+    + both("b", steadily(59_100, day, 30), 30)
+    + both("c", steadily(59_100, day))
+  expect sizes(in_a_row(each(Fault.all), readings)) == [(1_235_500, 1_354_700)]
+}
+
+// The connection after a steadily loses this many items from 00:10 to 00:20.
+fn losing(items: Int) -> Report {
+  arrived = List.filled_by(62, i => 30_000 * i - items * (i - 20).clamp(0, 20) / 20)
+  readings = both("a", steadily(60_000, 30))
+    + both("b", List.filled_by(31, i => arrived[2 * i + 1]), 30)
+    + both("c", List.filled_by(31, i => arrived[2 * i]))
+  in_a_row(:loss, readings)
+}
+
+test "losing one more item doesn't shrink the total" {
+  expect sizes(losing(60_500)) == [(59_500, 61_500)] and losing(60_500).total_lost == 59_500
+  expect sizes(losing(60_501)).sorted_by(size => size.0) == [(1, 114_950), (59_501, 61_501)]
+  expect losing(60_501).total_lost == 59_501
+}
+
+test "a true top rate doesn't shrink the total" {
+  counters = [Counter.received("b"), :emitted("b")]
+  readings = passes("a", 60_000)
+    + counters.flat_map(counter => in_a_minute(counter, 90_000, 5000))
+    + passes("c", 10_000)
+  rates = counters.map(counter => TopRate { counter, items: 990, per: 1s })
+  fault = each(Fault.all)
+  expect total(in_a_row(fault, readings), fault) == 49_000
+  expect total(in_a_row(fault, readings, rates), fault) == 49_000
+}
+
+test "reading a pool's workers doesn't shrink the total" {
+  workers = List.filled_by(10, k => stage("{k}", 100))
+  pipeline = Pipeline(
+    [stage("in", 100)] + workers + [stage("out", 100)],
+    workers.flat_map(
+      each => [connection("in", each.name, 100), connection(each.name, "out", 100)][..]
+    ),
+  )
+  ends = both("in", steadily(60 * 1016, 59)) + both("out", steadily(60_000, 59))
+  own = List.filled_by(10, k => both("{k}", steadily(6000, 59, 7 * k % 60), 7 * k % 60))
+  expect pipeline.reconcile(ends).total_lost == 53_640
+  expect pipeline.reconcile(ends + own.flat_map(each => each)).total_lost == 53_640
+}
+
+test "one long finding doesn't keep many short ones out of the total" {
+  pipeline = Pipeline(
+    [Stage { ..stage("a"), fan_out: :broadcast }, stage("b"), stage("c")],
+    [connection("a", "b", 500), connection("a", "c", 500)],
+  )
+  report = pipeline.reconcile(
+    each_minute(:received("a"), steadily(60_000, day))
+      + both("b", steadily(59_860, day))
+      + both("c", restarting(57_000))
+  )
+  expect report.findings.map(each => each.at_least).sorted()
+    == List<i128>.filled(24, 176_500) + [i128(201_100)]
+  expect report.total_lost == 4_236_000
+}
