@@ -21,13 +21,31 @@ test "the earlier of two equal shares is taken" {
 
 data Drawn { items: u8, nodes: List<u8>, from: u8, length: u8 }
 
-test "the total matches a plain model, which marks each second of each node" (drawn: List<Drawn>) {
-  shares = drawn.map(each => {
+fn shares_of(drawn: [Drawn]) -> List<Share> {
+  drawn.map(each => {
     from = Int(each.from % 16)
     nodes = Set.of(each.nodes.map(node => Size(node % 8))).keys()
     share(1 + each.items % 8, nodes, from, from + 1 + each.length % 6)
   })
+}
 
+// Tries every choice.
+fn most_in_turn(shares: [Share]) -> i128 {
+  [first, ..] = shares else return 0
+  rest = shares[1..]
+  others = rest.filter(each => not each.period.overlaps(first.period))
+  max(most_in_turn(rest), first.items + most_in_turn(others))
+}
+
+test "the total is at least the sum of any shares whose periods don't overlap" (
+  drawn: List<Drawn>,
+) {
+  shares = shares_of(drawn.first_items(12))
+  expect total_of(shares) >= most_in_turn(shares)
+}
+
+test "the total matches a plain model, which marks each second of each node" (drawn: List<Drawn>) {
+  shares = shares_of(drawn)
   var marked = Set<(Spot, Int)>(), expected: i128 = 0
   for each in shares.sorted_by(each => each.period.from).sorted_by(each => -each.items) {
     var wanted = Set<(Spot, Int)>()

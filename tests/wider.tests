@@ -1,9 +1,13 @@
 // A small finding beside a large loss, which a wider group shows or another finding has.
 
-import reconciler { Counter, Fault, Pipeline, Place, Reading, Report, Stage, TopRate }
+import random
+import reconciler { Counter, Fault, Period, Pipeline, Place, Reading, Report, Stage, TopRate }
+import ./flows { draw_flow, ticks_per_minute }
 import ./helpers {
   both, chain, connection, each_minute, findings, in_a_minute, passes, stage, steadily,
 }
+import ./logbook { keeper }
+import ./regions { enclosed, spots_of }
 
 const day = 1440
 
@@ -103,4 +107,64 @@ test "one long finding doesn't keep many short ones out of the total" {
   expect report.findings.map(each => each.at_least).sorted()
     == List<i128>.filled(24, 176_500) + [i128(201_100)]
   expect report.total_lost == 4_236_000
+}
+
+// Several leaks, which may start and stop, and stages that may restart. Returns whether any places
+// showed more than the total once the counters inside them were left out.
+fn check_half(seed: Int, has_rates: Bool) -> Bool {
+  var rng = random.new(seed), flow = draw_flow(edit rng, 3 + rng.below(2))
+  (fault, end) = (Fault.all[rng.below(2)], 40 * ticks_per_minute)
+  for _ in 0..1 + rng.below(3) {
+    var leak = flow.draw_leak(edit rng, fault, 5 + rng.below(1 << rng.below(7)))
+    if rng.below(3) == 0 { leak.from = rng.below(end / 2) }
+    if rng.below(3) == 0 { leak.to = end - rng.below(end / 2) }
+    flow.leaks.push(leak)
+  }
+
+  var readings = flow.draw_readings(edit rng, 40, has_offsets: true)
+  if has_rates { flow.add_rates(edit rng, readings) }
+  for each in flow.stages {
+    if rng.below(4) == 0 { flow.restart(edit readings, each.name, rng.below(end)) }
+  }
+
+  // A stage in the middle that's seldom read gives its findings wide bounds.
+  (seldom, step) = (flow.stages[1].name, 1 + rng.below(8))
+  readings.retain(
+    each => keeper(each.counter) != seldom or (each.at.seconds() + 30) / 60 % step == 0
+  )
+
+  report = flow.report(readings)
+  expect report.is_exhaustive
+  expect total(report, fault)
+    <= flow.leaks.sum(leak => leak.during(Period { from: Moment.epoch(), to: Moment.epoch() + 1h }))
+
+  // With no readings inside it, a group has the findings that it shows.
+  all = spots_of(flow.stages, flow.connections)
+  var is_more = false
+  for unread in flow.stages {
+    others = Set.of(flow.stages.map(each => each.name).filter(_ => rng.below(3) == 0))
+    fewer = readings.filter(
+      each => keeper(each.counter) != unread.name and not others.has(keeper(each.counter))
+    )
+    closed = flow.report(fewer).findings.filter(each => {
+      enclosed(each, all) is some(region)
+        and region.edge.keys().all(counter => fewer.any(reading => reading.counter == counter))
+    })
+
+    for _, same in closed.group_by(each => each.evidence.map(traffic => traffic.counter)) {
+      shown = same.sum(each => each.at_least)
+      expect shown <= 2 * total(report, fault)
+      if shown > total(report, fault) { is_more = true }
+    }
+  }
+
+  is_more
+}
+
+test "a total is at least half of what any group shows, and no more than went wrong" (seed: u32) {
+  for i in 0..4 { _ = check_half(4 * Int(seed) + i, has_rates: i == 0) }
+}
+
+test "the drawn leaks do have groups that show more than the total" {
+  expect List.filled_by(200, seed => check_half(seed, false)).count(is_more => is_more) >= 10
 }
