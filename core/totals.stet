@@ -45,7 +45,8 @@ pub fn spots_of(
   spots
 }
 
-// Takes the shares from the largest down, and skips each that overlaps one that was taken.
+// Takes the shares from the largest down. One long share can keep out many that come to more, so it
+// also tries beginning with the best of those that follow each other in time.
 pub fn total_of(shares: [Share]) -> i128 {
   claim every share in shares { share.items <= result }
   claim 0 <= result <= shares.sum(share => share.items)
@@ -56,7 +57,44 @@ pub fn total_of(shares: [Share]) -> i128 {
     if every share in shares { share.is_true_of(items) } { result <= items.size }
   }
 
-  in_order = shares.sorted_by(share => (-share.items, share.period.from))
+  largest_first = shares.sorted_by(share => (-share.items, share.period.from))
+  total = total_taken(largest_first)
+  if total == shares.sum(share => share.items) { return total }
+
+  in_turn = best_in_turn(shares)
+  max(total, total_taken(largest_first.sorted_by(share => not in_turn.has(share.period))))
+}
+
+// The periods of the shares that come to the most, with no two at the same time.
+fn best_in_turn(shares: [Share]) -> Set<Period> {
+  by_end = shares.sorted_by(share => share.period.to)
+  before = by_end.map(share => by_end.partition_point(each => each.period.to <= share.period.from))
+
+  // The most that each number of the earliest can come to.
+  var best: List<i128> = [0]
+  for i, share in by_end { best.push(max(best[i], best[before[i]] + share.items)) }
+
+  var periods = Set<Period>(), left = by_end.size
+  while left > 0 {
+    left -= 1
+    if best[left + 1] > best[left] {
+      periods.add(by_end[left].period)
+      left = before[left]
+    }
+  }
+
+  periods
+}
+
+// Takes the shares in order, and skips each that overlaps one that was taken.
+fn total_taken(in_order: [Share]) -> i128 {
+  claim if in_order.size > 0 { in_order[0].items <= result }
+  claim 0 <= result <= in_order.sum(share => share.items)
+  claim if are_apart(in_order) { result == in_order.sum(share => share.items) }
+  claim every items: [Item] {
+    if every share in in_order { share.is_true_of(items) } { result <= items.size }
+  }
+
   var timetables = Map<Spot, Timetable>(), total: i128 = 0
   spec var taken: [Share] = []
   for i, share in in_order {
@@ -86,7 +124,7 @@ pub fn total_of(shares: [Share]) -> i128 {
   }
 
   prove every items: [Item] {
-    if every share in shares { share.is_true_of(items) } { total <= items.size }
+    if every share in in_order { share.is_true_of(items) } { total <= items.size }
   } by {
     items_are_counted_once(taken, items)
   }

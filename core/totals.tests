@@ -19,6 +19,12 @@ test "the earlier of two equal shares is taken" {
   expect total_of([share(5, [0], 5, 15), share(5, [0], 0, 10), share(1, [0], 10, 20)]) == 6
 }
 
+test "shares that follow each other are taken in place of a long one, with any elsewhere" {
+  in_turn = [share(4, [0], 0, 10), share(4, [0], 10, 20), share(1, [1], 5, 15)]
+  expect total_of(in_turn + [share(7, [0], 0, 20)]) == 9
+  expect total_of(in_turn + [share(9, [0], 0, 20)]) == 10
+}
+
 data Drawn { items: u8, nodes: List<u8>, from: u8, length: u8 }
 
 fn shares_of(drawn: [Drawn]) -> List<Share> {
@@ -44,10 +50,10 @@ test "the total is at least the sum of any shares whose periods don't overlap" (
   expect total_of(shares) >= most_in_turn(shares)
 }
 
-test "the total matches a plain model, which marks each second of each node" (drawn: List<Drawn>) {
-  shares = shares_of(drawn)
-  var marked = Set<(Spot, Int)>(), expected: i128 = 0
-  for each in shares.sorted_by(each => each.period.from).sorted_by(each => -each.items) {
+// Marks each second of each node.
+fn taken_by_marking(in_order: [Share]) -> i128 {
+  var marked = Set<(Spot, Int)>(), total: i128 = 0
+  for each in in_order {
     var wanted = Set<(Spot, Int)>()
     for second in each.period.from.seconds()..each.period.to.seconds() {
       wanted.extend(each.spots.map(spot => (spot, second)))
@@ -55,8 +61,17 @@ test "the total matches a plain model, which marks each second of each node" (dr
 
     if marked.has_any(wanted) { continue }
     marked.add_all(wanted)
-    expected += each.items
+    total += each.items
   }
 
-  expect total_of(shares) == expected
+  total
+}
+
+test "the total matches a plain model of both ways to take the shares" (drawn: List<Drawn>) {
+  shares = shares_of(drawn)
+  in_order = shares.sorted_by(each => each.period.from).sorted_by(each => -each.items)
+  periods = best_in_turn(shares)
+  in_turn = in_order.filter(each => periods.has(each.period))
+    + in_order.filter(each => not periods.has(each.period))
+  expect total_of(shares) == max(taken_by_marking(in_order), taken_by_marking(in_turn))
 }
