@@ -14,7 +14,8 @@
 11. A top rate that the readings contradict is never relied on: the findings are just those that I'd get without it.
 12. A description needn't mention top rates, and one that has none pays nothing for them, in its report or its speed.
 13. A total is never less than the lower bounds of any listed findings of its kind whose periods don't overlap, added together. Rules 1 and 2 hold for a total as they do for a finding.
-14. Working out the totals changes no finding or advice, and doesn't make a report noticeably slower, even with thousands of findings.
+14. Working out the totals changes no advice, and no finding unless rule 15 needs it. It doesn't make a report noticeably slower, even with thousands of findings.
+15. A total is never less than half of what any tested place or group *shows*, which is the sum of the lower bounds of the findings that it would have if nothing inside it were reported. It still adds up only findings that are listed. This and rule 13 outrank the rules below for leaving out and adding up.
 
 ## Other rules
 - A period is the time after its `from`, up to and including its `to`, and both are times of readings.
@@ -35,6 +36,7 @@
 - The start or end of a group's leak is left out too, if the findings inside could add up to all of that leak, and one of them may have gone on until then. It's kept if it's faster than that finding can be, or if the counters inside show too little then, show a pause, restarted or stopped being read. That's so even if a top rate bounds the restart or the stop. It's also kept if a finding inside during that leak has an upper bound only because a rate bounds one.
 - A connection at a merge is tested alone between the nearest counters with readings on each side, and again without its own `sent` and `delivered`. It's searched as if all that the stage received came by it. Its finding has no upper bound, and its lower bound also counts what the others are known to have delivered. If all of the others have `delivered` readings, it's a group like any other, which `max_work` may leave out. The same goes for a duplication at a split.
 - That finding is left out if the whole merge's or split's findings overlap it and their lower bounds come to as much, or their counters show as much in its period. A part of it is kept if it shows more than they do, or if none of them overlaps it.
+- If a total would be less than half of what some place, group or connection at a merge shows, all the findings of the one that shows the most are listed, and of the smallest if they tie. They take in any parts of them that were kept. No other finding is added, and none at all if the total has half already.
 - A total takes the findings of its kind from the largest lower bound down, and in the report's order if they tie. It skips each that may count the same items as one that it has taken. It then does that again, beginning with the findings that come to the most with no two at the same time, and is the larger of the two sums. Another choice of findings may come to more.
 - Two findings may count the same items if their periods overlap and they have a place in common, even an entry or an exit that isn't named. Periods that only touch don't overlap, and each branch of a broadcast has its own exit. A merge's entry is in common only if they both count the items of one connection there, by having that connection or its known deliveries. The same goes for a duplication at a split's exit.
 - A stage's entry or exit is named as a place only when a finding has it without all of its connections, or when a missing counter hides a fault there but not in all of them.

@@ -3,8 +3,8 @@
 
 import ./balance { Balance }
 import ./groups { Group }
-import ./incidents { Incident, Law, incident_in, joined }
-import ./periods { ShortPeriods }
+import ./incidents { Incident, Law, each_once, incident_in, joined }
+import ./periods { short_periods }
 import ./series { Period, Series }
 
 // What was reported for one group of cells, or a lane's group of nodes, in order of time. The
@@ -16,6 +16,26 @@ pub data Reported {
   incidents: List<Incident>,
 }
 
+// What would be reported for a group or a lane, if nothing else were. `shortest` has the shortest
+// periods that show a loss.
+pub data Showing {
+  law: Frozen<Law>,
+  shortest: List<Period>,
+  pieces: List<Incident>,
+  incidents: List<Incident>,
+}
+
+// Returns none if the law shows no loss at any time.
+pub fn Showing.of(take law: Frozen<Law>, readings: [Series]) -> Showing? {
+  periods = short_periods(law.balance, readings)
+  if periods.grown.is_empty() { return none }
+  pieces = periods.grown.map(period => incident_in(period, law, readings))
+  incidents = joined(pieces, readings)
+  Showing { law, shortest: periods.shortest, pieces, incidents }
+}
+
+pub fn Showing.items(self) -> i128 { @incidents.sum(incident => incident.size.at_least) }
+
 // Keeps a group's piece only if it's more than what was reported inside the group at that time
 // could come to. Of the others, it keeps the parts that show a loss when nothing is reported.
 //
@@ -23,32 +43,23 @@ pub data Reported {
 // ends are left out too, if the findings inside have room for the whole leak, and it may have gone
 // on there until then.
 pub fn uncovered(
-  law: Frozen<Law>,
-  periods: ShortPeriods,
+  showing: Showing,
   inside: [Frozen<Reported>],
   readings: [Series],
 ) -> List<Incident> {
-  pieces = periods.grown.map(period => incident_in(period, law, readings))
-  if inside.is_empty() { return pieces }
+  if inside.is_empty() { return showing.pieces }
 
-  known = joined(pieces, readings).filter(leak => {
+  known = showing.incidents.filter(leak => {
     leak.size.at_least <= inside.sum(inner => inner.room_for(leak.period))
       and not inside.any(inner => inner.bridges_a_break(leak.period, readings))
   })
 
-  kept = pieces.filter(piece => {
+  kept = showing.pieces.filter(piece => {
     piece.size.at_least > inside.sum(inner => inner.amount_during(piece.period, readings))
       and not is_end_of(known, piece, inside, readings)
   })
 
-  with_untold(
-    kept,
-    law,
-    periods,
-    inside,
-    readings,
-    part => not is_end_of(known, part, inside, readings),
-  )
+  with_untold(kept, showing, inside, readings, part => not is_end_of(known, part, inside, readings))
 }
 
 // Leaves out a lane's pieces where a finding for the whole merge shows as much at that time, both
@@ -56,8 +67,7 @@ pub fn uncovered(
 // they have the other connections' buffers in them.
 pub fn beyond_whole(
   pieces: [Incident],
-  law: Frozen<Law>,
-  periods: ShortPeriods,
+  showing: Showing,
   wholes: [Frozen<Reported>],
   readings: [Series],
 ) -> List<Incident> {
@@ -67,25 +77,38 @@ pub fn beyond_whole(
     not (any_overlaps(shown, piece.period) and wholes.any(whole => whole.shows(piece, readings)))
   })
 
-  with_untold(kept, law, periods, wholes, readings, part => any_overlaps(pieces, part.period))
+  with_untold(kept, showing, wholes, readings, part => any_overlaps(pieces, part.period))
+}
+
+// Lists all of a law's incidents among those that are `listed` in its places. They take in any of
+// its parts that were kept, and become one with another law's where they can.
+pub fn in_full(showing: Showing, listed: [Incident], readings: [Series]) -> List<Incident> {
+  others = listed.filter(each => {
+    each.law.position != showing.law.position
+      or not overlapping(showing.incidents, each.period).any(own => own.period.holds(each.period))
+  })
+
+  all = each_once((others + showing.incidents).sorted_by(each => each.period.from), readings)
+
+  // Joining two that overlap could leave too few for a total to add up.
+  if are_in_turn(all) { joined(all, readings) } else { all }
 }
 
 // Adds the shortest periods that are wanted, and during which nothing is kept or reported.
 fn with_untold(
   kept: [Incident],
-  law: Frozen<Law>,
-  periods: ShortPeriods,
+  showing: Showing,
   others: [Frozen<Reported>],
   readings: [Series],
   is_wanted: fn(Incident) -> Bool,
 ) -> List<Incident> {
   var parts = List<Incident>()
-  for period in periods.shortest {
+  for period in showing.shortest {
     is_told = others.any(other => any_overlaps(other.incidents, period))
       or any_overlaps(kept, period)
       or any_overlaps(parts.last_items(1), period)
     if is_told { continue }
-    part = incident_in(period, law, readings)
+    part = incident_in(period, showing.law, readings)
     if is_wanted(part) { parts.push(part) }
   }
 
@@ -167,6 +190,14 @@ fn may_last(incident: Incident, time: Period, readings: [Series]) -> Bool {
     and balance.terms.all(term => readings[term.counter].during(time).at_most is not none)
     and balance.most_lost(readings, time) is some(most)
     and not incident.outruns(most, time)
+}
+
+fn are_in_turn(incidents: [Incident]) -> Bool {
+  for i in 1..incidents.size {
+    if incidents[i].period.from < incidents[i - 1].period.to { return false }
+  }
+
+  true
 }
 
 // The incidents have to be in order of time, without overlaps.

@@ -12,9 +12,8 @@ fn left_of_group(readings: [Series]) -> List<Period> {
   balance = place(0, 1, 5)
   pieces = incidents_of(law_of(balance), readings)
   inner = Reported { group: [0], balance, pieces, incidents: joined(pieces, readings) }
-  group = place(0, 2, 5)
-  uncovered(law_of(group, 1), short_periods(group, readings), [Frozen.of(inner)], readings)
-    .map(piece => piece.period)
+  showing = Showing.of(law_of(place(0, 2, 5), 1), readings) else return []
+  uncovered(showing, [Frozen.of(inner)], readings).map(piece => piece.period)
 }
 
 test "a joined incident covers the time between its pieces" {
@@ -183,8 +182,9 @@ fn compare_with_model(seed: Int, has_rates: Bool = false) -> [Int; 3] {
     if model.is_start_or_end(part) { end_count += 1 } else { kept.push(part) }
   }
 
-  expect uncovered(law, periods, inside.map(inner => Frozen.of(inner)), readings)
-    == kept.sorted_by(piece => piece.period.from)
+  left = Showing.of(law, readings)
+    .map(showing => uncovered(showing, inside.map(inner => Frozen.of(inner)), readings))
+  expect (left else []) == kept.sorted_by(piece => piece.period.from)
   [whole_count, kept.size - whole_count, end_count]
 }
 

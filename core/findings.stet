@@ -1,19 +1,19 @@
 // Tests groups from the smallest up, and reports each shortfall that smaller groups don't cover.
-// Then it does the same for the lanes.
+// Then it does the same for the lanes. If that leaves too small a total, the group or lane that
+// shows the most is reported in full.
 
 part findings_proof
 
 import ./advice { would_narrow }
 import ./balance { Balance, is_possible, reversing_swaps_the_faults, shortfall_is_real }
 import ./cells { Cell, are_disjoint }
-import ./covering { Reported, beyond_whole, uncovered }
+import ./covering { Reported, Showing, beyond_whole, in_full, uncovered }
 import ./description { Connection, Site, Stage }
 import ./groups { Group, has_no_repeats }
 import ./incidents { Incident, Law, joined, without_repeats }
 import ./joining { join, joining_adds_the_faults }
 import ./lanes { Lane }
 import ./layout { Layout }
-import ./periods { short_periods }
 import ./problem { Problem }
 import ./report { Fault, Finding, Traffic, is_within_sizes }
 import ./series { Period, Series }
@@ -82,7 +82,7 @@ pub fn find(
   claim if succeeds { is_within_sizes(result.total, fault, result.findings) }
 
   var findings = List<Finding>(), shares = List<Share>()
-  for incident in search(layout, readings, cells, groups, lanes) {
+  for incident in search(layout, readings, cells, groups, singles, lanes) {
     invariant shares.size == findings.size
     invariant every i, each in findings { each.fault == fault and each.at_least == shares[i].items }
     invariant shares.sum(each => each.items) == findings.sum(each => each.at_least)
@@ -157,17 +157,18 @@ fn search(
   readings: [Series],
   cells: [Cell],
   groups: [Group],
+  singles: [Cell],
   lanes: [Lane],
 ) -> List<Incident> fails Problem {
   // An entry or an exit often goes without saying, so several groups can have the same places.
   var by_places = Map<List<Size>, List<Incident>>()
   var by_first_cell = List.filled(cells.size, List<Frozen<Reported>>())
+  var most: Showing? = none
   for position, group in groups {
     balance = join(group.map(cell => cells[cell].balance), readings) else fail :ratios_too_large
-    periods = short_periods(balance, readings)
-    if periods.grown.is_empty() { continue }
-    law = Frozen.of(Law { position, balance })
-    pieces = uncovered(law, periods, reported_inside(group, by_first_cell), readings)
+    showing = Showing.of(Frozen.of(Law { position, balance }), readings) else continue
+    keep_most(edit most, showing)
+    pieces = uncovered(showing, reported_inside(group, by_first_cell), readings)
     if pieces.is_empty() { continue }
 
     edit same = by_places.get_or_insert(layout.named(nodes_of(group, cells)), [])
@@ -178,13 +179,13 @@ fn search(
   var by_first_node = List.filled(layout.nodes.size, List<Frozen<Reported>>())
   for i, lane in lanes {
     (group, balance) = (lane.nodes, lane.balance)
-    periods = short_periods(balance, readings)
-    if periods.grown.is_empty() { continue }
     law = Frozen.of(Law { position: groups.size + i, balance })
+    showing = Showing.of(law, readings) else continue
+    keep_most(edit most, showing)
     inside = reported_inside(lane.enclosed, by_first_cell) + reported_inside(group, by_first_node)
     wholes =
       reported_inside(lane.touched, by_first_cell).filter(whole => whole.group.has(lane.merge_cell))
-    pieces = beyond_whole(uncovered(law, periods, inside, readings), law, periods, wholes, readings)
+    pieces = beyond_whole(uncovered(showing, inside, readings), showing, wholes, readings)
     if pieces.is_empty() { continue }
 
     edit same = by_places.get_or_insert(layout.named(group), [])
@@ -192,8 +193,42 @@ fn search(
     by_first_node[group[0]].push(Frozen.of(Reported { group, balance, pieces, incidents }))
   }
 
-  all = by_places.values().flat_map(incidents => without_repeats(incidents, readings))
-  all.sorted_by(incident => incident.law.position)
+  for _, edit same in by_places { same = without_repeats(same, readings) }
+  listed = in_order(by_places)
+  showing = most else return listed
+
+  // Leaving out goes by upper bounds, and a total by lower ones.
+  shares = listed.map(incident => {
+    (nodes, period) = (nodes_under(incident.law, cells, groups, lanes), incident.period)
+    Share {
+      spots: spots_of(nodes, period, layout, readings, singles),
+      period,
+      items: incident.size.at_least,
+    }
+  })
+
+  if 2 * total_of(shares) >= showing.items() { return listed }
+  edit same =
+    by_places.get_or_insert(layout.named(nodes_under(showing.law, cells, groups, lanes)), [])
+  same = in_full(showing, same, readings)
+  in_order(by_places)
+}
+
+// Of two that show as much, the earlier is kept, which is the narrower.
+fn keep_most(edit most: Showing?, showing: Showing) {
+  if showing.items() > (most?.items() else 0) { most = showing }
+}
+
+fn in_order(by_places: Map<List<Size>, List<Incident>>) -> List<Incident> {
+  by_places.values().flat_map(same => same).sorted_by(incident => incident.law.position)
+}
+
+fn nodes_under(law: Law, cells: [Cell], groups: [Group], lanes: [Lane]) -> List<Size> {
+  if groups.get(law.position) is some(group) {
+    nodes_of(group, cells)
+  } else {
+    lanes[law.position - groups.size].nodes
+  }
 }
 
 // Adds one law's pieces to the incidents in the same places, and returns what they're joined into.

@@ -57,6 +57,11 @@ fn best_shown(laws: [Frozen<Law>], period: Period, readings: [Series]) -> Incide
 // Different laws of the same places can show one incident at the same time. The incidents have to
 // be in order of their starts.
 pub fn without_repeats(incidents: [Incident], readings: [Series]) -> List<Incident> {
+  joined(each_once(incidents, readings), readings)
+}
+
+// The same, but it doesn't go on to join any that follow each other.
+pub fn each_once(incidents: [Incident], readings: [Series]) -> List<Incident> {
   var kept = List<Incident>(), rest = incidents
   while rest.first() is some(first) {
     var whole = first.period, count = 1
@@ -74,7 +79,7 @@ pub fn without_repeats(incidents: [Incident], readings: [Series]) -> List<Incide
     rest = rest[count..]
   }
 
-  joined(kept, readings)
+  kept
 }
 
 // They count the same items, so their whole period only has to show as much as each. Returns none

@@ -10,6 +10,7 @@ pub type Count = Int where it >= 0
 pub data Period { from: Moment, to: Moment } where from < to
 
 pub fn Period.overlaps(self, other: Period) -> Bool { @from < other.to and other.from < @to }
+pub fn Period.holds(self, other: Period) -> Bool { @from <= other.from and other.to <= @to }
 pub fn Period.micros(self) -> Int { @to.micros() - @from.micros() }
 
 // The shortest period that holds both.
