@@ -32,6 +32,7 @@
 - Two findings in the same places may rest on different counters. Either's counters can then keep them apart, and those that show more give the joined finding its bounds.
 - Findings in the same places that all overlap count the same items. They become one if their whole period shows as much as each of them.
 - Each branch of a broadcast has an exit of its own, though they're one `Place`. A finding there counts only its `branches`, and its text names them, as in "the exit of a to b and to c".
+- Where a group has several branches of a broadcast, an item before it counts as all of its copies there, through any later broadcasts, and in any order of the description. So the whole pipeline's lower bound for a loss in one branch is only that branch's share.
 - A group's finding is left out if the findings inside it at that time could add up to as much. One with no upper bound counts as its lower bound. A joined one counts only for that time and its own pieces in it. But a part of the group's finding that shows a loss by itself is kept, if nothing inside is reported at that part's time.
 - The start or end of a group's leak is left out too, if the findings inside could add up to all of that leak, and one of them may have gone on until then. It's kept if it's faster than that finding can be, or if the counters inside show too little then, show a pause, restarted or stopped being read. That's so even if a top rate bounds the restart or the stop. It's also kept if a finding inside during that leak has an upper bound only because a rate bounds one.
 - A connection at a merge is tested alone between the nearest counters with readings on each side, and again without its own `sent` and `delivered`. It's searched as if all that the stage received came by it. Its finding has no upper bound, and its lower bound also counts what the others are known to have delivered. If all of the others have `delivered` readings, it's a group like any other, which `max_work` may leave out. The same goes for a duplication at a split.

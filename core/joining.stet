@@ -5,6 +5,7 @@
 
 import graph
 import ./balance { Balance, Worth, scaling_keeps_the_faults, summing_adds_the_faults }
+import ./broadcasts { Fans }
 import ./crossings { Crossing, End, crossings }
 import ./series { Series }
 
@@ -58,7 +59,7 @@ type Ties { weights: List<Worth>, blocks: graph.UnionFind }
 // Cancels one counter at a time.
 fn cancelling_weights(parts: [Balance], readings: [Series]) -> List<Worth>? {
   var ties = Ties { weights: List.filled(parts.size, 1), blocks: graph.UnionFind.new() }
-  var inner = crossings(parts).values().filter(crossing => crossing.is_inner())
+  inner = crossings(parts).values().filter(crossing => crossing.is_inner())
 
   // It matters most that counters without readings cancel. Where routes with different ratios meet,
   // only one can. If that's the one whose items are worth most, the others are left as inflows,
@@ -71,9 +72,25 @@ fn cancelling_weights(parts: [Balance], readings: [Series]) -> List<Worth>? {
     }
   }
 
-  // A broadcast comes after its branches have been tied together.
-  inner.sort_by(crossing => (crossing.end_count(), readings[crossing.counter].is_counted()))
-  for crossing in inner { try ties.cancel(crossing) }
+  for crossing in inner {
+    if crossing.end_count() == 2 and readings[crossing.counter].is_counted() {
+      try ties.cancel(crossing)
+    }
+  }
+
+  // A broadcast comes after its branches have been tied together, and after any further on.
+  var broadcasts = inner.filter(crossing => crossing.end_count() > 2)
+  if broadcasts.is_empty() { return ties.weights }
+  depths = Fans(inner, parts.size).depths()
+  broadcasts.sort_by(
+    each => (depths[each.counter], each.end_count(), readings[each.counter].is_counted())
+  )
+  before = copy ties.weights
+  for crossing in broadcasts {
+    try ties.level(crossing, before)
+    try ties.cancel(crossing)
+  }
+
   ties.weights
 }
 
@@ -91,6 +108,27 @@ fn by_receiver(links: [Crossing], part_count: Size) -> List<List<Crossing>> {
 fn Ties.sender_worth(self, link: Crossing) -> F64 {
   sender = link.senders[0]
   F64(@weights[sender.part]) * F64(sender.worth) / F64(link.receivers[0].worth)
+}
+
+// A branch is scaled up when it splits among broadcasts of different sizes. This scales the other
+// branches about as far, from their weights `before`, or a loss in those would count for nothing.
+fn Ties.level(edit self, broadcast: Crossing, before: [Worth]) -> ()? {
+  branches = if broadcast.senders.size > 1 { broadcast.senders } else { broadcast.receivers }
+  var scales = Map.of(branches, end => (@blocks.find(end.part), Int.max_value()))
+  for part, weight in @weights {
+    if edit scales.get(@blocks.find(part)) is some(scale) {
+      scale = min(scale, weight / before[part])
+    }
+  }
+
+  most = scales.values().max() else panic("it has branches")
+  for part, edit weight in @weights {
+    if scales.get(@blocks.find(part)) is some(scale) {
+      weight = try multiplied(weight, most / scale)
+    }
+  }
+
+  ()
 }
 
 // Returns none if a weight would be too large.

@@ -48,6 +48,21 @@ test "a loss at the end of a chain of broadcasts is reported in either order of 
   expect 5_397_750 <= report.total_lost <= 43_200_000
 }
 
+test "a subscriber beside a split among broadcasts of different sizes still counts" {
+  var tree = Tree {}
+  tree.add("root", none, 120_000)
+  tree.add("archive", "root", 60_000)
+  tree.add("router", "root", none)
+  tree.stages[2].fan_out = :split
+  for size in [20, 21] {
+    tree.add("{size}", "router", none)
+    for k in 0..size { tree.add("{size}.{k}", "{size}", 60_000) }
+  }
+
+  // An item has about 22 copies, and 60,000 are missing.
+  expect 2000 <= tree.report(each(false, true), 0).total_lost <= 60_000
+}
+
 fn Tree.shuffled(self, edit rng: Rng) -> Report {
   var stages = @stages, connections = @connections
   rng.shuffle(edit stages)
