@@ -2,8 +2,8 @@
 // of 500, and stages have none.
 
 import random { Rng }
-import reconciler { Connection, Fault, Pipeline, Reading, Report, Stage, default_max_work }
-import ./helpers { both, connection, stage, steadily }
+import reconciler { Connection, FanOut, Fault, Pipeline, Reading, Report, Stage, default_max_work }
+import ./helpers { both, connection, findings, stage, steadily }
 
 // Stages and connections from upstream down, with their readings.
 data Tree {
@@ -25,13 +25,18 @@ fn Tree.report(self, is_reversed: Bool, max_work: Size) -> Report {
   Pipeline(stages, @connections).reconcile(@readings, max_work)
 }
 
-// Each relay has nine subscribers, and only the first relay is read. The last gets half.
-fn relays(count: Int, minutes: Int) -> Tree {
+// Each relay has nine subscribers. Unless it's sound, only the first is read, and the last gets
+// half.
+fn relays(count: Int, minutes: Int, is_sound: Bool = false) -> Tree {
   var tree = Tree { minutes }
   for i in 0..count {
-    tree.add("s{i}", if i > 0 { "s{i - 1}" } else { none }, if i == 0 { 60_000 } else { none })
+    tree.add(
+      "s{i}",
+      if i > 0 { "s{i - 1}" } else { none },
+      if i == 0 or is_sound { 60_000 } else { none },
+    )
     for k in 0..9 {
-      tree.add("s{i}.{k}", "s{i}", if i == count - 1 { 30_000 } else { 60_000 })
+      tree.add("s{i}.{k}", "s{i}", if i == count - 1 and not is_sound { 30_000 } else { 60_000 })
     }
   }
 
@@ -61,6 +66,106 @@ test "a subscriber beside a split among broadcasts of different sizes still coun
 
   // An item has about 22 copies, and 60,000 are missing.
   expect 2000 <= tree.report(each(false, true), 0).total_lost <= 60_000
+}
+
+// The regions have 20, 21, … subscribers, who get 60,000 each, but the first of the last gets
+// `last`.
+fn regions(count: Int, fan_out: FanOut, are_read: Bool, last: Int = 60_000) -> Tree {
+  var tree = Tree {}
+  tree.add("root", none, if fan_out is :split { 60_000 * count } else { 60_000 })
+  tree.stages[0].fan_out = fan_out
+  for i in 0..count {
+    tree.add("r{i}", "root", if are_read { 60_000 } else { none })
+    for k in 0..20 + i {
+      tree.add("r{i}.{k}", "r{i}", if i == count - 1 and k == 0 { last } else { 60_000 })
+    }
+  }
+
+  tree
+}
+
+// The default would pay for so many groups of two readings that a test took minutes.
+const some_work = 100_000
+
+test "an ordinary tree of broadcasts isn't refused for its ratios" {
+  tree =
+    each(regions(12, :broadcast, true), relays(13, 1, is_sound: true), regions(22, :split, true))
+  expect tree.report(each(false, true), each(0, some_work)).findings.is_empty()
+}
+
+test "a loss in a large tree of broadcasts is one finding, in its connection" {
+  (count, fan_out) = each((12, FanOut.broadcast), (22, FanOut.split))
+  report = regions(count, fan_out, true, last: 10_000).report(each(false, true), each(0, some_work))
+  expect findings(report) == ["loss 49500..50500 at r{count - 1} -> r{count - 1}.0 in 0..60"]
+}
+
+test "the whole of a split among many broadcasts is tested, even if they aren't read" {
+  is_reversed = each(false, true)
+  expect regions(22, :split, false).report(is_reversed, 0).findings.is_empty()
+
+  // The buffers hold 902,000 copies, if each region's items are taken to have 41.
+  var tree = regions(22, :split, false)
+  (fault, factor) = each((Fault.loss, 0), (Fault.duplication, 2))
+  for edit reading in tree.readings {
+    if reading.counter.stage().starts_with("r3.") { reading.value *= factor }
+  }
+
+  [finding] = tree.report(is_reversed, 0).findings else panic("only the whole can show it")
+  expect finding.fault == fault and finding.at_least == 38_000 and finding.at_most is not none
+}
+
+// Stage `from` broadcasts to `width` unread stages, which merge again at `to`.
+fn Tree.add_diamond(edit self, from: Text, to: Text, width: Int) {
+  for k in 0..width {
+    @add("{from}/{k}", from, none)
+    @connections.push(connection("{from}/{k}", to, 500))
+  }
+}
+
+fn diamonds(count: Int) -> Tree {
+  var tree = Tree {}
+  for i in 0..=count {
+    tree.add("{i}", none, 1 << i)
+    if i < count { tree.add_diamond("{i}", "{i + 1}", 2) }
+  }
+
+  tree
+}
+
+test "an item may become 2^40 copies, but no more" {
+  is_reversed = each(false, true)
+  expect diamonds(40).report(is_reversed, 0).findings.is_empty()
+  expect diamonds(41).report(is_reversed, 0) fails :ratios_too_large
+}
+
+test "a split among broadcasts whose branches merge again is tested as a whole" {
+  (items, faults) = each<(Int, List<Fault>)>((60_000, []), (0, [:loss]), (120_000, [:duplication]))
+  var tree = Tree {}
+  tree.add("root", none, 60_000 * 22)
+  tree.stages[0].fan_out = :split
+  for i in 0..22 {
+    tree.add("r{i}", "root", none)
+    tree.add("z{i}", none, (20 + i) * if i == 3 { items } else { 60_000 })
+    tree.add_diamond("r{i}", "z{i}", 20 + i)
+  }
+
+  expect tree.report(each(false, true), 0).findings.map(finding => finding.fault) == faults
+}
+
+test "splits and merges may link many broadcasts, though no item passes two of them" {
+  // Each source splits between its own sink, and a broadcast that the next sink gets twice.
+  (last, faults) = each<(Int, List<Fault>)>((2, []), (1000, [:duplication]))
+  var tree = Tree {}
+  for i in 0..50 {
+    tree.add("source {i}", none, 120_000)
+    tree.stages[tree.stages.size - 1].fan_out = :split
+    tree.add("sink {i}", "source {i}", if i == 0 { 60_000 } else { 180_000 })
+    tree.add("copier {i}", "source {i}", none)
+    tree.add_diamond("copier {i}", "sink {i + 1}", 2)
+  }
+
+  tree.add("sink 50", none, 60_000 * last)
+  expect tree.report(each(false, true), 0).findings.map(finding => finding.fault) == faults
 }
 
 fn Tree.shuffled(self, edit rng: Rng) -> Report {
