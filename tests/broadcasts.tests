@@ -225,6 +225,7 @@ fn draw_tree(
   has_merges: Bool,
   rarity: Int,
   fault: Fault?,
+  firsts: Int = 1,
 ) -> Tree {
   var tree = Tree {}
   for i in 0..count {
@@ -234,7 +235,7 @@ fn draw_tree(
     })
 
     feeders = List.filled_by(
-      if i == 0 { 0 } else if has_merges { rng.below(3) } else { 1 },
+      if i < firsts { 0 } else if has_merges { rng.below(3) } else { 1 },
       _ => rng.below(i),
     )
     for from in Set.of(feeders) { tree.connections.push(connection("{from}", "{i}", 500)) }
@@ -276,5 +277,42 @@ test "with splits and merges too, the order doesn't decide whether a fault is re
     report = tree.shuffled(edit rng)
     expect report.findings.all(each => each.fault == fault)
     expect (total(report, fault) > 0) == (first > 0)
+  }
+}
+
+test "a pipeline whose ratios are all 1 to 1 gets a report, and is tested as a whole" (seed: u32) {
+  set_time_limit(120s)
+  var rng = random.new(seed)
+  (firsts, has_merges, rarity) = (1 + rng.below(40), rng.below(2) == 0, 1 + rng.below(20))
+  var tree = draw_tree(edit rng, firsts + rng.below(15), 50, has_merges, rarity, none, firsts)
+
+  // A root splits among those first stages.
+  tree.add("root", none, firsts << 32)
+  tree.stages[tree.stages.size - 1].fan_out = :split
+  for i in 0..firsts { tree.connections.push(connection("root", "{i}", 500)) }
+
+  // These are loops for retries, which no item took.
+  for each in tree.stages {
+    if each.fan_out is :split
+        and not each.name.has('.')
+        and rng.below(4) == 0
+        and tree.connections.any(link => link.to == each.name) {
+      tree.connections.push(connection(each.name, each.name, 500))
+    }
+  }
+
+  expect tree.shuffled(edit rng).findings.is_empty()
+
+  // Only the ends are read, and either nothing came in or nothing left.
+  (fed, feeding) =
+    (Set.of(tree.connections.map(link => link.to)), Set.of(tree.connections.map(link => link.from)))
+  for fault in Fault.all {
+    tree.readings = tree.stages.flat_map(each => {
+      (is_first, is_last) = (not fed.has(each.name), not feeding.has(each.name))
+      items = if is_first == (fault is :loss) { 1 << 50 } else { 0 }
+      if is_first or is_last { both(each.name, [0, items]) } else { [] }
+    })
+
+    expect total(tree.shuffled(edit rng), fault) > 0
   }
 }
