@@ -16,6 +16,7 @@
 13. A total is never less than the lower bounds of any listed findings of its kind whose periods don't overlap, added together. Rules 1 and 2 hold for a total as they do for a finding.
 14. Working out the totals changes no advice, and no finding unless rule 15 needs it. It doesn't make a report noticeably slower, even with thousands of findings.
 15. A total is never less than half of what any tested place or group *shows*, which is the sum of the lower bounds of the findings that it would have if nothing inside it were reported. It still adds up only findings that are listed. This and rule 13 outrank the rules below for leaving out and adding up.
+16. If every ratio is 1 to 1, and no item can become more than 2^40 copies, I get a report, in any order of the description, and the whole pipeline is tested.
 
 ## Other rules
 - A period is the time after its `from`, up to and including its `to`, and both are times of readings.
@@ -46,7 +47,7 @@
 - A counter's usual step is the median time between its readings, or the lower of the middle two. A step of more than five times that is a gap, and is advised as unread, though its traffic keeps its bounds. A counter is also advised as unread if it starts late or stops early by more than its longest step that isn't a gap.
 - A reading may be repeated, but two values for one counter at one time are refused. So is a negative value, or a counter that the pipeline doesn't have, including the discards of a stage that never discards.
 - A top rate is refused for a counter that the pipeline doesn't have or that has one already, and for fewer than 1 item, a time that isn't positive or a negative burst.
-- A stage's buffer has to hold an unfinished batch. A counter's total traffic has to be below 2^63, and connected stages' ratios can't multiply up past 2^40. On routes that run side by side and meet, that can apply to their least common multiple.
+- A stage's buffer has to hold an unfinished batch. A counter's total traffic has to be below 2^63, and connected stages' ratios can't multiply up past 2^40. On routes that run side by side and meet, that can apply to their least common multiple. A broadcast's copies count toward that limit, but the common multiple of broadcasts' sizes doesn't. Where that's too large, branches share an item's worth as evenly as whole numbers allow, and a finding for such a group may have no upper bound if a counter inside it is missing.
 - Wider or overlapping groups may report a leak again. Rarely, so may the same places, when several sets of counters surround them and no one period shows enough to stand for all of their findings.
 - A slow finding may take in a later burst, even if the readings show the quiet between them.
 - Places that no counter separates are tested together, apart from one connection at a merge or a split. So a counter with an uncounted route around it may go unused.

@@ -8,6 +8,8 @@ import ./series { Period, Series }
 // a whole number. This limit leaves room in an i128 for millions of counters at their largest.
 pub type Worth = Int where 1 <= it <= 1 << 40
 
+pub fn multiplied(worth: Worth, by: Int) -> Worth? { Worth.of(try worth.checked_mul(by)) }
+
 // `factor` is the worth of each item that passes the counter, and is negative for an outflow.
 pub data Term { counter: Size, factor: Int }
 

@@ -3,6 +3,7 @@
 // weighed first.
 
 import graph
+import ./balance { Worth, multiplied }
 import ./crossings { Crossing, End }
 
 // A crossing, as the end that may broadcast and those that it leads to.
@@ -10,7 +11,7 @@ data Fan { counter: Size, trunk: End, branches: List<End> }
 
 // The parts on one loop form a knot, and any other is a knot by itself. A knot's number is above
 // those of the knots that it leads to.
-pub type Fans { knot_of: List<Size>, leaving: List<List<Fan>> }
+pub type Fans { is_reversed: Bool, knot_of: List<Size>, leaving: List<List<Fan>> }
 
 // `inner` has the crossings between the parts.
 pub fn Fans.new(inner: [Crossing], part_count: Size) -> Fans {
@@ -33,7 +34,7 @@ pub fn Fans.new(inner: [Crossing], part_count: Size) -> Fans {
   knot_of = knots.labels.map(knot => Size(knot))
   var leaving = List.filled(knots.count, List<Fan>())
   for fan in fans { leaving[knot_of[fan.trunk.part]].push(fan) }
-  Fans { knot_of, leaving }
+  Fans { is_reversed, knot_of, leaving }
 }
 
 // For each broadcast's counter, the most broadcasts in a row from there on.
@@ -55,4 +56,75 @@ pub fn Fans.depths(self) -> Map<Size, Int> {
   }
 
   depths
+}
+
+// Weights that don't need a common multiple of the broadcasts' sizes. An item at the start is worth
+// `fineness` for each copy that it can become, and each broadcast shares that among its branches as
+// evenly as whole numbers allow. A counter that doesn't cancel is left as an inflow, unless it's on
+// a loop. Returns none if a weight would be too large.
+pub fn Fans.shared_weights(self, fineness: Worth) -> List<Worth>? {
+  var copies = List<Worth>.filled(@leaving.size, 1)
+  for knot, fans in @leaving {
+    for fan in fans {
+      needed = (try @worth_onward(fan, copies)).ceil_div(fan.trunk.worth)
+      if needed > copies[knot] { copies[knot] = try Worth.of(needed) }
+    }
+  }
+
+  var weights = try @shared_out(copies, fineness)
+
+  // Where routes merge, one of them set the weight, and this brings the others into line.
+  for knot, fans in @leaving {
+    var wanted = List<Int>()
+    for fan in fans.filter(each => not @outward(each).is_empty()) {
+      worth = try @worth_onward(fan, weights)
+      wanted.push(
+        if @is_reversed { worth.ceil_div(fan.trunk.worth) } else { worth / fan.trunk.worth }
+      )
+    }
+
+    weight = (if @is_reversed { wanted.max() } else { wanted.min() }) else continue
+    weights[knot] = Worth.of(weight) else weights[knot]
+  }
+
+  @knot_of.map(knot => weights[knot])
+}
+
+// Each knot's weight, when its branches get shares in proportion to their copies.
+fn Fans.shared_out(self, copies: [Worth], fineness: Worth) -> List<Worth>? {
+  var weights = List<Worth>(), offers = List.filled(copies.size, List<Worth>())
+  for knot, fans in reverse @leaving {
+    offered = if @is_reversed { offers[knot].min() } else { offers[knot].max() }
+    weight = offered else try multiplied(copies[knot], fineness)
+    weights.push(weight)
+    for fan in fans {
+      var left: Int = try multiplied(weight, fan.trunk.worth)
+      var wanted = try @worth_onward(fan, copies)
+      for End { part, worth } in @outward(fan) {
+        own = copies[@knot_of[part]] * worth
+        share = Int(i128(left) * own / wanted)
+        (left, wanted) = (left - share, wanted - own)
+        offers[@knot_of[part]].push(
+          try Worth.of(if @is_reversed { share / worth } else { share.ceil_div(worth) })
+        )
+      }
+    }
+  }
+
+  weights.reversed()
+}
+
+// The branches that don't lead back to the trunk.
+fn Fans.outward(self, fan: Fan) -> List<End> {
+  fan.branches.filter(end => @knot_of[end.part] != @knot_of[fan.trunk.part])
+}
+
+// What those take an item to be worth in all, with these weights for the knots.
+fn Fans.worth_onward(self, fan: Fan, weights: [Worth]) -> Int? {
+  var total = 0
+  for end in @outward(fan) {
+    total += try multiplied(weights[@knot_of[end.part]], end.worth)
+  }
+
+  total
 }

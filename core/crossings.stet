@@ -11,6 +11,7 @@ pub data Crossing { counter: Size, senders: List<End> = [], receivers: List<End>
 
 pub fn Crossing.is_inner(self) -> Bool { not @senders.is_empty() and not @receivers.is_empty() }
 pub fn Crossing.end_count(self) -> Int { @senders.size + @receivers.size }
+pub fn Crossing.is_broadcast(self) -> Bool { @end_count() > 2 }
 pub fn Crossing.parts(self) -> List<Size> { (@senders + @receivers).map(end => end.part) }
 
 // The crossing of each counter that the parts use.

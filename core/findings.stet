@@ -50,7 +50,9 @@ pub fn node_balances(layout: Layout, fault: Fault) -> List<Balance> {
   balances
 }
 
-// A lane is a group too, if each node is taken as a cell. `singles` has those cells.
+// A lane is a group too, if each node is taken as a cell. `singles` has those cells. A group is
+// also joined from its nodes if its cells can't be, since a cell's nodes can only be scaled
+// together.
 pub fn find(
   layout: Layout,
   readings: [Series],
@@ -72,7 +74,16 @@ pub fn find(
   claim if succeeds {
     every finding in result.findings {
       finding.fault == fault
-        and ((any group in groups { is_shortfall_of(group, finding, layout, readings, cells) })
+        and ((any group in groups {
+          is_shortfall_of(group, finding, layout, readings, cells)
+            or is_shortfall_of(
+              group.flat_map(cell => cells[cell].nodes),
+              finding,
+              layout,
+              readings,
+              singles,
+            )
+        })
           or any lane in lanes {
             is_shortfall_of(lane.nodes, finding, layout, readings, singles)
           })
@@ -94,9 +105,12 @@ pub fn find(
       (lanes[position - groups.size].nodes[..], singles)
     }
 
+    nodes = nodes_of(group, parts)
+    proof nodes_are_distinct(group, parts)
     finding = finding_in(group, period, layout, readings, fault, parts)
+      else finding_in(nodes, period, layout, readings, fault, singles)
       else panic("the search keeps only short periods")
-    spots = spots_of(nodes_of(group, parts), period, layout, readings, singles)
+    spots = spots_of(nodes, period, layout, readings, singles)
     shares.push(Share { spots, period, items: finding.at_least })
     findings.push(finding)
   }
@@ -165,7 +179,9 @@ fn search(
   var by_first_cell = List.filled(cells.size, List<Frozen<Reported>>())
   var most: Showing? = none
   for position, group in groups {
-    balance = join(group.map(cell => cells[cell].balance), readings) else fail :ratios_too_large
+    balance = join(group.map(cell => cells[cell].balance), readings)
+      else join(nodes_of(group, cells).map(node => singles[node].balance), readings)
+      else fail :ratios_too_large
     showing = Showing.of(Frozen.of(Law { position, balance }), readings) else continue
     keep_most(edit most, showing)
     pieces = uncovered(showing, reported_inside(group, by_first_cell), readings)

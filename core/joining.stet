@@ -4,7 +4,7 @@
 // decides how much the law can show.
 
 import graph
-import ./balance { Balance, Worth, scaling_keeps_the_faults, summing_adds_the_faults }
+import ./balance { Balance, Worth, multiplied, scaling_keeps_the_faults, summing_adds_the_faults }
 import ./broadcasts { Fans }
 import ./crossings { Crossing, End, crossings }
 import ./series { Series }
@@ -13,7 +13,7 @@ import ./series { Series }
 pub fn join(parts: [Balance], readings: [Series]) -> Balance? {
   require not parts.is_empty()
 
-  Balance.sum(try weighted(parts, try cancelling_weights(parts, readings)))
+  Balance.sum(try weighted(parts, try weights_of(parts, readings)))
 }
 
 fn weighted(parts: [Balance], weights: [Worth]) -> List<Balance>? {
@@ -42,8 +42,7 @@ pub proof fn joining_adds_the_faults(
     group.explains(traffic, lost.sum(), duplicated.sum())
   }
 
-  if cancelling_weights(parts, readings) is some(weights)
-      and weighted(parts, weights) is some(scaled) {
+  if weights_of(parts, readings) is some(weights) and weighted(parts, weights) is some(scaled) {
     prove every i in 0..parts.size { scaled[i].explains(traffic, lost[i], duplicated[i]) } by {
       scaling_keeps_the_faults(parts[i], weights[i], traffic, lost[i], duplicated[i])
     }
@@ -52,21 +51,56 @@ pub proof fn joining_adds_the_faults(
   }
 }
 
+// Cancelling exactly can take a common multiple of every broadcast's size, which is soon too large.
+// Shares are then used, as fine as will fit. These are multiples of the smallest sizes.
+const finenesses: List<Worth> = [720_720, 840, 1]
+
+fn weights_of(parts: [Balance], readings: [Series]) -> List<Worth>? {
+  inner = crossings(parts).values().filter(crossing => crossing.is_inner())
+  exact = cancelling_weights(parts.size, inner, readings)
+  if not inner.any(crossing => crossing.is_broadcast()) { return exact }
+  if exact is some(weights) and fit(weights, parts) { return weights }
+
+  fans = Fans(inner, parts.size)
+  for fineness in finenesses {
+    weights = fans.shared_weights(fineness) else continue
+    if fit(weights, parts) and not leave_a_way_out(weights, inner, readings) { return weights }
+  }
+
+  none
+}
+
+fn fit(weights: [Worth], parts: [Balance]) -> Bool {
+  for i, part in parts {
+    if multiplied(part.largest, weights[i]) is none { return false }
+  }
+
+  true
+}
+
+// Whether a counter with no readings would be left as an outflow, which hides every loss.
+fn leave_a_way_out(weights: [Worth], inner: [Crossing], readings: [Series]) -> Bool {
+  inner.any(crossing => {
+    not readings[crossing.counter].is_counted()
+      and crossing.senders.sum(end => i128(weights[end.part]) * end.worth)
+        > crossing.receivers.sum(end => i128(weights[end.part]) * end.worth)
+  })
+}
+
 // The parts whose weights have been tied together form a block, which from then on is only scaled
 // as a whole.
 type Ties { weights: List<Worth>, blocks: graph.UnionFind }
 
 // Cancels one counter at a time.
-fn cancelling_weights(parts: [Balance], readings: [Series]) -> List<Worth>? {
-  var ties = Ties { weights: List.filled(parts.size, 1), blocks: graph.UnionFind.new() }
-  inner = crossings(parts).values().filter(crossing => crossing.is_inner())
+fn cancelling_weights(part_count: Size, inner: [Crossing], readings: [Series]) -> List<Worth>? {
+  var ties = Ties { weights: List.filled(part_count, 1), blocks: graph.UnionFind.new() }
 
   // It matters most that counters without readings cancel. Where routes with different ratios meet,
   // only one can. If that's the one whose items are worth most, the others are left as inflows,
   // which may be taken as zero. An outflow without readings would hide every loss.
   uncounted =
     inner.filter(each => each.end_count() == 2 and not readings[each.counter].is_counted())
-  for meeting in by_receiver(uncounted, parts.size) {
+  for meeting in by_receiver(uncounted, part_count) {
     for crossing in meeting.sorted_by(each => -ties.sender_worth(each)) {
       try ties.cancel(crossing)
     }
@@ -79,9 +113,9 @@ fn cancelling_weights(parts: [Balance], readings: [Series]) -> List<Worth>? {
   }
 
   // A broadcast comes after its branches have been tied together, and after any further on.
-  var broadcasts = inner.filter(crossing => crossing.end_count() > 2)
+  var broadcasts = inner.filter(crossing => crossing.is_broadcast())
   if broadcasts.is_empty() { return ties.weights }
-  depths = Fans(inner, parts.size).depths()
+  depths = Fans(inner, part_count).depths()
   broadcasts.sort_by(
     each => (depths[each.counter], each.end_count(), readings[each.counter].is_counted())
   )
@@ -159,5 +193,3 @@ fn total_worth(ends: [End], weights: [Worth]) -> Int? {
   for end in ends { total += try multiplied(weights[end.part], end.worth) }
   total
 }
-
-fn multiplied(weight: Worth, by: Int) -> Worth? { Worth.of(try weight.checked_mul(by)) }

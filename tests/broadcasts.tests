@@ -138,18 +138,29 @@ test "an item may become 2^40 copies, but no more" {
   expect diamonds(41).report(is_reversed, 0) fails :ratios_too_large
 }
 
+// A connection at a merge or a split may have findings too.
+fn faults_of_whole(tree: Tree, is_reversed: Bool) -> List<Fault> {
+  found = tree.report(is_reversed, 0).findings
+  wholes = found.filter(
+    each => tree.connections.all(link => each.places.has(:connection(link.from, link.to)))
+  )
+  expect found.all(each => wholes.any(whole => whole.fault == each.fault))
+  wholes.map(each => each.fault)
+}
+
 test "a split among broadcasts whose branches merge again is tested as a whole" {
   (items, faults) = each<(Int, List<Fault>)>((60_000, []), (0, [:loss]), (120_000, [:duplication]))
   var tree = Tree {}
-  tree.add("root", none, 60_000 * 22)
+  sizes = [2, 3, 5, 7, 11, 13, 17, 19, 23, 29, 31, 37]
+  tree.add("root", none, 60_000 * sizes.size)
   tree.stages[0].fan_out = :split
-  for i in 0..22 {
-    tree.add("r{i}", "root", none)
-    tree.add("z{i}", none, (20 + i) * if i == 3 { items } else { 60_000 })
-    tree.add_diamond("r{i}", "z{i}", 20 + i)
+  for size in sizes {
+    tree.add("r{size}", "root", none)
+    tree.add("z{size}", none, size * if size == 7 { items } else { 60_000 })
+    tree.add_diamond("r{size}", "z{size}", size)
   }
 
-  expect tree.report(each(false, true), 0).findings.map(finding => finding.fault) == faults
+  expect faults_of_whole(tree, each(false, true)) == faults
 }
 
 test "splits and merges may link many broadcasts, though no item passes two of them" {
@@ -165,7 +176,7 @@ test "splits and merges may link many broadcasts, though no item passes two of t
   }
 
   tree.add("sink 50", none, 60_000 * last)
-  expect tree.report(each(false, true), 0).findings.map(finding => finding.fault) == faults
+  expect faults_of_whole(tree, each(false, true)) == faults
 }
 
 fn Tree.shuffled(self, edit rng: Rng) -> Report {
