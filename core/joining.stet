@@ -58,8 +58,16 @@ const finenesses: List<Worth> = [720_720, 840, 1]
 fn weights_of(parts: [Balance], readings: [Series]) -> List<Worth>? {
   inner = crossings(parts).values().filter(crossing => crossing.is_inner())
   exact = cancelling_weights(parts.size, inner, readings)
-  if not inner.any(crossing => crossing.is_broadcast()) { return exact }
-  if exact is some(weights) and fit(weights, parts) { return weights }
+  broadcasts = inner.count(crossing => crossing.is_broadcast())
+  if broadcasts == 0 { return exact }
+
+  // Where the routes of two broadcasts meet, the order of the description picks the one to cancel.
+  // That mustn't decide whether the law can show anything.
+  fitting = if exact is some(weights) and fit(weights, parts) { exact } else { none }
+  if fitting is some(weights)
+      and (broadcasts == 1 or not leave_a_way_out(weights, inner, readings)) {
+    return weights
+  }
 
   fans = Fans(inner, parts.size)
   for fineness in finenesses {
@@ -67,7 +75,7 @@ fn weights_of(parts: [Balance], readings: [Series]) -> List<Worth>? {
     if fit(weights, parts) and not leave_a_way_out(weights, inner, readings) { return weights }
   }
 
-  none
+  fitting
 }
 
 fn fit(weights: [Worth], parts: [Balance]) -> Bool {

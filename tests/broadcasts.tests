@@ -276,10 +276,7 @@ fn draw_tree(
   tree
 }
 
-test "with splits and merges too, the order doesn't decide whether a fault is reported" (
-  seed: u32,
-  fault: Fault,
-) {
+fn check_orders(seed: Int, fault: Fault) {
   var rng = random.new(seed)
   (count, has_merges, rarity) = (2 + rng.below(9), rng.below(2) == 0, 1 + rng.below(10))
   tree = draw_tree(edit rng, count, 4, has_merges, rarity, fault)
@@ -289,6 +286,17 @@ test "with splits and merges too, the order doesn't decide whether a fault is re
     expect report.findings.all(each => each.fault == fault)
     expect (total(report, fault) > 0) == (first > 0)
   }
+}
+
+test "with splits and merges too, the order doesn't decide whether a fault is reported" (
+  seed: u32,
+  fault: Fault,
+) {
+  check_orders(seed, fault)
+}
+
+test "nor does it where two broadcasts' routes meet, so that only one can cancel" {
+  check_orders(each(23_658, 25_118), :loss)
 }
 
 test "a pipeline whose ratios are all 1 to 1 gets a report, and is tested as a whole" (seed: u32) {
