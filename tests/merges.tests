@@ -1,7 +1,7 @@
 // What one connection shows at a merge or a split, where no counter tells it from the others.
 
 import random { Rng }
-import reconciler { Connection, Counter, Fault, Pipeline, Place, Reading, Stage }
+import reconciler { Connection, Counter, Fault, Pipeline, Place, Reading, Report, Stage }
 import ./flows { draw_tide, draw_ticks }
 import ./logbook { overlap }
 import ./helpers { advice, connection, findings, in_a_minute, passed, passes, read, stage }
@@ -128,6 +128,35 @@ test "the largest buffers are compared without overflow" {
     [connection("live", "store", most / 2), connection("backfill", "store", most)],
   )
   expect advice(pipeline, merged(0)).is_empty()
+}
+
+// Stages a, b and idle feed h for a loss, and are fed by it for a duplication.
+fn beside_deliveries(fault: Fault, passing_h: Int, max_work: Size) -> Report {
+  links = [("a", 500), ("b", 500), ("idle", 1_000_000)].map(((name, buffer)) => {
+    if fault is :loss { connection(name, "h", buffer) } else { connection("h", name, buffer) }
+  })
+
+  counter = if fault is :loss { Counter.delivered("a", "h") } else { Counter.sent("h", "a") }
+  readings = passes("a", 60_000) + passes("b", 50_000) + passes("idle", 0) + passes("h", passing_h)
+  Pipeline(["a", "b", "idle", "h"].map(name => stage(name)), links)
+    .reconcile(readings + in_a_minute(counter, 0, 60_000), max_work)
+}
+
+test "what one connection is known to have delivered can't have come by another" {
+  (fault, junction, places) = each(
+    (Fault.loss, "the entry of h", "b -> h, the entry of h"),
+    (Fault.duplication, "the exit of h", "the exit of h, h -> b"),
+  )
+  max_work = each(0, 1_000_000)
+  report = beside_deliveries(fault, 10_000, max_work)
+  expect findings(report)
+    == ["{fault.name} 50000.. at {junction} in 0..60", "{fault.name} 99500.. at {places} in 0..60"]
+  expect report.total_lost + report.total_duplicated == 99_500
+  expect findings(beside_deliveries(fault, 60_000, max_work))
+    == ["{fault.name} 49500.. at {places} in 0..60"]
+  expect findings(beside_deliveries(fault, 109_499, max_work))
+    == ["{fault.name} 1.. at {places} in 0..60"]
+  expect beside_deliveries(fault, 109_500, max_work).findings.is_empty()
 }
 
 data Feeder { items: u8, buffer: u8 }
