@@ -124,17 +124,23 @@ test "whatever a region shows in a random pipeline is reported inside it, at tha
   _ = check_world(seed)
 }
 
-// One connection with the merge or the split that it has at `near`, as if there were no others. It
-// reaches along plain routes to the nearest counters, with and without its own at the far end.
+// One connection with the merge or the split that it has at `near`, and what's counted of the
+// others there. It reaches along plain routes to the nearest counters, with and without its own at
+// the far end.
 fn alone(link: Spot, near: Counter, far: Counter, all: [Spot], logbook: Logbook) -> List<Region> {
   var region = Region.of(link), regions = List<Region>()
   [junction] = region.beyond(near, all) else return []
   if junction.terms.size == 2 { return [] }
   region.cross(near, junction)
-  region.edge.retain((counter, _) => counter == far or counter.is_of_stage())
+  others = region.edge.keys().filter(counter => counter != far and not counter.is_of_stage())
+  region.edge.retain(
+    (counter, _) => not others.has(counter) or not logbook.steps(counter).is_empty()
+  )
   loop {
     open = region.edge.keys().filter(counter => {
-      region.beyond(counter, all) is [next] and (next.place is :stage(_) or next.terms.size == 2)
+      not others.has(counter)
+        and region.beyond(counter, all) is [next]
+        and (next.place is :stage(_) or next.terms.size == 2)
     })
 
     missing = open.filter(counter => logbook.steps(counter).is_empty())

@@ -218,3 +218,16 @@ test "a hub's total is never more than the fewest items that explain its reading
 
   expect at_hub(all, passing_hub, fault).1 <= on_the_way + max(arrived - passing_hub, 0)
 }
+
+test "a hub's total is at least what any one connection shows with the others' known deliveries" (
+  spokes: Spokes,
+  passing_hub: u8,
+  fault: Fault,
+) {
+  all = spokes + List.filled(each(0, 2), idle_spoke)
+  known = all.sum(spoke => Int(spoke.counted else 0))
+  (_, total) = at_hub(all, passing_hub, fault)
+  for spoke in all.filter(each => each.counted is none) {
+    expect total >= Int(spoke.items) - spoke.buffer + known - passing_hub
+  }
+}
