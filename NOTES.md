@@ -10,7 +10,7 @@
 7. A leak that keeps one rate in the same places, while its counters keep being read and don't restart, is one finding there, however its readings are timed and its buffers move. So is a steady duplication. Rules 4 and 8 outrank this one.
 8. Incidents that README.md's rule for joining keeps apart are reported apart.
 9. A restart that shows on any of its stage's counters never causes a false finding.
-10. Another connection's buffer, however large, never hides a loss that one connection at a merge shows alone. Nor does it hide such a duplication at a split.
+10. Another connection's buffer, however large, never hides a loss that one connection at a merge shows together with the others' known deliveries. Nor does it hide such a duplication at a split, with what the others are known to have been sent.
 11. A top rate that the readings contradict is never relied on: the findings are just those that I'd get without it.
 12. A description needn't mention top rates, and one that has none pays nothing for them, in its report or its speed.
 13. A total is never less than the lower bounds of any listed findings of its kind whose periods don't overlap, added together. Rules 1 and 2 hold for a total as they do for a finding.
@@ -36,7 +36,7 @@
 - Where a group has several branches of a broadcast, an item before it counts as all of its copies there, through any later broadcasts, and in any order of the description. So the whole pipeline's lower bound for a loss in one branch is only that branch's share.
 - A group's finding is left out if the findings inside it at that time could add up to as much. One with no upper bound counts as its lower bound. A joined one counts only for that time and its own pieces in it. But a part of the group's finding that shows a loss by itself is kept, if nothing inside is reported at that part's time.
 - The start or end of a group's leak is left out too, if the findings inside could add up to all of that leak, and one of them may have gone on until then. It's kept if it's faster than that finding can be, or if the counters inside show too little then, show a pause, restarted or stopped being read. That's so even if a top rate bounds the restart or the stop. It's also kept if a finding inside during that leak has an upper bound only because a rate bounds one.
-- A connection at a merge is tested alone between the nearest counters with readings on each side, and again without its own `sent` and `delivered`. It's searched as if all that the stage received came by it. Its finding has no upper bound, and its lower bound also counts what the others are known to have delivered. If all of the others have `delivered` readings, it's a group like any other, which `max_work` may leave out. The same goes for a duplication at a split.
+- A connection at a merge is tested alone between the nearest counters with readings on each side, and again without its own `sent` and `delivered`. It's searched as if all that the stage received came by it, but for what the others' `delivered` readings show. That decides whether its finding is found and kept, as well as its lower bound. It has no upper bound. If all of the others have `delivered` readings, it's a group like any other, which `max_work` may leave out. The same goes for a duplication at a split.
 - That finding is left out if the whole merge's or split's findings overlap it and their lower bounds come to as much, or their counters show as much in its period. A part of it is kept if it shows more than they do, or if none of them overlaps it.
 - If a total would be less than half of what some place, group or connection at a merge shows, all the findings of the one that shows the most are listed, and of the smallest if they tie. They take in any parts of them that were kept. No other finding is added, and none at all if the total has half already.
 - A total takes the findings of its kind from the largest lower bound down, and in the report's order if they tie. It skips each that may count the same items as one that it has taken. It then does that again, beginning with the findings that come to the most with no two at the same time, and is the larger of the two sums. Another choice of findings may come to more.

@@ -19,7 +19,7 @@ pub data Lane {
   // Those of them in which it can show a loss.
   seen: List<Size>,
 
-  // The law to search. It leaves out the other connections, since a merge may have thousands.
+  // The law to search. It leaves out the other connections that have no readings at the merge.
   balance: Balance,
 
   // The cells that it has any of, and those that it has all of.
@@ -73,7 +73,7 @@ pub fn lanes_of(
 
       members = routes.reached_from(heads + [merge])
       inside = in_order(members)
-      parts = routes.laws_alone(inside, Set.of(heads), nodes, readings) else continue
+      parts = routes.laws_alone(inside, nodes, readings) else continue
       balance = try join(parts, readings)
       fed = routes.reached_from(telling(heads, balance, nodes, readings))
       touched = Set.of(inside.map(node => routes.cell_of[node])).keys()
@@ -169,15 +169,9 @@ fn Routes.reached_from(self, nodes: [Size]) -> Set<Size> {
   })
 }
 
-// The nodes' laws, where each merge has only the inflows that the lane follows, and one uncounted
-// one to stand for the others. Returns none if no merge has such an inflow.
-fn Routes.laws_alone(
-  self,
-  lane: [Size],
-  heads: Set<Size>,
-  nodes: [Balance],
-  readings: [Series],
-) -> List<Balance>? {
+// The nodes' laws, where each merge has only the inflows that the lane follows or that are counted,
+// and one to stand for the others. Returns none if no merge has such an inflow.
+fn Routes.laws_alone(self, lane: [Size], nodes: [Balance], readings: [Series]) -> List<Balance>? {
   outflows = lane.flat_map(node => nodes[node].terms.filter(term => term.factor < 0))
   followed = Set.of(outflows.map(term => term.counter))
   var laws = List<Balance>(), is_open = false
@@ -188,9 +182,8 @@ fn Routes.laws_alone(
       continue
     }
 
-    is_head = heads.has(node)
     var terms = law.terms.filter(term => {
-      followed.has(term.counter) or (is_head and readings[term.counter].is_counted())
+      followed.has(term.counter) or readings[term.counter].is_counted()
     })
 
     if law.terms.first_where(
