@@ -1,7 +1,7 @@
 // Large descriptions and reports, which have to finish within a test's usual time limit.
 
 import reconciler { Connection, Pipeline, Reading, Stage }
-import ./helpers { chain, connection, findings, passed, stage }
+import ./helpers { both, chain, connection, findings, passed, stage, steadily }
 
 test "a thousand pipelines with retries take no longer than their readings need" {
   var stages = List<Stage>(), connections = List<Connection>(), readings = List<Reading>()
@@ -26,4 +26,19 @@ test "thousands of findings in one place add up" {
   readings = passed("a", List.filled_by(arrived.size, i => 1000 * i)) + passed("b", arrived)
   report = chain([stage("a"), stage("b")]).reconcile(readings)
   expect report.findings.size == 5000 and report.total_lost == lost.sum()
+}
+
+test "a broker with no readings shows a consumer that gets nothing" {
+  var stages: List<Stage> = [stage("q", 500)], connections = List<Connection>()
+  var readings = List<Reading>()
+  for k in 0..100 {
+    (producer, consumer) = ("producer {k}", "consumer {k}")
+    stages.extend([stage(producer), stage(consumer)])
+    connections.extend([connection(producer, "q", 500), connection("q", consumer, 500)])
+    readings.append(both(producer, steadily(6000, 1440), k % 60))
+    readings.append(both(consumer, steadily(if k == 0 { 0 } else { 6000 }, 1440), k % 60))
+  }
+
+  found = Pipeline(stages, connections).reconcile(readings, max_work: 0).findings
+  expect found.map(each => (each.at_least, each.at_most)) == [(7_357_500, 9_898_500)]
 }

@@ -1,0 +1,20 @@
+#!/bin/sh
+# Times wide brokers in the built program. Leaving out a broker's readings may cost a few times as
+# long, and no more. Each time is compared with another, so that a slow machine makes no difference.
+set -eu
+
+work=$(mktemp -d)
+trap 'rm -rf "$work"' EXIT
+stet build bench/broker.stet -o "$work/broker"
+
+# Usage: compare FINDINGS "ARGUMENTS TO TIME" "ARGUMENTS TO COMPARE WITH"
+compare() {
+  timed=$("$work/broker" $2)
+  usual=$("$work/broker" $3)
+  echo "$2: $timed; $3: $usual"
+  set -- "$1" $timed $usual
+  test "$3" -eq "$1"
+  test "$2" -le $((6 * $5))
+}
+
+compare 0 "500" "500 read"
