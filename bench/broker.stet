@@ -4,7 +4,7 @@
 // seconds after the minute. It prints the milliseconds, the number of findings and the total lost.
 //
 //   read       The broker has readings too.
-//   delivered  So does each connection into it but the first two, when the broker would be read.
+//   delivered  So does each connection into it but the first two, on the minute.
 //   broadcast  Every consumer gets every item.
 //   outage     The consumers get nothing for the last half of the day.
 //   jitter     Each reading is up to a second late.

@@ -18,3 +18,12 @@ compare() {
 }
 
 compare 0 "500" "500 read"
+
+# The same goes for readings that never coincide, top rates and a broker that broadcasts, and for an
+# outage, which every producer's connection shows.
+for option in jitter rated broadcast; do compare 0 "300 $option" "300 read $option"; done
+compare 1 "300 outage jitter" "300 read outage jitter"
+
+# Nor may the other connections' deliveries make each one at a wide merge slow to test.
+for option in "" rated; do compare 0 "300 read delivered $option" "300 read $option"; done
+compare 0 "300 read delivered jitter" "300 read jitter"
