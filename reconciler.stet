@@ -142,7 +142,7 @@ pub fn Pipeline.reconcile(self, readings: [Reading], max_work: Size = default_ma
     }
 
     findings.append(found.findings)
-    blind.append(blind_spots(@layout, counts, fault, nodes, cells, lanes))
+    blind.append(blind_spots(@layout, counts, fault, nodes, cells, lanes.seen))
     if not choice.is_exhaustive { is_exhaustive = false }
   }
 

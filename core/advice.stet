@@ -4,7 +4,6 @@ import ./balance { Balance }
 import ./cells { Cell, blind_nodes }
 import ./crossings { crossings }
 import ./description { Counter }
-import ./lanes { Lane }
 import ./layout { Layout }
 import ./rates { is_heeded }
 import ./report { Advice, Fault, Reason }
@@ -12,14 +11,15 @@ import ./series { Period, Series }
 import ./unfed { unfed_by_counter }
 
 // The missing counters without which a kind of fault can't be shown somewhere. `nodes`, `cells`
-// and `lanes` have to be those for that fault.
+// and `in_lanes` have to be those for that fault. A lane may see into a cell that shows nothing as
+// a whole.
 pub fn blind_spots(
   layout: Layout,
   readings: [Series],
   fault: Fault,
   nodes: [Balance],
   cells: [Cell],
-  lanes: [Lane],
+  in_lanes: Set<Size>,
 ) -> List<Advice> {
   claim every each in result { each.reason is :hides(_) }
 
@@ -32,9 +32,6 @@ pub fn blind_spots(
       advice.push(advise(layout, counter, :hides(fault), senders, node => is_blind[node]))
     }
   }
-
-  // A lane may see into a cell that shows nothing as a whole.
-  in_lanes = Set.of(lanes.flat_map(lane => lane.seen))
 
   // A loop or a broadcast inside a cell can leave it with an uncounted outflow.
   balances = cells.map(cell => cell.balance)

@@ -12,7 +12,7 @@ import ./description { Connection, Site, Stage }
 import ./groups { Group, has_no_repeats }
 import ./incidents { Incident, Law, joined, without_repeats }
 import ./joining { join, joining_adds_the_faults }
-import ./lanes { Lane }
+import ./lanes { Lanes }
 import ./layout { Layout }
 import ./problem { Problem }
 import ./report { Fault, Finding, Traffic, is_within_sizes }
@@ -60,12 +60,12 @@ pub fn find(
   cells: [Cell],
   groups: [Group],
   singles: [Cell],
-  lanes: [Lane],
+  lanes: Lanes,
 ) -> Found fails Problem {
   proved require every cell in cells { is_law_of(cell.balance, cell.nodes, layout, fault) }
   proved require are_disjoint(cells), every group in groups { has_no_repeats(group) }
   proved require every cell in singles { is_law_of(cell.balance, cell.nodes, layout, fault) }
-  proved require are_disjoint(singles), every lane in lanes { has_no_repeats(lane.nodes) }
+  proved require are_disjoint(singles)
 
   claim if succeeds {
     every finding in result.findings { is_true(finding, layout, readings) }
@@ -84,8 +84,8 @@ pub fn find(
               singles,
             )
         })
-          or any lane in lanes {
-            is_shortfall_of(lane.nodes, finding, layout, readings, singles)
+          or any lane in lanes.all {
+            is_shortfall_of(lane.nodes(), finding, layout, readings, singles)
           })
     }
   }
@@ -100,9 +100,9 @@ pub fn find(
 
     (position, period) = (incident.law.position, incident.period)
     (group, parts) = if position < groups.size {
-      (groups[position][..], cells)
+      (copy groups[position], cells)
     } else {
-      (lanes[position - groups.size].nodes[..], singles)
+      (lanes.all[position - groups.size].nodes(), singles)
     }
 
     nodes = nodes_of(group, parts)
@@ -172,7 +172,7 @@ fn search(
   cells: [Cell],
   groups: [Group],
   singles: [Cell],
-  lanes: [Lane],
+  lanes: Lanes,
 ) -> List<Incident> fails Problem {
   // An entry or an exit often goes without saying, so several groups can have the same places.
   var by_places = Map<List<Size>, List<Incident>>()
@@ -193,14 +193,16 @@ fn search(
   }
 
   var by_first_node = List.filled(layout.nodes.size, List<Frozen<Reported>>())
-  for i, lane in lanes {
-    (group, balance) = (lane.nodes, lane.balance)
+  for i, lane in lanes.all {
+    balance = lane.balance()
     law = Frozen.of(Law { position: groups.size + i, balance })
     showing = Showing.of(law, readings) else continue
     keep_most(edit most, showing)
-    inside = reported_inside(lane.enclosed, by_first_cell) + reported_inside(group, by_first_node)
+    group = lane.nodes()
+    (touched, enclosed) = lanes.cells_with(group, cells)
+    inside = reported_inside(enclosed, by_first_cell) + reported_inside(group, by_first_node)
     wholes =
-      reported_inside(lane.touched, by_first_cell).filter(whole => whole.group.has(lane.merge_cell))
+      reported_inside(touched, by_first_cell).filter(whole => whole.group.has(lane.merge_cell))
     pieces = beyond_whole(uncovered(showing, inside, readings), showing, wholes, readings)
     if pieces.is_empty() { continue }
 
@@ -239,11 +241,11 @@ fn in_order(by_places: Map<List<Size>, List<Incident>>) -> List<Incident> {
   by_places.values().flat_map(same => same).sorted_by(incident => incident.law.position)
 }
 
-fn nodes_under(law: Law, cells: [Cell], groups: [Group], lanes: [Lane]) -> List<Size> {
+fn nodes_under(law: Law, cells: [Cell], groups: [Group], lanes: Lanes) -> List<Size> {
   if groups.get(law.position) is some(group) {
     nodes_of(group, cells)
   } else {
-    lanes[law.position - groups.size].nodes
+    lanes.all[law.position - groups.size].nodes()
   }
 }
 

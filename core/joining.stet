@@ -16,6 +16,17 @@ pub fn join(parts: [Balance], readings: [Series]) -> Balance? {
   Balance.sum(try weighted(parts, try weights_of(parts, readings)))
 }
 
+// The same, but it's none unless the counters cancel exactly, with no need for shares.
+pub fn exact_join(parts: [Balance], readings: [Series]) -> Balance? {
+  inner = inner_crossings(parts)
+  weights = try cancelling_weights(parts.size, inner, readings)
+  if are_settled(weights, parts, inner, readings) {
+    Balance.sum(try weighted(parts, weights))
+  } else {
+    none
+  }
+}
+
 fn weighted(parts: [Balance], weights: [Worth]) -> List<Balance>? {
   claim if result is some(scaled) {
     scaled.size == parts.size
@@ -56,18 +67,10 @@ pub proof fn joining_adds_the_faults(
 const finenesses: List<Worth> = [720_720, 840, 1]
 
 fn weights_of(parts: [Balance], readings: [Series]) -> List<Worth>? {
-  inner = crossings(parts).values().filter(crossing => crossing.is_inner())
+  inner = inner_crossings(parts)
   exact = cancelling_weights(parts.size, inner, readings)
-  broadcasts = inner.count(crossing => crossing.is_broadcast())
-  if broadcasts == 0 { return exact }
-
-  // Where the routes of two broadcasts meet, the order of the description picks the one to cancel.
-  // That mustn't decide whether the law can show anything.
-  fitting = if exact is some(weights) and fit(weights, parts) { exact } else { none }
-  if fitting is some(weights)
-      and (broadcasts == 1 or not leave_a_way_out(weights, inner, readings)) {
-    return weights
-  }
+  if exact is some(weights) and are_settled(weights, parts, inner, readings) { return weights }
+  if not inner.any(crossing => crossing.is_broadcast()) { return none }
 
   fans = Fans(inner, parts.size)
   for fineness in finenesses {
@@ -75,7 +78,19 @@ fn weights_of(parts: [Balance], readings: [Series]) -> List<Worth>? {
     if fit(weights, parts) and not leave_a_way_out(weights, inner, readings) { return weights }
   }
 
-  fitting
+  exact
+}
+
+fn inner_crossings(parts: [Balance]) -> List<Crossing> {
+  crossings(parts).values().filter(crossing => crossing.is_inner())
+}
+
+// Where the routes of two broadcasts meet, the order of the description picks the one to cancel.
+// That mustn't decide whether the law can show anything.
+fn are_settled(weights: [Worth], parts: [Balance], inner: [Crossing], readings: [Series]) -> Bool {
+  fit(weights, parts)
+    and (inner.count(crossing => crossing.is_broadcast()) < 2
+      or not leave_a_way_out(weights, inner, readings))
 }
 
 fn fit(weights: [Worth], parts: [Balance]) -> Bool {

@@ -10,24 +10,40 @@ import ./groups { has_no_repeats }
 import ./joining { join }
 import ./layout { Layout }
 import ./series { Series }
+import ./tails { OwnLaw, Tail }
 
 // The nodes from the counters before one connection at a merge, to those after the merge. Any
 // amount may have come by the other connections, so a lane sets no upper bound.
 pub data Lane {
-  nodes: List<Size>,
-
-  // Those of them in which it can show a loss.
-  seen: List<Size>,
-
-  // The law to search. It leaves out the other connections that have no readings at the merge.
-  balance: Balance,
-
-  // The cells that it has any of, and those that it has all of.
-  touched: List<Size>,
-  enclosed: List<Size>,
+  // It shares its tail with the merge's other lanes. If it can't, all of its nodes are its own.
+  own: List<Size>,
+  tail: Frozen<Tail>,
+  law: OwnLaw,
 
   // The cell of the merge itself.
   merge_cell: Size,
+}
+
+// `seen` has the nodes in which some lane can show a loss.
+pub data Lanes { all: List<Lane>, seen: Set<Size>, cell_of: Map<Size, Size> }
+
+pub fn Lane.nodes(self) -> List<Size> {
+  claim has_no_repeats(result)
+
+  Set.of(@own + @tail.nodes).keys().sorted()
+}
+
+// The law to search, with its tail's terms.
+pub fn Lane.balance(self) -> Balance {
+  shared = @tail.counted.filter(term => not @law.crossed.has(term))
+  Balance { ..@law.balance, terms: @law.balance.terms + shared }
+}
+
+// The cells that have any of these nodes, and those that have no others.
+pub fn Lanes.cells_with(self, nodes: [Size], cells: [Cell]) -> (List<Size>, List<Size>) {
+  var counts = Map<Size, Int>()
+  for node in nodes { counts.increment(@cell_of[node]) }
+  (counts.keys(), counts.keys().filter(cell => counts[cell] == cells[cell].nodes.size))
 }
 
 // How the nodes of the cells are tied together. Items can leave any other node uncounted.
@@ -52,61 +68,62 @@ data Approach { heads: List<Size>, across: Size? = none }
 
 // The lanes that leave out an uncounted connection, in order of size. Any other is a group of
 // cells. Returns none if one's ratios are too large to join.
-pub fn lanes_of(
-  layout: Layout,
-  nodes: [Balance],
-  cells: [Cell],
-  readings: [Series],
-) -> List<Lane>? {
-  claim if result is some(lanes) {
-    every lane in lanes { has_no_repeats(lane.nodes) }
-  }
-
+pub fn lanes_of(layout: Layout, nodes: [Balance], cells: [Cell], readings: [Series]) -> Lanes? {
   routes = Routes(layout, nodes, cells, readings)
-  var lanes = List<Lane>(), tried = Set<Approach>()
+  var lanes = List<Lane>(), tried = Set<Approach>(), tails = Map<List<Size>, Frozen<Tail>?>()
+  var seen = Set<Size>(), fed_merges = List<Size>()
   for merge in routes.merges {
-    invariant every lane in lanes { has_no_repeats(lane.nodes) }
-
+    merge_cell = routes.cell_of[merge]
     for approach in routes.approaches(merge, layout) {
       heads = approach.heads
       if heads.is_empty() or not tried.add(approach) { continue }
 
-      members = routes.reached_from(heads + [merge])
-      inside = in_order(members)
-      parts = routes.laws_alone(inside, nodes, readings) else continue
-      balance = try join(parts, readings)
-      fed = routes.reached_from(telling(heads, balance, nodes, readings))
-      touched = Set.of(inside.map(node => routes.cell_of[node])).keys()
-      lanes.push(Lane {
-        nodes: inside,
-        seen: inside.filter(node => fed.has(node)),
-        balance,
-        touched,
-        enclosed: touched.filter(cell => cells[cell].nodes.all(node => members.has(node))),
-        merge_cell: routes.cell_of[merge],
+      (own, merges) = routes.up_to_merges(heads + [merge])
+      shared = tails.get_or_insert_by(merges, () => {
+        tail =
+          try Tail.of(routes.reached_from(merges).keys().sorted(), routes.merges, nodes, readings)
+        Frozen.of(tail)
       })
+
+      if shared is some(tail)
+          and tail.law_with(own.map(node => nodes[node]), readings) is some(law) {
+        lane = Lane { own, tail, law, merge_cell }
+        (fed, fed_into) = routes.up_to_merges(lane.telling(heads, nodes, readings))
+        seen.add_all(Set.of(fed).intersection(Set.of(own)))
+        fed_merges.append(fed_into.filter(each => merges.has(each)))
+        lanes.push(lane)
+        continue
+      }
+
+      inside = routes.reached_from(heads + [merge]).keys().sorted()
+      parts = routes.laws_alone(inside, nodes, readings) else continue
+      law = OwnLaw { balance: try join(parts, readings) }
+      lane = Lane { own: inside, tail: Frozen.of(Tail.empty()), law, merge_cell }
+      fed = routes.reached_from(lane.telling(heads, nodes, readings))
+      seen.extend(inside.filter(node => fed.has(node)))
+      lanes.push(lane)
     }
   }
 
-  lanes.sorted_by(lane => lane.nodes.size)
-}
-
-fn in_order(nodes: Set<Size>) -> List<Size> {
-  claim has_no_repeats(result)
-
-  nodes.keys().sorted()
+  seen.add_all(routes.reached_from(fed_merges))
+  lanes.sort_by(lane => lane.own.size + lane.tail.nodes.size)
+  Lanes { all: lanes, seen, cell_of: routes.cell_of }
 }
 
 // The heads at which more items would make a lane's law fall short. A loop can cancel a head's
 // counter, or leave an uncounted outflow.
-fn telling(heads: [Size], law: Balance, nodes: [Balance], readings: [Series]) -> List<Size> {
-  if law.terms.any(term => term.factor < 0 and not readings[term.counter].is_counted()) {
-    return []
-  }
+fn Lane.telling(self, heads: [Size], nodes: [Balance], readings: [Series]) -> List<Size> {
+  terms = @law.balance.terms
+  if terms.any(term => term.factor < 0 and not readings[term.counter].is_counted()) { return [] }
 
-  counted = law.terms.filter(term => term.factor > 0 and readings[term.counter].is_counted())
-  inflows = Set.of(counted.map(term => term.counter))
-  heads.filter(head => nodes[head].terms.any(term => term.factor > 0 and inflows.has(term.counter)))
+  inflows = Set.of(terms.filter(term => term.factor > 0).map(term => term.counter))
+  crossed = Set.of(@law.crossed.map(term => term.counter))
+  heads.filter(head => nodes[head].terms.any(term => {
+    counter = term.counter
+    term.factor > 0
+      and readings[counter].is_counted()
+      and (inflows.has(counter) or (@tail.takes_in(counter) and not crossed.has(counter)))
+  }))
 }
 
 fn Routes.new(layout: Layout, nodes: [Balance], cells: [Cell], readings: [Series]) -> Routes {
@@ -164,9 +181,21 @@ fn Routes.heads_before(self, nodes: [Size], merge: Size) -> List<Size> {
 // Wherever items can get to uncounted. Of a broadcast, that's the branches among these if any are.
 fn Routes.reached_from(self, nodes: [Size]) -> Set<Size> {
   starts = Set.of(nodes)
-  graph.reachable(nodes, node => {
-    @onward[node].filter(choice => not choice.any(next => starts.has(next))).flat_map(all => all)
-  })
+  graph.reachable(nodes, node => @next(node, starts))
+}
+
+// The same, but it stops at any merge. Returns the other nodes and the merges, each in order.
+fn Routes.up_to_merges(self, nodes: [Size]) -> (List<Size>, List<Size>) {
+  starts = Set.of(nodes)
+  reached = graph
+    .reachable(nodes, node => if @merges.has(node) { [] } else { @next(node, starts) })
+    .keys()
+    .sorted()
+  (reached.filter(node => not @merges.has(node)), reached.filter(node => @merges.has(node)))
+}
+
+fn Routes.next(self, node: Size, starts: Set<Size>) -> List<Size> {
+  @onward[node].filter(choice => not choice.any(next => starts.has(next))).flat_map(all => all)
 }
 
 // The nodes' laws, where each merge has only the inflows that the lane follows or that are counted,

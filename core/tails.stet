@@ -1,0 +1,97 @@
+// The lanes at a merge all go on through the same nodes, and after a broker with no counters there
+// may be thousands of both. This joins those nodes once, and adds each lane's own nodes to them.
+
+import ./balance { Balance, Term, Worth }
+import ./crossings { crossings }
+import ./joining { exact_join }
+import ./series { Series }
+
+pub type Tail {
+  pub readonly nodes: List<Size> = [],
+
+  // The terms of its law whose counters have readings.
+  pub readonly counted: List<Term> = [],
+
+  // The rest of its law, without the uncounted inflows.
+  rest: Balance = Balance { terms: [], capacity: 0 },
+
+  // The factor in that law of each counter that its nodes use, which is 0 if it cancels.
+  factors: Map<Size, Int> = Map(),
+
+  // The counters that lead into its merges from outside, and those of them with no readings.
+  ways_in: Set<Size> = Set(),
+  open: List<Size> = [],
+  is_plain: Bool = true,
+}
+
+// A lane's law, less its tail's counted terms. One uncounted inflow stands for all the connections
+// that it leaves out. `crossed` has the counted terms that cancel, since the lane leads through.
+pub data OwnLaw { balance: Balance, crossed: List<Term> = [] }
+
+// The tail of a lane that shares nothing.
+pub fn Tail.empty() -> Tail { Tail {} }
+
+// Returns none if adding a lane's nodes might change how these are weighed.
+pub fn Tail.of(
+  take nodes: List<Size>,
+  merges: Set<Size>,
+  laws: [Balance],
+  readings: [Series],
+) -> Tail? {
+  parts = nodes.map(node => laws[node])
+  law = try exact_join(parts, readings)
+  var factors = Map<Size, Int>(), ways_in = Set<Size>()
+  for counter, crossing in crossings(parts) {
+    factors[counter] = 0
+    if crossing.senders.is_empty() and merges.has(nodes[crossing.receivers[0].part]) {
+      ways_in.add(counter)
+    }
+  }
+
+  for term in law.terms { factors[term.counter] = term.factor }
+  ways_out = law.terms.filter(term => term.factor < 0 and not readings[term.counter].is_counted())
+  Tail {
+    nodes,
+    counted: law.terms.filter(term => readings[term.counter].is_counted()),
+    rest: Balance { ..law, terms: ways_out },
+    factors,
+    open: ways_in.keys().filter(counter => not readings[counter].is_counted()),
+    ways_in,
+    is_plain: are_plain(parts),
+  }
+}
+
+// Whether every item is worth 1 in all of these, so that they'd be joined by just adding them up.
+fn are_plain(parts: [Balance]) -> Bool {
+  parts.all(part => part.largest == 1)
+    and crossings(parts)
+      .all((_, crossing) => crossing.senders.size <= 1 and crossing.receivers.size <= 1)
+}
+
+// The law of a lane that has these parts before the tail, if it's sure to be what joining all of
+// the nodes would give. It's also none if the lane leaves out no uncounted connection.
+pub fn Tail.law_with(self, parts: [Balance], readings: [Series]) -> OwnLaw? {
+  links = parts.flat_map(part => part.terms).filter(term => @factors.has(term.counter))
+  if not are_plain(parts) or (links.size > 1 and not @is_plain) { return none }
+  if not links.all(link => link.factor < 0 and @ways_in.has(link.counter)) { return none }
+
+  linked = Set.of(links.map(link => link.counter))
+  other = try @open.first_where(counter => not linked.has(counter))
+  weight = if links.first() is some(link) { @factors[link.counter] } else { 1 }
+  var scaled: List<Balance> = [@rest]
+  for part in parts { scaled.push(try part.scaled(try Worth.of(weight))) }
+  sum = Balance.sum(scaled)
+  OwnLaw {
+    balance: Balance {
+      ..sum,
+      terms: [Term { counter: other, factor: 1 }]
+        + sum.terms.filter(term => not linked.has(term.counter)),
+    },
+    crossed: linked.keys()
+      .filter(counter => readings[counter].is_counted())
+      .map(counter => Term { counter, factor: weight }),
+  }
+}
+
+// Whether its law has this counter as an inflow.
+pub fn Tail.takes_in(self, counter: Size) -> Bool { (@factors.get(counter) else 0) > 0 }
