@@ -103,6 +103,26 @@ pub fn Balance.shortfall(self, readings: [Series], period: Period) -> Shortfall?
   }
 }
 
+// The same, if the law has other terms too, which add up to at least `others` and have no limit.
+pub fn Balance.shortfall_beside(
+  self,
+  others: i128,
+  readings: [Series],
+  period: Period,
+) -> Shortfall? {
+  excess = others + try least_net(@terms, readings, period) - @capacity
+  if excess <= 0 {
+    none
+  } else {
+    Shortfall { at_least: items_worth(excess, @largest), at_most: none }
+  }
+}
+
+// Any amount may have left by an outflow that nobody counted, so the law can show no loss.
+pub fn Balance.has_way_out(self, readings: [Series]) -> Bool {
+  @terms.any(term => term.factor < 0 and not readings[term.counter].is_counted())
+}
+
 // The upper bound for any period, whether or not it shows a loss, or none if the readings set none.
 // It's a net amount, so a duplication can make it negative.
 pub fn Balance.most_lost(self, readings: [Series], period: Period) -> i128? {

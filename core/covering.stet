@@ -1,17 +1,15 @@
 // A loss in one place also shows in the groups around it. This leaves out a group's incidents that
 // the findings inside it account for, and a lane's that add nothing to the whole merge's.
 
-import ./balance { Balance }
 import ./groups { Group }
 import ./incidents { Incident, Law, each_once, incident_in, joined }
-import ./periods { short_periods }
 import ./series { Period, Series }
 
 // What was reported for one group of cells, or a lane's group of nodes, in order of time. The
 // incidents were joined from the pieces.
 pub data Reported {
   group: Group,
-  balance: Balance,
+  law: Frozen<Law>,
   pieces: List<Incident>,
   incidents: List<Incident>,
 }
@@ -27,7 +25,7 @@ pub data Showing {
 
 // Returns none if the law shows no loss at any time.
 pub fn Showing.of(take law: Frozen<Law>, readings: [Series]) -> Showing? {
-  periods = short_periods(law.balance, readings)
+  periods = law.short_periods(readings)
   if periods.grown.is_empty() { return none }
   pieces = periods.grown.map(period => incident_in(period, law, readings))
   incidents = joined(pieces, readings)
@@ -121,7 +119,7 @@ fn Reported.shows(self, other: Incident, readings: [Series]) -> Bool {
   during = overlapping(@incidents, other.period)
   if during.is_empty() { return false }
   during.sum(incident => incident.size.at_least) >= other.size.at_least
-    or (@balance.shortfall(readings, other.period)?.at_least else 0) >= other.size.at_least
+    or (@law.shortfall(readings, other.period)?.at_least else 0) >= other.size.at_least
 }
 
 // Whether a piece may be the start or the end of one of these leaks, as it was reported inside.
@@ -143,7 +141,7 @@ fn Reported.amount_during(self, period: Period, readings: [Series]) -> i128 {
   for piece in overlapping(@pieces, period) { wide = wide.hull(piece.period) }
   overlapping(@incidents, period).sum(incident => {
     shared = wide.shared_with(incident.period)
-    @balance.most_lost(readings, shared) else @balance.shortfall(readings, shared)?.at_least else 0
+    @law.balance.most_lost(readings, shared) else @law.shortfall(readings, shared)?.at_least else 0
   })
 }
 
@@ -162,7 +160,7 @@ fn Reported.bridges_a_break(self, period: Period, readings: [Series]) -> Bool {
 
 // Whether a piece of a group's leak may be the start or the end of an incident during that leak.
 fn Reported.may_reach(self, piece: Incident, leak: Period, readings: [Series]) -> Bool {
-  if @balance.most_lost(readings, piece.period) is some(most) and most < piece.size.at_least {
+  if @law.balance.most_lost(readings, piece.period) is some(most) and most < piece.size.at_least {
     return false
   }
 
@@ -180,7 +178,7 @@ fn Reported.may_reach(self, piece: Incident, leak: Period, readings: [Series]) -
 }
 
 fn Reported.kept_running(self, period: Period, readings: [Series]) -> Bool {
-  @balance.terms.all(term => readings[term.counter].kept_running(period))
+  @law.balance.terms.all(term => readings[term.counter].kept_running(period))
 }
 
 // Whether its counters were still being read and didn't restart, and show no pause in that time.

@@ -11,7 +11,7 @@ fn left_over(by_place: [Int], by_group: [Int]) -> List<Period> {
 fn left_of_group(readings: [Series]) -> List<Period> {
   balance = place(0, 1, 5)
   pieces = incidents_of(law_of(balance), readings)
-  inner = Reported { group: [0], balance, pieces, incidents: joined(pieces, readings) }
+  inner = Reported { group: [0], law: law_of(balance), pieces, incidents: joined(pieces, readings) }
   showing = Showing.of(law_of(place(0, 2, 5), 1), readings) else return []
   uncovered(showing, [Frozen.of(inner)], readings).map(piece => piece.period)
 }
@@ -76,8 +76,8 @@ fn Model.could_add_up_to(self, period: Period) -> i128 {
         to: min(ends[ends.size - 1], incident.period.to),
       }
 
-      least = inner.balance.shortfall(@readings, time)?.at_least else 0
-      total += inner.balance.most_lost(@readings, time) else least
+      least = inner.law.balance.shortfall(@readings, time)?.at_least else 0
+      total += inner.law.balance.most_lost(@readings, time) else least
     }
   }
 
@@ -162,7 +162,7 @@ fn compare_with_model(seed: Int, has_rates: Bool = false) -> [Int; 3] {
   inside = List.filled_by(2, i => {
     balance = place(i, i + 1, buffers[i])
     pieces = incidents_of(law_of(balance, i), readings)
-    Reported { group: [i], balance, pieces, incidents: joined(pieces, readings) }
+    Reported { group: [i], law: law_of(balance, i), pieces, incidents: joined(pieces, readings) }
   })
 
   law = law_of(place(0, 2, buffers.sum()), 2)

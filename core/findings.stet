@@ -12,7 +12,7 @@ import ./description { Connection, Site, Stage }
 import ./groups { Group, has_no_repeats }
 import ./incidents { Incident, Law, joined, without_repeats }
 import ./joining { join, joining_adds_the_faults }
-import ./lanes { Lanes }
+import ./lanes { Lanes, Pooled }
 import ./layout { Layout }
 import ./problem { Problem }
 import ./report { Fault, Finding, Traffic, is_within_sizes }
@@ -189,13 +189,13 @@ fn search(
 
     edit same = by_places.get_or_insert(layout.named(nodes_of(group, cells)), [])
     incidents = add_pieces(edit same, pieces, readings)
-    by_first_cell[group[0]].push(Frozen.of(Reported { group, balance, pieces, incidents }))
+    by_first_cell[group[0]].push(Frozen.of(Reported { group, law: showing.law, pieces, incidents }))
   }
 
   var by_first_node = List.filled(layout.nodes.size, List<Frozen<Reported>>())
+  var pooled: Pooled? = none
   for i, lane in lanes.all {
-    balance = lane.balance()
-    law = Frozen.of(Law { position: groups.size + i, balance })
+    law = Frozen.of(lane.law_to_search(groups.size + i, edit pooled, readings))
     showing = Showing.of(law, readings) else continue
     keep_most(edit most, showing)
     group = lane.nodes()
@@ -208,7 +208,7 @@ fn search(
 
     edit same = by_places.get_or_insert(layout.named(group), [])
     incidents = add_pieces(edit same, pieces, readings)
-    by_first_node[group[0]].push(Frozen.of(Reported { group, balance, pieces, incidents }))
+    by_first_node[group[0]].push(Frozen.of(Reported { group, law: showing.law, pieces, incidents }))
   }
 
   for _, edit same in by_places { same = without_repeats(same, readings) }

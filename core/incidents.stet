@@ -1,20 +1,33 @@
 // Joins the incidents that the readings can't tell from one leak that went on.
 
 import ./balance { Balance, Shortfall }
+import ./periods { Pool, ShortPeriods, short_periods }
 import ./series { Period, Series }
 
 // The balance of a group or a lane that's being tested, and its position among those that are.
-pub data Law { position: Size, balance: Balance }
+// A lane may keep some of its terms in a pool. Its balance then has an uncounted inflow, so that by
+// itself it rightly gives no upper bound.
+pub data Law { position: Size, balance: Balance, pool: Pool? = none }
+
+pub fn Law.short_periods(self, readings: [Series]) -> ShortPeriods {
+  pool = @pool else return short_periods(@balance, readings)
+  pool.short_periods(@balance, readings)
+}
+
+pub fn Law.shortfall(self, readings: [Series], period: Period) -> Shortfall? {
+  pool = @pool else return @balance.shortfall(readings, period)
+  @balance.shortfall_beside(try pool.least_net(period), readings, period)
+}
 
 pub data Incident { law: Frozen<Law>, period: Period, size: Shortfall }
 
-// The search only proposes periods. Each size comes from `shortfall`, which is proved.
+// The search only proposes periods. A finding's size is worked out again, by code that's proved.
 pub fn incident_in(period: Period, law: Frozen<Law>, readings: [Series]) -> Incident {
   shown(law, period, readings) else panic("the search finds only short periods")
 }
 
 fn shown(law: Frozen<Law>, period: Period, readings: [Series]) -> Incident? {
-  size = try law.balance.shortfall(readings, period)
+  size = try law.shortfall(readings, period)
   Incident { law, period, size }
 }
 

@@ -3,14 +3,19 @@
 // In the reversed laws, a split is a merge.
 
 import graph
-import ./balance { Balance }
+import ./balance { Balance, Term }
 import ./cells { Cell }
 import ./crossings { crossings }
 import ./groups { has_no_repeats }
+import ./incidents { Law }
 import ./joining { join }
 import ./layout { Layout }
+import ./periods { Pool }
 import ./series { Series }
 import ./tails { OwnLaw, Tail }
+
+// Searching a pool costs about as much as two counters do.
+const fewest_pooled = 3
 
 // The nodes from the counters before one connection at a merge, to those after the merge. Any
 // amount may have come by the other connections, so a lane sets no upper bound.
@@ -33,8 +38,26 @@ pub fn Lane.nodes(self) -> List<Size> {
   Set.of(@own + @tail.nodes).keys().sorted()
 }
 
-// The law to search, with its tail's terms.
-pub fn Lane.balance(self) -> Balance {
+// The latest terms that were pooled. Lanes that share them come one after another, and keeping
+// every pool could take far more memory than the readings do.
+pub data Pooled { terms: List<Term>, pool: Pool }
+
+pub fn Lane.law_to_search(self, position: Size, edit latest: Pooled?, readings: [Series]) -> Law {
+  terms = @tail.counted
+  if terms.size < fewest_pooled or not terms.any(term => term.factor < 0) or @has_rates(readings) {
+    return Law { position, balance: @balance() }
+  }
+
+  if latest?.terms != terms { latest = Pooled { terms, pool: Pool.of(terms, readings) } }
+  Law { position, balance: @law.balance, pool: latest?.pool.without(@law.crossed, readings) }
+}
+
+fn Lane.has_rates(self, readings: [Series]) -> Bool {
+  (@law.balance.terms + @tail.counted).any(term => readings[term.counter].rate is not none)
+}
+
+// Its law with its tail's terms.
+fn Lane.balance(self) -> Balance {
   shared = @tail.counted.filter(term => not @law.crossed.has(term))
   Balance { ..@law.balance, terms: @law.balance.terms + shared }
 }
@@ -113,10 +136,9 @@ pub fn lanes_of(layout: Layout, nodes: [Balance], cells: [Cell], readings: [Seri
 // The heads at which more items would make a lane's law fall short. A loop can cancel a head's
 // counter, or leave an uncounted outflow.
 fn Lane.telling(self, heads: [Size], nodes: [Balance], readings: [Series]) -> List<Size> {
-  terms = @law.balance.terms
-  if terms.any(term => term.factor < 0 and not readings[term.counter].is_counted()) { return [] }
+  if @law.balance.has_way_out(readings) { return [] }
 
-  inflows = Set.of(terms.filter(term => term.factor > 0).map(term => term.counter))
+  inflows = Set.of(@law.balance.terms.filter(term => term.factor > 0).map(term => term.counter))
   crossed = Set.of(@law.crossed.map(term => term.counter))
   heads.filter(head => nodes[head].terms.any(term => {
     counter = term.counter

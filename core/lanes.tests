@@ -5,6 +5,7 @@ import random
 import ../tests/world { Setup, run }
 import ./cells { cells_of }
 import ./findings { node_balances }
+import ./periods { short_periods }
 import ./rates { apply_rates }
 import ./readings { to_series }
 import ./report { Fault }
@@ -34,15 +35,21 @@ fn check_lanes(seed: Int, fault: Fault) -> List<Lane> {
   nodes = node_balances(layout, fault)
   cells = cells_of(nodes, readings) else panic("the ratios are small")
   lanes = lanes_of(layout, nodes, cells, readings) else panic("the ratios are small")
+  var pooled: Pooled? = none
   for lane in lanes.all {
     plain = join(lane.nodes().map(node => nodes[node]), readings) else panic("the ratios are small")
     expect without_open_inflows(lane.balance(), readings) == without_open_inflows(plain, readings)
+    expect lane.law_to_search(0, edit pooled, readings).short_periods(readings)
+      == short_periods(plain, readings)
   }
 
   lanes.all
 }
 
-test "a lane's law is that of all of its nodes" (seed: u32, fault: Fault) {
+test "a lane's law is that of all of its nodes, and shows the same periods" (
+  seed: u32,
+  fault: Fault,
+) {
   _ = check_lanes(seed, fault)
 }
 

@@ -4,13 +4,13 @@
 // moment as an end, and keeps a score for every earlier moment as a start. A score is the least
 // that the balance's terms can add up to from that start to the current end.
 
-part periods_rated
+part periods_pooled, periods_rated
 
 import ./allowances { Rate, Step }
 import ./balance { Balance, Term }
 import ./even_flow { holds_with_even_flow }
 import ./scores { Scores }
-import ./series { Count, Period, Series }
+import ./series { Count, Period, Point, Series }
 
 // What a step between two readings does to the scores, once the end reaches the moment `due`. It
 // adds `amount` for the starts up to `last_start`, or rules them out if the amount is none.
@@ -32,10 +32,7 @@ pub data ShortPeriods {
 }
 
 pub fn short_periods(balance: Balance, readings: [Series]) -> ShortPeriods {
-  // Any amount may have left by an outflow that nobody counted.
-  if balance.terms.any(term => term.factor < 0 and not readings[term.counter].is_counted()) {
-    return ShortPeriods {}
-  }
+  if balance.has_way_out(readings) { return ShortPeriods {} }
 
   moments = reading_moments(balance.terms, readings)
   rated = rated_terms(balance.terms, readings, moments)
@@ -43,7 +40,16 @@ pub fn short_periods(balance: Balance, readings: [Series]) -> ShortPeriods {
     return ShortPeriods {}
   }
 
-  changes = changes_in_order(balance.terms, readings, moments)
+  searched(balance, moments, changes_of(balance.terms, readings, moments), rated)
+}
+
+fn searched(
+  balance: Balance,
+  moments: [Moment],
+  take changes: List<Change>,
+  take rated: List<RatedTerm>,
+) -> ShortPeriods {
+  changes.sort_by_int(change => change.due)
   var search = Search { moments, capacity: balance.capacity, scores: Scores(moments.size) }
   if rated.is_empty() {
     for i, change in changes {
@@ -73,7 +79,7 @@ fn reading_moments(terms: [Term], readings: [Series]) -> List<Moment> {
 
 // An inflow's step counts for a period that holds all of it. An outflow's step counts against a
 // period that holds any of it. This leaves out the counters that have top rates.
-fn changes_in_order(terms: [Term], readings: [Series], moments: [Moment]) -> List<Change> {
+fn changes_of(terms: [Term], readings: [Series], moments: [Moment]) -> List<Change> {
   var changes = List<Change>()
   for term in terms {
     if readings[term.counter].rate is not none { continue }
@@ -99,7 +105,6 @@ fn changes_in_order(terms: [Term], readings: [Series], moments: [Moment]) -> Lis
     }
   }
 
-  changes.sort_by_int(change => change.due)
   changes
 }
 

@@ -120,3 +120,52 @@ test "the largest allowances don't add up to an overflow" {
   balance = Balance { terms: [Term { counter: 0, factor: -(1 << 60) }], capacity: 0 }
   expect short_periods(balance, [rated(falling, Int.max_value())]) == ShortPeriods {}
 }
+
+fn check_pooling(seed: Int) {
+  // Counters are read in one second out of a few, or else together with the first.
+  var rng = random.new(seed), readings = List<Series>(), first_times = List<Int>()
+  for _ in 0..6 {
+    sparseness = 1 + rng.below(8)
+    var times = List.filled_by(40, second => second).filter(_ => rng.below(sparseness) == 0)
+    if times.size < 2 { times = [3, 30] }
+    if first_times.is_empty() {
+      first_times = times
+    } else if rng.below(3) == 0 {
+      times = first_times
+    }
+
+    var value = 0, last = 0
+    readings.push(read_at(times.map(second => {
+      value = rng.below(6 * (second - last) + 1) + if rng.below(40) == 0 { 0 } else { value }
+      last = second
+      (second, value)
+    })))
+  }
+
+  terms = List.filled_by(6, counter => Term {
+    counter,
+    factor: if counter == 5 or rng.below(3) == 0 { -1 - rng.below(2) } else { 1 + rng.below(3) },
+  })
+
+  (own, shared) = (terms[..rng.below(3)], terms[2..])
+  crossed = shared.filter(term => term.factor > 0 and rng.below(4) == 0)
+  balance = Balance { terms: own, capacity: rng.below(30) }
+  plain = Balance { ..balance, terms: own + shared.filter(term => not crossed.has(term)) }
+
+  pool = Pool.of(shared, readings).without(crossed, readings)
+  expect pool.short_periods(balance, readings) == short_periods(plain, readings)
+  for _ in 0..50 {
+    from = rng.below(42) - 1
+    period = seconds(from, from + 1 + rng.below(20))
+    size = pool.least_net(period).map(others => balance.shortfall_beside(others, readings, period))
+    expect (size else none)?.at_least == plain.shortfall(readings, period)?.at_least
+  }
+}
+
+test "pooling some of a balance's terms changes neither its periods nor their sizes" (seed: u32) {
+  check_pooling(seed)
+}
+
+test "a counter that's taken out of a pool leaves none of its moments there" {
+  check_pooling(1_581_600_095)
+}
