@@ -1,5 +1,6 @@
 import random
 import ./balance { Term }
+import ./periods { reading_moments }
 import ./samples { place, rated, read_at, seconds }
 
 fn holds(balance: Balance, readings: [Series]) -> Bool {
@@ -58,4 +59,49 @@ test "no period shows a loss if the balance holds" (seed: u32) {
       expect Balance { terms, capacity }.shortfall(readings, seconds(from, to)) is none
     }
   }
+}
+
+// The smallest capacity with which something holds.
+fn least_capacity(holds_with: fn(i128) -> Bool) -> i128 {
+  var capacity: i128 = (1 << 20) - 1
+  for bit in reverse 0..20 {
+    if holds_with(capacity - (i128(1) << bit)) { capacity -= i128(1) << bit }
+  }
+
+  capacity
+}
+
+test "sharing a flow needs the same capacity, give or take rounding" (seed: u32) {
+  // The shared counters are read often enough to fill several stretches between the others'
+  // readings.
+  var rng = random.new(seed)
+  readings = List.filled_by(5, counter => {
+    count = if counter < 2 { 2 + rng.below(4) } else { 2 + rng.below(200) }
+    (pace, stall) = (rng.below(10), rng.below(400))
+    times = rng.sample(List.filled_by(400, second => second), count).sorted()
+    read_at(times.map(second => (second, pace * (second - (second - stall).clamp(0, 30)))))
+  })
+
+  terms =
+    List.filled_by(5, counter => Term { counter, factor: if rng.below(2) == 0 { -1 } else { 1 } })
+  (own, shared) = (terms[..2], terms[2..])
+  crossed = shared.filter(term => term.factor > 0 and rng.below(4) == 0)
+  moments = reading_moments(terms, readings)
+  flow = SharedFlow.of(
+    shared,
+    readings,
+    reading_moments(shared, readings, moments.first_items(1) + moments.last_items(1)),
+  ) else panic("the amounts are small")
+
+  times = reading_moments(own + crossed, readings)
+  sharing = least_capacity(
+    capacity => flow.holds_with(Balance { terms: own, capacity }, crossed, readings, times)
+  )
+  plain = least_capacity(
+    capacity => holds(
+      Balance { terms: terms.filter(term => not crossed.has(term)), capacity },
+      readings,
+    )
+  )
+  expect plain <= sharing <= plain + 1
 }

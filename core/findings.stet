@@ -12,11 +12,12 @@ import ./description { Connection, Site, Stage }
 import ./groups { Group, has_no_repeats }
 import ./incidents { Incident, Law, joined, without_repeats }
 import ./joining { join, joining_adds_the_faults }
-import ./lanes { Lanes, Pooled }
+import ./lanes { Lanes }
 import ./layout { Layout }
 import ./problem { Problem }
 import ./report { Fault, Finding, Traffic, is_within_sizes }
 import ./series { Period, Series }
+import ./sharing { Sharing }
 import ./story { Story, is_among, is_broadcast_exit }
 import ./totals { Share, spots_of, total_of }
 
@@ -193,10 +194,10 @@ fn search(
   }
 
   var by_first_node = List.filled(layout.nodes.size, List<Frozen<Reported>>())
-  var pooled: Pooled? = none
+  var sharing = Sharing(readings)
   for i, lane in lanes.all {
-    law = Frozen.of(lane.law_to_search(groups.size + i, edit pooled, readings))
-    showing = Showing.of(law, readings) else continue
+    law = sharing.law_of(lane, groups.size + i, readings) else continue
+    showing = Showing.of(Frozen.of(law), readings) else continue
     keep_most(edit most, showing)
     group = lane.nodes()
     (touched, enclosed) = lanes.cells_with(group, cells)

@@ -3,19 +3,14 @@
 // In the reversed laws, a split is a merge.
 
 import graph
-import ./balance { Balance, Term }
+import ./balance { Balance }
 import ./cells { Cell }
 import ./crossings { crossings }
 import ./groups { has_no_repeats }
-import ./incidents { Law }
 import ./joining { join }
 import ./layout { Layout }
-import ./periods { Pool }
 import ./series { Series }
 import ./tails { OwnLaw, Tail }
-
-// Searching a pool costs about as much as two counters do.
-const fewest_pooled = 3
 
 // The nodes from the counters before one connection at a merge, to those after the merge. Any
 // amount may have come by the other connections, so a lane sets no upper bound.
@@ -36,30 +31,6 @@ pub fn Lane.nodes(self) -> List<Size> {
   claim has_no_repeats(result)
 
   Set.of(@own + @tail.nodes).keys().sorted()
-}
-
-// The latest terms that were pooled. Lanes that share them come one after another, and keeping
-// every pool could take far more memory than the readings do.
-pub data Pooled { terms: List<Term>, pool: Pool }
-
-pub fn Lane.law_to_search(self, position: Size, edit latest: Pooled?, readings: [Series]) -> Law {
-  terms = @tail.counted
-  if terms.size < fewest_pooled or not terms.any(term => term.factor < 0) or @has_rates(readings) {
-    return Law { position, balance: @balance() }
-  }
-
-  if latest?.terms != terms { latest = Pooled { terms, pool: Pool.of(terms, readings) } }
-  Law { position, balance: @law.balance, pool: latest?.pool.without(@law.crossed, readings) }
-}
-
-fn Lane.has_rates(self, readings: [Series]) -> Bool {
-  (@law.balance.terms + @tail.counted).any(term => readings[term.counter].rate is not none)
-}
-
-// Its law with its tail's terms.
-fn Lane.balance(self) -> Balance {
-  shared = @tail.counted.filter(term => not @law.crossed.has(term))
-  Balance { ..@law.balance, terms: @law.balance.terms + shared }
 }
 
 // The cells that have any of these nodes, and those that have no others.

@@ -5,10 +5,11 @@ import random
 import ../tests/world { Setup, run }
 import ./cells { cells_of }
 import ./findings { node_balances }
-import ./periods { short_periods }
+import ./periods { ShortPeriods, short_periods }
 import ./rates { apply_rates }
 import ./readings { to_series }
 import ./report { Fault }
+import ./sharing { Sharing, whole_balance }
 
 // Any amount may have come by an uncounted inflow, so it doesn't matter which of those a law has.
 fn without_open_inflows(law: Balance, readings: [Series]) -> Balance {
@@ -35,11 +36,12 @@ fn check_lanes(seed: Int, fault: Fault) -> List<Lane> {
   nodes = node_balances(layout, fault)
   cells = cells_of(nodes, readings) else panic("the ratios are small")
   lanes = lanes_of(layout, nodes, cells, readings) else panic("the ratios are small")
-  var pooled: Pooled? = none
+  var sharing = Sharing(readings)
   for lane in lanes.all {
     plain = join(lane.nodes().map(node => nodes[node]), readings) else panic("the ratios are small")
-    expect without_open_inflows(lane.balance(), readings) == without_open_inflows(plain, readings)
-    expect lane.law_to_search(0, edit pooled, readings).short_periods(readings)
+    expect without_open_inflows(whole_balance(lane), readings)
+      == without_open_inflows(plain, readings)
+    expect (sharing.law_of(lane, 0, readings)?.short_periods(readings) else ShortPeriods {})
       == short_periods(plain, readings)
   }
 

@@ -66,8 +66,9 @@ fn searched(
   ShortPeriods { shortest: search.shortest, grown }
 }
 
-fn reading_moments(terms: [Term], readings: [Series]) -> List<Moment> {
-  var moments = List<Moment>()
+// The moments of the terms' readings and any `others`, in order.
+pub fn reading_moments(terms: [Term], readings: [Series], others: [Moment] = []) -> List<Moment> {
+  var moments = copy others
   for term in terms {
     for point in readings[term.counter].points { moments.push(point.at) }
   }

@@ -1,0 +1,61 @@
+// Searches the lanes at a wide merge without reading their tail's counters again for each.
+
+import ./balance { Balance, Term }
+import ./even_flow { SharedFlow }
+import ./incidents { Law }
+import ./lanes { Lane }
+import ./periods { Pool, reading_moments }
+import ./series { Series }
+
+// Sharing costs about as much as searching two counters does.
+const fewest_shared = 3
+
+// What has been worked out for the latest tail's counted terms. Lanes that share those come one
+// after another, and keeping this for every tail could take far more memory than the readings do.
+pub type Sharing {
+  // The first and last readings of all.
+  ends: List<Moment>,
+  terms: List<Term> = [],
+  flow: SharedFlow? = none,
+  pool: Pool? = none,
+}
+
+pub fn Sharing.new(readings: [Series]) -> Sharing {
+  moments = readings
+    .flat_map(series => series.points.first_items(1) + series.points.last_items(1))
+    .map(point => point.at)
+    .sorted()
+  Sharing { ends: moments.first_items(1) + moments.last_items(1) }
+}
+
+// The law by which to search a lane, or none if it's seen at once to show nothing.
+pub fn Sharing.law_of(edit self, lane: Lane, position: Size, readings: [Series]) -> Law? {
+  (own, crossed, terms) = (lane.law.balance, lane.law.crossed, lane.tail.counted)
+  if own.has_way_out(readings) { return none }
+  if terms.size < fewest_shared { return Law { position, balance: whole_balance(lane) } }
+
+  if terms != @terms {
+    @terms = terms
+    @flow = SharedFlow.of(terms, readings, reading_moments(terms, readings, @ends))
+    @pool = none
+  }
+
+  if @flow is some(flow)
+      and flow.holds_with(own, crossed, readings, reading_moments(own.terms + crossed, readings)) {
+    return none
+  }
+
+  has_rates = (own.terms + terms).any(term => readings[term.counter].rate is not none)
+  if has_rates or terms.all(term => term.factor > 0) {
+    return Law { position, balance: whole_balance(lane) }
+  }
+
+  if @pool is none { @pool = Pool.of(terms, readings) }
+  Law { position, balance: own, pool: @pool?.without(crossed, readings) }
+}
+
+// A lane's law with its tail's terms.
+pub fn whole_balance(lane: Lane) -> Balance {
+  shared = lane.tail.counted.filter(term => not lane.law.crossed.has(term))
+  Balance { ..lane.law.balance, terms: lane.law.balance.terms + shared }
+}
