@@ -51,9 +51,7 @@ pub fn node_balances(layout: Layout, fault: Fault) -> List<Balance> {
   balances
 }
 
-// A lane is a group too, if each node is taken as a cell. `singles` has those cells. A group is
-// also joined from its nodes if its cells can't be, since a cell's nodes can only be scaled
-// together.
+// A lane is a group too, if each node is taken as a cell. `singles` has those cells.
 pub fn find(
   layout: Layout,
   readings: [Series],
@@ -76,14 +74,7 @@ pub fn find(
     every finding in result.findings {
       finding.fault == fault
         and ((any group in groups {
-          is_shortfall_of(group, finding, layout, readings, cells)
-            or is_shortfall_of(
-              group.flat_map(cell => cells[cell].nodes),
-              finding,
-              layout,
-              readings,
-              singles,
-            )
+          has_size_of_group(group, finding, layout, readings, cells, singles)
         })
           or any lane in lanes.all {
             is_shortfall_of(lane.nodes(), finding, layout, readings, singles)
@@ -100,23 +91,52 @@ pub fn find(
     invariant shares.sum(each => each.items) == findings.sum(each => each.at_least)
 
     (position, period) = (incident.law.position, incident.period)
-    (group, parts) = if position < groups.size {
-      (copy groups[position], cells)
+    nodes = nodes_under(incident.law, cells, groups, lanes)
+    found = if position < groups.size {
+      finding_in_group(groups[position], period, layout, readings, fault, cells, singles)
     } else {
-      (lanes.all[position - groups.size].nodes(), singles)
+      finding_in(
+        lanes.all[position - groups.size].nodes(),
+        period,
+        layout,
+        readings,
+        fault,
+        singles,
+      )
     }
 
-    nodes = nodes_of(group, parts)
-    proof nodes_are_distinct(group, parts)
-    finding = finding_in(group, period, layout, readings, fault, parts)
-      else finding_in(nodes, period, layout, readings, fault, singles)
-      else panic("the search keeps only short periods")
+    finding = found else panic("the search keeps only short periods")
     spots = spots_of(nodes, period, layout, readings, singles)
     shares.push(Share { spots, period, items: finding.at_least })
     findings.push(finding)
   }
 
   Found { findings, total: total_of(shares) }
+}
+
+// A cell's nodes can only be scaled together, so a group's may join though its cells don't.
+fn finding_in_group(
+  group: Group,
+  period: Period,
+  layout: Layout,
+  readings: [Series],
+  fault: Fault,
+  cells: [Cell],
+  singles: [Cell],
+) -> Finding? {
+  proved require every cell in cells { is_law_of(cell.balance, cell.nodes, layout, fault) }
+  proved require every cell in singles { is_law_of(cell.balance, cell.nodes, layout, fault) }
+  proved require are_disjoint(cells), are_disjoint(singles), has_no_repeats(group)
+
+  claim if result is some(finding) { is_true(finding, layout, readings) }
+  claim if result is some(finding) {
+    finding.fault == fault and has_size_of_group(group, finding, layout, readings, cells, singles)
+  }
+
+  nodes = nodes_of(group, cells)
+  proof nodes_are_distinct(group, cells)
+  finding_in(group, period, layout, readings, fault, cells)
+    else finding_in(nodes, period, layout, readings, fault, singles)
 }
 
 // The search only proposes a group and a period. All that a finding says is worked out from those

@@ -27,11 +27,31 @@ pub spec fn is_shortfall_of(
   cells: [Cell],
 ) -> Bool {
   readings.size <= Size.max_items()
-    and group.size > 0
+    and 0 < group.size <= Size.max_items()
     and (every cell in group { cell < cells.size })
     and layout.names(group.flat_map(cell => cells[cell].nodes), finding.places)
     and join(group.map(cell => cells[cell].balance), readings) is some(balance)
     and has_size_of(balance, finding, readings)
+}
+
+// The same, by the law of the group's cells or else of its nodes.
+pub spec fn has_size_of_group(
+  group: Group,
+  finding: Finding,
+  layout: Layout,
+  readings: [Series],
+  cells: [Cell],
+  singles: [Cell],
+) -> Bool {
+  (every cell in group { cell < cells.size })
+    and (is_shortfall_of(group, finding, layout, readings, cells)
+      or is_shortfall_of(
+        group.flat_map(cell => cells[cell].nodes),
+        finding,
+        layout,
+        readings,
+        singles,
+      ))
 }
 
 pub spec fn has_size_of(balance: Balance, finding: Finding, readings: [Series]) -> Bool {
