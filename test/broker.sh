@@ -17,7 +17,7 @@ compare() {
   test "$2" -le $((6 * $5))
 }
 
-compare 0 "500" "500 read"
+for width in 500 1000; do compare 0 "$width" "$width read"; done
 
 # The same goes for readings that never coincide, top rates and a broker that broadcasts, and for an
 # outage, which every producer's connection shows.

@@ -84,18 +84,18 @@ fn regions(count: Int, fan_out: FanOut, are_read: Bool, last: Int = 60_000) -> T
   tree
 }
 
-// The default would pay for so many groups of two readings that a test took minutes.
-const some_work = 100_000
-
 test "an ordinary tree of broadcasts isn't refused for its ratios" {
+  set_time_limit(120s)
   tree =
     each(regions(12, :broadcast, true), relays(13, 1, is_sound: true), regions(22, :split, true))
-  expect tree.report(each(false, true), each(0, some_work)).findings.is_empty()
+  expect tree.report(each(false, true), each(0, default_max_work)).findings.is_empty()
 }
 
 test "a loss in a large tree of broadcasts is one finding, in its connection" {
+  set_time_limit(120s)
   (count, fan_out) = each((12, FanOut.broadcast), (22, FanOut.split))
-  report = regions(count, fan_out, true, last: 10_000).report(each(false, true), each(0, some_work))
+  report =
+    regions(count, fan_out, true, last: 10_000).report(each(false, true), each(0, default_max_work))
   expect findings(report) == ["loss 49500..50500 at r{count - 1} -> r{count - 1}.0 in 0..60"]
 }
 
