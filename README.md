@@ -115,7 +115,9 @@ Alert: 680 lost, 0 duplicated
 ```
 Each adds up the lower bounds of the findings of its kind, and is 0 if there are none. Losses and duplications never cancel each other. Items count as they do in their findings, with no converting for copies or batches. The text has a line for each kind with two or more findings.
 
-**Findings that may count the same items aren't added together,** since their sum could be more than really went wrong. That's when they overlap in both place and time, as a place's finding and a wider group's may. NOTES.md has the details for broadcasts, merges and splits. The total takes the findings from the largest down, and skips each that overlaps one that it has taken. So it can be less than the sum of the lower bounds, but never less than the largest.
+**Findings that may count the same items aren't added together,** since their sum could be more than really went wrong. That's when they overlap in both place and time, as a place's finding and a wider group's may. NOTES.md has the details for broadcasts, merges and splits. So a total can be less than the sum of the lower bounds, but it has two floors:
+- It's at least the sum of any findings of its kind whose periods don't overlap.
+- It's at least half of what any tested place or group *shows*, which is the sum of the lower bounds of the findings that it would have if nothing inside it were reported. If a total would be less, the findings of the one that shows the most are listed too, and count toward it.
 
 ## One leak, one finding
 Readings can't always tell a pause from a leak that went on, so incidents which the readings can't separate are reported together. Two successive findings of the same fault in the same places become one, unless either of these holds:
@@ -124,17 +126,22 @@ Readings can't always tell a pause from a leak that went on, so incidents which 
 
 The joined finding runs from the first's start to the second's end, and its bounds, `evidence` and `would_narrow` are those of that whole period. It may join its neighbors again.
 
-A wider group can still have a finding for the same leak, if its counters show more than the finding inside it accounts for, or show it at a time when the counters inside had restarted or stopped being read. So can each of several overlapping groups, if nothing inside them shows it. Rarely, two sets of counters around the same places each give a finding, since reporting every loss and keeping incidents apart come first.
+A wider group can still have a finding for the same leak, if its counters show more than the finding inside it accounts for, or show it at a time when the counters inside had restarted or stopped being read, or if the total needs it, as above. So can each of several overlapping groups, if nothing inside them shows it. Rarely, two sets of counters around the same places each give a finding, since reporting every loss and keeping incidents apart come first.
 
 A finding overlaps the time at which the counters show a fault, but a leak's first or last minutes may lie outside it. A slow finding may take in a later burst.
 
 ## Merges and splits
-Connections that no counter tells apart are tested together, with all of their buffers. Each connection at a merge is also tested for a loss with only its own buffer, supposing that all that the stage received came by it. So is each at a split for a duplication, supposing that it got all that was emitted. Such a finding has no upper bound, and is left out where the one for the whole merge or split shows as much at that time. If all of the other connections have their own counters there, this is a group like any other.
+Connections that no counter tells apart are tested together, with all of their buffers. Each connection at a merge is also tested for a loss with only its own buffer, supposing that all that the stage received came by it, but for what the others' `delivered` readings show. So is each at a split for a duplication, supposing that it got all that was emitted, but for the others' `sent` readings. Such a finding has no upper bound, and is left out where the one for the whole merge or split shows as much at that time. If all of the other connections have their own counters there, this is a group like any other.
 
 A large buffer can still hold what's lost beside it at a split, or duplicated beside it at a merge. So among the connections with no `sent` readings at a split, or no `delivered` readings at a merge, the advice asks for that counter on each whose buffer is more than ten times the smallest.
 
+## Broadcasts
+Each branch of a broadcast is tested by itself, if `emitted` has readings. A group that has several branches counts an item before them as all of its copies, in any order of the description. If every ratio is 1 to 1, you get a report so long as no item can become more than 2^40 copies.
+
 ## Speed
-With a day of readings a minute apart, a chain of 30 stages takes about 4 s and is tested exhaustively. A pool of 100 workers takes about 13 s and isn't. With `max_work: 0`, either takes under a second. bench/main.stet measures these. The totals add about 5% to a report with thousands of findings.
+With a day of readings a minute apart, a chain of 30 stages takes about 4 s and is tested exhaustively. A pool of 100 workers takes about 13 s and isn't. With `max_work: 0`, either takes under a second. bench/main.stet measures these. The totals add about 10% to a report with thousands of findings.
+
+With `max_work: 0`, a broker with no readings between 500 producers and 500 consumers takes about 2 s for a day, against just over 1 s with them, and twice as many take about twice as long. If no two readings coincide, it's 3 to 5 s. bench/broker.stet measures these.
 
 With every counter rated, the same groups are tested. The chain then takes about 10 s and the pool about 11 s, and with `max_work: 0` either still takes under a second. That's for steady traffic with one leak, where most groups are seen at once to show nothing. Any other group is searched at a cost that grows with the square of the number of rated counters around it. If every group has to be, as with very uneven traffic, the two take about 20 s and 4 minutes, so lower `max_work` for a wide pipeline.
 
@@ -146,6 +153,17 @@ With every counter rated, the same groups are tested. The chain then takes about
 - A value that falls is a restart, and not a stale reading. A stale one can look like a fault as large as the counter's whole value.
 
 An empty report doesn't show that nothing was lost. A loss can hide between readings, behind a duplication in the same place, or in a buffer, even that of a neighbor with no counter in between. A counter with an uncounted route around it may go unused, except to test its connection at a merge or a split.
+
+## Limits
+A report can show much less than went wrong:
+- The floor of a half is on the whole total. If it's met, a small finding may still stand in for a larger loss in its own places or beside them, such as the lesser of two large losses in separate pipelines.
+- Two connections' findings at a merge aren't added together if both count what a third delivered. So reading one connection's deliveries can still lower a total, though not below half of what any one connection shows. The same goes for a split.
+- Where broadcasts have no `emitted` readings, a loss in one branch may be shown only by a group with many. Its lower bound is then just that branch's share, and the others' buffers can hide it. A higher `max_work` tests narrower groups.
+- A total of 0 may mean that nothing could be seen, as in a stage that may discard and has no `discarded` readings. Only the advice says so.
+
+It can also be slow:
+- At a merge or a split, the time grows with the square of the number of connections that show a fault, if each gets a finding, if the counters have top rates, or if the others' `delivered` or `sent` counters are all read at different times. It does so even with no fault if each has a ratio or a broadcast between its nearest counters and the merge.
+- Many findings in a long chain take long. With 30 stages that each have 720 in a day, it's about 12 s, or under a second with `max_work: 0`.
 
 ## What's proved
 Every finding that `reconcile` returns is true, from your description and readings to its `places`, `period` and bounds (proved.stet). Take anything that could have happened: any traffic and restarts that could have given the readings, with every buffer within its limit, and every counter within its top rate, unless the report advises that rate as too low. Then, for a loss:
@@ -165,7 +183,7 @@ These are proved of the parts:
 - A counter's bounds use a top rate only if the known traffic between every two of its readings is within the allowance.
 - When findings are joined, the upper bound for the time between them is no less than what was lost then, unless something was also duplicated. Their rates are compared exactly, without overflow.
 
-**Nothing proves that a report has all that the counters show.** An empty report would meet the proofs, and the findings and totals can come to far less than the readings show. REVIEWS.md has examples.
+**Nothing proves that a report has all that the counters show.** An empty report would meet the proofs. A total's two floors are only tested, and the limits above remain.
 
 The proofs are about calls that return. Overflow and indexes are checked at run time, and so is that each period which the search proposes does show a fault. If one didn't, `reconcile` would panic and not report it.
 
@@ -173,7 +191,10 @@ The proofs are about calls that return. Overflow and indexes are checked at run 
 - That a fault which the counters show is reported there, at that time. A plain model tries every period of random regions, in pipelines that are simulated an item at a time, and with a burst during or beside a leak. The search for periods is also compared with trying every period, and the choice of groups with trying every group. There's one known miss, in about 1 draw of 20,000: a leak's start or end is left to a finding inside it, which is then joined into one whose bounds don't cover that time.
 - That a counter's bounds are as tight as its top rate allows by NOTES.md, and that a fault which they show is reported. The plain models run with drawn rates as well as without.
 - That a rate which is too low is advised with the right period and traffic, and that the findings and the other advice are then just those without it.
-- That what one connection shows at a merge or a split is reported, whatever the other buffers. A plain model tries every period of each such connection. Its size, and that it isn't added where the whole shows as much, are tested on drawn hubs and steady leaks.
+- That what one connection shows at a merge or a split, with the others' known traffic, is reported, whatever the other buffers. A plain model tries every period of each such connection. Its size, and that it isn't added where the whole shows as much, are tested on drawn hubs and steady leaks.
+- That a total is at least half of what a group shows, by leaving out the readings inside drawn groups, and at least the sum of any findings whose periods don't overlap, by trying every choice.
+- That the order of the description doesn't decide whether a fault is reported, and that a pipeline whose ratios are all 1 to 1 isn't refused. Both are drawn with splits, broadcasts and merges.
+- That the connections at a wide merge get the same laws and periods as if each were searched in full, and that test/broker.sh's brokers take at most six times as long without their readings.
 - That a total is never more than was really lost or duplicated, in the simulated pipelines, nor than the fewest items that would explain a drawn merge or split. Which of several overlapping findings it takes is compared with a plain model.
 - Which findings are joined, and which of a group's are left out. Each is compared with a plain model of its rules.
 - That a steady leak is one finding in its places. Leaks are drawn in pipelines with ratios, discards, splits, broadcasts and merges, but no loops, with uneven readings and moving buffers.

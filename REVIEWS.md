@@ -1,5 +1,7 @@
 # Reviews
 
+Bugs 1 to 5 below have since been fixed. So have the points on a total that's a twentieth of its findings, a merge's known deliveries, losing one more item, and a true top rate.
+
 ## 2027-01-09, after the totals
 Tried through a separate caller, which isn't committed:
 - 60,000 simulated pipelines with known faults in stages, connections, entries and exits, and with ratios, broadcasts, restarts, missing counters and top rates. No lower bound or total was more than what really happened, and no total was below its largest finding.

@@ -55,6 +55,7 @@ pub data Report {
 
   // At least this many items were lost in all, and this many duplicated. Each adds up the lower
   // bounds of its kind of findings, but of two that may count the same items, it has only one.
+  // It's at least half of what any tested place or group would show by itself.
   total_lost: i128,
   total_duplicated: i128,
 
