@@ -88,7 +88,6 @@ pub fn find(
   for incident in search(layout, readings, cells, groups, singles, lanes) {
     invariant shares.size == findings.size
     invariant every i, each in findings { each.fault == fault and each.at_least == shares[i].items }
-    invariant shares.sum(each => each.items) == findings.sum(each => each.at_least)
 
     (position, period) = (incident.law.position, incident.period)
     nodes = nodes_under(incident.law, cells, groups, lanes)

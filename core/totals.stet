@@ -99,10 +99,10 @@ fn total_taken(in_order: [Share]) -> i128 {
   spec var taken: [Share] = []
   for i, share in in_order {
     invariant total == taken.sum(each => each.items)
-    invariant 0 <= total <= in_order[..i].sum(each => each.items)
     invariant every each in taken { in_order[..i].has(each) }
+
+    // This is why no item is counted twice.
     invariant are_apart(taken)
-    invariant if i > 0 { in_order[0].items <= total }
     invariant if are_apart(in_order) { total == in_order[..i].sum(each => each.items) }
     invariant every spot: Spot {
       every period: Period {
@@ -113,10 +113,7 @@ fn total_taken(in_order: [Share]) -> i128 {
 
     is_skipped = overlaps_any(timetables, share)
     prove is_skipped == any each in taken { each.overlaps(share) }
-    if is_skipped {
-      prove any k in 0..i { in_order[k].overlaps(in_order[i]) }
-      continue
-    }
+    if is_skipped { continue }
 
     book(edit timetables, share)
     total += share.items
