@@ -1,7 +1,7 @@
 // What one connection shows at a merge or a split, where no counter tells it from the others.
 
 import random { Rng }
-import reconciler { Connection, Counter, Fault, Pipeline, Place, Reading, Report, Stage }
+import reconciler { Connection, Counter, Fault, Pipeline, Place, Ratio, Reading, Report, Stage }
 import ./flows { draw_tide, draw_ticks }
 import ./logbook { overlap }
 import ./helpers { advice, connection, findings, in_a_minute, passed, passes, read, stage }
@@ -128,6 +128,33 @@ test "the largest buffers are compared without overflow" {
     [connection("live", "store", most / 2), connection("backfill", "store", most)],
   )
   expect advice(pipeline, merged(0)).is_empty()
+}
+
+// Stage a feeds h, beside an idle stage with a large queue.
+fn beside_idle(a: Stage, h: Stage, readings: [Reading]) -> List<Text> {
+  links = [connection("a", "h", 500), connection("idle", "h", 1_000_000)]
+  findings(Pipeline([a, stage("idle"), h], links).reconcile(readings + passes("idle", 0)))
+}
+
+test "a connection's test takes in the copies that are made before the merge" {
+  (passing_h, expected) = each<(Int, List<Text>)>(
+    (9000, ["loss 6834.. at a, a -> h, the entry of h in 0..60"]),
+    (29_499, ["loss 1.. at a, a -> h, the entry of h in 0..60"]),
+    (29_500, []),
+  )
+  copier = Stage { ..stage("a"), ratio: Ratio { outputs: 3 } }
+  readings = in_a_minute(:received("a"), 0, 10_000) + passes("h", passing_h)
+  expect beside_idle(copier, stage("h"), readings) == expected
+}
+
+test "a connection's test takes in the batches that are made after the merge" {
+  (batches, expected) = each<(Int, List<Text>)>(
+    (1000, ["loss 4940.. at a -> h, the entry of h, h in 0..60"]),
+    (5940, []),
+  )
+  batcher = Stage { ..stage("h", 100), ratio: Ratio { inputs: 10 } }
+  readings = passes("a", 60_000) + in_a_minute(:emitted("h"), 0, batches)
+  expect beside_idle(stage("a"), batcher, readings) == expected
 }
 
 // Stages a, b and idle feed h for a loss, and are fed by it for a duplication.

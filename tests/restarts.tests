@@ -1,7 +1,7 @@
-// Restarts that show on only some of a stage's counters.
+// Restarts that show on only some of a stage's counters, or on none, and a fall that isn't one.
 
 import reconciler { Counter, Pipeline, Reading }
-import ./helpers { advice, chain, findings, in_a_minute, read, stage }
+import ./helpers { advice, both, chain, findings, in_a_minute, passes, read, stage }
 
 test "marking just the counter that fell is the same as marking none" {
   pipeline = chain([stage("a")])
@@ -54,4 +54,28 @@ test "only a counter that the pipeline has can outlast restarts" {
   counter = each(Counter.emitted("z"), :discarded("a"), :sent("a", "a"))
   expect Pipeline([stage("a")], [], outlasting: [counter]) fails :unknown_counter(named)
     and named == counter
+}
+
+const b_restarted: List<Text> = [
+  "received(b) restarted in 0..60 at a -> b, b",
+  "emitted(b) restarted in 0..60 at b",
+]
+
+test "a restart that leaves no trace looks like a loss, and one mark is enough to explain it" {
+  pipeline = chain([stage("a"), stage("b")], 500)
+  others = passes("a", 60_000) + in_a_minute(:received("b"), 100, 30_000)
+  unmarked = others + in_a_minute(:emitted("b"), 100, 30_000)
+  expect findings(pipeline.reconcile(unmarked)) == ["loss 29600..30600 at a -> b in 0..60"]
+  expect advice(pipeline, unmarked).is_empty()
+
+  marked = others + in_a_minute(:emitted("b"), 100, 30_000, is_marked: true)
+  expect pipeline.reconcile(marked).findings.is_empty()
+  expect advice(pipeline, marked) == b_restarted
+}
+
+test "a stale reading counts as a restart" {
+  pipeline = chain([stage("a"), stage("b")], 500)
+  readings = both("a", [0, 60_000, 120_000]) + both("b", [1_000_000, 999_999, 1_120_000])
+  expect findings(pipeline.reconcile(readings)) == ["duplication 999500.. at a -> b in 0..120"]
+  expect advice(pipeline, readings) == b_restarted
 }

@@ -1,6 +1,6 @@
 import random
-import reconciler { Counter, Finding, Period, Pipeline, Problem, Reading, Stage }
-import ./helpers { chain, connection, passed, read, stage }
+import reconciler { Connection, Counter, Finding, Period, Pipeline, Problem, Reading, Stage }
+import ./helpers { chain, connection, each_minute, passed, read, stage }
 import ./world { Setup, run }
 
 const first_10s = "between 1970-01-01T00:00:00.000Z and 1970-01-01T00:00:10.000Z"
@@ -106,6 +106,27 @@ test "a finding that counts several branches names them all" {
 
   expect "{finding}"
     == "Lost 3 somewhere in [the exit of a to b and to c, a -> c, c -> d] {first_10s}."
+}
+
+// Why these are refused, or none if they get a report.
+fn refusal(stages: [Stage], links: [Connection], readings: [Reading] = []) -> Text? {
+  _ = Pipeline(stages, links).reconcile(readings) catch problem { return "{problem}" }
+  none
+}
+
+test "a refusal says what's wrong with the description" {
+  link = connection("a", "b", 500)
+  expect refusal([stage("a"), stage("b")], [link, link]) == "a -> b is described twice"
+  expect refusal([stage("a")], [link]) == "a connection names b, which isn't a stage"
+}
+
+test "a refusal says what's wrong with the readings" {
+  (stages, counter, most) = ([stage("a")], Counter.received("a"), Int.max_value())
+  expect refusal(stages, [], each_minute(counter, [0, 5]) + each_minute(counter, [0, 6]))
+    == "received(a) has two different values at 1970-01-01T00:01:00.000Z"
+  expect refusal(stages, [], each_minute(counter, [0, most, 1]))
+    == "the traffic of received(a) adds up to 2^63 or more"
+  expect refusal(stages, [], each_minute(counter, [0, most, 0])) is none
 }
 
 expect "{Problem.unknown_counter(:sent("a", "b"))}" == "the pipeline has no counter sent(a -> b)"

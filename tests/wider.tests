@@ -3,7 +3,9 @@
 import random
 import reconciler { Counter, Fault, Period, Pipeline, Place, Reading, Report, Stage, TopRate }
 import ./flows { draw_flow, ticks_per_minute }
-import ./helpers { both, connection, each_minute, findings, in_a_minute, passes, stage, steadily }
+import ./helpers {
+  both, chain, connection, each_minute, findings, in_a_minute, passes, stage, steadily,
+}
 import ./logbook { keeper, overlap }
 import ./regions { enclosed, spots_of }
 
@@ -65,6 +67,29 @@ test "losing one more item doesn't shrink the total" {
   expect sizes(losing(60_500)) == [(59_500, 61_500)] and losing(60_500).total_lost == 59_500
   expect sizes(losing(60_501)).sorted_by(size => size.0) == [(1, 114_950), (59_501, 61_501)]
   expect losing(60_501).total_lost == 59_501
+}
+
+// With no buffers, a and c show 1,200 lost. Stage b is read only at the start and at the end.
+fn with_b_read_twice(b_last: Int) -> Report {
+  readings = both("a", steadily(1000, 6))
+    + both("b", [0])
+    + both("b", [b_last], 360)
+    + both("c", [0, 600, 300, 900, 300, 900, 300])
+  chain([stage("a"), stage("b"), stage("c")]).reconcile(readings)
+}
+
+test "a total of exactly half needs no wider finding, but one item less does" {
+  half = with_b_read_twice(5400)
+  expect findings(half) == ["loss 600..600 at a -> b in 0..360"] and half.total_lost == 600
+
+  less = with_b_read_twice(5401)
+  expect findings(less) == [
+    "loss 599..599 at a -> b in 0..360",
+    "loss 400..400 at a -> b, b, b -> c in 0..60",
+    "loss 400..400 at a -> b, b, b -> c in 120..180",
+    "loss 400..400 at a -> b, b, b -> c in 240..300",
+  ]
+  expect less.total_lost == 1200
 }
 
 test "a true top rate doesn't shrink the total" {
