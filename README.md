@@ -128,15 +128,15 @@ The joined finding runs from the first's start to the second's end, and its boun
 
 A wider group can still have a finding for the same leak, if its counters show more than the finding inside it accounts for, or show it at a time when the counters inside had restarted or stopped being read, or if the total needs it, as above. So can each of several overlapping groups, if nothing inside them shows it. Rarely, two sets of counters around the same places each give a finding, since reporting every loss and keeping incidents apart come first.
 
-A finding overlaps the time at which the counters show a fault, but a leak's first or last minutes may lie outside it. A slow finding may take in a later burst.
+A finding overlaps the time at which the counters show a fault, but a leak's first or last minutes may lie outside it. A slow finding may take in a later burst, even if the readings show the quiet between them.
 
 ## Merges and splits
-Connections that no counter tells apart are tested together, with all of their buffers. Each connection at a merge is also tested for a loss with only its own buffer, supposing that all that the stage received came by it, but for what the others' `delivered` readings show. So is each at a split for a duplication, supposing that it got all that was emitted, but for the others' `sent` readings. Such a finding has no upper bound, and is left out where the one for the whole merge or split shows as much at that time. If all of the other connections have their own counters there, this is a group like any other.
+Connections that no counter tells apart are tested together, with all of their buffers. Each connection at a merge is also tested for a loss with only its own buffer, supposing that all that the stage received came by it, but for what the others' `delivered` readings show. So is each at a split for a duplication, supposing that it got all that was emitted, but for the others' `sent` readings. Such a finding has no upper bound, and is left out where the one for the whole merge or split shows as much at that time. If all of the other connections have their own counters there, this is a group like any other, which `max_work` may leave out.
 
 A large buffer can still hold what's lost beside it at a split, or duplicated beside it at a merge. So among the connections with no `sent` readings at a split, or no `delivered` readings at a merge, the advice asks for that counter on each whose buffer is more than ten times the smallest.
 
 ## Broadcasts
-Each branch of a broadcast is tested by itself, if `emitted` has readings. A group that has several branches counts an item before them as all of its copies, in any order of the description. If every ratio is 1 to 1, you get a report so long as no item can become more than 2^40 copies.
+Each branch of a broadcast is tested by itself, if `emitted` has readings. A group that has several branches counts an item before them as all of its copies, through any later broadcasts and in any order of the description. If every ratio is 1 to 1, you get a report so long as no item can become more than 2^40 copies.
 
 ## Speed
 With a day of readings a minute apart, a chain of 30 stages takes about 4 s and is tested exhaustively. A pool of 100 workers takes about 13 s and isn't. With `max_work: 0`, either takes under a second. bench/main.stet measures these. The totals add about 10% to a report with thousands of findings.

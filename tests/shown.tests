@@ -1,5 +1,5 @@
-// Rule 4 from end to end: if the counters around a region show a fault in some period, a finding
-// inside that region overlaps the period.
+// NOTES.md's rule 4 from end to end: if the counters around a region show a fault in some period,
+// a finding inside that region overlaps the period.
 
 import random { Rng }
 import reconciler { Counter, Fault, Finding, Period, Place, Report }

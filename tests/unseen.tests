@@ -1,4 +1,4 @@
-// Rule 5 from the user's side: no place goes unchecked without the advice saying so.
+// NOTES.md's rule 5 from the user's side: no place goes unchecked without the advice saying so.
 
 import graph
 import reconciler { Counter, Fault, Pipeline, Place }
