@@ -116,44 +116,44 @@ pub fn Pipeline.reconcile(self, readings: [Reading], max_work: Size = default_ma
       and is_within_sizes(result.total_duplicated, :duplication, result.findings)
   }
 
-  var counts = to_series(@layout, readings, @outlasting)
-  apply_rates(edit counts, @layout, @rates)
+  var all_series = to_series(@layout, readings, @outlasting)
+  apply_rates(edit all_series, @layout, @rates)
   var findings = List<Finding>(), blind = List<Advice>(), is_exhaustive = true
   var total_lost: i128 = 0, total_duplicated: i128 = 0
   for i, fault in Fault.all {
     invariant every finding in findings { Int(finding.fault) < i }
     invariant is_within_sizes(total_lost, :loss, findings)
     invariant is_within_sizes(total_duplicated, :duplication, findings)
-    invariant every finding in findings { is_true(finding, @layout, counts) }
+    invariant every finding in findings { is_true(finding, @layout, all_series) }
 
     // So any advice on a rate comes from `weak_counters`.
     invariant every each in blind { each.reason is :hides(_) }
 
     nodes = node_balances(@layout, fault)
-    cells = cells_of(nodes, counts) else fail :ratios_too_large
-    proof cells_keep_the_laws(cells, nodes, @layout, counts, fault)
+    cells = cells_of(nodes, all_series) else fail :ratios_too_large
+    proof cells_keep_the_laws(cells, nodes, @layout, all_series, fault)
     balances = cells.map(cell => cell.balance)
-    choice = choose_groups(balances, max_work, group => work_of(group, balances, counts))
-    lanes = lanes_of(@layout, nodes, cells, counts) else fail :ratios_too_large
-    found = find(@layout, counts, fault, cells, choice.groups, single_cells(nodes), lanes)
+    choice = choose_groups(balances, max_work, group => work_of(group, balances, all_series))
+    lanes = lanes_of(@layout, nodes, cells, all_series) else fail :ratios_too_large
+    found = find(@layout, all_series, fault, cells, choice.groups, single_cells(nodes), lanes)
     match fault {
       :loss => total_lost = found.total
       :duplication => total_duplicated = found.total
     }
 
     findings.append(found.findings)
-    blind.append(blind_spots(@layout, counts, fault, nodes, cells, lanes.seen))
+    blind.append(blind_spots(@layout, all_series, fault, nodes, cells, lanes.seen))
     if not choice.is_exhaustive { is_exhaustive = false }
   }
 
   findings.sort_by(finding => finding.period.from)
-  advice = blind + weak_counters(@layout, counts, blind)
+  advice = blind + weak_counters(@layout, all_series, blind)
   prove every story: Story {
     if story.fits_readings(readings, @outlasting) and story.keeps_rates(@rates, advice) {
-      is_possible(@layout.traffic(story), counts, story.period)
+      is_possible(@layout.traffic(story), all_series, story.period)
     }
   } by {
-    kept_rates_bound_the_traffic(story, @layout, counts, @rates, advice)
+    kept_rates_bound_the_traffic(story, @layout, all_series, @rates, advice)
   }
 
   Report { findings, total_lost, total_duplicated, advice, is_exhaustive }

@@ -15,7 +15,7 @@ import ./unfed { unfed_by_counter }
 // a whole.
 pub fn blind_spots(
   layout: Layout,
-  readings: [Series],
+  all_series: [Series],
   fault: Fault,
   nodes: [Balance],
   cells: [Cell],
@@ -24,9 +24,9 @@ pub fn blind_spots(
   claim every each in result { each.reason is :hides(_) }
 
   var advice = List<Advice>()
-  is_blind = blind_nodes(nodes, readings)
+  is_blind = blind_nodes(nodes, all_series)
   for counter, crossing in crossings(nodes) {
-    if readings[counter].is_counted() or not layout.counters[counter].is_of_stage() { continue }
+    if all_series[counter].is_counted() or not layout.counters[counter].is_of_stage() { continue }
     senders = crossing.senders.map(end => end.part)
     if not senders.is_empty() and crossing.receivers.all(end => is_blind[end.part]) {
       advice.push(advise(layout, counter, :hides(fault), senders, node => is_blind[node]))
@@ -35,9 +35,9 @@ pub fn blind_spots(
 
   // A loop or a broadcast inside a cell can leave it with an uncounted outflow.
   balances = cells.map(cell => cell.balance)
-  is_cell_blind = blind_nodes(balances, readings)
+  is_cell_blind = blind_nodes(balances, all_series)
   for counter, crossing in crossings(balances) {
-    if readings[counter].is_counted() or crossing.senders.is_empty() { continue }
+    if all_series[counter].is_counted() or crossing.senders.is_empty() { continue }
     if crossing.receivers.all(end => is_cell_blind[end.part]) {
       inside = crossing.senders
         .flat_map(end => cells[end.part].nodes)
@@ -52,7 +52,7 @@ pub fn blind_spots(
     if not is_cell_blind[position] { seeing.push(cell) }
   }
 
-  for counter, unfed in unfed_by_counter(layout.counters, nodes, seeing, readings) {
+  for counter, unfed in unfed_by_counter(layout.counters, nodes, seeing, all_series) {
     unseen = unfed.filter(node => not in_lanes.has(node))
     if unseen.is_empty() { continue }
     advice.push(advise(layout, counter, :hides(fault), unseen, _ => false))
@@ -63,38 +63,38 @@ pub fn blind_spots(
 
 // The other missing counters that are worth adding, and the periods in which a counter restarted,
 // went unread or outran its top rate.
-pub fn weak_counters(layout: Layout, readings: [Series], blind: [Advice]) -> List<Advice> {
-  claim is_heeded(result, layout, readings)
+pub fn weak_counters(layout: Layout, all_series: [Series], blind: [Advice]) -> List<Advice> {
+  claim is_heeded(result, layout, all_series)
 
   advised = Set.of(blind.map(each => each.counter))
-  whole = whole_period(readings)
+  whole = whole_period(all_series)
   var advice = List<Advice>()
   for position, crossing in crossings(layout.nodes.map(node => node.balance)) {
-    invariant is_heeded(advice, layout, readings)
+    invariant is_heeded(advice, layout, all_series)
 
     counter = layout.counters[position]
-    if not readings[position].is_counted() {
+    if not all_series[position].is_counted() {
       if counter.is_of_stage() and not advised.has(counter) {
         advice.push(advise(layout, position, :merges_places, crossing.parts(), _ => true))
       }
     } else if whole is some(period) {
-      for reason in interruptions(readings[position], period) {
+      for reason in interruptions(all_series[position], period) {
         advice.push(advise(layout, position, reason, crossing.parts(), _ => true))
       }
     }
 
-    if readings[position].excess is some(period) {
-      reason = Reason.rate_too_low(period, readings[position].during(period).at_least)
+    if all_series[position].excess is some(period) {
+      reason = Reason.rate_too_low(period, all_series[position].during(period).at_least)
       advice.push(advise(layout, position, reason, crossing.parts(), _ => true))
     }
   }
 
-  advice + outsized_buffers(layout, readings).filter(each => not advised.has(each.counter))
+  advice + outsized_buffers(layout, all_series).filter(each => not advised.has(each.counter))
 }
 
 // Among the connections that no counter tells apart at a split or a merge, a buffer of more than
 // ten times the smallest could hold what the others lose.
-fn outsized_buffers(layout: Layout, readings: [Series]) -> List<Advice> {
+fn outsized_buffers(layout: Layout, all_series: [Series]) -> List<Advice> {
   claim every each in result { each.reason is :merges_places }
 
   var advice = List<Advice>()
@@ -103,7 +103,7 @@ fn outsized_buffers(layout: Layout, readings: [Series]) -> List<Advice> {
     for link in node.connections {
       [sent, delivered] = layout.nodes[link].balance.terms else panic("a connection has two ends")
       counter = if node.site.place is :exit(_) { sent.counter } else { delivered.counter }
-      if not readings[counter].is_counted() { missing.push((link, counter)) }
+      if not all_series[counter].is_counted() { missing.push((link, counter)) }
     }
 
     links = missing.map(each => each.0)
@@ -133,8 +133,8 @@ fn advise(
 }
 
 // From the first reading of any counter to the last.
-fn whole_period(readings: [Series]) -> Period? {
-  spans = readings.filter_map(series => series.span())
+fn whole_period(all_series: [Series]) -> Period? {
+  spans = all_series.filter_map(series => series.span())
   Period { from: try spans.map(span => span.from).min(), to: try spans.map(span => span.to).max() }
 }
 
@@ -156,13 +156,13 @@ fn interruptions(series: Series, whole: Period) -> List<Reason> {
 // The counters between some nodes that could tell them apart, if they were exact in the period.
 pub fn would_narrow(
   layout: Layout,
-  readings: [Series],
+  all_series: [Series],
   nodes: [Size],
   period: Period,
 ) -> List<Counter> {
   var counters = List<Counter>()
   for position, crossing in crossings(nodes.map(node => layout.nodes[node].balance)) {
-    traffic = readings[position].during(period)
+    traffic = all_series[position].during(period)
     if not crossing.is_inner() or traffic.at_most == traffic.at_least { continue }
 
     // The only connection of an entry or an exit carries what the stage's own counter counts.

@@ -91,15 +91,14 @@ fn collected(terms: [Term]) -> List<Term> {
 }
 
 // The loss that the readings show in a period, or none if they can be explained without one.
-// `readings` has a series for each counter.
-pub fn Balance.shortfall(self, readings: [Series], period: Period) -> Shortfall? {
-  least = try least_net(@terms, readings, period)
+pub fn Balance.shortfall(self, all_series: [Series], period: Period) -> Shortfall? {
+  least = try least_net(@terms, all_series, period)
   if least <= @capacity { return none }
 
   // The fewest were lost if the buffer filled up.
   Shortfall {
     at_least: items_worth(least - @capacity, @largest),
-    at_most: @most_lost(readings, period),
+    at_most: @most_lost(all_series, period),
   }
 }
 
@@ -107,10 +106,10 @@ pub fn Balance.shortfall(self, readings: [Series], period: Period) -> Shortfall?
 pub fn Balance.shortfall_beside(
   self,
   others: i128,
-  readings: [Series],
+  all_series: [Series],
   period: Period,
 ) -> Shortfall? {
-  excess = others + try least_net(@terms, readings, period) - @capacity
+  excess = others + try least_net(@terms, all_series, period) - @capacity
   if excess <= 0 {
     none
   } else {
@@ -119,28 +118,28 @@ pub fn Balance.shortfall_beside(
 }
 
 // Any amount may have left by an outflow that nobody counted, so the law can show no loss.
-pub fn Balance.has_way_out(self, readings: [Series]) -> Bool {
-  @terms.any(term => term.factor < 0 and not readings[term.counter].is_counted())
+pub fn Balance.has_way_out(self, all_series: [Series]) -> Bool {
+  @terms.any(term => term.factor < 0 and not all_series[term.counter].is_counted())
 }
 
 // The upper bound for any period, whether or not it shows a loss, or none if the readings set none.
 // It's a net amount, so a duplication can make it negative.
-pub fn Balance.most_lost(self, readings: [Series], period: Period) -> i128? {
+pub fn Balance.most_lost(self, all_series: [Series], period: Period) -> i128? {
   // The most were lost if the buffer drained.
-  items_worth(@capacity - try least_net(times(@terms, -1), readings, period), @smallest)
+  items_worth(@capacity - try least_net(times(@terms, -1), all_series, period), @smallest)
 }
 
 // The least that the terms can add up to, or none if an outflow has no upper limit.
-fn least_net(terms: [Term], readings: [Series], period: Period) -> i128? {
+fn least_net(terms: [Term], all_series: [Series], period: Period) -> i128? {
   claim if result is some(least) {
     every real: [Int] {
-      if is_possible(real, readings, period) { least <= net(terms, real) }
+      if is_possible(real, all_series, period) { least <= net(terms, real) }
     }
   }
 
   var total: i128 = 0
   for term in terms {
-    traffic = readings[term.counter].during(period)
+    traffic = all_series[term.counter].during(period)
     items = if term.factor >= 0 { traffic.at_least } else { try traffic.at_most }
     total += i128(term.factor) * items
   }

@@ -1,8 +1,8 @@
 import ./samples { place, read_at, read_every_10s, seconds }
 
 fn lost(balance: Balance, came: Int, went: Int) -> (i128, i128?)? {
-  readings = [read_every_10s([0, came]), read_every_10s([0, went])]
-  balance.shortfall(readings, seconds(0, 10)).map(size => (size.at_least, size.at_most))
+  all_series = [read_every_10s([0, came]), read_every_10s([0, went])]
+  balance.shortfall(all_series, seconds(0, 10)).map(size => (size.at_least, size.at_most))
 }
 
 test "a buffer explains a difference up to its limit, and widens the bounds both ways" {
@@ -34,8 +34,8 @@ test "with a ratio, the bounds cover both lost inputs and lost outputs" {
 }
 
 test "an outflow that's read at other times is given the benefit of the doubt" {
-  readings = [read_at([(10, 0), (20, 100)]), read_at([(5, 0), (15, 30), (25, 70)])]
-  expect place(0, 1, 0).shortfall(readings, seconds(10, 20))
+  all_series = [read_at([(10, 0), (20, 100)]), read_at([(5, 0), (15, 30), (25, 70)])]
+  expect place(0, 1, 0).shortfall(all_series, seconds(10, 20))
     == Shortfall { at_least: 30, at_most: 100 }
 }
 

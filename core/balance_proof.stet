@@ -8,9 +8,9 @@ pub spec fn net(terms: [Term], traffic: [Int]) -> Int {
 }
 
 // Whether each counter's traffic is within the bounds that its readings set.
-pub spec fn is_possible(traffic: [Int], readings: [Series], period: Period) -> Bool {
-  traffic.size == readings.size and every counter in 0..readings.size {
-    readings[counter].during(period).allows(traffic[counter])
+pub spec fn is_possible(traffic: [Int], all_series: [Series], period: Period) -> Bool {
+  traffic.size == all_series.size and every counter in 0..all_series.size {
+    all_series[counter].during(period).allows(traffic[counter])
   }
 }
 
@@ -34,16 +34,16 @@ pub spec fn is_multiple(product: [Term], terms: [Term], weight: Int) -> Bool {
 // given part by part, so that their totals have no limit.
 pub proof fn shortfall_is_real(
   balance: Balance,
-  readings: [Series],
+  all_series: [Series],
   period: Period,
   traffic: [Int],
   lost: [Int],
   duplicated: [Int],
 ) {
-  require is_possible(traffic, readings, period),
+  require is_possible(traffic, all_series, period),
     balance.explains(traffic, lost.sum(), duplicated.sum())
 
-  claim if balance.shortfall(readings, period) is some(size) {
+  claim if balance.shortfall(all_series, period) is some(size) {
     1 <= size.at_least <= lost.sum()
       and if size.at_most is some(most) and duplicated.sum() == 0 { lost.sum() <= most }
   }
@@ -52,14 +52,14 @@ pub proof fn shortfall_is_real(
 // The upper bound holds for a period that shows no loss too.
 pub proof fn most_lost_holds(
   balance: Balance,
-  readings: [Series],
+  all_series: [Series],
   period: Period,
   traffic: [Int],
   lost: Int,
 ) {
-  require is_possible(traffic, readings, period), balance.explains(traffic, lost, 0)
+  require is_possible(traffic, all_series, period), balance.explains(traffic, lost, 0)
 
-  claim if balance.most_lost(readings, period) is some(most) { lost <= most }
+  claim if balance.most_lost(all_series, period) is some(most) { lost <= most }
 }
 
 pub proof fn reversing_swaps_the_faults(

@@ -9,11 +9,11 @@ import ./series { Series }
 // Nodes that have to be tested as one, because the counters between them have no readings.
 pub data Cell { nodes: List<Size>, balance: Balance }
 
-pub spec fn Cell.is_joined_from(self, nodes: [Balance], readings: [Series]) -> Bool {
+pub spec fn Cell.is_joined_from(self, nodes: [Balance], all_series: [Series]) -> Bool {
   @nodes.size > 0
     and (every node in @nodes { node < nodes.size })
     and @nodes.all_distinct(node => node)
-    and join(@nodes.map(node => nodes[node]), readings) == @balance
+    and join(@nodes.map(node => nodes[node]), all_series) == @balance
 }
 
 // Whether no node is in two cells, or twice in one.
@@ -27,17 +27,17 @@ pub spec fn are_disjoint(cells: [Cell]) -> Bool {
 
 // Returns the cells of the nodes that aren't blind, or none if a cell's ratios are too large to
 // join.
-pub fn cells_of(nodes: [Balance], readings: [Series]) -> List<Cell>? {
+pub fn cells_of(nodes: [Balance], all_series: [Series]) -> List<Cell>? {
   claim if result is some(cells) {
-    every cell in cells { cell.is_joined_from(nodes, readings) }
+    every cell in cells { cell.is_joined_from(nodes, all_series) }
   }
 
   claim if result is some(cells) { are_disjoint(cells) }
 
-  is_blind = blind_nodes(nodes, readings)
+  is_blind = blind_nodes(nodes, all_series)
   var merged = graph.UnionFind.new()
   for counter, crossing in crossings(nodes) {
-    if readings[counter].is_counted() { continue }
+    if all_series[counter].is_counted() { continue }
 
     // A broadcast's branches stay apart, since each can be tested against the sender by itself.
     if crossing.senders.filter(end => not is_blind[end.part]) is [sender]
@@ -59,7 +59,7 @@ pub fn cells_of(nodes: [Balance], readings: [Series]) -> List<Cell>? {
 
   var cells = List<Cell>()
   for _, inside in members {
-    invariant every cell in cells { cell.is_joined_from(nodes, readings) }
+    invariant every cell in cells { cell.is_joined_from(nodes, all_series) }
 
     // Each cell has the nodes of one root, and no root comes up twice.
     invariant are_disjoint(cells)
@@ -72,7 +72,10 @@ pub fn cells_of(nodes: [Balance], readings: [Series]) -> List<Cell>? {
       every node in inside { not cell.nodes.has(node) }
     }
 
-    cells.push(Cell { nodes: inside, balance: try join(inside.map(node => nodes[node]), readings) })
+    cells.push(Cell {
+      nodes: inside,
+      balance: try join(inside.map(node => nodes[node]), all_series),
+    })
   }
 
   cells
@@ -88,8 +91,8 @@ pub fn single_cells(nodes: [Balance]) -> List<Cell> {
 
 // A node is blind if its items can leave the pipeline without passing a counter that has readings.
 // No loss can be shown there, or in any group that has it.
-pub fn blind_nodes(nodes: [Balance], readings: [Series]) -> List<Bool> {
-  uncounted = crossings(nodes).values().filter(each => not readings[each.counter].is_counted())
+pub fn blind_nodes(nodes: [Balance], all_series: [Series]) -> List<Bool> {
+  uncounted = crossings(nodes).values().filter(each => not all_series[each.counter].is_counted())
   var is_blind = List.filled(nodes.size, false)
   var inflows = List.filled(nodes.size, List<Size>())
   for i, crossing in uncounted {

@@ -1,13 +1,13 @@
 import ./samples { junction, place, read_every_10s }
 
 fn cells_with(nodes: [Balance], counted: [Int]) -> List<List<Size>> {
-  readings = List.filled_by(9, i => if counted.has(i) {
+  all_series = List.filled_by(9, i => if counted.has(i) {
     read_every_10s([0, 0])
   } else {
     read_every_10s([0])
   })
 
-  (cells_of(nodes, readings) else panic("the ratios are small")).map(cell => cell.nodes)
+  (cells_of(nodes, all_series) else panic("the ratios are small")).map(cell => cell.nodes)
 }
 
 test "nodes merge across a counter without readings" {

@@ -24,11 +24,11 @@ pub data Showing {
 }
 
 // Returns none if the law shows no loss at any time.
-pub fn Showing.of(take law: Frozen<Law>, readings: [Series]) -> Showing? {
-  periods = law.short_periods(readings)
+pub fn Showing.of(take law: Frozen<Law>, all_series: [Series]) -> Showing? {
+  periods = law.short_periods(all_series)
   if periods.grown.is_empty() { return none }
-  pieces = periods.grown.map(period => incident_in(period, law, readings))
-  incidents = joined(pieces, readings)
+  pieces = periods.grown.map(period => incident_in(period, law, all_series))
+  incidents = joined(pieces, all_series)
   Showing { law, shortest: periods.shortest, pieces, incidents }
 }
 
@@ -43,21 +43,27 @@ pub fn Showing.items(self) -> i128 { @incidents.sum(incident => incident.size.at
 pub fn uncovered(
   showing: Showing,
   inside: [Frozen<Reported>],
-  readings: [Series],
+  all_series: [Series],
 ) -> List<Incident> {
   if inside.is_empty() { return showing.pieces }
 
   known = showing.incidents.filter(leak => {
     leak.size.at_least <= inside.sum(inner => inner.room_for(leak.period))
-      and not inside.any(inner => inner.bridges_a_break(leak.period, readings))
+      and not inside.any(inner => inner.bridges_a_break(leak.period, all_series))
   })
 
   kept = showing.pieces.filter(piece => {
-    piece.size.at_least > inside.sum(inner => inner.amount_during(piece.period, readings))
-      and not is_end_of(known, piece, inside, readings)
+    piece.size.at_least > inside.sum(inner => inner.amount_during(piece.period, all_series))
+      and not is_end_of(known, piece, inside, all_series)
   })
 
-  with_untold(kept, showing, inside, readings, part => not is_end_of(known, part, inside, readings))
+  with_untold(
+    kept,
+    showing,
+    inside,
+    all_series,
+    part => not is_end_of(known, part, inside, all_series),
+  )
 }
 
 // Leaves out a lane's pieces where a finding for the whole merge shows as much at that time, both
@@ -67,29 +73,29 @@ pub fn beyond_whole(
   pieces: [Incident],
   showing: Showing,
   wholes: [Frozen<Reported>],
-  readings: [Series],
+  all_series: [Series],
 ) -> List<Incident> {
-  shown = joined(pieces, readings)
-    .filter(incident => wholes.any(whole => whole.shows(incident, readings)))
+  shown = joined(pieces, all_series)
+    .filter(incident => wholes.any(whole => whole.shows(incident, all_series)))
   kept = pieces.filter(piece => {
-    not (any_overlaps(shown, piece.period) and wholes.any(whole => whole.shows(piece, readings)))
+    not (any_overlaps(shown, piece.period) and wholes.any(whole => whole.shows(piece, all_series)))
   })
 
-  with_untold(kept, showing, wholes, readings, part => any_overlaps(pieces, part.period))
+  with_untold(kept, showing, wholes, all_series, part => any_overlaps(pieces, part.period))
 }
 
 // Lists all of a law's incidents among those that are `listed` in its places. They take in any of
 // its parts that were kept, and become one with another law's where they can.
-pub fn in_full(showing: Showing, listed: [Incident], readings: [Series]) -> List<Incident> {
+pub fn in_full(showing: Showing, listed: [Incident], all_series: [Series]) -> List<Incident> {
   others = listed.filter(each => {
     each.law.position != showing.law.position
       or not overlapping(showing.incidents, each.period).any(own => own.period.holds(each.period))
   })
 
-  all = each_once((others + showing.incidents).sorted_by(each => each.period.from), readings)
+  all = each_once((others + showing.incidents).sorted_by(each => each.period.from), all_series)
 
   // Joining two that overlap could leave too few for a total to add up.
-  if are_in_turn(all) { joined(all, readings) } else { all }
+  if are_in_turn(all) { joined(all, all_series) } else { all }
 }
 
 // Adds the shortest periods that are wanted, and during which nothing is kept or reported.
@@ -97,7 +103,7 @@ fn with_untold(
   kept: [Incident],
   showing: Showing,
   others: [Frozen<Reported>],
-  readings: [Series],
+  all_series: [Series],
   is_wanted: fn(Incident) -> Bool,
 ) -> List<Incident> {
   var parts = List<Incident>()
@@ -106,7 +112,7 @@ fn with_untold(
       or any_overlaps(kept, period)
       or any_overlaps(parts.last_items(1), period)
     if is_told { continue }
-    part = incident_in(period, showing.law, readings)
+    part = incident_in(period, showing.law, all_series)
     if is_wanted(part) { parts.push(part) }
   }
 
@@ -115,11 +121,11 @@ fn with_untold(
 
 // Whether it has incidents at that time which come to as much. Each of several allows for the
 // buffers again, so it's also enough if its law shows as much in the one period.
-fn Reported.shows(self, other: Incident, readings: [Series]) -> Bool {
+fn Reported.shows(self, other: Incident, all_series: [Series]) -> Bool {
   during = overlapping(@incidents, other.period)
   if during.is_empty() { return false }
   during.sum(incident => incident.size.at_least) >= other.size.at_least
-    or (@law.shortfall(readings, other.period)?.at_least else 0) >= other.size.at_least
+    or (@law.shortfall(all_series, other.period)?.at_least else 0) >= other.size.at_least
 }
 
 // Whether a piece may be the start or the end of one of these leaks, as it was reported inside.
@@ -127,21 +133,23 @@ fn is_end_of(
   leaks: [Incident],
   piece: Incident,
   inside: [Frozen<Reported>],
-  readings: [Series],
+  all_series: [Series],
 ) -> Bool {
   overlapping(leaks, piece.period).any(leak => {
-    inside.any(inner => inner.may_reach(piece, leak.period, readings))
+    inside.any(inner => inner.may_reach(piece, leak.period, all_series))
   })
 }
 
 // A joined incident counts only for the period and its own pieces in it, or a day's leak could hide
 // a burst. With no upper bound it counts as its lower one, or a small one could hide any other.
-fn Reported.amount_during(self, period: Period, readings: [Series]) -> i128 {
+fn Reported.amount_during(self, period: Period, all_series: [Series]) -> i128 {
   var wide = period
   for piece in overlapping(@pieces, period) { wide = wide.hull(piece.period) }
   overlapping(@incidents, period).sum(incident => {
     shared = wide.shared_with(incident.period)
-    @law.balance.most_lost(readings, shared) else @law.shortfall(readings, shared)?.at_least else 0
+    @law.balance.most_lost(all_series, shared)
+      else @law.shortfall(all_series, shared)?.at_least
+      else 0
   })
 }
 
@@ -152,19 +160,19 @@ fn Reported.room_for(self, period: Period) -> i128 {
 
 // Whether an incident that overlaps a period has an upper bound though its counters restarted or
 // stopped, as only a top rate allows. That isn't room for a leak's ends.
-fn Reported.bridges_a_break(self, period: Period, readings: [Series]) -> Bool {
+fn Reported.bridges_a_break(self, period: Period, all_series: [Series]) -> Bool {
   overlapping(@incidents, period).any(incident => {
-    incident.size.at_most is not none and not @kept_running(incident.period, readings)
+    incident.size.at_most is not none and not @kept_running(incident.period, all_series)
   })
 }
 
 // Whether a piece of a group's leak may be the start or the end of an incident during that leak.
-fn Reported.may_reach(self, piece: Incident, leak: Period, readings: [Series]) -> Bool {
-  if @law.balance.most_lost(readings, piece.period) is some(most) and most < piece.size.at_least {
+fn Reported.may_reach(self, piece: Incident, leak: Period, all_series: [Series]) -> Bool {
+  if @law.balance.most_lost(all_series, piece.period) is some(most) and most < piece.size.at_least {
     return false
   }
 
-  if not @kept_running(piece.period, readings) { return false }
+  if not @kept_running(piece.period, all_series) { return false }
 
   during = overlapping(@incidents, leak)
   before = during.partition_point(incident => incident.period.to <= piece.period.from)
@@ -173,20 +181,20 @@ fn Reported.may_reach(self, piece: Incident, leak: Period, readings: [Series]) -
     most = incident.size.at_most else return false
     if piece.outruns(most, incident.period) { return false }
     gap = incident.period.gap_to(piece.period) else return true
-    may_last(incident, gap, readings)
+    may_last(incident, gap, all_series)
   })
 }
 
-fn Reported.kept_running(self, period: Period, readings: [Series]) -> Bool {
-  @law.balance.terms.all(term => readings[term.counter].kept_running(period))
+fn Reported.kept_running(self, period: Period, all_series: [Series]) -> Bool {
+  @law.balance.terms.all(term => all_series[term.counter].kept_running(period))
 }
 
 // Whether its counters were still being read and didn't restart, and show no pause in that time.
-fn may_last(incident: Incident, time: Period, readings: [Series]) -> Bool {
+fn may_last(incident: Incident, time: Period, all_series: [Series]) -> Bool {
   balance = incident.law.balance
-  balance.terms.all(term => readings[term.counter].kept_running(time))
-    and balance.terms.all(term => readings[term.counter].during(time).at_most is not none)
-    and balance.most_lost(readings, time) is some(most)
+  balance.terms.all(term => all_series[term.counter].kept_running(time))
+    and balance.terms.all(term => all_series[term.counter].during(time).at_most is not none)
+    and balance.most_lost(all_series, time) is some(most)
     and not incident.outruns(most, time)
 }
 

@@ -8,12 +8,18 @@ fn left_over(by_place: [Int], by_group: [Int]) -> List<Period> {
   left_of_group([passing(by_place.map(_ => 0)), passing(by_place), passing(by_group)])
 }
 
-fn left_of_group(readings: [Series]) -> List<Period> {
+fn left_of_group(all_series: [Series]) -> List<Period> {
   balance = place(0, 1, 5)
-  pieces = incidents_of(law_of(balance), readings)
-  inner = Reported { group: [0], law: law_of(balance), pieces, incidents: joined(pieces, readings) }
-  showing = Showing.of(law_of(place(0, 2, 5), 1), readings) else return []
-  uncovered(showing, [Frozen.of(inner)], readings).map(piece => piece.period)
+  pieces = incidents_of(law_of(balance), all_series)
+  inner = Reported {
+    group: [0],
+    law: law_of(balance),
+    pieces,
+    incidents: joined(pieces, all_series),
+  }
+
+  showing = Showing.of(law_of(place(0, 2, 5), 1), all_series) else return []
+  uncovered(showing, [Frozen.of(inner)], all_series).map(piece => piece.period)
 }
 
 test "a joined incident covers the time between its pieces" {
@@ -54,12 +60,12 @@ test "the end of a group's leak is kept if a counter inside restarted, whatever 
   // The place's inflow starts again from zero at one of these readings, or else never.
   restart = each(1, 2, 3, 4)
   came = List.filled_by(4, i => if i < restart { 1000 + 100 * i } else { 100 * (i - restart + 1) })
-  readings = [rated(read_every_10s(came), 10), passing([10, 0, 0]), passing([10, 0, 10])]
-  expect left_of_group(readings) == if restart < 4 { [seconds(20, 30)][..] } else { [] }
+  all_series = [rated(read_every_10s(came), 10), passing([10, 0, 0]), passing([10, 0, 10])]
+  expect left_of_group(all_series) == if restart < 4 { [seconds(20, 30)][..] } else { [] }
 }
 
 // NOTES.md's rules for leaving out, in its own words and with no searches.
-data Model { readings: List<Series>, inside: List<Reported>, leaks: List<Incident> }
+data Model { all_series: List<Series>, inside: List<Reported>, leaks: List<Incident> }
 
 fn during(incidents: [Incident], period: Period) -> List<Incident> {
   incidents.filter(incident => incident.period.overlaps(period))
@@ -76,8 +82,8 @@ fn Model.could_add_up_to(self, period: Period) -> i128 {
         to: min(ends[ends.size - 1], incident.period.to),
       }
 
-      least = inner.law.balance.shortfall(@readings, time)?.at_least else 0
-      total += inner.law.balance.most_lost(@readings, time) else least
+      least = inner.law.balance.shortfall(@all_series, time)?.at_least else 0
+      total += inner.law.balance.most_lost(@all_series, time) else least
     }
   }
 
@@ -91,7 +97,7 @@ fn Model.is_start_or_end(self, piece: Incident) -> Bool {
       and known.all(
         each => each.size.at_most is none
           or not each.law.balance.terms.any(
-            term => restarts_or_stops(@readings[term.counter], each.period)
+            term => restarts_or_stops(@all_series[term.counter], each.period)
           )
       )
       and @inside.any(inner => {
@@ -107,18 +113,18 @@ fn Model.may_have_gone_on(self, incident: Incident, piece: Incident) -> Bool {
   balance = incident.law.balance
   most = incident.size.at_most else return false
   if piece.size.at_least * incident.period.micros() > most * piece.period.micros() { return false }
-  if balance.most_lost(@readings, piece.period) is some(then) and then < piece.size.at_least {
+  if balance.most_lost(@all_series, piece.period) is some(then) and then < piece.size.at_least {
     return false
   }
 
-  counters = balance.terms.map(term => @readings[term.counter])
+  counters = balance.terms.map(term => @all_series[term.counter])
   if counters.any(series => restarts_or_stops(series, piece.period)) { return false }
 
   gap = incident.period.gap_to(piece.period) else return true
   counters.all(
     series => not restarts_or_stops(series, gap) and series.during(gap).at_most is not none
   )
-    and balance.most_lost(@readings, gap) is some(between)
+    and balance.most_lost(@all_series, gap) is some(between)
     and between * incident.period.micros() >= incident.size.at_least * gap.micros()
 }
 
@@ -135,7 +141,7 @@ fn restarts_or_stops(series: Series, period: Period) -> Bool {
 // Three counters in a row, with now and then a leak or a burst in each place between them. They're
 // read in most of 80 seconds, seldom restart, and may start late or stop early.
 fn random_chain(edit rng: random.Rng) -> List<Series> {
-  var passed = List.filled(80, 20), readings = List<Series>()
+  var passed = List.filled(80, 20), all_series = List<Series>()
   for _ in 0..3 {
     var samples = List<(Int, Int)>(), value = 1000, leak = 0
     (first, last, rarity) =
@@ -147,28 +153,28 @@ fn random_chain(edit rng: random.Rng) -> List<Series> {
       items -= if rng.below(30) == 0 { 9 } else { leak }
     }
 
-    readings.push(read_at(samples))
+    all_series.push(read_at(samples))
   }
 
-  readings
+  all_series
 }
 
 // Returns how many pieces were kept whole, how many parts were kept, and how many ends weren't.
 fn compare_with_model(seed: Int, has_rates: Bool = false) -> [Int; 3] {
   var rng = random.new(seed)
-  readings = random_chain(edit rng)
+  all_series = random_chain(edit rng)
     .map(series => if has_rates { rated(series, 20 + rng.below(5)) } else { series })
   buffers = [rng.below(8), rng.below(8)]
   inside = List.filled_by(2, i => {
     balance = place(i, i + 1, buffers[i])
-    pieces = incidents_of(law_of(balance, i), readings)
-    Reported { group: [i], law: law_of(balance, i), pieces, incidents: joined(pieces, readings) }
+    pieces = incidents_of(law_of(balance, i), all_series)
+    Reported { group: [i], law: law_of(balance, i), pieces, incidents: joined(pieces, all_series) }
   })
 
   law = law_of(place(0, 2, buffers.sum()), 2)
-  periods = short_periods(law.balance, readings)
-  pieces = incidents_of(law, readings)
-  model = Model { readings, inside, leaks: joined(pieces, readings) }
+  periods = short_periods(law.balance, all_series)
+  pieces = incidents_of(law, all_series)
+  model = Model { all_series, inside, leaks: joined(pieces, all_series) }
 
   var kept = pieces.filter(
     piece => piece.size.at_least > model.could_add_up_to(piece.period)
@@ -178,12 +184,12 @@ fn compare_with_model(seed: Int, has_rates: Bool = false) -> [Int; 3] {
   var end_count = 0
   for period in periods.shortest {
     if not during(kept + inside.flat_map(inner => inner.incidents), period).is_empty() { continue }
-    part = incident_in(period, law, readings)
+    part = incident_in(period, law, all_series)
     if model.is_start_or_end(part) { end_count += 1 } else { kept.push(part) }
   }
 
-  left = Showing.of(law, readings)
-    .map(showing => uncovered(showing, inside.map(inner => Frozen.of(inner)), readings))
+  left = Showing.of(law, all_series)
+    .map(showing => uncovered(showing, inside.map(inner => Frozen.of(inner)), all_series))
   expect (left else []) == kept.sorted_by(piece => piece.period.from)
   [whole_count, kept.size - whole_count, end_count]
 }

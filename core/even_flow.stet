@@ -18,8 +18,8 @@ type EvenFlow { paces: List<i128>, margin: i128 }
 
 // Whether the balance holds with an even flow from any of the moments to any other. No period can
 // then show a loss. The moments have to be in order, and include all of the balance's readings.
-pub fn holds_with_even_flow(balance: Balance, readings: [Series], moments: [Moment]) -> Bool {
-  flow = EvenFlow.of(balance.terms, [], readings, moments) else return false
+pub fn holds_with_even_flow(balance: Balance, all_series: [Series], moments: [Moment]) -> Bool {
+  flow = EvenFlow.of(balance.terms, [], all_series, moments) else return false
   var rise: i128 = 0
   for i in 1..moments.size {
     rise = max(rise + flow.paces[i - 1] * (moments[i] - moments[i - 1]).micros(), 0)
@@ -30,11 +30,11 @@ pub fn holds_with_even_flow(balance: Balance, readings: [Series], moments: [Mome
 }
 
 // The flow of the terms, less that of some others. Returns none if its amounts are too large.
-fn EvenFlow.of(terms: [Term], less: [Term], readings: [Series], moments: [Moment]) -> EvenFlow? {
+fn EvenFlow.of(terms: [Term], less: [Term], all_series: [Series], moments: [Moment]) -> EvenFlow? {
   (first, last) = (moments[0], moments[moments.size - 1])
   var paces = List.filled(moments.size, i128(0)), total: i128 = 0, margin: i128 = 0
   for i, term in terms + less {
-    series = readings[term.counter]
+    series = all_series[term.counter]
     factor = i128(if i < terms.size { term.factor } else { -term.factor })
     var from = first, slope: i128 = 0, is_tight = false
     for step in 0..=series.points.size {
@@ -75,8 +75,12 @@ pub type SharedFlow { moments: List<Moment>, flow: EvenFlow, stretches: List<Str
 data Stretch { rise: i128, steepest: i128 }
 
 // The moments have to be in order, include all of the terms' readings, and span every balance's.
-pub fn SharedFlow.of(terms: [Term], readings: [Series], take moments: List<Moment>) -> SharedFlow? {
-  flow = try EvenFlow.of(terms, [], readings, moments)
+pub fn SharedFlow.of(
+  terms: [Term],
+  all_series: [Series],
+  take moments: List<Moment>,
+) -> SharedFlow? {
+  flow = try EvenFlow.of(terms, [], all_series, moments)
   stretches = List.filled_by((moments.size - 1) / stretch_size, number => {
     var stretch = Stretch { rise: 0, steepest: flow.paces[number * stretch_size] }
     for i in number * stretch_size..(number + 1) * stretch_size {
@@ -96,12 +100,12 @@ pub fn SharedFlow.holds_with(
   self,
   balance: Balance,
   crossed: [Term],
-  readings: [Series],
+  all_series: [Series],
   moments: [Moment],
 ) -> Bool {
   var times = @moments.first_items(1) + moments + @moments.last_items(1)
   times.dedup()
-  own = EvenFlow.of(balance.terms, crossed, readings, times) else return false
+  own = EvenFlow.of(balance.terms, crossed, all_series, times) else return false
   var rise: i128 = 0, now = times[0], i = 0
   for k, until in times[1..] {
     while now < until {

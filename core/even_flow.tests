@@ -3,9 +3,9 @@ import ./balance { Term }
 import ./periods { reading_moments }
 import ./samples { place, rated, read_at, seconds }
 
-fn holds(balance: Balance, readings: [Series]) -> Bool {
-  moments = readings.flat_map(series => series.points.map(point => point.at))
-  holds_with_even_flow(balance, readings, Set.of(moments).keys().sorted())
+fn holds(balance: Balance, all_series: [Series]) -> Bool {
+  moments = all_series.flat_map(series => series.points.map(point => point.at))
+  holds_with_even_flow(balance, all_series, Set.of(moments).keys().sorted())
 }
 
 test "steady traffic that's read at different times holds, unless more is lost than can be buffered" {
@@ -22,16 +22,16 @@ test "an outflow that starts late, restarts or stops early may have passed its a
 }
 
 test "a loss that only shows because an allowance is rounded isn't ruled out" {
-  readings = [rated(read_at([(0, 0), (3, 2)]), 1, 2s), read_at([(0, 0), (2, 2), (3, 2)])]
-  expect place(0, 1, 0).shortfall(readings, seconds(2, 3)) is not none
-  expect not holds(place(0, 1, 0), readings)
+  all_series = [rated(read_at([(0, 0), (3, 2)]), 1, 2s), read_at([(0, 0), (2, 2), (3, 2)])]
+  expect place(0, 1, 0).shortfall(all_series, seconds(2, 3)) is not none
+  expect not holds(place(0, 1, 0), all_series)
 }
 
 // Finds the smallest capacity with which some counters hold, and tries every period with that.
 test "no period shows a loss if the balance holds" (seed: u32) {
   var rng = random.new(seed)
   scale = 1 << rng.below(56)
-  readings = List.filled_by(1 + rng.below(3), _ => {
+  all_series = List.filled_by(1 + rng.below(3), _ => {
     times = rng.sample(List.filled_by(12, second => second), 2 + rng.below(5)).sorted()
     items = scale * (1 + rng.below(6))
     restart = rng.below(24)
@@ -42,21 +42,21 @@ test "no period shows a loss if the balance holds" (seed: u32) {
     if rng.below(4) == 0 { series } else { rated(series, items, 5s, rng.below(2)) }
   })
 
-  terms = List.filled_by(readings.size, counter => Term {
+  terms = List.filled_by(all_series.size, counter => Term {
     counter,
     factor: (1 + rng.below(3)) * if rng.below(2) == 0 { -1 } else { 1 },
   })
 
   var capacity: i128 = (1 << 70) - 1
-  expect holds(Balance { terms, capacity }, readings)
+  expect holds(Balance { terms, capacity }, all_series)
   for bit in reverse 0..70 {
     smaller = capacity - (i128(1) << bit)
-    if holds(Balance { terms, capacity: smaller }, readings) { capacity = smaller }
+    if holds(Balance { terms, capacity: smaller }, all_series) { capacity = smaller }
   }
 
   for to in 1..12 {
     for from in 0..to {
-      expect Balance { terms, capacity }.shortfall(readings, seconds(from, to)) is none
+      expect Balance { terms, capacity }.shortfall(all_series, seconds(from, to)) is none
     }
   }
 }
@@ -75,7 +75,7 @@ test "sharing a flow needs the same capacity, give or take rounding" (seed: u32)
   // The shared counters are read often enough to fill several stretches between the others'
   // readings.
   var rng = random.new(seed)
-  readings = List.filled_by(5, counter => {
+  all_series = List.filled_by(5, counter => {
     count = if counter < 2 { 2 + rng.below(4) } else { 2 + rng.below(200) }
     (pace, stall) = (rng.below(10), rng.below(400))
     times = rng.sample(List.filled_by(400, second => second), count).sorted()
@@ -86,21 +86,21 @@ test "sharing a flow needs the same capacity, give or take rounding" (seed: u32)
     List.filled_by(5, counter => Term { counter, factor: if rng.below(2) == 0 { -1 } else { 1 } })
   (own, shared) = (terms[..2], terms[2..])
   crossed = shared.filter(term => term.factor > 0 and rng.below(4) == 0)
-  moments = reading_moments(terms, readings)
+  moments = reading_moments(terms, all_series)
   flow = SharedFlow.of(
     shared,
-    readings,
-    reading_moments(shared, readings, moments.first_items(1) + moments.last_items(1)),
+    all_series,
+    reading_moments(shared, all_series, moments.first_items(1) + moments.last_items(1)),
   ) else panic("the amounts are small")
 
-  times = reading_moments(own + crossed, readings)
+  times = reading_moments(own + crossed, all_series)
   sharing = least_capacity(
-    capacity => flow.holds_with(Balance { terms: own, capacity }, crossed, readings, times)
+    capacity => flow.holds_with(Balance { terms: own, capacity }, crossed, all_series, times)
   )
   plain = least_capacity(
     capacity => holds(
       Balance { terms: terms.filter(term => not crossed.has(term)), capacity },
-      readings,
+      all_series,
     )
   )
   expect plain <= sharing <= plain + 1

@@ -54,7 +54,7 @@ pub fn node_balances(layout: Layout, fault: Fault) -> List<Balance> {
 // A lane is a group too, if each node is taken as a cell. `singles` has those cells.
 pub fn find(
   layout: Layout,
-  readings: [Series],
+  all_series: [Series],
   fault: Fault,
   cells: [Cell],
   groups: [Group],
@@ -67,17 +67,17 @@ pub fn find(
   proved require are_disjoint(singles)
 
   claim if succeeds {
-    every finding in result.findings { is_true(finding, layout, readings) }
+    every finding in result.findings { is_true(finding, layout, all_series) }
   }
 
   claim if succeeds {
     every finding in result.findings {
       finding.fault == fault
         and ((any group in groups {
-          has_size_of_group(group, finding, layout, readings, cells, singles)
+          has_size_of_group(group, finding, layout, all_series, cells, singles)
         })
           or any lane in lanes.all {
-            is_shortfall_of(lane.nodes(), finding, layout, readings, singles)
+            is_shortfall_of(lane.nodes(), finding, layout, all_series, singles)
           })
     }
   }
@@ -85,27 +85,27 @@ pub fn find(
   claim if succeeds { is_within_sizes(result.total, fault, result.findings) }
 
   var findings = List<Finding>(), shares = List<Share>()
-  for incident in search(layout, readings, cells, groups, singles, lanes) {
+  for incident in search(layout, all_series, cells, groups, singles, lanes) {
     invariant shares.size == findings.size
     invariant every i, each in findings { each.fault == fault and each.at_least == shares[i].items }
 
     (position, period) = (incident.law.position, incident.period)
     nodes = nodes_under(incident.law, cells, groups, lanes)
     found = if position < groups.size {
-      finding_in_group(groups[position], period, layout, readings, fault, cells, singles)
+      finding_in_group(groups[position], period, layout, all_series, fault, cells, singles)
     } else {
       finding_in(
         lanes.all[position - groups.size].nodes(),
         period,
         layout,
-        readings,
+        all_series,
         fault,
         singles,
       )
     }
 
     finding = found else panic("the search keeps only short periods")
-    spots = spots_of(nodes, period, layout, readings, singles)
+    spots = spots_of(nodes, period, layout, all_series, singles)
     shares.push(Share { spots, period, items: finding.at_least })
     findings.push(finding)
   }
@@ -118,7 +118,7 @@ fn finding_in_group(
   group: Group,
   period: Period,
   layout: Layout,
-  readings: [Series],
+  all_series: [Series],
   fault: Fault,
   cells: [Cell],
   singles: [Cell],
@@ -127,15 +127,15 @@ fn finding_in_group(
   proved require every cell in singles { is_law_of(cell.balance, cell.nodes, layout, fault) }
   proved require are_disjoint(cells), are_disjoint(singles), has_no_repeats(group)
 
-  claim if result is some(finding) { is_true(finding, layout, readings) }
+  claim if result is some(finding) { is_true(finding, layout, all_series) }
   claim if result is some(finding) {
-    finding.fault == fault and has_size_of_group(group, finding, layout, readings, cells, singles)
+    finding.fault == fault and has_size_of_group(group, finding, layout, all_series, cells, singles)
   }
 
   nodes = nodes_of(group, cells)
   proof nodes_are_distinct(group, cells)
-  finding_in(group, period, layout, readings, fault, cells)
-    else finding_in(nodes, period, layout, readings, fault, singles)
+  finding_in(group, period, layout, all_series, fault, cells)
+    else finding_in(nodes, period, layout, all_series, fault, singles)
 }
 
 // The search only proposes a group and a period. All that a finding says is worked out from those
@@ -144,21 +144,21 @@ fn finding_in(
   group: Group,
   period: Period,
   layout: Layout,
-  readings: [Series],
+  all_series: [Series],
   fault: Fault,
   cells: [Cell],
 ) -> Finding? {
   proved require every cell in cells { is_law_of(cell.balance, cell.nodes, layout, fault) }
   proved require are_disjoint(cells), has_no_repeats(group)
 
-  claim if result is some(finding) { is_true(finding, layout, readings) }
+  claim if result is some(finding) { is_true(finding, layout, all_series) }
   claim if result is some(finding) {
-    finding.fault == fault and is_shortfall_of(group, finding, layout, readings, cells)
+    finding.fault == fault and is_shortfall_of(group, finding, layout, all_series, cells)
   }
 
   nodes = nodes_of(group, cells)
-  balance = try join(group.map(cell => cells[cell].balance), readings)
-  size = try balance.shortfall(readings, period)
+  balance = try join(group.map(cell => cells[cell].balance), all_series)
+  size = try balance.shortfall(all_series, period)
   finding = Finding {
     fault,
     places: layout.places_of(nodes),
@@ -166,8 +166,8 @@ fn finding_in(
     period,
     at_least: size.at_least,
     at_most: size.at_most,
-    evidence: evidence(layout, readings, balance, period),
-    would_narrow: would_narrow(layout, readings, nodes, period),
+    evidence: evidence(layout, all_series, balance, period),
+    would_narrow: would_narrow(layout, all_series, nodes, period),
   }
 
   proof nodes_are_flattened(group, cells)
@@ -178,17 +178,17 @@ fn finding_in(
     group.map(cell => cells[cell].nodes),
     nodes,
     layout,
-    readings,
+    all_series,
     fault,
   )
-  proof shortfall_is_true(finding, balance, nodes, layout, readings)
+  proof shortfall_is_true(finding, balance, nodes, layout, all_series)
   finding
 }
 
 // The incidents to report, in the order of their groups and then of their lanes.
 fn search(
   layout: Layout,
-  readings: [Series],
+  all_series: [Series],
   cells: [Cell],
   groups: [Group],
   singles: [Cell],
@@ -199,39 +199,39 @@ fn search(
   var by_first_cell = List.filled(cells.size, List<Frozen<Reported>>())
   var most: Showing? = none
   for position, group in groups {
-    balance = join(group.map(cell => cells[cell].balance), readings)
-      else join(nodes_of(group, cells).map(node => singles[node].balance), readings)
+    balance = join(group.map(cell => cells[cell].balance), all_series)
+      else join(nodes_of(group, cells).map(node => singles[node].balance), all_series)
       else fail :ratios_too_large
-    showing = Showing.of(Frozen.of(Law { position, balance }), readings) else continue
+    showing = Showing.of(Frozen.of(Law { position, balance }), all_series) else continue
     keep_most(edit most, showing)
-    pieces = uncovered(showing, reported_inside(group, by_first_cell), readings)
+    pieces = uncovered(showing, reported_inside(group, by_first_cell), all_series)
     if pieces.is_empty() { continue }
 
     edit same = by_places.get_or_insert(layout.named(nodes_of(group, cells)), [])
-    incidents = add_pieces(edit same, pieces, readings)
+    incidents = add_pieces(edit same, pieces, all_series)
     by_first_cell[group[0]].push(Frozen.of(Reported { group, law: showing.law, pieces, incidents }))
   }
 
   var by_first_node = List.filled(layout.nodes.size, List<Frozen<Reported>>())
-  var sharing = Sharing(readings)
+  var sharing = Sharing(all_series)
   for i, lane in lanes.all {
-    law = sharing.law_of(lane, groups.size + i, readings) else continue
-    showing = Showing.of(Frozen.of(law), readings) else continue
+    law = sharing.law_of(lane, groups.size + i, all_series) else continue
+    showing = Showing.of(Frozen.of(law), all_series) else continue
     keep_most(edit most, showing)
     group = lane.nodes()
     (touched, enclosed) = lanes.cells_with(group, cells)
     inside = reported_inside(enclosed, by_first_cell) + reported_inside(group, by_first_node)
     wholes =
       reported_inside(touched, by_first_cell).filter(whole => whole.group.has(lane.merge_cell))
-    pieces = beyond_whole(uncovered(showing, inside, readings), showing, wholes, readings)
+    pieces = beyond_whole(uncovered(showing, inside, all_series), showing, wholes, all_series)
     if pieces.is_empty() { continue }
 
     edit same = by_places.get_or_insert(layout.named(group), [])
-    incidents = add_pieces(edit same, pieces, readings)
+    incidents = add_pieces(edit same, pieces, all_series)
     by_first_node[group[0]].push(Frozen.of(Reported { group, law: showing.law, pieces, incidents }))
   }
 
-  for _, edit same in by_places { same = without_repeats(same, readings) }
+  for _, edit same in by_places { same = without_repeats(same, all_series) }
   listed = in_order(by_places)
   showing = most else return listed
 
@@ -239,7 +239,7 @@ fn search(
   shares = listed.map(incident => {
     (nodes, period) = (nodes_under(incident.law, cells, groups, lanes), incident.period)
     Share {
-      spots: spots_of(nodes, period, layout, readings, singles),
+      spots: spots_of(nodes, period, layout, all_series, singles),
       period,
       items: incident.size.at_least,
     }
@@ -248,7 +248,7 @@ fn search(
   if 2 * total_of(shares) >= showing.items() { return listed }
   edit same =
     by_places.get_or_insert(layout.named(nodes_under(showing.law, cells, groups, lanes)), [])
-  same = in_full(showing, same, readings)
+  same = in_full(showing, same, all_series)
   in_order(by_places)
 }
 
@@ -270,17 +270,21 @@ fn nodes_under(law: Law, cells: [Cell], groups: [Group], lanes: Lanes) -> List<S
 }
 
 // Adds one law's pieces to the incidents in the same places, and returns what they're joined into.
-fn add_pieces(edit same: List<Incident>, pieces: [Incident], readings: [Series]) -> List<Incident> {
-  incidents = joined_between(same, pieces, readings)
-  same = joined((same + incidents).sorted_by(incident => incident.period.from), readings)
+fn add_pieces(
+  edit same: List<Incident>,
+  pieces: [Incident],
+  all_series: [Series],
+) -> List<Incident> {
+  incidents = joined_between(same, pieces, all_series)
+  same = joined((same + incidents).sorted_by(incident => incident.period.from), all_series)
   incidents
 }
 
 // Two pieces aren't successive if another finding in their places comes between them.
-fn joined_between(others: [Incident], pieces: [Incident], readings: [Series]) -> List<Incident> {
+fn joined_between(others: [Incident], pieces: [Incident], all_series: [Series]) -> List<Incident> {
   pieces
     .chunks_by(piece => others.partition_point(other => other.period.from <= piece.period.from))
-    .flat_map(successive => joined(successive, readings))
+    .flat_map(successive => joined(successive, all_series))
 }
 
 fn nodes_of(group: Group, cells: [Cell]) -> List<Size> { group.flat_map(cell => cells[cell].nodes) }
@@ -292,11 +296,16 @@ fn reported_inside(group: Group, by_first: [List<Frozen<Reported>>]) -> List<Fro
   )
 }
 
-fn evidence(layout: Layout, readings: [Series], balance: Balance, period: Period) -> List<Traffic> {
-  claim every traffic in result { is_read(traffic, layout, readings, period) }
+fn evidence(
+  layout: Layout,
+  all_series: [Series],
+  balance: Balance,
+  period: Period,
+) -> List<Traffic> {
+  claim every traffic in result { is_read(traffic, layout, all_series, period) }
 
   balance.terms.map(term => {
-    bounds = readings[term.counter].during(period)
+    bounds = all_series[term.counter].during(period)
     Traffic {
       counter: layout.counters[term.counter],
       at_least: bounds.at_least,

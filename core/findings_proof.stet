@@ -4,13 +4,13 @@ part of findings
 
 pub spec data Description { stages: List<Stage>, connections: List<Connection> }
 
-pub spec fn is_true(finding: Finding, layout: Layout, readings: [Series]) -> Bool {
+pub spec fn is_true(finding: Finding, layout: Layout, all_series: [Series]) -> Bool {
   every description: Description {
     every story: Story {
       if layout.follows_from(description.stages, description.connections)
           and story.period == finding.period
           and story.fits_description(description.stages, description.connections)
-          and is_possible(layout.traffic(story), readings, story.period) {
+          and is_possible(layout.traffic(story), all_series, story.period) {
         story.bears_out(finding, description.stages, description.connections)
       }
     }
@@ -23,15 +23,15 @@ pub spec fn is_shortfall_of(
   group: Group,
   finding: Finding,
   layout: Layout,
-  readings: [Series],
+  all_series: [Series],
   cells: [Cell],
 ) -> Bool {
-  readings.size <= Size.max_items()
+  all_series.size <= Size.max_items()
     and 0 < group.size <= Size.max_items()
     and (every cell in group { cell < cells.size })
     and layout.names(group.flat_map(cell => cells[cell].nodes), finding.places)
-    and join(group.map(cell => cells[cell].balance), readings) is some(balance)
-    and has_size_of(balance, finding, readings)
+    and join(group.map(cell => cells[cell].balance), all_series) is some(balance)
+    and has_size_of(balance, finding, all_series)
 }
 
 // The same, by the law of the group's cells or else of its nodes.
@@ -39,24 +39,24 @@ pub spec fn has_size_of_group(
   group: Group,
   finding: Finding,
   layout: Layout,
-  readings: [Series],
+  all_series: [Series],
   cells: [Cell],
   singles: [Cell],
 ) -> Bool {
   (every cell in group { cell < cells.size })
-    and (is_shortfall_of(group, finding, layout, readings, cells)
+    and (is_shortfall_of(group, finding, layout, all_series, cells)
       or is_shortfall_of(
         group.flat_map(cell => cells[cell].nodes),
         finding,
         layout,
-        readings,
+        all_series,
         singles,
       ))
 }
 
-pub spec fn has_size_of(balance: Balance, finding: Finding, readings: [Series]) -> Bool {
-  readings.size <= Size.max_items()
-    and balance.shortfall(readings, finding.period) is some(size)
+pub spec fn has_size_of(balance: Balance, finding: Finding, all_series: [Series]) -> Bool {
+  all_series.size <= Size.max_items()
+    and balance.shortfall(all_series, finding.period) is some(size)
     and size.at_least == finding.at_least
     and size.at_most == finding.at_most
 }
@@ -105,12 +105,12 @@ pub spec fn opposite(fault: Fault) -> Fault {
   if fault is :loss { :duplication } else { :loss }
 }
 
-spec fn is_read(traffic: Traffic, layout: Layout, readings: [Series], period: Period) -> Bool {
+spec fn is_read(traffic: Traffic, layout: Layout, all_series: [Series], period: Period) -> Bool {
   any c, counter in layout.counters {
     counter == traffic.counter
-      and c < readings.size
-      and readings[c].during(period).at_least == traffic.at_least
-      and readings[c].during(period).at_most == traffic.at_most
+      and c < all_series.size
+      and all_series[c].during(period).at_least == traffic.at_least
+      and all_series[c].during(period).at_most == traffic.at_most
   }
 }
 
@@ -118,11 +118,11 @@ pub proof fn cells_keep_the_laws(
   cells: [Cell],
   balances: [Balance],
   layout: Layout,
-  readings: [Series],
+  all_series: [Series],
   fault: Fault,
 ) {
   require every node, balance in balances { is_law_of(balance, [node], layout, fault) }
-  require every cell in cells { cell.is_joined_from(balances, readings) }
+  require every cell in cells { cell.is_joined_from(balances, all_series) }
 
   claim every cell in cells { is_law_of(cell.balance, cell.nodes, layout, fault) } by {
     joining_keeps_the_laws(
@@ -131,7 +131,7 @@ pub proof fn cells_keep_the_laws(
       cell.nodes.map(node => [node]),
       cell.nodes,
       layout,
-      readings,
+      all_series,
       fault,
     )
   }
@@ -143,11 +143,11 @@ proof fn joining_keeps_the_laws(
   members: [[Size]],
   nodes: [Size],
   layout: Layout,
-  readings: [Series],
+  all_series: [Series],
   fault: Fault,
 ) {
-  require parts.size <= Size.max_items(), readings.size <= Size.max_items()
-  require parts.size > 0, members.size == parts.size, join(parts, readings) == whole
+  require parts.size <= Size.max_items(), all_series.size <= Size.max_items()
+  require parts.size > 0, members.size == parts.size, join(parts, all_series) == whole
   require nodes == members.flat_map(each => each)
   require every each in members { each.all_distinct(node => node) }
   require every i, part in parts { is_law_of(part, members[i], layout, fault) }
@@ -168,7 +168,7 @@ proof fn joining_keeps_the_laws(
       faults_are_counted_once(members[i], layout, opposite(fault), story)
     }
 
-    joining_adds_the_faults(parts, readings, layout.traffic(story), lost, duplicated)
+    joining_adds_the_faults(parts, all_series, layout.traffic(story), lost, duplicated)
 
     // The parts' amounts of both faults add up to those of the whole.
     faults_add_up(members, layout, fault, story)
@@ -190,21 +190,21 @@ proof fn shortfall_is_true(
   balance: Balance,
   nodes: [Size],
   layout: Layout,
-  readings: [Series],
+  all_series: [Series],
 ) {
   require is_law_of(balance, nodes, layout, finding.fault)
   require nodes.all_distinct(node => node), layout.names(nodes, finding.places)
-  require has_size_of(balance, finding, readings)
-  require every traffic in finding.evidence { is_read(traffic, layout, readings, finding.period) }
+  require has_size_of(balance, finding, all_series)
+  require every traffic in finding.evidence { is_read(traffic, layout, all_series, finding.period) }
 
-  claim is_true(finding, layout, readings)
+  claim is_true(finding, layout, all_series)
 
   prove every description: Description {
     every story: Story {
       if layout.follows_from(description.stages, description.connections)
           and story.period == finding.period
           and story.fits_description(description.stages, description.connections)
-          and is_possible(layout.traffic(story), readings, story.period) {
+          and is_possible(layout.traffic(story), all_series, story.period) {
         story.bears_out(finding, description.stages, description.connections)
       }
     }
@@ -215,7 +215,7 @@ proof fn shortfall_is_true(
     duplicated = faults_in(nodes, layout, opposite(finding.fault), story)
     shortfall_is_real(
       balance,
-      readings,
+      all_series,
       finding.period,
       layout.traffic(story),
       [lost],

@@ -52,7 +52,7 @@ fn Chosen.add(edit self, group: Group, cost: fn(Group) -> Int) -> Bool {
 }
 
 // The work of testing a group, in readings. Only the counters at its edge are searched.
-pub fn work_of(group: Group, cells: [Balance], readings: [Series]) -> Int {
+pub fn work_of(group: Group, cells: [Balance], all_series: [Series]) -> Int {
   var uses = Map<Size, Int>()
   for cell in group {
     for term in cells[cell].terms { uses.increment(term.counter) }
@@ -60,7 +60,7 @@ pub fn work_of(group: Group, cells: [Balance], readings: [Series]) -> Int {
 
   var work = work_per_counter * uses.size
   for counter, count in uses {
-    if count == 1 { work += readings[counter].points.size }
+    if count == 1 { work += all_series[counter].points.size }
   }
 
   work

@@ -31,10 +31,10 @@ test "a wide pool gets its small groups, and its band" {
 
 test "a group's work grows with the readings at its edge, and it's left out if that's too much" {
   cells = [place(0, 1, 0), place(1, 2, 0), place(2, 3, 0)]
-  readings = [1, 100, 2, 1000].map(count => read_every_10s(List.filled(count, 0)))
-  expect work_of([0, 1], cells, readings) == 3 * 20 + 1 + 2
+  all_series = [1, 100, 2, 1000].map(count => read_every_10s(List.filled(count, 0)))
+  expect work_of([0, 1], cells, all_series) == 3 * 20 + 1 + 2
 
-  choice = choose_groups(cells, 1000, group => work_of(group, cells, readings))
+  choice = choose_groups(cells, 1000, group => work_of(group, cells, all_series))
   expect choice.groups == [[0], [1], [2], [0, 1], [0, 1, 2]] and not choice.is_exhaustive
 }
 

@@ -9,35 +9,35 @@ import ./series { Period, Series }
 // itself it rightly gives no upper bound.
 pub data Law { position: Size, balance: Balance, pool: Pool? = none }
 
-pub fn Law.short_periods(self, readings: [Series]) -> ShortPeriods {
-  pool = @pool else return short_periods(@balance, readings)
-  pool.short_periods(@balance, readings)
+pub fn Law.short_periods(self, all_series: [Series]) -> ShortPeriods {
+  pool = @pool else return short_periods(@balance, all_series)
+  pool.short_periods(@balance, all_series)
 }
 
-pub fn Law.shortfall(self, readings: [Series], period: Period) -> Shortfall? {
-  pool = @pool else return @balance.shortfall(readings, period)
-  @balance.shortfall_beside(try pool.least_net(period), readings, period)
+pub fn Law.shortfall(self, all_series: [Series], period: Period) -> Shortfall? {
+  pool = @pool else return @balance.shortfall(all_series, period)
+  @balance.shortfall_beside(try pool.least_net(period), all_series, period)
 }
 
 pub data Incident { law: Frozen<Law>, period: Period, size: Shortfall }
 
 // The search only proposes periods. A finding's size is worked out again, by code that's proved.
-pub fn incident_in(period: Period, law: Frozen<Law>, readings: [Series]) -> Incident {
-  shown(law, period, readings) else panic("the search finds only short periods")
+pub fn incident_in(period: Period, law: Frozen<Law>, all_series: [Series]) -> Incident {
+  shown(law, period, all_series) else panic("the search finds only short periods")
 }
 
-fn shown(law: Frozen<Law>, period: Period, readings: [Series]) -> Incident? {
-  size = try law.shortfall(readings, period)
+fn shown(law: Frozen<Law>, period: Period, all_series: [Series]) -> Incident? {
+  size = try law.shortfall(all_series, period)
   Incident { law, period, size }
 }
 
 // The incidents have to be in the same places, and in order of time. No two that are left side by
 // side can be joined.
-pub fn joined(incidents: [Incident], readings: [Series]) -> List<Incident> {
+pub fn joined(incidents: [Incident], all_series: [Series]) -> List<Incident> {
   var apart = List<Incident>()
   for incident in incidents {
     var latest = incident
-    while apart.last() is some(last) and as_one(last, latest, readings) is some(both) {
+    while apart.last() is some(last) and as_one(last, latest, all_series) is some(both) {
       _ = apart.pop()
       latest = both
     }
@@ -50,31 +50,31 @@ pub fn joined(incidents: [Incident], readings: [Series]) -> List<Incident> {
 
 // Returns none if the readings show a pause between the two, or one period would show less. If they
 // have different laws, either may show the pause, and the one that shows more gives the size.
-fn as_one(first: Incident, second: Incident, readings: [Series]) -> Incident? {
+fn as_one(first: Incident, second: Incident, all_series: [Series]) -> Incident? {
   var laws: List<Frozen<Law>> = [first.law]
   if second.law.position != first.law.position { laws.push(second.law) }
   if first.period.gap_to(second.period) is some(gap) {
-    for most in laws.filter_map(law => law.balance.most_lost(readings, gap)) {
+    for most in laws.filter_map(law => law.balance.most_lost(all_series, gap)) {
       if first.outruns(most, gap) or second.outruns(most, gap) { return none }
     }
   }
 
-  both = try best_shown(laws, first.period.hull(second.period), readings)
+  both = try best_shown(laws, first.period.hull(second.period), all_series)
   if both.size.at_least < first.size.at_least + second.size.at_least { none } else { both }
 }
 
-fn best_shown(laws: [Frozen<Law>], period: Period, readings: [Series]) -> Incident? {
-  laws.filter_map(law => shown(law, period, readings)).max_by(each => each.size.at_least)
+fn best_shown(laws: [Frozen<Law>], period: Period, all_series: [Series]) -> Incident? {
+  laws.filter_map(law => shown(law, period, all_series)).max_by(each => each.size.at_least)
 }
 
 // Different laws of the same places can show one incident at the same time. The incidents have to
 // be in order of their starts.
-pub fn without_repeats(incidents: [Incident], readings: [Series]) -> List<Incident> {
-  joined(each_once(incidents, readings), readings)
+pub fn without_repeats(incidents: [Incident], all_series: [Series]) -> List<Incident> {
+  joined(each_once(incidents, all_series), all_series)
 }
 
 // The same, but it doesn't go on to join any that follow each other.
-pub fn each_once(incidents: [Incident], readings: [Series]) -> List<Incident> {
+pub fn each_once(incidents: [Incident], all_series: [Series]) -> List<Incident> {
   var kept = List<Incident>(), rest = incidents
   while rest.first() is some(first) {
     var whole = first.period, count = 1
@@ -83,7 +83,7 @@ pub fn each_once(incidents: [Incident], readings: [Series]) -> List<Incident> {
       count += 1
     }
 
-    if as_same(rest[..count], whole, readings) is some(one) {
+    if as_same(rest[..count], whole, all_series) is some(one) {
       kept.push(one)
     } else {
       kept.extend(rest[..count])
@@ -97,10 +97,10 @@ pub fn each_once(incidents: [Incident], readings: [Series]) -> List<Incident> {
 
 // They count the same items, so their whole period only has to show as much as each. Returns none
 // if two of them follow each other, since the rule for joining has kept those apart.
-fn as_same(views: [Incident], whole: Period, readings: [Series]) -> Incident? {
+fn as_same(views: [Incident], whole: Period, all_series: [Series]) -> Incident? {
   last = try views.last()
   if not views.all(view => view.period.overlaps(last.period)) { return none }
-  one = try best_shown(views.map(view => view.law), whole, readings)
+  one = try best_shown(views.map(view => view.law), whole, all_series)
   if views.all(view => view.size.at_least <= one.size.at_least) { one } else { none }
 }
 

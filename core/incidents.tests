@@ -4,10 +4,11 @@ import ./samples { incidents_of, law_of, passing, place, read_at, read_every_10s
 
 // Joins the given periods of a place that receives 100 items every 10 s, and loses these amounts.
 fn joining(buffer: Int, losses: [Int], periods: [Period]) -> List<Period> {
-  readings = [passing(losses.map(_ => 0)), passing(losses)]
+  all_series = [passing(losses.map(_ => 0)), passing(losses)]
   law = law_of(place(0, 1, buffer))
-  incidents = periods.map(period => shown(law, period, readings) else panic("the period is short"))
-  joined(incidents, readings).map(incident => incident.period)
+  incidents =
+    periods.map(period => shown(law, period, all_series) else panic("the period is short"))
+  joined(incidents, all_series).map(incident => incident.period)
 }
 
 test "a pause is an upper bound that's strictly less than the faster one would have come to" {
@@ -28,28 +29,28 @@ test "a joined incident may join the one before it" {
 test "time without an upper bound is no pause, but joining never lowers what's shown" {
   came = read_every_10s([0, 100, 90, 190])
   for (passed, count) in [(90, 1), (91, 2)] {
-    readings = [came, read_every_10s([0, 50, 50 + passed, 100 + passed])]
-    pieces = incidents_of(law_of(place(0, 1, 0)), readings)
-    expect pieces.size == 2 and joined(pieces, readings).size == count
+    all_series = [came, read_every_10s([0, 50, 50 + passed, 100 + passed])]
+    pieces = incidents_of(law_of(place(0, 1, 0)), all_series)
+    expect pieces.size == 2 and joined(pieces, all_series).size == count
   }
 }
 
 test "between incidents with different laws, either may show a pause" {
-  readings = [read_every_10s([0, 100, 200, 300]), read_every_10s([0, 80, 180, 260])]
+  all_series = [read_every_10s([0, 100, 200, 300]), read_every_10s([0, 80, 180, 260])]
   for (first_buffer, second_buffer, count) in [(10, 11, 1), (9, 11, 2), (11, 9, 2)] {
-    first = shown(law_of(place(0, 1, first_buffer), 0), seconds(0, 10), readings)
-    second = shown(law_of(place(0, 1, second_buffer), 1), seconds(20, 30), readings)
-    expect joined([first, second].filter_map(each => each), readings).size == count
+    first = shown(law_of(place(0, 1, first_buffer), 0), seconds(0, 10), all_series)
+    second = shown(law_of(place(0, 1, second_buffer), 1), seconds(20, 30), all_series)
+    expect joined([first, second].filter_map(each => each), all_series).size == count
   }
 }
 
 // One place has two outflow counters, which each show these losses. Returns what's left of the
 // first one's periods and the second one's, with the position of the law that each rests on.
 fn seen_twice(by_first: [Int], by_second: [Int]) -> List<(Int, Period)> {
-  readings = [passing(by_first.map(_ => 0)), passing(by_first), passing(by_second)]
-  views = incidents_of(law_of(place(0, 1, 0), 0), readings)
-    + incidents_of(law_of(place(0, 2, 0), 1), readings)
-  without_repeats(views.sorted_by(view => view.period.from), readings)
+  all_series = [passing(by_first.map(_ => 0)), passing(by_first), passing(by_second)]
+  views = incidents_of(law_of(place(0, 1, 0), 0), all_series)
+    + incidents_of(law_of(place(0, 2, 0), 1), all_series)
+  without_repeats(views.sorted_by(view => view.period.from), all_series)
     .map(each => (each.law.position, each.period))
 }
 
@@ -81,11 +82,11 @@ test is_slower {
 }
 
 // README.md's rule in its own words, for a place whose inflow is counter 0 and outflow counter 1.
-fn stay_apart(first: Incident, second: Incident, balance: Balance, readings: [Series]) -> Bool {
+fn stay_apart(first: Incident, second: Incident, balance: Balance, all_series: [Series]) -> Bool {
   if first.period.to < second.period.from {
     between = Period { from: first.period.to, to: second.period.from }
-    if readings[0].during(between).at_most is some(came) {
-      went = readings[1].during(between).at_least
+    if all_series[0].during(between).at_most is some(came) {
+      went = all_series[1].during(between).at_least
       worth = balance.capacity + came * balance.terms[0].factor + went * balance.terms[1].factor
       for each in [first, second] {
         length = (each.period.to - each.period.from).seconds()
@@ -95,43 +96,43 @@ fn stay_apart(first: Incident, second: Incident, balance: Balance, readings: [Se
     }
   }
 
-  both = balance.shortfall(readings, Period { from: first.period.from, to: second.period.to })
+  both = balance.shortfall(all_series, Period { from: first.period.from, to: second.period.to })
   (both?.at_least else 0) < first.size.at_least + second.size.at_least
 }
 
 // A counter that's read in most of 60 seconds, and seldom restarts.
 fn random_series(edit rng: random.Rng, per_second: Int) -> Series {
-  var readings = List<(Int, Int)>(), value = 0
+  var pairs = List<(Int, Int)>(), value = 0
   for second in 0..60 {
     value = per_second + rng.below(6) + if rng.below(40) == 0 { 0 } else { value }
-    if rng.below(5) > 0 { readings.push((second, value)) }
+    if rng.below(5) > 0 { pairs.push((second, value)) }
   }
 
-  read_at(readings)
+  read_at(pairs)
 }
 
 test "joining agrees with applying the rule to one pair at a time" (seed: u32) {
   var rng = random.new(seed)
   (inputs, outputs) = (1 + rng.below(2), 1 + rng.below(2))
   balance = place(0, 1, rng.below(4), inputs, outputs)
-  readings = [
+  all_series = [
     random_series(edit rng, 10 * inputs + rng.below(3)),
     random_series(edit rng, 10 * outputs),
   ]
-  pieces = incidents_of(law_of(balance), readings)
+  pieces = incidents_of(law_of(balance), all_series)
 
   var model = copy pieces, i = 1
   while i < model.size {
-    if stay_apart(model[i - 1], model[i], balance, readings) {
+    if stay_apart(model[i - 1], model[i], balance, all_series) {
       i += 1
     } else {
       second = model.remove(i)
       period = Period { from: model[i - 1].period.from, to: second.period.to }
-      size = balance.shortfall(readings, period) else panic("it shows at least their sum")
+      size = balance.shortfall(all_series, period) else panic("it shows at least their sum")
       model[i - 1] = Incident { law: second.law, period, size }
       i = 1
     }
   }
 
-  expect joined(pieces, readings) == model
+  expect joined(pieces, all_series) == model
 }

@@ -10,17 +10,17 @@ import ./crossings { Crossing, End, crossings }
 import ./series { Series }
 
 // Returns none if the ratios multiply up to more than a balance can hold.
-pub fn join(parts: [Balance], readings: [Series]) -> Balance? {
+pub fn join(parts: [Balance], all_series: [Series]) -> Balance? {
   require not parts.is_empty()
 
-  Balance.sum(try weighted(parts, try weights_of(parts, readings)))
+  Balance.sum(try weighted(parts, try weights_of(parts, all_series)))
 }
 
 // The same, but it's none unless the counters cancel exactly, with no need for shares.
-pub fn exact_join(parts: [Balance], readings: [Series]) -> Balance? {
+pub fn exact_join(parts: [Balance], all_series: [Series]) -> Balance? {
   inner = inner_crossings(parts)
-  weights = try cancelling_weights(parts.size, inner, readings)
-  if are_settled(weights, parts, inner, readings) {
+  weights = try cancelling_weights(parts.size, inner, all_series)
+  if are_settled(weights, parts, inner, all_series) {
     Balance.sum(try weighted(parts, weights))
   } else {
     none
@@ -41,7 +41,7 @@ fn weighted(parts: [Balance], weights: [Worth]) -> List<Balance>? {
 // What a group lost or duplicated is the total of what its parts did, whatever their weights.
 pub proof fn joining_adds_the_faults(
   parts: [Balance],
-  readings: [Series],
+  all_series: [Series],
   traffic: [Int],
   lost: [Int],
   duplicated: [Int],
@@ -49,11 +49,11 @@ pub proof fn joining_adds_the_faults(
   require parts.size > 0, lost.size == parts.size, duplicated.size == parts.size
   require every i in 0..parts.size { parts[i].explains(traffic, lost[i], duplicated[i]) }
 
-  claim if join(parts, readings) is some(group) {
+  claim if join(parts, all_series) is some(group) {
     group.explains(traffic, lost.sum(), duplicated.sum())
   }
 
-  if weights_of(parts, readings) is some(weights) and weighted(parts, weights) is some(scaled) {
+  if weights_of(parts, all_series) is some(weights) and weighted(parts, weights) is some(scaled) {
     prove every i in 0..parts.size { scaled[i].explains(traffic, lost[i], duplicated[i]) } by {
       scaling_keeps_the_faults(parts[i], weights[i], traffic, lost[i], duplicated[i])
     }
@@ -66,16 +66,16 @@ pub proof fn joining_adds_the_faults(
 // Shares are then used, as fine as will fit. These are multiples of the smallest sizes.
 const finenesses: List<Worth> = [720_720, 840, 1]
 
-fn weights_of(parts: [Balance], readings: [Series]) -> List<Worth>? {
+fn weights_of(parts: [Balance], all_series: [Series]) -> List<Worth>? {
   inner = inner_crossings(parts)
-  exact = cancelling_weights(parts.size, inner, readings)
-  if exact is some(weights) and are_settled(weights, parts, inner, readings) { return weights }
+  exact = cancelling_weights(parts.size, inner, all_series)
+  if exact is some(weights) and are_settled(weights, parts, inner, all_series) { return weights }
   if not inner.any(crossing => crossing.is_broadcast()) { return none }
 
   fans = Fans(inner, parts.size)
   for fineness in finenesses {
     weights = fans.shared_weights(fineness) else continue
-    if fit(weights, parts) and not leave_a_way_out(weights, inner, readings) { return weights }
+    if fit(weights, parts) and not leave_a_way_out(weights, inner, all_series) { return weights }
   }
 
   exact
@@ -87,10 +87,15 @@ fn inner_crossings(parts: [Balance]) -> List<Crossing> {
 
 // Where the routes of two broadcasts meet, the order of the description picks the one to cancel.
 // That mustn't decide whether the law can show anything.
-fn are_settled(weights: [Worth], parts: [Balance], inner: [Crossing], readings: [Series]) -> Bool {
+fn are_settled(
+  weights: [Worth],
+  parts: [Balance],
+  inner: [Crossing],
+  all_series: [Series],
+) -> Bool {
   fit(weights, parts)
     and (inner.count(crossing => crossing.is_broadcast()) < 2
-      or not leave_a_way_out(weights, inner, readings))
+      or not leave_a_way_out(weights, inner, all_series))
 }
 
 fn fit(weights: [Worth], parts: [Balance]) -> Bool {
@@ -102,9 +107,9 @@ fn fit(weights: [Worth], parts: [Balance]) -> Bool {
 }
 
 // Whether a counter with no readings would be left as an outflow, which hides every loss.
-fn leave_a_way_out(weights: [Worth], inner: [Crossing], readings: [Series]) -> Bool {
+fn leave_a_way_out(weights: [Worth], inner: [Crossing], all_series: [Series]) -> Bool {
   inner.any(crossing => {
-    not readings[crossing.counter].is_counted()
+    not all_series[crossing.counter].is_counted()
       and crossing.senders.sum(end => i128(weights[end.part]) * end.worth)
         > crossing.receivers.sum(end => i128(weights[end.part]) * end.worth)
   })
@@ -115,14 +120,14 @@ fn leave_a_way_out(weights: [Worth], inner: [Crossing], readings: [Series]) -> B
 type Ties { weights: List<Worth>, blocks: graph.UnionFind }
 
 // Cancels one counter at a time.
-fn cancelling_weights(part_count: Size, inner: [Crossing], readings: [Series]) -> List<Worth>? {
+fn cancelling_weights(part_count: Size, inner: [Crossing], all_series: [Series]) -> List<Worth>? {
   var ties = Ties { weights: List.filled(part_count, 1), blocks: graph.UnionFind.new() }
 
   // It matters most that counters without readings cancel. Where routes with different ratios meet,
   // only one can. If that's the one whose items are worth most, the others are left as inflows,
   // which may be taken as zero. An outflow without readings would hide every loss.
   uncounted =
-    inner.filter(each => each.end_count() == 2 and not readings[each.counter].is_counted())
+    inner.filter(each => each.end_count() == 2 and not all_series[each.counter].is_counted())
   for meeting in by_receiver(uncounted, part_count) {
     for crossing in meeting.sorted_by(each => -ties.sender_worth(each)) {
       try ties.cancel(crossing)
@@ -130,7 +135,7 @@ fn cancelling_weights(part_count: Size, inner: [Crossing], readings: [Series]) -
   }
 
   for crossing in inner {
-    if crossing.end_count() == 2 and readings[crossing.counter].is_counted() {
+    if crossing.end_count() == 2 and all_series[crossing.counter].is_counted() {
       try ties.cancel(crossing)
     }
   }
@@ -140,7 +145,7 @@ fn cancelling_weights(part_count: Size, inner: [Crossing], readings: [Series]) -
   if broadcasts.is_empty() { return ties.weights }
   depths = Fans(inner, part_count).depths()
   broadcasts.sort_by(
-    each => (depths[each.counter], each.end_count(), readings[each.counter].is_counted())
+    each => (depths[each.counter], each.end_count(), all_series[each.counter].is_counted())
   )
   before = copy ties.weights
   for crossing in broadcasts {

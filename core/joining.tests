@@ -26,9 +26,9 @@ test "an item before a broadcast is worth all of its copies" {
 test "where routes with different ratios meet, a counter that has readings stays" {
   parts = [junction([0], [1, 2]), place(1, 3, 0), place(2, 4, 0, outputs: 2), junction([3, 4], [5])]
   kept = each(1..=4)
-  var readings = List.filled(6, read_every_10s([]))
-  for counter in [0, kept, 5] { readings[counter] = read_every_10s([0, 0]) }
-  expect factors(join(parts, readings)).map(term => term.0) == [0, kept, 5]
+  var all_series = List.filled(6, read_every_10s([]))
+  for counter in [0, kept, 5] { all_series[counter] = read_every_10s([0, 0]) }
+  expect factors(join(parts, all_series)).map(term => term.0) == [0, kept, 5]
 }
 
 test "ratios that multiply past the limit are refused" {

@@ -62,8 +62,8 @@ data Approach { heads: List<Size>, across: Size? = none }
 
 // The lanes that leave out an uncounted connection, in order of size. Any other is a group of
 // cells. Returns none if one's ratios are too large to join.
-pub fn lanes_of(layout: Layout, nodes: [Balance], cells: [Cell], readings: [Series]) -> Lanes? {
-  routes = Routes(layout, nodes, cells, readings)
+pub fn lanes_of(layout: Layout, nodes: [Balance], cells: [Cell], all_series: [Series]) -> Lanes? {
+  routes = Routes(layout, nodes, cells, all_series)
   var lanes = List<Lane>(), tried = Set<Approach>(), tails = Map<List<Size>, Frozen<Tail>?>()
   var seen = Set<Size>(), fed_merges = List<Size>()
   for merge in routes.merges {
@@ -75,14 +75,14 @@ pub fn lanes_of(layout: Layout, nodes: [Balance], cells: [Cell], readings: [Seri
       (own, merges) = routes.up_to_merges(heads + [merge])
       shared = tails.get_or_insert_by(merges, () => {
         tail =
-          try Tail.of(routes.reached_from(merges).keys().sorted(), routes.merges, nodes, readings)
+          try Tail.of(routes.reached_from(merges).keys().sorted(), routes.merges, nodes, all_series)
         Frozen.of(tail)
       })
 
       if shared is some(tail)
-          and tail.law_with(own.map(node => nodes[node]), readings) is some(law) {
+          and tail.law_with(own.map(node => nodes[node]), all_series) is some(law) {
         lane = Lane { own, tail, law, merge_cell }
-        (fed, fed_into) = routes.up_to_merges(lane.telling(heads, nodes, readings))
+        (fed, fed_into) = routes.up_to_merges(lane.telling(heads, nodes, all_series))
         seen.add_all(Set.of(fed).intersection(Set.of(own)))
         fed_merges.append(fed_into.filter(each => merges.has(each)))
         lanes.push(lane)
@@ -90,10 +90,10 @@ pub fn lanes_of(layout: Layout, nodes: [Balance], cells: [Cell], readings: [Seri
       }
 
       inside = routes.reached_from(heads + [merge]).keys().sorted()
-      parts = routes.laws_alone(inside, nodes, readings) else continue
-      law = OwnLaw { balance: try join(parts, readings) }
+      parts = routes.laws_alone(inside, nodes, all_series) else continue
+      law = OwnLaw { balance: try join(parts, all_series) }
       lane = Lane { own: inside, tail: Frozen.of(Tail.empty()), law, merge_cell }
-      fed = routes.reached_from(lane.telling(heads, nodes, readings))
+      fed = routes.reached_from(lane.telling(heads, nodes, all_series))
       seen.extend(inside.filter(node => fed.has(node)))
       lanes.push(lane)
     }
@@ -106,20 +106,20 @@ pub fn lanes_of(layout: Layout, nodes: [Balance], cells: [Cell], readings: [Seri
 
 // The heads at which more items would make a lane's law fall short. A loop can cancel a head's
 // counter, or leave an uncounted outflow.
-fn Lane.telling(self, heads: [Size], nodes: [Balance], readings: [Series]) -> List<Size> {
-  if @law.balance.has_way_out(readings) { return [] }
+fn Lane.telling(self, heads: [Size], nodes: [Balance], all_series: [Series]) -> List<Size> {
+  if @law.balance.has_way_out(all_series) { return [] }
 
   inflows = Set.of(@law.balance.terms.filter(term => term.factor > 0).map(term => term.counter))
   crossed = Set.of(@law.crossed.map(term => term.counter))
   heads.filter(head => nodes[head].terms.any(term => {
     counter = term.counter
     term.factor > 0
-      and readings[counter].is_counted()
+      and all_series[counter].is_counted()
       and (inflows.has(counter) or (@tail.takes_in(counter) and not crossed.has(counter)))
   }))
 }
 
-fn Routes.new(layout: Layout, nodes: [Balance], cells: [Cell], readings: [Series]) -> Routes {
+fn Routes.new(layout: Layout, nodes: [Balance], cells: [Cell], all_series: [Series]) -> Routes {
   var cell_of = Map<Size, Size>(), heads = Set<Size>(), merges = Set<Size>()
   for position, cell in cells {
     for node in cell.nodes { cell_of[node] = position }
@@ -128,7 +128,7 @@ fn Routes.new(layout: Layout, nodes: [Balance], cells: [Cell], readings: [Series
   var feeders = List.filled(nodes.size, List<Feeder>())
   var onward = List.filled(nodes.size, List<List<Size>>())
   for counter, crossing in crossings(nodes) {
-    is_counted = readings[counter].is_counted()
+    is_counted = all_series[counter].is_counted()
     receivers = crossing.receivers.map(end => end.part).filter(node => cell_of.has(node))
     if is_counted or receivers.size > 1 { heads.extend(receivers) }
     for sender in crossing.senders.filter(end => cell_of.has(end.part)) {
@@ -193,7 +193,7 @@ fn Routes.next(self, node: Size, starts: Set<Size>) -> List<Size> {
 
 // The nodes' laws, where each merge has only the inflows that the lane follows or that are counted,
 // and one to stand for the others. Returns none if no merge has such an inflow.
-fn Routes.laws_alone(self, lane: [Size], nodes: [Balance], readings: [Series]) -> List<Balance>? {
+fn Routes.laws_alone(self, lane: [Size], nodes: [Balance], all_series: [Series]) -> List<Balance>? {
   outflows = lane.flat_map(node => nodes[node].terms.filter(term => term.factor < 0))
   followed = Set.of(outflows.map(term => term.counter))
   var laws = List<Balance>(), is_open = false
@@ -205,11 +205,11 @@ fn Routes.laws_alone(self, lane: [Size], nodes: [Balance], readings: [Series]) -
     }
 
     var terms = law.terms.filter(term => {
-      followed.has(term.counter) or readings[term.counter].is_counted()
+      followed.has(term.counter) or all_series[term.counter].is_counted()
     })
 
     if law.terms.first_where(
-      term => not followed.has(term.counter) and not readings[term.counter].is_counted()
+      term => not followed.has(term.counter) and not all_series[term.counter].is_counted()
     ) is some(other) {
       terms.push(other)
       is_open = true

@@ -12,8 +12,8 @@ import ./report { Fault }
 import ./sharing { Sharing, whole_balance }
 
 // Any amount may have come by an uncounted inflow, so it doesn't matter which of those a law has.
-fn without_open_inflows(law: Balance, readings: [Series]) -> Balance {
-  terms = law.terms.filter(term => term.factor < 0 or readings[term.counter].is_counted())
+fn without_open_inflows(law: Balance, all_series: [Series]) -> Balance {
+  terms = law.terms.filter(term => term.factor < 0 or all_series[term.counter].is_counted())
   expect terms.size < law.terms.size
   Balance { ..law, terms: terms.sorted_by(term => term.counter) }
 }
@@ -31,18 +31,19 @@ fn check_lanes(seed: Int, fault: Fault) -> List<Lane> {
   for edit rate in world.rates { rate.items *= max(factors[rate.counter], 1) }
 
   layout = Layout(world.stages, world.connections)
-  var readings = to_series(layout, world.readings, world.outlasting)
-  apply_rates(edit readings, layout, world.rates)
+  var all_series = to_series(layout, world.readings, world.outlasting)
+  apply_rates(edit all_series, layout, world.rates)
   nodes = node_balances(layout, fault)
-  cells = cells_of(nodes, readings) else panic("the ratios are small")
-  lanes = lanes_of(layout, nodes, cells, readings) else panic("the ratios are small")
-  var sharing = Sharing(readings)
+  cells = cells_of(nodes, all_series) else panic("the ratios are small")
+  lanes = lanes_of(layout, nodes, cells, all_series) else panic("the ratios are small")
+  var sharing = Sharing(all_series)
   for lane in lanes.all {
-    plain = join(lane.nodes().map(node => nodes[node]), readings) else panic("the ratios are small")
-    expect without_open_inflows(whole_balance(lane), readings)
-      == without_open_inflows(plain, readings)
-    expect (sharing.law_of(lane, 0, readings)?.short_periods(readings) else ShortPeriods {})
-      == short_periods(plain, readings)
+    plain =
+      join(lane.nodes().map(node => nodes[node]), all_series) else panic("the ratios are small")
+    expect without_open_inflows(whole_balance(lane), all_series)
+      == without_open_inflows(plain, all_series)
+    expect (sharing.law_of(lane, 0, all_series)?.short_periods(all_series) else ShortPeriods {})
+      == short_periods(plain, all_series)
   }
 
   lanes.all

@@ -31,16 +31,16 @@ pub data ShortPeriods {
   grown: List<Period> = [],
 }
 
-pub fn short_periods(balance: Balance, readings: [Series]) -> ShortPeriods {
-  if balance.has_way_out(readings) { return ShortPeriods {} }
+pub fn short_periods(balance: Balance, all_series: [Series]) -> ShortPeriods {
+  if balance.has_way_out(all_series) { return ShortPeriods {} }
 
-  moments = reading_moments(balance.terms, readings)
-  rated = rated_terms(balance.terms, readings, moments)
-  if not rated.is_empty() and holds_with_even_flow(balance, readings, moments) {
+  moments = reading_moments(balance.terms, all_series)
+  rated = rated_terms(balance.terms, all_series, moments)
+  if not rated.is_empty() and holds_with_even_flow(balance, all_series, moments) {
     return ShortPeriods {}
   }
 
-  searched(balance, moments, changes_of(balance.terms, readings, moments), rated)
+  searched(balance, moments, changes_of(balance.terms, all_series, moments), rated)
 }
 
 fn searched(
@@ -67,10 +67,10 @@ fn searched(
 }
 
 // The moments of the terms' readings and any `others`, in order.
-pub fn reading_moments(terms: [Term], readings: [Series], others: [Moment] = []) -> List<Moment> {
+pub fn reading_moments(terms: [Term], all_series: [Series], others: [Moment] = []) -> List<Moment> {
   var moments = copy others
   for term in terms {
-    for point in readings[term.counter].points { moments.push(point.at) }
+    for point in all_series[term.counter].points { moments.push(point.at) }
   }
 
   moments.sort_by_int(moment => moment.micros())
@@ -80,11 +80,11 @@ pub fn reading_moments(terms: [Term], readings: [Series], others: [Moment] = [])
 
 // An inflow's step counts for a period that holds all of it. An outflow's step counts against a
 // period that holds any of it. This leaves out the counters that have top rates.
-fn changes_of(terms: [Term], readings: [Series], moments: [Moment]) -> List<Change> {
+fn changes_of(terms: [Term], all_series: [Series], moments: [Moment]) -> List<Change> {
   var changes = List<Change>()
   for term in terms {
-    if readings[term.counter].rate is not none { continue }
-    points = readings[term.counter].points
+    if all_series[term.counter].rate is not none { continue }
+    points = all_series[term.counter].points
     positions = points.map(point => moments.partition_point(moment => moment < point.at))
     for i in 1..points.size {
       amount = i128(term.factor) * (points[i].counted - points[i - 1].counted)

@@ -31,24 +31,24 @@ test "a duplication doesn't hide the losses on either side of it" {
 }
 
 test "a period stops at a restart of the outflow, and resumes after it" {
-  readings = [read_every_10s([0, 100, 200, 300]), read_every_10s([0, 50, 10, 60])]
-  expect short_periods(place(0, 1, 0), readings).grown == [seconds(0, 10), seconds(20, 30)]
+  all_series = [read_every_10s([0, 100, 200, 300]), read_every_10s([0, 50, 10, 60])]
+  expect short_periods(place(0, 1, 0), all_series).grown == [seconds(0, 10), seconds(20, 30)]
 }
 
 // Readings at random seconds below 16, of a counter that sometimes restarts.
 fn random_series(edit rng: random.Rng, most_per_second: Int) -> Series {
-  var readings = List<(Int, Int)>(), value = 0
+  var pairs = List<(Int, Int)>(), value = 0
   sparseness = 1 + rng.below(4)
   for second in 0..16 {
     value = rng.below(most_per_second + 1) + if rng.below(20) == 0 { 0 } else { value }
-    if rng.below(sparseness) == 0 { readings.push((second, value)) }
+    if rng.below(sparseness) == 0 { pairs.push((second, value)) }
   }
 
-  read_at(readings)
+  read_at(pairs)
 }
 
 // `times` are the starts and ends to try, given the moments of the balance's readings.
-fn check_periods(edit rng: random.Rng, readings: [Series], times: fn([Moment]) -> List<Moment>) {
+fn check_periods(edit rng: random.Rng, all_series: [Series], times: fn([Moment]) -> List<Moment>) {
   terms = List.filled_by(1 + rng.below(4), counter => Term {
     counter,
     factor: (1 + rng.below(3)) * if rng.below(3) == 0 { -1 } else { 1 },
@@ -56,18 +56,18 @@ fn check_periods(edit rng: random.Rng, readings: [Series], times: fn([Moment]) -
 
   balance = Balance { terms, capacity: rng.below(10) }
 
-  ShortPeriods { shortest, grown } = short_periods(balance, readings)
-  expect (shortest + grown).all(period => balance.shortfall(readings, period) is not none)
+  ShortPeriods { shortest, grown } = short_periods(balance, all_series)
+  expect (shortest + grown).all(period => balance.shortfall(all_series, period) is not none)
   for i in 1..grown.size { expect grown[i - 1].to <= grown[i].from }
   for i in 1..shortest.size {
     expect shortest[i - 1].from < shortest[i].from and shortest[i - 1].to < shortest[i].to
   }
 
-  moments = times(terms.flat_map(term => readings[term.counter].points.map(point => point.at)))
+  moments = times(terms.flat_map(term => all_series[term.counter].points.map(point => point.at)))
   for to in moments {
     for from in moments.filter(moment => moment < to) {
       tried = Period { from, to }
-      if balance.shortfall(readings, tried) is not none {
+      if balance.shortfall(all_series, tried) is not none {
         expect grown.any(period => period.overlaps(tried))
         expect shortest.any(period => period.hull(tried) == tried)
       }
@@ -77,21 +77,21 @@ fn check_periods(edit rng: random.Rng, readings: [Series], times: fn([Moment]) -
 
 test "the periods agree with trying every start and end" (seed: u32) {
   var rng = random.new(seed)
-  readings = List.filled_by(4, _ => random_series(edit rng, 1 + rng.below(6)))
-  check_periods(edit rng, readings, _ => List.filled_by(18, i => Moment.from_seconds(i - 1)))
+  all_series = List.filled_by(4, _ => random_series(edit rng, 1 + rng.below(6)))
+  check_periods(edit rng, all_series, _ => List.filled_by(18, i => Moment.from_seconds(i - 1)))
 }
 
 test "with top rates, they agree with trying every two readings" (seed: u32) {
   var rng = random.new(seed)
   for _ in 0..10 {
-    readings = List.filled_by(4, _ => {
+    all_series = List.filled_by(4, _ => {
       most = 1 + rng.below(6)
       series = random_series(edit rng, most)
       if rng.below(4) == 0 { return series }
       rated(series, 2 * most + rng.below(4), 3s, rng.below(3))
     })
 
-    check_periods(edit rng, readings, moments => Set.of(moments).keys())
+    check_periods(edit rng, all_series, moments => Set.of(moments).keys())
   }
 }
 
@@ -100,7 +100,7 @@ test "they agree too where an upper bound may be too large to hold" (seed: u32) 
   unit = Int.max_value() / 8
   for _ in 0..10 {
     // Each counter restarts before every reading, and its total is nearly the most that it can be.
-    readings = List.filled_by(4, _ => {
+    all_series = List.filled_by(4, _ => {
       times = rng.sample(List.filled_by(16, second => second), 8).sorted()
       samples = List.filled_by(8, i => Sample {
         at: Moment.from_seconds(times[i]),
@@ -111,7 +111,7 @@ test "they agree too where an upper bound may be too large to hold" (seed: u32) 
       rated(Series.of(samples) else panic("the total fits"), unit * (1 + rng.below(3)))
     })
 
-    check_periods(edit rng, readings, moments => Set.of(moments).keys())
+    check_periods(edit rng, all_series, moments => Set.of(moments).keys())
   }
 }
 
@@ -123,7 +123,7 @@ test "the largest allowances don't add up to an overflow" {
 
 fn check_pooling(seed: Int) {
   // Counters are read in one second out of a few, or else together with the first.
-  var rng = random.new(seed), readings = List<Series>(), first_times = List<Int>()
+  var rng = random.new(seed), all_series = List<Series>(), first_times = List<Int>()
   for _ in 0..6 {
     sparseness = 1 + rng.below(8)
     var times = List.filled_by(40, second => second).filter(_ => rng.below(sparseness) == 0)
@@ -135,7 +135,7 @@ fn check_pooling(seed: Int) {
     }
 
     var value = 0, last = 0
-    readings.push(read_at(times.map(second => {
+    all_series.push(read_at(times.map(second => {
       value = rng.below(6 * (second - last) + 1) + if rng.below(40) == 0 { 0 } else { value }
       last = second
       (second, value)
@@ -152,13 +152,14 @@ fn check_pooling(seed: Int) {
   balance = Balance { terms: own, capacity: rng.below(30) }
   plain = Balance { ..balance, terms: own + shared.filter(term => not crossed.has(term)) }
 
-  pool = Pool.of(shared, readings).without(crossed, readings)
-  expect pool.short_periods(balance, readings) == short_periods(plain, readings)
+  pool = Pool.of(shared, all_series).without(crossed, all_series)
+  expect pool.short_periods(balance, all_series) == short_periods(plain, all_series)
   for _ in 0..50 {
     from = rng.below(42) - 1
     period = seconds(from, from + 1 + rng.below(20))
-    size = pool.least_net(period).map(others => balance.shortfall_beside(others, readings, period))
-    expect (size else none)?.at_least == plain.shortfall(readings, period)?.at_least
+    size =
+      pool.least_net(period).map(others => balance.shortfall_beside(others, all_series, period))
+    expect (size else none)?.at_least == plain.shortfall(all_series, period)?.at_least
   }
 }
 

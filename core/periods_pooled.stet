@@ -20,10 +20,10 @@ type Outflows {
 }
 
 // The terms' counters all have to have readings, and one has to be an outflow.
-pub fn Pool.of(terms: [Term], readings: [Series]) -> Pool {
+pub fn Pool.of(terms: [Term], all_series: [Series]) -> Pool {
   var tallies = Map<List<Moment>, Tally>()
   for term in terms.filter(each => each.factor > 0) {
-    points = readings[term.counter].points
+    points = all_series[term.counter].points
     moments = moments_of(points)
     tallies
       .get_or_insert_by(moments, () => Tally { moments, totals: List.filled(moments.size, 0) })
@@ -32,15 +32,15 @@ pub fn Pool.of(terms: [Term], readings: [Series]) -> Pool {
 
   Pool {
     inflows: tallies.values(),
-    outflows: Frozen.of(Outflows(terms.filter(each => each.factor < 0), readings)),
+    outflows: Frozen.of(Outflows(terms.filter(each => each.factor < 0), all_series)),
   }
 }
 
 // The same pool without some of its inflows.
-pub fn Pool.without(self, terms: [Term], readings: [Series]) -> Pool {
+pub fn Pool.without(self, terms: [Term], all_series: [Series]) -> Pool {
   var inflows = @inflows
   for term in terms {
-    points = readings[term.counter].points
+    points = all_series[term.counter].points
     moments = moments_of(points)
     position = inflows.find_where(tally => tally.moments == moments) else panic("it's in the pool")
     inflows[position].add(points, -term.factor)
@@ -58,11 +58,11 @@ fn Tally.add(edit self, points: [Point], factor: Int) {
   for i, point in points { @totals[i] += i128(factor) * point.counted }
 }
 
-fn Outflows.new(terms: [Term], readings: [Series]) -> Outflows {
-  moments = reading_moments(terms, readings)
+fn Outflows.new(terms: [Term], all_series: [Series]) -> Outflows {
+  moments = reading_moments(terms, all_series)
   var begun = List.filled(moments.size, i128(0)), ended = List.filled(moments.size, i128(0))
   var first_starts = List<Size>.filled(moments.size, 0)
-  for Change { due, last_start, amount } in changes_of(terms, readings, moments) {
+  for Change { due, last_start, amount } in changes_of(terms, all_series, moments) {
     if amount is some(worth) {
       begun[due] += worth
       ended[last_start + 1] += worth
@@ -110,11 +110,11 @@ pub fn Pool.least_net(self, period: Period) -> i128? {
 }
 
 // What `short_periods` would give, if the balance had the pool's terms too.
-pub fn Pool.short_periods(self, balance: Balance, readings: [Series]) -> ShortPeriods {
-  if balance.has_way_out(readings) { return ShortPeriods {} }
+pub fn Pool.short_periods(self, balance: Balance, all_series: [Series]) -> ShortPeriods {
+  if balance.has_way_out(all_series) { return ShortPeriods {} }
 
-  moments = @moments_with(balance.terms, readings)
-  var changes = changes_of(balance.terms, readings, moments) + @outflows.changes(moments)
+  moments = @moments_with(balance.terms, all_series)
+  var changes = changes_of(balance.terms, all_series, moments) + @outflows.changes(moments)
   for tally in @inflows {
     positions = tally.moments.map(at => moments.partition_point(moment => moment < at))
     for i in 1..positions.size {
@@ -128,9 +128,9 @@ pub fn Pool.short_periods(self, balance: Balance, readings: [Series]) -> ShortPe
 
 // A period shows the most if it starts and ends at readings of inflows. Of the pool's others, only
 // the nearest on each side matter, and only to how far a period grows.
-fn Pool.moments_with(self, terms: [Term], readings: [Series]) -> List<Moment> {
+fn Pool.moments_with(self, terms: [Term], all_series: [Series]) -> List<Moment> {
   left = @outflows.moments
-  var moments = reading_moments(terms, readings) + @inflows.flat_map(tally => tally.moments)
+  var moments = reading_moments(terms, all_series) + @inflows.flat_map(tally => tally.moments)
   for at in copy moments {
     before = left.partition_point(moment => moment < at)
     moments.extend(left[..before].last_items(1))

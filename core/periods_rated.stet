@@ -23,17 +23,17 @@ type RatedTerm {
   first_fitting: Size?,
 }
 
-fn rated_terms(terms: [Term], readings: [Series], moments: [Moment]) -> List<RatedTerm> {
+fn rated_terms(terms: [Term], all_series: [Series], moments: [Moment]) -> List<RatedTerm> {
   var rated = List<RatedTerm>()
   for Term { counter, factor } in terms {
-    rate = readings[counter].rate else continue
+    rate = all_series[counter].rate else continue
     whole = Period { from: moments[0], to: moments[moments.size - 1] }
-    may_not_fit = factor < 0 and readings[counter].during(whole).at_most is none
+    may_not_fit = factor < 0 and all_series[counter].during(whole).at_most is none
     rated.push(RatedTerm {
       factor,
-      series: readings[counter],
+      series: all_series[counter],
       rate,
-      until: readings[counter].points[0].at,
+      until: all_series[counter].points[0].at,
       first_fitting: if may_not_fit { 0 } else { none },
     })
   }

@@ -26,17 +26,17 @@ pub fn to_series(layout: Layout, readings: [Reading], outlasting: [Counter] = []
   samples = samples_by_counter(layout, readings)
   by_stage = signs_by_stage(layout.counters, samples)
   outlasts = Set.of(outlasting)
-  var series = List<Series>()
+  var all_series = List<Series>()
   for position, counter in layout.counters {
-    invariant series.size == position
+    invariant all_series.size == position
 
     var doubted = copy samples[position]
     signs = by_stage.get(counter.stage()) else panic("each counter's stage is there")
     if not outlasts.has(counter) { allow_for_restarts(edit doubted, signs) }
-    one = Series.of(doubted) else fail :total_too_large(counter)
+    series = Series.of(doubted) else fail :total_too_large(counter)
     proof signs_are_found(layout, readings, samples, keeper(counter), signs)
     proof series_agrees_with_every_story(
-      one,
+      series,
       samples[position],
       doubted,
       signs,
@@ -44,10 +44,10 @@ pub fn to_series(layout: Layout, readings: [Reading], outlasting: [Counter] = []
       readings,
       outlasting,
     )
-    series.push(one)
+    all_series.push(series)
   }
 
-  series
+  all_series
 }
 
 fn samples_by_counter(layout: Layout, readings: [Reading]) -> List<List<Sample>> fails Problem {

@@ -11,8 +11,8 @@ pub fn seconds(from: Int, to: Int) -> Period {
 }
 
 // A counter's readings, as pairs of a second and a value.
-pub fn read_at(readings: [(Int, Int)]) -> Series {
-  samples = readings.map(((second, value)) => Sample { at: Moment.from_seconds(second), value })
+pub fn read_at(pairs: [(Int, Int)]) -> Series {
+  samples = pairs.map(((second, value)) => Sample { at: Moment.from_seconds(second), value })
   Series.of(samples) else panic("the total is small")
 }
 
@@ -59,6 +59,6 @@ pub fn law_of(balance: Balance, position: Size = 0) -> Frozen<Law> {
   Frozen.of(Law { position, balance })
 }
 
-pub fn incidents_of(law: Frozen<Law>, readings: [Series]) -> List<Incident> {
-  short_periods(law.balance, readings).grown.map(period => incident_in(period, law, readings))
+pub fn incidents_of(law: Frozen<Law>, all_series: [Series]) -> List<Incident> {
+  short_periods(law.balance, all_series).grown.map(period => incident_in(period, law, all_series))
 }

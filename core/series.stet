@@ -43,6 +43,8 @@ pub data Bounds { at_least: Count, at_most: Count? }
 // more.
 pub data Point { at: Moment, counted: Count, breaks: Count }
 
+// One counter's readings. A list that's named `all_series` has one for each of the layout's
+// counters.
 pub type Series {
   pub readonly points: List<Point> = [],
 

@@ -20,8 +20,8 @@ pub type Sharing {
   pool: Pool? = none,
 }
 
-pub fn Sharing.new(readings: [Series]) -> Sharing {
-  moments = readings
+pub fn Sharing.new(all_series: [Series]) -> Sharing {
+  moments = all_series
     .flat_map(series => series.points.first_items(1) + series.points.last_items(1))
     .map(point => point.at)
     .sorted()
@@ -29,29 +29,34 @@ pub fn Sharing.new(readings: [Series]) -> Sharing {
 }
 
 // The law by which to search a lane, or none if it's seen at once to show nothing.
-pub fn Sharing.law_of(edit self, lane: Lane, position: Size, readings: [Series]) -> Law? {
+pub fn Sharing.law_of(edit self, lane: Lane, position: Size, all_series: [Series]) -> Law? {
   (own, crossed, terms) = (lane.law.balance, lane.law.crossed, lane.tail.counted)
-  if own.has_way_out(readings) { return none }
+  if own.has_way_out(all_series) { return none }
   if terms.size < fewest_shared { return Law { position, balance: whole_balance(lane) } }
 
   if terms != @terms {
     @terms = terms
-    @flow = SharedFlow.of(terms, readings, reading_moments(terms, readings, @ends))
+    @flow = SharedFlow.of(terms, all_series, reading_moments(terms, all_series, @ends))
     @pool = none
   }
 
   if @flow is some(flow)
-      and flow.holds_with(own, crossed, readings, reading_moments(own.terms + crossed, readings)) {
+      and flow.holds_with(
+        own,
+        crossed,
+        all_series,
+        reading_moments(own.terms + crossed, all_series),
+      ) {
     return none
   }
 
-  has_rates = (own.terms + terms).any(term => readings[term.counter].rate is not none)
+  has_rates = (own.terms + terms).any(term => all_series[term.counter].rate is not none)
   if has_rates or terms.all(term => term.factor > 0) {
     return Law { position, balance: whole_balance(lane) }
   }
 
-  if @pool is none { @pool = Pool.of(terms, readings) }
-  Law { position, balance: own, pool: @pool?.without(crossed, readings) }
+  if @pool is none { @pool = Pool.of(terms, all_series) }
+  Law { position, balance: own, pool: @pool?.without(crossed, all_series) }
 }
 
 // A lane's law with its tail's terms.

@@ -36,10 +36,10 @@ pub fn Tail.of(
   take nodes: List<Size>,
   merges: Set<Size>,
   laws: [Balance],
-  readings: [Series],
+  all_series: [Series],
 ) -> Tail? {
   parts = nodes.map(node => laws[node])
-  law = try exact_join(parts, readings)
+  law = try exact_join(parts, all_series)
   var factors = Map<Size, Int>(), ways_in = Set<Size>()
   for counter, crossing in crossings(parts) {
     factors[counter] = 0
@@ -49,13 +49,13 @@ pub fn Tail.of(
   }
 
   for term in law.terms { factors[term.counter] = term.factor }
-  ways_out = law.terms.filter(term => term.factor < 0 and not readings[term.counter].is_counted())
+  ways_out = law.terms.filter(term => term.factor < 0 and not all_series[term.counter].is_counted())
   Tail {
     nodes,
-    counted: law.terms.filter(term => readings[term.counter].is_counted()),
+    counted: law.terms.filter(term => all_series[term.counter].is_counted()),
     rest: Balance { ..law, terms: ways_out },
     factors,
-    open: ways_in.keys().filter(counter => not readings[counter].is_counted()),
+    open: ways_in.keys().filter(counter => not all_series[counter].is_counted()),
     ways_in,
     is_plain: are_plain(parts),
   }
@@ -70,7 +70,7 @@ fn are_plain(parts: [Balance]) -> Bool {
 
 // The law of a lane that has these parts before the tail, if it's sure to be what joining all of
 // the nodes would give. It's also none if the lane leaves out no uncounted connection.
-pub fn Tail.law_with(self, parts: [Balance], readings: [Series]) -> OwnLaw? {
+pub fn Tail.law_with(self, parts: [Balance], all_series: [Series]) -> OwnLaw? {
   links = parts.flat_map(part => part.terms).filter(term => @factors.has(term.counter))
   if not are_plain(parts) or (links.size > 1 and not @is_plain) { return none }
   if not links.all(link => link.factor < 0 and @ways_in.has(link.counter)) { return none }
@@ -88,7 +88,7 @@ pub fn Tail.law_with(self, parts: [Balance], readings: [Series]) -> OwnLaw? {
         + sum.terms.filter(term => not linked.has(term.counter)),
     },
     crossed: linked.keys()
-      .filter(counter => readings[counter].is_counted())
+      .filter(counter => all_series[counter].is_counted())
       .map(counter => Term { counter, factor: weight }),
   }
 }

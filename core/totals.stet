@@ -22,7 +22,7 @@ pub fn spots_of(
   nodes: [Size],
   period: Period,
   layout: Layout,
-  readings: [Series],
+  all_series: [Series],
   singles: [Cell],
 ) -> List<Spot> {
   outflows = nodes.flat_map(node => singles[node].balance.terms.filter(term => term.factor < 0))
@@ -36,7 +36,7 @@ pub fn spots_of(
 
     for term in singles[node].balance.terms {
       if term.factor > 0
-          and (followed.has(term.counter) or readings[term.counter].during(period).at_least > 0) {
+          and (followed.has(term.counter) or all_series[term.counter].during(period).at_least > 0) {
         spots.push(Spot { node, inflow: term.counter })
       }
     }

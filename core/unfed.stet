@@ -17,7 +17,7 @@ pub fn unfed_by_counter(
   counters: [Counter],
   nodes: [Balance],
   cells: [Cell],
-  readings: [Series],
+  all_series: [Series],
 ) -> Map<Size, List<Size>> {
   var cell_of = Map<Size, Size>()
   for position, cell in cells {
@@ -29,7 +29,7 @@ pub fn unfed_by_counter(
   var onward = List.filled(nodes.size, List<Inflow>())
   var counted = List<Size>(), missing = List<Inflow>()
   for counter, crossing in crossings(nodes) {
-    is_counted = readings[counter].is_counted()
+    is_counted = all_series[counter].is_counted()
     outer = between_cells.get(counter) else Crossing { counter }
     (leaves, enters) = (parts_of(outer.senders), parts_of(outer.receivers))
     for End { part: node, .. } in crossing.receivers {
