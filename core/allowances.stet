@@ -25,7 +25,7 @@ pub proof fn parts_allow_as_much(rate: Rate, whole: Duration, part: Duration) {
 
   claim rate.allowance(whole) <= rate.allowance(part) + rate.allowance(whole - part)
 
-  // Each part's share is rounded up, so together they cover what the whole comes to.
+  // Each part's allowance is rounded up, so together they cover what the whole comes to.
   if 0s < part < whole {
     prove (rate.allowance(part) - rate.burst) * rate.per.micros() >= rate.items * part.micros()
     prove (rate.allowance(whole - part) - rate.burst) * rate.per.micros()

@@ -146,10 +146,8 @@ fn Reported.amount_during(self, period: Period, all_series: [Series]) -> i128 {
   var wide = period
   for piece in overlapping(@pieces, period) { wide = wide.hull(piece.period) }
   overlapping(@incidents, period).sum(incident => {
-    shared = wide.shared_with(incident.period)
-    @law.balance.most_lost(all_series, shared)
-      else @law.shortfall(all_series, shared)?.at_least
-      else 0
+    time = wide.intersection(incident.period)
+    @law.balance.most_lost(all_series, time) else @law.shortfall(all_series, time)?.at_least else 0
   })
 }
 

@@ -19,7 +19,7 @@ import ./report { Fault, Finding, Traffic, is_within_sizes }
 import ./series { Period, Series }
 import ./sharing { Sharing }
 import ./story { Story, is_among, is_broadcast_exit }
-import ./totals { Share, spots_of, total_of }
+import ./totals { Contribution, spots_of, total_of }
 
 // The findings of one kind of fault, and the least that they come to in all.
 pub data Found { findings: List<Finding>, total: i128 }
@@ -84,10 +84,12 @@ pub fn find(
 
   claim if succeeds { is_within_sizes(result.total, fault, result.findings) }
 
-  var findings = List<Finding>(), shares = List<Share>()
+  var findings = List<Finding>(), contributions = List<Contribution>()
   for incident in search(layout, all_series, cells, groups, singles, lanes) {
-    invariant shares.size == findings.size
-    invariant every i, each in findings { each.fault == fault and each.at_least == shares[i].items }
+    invariant contributions.size == findings.size
+    invariant every i, each in findings {
+      each.fault == fault and each.at_least == contributions[i].items
+    }
 
     (position, period) = (incident.law.position, incident.period)
     nodes = nodes_under(incident.law, cells, groups, lanes)
@@ -106,11 +108,11 @@ pub fn find(
 
     finding = found else panic("the search keeps only short periods")
     spots = spots_of(nodes, period, layout, all_series, singles)
-    shares.push(Share { spots, period, items: finding.at_least })
+    contributions.push(Contribution { spots, period, items: finding.at_least })
     findings.push(finding)
   }
 
-  Found { findings, total: total_of(shares) }
+  Found { findings, total: total_of(contributions) }
 }
 
 // A cell's nodes can only be scaled together, so a group's may join though its cells don't.
@@ -236,16 +238,16 @@ fn search(
   showing = most else return listed
 
   // Leaving out goes by upper bounds, and a total by lower ones.
-  shares = listed.map(incident => {
+  contributions = listed.map(incident => {
     (nodes, period) = (nodes_under(incident.law, cells, groups, lanes), incident.period)
-    Share {
+    Contribution {
       spots: spots_of(nodes, period, layout, all_series, singles),
       period,
       items: incident.size.at_least,
     }
   })
 
-  if 2 * total_of(shares) >= showing.items() { return listed }
+  if 2 * total_of(contributions) >= showing.items() { return listed }
   edit same =
     by_places.get_or_insert(layout.named(nodes_under(showing.law, cells, groups, lanes)), [])
   same = in_full(showing, same, all_series)

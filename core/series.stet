@@ -18,7 +18,7 @@ pub fn Period.hull(self, other: Period) -> Period {
   Period { from: min(@from, other.from), to: max(@to, other.to) }
 }
 
-pub fn Period.shared_with(self, other: Period) -> Period {
+pub fn Period.intersection(self, other: Period) -> Period {
   require @overlaps(other)
 
   Period { from: max(@from, other.from), to: min(@to, other.to) }
@@ -160,7 +160,7 @@ pub fn Series.unread_ends(self, period: Period) -> (Period?, Period?) {
 pub fn Series.kept_running(self, period: Period) -> Bool {
   span = @span() else return false
   @unread_ends(period) is (none, none)
-    and (not span.overlaps(period) or @is_unbroken(span.shared_with(period)))
+    and (not span.overlaps(period) or @is_unbroken(span.intersection(period)))
 }
 
 // Whether exact steps cover the period. A top rate makes no difference to that.

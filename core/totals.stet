@@ -11,8 +11,8 @@ import ./series { Period, Series }
 // A node, or at a merge, just the items that come to it by the counter `inflow`.
 pub data Spot { node: Size, inflow: Size? = none }
 
-// A finding's lower bound, with where and when it counts those items.
-pub data Share { spots: List<Spot>, period: Period, items: i128 } where items >= 1
+// What a finding may add to a total: its lower bound, with where and when it counts those items.
+pub data Contribution { spots: List<Spot>, period: Period, items: i128 } where items >= 1
 
 // Where a finding in these nodes counts items. `singles` has each node's law.
 //
@@ -45,34 +45,46 @@ pub fn spots_of(
   spots
 }
 
-// Takes the shares from the largest down. One long share can keep out many that come to more, so it
-// also tries beginning with the best of those that follow each other in time.
-pub fn total_of(shares: [Share]) -> i128 {
-  claim every share in shares { share.items <= result }
-  claim 0 <= result <= shares.sum(share => share.items)
-  claim if are_apart(shares) { result == shares.sum(share => share.items) }
-
-  // No item is counted twice. If each share is true, then so is the total.
-  claim every items: [Item] {
-    if every share in shares { share.is_true_of(items) } { result <= items.size }
+// Takes the contributions from the largest down. A long one can keep out many that come to more, so
+// it also tries beginning with the best of those that follow each other in time.
+pub fn total_of(contributions: [Contribution]) -> i128 {
+  claim every contribution in contributions { contribution.items <= result }
+  claim 0 <= result <= contributions.sum(contribution => contribution.items)
+  claim if are_apart(contributions) {
+    result == contributions.sum(contribution => contribution.items)
   }
 
-  largest_first = shares.sorted_by(share => (-share.items, share.period.from))
-  total = total_taken(largest_first)
-  if total == shares.sum(share => share.items) { return total }
+  // No item is counted twice. If each contribution is true, then so is the total.
+  claim every items: [Item] {
+    if every contribution in contributions { contribution.is_true_of(items) } {
+      result <= items.size
+    }
+  }
 
-  in_turn = best_in_turn(shares)
-  max(total, total_taken(largest_first.sorted_by(share => not in_turn.has(share.period))))
+  largest_first =
+    contributions.sorted_by(contribution => (-contribution.items, contribution.period.from))
+  total = total_taken(largest_first)
+  if total == contributions.sum(contribution => contribution.items) { return total }
+
+  in_turn = best_in_turn(contributions)
+  max(
+    total,
+    total_taken(largest_first.sorted_by(contribution => not in_turn.has(contribution.period))),
+  )
 }
 
-// The periods of the shares that come to the most, with no two at the same time.
-fn best_in_turn(shares: [Share]) -> Set<Period> {
-  by_end = shares.sorted_by(share => share.period.to)
-  before = by_end.map(share => by_end.partition_point(each => each.period.to <= share.period.from))
+// The periods of the contributions that come to the most, with no two at the same time.
+fn best_in_turn(contributions: [Contribution]) -> Set<Period> {
+  by_end = contributions.sorted_by(contribution => contribution.period.to)
+  before = by_end.map(
+    contribution => by_end.partition_point(each => each.period.to <= contribution.period.from)
+  )
 
   // The most that each number of the earliest can come to.
   var best: List<i128> = [0]
-  for i, share in by_end { best.push(max(best[i], best[before[i]] + share.items)) }
+  for i, contribution in by_end {
+    best.push(max(best[i], best[before[i]] + contribution.items))
+  }
 
   var periods = Set<Period>(), left = by_end.size
   while left > 0 {
@@ -86,18 +98,18 @@ fn best_in_turn(shares: [Share]) -> Set<Period> {
   periods
 }
 
-// Takes the shares in order, and skips each that overlaps one that was taken.
-fn total_taken(in_order: [Share]) -> i128 {
+// Takes the contributions in order, and skips each that overlaps one that was taken.
+fn total_taken(in_order: [Contribution]) -> i128 {
   claim if in_order.size > 0 { in_order[0].items <= result }
-  claim 0 <= result <= in_order.sum(share => share.items)
-  claim if are_apart(in_order) { result == in_order.sum(share => share.items) }
+  claim 0 <= result <= in_order.sum(contribution => contribution.items)
+  claim if are_apart(in_order) { result == in_order.sum(contribution => contribution.items) }
   claim every items: [Item] {
-    if every share in in_order { share.is_true_of(items) } { result <= items.size }
+    if every contribution in in_order { contribution.is_true_of(items) } { result <= items.size }
   }
 
   var timetables = Map<Spot, Timetable>(), total: i128 = 0
-  spec var taken: [Share] = []
-  for i, share in in_order {
+  spec var taken: [Contribution] = []
+  for i, contribution in in_order {
     invariant total == taken.sum(each => each.items)
     invariant every each in taken { in_order[..i].has(each) }
 
@@ -111,17 +123,17 @@ fn total_taken(in_order: [Share]) -> i128 {
       }
     }
 
-    is_skipped = overlaps_any(timetables, share)
-    prove is_skipped == any each in taken { each.overlaps(share) }
+    is_skipped = overlaps_any(timetables, contribution)
+    prove is_skipped == any each in taken { each.overlaps(contribution) }
     if is_skipped { continue }
 
-    book(edit timetables, share)
-    total += share.items
-    spec taken = taken + [share]
+    book(edit timetables, contribution)
+    total += contribution.items
+    spec taken = taken + [contribution]
   }
 
   prove every items: [Item] {
-    if every share in in_order { share.is_true_of(items) } { total <= items.size }
+    if every contribution in in_order { contribution.is_true_of(items) } { total <= items.size }
   } by {
     items_are_counted_once(taken, items)
   }
@@ -129,20 +141,22 @@ fn total_taken(in_order: [Share]) -> i128 {
   total
 }
 
-fn overlaps_any(timetables: Map<Spot, Timetable>, share: Share) -> Bool {
-  claim result == any spot in share.spots {
+fn overlaps_any(timetables: Map<Spot, Timetable>, contribution: Contribution) -> Bool {
+  claim result == any spot in contribution.spots {
     any period: Period {
-      is_booked(timetables, spot, period) and period.overlaps(share.period)
+      is_booked(timetables, spot, period) and period.overlaps(contribution.period)
     }
   }
 
-  share.spots.any(spot => timetables.get(spot) is some(times) and times.overlaps(share.period))
+  contribution.spots.any(
+    spot => timetables.get(spot) is some(times) and times.overlaps(contribution.period)
+  )
 }
 
-fn book(edit timetables: Map<Spot, Timetable>, share: Share) {
-  proved require every spot in share.spots {
+fn book(edit timetables: Map<Spot, Timetable>, contribution: Contribution) {
+  proved require every spot in contribution.spots {
     every period: Period {
-      if is_booked(timetables, spot, period) { not period.overlaps(share.period) }
+      if is_booked(timetables, spot, period) { not period.overlaps(contribution.period) }
     }
   }
 
@@ -150,20 +164,20 @@ fn book(edit timetables: Map<Spot, Timetable>, share: Share) {
     every period: Period {
       is_booked(timetables, spot, period)
         == (is_booked(old timetables, spot, period)
-          or (share.spots.has(spot) and period == share.period))
+          or (contribution.spots.has(spot) and period == contribution.period))
     }
   }
 
-  for i, spot in share.spots {
+  for i, spot in contribution.spots {
     invariant every each: Spot {
       every period: Period {
         is_booked(timetables, each, period)
           == (is_booked(old timetables, each, period)
-            or (share.spots[..i].has(each) and period == share.period))
+            or (contribution.spots[..i].has(each) and period == contribution.period))
       }
     }
 
-    timetables.get_or_insert_by(spot, Timetable.new).add(share.period)
+    timetables.get_or_insert_by(spot, Timetable.new).add(contribution.period)
   }
 }
 

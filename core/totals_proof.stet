@@ -5,21 +5,21 @@ part of totals
 // Where and when one item was lost or duplicated.
 spec data Item { spot: Spot, at: Moment }
 
-spec fn Share.counts(self, item: Item) -> Bool {
+spec fn Contribution.counts(self, item: Item) -> Bool {
   @spots.has(item.spot) and @period.from < item.at <= @period.to
 }
 
-spec fn Share.is_true_of(self, items: [Item]) -> Bool {
+spec fn Contribution.is_true_of(self, items: [Item]) -> Bool {
   @items <= items.count(item => @counts(item))
 }
 
-spec fn Share.overlaps(self, other: Share) -> Bool {
+spec fn Contribution.overlaps(self, other: Contribution) -> Bool {
   @period.overlaps(other.period) and any spot in @spots { other.spots.has(spot) }
 }
 
-spec fn are_apart(shares: [Share]) -> Bool {
-  every j in 0..shares.size {
-    every i in 0..j { not shares[i].overlaps(shares[j]) }
+spec fn are_apart(contributions: [Contribution]) -> Bool {
+  every j in 0..contributions.size {
+    every i in 0..j { not contributions[i].overlaps(contributions[j]) }
   }
 }
 
@@ -31,11 +31,14 @@ spec fn is_booked(timetables: Map<Spot, Timetable>, spot: Spot, period: Period) 
   timetables.get(spot) is some(times) and times.has(period)
 }
 
-proof fn items_are_counted_once(shares: [Share], items: [Item]) {
-  require are_apart(shares), every share in shares { share.is_true_of(items) }
+proof fn items_are_counted_once(contributions: [Contribution], items: [Item]) {
+  require are_apart(contributions),
+    every contribution in contributions { contribution.is_true_of(items) }
 
-  claim shares.sum(share => share.items)
-    <= items.count(item => any share in shares { share.counts(item) })
+  claim contributions.sum(contribution => contribution.items)
+    <= items.count(item => any contribution in contributions { contribution.counts(item) })
 
-  if shares.size > 0 { items_are_counted_once(shares[..shares.size - 1], items) }
+  if contributions.size > 0 {
+    items_are_counted_once(contributions[..contributions.size - 1], items)
+  }
 }

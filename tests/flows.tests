@@ -88,8 +88,8 @@ pub fn draw_flow(edit rng: Rng, stage_count: Int) -> Flow {
   flow
 }
 
-// A leak in any place, of about one in `share` of the items there.
-pub fn Flow.draw_leak(self, edit rng: Rng, fault: Fault, share: Int) -> Leak {
+// A leak in any place, which takes about one item of each `one_in` there.
+pub fn Flow.draw_leak(self, edit rng: Rng, fault: Fault, one_in: Int) -> Leak {
   place = rng.choice(@tides.keys()) else panic("there's a stage")
   is_of_outputs = rng.below(2) == 0
   counter: Counter = match place {
@@ -102,7 +102,7 @@ pub fn Flow.draw_leak(self, edit rng: Rng, fault: Fault, share: Int) -> Leak {
   }
 
   traffic = @values(ticks_per_minute)[counter] - @values(0)[counter]
-  Leak { fault, place, per_tick: traffic.ceil_div(ticks_per_minute * share), is_of_outputs }
+  Leak { fault, place, per_tick: traffic.ceil_div(ticks_per_minute * one_in), is_of_outputs }
 }
 
 // What a place is holding, and what it has lost on the side of its inputs or its outputs.

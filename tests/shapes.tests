@@ -6,9 +6,9 @@ import ./flows { Flow, draw_flow, ticks_per_minute }
 import ./logbook { Logbook }
 import ./regions { enclosed, spots_of }
 
-fn draw_leaky_flow(edit rng: Rng, share: Int) -> Flow {
+fn draw_leaky_flow(edit rng: Rng, one_in: Int) -> Flow {
   var flow = draw_flow(edit rng, 1 + rng.below(4))
-  flow.leaks.push(flow.draw_leak(edit rng, Fault.all[rng.below(2)], share))
+  flow.leaks.push(flow.draw_leak(edit rng, Fault.all[rng.below(2)], one_in))
   flow
 }
 
