@@ -1,6 +1,6 @@
 // The search by top rates takes each counter at every other's readings, which is slow for a wide
 // group. Most groups show nothing, and this can often tell so in one pass. So do most lanes at a
-// wide merge, and they can share most of that pass.
+// wide merge, and most of that pass is done once for all of them.
 
 import ./balance { Balance, Term }
 import ./series { Count, Series }
@@ -8,7 +8,7 @@ import ./series { Count, Series }
 // Amounts have this many bits after the point, which leaves room in an i128 for totals below 2^80.
 const fraction_bits = 40
 
-// A shared flow is passed over this many moments at a time, where it's only falling.
+// A common flow is passed over this many moments at a time, where it's only falling.
 const stretch_size = 32
 
 // How fast some terms add up from each moment to the next, if in each step the least came in and
@@ -70,16 +70,16 @@ fn items_in(number: Size, length: Duration, term: Term, series: Series) -> Int {
 }
 
 // The even flow of some terms that many balances have.
-pub type SharedFlow { moments: List<Moment>, flow: EvenFlow, stretches: List<Stretch> }
+pub type CommonFlow { moments: List<Moment>, flow: EvenFlow, stretches: List<Stretch> }
 
 data Stretch { rise: i128, steepest: i128 }
 
 // The moments have to be in order, include all of the terms' readings, and span every balance's.
-pub fn SharedFlow.of(
+pub fn CommonFlow.of(
   terms: [Term],
   all_series: [Series],
   take moments: List<Moment>,
-) -> SharedFlow? {
+) -> CommonFlow? {
   flow = try EvenFlow.of(terms, [], all_series, moments)
   stretches = List.filled_by((moments.size - 1) / stretch_size, number => {
     var stretch = Stretch { rise: 0, steepest: flow.paces[number * stretch_size] }
@@ -91,12 +91,12 @@ pub fn SharedFlow.of(
     stretch
   })
 
-  SharedFlow { moments, flow, stretches }
+  CommonFlow { moments, flow, stretches }
 }
 
-// Whether a balance holds with an even flow, if it also has the shared terms but for the `crossed`.
+// Whether a balance holds with an even flow, if it also has the common terms but for the `crossed`.
 // `moments` has to have the readings of its own terms and of those, in order.
-pub fn SharedFlow.holds_with(
+pub fn CommonFlow.holds_with(
   self,
   balance: Balance,
   crossed: [Term],

@@ -71,8 +71,8 @@ fn least_capacity(holds_with: fn(i128) -> Bool) -> i128 {
   capacity
 }
 
-test "sharing a flow needs the same capacity, give or take rounding" (seed: u32) {
-  // The shared counters are read often enough to fill several stretches between the others'
+test "a common flow needs the same capacity, give or take rounding" (seed: u32) {
+  // The common counters are read often enough to fill several stretches between the others'
   // readings.
   var rng = random.new(seed)
   all_series = List.filled_by(5, counter => {
@@ -84,17 +84,17 @@ test "sharing a flow needs the same capacity, give or take rounding" (seed: u32)
 
   terms =
     List.filled_by(5, counter => Term { counter, factor: if rng.below(2) == 0 { -1 } else { 1 } })
-  (own, shared) = (terms[..2], terms[2..])
-  crossed = shared.filter(term => term.factor > 0 and rng.below(4) == 0)
+  (own, common) = (terms[..2], terms[2..])
+  crossed = common.filter(term => term.factor > 0 and rng.below(4) == 0)
   moments = reading_moments(terms, all_series)
-  flow = SharedFlow.of(
-    shared,
+  flow = CommonFlow.of(
+    common,
     all_series,
-    reading_moments(shared, all_series, moments.first_items(1) + moments.last_items(1)),
+    reading_moments(common, all_series, moments.first_items(1) + moments.last_items(1)),
   ) else panic("the amounts are small")
 
   times = reading_moments(own + crossed, all_series)
-  sharing = least_capacity(
+  reusing = least_capacity(
     capacity => flow.holds_with(Balance { terms: own, capacity }, crossed, all_series, times)
   )
   plain = least_capacity(
@@ -103,5 +103,5 @@ test "sharing a flow needs the same capacity, give or take rounding" (seed: u32)
       all_series,
     )
   )
-  expect plain <= sharing <= plain + 1
+  expect plain <= reusing <= plain + 1
 }

@@ -1,22 +1,22 @@
 // Joins the incidents that the readings can't tell from one leak that went on.
 
 import ./balance { Balance, Shortfall }
-import ./periods { Pool, ShortPeriods, short_periods }
+import ./periods { CounterSum, ShortPeriods, short_periods }
 import ./series { Period, Series }
 
 // The balance of a group or a lane that's being tested, and its position among those that are.
-// A lane may keep some of its terms in a pool. Its balance then has an uncounted inflow, so that by
+// A lane may keep some of its terms in a sum. Its balance then has an uncounted inflow, so that by
 // itself it rightly gives no upper bound.
-pub data Law { position: Size, balance: Balance, pool: Pool? = none }
+pub data Law { position: Size, balance: Balance, sum: CounterSum? = none }
 
 pub fn Law.short_periods(self, all_series: [Series]) -> ShortPeriods {
-  pool = @pool else return short_periods(@balance, all_series)
-  pool.short_periods(@balance, all_series)
+  sum = @sum else return short_periods(@balance, all_series)
+  sum.short_periods(@balance, all_series)
 }
 
 pub fn Law.shortfall(self, all_series: [Series], period: Period) -> Shortfall? {
-  pool = @pool else return @balance.shortfall(all_series, period)
-  @balance.shortfall_beside(try pool.least_net(period), all_series, period)
+  sum = @sum else return @balance.shortfall(all_series, period)
+  @balance.shortfall_beside(try sum.least_net(period), all_series, period)
 }
 
 pub data Incident { law: Frozen<Law>, period: Period, size: Shortfall }

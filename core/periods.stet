@@ -4,7 +4,7 @@
 // moment as an end, and keeps a score for every earlier moment as a start. A score is the least
 // that the balance's terms can add up to from that start to the current end.
 
-part periods_pooled, periods_rated
+part periods_summed, periods_rated
 
 import ./allowances { Rate, Step }
 import ./balance { Balance, Term }

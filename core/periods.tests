@@ -121,7 +121,7 @@ test "the largest allowances don't add up to an overflow" {
   expect short_periods(balance, [rated(falling, Int.max_value())]) == ShortPeriods {}
 }
 
-fn check_pooling(seed: Int) {
+fn check_summing(seed: Int) {
   // Counters are read in one second out of a few, or else together with the first.
   var rng = random.new(seed), all_series = List<Series>(), first_times = List<Int>()
   for _ in 0..6 {
@@ -147,26 +147,25 @@ fn check_pooling(seed: Int) {
     factor: if counter == 5 or rng.below(3) == 0 { -1 - rng.below(2) } else { 1 + rng.below(3) },
   })
 
-  (own, shared) = (terms[..rng.below(3)], terms[2..])
-  crossed = shared.filter(term => term.factor > 0 and rng.below(4) == 0)
+  (own, common) = (terms[..rng.below(3)], terms[2..])
+  crossed = common.filter(term => term.factor > 0 and rng.below(4) == 0)
   balance = Balance { terms: own, capacity: rng.below(30) }
-  plain = Balance { ..balance, terms: own + shared.filter(term => not crossed.has(term)) }
+  plain = Balance { ..balance, terms: own + common.filter(term => not crossed.has(term)) }
 
-  pool = Pool.of(shared, all_series).without(crossed, all_series)
-  expect pool.short_periods(balance, all_series) == short_periods(plain, all_series)
+  sum = CounterSum.of(common, all_series).without(crossed, all_series)
+  expect sum.short_periods(balance, all_series) == short_periods(plain, all_series)
   for _ in 0..50 {
     from = rng.below(42) - 1
     period = seconds(from, from + 1 + rng.below(20))
-    size =
-      pool.least_net(period).map(others => balance.shortfall_beside(others, all_series, period))
+    size = sum.least_net(period).map(others => balance.shortfall_beside(others, all_series, period))
     expect (size else none)?.at_least == plain.shortfall(all_series, period)?.at_least
   }
 }
 
-test "pooling some of a balance's terms changes neither its periods nor their sizes" (seed: u32) {
-  check_pooling(seed)
+test "summing some of a balance's terms changes neither its periods nor their sizes" (seed: u32) {
+  check_summing(seed)
 }
 
-test "a counter that's taken out of a pool leaves none of its moments there" {
-  check_pooling(1_581_600_095)
+test "a counter that's taken out of a sum leaves none of its moments there" {
+  check_summing(1_581_600_095)
 }

@@ -1,10 +1,10 @@
 // Searches the lanes at a wide merge without reading their tail's counters again for each.
 
 import ./balance { Balance, Term }
-import ./even_flow { SharedFlow }
+import ./even_flow { CommonFlow }
 import ./incidents { Law }
 import ./lanes { Lane }
-import ./periods { Pool, reading_moments }
+import ./periods { CounterSum, reading_moments }
 import ./series { Series }
 
 // Sharing costs about as much as searching two counters does.
@@ -16,8 +16,8 @@ pub type Sharing {
   // The first and last readings of all.
   ends: List<Moment>,
   terms: List<Term> = [],
-  flow: SharedFlow? = none,
-  pool: Pool? = none,
+  flow: CommonFlow? = none,
+  sum: CounterSum? = none,
 }
 
 pub fn Sharing.new(all_series: [Series]) -> Sharing {
@@ -36,8 +36,8 @@ pub fn Sharing.law_of(edit self, lane: Lane, position: Size, all_series: [Series
 
   if terms != @terms {
     @terms = terms
-    @flow = SharedFlow.of(terms, all_series, reading_moments(terms, all_series, @ends))
-    @pool = none
+    @flow = CommonFlow.of(terms, all_series, reading_moments(terms, all_series, @ends))
+    @sum = none
   }
 
   if @flow is some(flow)
@@ -55,12 +55,12 @@ pub fn Sharing.law_of(edit self, lane: Lane, position: Size, all_series: [Series
     return Law { position, balance: whole_balance(lane) }
   }
 
-  if @pool is none { @pool = Pool.of(terms, all_series) }
-  Law { position, balance: own, pool: @pool?.without(crossed, all_series) }
+  if @sum is none { @sum = CounterSum.of(terms, all_series) }
+  Law { position, balance: own, sum: @sum?.without(crossed, all_series) }
 }
 
 // A lane's law with its tail's terms.
 pub fn whole_balance(lane: Lane) -> Balance {
-  shared = lane.tail.counted.filter(term => not lane.law.crossed.has(term))
-  Balance { ..lane.law.balance, terms: lane.law.balance.terms + shared }
+  common = lane.tail.counted.filter(term => not lane.law.crossed.has(term))
+  Balance { ..lane.law.balance, terms: lane.law.balance.terms + common }
 }

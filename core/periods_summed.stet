@@ -1,9 +1,10 @@
-// Many laws may share a long list of counters, as the lanes at a wide merge do. This adds those up
-// once, so that each law is searched at the cost of its own readings. None may have a top rate.
+// Many laws may have a long list of counters in common, as the lanes at a wide merge do. This adds
+// those up once, so that each law is searched at the cost of its own readings. None of the counters
+// may have a top rate.
 
 part of periods
 
-pub type Pool { inflows: List<Tally>, outflows: Frozen<Outflows> }
+pub type CounterSum { inflows: List<Tally>, outflows: Frozen<Outflows> }
 
 // The worth of all that some counters are known to have passed, by each of their readings. They can
 // only be added up if they're read together, as one stage's counters usually are.
@@ -20,7 +21,7 @@ type Outflows {
 }
 
 // The terms' counters all have to have readings, and one has to be an outflow.
-pub fn Pool.of(terms: [Term], all_series: [Series]) -> Pool {
+pub fn CounterSum.of(terms: [Term], all_series: [Series]) -> CounterSum {
   var tallies = Map<List<Moment>, Tally>()
   for term in terms.filter(each => each.factor > 0) {
     points = all_series[term.counter].points
@@ -30,24 +31,24 @@ pub fn Pool.of(terms: [Term], all_series: [Series]) -> Pool {
       .add(points, term.factor)
   }
 
-  Pool {
+  CounterSum {
     inflows: tallies.values(),
     outflows: Frozen.of(Outflows(terms.filter(each => each.factor < 0), all_series)),
   }
 }
 
-// The same pool without some of its inflows.
-pub fn Pool.without(self, terms: [Term], all_series: [Series]) -> Pool {
+// The same sum without some of its inflows.
+pub fn CounterSum.without(self, terms: [Term], all_series: [Series]) -> CounterSum {
   var inflows = @inflows
   for term in terms {
     points = all_series[term.counter].points
     moments = moments_of(points)
-    position = inflows.find_where(tally => tally.moments == moments) else panic("it's in the pool")
+    position = inflows.find_where(tally => tally.moments == moments) else panic("it's in the sum")
     inflows[position].add(points, -term.factor)
   }
 
   inflows.retain(tally => tally.counters > 0)
-  Pool { inflows, outflows: @outflows }
+  CounterSum { inflows, outflows: @outflows }
 }
 
 fn moments_of(points: [Point]) -> List<Moment> { points.map(point => point.at) }
@@ -97,7 +98,7 @@ fn Outflows.first_start(self, end: Moment) -> Moment {
 }
 
 // The least that its terms can add up to, or none if an outflow has no upper limit.
-pub fn Pool.least_net(self, period: Period) -> i128? {
+pub fn CounterSum.least_net(self, period: Period) -> i128? {
   left = @outflows
   if period.from < left.first_start(period.to) { return none }
   came = @inflows.sum(tally => {
@@ -109,8 +110,8 @@ pub fn Pool.least_net(self, period: Period) -> i128? {
   came + left.begun[left.next(period.to)] - left.ended[left.previous(period.from)]
 }
 
-// What `short_periods` would give, if the balance had the pool's terms too.
-pub fn Pool.short_periods(self, balance: Balance, all_series: [Series]) -> ShortPeriods {
+// What `short_periods` would give, if the balance had the sum's terms too.
+pub fn CounterSum.short_periods(self, balance: Balance, all_series: [Series]) -> ShortPeriods {
   if balance.has_way_out(all_series) { return ShortPeriods {} }
 
   moments = @moments_with(balance.terms, all_series)
@@ -126,9 +127,9 @@ pub fn Pool.short_periods(self, balance: Balance, all_series: [Series]) -> Short
   searched(balance, moments, changes, [])
 }
 
-// A period shows the most if it starts and ends at readings of inflows. Of the pool's others, only
+// A period shows the most if it starts and ends at readings of inflows. Of the sum's others, only
 // the nearest on each side matter, and only to how far a period grows.
-fn Pool.moments_with(self, terms: [Term], all_series: [Series]) -> List<Moment> {
+fn CounterSum.moments_with(self, terms: [Term], all_series: [Series]) -> List<Moment> {
   left = @outflows.moments
   var moments = reading_moments(terms, all_series) + @inflows.flat_map(tally => tally.moments)
   for at in copy moments {
