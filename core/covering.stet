@@ -2,7 +2,7 @@
 // the findings inside it account for, and a lane's that add nothing to the whole merge's.
 
 import ./groups { Group }
-import ./incidents { Incident, Law, each_once, incident_in, joined }
+import ./incidents { Incident, Law, fold_repeats, incident_in, joined }
 import ./series { Period, Series }
 
 // What was reported for one group of cells, or a lane's group of nodes, in order of time. The
@@ -92,7 +92,7 @@ pub fn in_full(showing: Showing, listed: [Incident], all_series: [Series]) -> Li
       or not overlapping(showing.incidents, each.period).any(own => own.period.holds(each.period))
   })
 
-  all = each_once((others + showing.incidents).sorted_by(each => each.period.from), all_series)
+  all = fold_repeats((others + showing.incidents).sorted_by(each => each.period.from), all_series)
 
   // Joining two that overlap could leave too few for a total to add up.
   if are_in_turn(all) { joined(all, all_series) } else { all }

@@ -43,8 +43,8 @@ pub data Reading { counter: Counter, at: Moment, value: Int, restarted: Bool = f
 pub data TopRate { counter: Counter, items: Int, per: Duration, burst: Int = 0 }
 
 // A stage's `:exit` lies between its `:emitted` and `:sent` counters, and its `:entry` between its
-// `:delivered` and `:received` ones. They're only named apart from some of their connections, which
-// takes one of those counters.
+// `:delivered` and `:received` ones. Either goes without saying in a finding that has all of its
+// connections, and is named in one that has only some of them, or none.
 pub type Place = stage(Text) | connection(Text, Text) | entry(Text) | exit(Text)
 
 // A broadcast has an exit for each connection, and `branch` is the stage that it leads to.

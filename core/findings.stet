@@ -10,7 +10,7 @@ import ./cells { Cell, are_disjoint }
 import ./covering { Reported, Showing, beyond_whole, in_full, uncovered }
 import ./description { Connection, Site, Stage }
 import ./groups { Group, has_no_repeats }
-import ./incidents { Incident, Law, joined, without_repeats }
+import ./incidents { Incident, Law, joined, fold_repeats_and_join }
 import ./joining { join, joining_adds_the_faults }
 import ./lanes { Lanes }
 import ./layout { Layout }
@@ -233,7 +233,7 @@ fn search(
     by_first_node[group[0]].push(Frozen.of(Reported { group, law: showing.law, pieces, incidents }))
   }
 
-  for _, edit same in by_places { same = without_repeats(same, all_series) }
+  for _, edit same in by_places { same = fold_repeats_and_join(same, all_series) }
   listed = in_order(by_places)
   showing = most else return listed
 

@@ -1,4 +1,6 @@
-// Joins the incidents that the readings can't tell from one leak that went on.
+// Makes one incident of several in the same places, in two ways. Those that follow each other are
+// joined, if the readings can't tell them from one leak that went on. Those that different laws
+// show at the same time are repeats, and are folded into one.
 
 import ./balance { Balance, Shortfall }
 import ./periods { CounterSum, ShortPeriods, short_periods }
@@ -37,7 +39,7 @@ pub fn joined(incidents: [Incident], all_series: [Series]) -> List<Incident> {
   var apart = List<Incident>()
   for incident in incidents {
     var latest = incident
-    while apart.last() is some(last) and as_one(last, latest, all_series) is some(both) {
+    while apart.last() is some(last) and join_pair(last, latest, all_series) is some(both) {
       _ = apart.pop()
       latest = both
     }
@@ -50,7 +52,7 @@ pub fn joined(incidents: [Incident], all_series: [Series]) -> List<Incident> {
 
 // Returns none if the readings show a pause between the two, or one period would show less. If they
 // have different laws, either may show the pause, and the one that shows more gives the size.
-fn as_one(first: Incident, second: Incident, all_series: [Series]) -> Incident? {
+fn join_pair(first: Incident, second: Incident, all_series: [Series]) -> Incident? {
   var laws: List<Frozen<Law>> = [first.law]
   if second.law.position != first.law.position { laws.push(second.law) }
   if first.period.gap_to(second.period) is some(gap) {
@@ -67,14 +69,14 @@ fn best_shown(laws: [Frozen<Law>], period: Period, all_series: [Series]) -> Inci
   laws.filter_map(law => shown(law, period, all_series)).max_by(each => each.size.at_least)
 }
 
-// Different laws of the same places can show one incident at the same time. The incidents have to
-// be in order of their starts.
-pub fn without_repeats(incidents: [Incident], all_series: [Series]) -> List<Incident> {
-  joined(each_once(incidents, all_series), all_series)
+// A folded incident is longer than its repeats were, so it may now join its neighbors.
+pub fn fold_repeats_and_join(incidents: [Incident], all_series: [Series]) -> List<Incident> {
+  joined(fold_repeats(incidents, all_series), all_series)
 }
 
-// The same, but it doesn't go on to join any that follow each other.
-pub fn each_once(incidents: [Incident], all_series: [Series]) -> List<Incident> {
+// Folds each run of overlapping incidents into one, where it can. They have to be in the same
+// places, and in order of their starts.
+pub fn fold_repeats(incidents: [Incident], all_series: [Series]) -> List<Incident> {
   var kept = List<Incident>(), rest = incidents
   while rest.first() is some(first) {
     var whole = first.period, count = 1
@@ -83,7 +85,7 @@ pub fn each_once(incidents: [Incident], all_series: [Series]) -> List<Incident> 
       count += 1
     }
 
-    if as_same(rest[..count], whole, all_series) is some(one) {
+    if fold_into_one(rest[..count], whole, all_series) is some(one) {
       kept.push(one)
     } else {
       kept.extend(rest[..count])
@@ -95,13 +97,13 @@ pub fn each_once(incidents: [Incident], all_series: [Series]) -> List<Incident> 
   kept
 }
 
-// They count the same items, so their whole period only has to show as much as each. Returns none
-// if two of them follow each other, since the rule for joining has kept those apart.
-fn as_same(views: [Incident], whole: Period, all_series: [Series]) -> Incident? {
-  last = try views.last()
-  if not views.all(view => view.period.overlaps(last.period)) { return none }
-  one = try best_shown(views.map(view => view.law), whole, all_series)
-  if views.all(view => view.size.at_least <= one.size.at_least) { one } else { none }
+// Repeats count the same items, so their whole period only has to show as much as each. Returns
+// none if two of them follow each other, since the rule for joining has kept those apart.
+fn fold_into_one(repeats: [Incident], whole: Period, all_series: [Series]) -> Incident? {
+  last = try repeats.last()
+  if not repeats.all(repeat => repeat.period.overlaps(last.period)) { return none }
+  one = try best_shown(repeats.map(repeat => repeat.law), whole, all_series)
+  if repeats.all(repeat => repeat.size.at_least <= one.size.at_least) { one } else { none }
 }
 
 // Whether it would have come to more than `amount` in that time, at the rate of its lower bound.

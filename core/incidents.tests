@@ -50,7 +50,7 @@ fn seen_twice(by_first: [Int], by_second: [Int]) -> List<(Int, Period)> {
   all_series = [passing(by_first.map(_ => 0)), passing(by_first), passing(by_second)]
   views = incidents_of(law_of(place(0, 1, 0), 0), all_series)
     + incidents_of(law_of(place(0, 2, 0), 1), all_series)
-  without_repeats(views.sorted_by(view => view.period.from), all_series)
+  fold_repeats_and_join(views.sorted_by(view => view.period.from), all_series)
     .map(each => (each.law.position, each.period))
 }
 

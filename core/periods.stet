@@ -16,9 +16,9 @@ import ./series { Count, Period, Point, Series }
 // adds `amount` for the starts up to `last_start`, or rules them out if the amount is none.
 data Change { due: Size, last_start: Size, amount: i128? }
 
-// A period, by the positions of its moments. `reach` is the length of the shortest period that
-// showed the loss, which is how closely the readings can place it.
-data Found { start: Size, end: Size, excess: i128, reach: Duration }
+// A grown period, by the positions of its moments. `reach` is the length of the shortest period
+// that showed the loss, which is how closely the readings can place it.
+data Grown { start: Size, end: Size, excess: i128, reach: Duration }
 
 // Periods that each show a loss, in order.
 pub data ShortPeriods {
@@ -62,7 +62,7 @@ fn searched(
     search.try_every_end(changes, rated)
   }
 
-  grown = search.found.map(found => Period { from: moments[found.start], to: moments[found.end] })
+  grown = search.grown.map(each => Period { from: moments[each.start], to: moments[each.end] })
   ShortPeriods { shortest: search.shortest, grown }
 }
 
@@ -124,7 +124,7 @@ type Search {
   // Counters with top rates add to the starts from here on together, once for each end.
   first_recent: Size = 0,
   shortest: List<Period> = [],
-  found: List<Found> = [],
+  grown: List<Grown> = [],
 }
 
 fn Search.apply(edit self, change: Change) {
@@ -146,10 +146,10 @@ inline fn Search.try_end(edit self, end: Size, latest: Size?) {
     @shortest.push(Period { from: @moments[start], to: @moments[end] })
   }
 
-  earliest = max(@first_start, @found.last()?.end else 0)
+  earliest = max(@first_start, @grown.last()?.end else 0)
   if latest is some(start) and start >= earliest {
     if not @extend_last(start, end, @excess(start)) {
-      @found.push(@grown_back(start, end, earliest))
+      @grown.push(@grown_back(start, end, earliest))
     }
   } else {
     _ = @extend_last(end - 1, end, 1)
@@ -158,21 +158,21 @@ inline fn Search.try_end(edit self, end: Size, latest: Size?) {
 
 // Extends the last period to `end`, if `from` is within its reach and it gains at least `gain`.
 fn Search.extend_last(edit self, from: Size, end: Size, gain: i128) -> Bool {
-  last = @found.last() else return false
+  last = @grown.last() else return false
   if last.start < @first_start or @moments[from] - @moments[last.end] >= last.reach { return false }
   excess = @excess(last.start)
   if excess < last.excess + gain { return false }
-  @found[@found.size - 1] = Found { ..last, end, excess }
+  @grown[@grown.size - 1] = Grown { ..last, end, excess }
   true
 }
 
 // Moves a new period's start back for as long as that shows more within its reach.
-fn Search.grown_back(self, start: Size, end: Size, earliest: Size) -> Found {
-  var best = Found { start, end, excess: @excess(start), reach: @moments[end] - @moments[start] }
+fn Search.grown_back(self, start: Size, end: Size, earliest: Size) -> Grown {
+  var best = Grown { start, end, excess: @excess(start), reach: @moments[end] - @moments[start] }
   for earlier in reverse earliest..start {
     if @moments[best.start] - @moments[earlier + 1] >= best.reach { break }
     excess = @excess(earlier)
-    if excess > best.excess { best = Found { ..best, start: earlier, excess } }
+    if excess > best.excess { best = Grown { ..best, start: earlier, excess } }
   }
 
   best
