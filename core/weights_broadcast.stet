@@ -2,19 +2,17 @@
 // reversed laws. An item before a broadcast is worth all of its copies, so the branches have to be
 // weighed first.
 
-import graph
-import ./balance { Worth, multiplied }
-import ./crossings { Crossing, End }
+part of weights
 
 // A crossing, as the end that may broadcast and those that it leads to.
 data Fan { counter: Size, trunk: End, branches: List<End> }
 
 // The parts on one loop form a knot, and any other is a knot by itself. A knot's number is above
 // those of the knots that it leads to.
-pub type Fans { is_reversed: Bool, knot_of: List<Size>, leaving: List<List<Fan>> }
+type Fans { is_reversed: Bool, knot_of: List<Size>, leaving: List<List<Fan>> }
 
 // `inner` has the crossings between the parts.
-pub fn Fans.new(inner: [Crossing], part_count: Size) -> Fans {
+fn Fans.new(inner: [Crossing], part_count: Size) -> Fans {
   is_reversed = inner.any(crossing => crossing.senders.size > 1)
   fans = inner.map(crossing => {
     (counter, senders, receivers) = (crossing.counter, crossing.senders, crossing.receivers)
@@ -38,7 +36,7 @@ pub fn Fans.new(inner: [Crossing], part_count: Size) -> Fans {
 }
 
 // For each broadcast's counter, the most broadcasts in a row from there on.
-pub fn Fans.depths(self) -> Map<Size, Int> {
+fn Fans.depths(self) -> Map<Size, Int> {
   var depths = Map<Size, Int>(), deepest = List.filled(@leaving.size, 0)
   for knot, fans in @leaving {
     var most = 0
@@ -62,7 +60,7 @@ pub fn Fans.depths(self) -> Map<Size, Int> {
 // `fineness` for each copy that it can become, and each broadcast shares that among its branches as
 // evenly as whole numbers allow. A counter that doesn't cancel is left as an inflow, unless it's on
 // a loop. Returns none if a weight would be too large.
-pub fn Fans.shared_weights(self, fineness: Worth) -> List<Worth>? {
+fn Fans.shared_weights(self, fineness: Worth) -> List<Worth>? {
   var copies = List<Worth>.filled(@leaving.size, 1)
   for knot, fans in @leaving {
     for fan in fans {
