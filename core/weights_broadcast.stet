@@ -7,20 +7,57 @@ part of weights
 // A crossing, as the end that may broadcast and those that it leads to.
 data Fan { counter: Size, trunk: End, branches: List<End> }
 
-// The parts on one loop form a knot, and any other is a knot by itself. A knot's number is above
-// those of the knots that it leads to.
-type Fans { is_reversed: Bool, knot_of: List<Size>, leaving: List<List<Fan>> }
+// Which side of a counter a part is on. A counter that doesn't cancel has to be left as an inflow,
+// which may be taken as zero, since an outflow with no readings would hide every loss. So whenever
+// a weight can't be exact, a receiver's errs high and a sender's errs low.
+type Side = sender | receiver
+
+fn Side.ends_of(self, crossing: Crossing) -> [End] {
+  match self {
+    :sender => crossing.senders
+    :receiver => crossing.receivers
+  }
+}
+
+fn Side.divide(self, amount: Int, worth: Int) -> Int {
+  match self {
+    :sender => amount / worth
+    :receiver => amount.ceil_div(worth)
+  }
+}
+
+// Of several weights that are wanted for one part, the one that's safe for them all.
+fn Side.safest<Weight: Ordered + Plain>(self, weights: [Weight]) -> Weight? {
+  match self {
+    :sender => weights.min()
+    :receiver => weights.max()
+  }
+}
+
+type Fans {
+  // A trunk sends to its branches, but in the reversed laws it receives from them.
+  trunk_side: Side,
+  branch_side: Side,
+
+  // The parts on one loop form a knot, and any other is a knot by itself. A knot's number is above
+  // those of the knots that it leads to.
+  knot_of: List<Size>,
+  leaving: List<List<Fan>>,
+}
 
 // `inner` has the crossings between the parts.
 fn Fans.new(inner: [Crossing], part_count: Size) -> Fans {
   is_reversed = inner.any(crossing => crossing.senders.size > 1)
-  fans = inner.map(crossing => {
-    (counter, senders, receivers) = (crossing.counter, crossing.senders, crossing.receivers)
-    if is_reversed {
-      Fan { counter, trunk: receivers[0], branches: senders }
-    } else {
-      Fan { counter, trunk: senders[0], branches: receivers }
-    }
+  (trunk_side, branch_side) = if is_reversed {
+    (Side.receiver, Side.sender)
+  } else {
+    (Side.sender, Side.receiver)
+  }
+
+  fans = inner.map(crossing => Fan {
+    counter: crossing.counter,
+    trunk: trunk_side.ends_of(crossing)[0],
+    branches: branch_side.ends_of(crossing),
   })
 
   var onward = List.filled(part_count, List<Int>())
@@ -32,7 +69,7 @@ fn Fans.new(inner: [Crossing], part_count: Size) -> Fans {
   knot_of = knots.labels.map(knot => Size(knot))
   var leaving = List.filled(knots.count, List<Fan>())
   for fan in fans { leaving[knot_of[fan.trunk.part]].push(fan) }
-  Fans { is_reversed, knot_of, leaving }
+  Fans { trunk_side, branch_side, knot_of, leaving }
 }
 
 // For each broadcast's counter, the most broadcasts in a row from there on.
@@ -75,13 +112,10 @@ fn Fans.shared_weights(self, fineness: Worth) -> List<Worth>? {
   for knot, fans in @leaving {
     var wanted = List<Int>()
     for fan in fans.filter(each => not @outward(each).is_empty()) {
-      worth = try @worth_onward(fan, weights)
-      wanted.push(
-        if @is_reversed { worth.ceil_div(fan.trunk.worth) } else { worth / fan.trunk.worth }
-      )
+      wanted.push(@trunk_side.divide(try @worth_onward(fan, weights), fan.trunk.worth))
     }
 
-    weight = (if @is_reversed { wanted.max() } else { wanted.min() }) else continue
+    weight = @trunk_side.safest(wanted) else continue
     weights[knot] = Worth.of(weight) else weights[knot]
   }
 
@@ -92,8 +126,7 @@ fn Fans.shared_weights(self, fineness: Worth) -> List<Worth>? {
 fn Fans.shared_out(self, copies: [Worth], fineness: Worth) -> List<Worth>? {
   var weights = List<Worth>(), offers = List.filled(copies.size, List<Worth>())
   for knot, fans in reverse @leaving {
-    offered = if @is_reversed { offers[knot].min() } else { offers[knot].max() }
-    weight = offered else try multiplied(copies[knot], fineness)
+    weight = @branch_side.safest(offers[knot]) else try multiplied(copies[knot], fineness)
     weights.push(weight)
     for fan in fans {
       var left: Int = try multiplied(weight, fan.trunk.worth)
@@ -102,9 +135,7 @@ fn Fans.shared_out(self, copies: [Worth], fineness: Worth) -> List<Worth>? {
         own = copies[@knot_of[part]] * worth
         share = Int(i128(left) * own / wanted)
         (left, wanted) = (left - share, wanted - own)
-        offers[@knot_of[part]].push(
-          try Worth.of(if @is_reversed { share / worth } else { share.ceil_div(worth) })
-        )
+        offers[@knot_of[part]].push(try Worth.of(@branch_side.divide(share, worth)))
       }
     }
   }
