@@ -17,6 +17,7 @@ pub data Reported {
 // What would be reported for a group or a lane, if nothing else were. `shortest` has the shortest
 // periods that show a loss.
 pub data Showing {
+  subject: Size,
   law: Frozen<Law>,
   shortest: List<Period>,
   pieces: List<Incident>,
@@ -24,12 +25,12 @@ pub data Showing {
 }
 
 // Returns none if the law shows no loss at any time.
-pub fn Showing.of(take law: Frozen<Law>, all_series: [Series]) -> Showing? {
+pub fn Showing.of(subject: Size, take law: Frozen<Law>, all_series: [Series]) -> Showing? {
   periods = law.short_periods(all_series)
   if periods.grown.is_empty() { return none }
-  pieces = periods.grown.map(period => incident_in(period, law, all_series))
+  pieces = periods.grown.map(period => incident_in(period, subject, law, all_series))
   incidents = joined(pieces, all_series)
-  Showing { law, shortest: periods.shortest, pieces, incidents }
+  Showing { subject, law, shortest: periods.shortest, pieces, incidents }
 }
 
 pub fn Showing.items(self) -> i128 { @incidents.sum(incident => incident.size.at_least) }
@@ -88,7 +89,7 @@ pub fn beyond_whole(
 // its parts that were kept, and become one with another law's where they can.
 pub fn in_full(showing: Showing, listed: [Incident], all_series: [Series]) -> List<Incident> {
   others = listed.filter(each => {
-    each.law.position != showing.law.position
+    each.subject != showing.subject
       or not overlapping(showing.incidents, each.period).any(own => own.period.holds(each.period))
   })
 
@@ -112,7 +113,7 @@ fn with_untold(
       or any_overlaps(kept, period)
       or any_overlaps(parts.last_items(1), period)
     if is_told { continue }
-    part = incident_in(period, showing.law, all_series)
+    part = incident_in(period, showing.subject, showing.law, all_series)
     if is_wanted(part) { parts.push(part) }
   }
 

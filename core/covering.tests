@@ -10,7 +10,7 @@ fn left_over(by_place: [Int], by_group: [Int]) -> List<Period> {
 
 fn left_of_group(all_series: [Series]) -> List<Period> {
   balance = place(0, 1, 5)
-  pieces = incidents_of(law_of(balance), all_series)
+  pieces = incidents_of(balance, all_series)
   inner = Reported {
     group: [0],
     law: law_of(balance),
@@ -18,7 +18,7 @@ fn left_of_group(all_series: [Series]) -> List<Period> {
     incidents: joined(pieces, all_series),
   }
 
-  showing = Showing.of(law_of(place(0, 2, 5), 1), all_series) else return []
+  showing = Showing.of(1, law_of(place(0, 2, 5)), all_series) else return []
   uncovered(showing, [Frozen.of(inner)], all_series).map(piece => piece.period)
 }
 
@@ -167,13 +167,14 @@ fn compare_with_model(seed: Int, has_rates: Bool = false) -> [Int; 3] {
   buffers = [rng.below(8), rng.below(8)]
   inside = List.filled_by(2, i => {
     balance = place(i, i + 1, buffers[i])
-    pieces = incidents_of(law_of(balance, i), all_series)
-    Reported { group: [i], law: law_of(balance, i), pieces, incidents: joined(pieces, all_series) }
+    pieces = incidents_of(balance, all_series, subject: i)
+    Reported { group: [i], law: law_of(balance), pieces, incidents: joined(pieces, all_series) }
   })
 
-  law = law_of(place(0, 2, buffers.sum()), 2)
-  periods = short_periods(law.balance, all_series)
-  pieces = incidents_of(law, all_series)
+  whole = place(0, 2, buffers.sum())
+  law = law_of(whole)
+  periods = short_periods(whole, all_series)
+  pieces = incidents_of(whole, all_series, subject: 2)
   model = Model { all_series, inside, leaks: joined(pieces, all_series) }
 
   var kept = pieces.filter(
@@ -184,11 +185,11 @@ fn compare_with_model(seed: Int, has_rates: Bool = false) -> [Int; 3] {
   var end_count = 0
   for period in periods.shortest {
     if not during(kept + inside.flat_map(inner => inner.incidents), period).is_empty() { continue }
-    part = incident_in(period, law, all_series)
+    part = incident_in(period, 2, law, all_series)
     if model.is_start_or_end(part) { end_count += 1 } else { kept.push(part) }
   }
 
-  left = Showing.of(law, all_series)
+  left = Showing.of(2, law, all_series)
     .map(showing => uncovered(showing, inside.map(inner => Frozen.of(inner)), all_series))
   expect (left else []) == kept.sorted_by(piece => piece.period.from)
   [whole_count, kept.size - whole_count, end_count]

@@ -91,8 +91,8 @@ pub fn find(
       each.fault == fault and each.at_least == contributions[i].items
     }
 
-    (position, period) = (incident.law.position, incident.period)
-    nodes = nodes_under(incident.law, cells, groups, lanes)
+    (position, period) = (incident.subject, incident.period)
+    nodes = nodes_under(incident.subject, cells, groups, lanes)
     found = if position < groups.size {
       finding_in_group(groups[position], period, layout, all_series, fault, cells, singles)
     } else {
@@ -204,7 +204,7 @@ fn search(
     balance = join(group.map(cell => cells[cell].balance), all_series)
       else join(nodes_of(group, cells).map(node => singles[node].balance), all_series)
       else fail :ratios_too_large
-    showing = Showing.of(Frozen.of(Law { position, balance }), all_series) else continue
+    showing = Showing.of(position, Frozen.of(Law { balance }), all_series) else continue
     keep_most(edit most, showing)
     pieces = uncovered(showing, reported_inside(group, by_first_cell), all_series)
     if pieces.is_empty() { continue }
@@ -217,8 +217,8 @@ fn search(
   var by_first_node = List.filled(layout.nodes.size, List<Frozen<Reported>>())
   var sharing = Sharing(all_series)
   for i, lane in lanes.all {
-    law = sharing.law_of(lane, groups.size + i, all_series) else continue
-    showing = Showing.of(Frozen.of(law), all_series) else continue
+    law = sharing.law_of(lane, all_series) else continue
+    showing = Showing.of(groups.size + i, Frozen.of(law), all_series) else continue
     keep_most(edit most, showing)
     group = lane.nodes()
     (touched, enclosed) = lanes.cells_with(group, cells)
@@ -239,7 +239,7 @@ fn search(
 
   // Leaving out goes by upper bounds, and a total by lower ones.
   contributions = listed.map(incident => {
-    (nodes, period) = (nodes_under(incident.law, cells, groups, lanes), incident.period)
+    (nodes, period) = (nodes_under(incident.subject, cells, groups, lanes), incident.period)
     Contribution {
       spots: spots_of(nodes, period, layout, all_series, singles),
       period,
@@ -249,7 +249,7 @@ fn search(
 
   if 2 * total_of(contributions) >= showing.items() { return listed }
   edit same =
-    by_places.get_or_insert(layout.named(nodes_under(showing.law, cells, groups, lanes)), [])
+    by_places.get_or_insert(layout.named(nodes_under(showing.subject, cells, groups, lanes)), [])
   same = in_full(showing, same, all_series)
   in_order(by_places)
 }
@@ -260,14 +260,14 @@ fn keep_most(edit most: Showing?, showing: Showing) {
 }
 
 fn in_order(by_places: Map<List<Size>, List<Incident>>) -> List<Incident> {
-  by_places.values().flat_map(same => same).sorted_by(incident => incident.law.position)
+  by_places.values().flat_map(same => same).sorted_by(incident => incident.subject)
 }
 
-fn nodes_under(law: Law, cells: [Cell], groups: [Group], lanes: Lanes) -> List<Size> {
-  if groups.get(law.position) is some(group) {
+fn nodes_under(position: Size, cells: [Cell], groups: [Group], lanes: Lanes) -> List<Size> {
+  if groups.get(position) is some(group) {
     nodes_of(group, cells)
   } else {
-    lanes.all[law.position - groups.size].nodes()
+    lanes.all[position - groups.size].nodes()
   }
 }
 

@@ -6,10 +6,10 @@ import ./balance { Balance, Shortfall }
 import ./periods { CounterSum, ShortPeriods, short_periods }
 import ./series { Period, Series }
 
-// The balance of a group or a lane that's being tested, and its position among those that are.
+// The balance of a group or a lane that's being tested.
 // A lane may keep some of its terms in a sum. Its balance then has an uncounted inflow, so that by
 // itself it rightly gives no upper bound.
-pub data Law { position: Size, balance: Balance, sum: CounterSum? = none }
+pub data Law { balance: Balance, sum: CounterSum? = none }
 
 pub fn Law.short_periods(self, all_series: [Series]) -> ShortPeriods {
   sum = @sum else return short_periods(@balance, all_series)
@@ -21,16 +21,19 @@ pub fn Law.shortfall(self, all_series: [Series], period: Period) -> Shortfall? {
   @balance.shortfall_beside(try sum.least_net(period), all_series, period)
 }
 
-pub data Incident { law: Frozen<Law>, period: Period, size: Shortfall }
+// A period in which a law falls short. `subject` is the position of the group or the lane whose law
+// that is, among all that are tested.
+pub data Incident { subject: Size, law: Frozen<Law>, period: Period, size: Shortfall }
 
 // The search only proposes periods. A finding's size is worked out again, by code that's proved.
-pub fn incident_in(period: Period, law: Frozen<Law>, all_series: [Series]) -> Incident {
-  shown(law, period, all_series) else panic("the search finds only short periods")
-}
-
-fn shown(law: Frozen<Law>, period: Period, all_series: [Series]) -> Incident? {
-  size = try law.shortfall(all_series, period)
-  Incident { law, period, size }
+pub fn incident_in(
+  period: Period,
+  subject: Size,
+  law: Frozen<Law>,
+  all_series: [Series],
+) -> Incident {
+  size = law.shortfall(all_series, period) else panic("the search finds only short periods")
+  Incident { subject, law, period, size }
 }
 
 // The incidents have to be in the same places, and in order of time. No two that are left side by
@@ -53,20 +56,27 @@ pub fn joined(incidents: [Incident], all_series: [Series]) -> List<Incident> {
 // Returns none if the readings show a pause between the two, or one period would show less. If they
 // have different laws, either may show the pause, and the one that shows more gives the size.
 fn join_pair(first: Incident, second: Incident, all_series: [Series]) -> Incident? {
-  var laws: List<Frozen<Law>> = [first.law]
-  if second.law.position != first.law.position { laws.push(second.law) }
+  var one_per_law: List<Incident> = [first]
+  if second.subject != first.subject { one_per_law.push(second) }
   if first.period.gap_to(second.period) is some(gap) {
-    for most in laws.filter_map(law => law.balance.most_lost(all_series, gap)) {
+    for most in one_per_law.filter_map(each => each.law.balance.most_lost(all_series, gap)) {
       if first.outruns(most, gap) or second.outruns(most, gap) { return none }
     }
   }
 
-  both = try best_shown(laws, first.period.hull(second.period), all_series)
+  both = try best_shown(one_per_law, first.period.hull(second.period), all_series)
   if both.size.at_least < first.size.at_least + second.size.at_least { none } else { both }
 }
 
-fn best_shown(laws: [Frozen<Law>], period: Period, all_series: [Series]) -> Incident? {
-  laws.filter_map(law => shown(law, period, all_series)).max_by(each => each.size.at_least)
+// The most that any of these incidents' laws shows in another period.
+fn best_shown(incidents: [Incident], period: Period, all_series: [Series]) -> Incident? {
+  incidents
+    .filter_map(each => Incident {
+      ..each,
+      period,
+      size: try each.law.shortfall(all_series, period),
+    })
+    .max_by(each => each.size.at_least)
 }
 
 // A folded incident is longer than its repeats were, so it may now join its neighbors.
@@ -102,7 +112,7 @@ pub fn fold_repeats(incidents: [Incident], all_series: [Series]) -> List<Inciden
 fn fold_into_one(repeats: [Incident], whole: Period, all_series: [Series]) -> Incident? {
   last = try repeats.last()
   if not repeats.all(repeat => repeat.period.overlaps(last.period)) { return none }
-  one = try best_shown(repeats.map(repeat => repeat.law), whole, all_series)
+  one = try best_shown(repeats, whole, all_series)
   if repeats.all(repeat => repeat.size.at_least <= one.size.at_least) { one } else { none }
 }
 

@@ -6,8 +6,7 @@ import ./samples { incidents_of, law_of, passing, place, read_at, read_every_10s
 fn joining(buffer: Int, losses: [Int], periods: [Period]) -> List<Period> {
   all_series = [passing(losses.map(_ => 0)), passing(losses)]
   law = law_of(place(0, 1, buffer))
-  incidents =
-    periods.map(period => shown(law, period, all_series) else panic("the period is short"))
+  incidents = periods.map(period => incident_in(period, 0, law, all_series))
   joined(incidents, all_series).map(incident => incident.period)
 }
 
@@ -30,7 +29,7 @@ test "time without an upper bound is no pause, but joining never lowers what's s
   came = read_every_10s([0, 100, 90, 190])
   for (passed, count) in [(90, 1), (91, 2)] {
     all_series = [came, read_every_10s([0, 50, 50 + passed, 100 + passed])]
-    pieces = incidents_of(law_of(place(0, 1, 0)), all_series)
+    pieces = incidents_of(place(0, 1, 0), all_series)
     expect pieces.size == 2 and joined(pieces, all_series).size == count
   }
 }
@@ -38,20 +37,20 @@ test "time without an upper bound is no pause, but joining never lowers what's s
 test "between incidents with different laws, either may show a pause" {
   all_series = [read_every_10s([0, 100, 200, 300]), read_every_10s([0, 80, 180, 260])]
   for (first_buffer, second_buffer, count) in [(10, 11, 1), (9, 11, 2), (11, 9, 2)] {
-    first = shown(law_of(place(0, 1, first_buffer), 0), seconds(0, 10), all_series)
-    second = shown(law_of(place(0, 1, second_buffer), 1), seconds(20, 30), all_series)
-    expect joined([first, second].filter_map(each => each), all_series).size == count
+    first = incident_in(seconds(0, 10), 0, law_of(place(0, 1, first_buffer)), all_series)
+    second = incident_in(seconds(20, 30), 1, law_of(place(0, 1, second_buffer)), all_series)
+    expect joined([first, second], all_series).size == count
   }
 }
 
 // One place has two outflow counters, which each show these losses. Returns what's left of the
-// first one's periods and the second one's, with the position of the law that each rests on.
+// first one's periods and the second one's, with the subject whose law each rests on.
 fn seen_twice(by_first: [Int], by_second: [Int]) -> List<(Int, Period)> {
   all_series = [passing(by_first.map(_ => 0)), passing(by_first), passing(by_second)]
-  views = incidents_of(law_of(place(0, 1, 0), 0), all_series)
-    + incidents_of(law_of(place(0, 2, 0), 1), all_series)
+  views = incidents_of(place(0, 1, 0), all_series, subject: 0)
+    + incidents_of(place(0, 2, 0), all_series, subject: 1)
   fold_repeats_and_join(views.sorted_by(view => view.period.from), all_series)
-    .map(each => (each.law.position, each.period))
+    .map(each => (each.subject, each.period))
 }
 
 test "two laws that show one incident give one, by the law that shows more" {
@@ -119,7 +118,7 @@ test "joining agrees with applying the rule to one pair at a time" (seed: u32) {
     random_series(edit rng, 10 * inputs + rng.below(3)),
     random_series(edit rng, 10 * outputs),
   ]
-  pieces = incidents_of(law_of(balance), all_series)
+  pieces = incidents_of(balance, all_series)
 
   var model = copy pieces, i = 1
   while i < model.size {
@@ -129,7 +128,7 @@ test "joining agrees with applying the rule to one pair at a time" (seed: u32) {
       second = model.remove(i)
       period = Period { from: model[i - 1].period.from, to: second.period.to }
       size = balance.shortfall(all_series, period) else panic("it shows at least their sum")
-      model[i - 1] = Incident { law: second.law, period, size }
+      model[i - 1] = Incident { ..second, period, size }
       i = 1
     }
   }

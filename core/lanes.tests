@@ -42,7 +42,7 @@ fn check_lanes(seed: Int, fault: Fault) -> List<Lane> {
       join(lane.nodes().map(node => nodes[node]), all_series) else panic("the ratios are small")
     expect without_open_inflows(whole_balance(lane), all_series)
       == without_open_inflows(plain, all_series)
-    expect (sharing.law_of(lane, 0, all_series)?.short_periods(all_series) else ShortPeriods {})
+    expect (sharing.law_of(lane, all_series)?.short_periods(all_series) else ShortPeriods {})
       == short_periods(plain, all_series)
   }
 

@@ -55,10 +55,10 @@ pub fn junction(inflows: [Size], outflows: [Size]) -> Balance {
   Balance { terms, capacity: 0 }
 }
 
-pub fn law_of(balance: Balance, position: Size = 0) -> Frozen<Law> {
-  Frozen.of(Law { position, balance })
-}
+pub fn law_of(balance: Balance) -> Frozen<Law> { Frozen.of(Law { balance }) }
 
-pub fn incidents_of(law: Frozen<Law>, all_series: [Series]) -> List<Incident> {
-  short_periods(law.balance, all_series).grown.map(period => incident_in(period, law, all_series))
+pub fn incidents_of(balance: Balance, all_series: [Series], subject: Size = 0) -> List<Incident> {
+  law = law_of(balance)
+  short_periods(balance, all_series).grown
+    .map(period => incident_in(period, subject, law, all_series))
 }

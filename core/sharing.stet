@@ -29,10 +29,10 @@ pub fn Sharing.new(all_series: [Series]) -> Sharing {
 }
 
 // The law by which to search a lane, or none if it's seen at once to show nothing.
-pub fn Sharing.law_of(edit self, lane: Lane, position: Size, all_series: [Series]) -> Law? {
+pub fn Sharing.law_of(edit self, lane: Lane, all_series: [Series]) -> Law? {
   (own, crossed, terms) = (lane.law.balance, lane.law.crossed, lane.tail.counted)
   if own.has_way_out(all_series) { return none }
-  if terms.size < fewest_shared { return Law { position, balance: whole_balance(lane) } }
+  if terms.size < fewest_shared { return Law { balance: whole_balance(lane) } }
 
   if terms != @terms {
     @terms = terms
@@ -51,12 +51,10 @@ pub fn Sharing.law_of(edit self, lane: Lane, position: Size, all_series: [Series
   }
 
   has_rates = (own.terms + terms).any(term => all_series[term.counter].rate is not none)
-  if has_rates or terms.all(term => term.factor > 0) {
-    return Law { position, balance: whole_balance(lane) }
-  }
+  if has_rates or terms.all(term => term.factor > 0) { return Law { balance: whole_balance(lane) } }
 
   if @sum is none { @sum = CounterSum.of(terms, all_series) }
-  Law { position, balance: own, sum: @sum?.without(crossed, all_series) }
+  Law { balance: own, sum: @sum?.without(crossed, all_series) }
 }
 
 // A lane's law with its tail's terms.
