@@ -2,7 +2,8 @@
 // the findings inside it account for, and a lane's that add nothing to the whole merge's.
 
 import ./groups { Group }
-import ./incidents { Incident, Law, fold_repeats, incident_in, joined }
+import ./incidents { Incident, fold_repeats, incident_in, joined }
+import ./laws { Law }
 import ./series { Period, Series }
 
 // What was reported for one group of cells, or a lane's group of nodes, in order of time. The
@@ -148,7 +149,7 @@ fn Reported.amount_during(self, period: Period, all_series: [Series]) -> i128 {
   for piece in overlapping(@pieces, period) { wide = wide.hull(piece.period) }
   overlapping(@incidents, period).sum(incident => {
     time = wide.intersection(incident.period)
-    @law.balance.most_lost(all_series, time) else @law.shortfall(all_series, time)?.at_least else 0
+    @law.most_lost(all_series, time) else @law.shortfall(all_series, time)?.at_least else 0
   })
 }
 
@@ -167,7 +168,7 @@ fn Reported.bridges_a_break(self, period: Period, all_series: [Series]) -> Bool 
 
 // Whether a piece of a group's leak may be the start or the end of an incident during that leak.
 fn Reported.may_reach(self, piece: Incident, leak: Period, all_series: [Series]) -> Bool {
-  if @law.balance.most_lost(all_series, piece.period) is some(most) and most < piece.size.at_least {
+  if @law.most_lost(all_series, piece.period) is some(most) and most < piece.size.at_least {
     return false
   }
 
@@ -185,15 +186,15 @@ fn Reported.may_reach(self, piece: Incident, leak: Period, all_series: [Series])
 }
 
 fn Reported.kept_running(self, period: Period, all_series: [Series]) -> Bool {
-  @law.balance.terms.all(term => all_series[term.counter].kept_running(period))
+  @law.all_counters(all_series, series => series.kept_running(period))
 }
 
 // Whether its counters were still being read and didn't restart, and show no pause in that time.
 fn may_last(incident: Incident, time: Period, all_series: [Series]) -> Bool {
-  balance = incident.law.balance
-  balance.terms.all(term => all_series[term.counter].kept_running(time))
-    and balance.terms.all(term => all_series[term.counter].during(time).at_most is not none)
-    and balance.most_lost(all_series, time) is some(most)
+  law = incident.law
+  law.all_counters(all_series, series => series.kept_running(time))
+    and law.all_counters(all_series, series => series.during(time).at_most is not none)
+    and law.most_lost(all_series, time) is some(most)
     and not incident.outruns(most, time)
 }
 

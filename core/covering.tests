@@ -82,8 +82,8 @@ fn Model.could_add_up_to(self, period: Period) -> i128 {
         to: min(ends[ends.size - 1], incident.period.to),
       }
 
-      least = inner.law.balance.shortfall(@all_series, time)?.at_least else 0
-      total += inner.law.balance.most_lost(@all_series, time) else least
+      least = inner.law.balance().shortfall(@all_series, time)?.at_least else 0
+      total += inner.law.balance().most_lost(@all_series, time) else least
     }
   }
 
@@ -96,9 +96,8 @@ fn Model.is_start_or_end(self, piece: Incident) -> Bool {
     known.sum(each => each.size.at_most else each.size.at_least) >= leak.size.at_least
       and known.all(
         each => each.size.at_most is none
-          or not each.law.balance.terms.any(
-            term => restarts_or_stops(@all_series[term.counter], each.period)
-          )
+          or not each.law.balance().terms
+            .any(term => restarts_or_stops(@all_series[term.counter], each.period))
       )
       and @inside.any(inner => {
         own = during(inner.incidents, leak.period)
@@ -110,7 +109,7 @@ fn Model.is_start_or_end(self, piece: Incident) -> Bool {
 }
 
 fn Model.may_have_gone_on(self, incident: Incident, piece: Incident) -> Bool {
-  balance = incident.law.balance
+  balance = incident.law.balance()
   most = incident.size.at_most else return false
   if piece.size.at_least * incident.period.micros() > most * piece.period.micros() { return false }
   if balance.most_lost(@all_series, piece.period) is some(then) and then < piece.size.at_least {

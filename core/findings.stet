@@ -10,14 +10,14 @@ import ./cells { Cell, are_disjoint }
 import ./covering { Reported, Showing, beyond_whole, in_full, uncovered }
 import ./description { Connection, Site, Stage }
 import ./groups { Group, has_no_repeats }
-import ./incidents { Incident, Law, joined, fold_repeats_and_join }
+import ./incidents { Incident, joined, fold_repeats_and_join }
 import ./joining { join, joining_adds_the_faults }
 import ./lanes { Lanes }
+import ./laws { Law, TailCache }
 import ./layout { Layout }
 import ./problem { Problem }
 import ./report { Fault, Finding, Traffic, is_within_sizes }
 import ./series { Period, Series }
-import ./sharing { Sharing }
 import ./story { Story, is_among, is_broadcast_exit }
 import ./totals { Contribution, spots_of, total_of }
 
@@ -204,7 +204,7 @@ fn search(
     balance = join(group.map(cell => cells[cell].balance), all_series)
       else join(nodes_of(group, cells).map(node => singles[node].balance), all_series)
       else fail :ratios_too_large
-    showing = Showing.of(position, Frozen.of(Law { balance }), all_series) else continue
+    showing = Showing.of(position, Frozen.of(Law.of(balance)), all_series) else continue
     keep_most(edit most, showing)
     pieces = uncovered(showing, reported_inside(group, by_first_cell), all_series)
     if pieces.is_empty() { continue }
@@ -215,9 +215,9 @@ fn search(
   }
 
   var by_first_node = List.filled(layout.nodes.size, List<Frozen<Reported>>())
-  var sharing = Sharing(all_series)
+  var cache = TailCache(all_series)
   for i, lane in lanes.all {
-    law = sharing.law_of(lane, all_series) else continue
+    law = cache.prepare(lane.law, all_series) else continue
     showing = Showing.of(groups.size + i, Frozen.of(law), all_series) else continue
     keep_most(edit most, showing)
     group = lane.nodes()

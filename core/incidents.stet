@@ -2,24 +2,9 @@
 // joined, if the readings can't tell them from one leak that went on. Those that different laws
 // show at the same time are repeats, and are folded into one.
 
-import ./balance { Balance, Shortfall }
-import ./periods { CounterSum, ShortPeriods, short_periods }
+import ./balance { Shortfall }
+import ./laws { Law }
 import ./series { Period, Series }
-
-// The balance of a group or a lane that's being tested.
-// A lane may keep some of its terms in a sum. Its balance then has an uncounted inflow, so that by
-// itself it rightly gives no upper bound.
-pub data Law { balance: Balance, sum: CounterSum? = none }
-
-pub fn Law.short_periods(self, all_series: [Series]) -> ShortPeriods {
-  sum = @sum else return short_periods(@balance, all_series)
-  sum.short_periods(@balance, all_series)
-}
-
-pub fn Law.shortfall(self, all_series: [Series], period: Period) -> Shortfall? {
-  sum = @sum else return @balance.shortfall(all_series, period)
-  @balance.shortfall_beside(try sum.least_net(period), all_series, period)
-}
 
 // A period in which a law falls short. `subject` is the position of the group or the lane whose law
 // that is, among all that are tested.
@@ -59,7 +44,7 @@ fn join_pair(first: Incident, second: Incident, all_series: [Series]) -> Inciden
   var one_per_law: List<Incident> = [first]
   if second.subject != first.subject { one_per_law.push(second) }
   if first.period.gap_to(second.period) is some(gap) {
-    for most in one_per_law.filter_map(each => each.law.balance.most_lost(all_series, gap)) {
+    for most in one_per_law.filter_map(each => each.law.most_lost(all_series, gap)) {
       if first.outruns(most, gap) or second.outruns(most, gap) { return none }
     }
   }

@@ -1,5 +1,5 @@
 import random
-import ./balance { Term }
+import ./balance { Balance }
 import ./samples { incidents_of, law_of, passing, place, read_at, read_every_10s, seconds }
 
 // Joins the given periods of a place that receives 100 items every 10 s, and loses these amounts.

@@ -8,17 +8,18 @@ import ./cells { Cell }
 import ./crossings { crossings }
 import ./groups { has_no_repeats }
 import ./joining { join }
+import ./laws { Law, Tail }
 import ./layout { Layout }
 import ./series { Series }
-import ./tails { OwnLaw, Tail }
 
 // The nodes from the counters before one connection at a merge, to those after the merge. Any
 // amount may have come by the other connections, so a lane sets no upper bound.
 pub data Lane {
-  // It shares its tail with the merge's other lanes. If it can't, all of its nodes are its own.
+  // The merge's lanes have a tail in common where they can. With none, all of its nodes are its
+  // own.
   own: List<Size>,
-  tail: Frozen<Tail>,
-  law: OwnLaw,
+  tail: Frozen<Tail>?,
+  law: Law,
 
   // The cell of the merge itself.
   merge_cell: Size,
@@ -30,7 +31,12 @@ pub data Lanes { all: List<Lane>, seen: Set<Size>, cell_of: Map<Size, Size> }
 pub fn Lane.nodes(self) -> List<Size> {
   claim has_no_repeats(result)
 
-  Set.of(@own + @tail.nodes).keys().sorted()
+  Set.of(@own + @tail_nodes()).keys().sorted()
+}
+
+fn Lane.tail_nodes(self) -> [Size] {
+  tail = @tail else return []
+  tail.nodes
 }
 
 // The cells that have any of these nodes, and those that have no others.
@@ -80,7 +86,7 @@ pub fn lanes_of(layout: Layout, nodes: [Balance], cells: [Cell], all_series: [Se
       })
 
       if shared is some(tail)
-          and tail.law_with(own.map(node => nodes[node]), all_series) is some(law) {
+          and Law.linked(own.map(node => nodes[node]), tail, all_series) is some(law) {
         lane = Lane { own, tail, law, merge_cell }
         (fed, fed_into) = routes.up_to_merges(lane.telling(heads, nodes, all_series))
         seen.add_all(Set.of(fed).intersection(Set.of(own)))
@@ -91,8 +97,8 @@ pub fn lanes_of(layout: Layout, nodes: [Balance], cells: [Cell], all_series: [Se
 
       inside = routes.reached_from(heads + [merge]).keys().sorted()
       parts = routes.laws_alone(inside, nodes, all_series) else continue
-      law = OwnLaw { balance: try join(parts, all_series) }
-      lane = Lane { own: inside, tail: Frozen.of(Tail.empty()), law, merge_cell }
+      law = Law.of(try join(parts, all_series))
+      lane = Lane { own: inside, tail: none, law, merge_cell }
       fed = routes.reached_from(lane.telling(heads, nodes, all_series))
       seen.extend(inside.filter(node => fed.has(node)))
       lanes.push(lane)
@@ -100,23 +106,21 @@ pub fn lanes_of(layout: Layout, nodes: [Balance], cells: [Cell], all_series: [Se
   }
 
   seen.add_all(routes.reached_from(fed_merges))
-  lanes.sort_by(lane => lane.own.size + lane.tail.nodes.size)
+  lanes.sort_by(lane => lane.own.size + lane.tail_nodes().size)
   Lanes { all: lanes, seen, cell_of: routes.cell_of }
 }
 
 // The heads at which more items would make a lane's law fall short. A loop can cancel a head's
 // counter, or leave an uncounted outflow.
 fn Lane.telling(self, heads: [Size], nodes: [Balance], all_series: [Series]) -> List<Size> {
-  if @law.balance.has_way_out(all_series) { return [] }
+  if @law.has_way_out(all_series) { return [] }
 
-  inflows = Set.of(@law.balance.terms.filter(term => term.factor > 0).map(term => term.counter))
-  crossed = Set.of(@law.crossed.map(term => term.counter))
-  heads.filter(head => nodes[head].terms.any(term => {
-    counter = term.counter
-    term.factor > 0
-      and all_series[counter].is_counted()
-      and (inflows.has(counter) or (@tail.takes_in(counter) and not crossed.has(counter)))
-  }))
+  counters = heads
+    .flat_map(head => nodes[head].terms)
+    .filter(term => term.factor > 0 and all_series[term.counter].is_counted())
+    .map(term => term.counter)
+  inflows = @law.inflows_among(counters)
+  heads.filter(head => nodes[head].terms.any(term => term.factor > 0 and inflows.has(term.counter)))
 }
 
 fn Routes.new(layout: Layout, nodes: [Balance], cells: [Cell], all_series: [Series]) -> Routes {

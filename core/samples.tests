@@ -2,7 +2,8 @@
 
 import ./allowances { Rate }
 import ./balance { Balance, Term, Worth }
-import ./incidents { Incident, Law, incident_in }
+import ./incidents { Incident, incident_in }
+import ./laws { Law }
 import ./periods { short_periods }
 import ./series { Period, Sample, Series }
 
@@ -55,7 +56,7 @@ pub fn junction(inflows: [Size], outflows: [Size]) -> Balance {
   Balance { terms, capacity: 0 }
 }
 
-pub fn law_of(balance: Balance) -> Frozen<Law> { Frozen.of(Law { balance }) }
+pub fn law_of(balance: Balance) -> Frozen<Law> { Frozen.of(Law.of(balance)) }
 
 pub fn incidents_of(balance: Balance, all_series: [Series], subject: Size = 0) -> List<Incident> {
   law = law_of(balance)

@@ -1,35 +1,25 @@
 // The lanes at a merge all go on through the same nodes, and after a broker with no counters there
 // may be thousands of both. This joins those nodes once, and adds each lane's own nodes to them.
 
-import ./balance { Balance, Term, Worth }
-import ./crossings { crossings }
-import ./joining { exact_join }
-import ./series { Series }
+part of laws
 
 pub type Tail {
-  pub readonly nodes: List<Size> = [],
+  pub readonly nodes: List<Size>,
 
   // The terms of its law whose counters have readings.
-  pub readonly counted: List<Term> = [],
+  counted: List<Term>,
 
   // The rest of its law, without the uncounted inflows.
-  rest: Balance = Balance { terms: [], capacity: 0 },
+  rest: Balance,
 
   // The factor in that law of each counter that its nodes use, which is 0 if it cancels.
-  factors: Map<Size, Int> = Map(),
+  factors: Map<Size, Int>,
 
   // The counters that lead into its merges from outside, and those of them with no readings.
-  ways_in: Set<Size> = Set(),
-  open: List<Size> = [],
-  is_plain: Bool = true,
+  ways_in: Set<Size>,
+  open: List<Size>,
+  is_plain: Bool,
 }
-
-// A lane's law, less its tail's counted terms. One uncounted inflow stands for all the connections
-// that it leaves out. `crossed` has the counted terms that cancel, since the lane leads through.
-pub data OwnLaw { balance: Balance, crossed: List<Term> = [] }
-
-// The tail of a lane that shares nothing.
-pub fn Tail.empty() -> Tail { Tail {} }
 
 // Returns none if adding a lane's nodes might change how these are weighed.
 pub fn Tail.of(
@@ -70,28 +60,25 @@ fn are_plain(parts: [Balance]) -> Bool {
 
 // The law of a lane that has these parts before the tail, if it's sure to be what joining all of
 // the nodes would give. It's also none if the lane leaves out no uncounted connection.
-pub fn Tail.law_with(self, parts: [Balance], all_series: [Series]) -> OwnLaw? {
-  links = parts.flat_map(part => part.terms).filter(term => @factors.has(term.counter))
-  if not are_plain(parts) or (links.size > 1 and not @is_plain) { return none }
-  if not links.all(link => link.factor < 0 and @ways_in.has(link.counter)) { return none }
+pub fn Law.linked(parts: [Balance], tail: Frozen<Tail>, all_series: [Series]) -> Law? {
+  entering = parts.flat_map(part => part.terms).filter(term => tail.factors.has(term.counter))
+  if not are_plain(parts) or (entering.size > 1 and not tail.is_plain) { return none }
+  if not entering.all(term => term.factor < 0 and tail.ways_in.has(term.counter)) { return none }
 
-  linked = Set.of(links.map(link => link.counter))
-  other = try @open.first_where(counter => not linked.has(counter))
-  weight = if links.first() is some(link) { @factors[link.counter] } else { 1 }
-  var scaled: List<Balance> = [@rest]
+  // One uncounted inflow stands for all of the connections that the lane leaves out.
+  followed = Set.of(entering.map(term => term.counter))
+  stand_in = Term { counter: try tail.open.first_where(each => not followed.has(each)), factor: 1 }
+
+  weight = if entering.first() is some(term) { tail.factors[term.counter] } else { 1 }
+  var scaled: List<Balance> = [tail.rest]
   for part in parts { scaled.push(try part.scaled(try Worth.of(weight))) }
   sum = Balance.sum(scaled)
-  OwnLaw {
-    balance: Balance {
-      ..sum,
-      terms: [Term { counter: other, factor: 1 }]
-        + sum.terms.filter(term => not linked.has(term.counter)),
-    },
-    crossed: linked.keys()
-      .filter(counter => all_series[counter].is_counted())
-      .map(counter => Term { counter, factor: weight }),
-  }
+  terms = [stand_in] + sum.terms.filter(term => not followed.has(term.counter))
+  crossed = followed.keys()
+    .filter(counter => all_series[counter].is_counted())
+    .map(counter => Term { counter, factor: weight })
+  Law { own: Balance { ..sum, terms }, link: Link { tail, crossed } }
 }
 
 // Whether its law has this counter as an inflow.
-pub fn Tail.takes_in(self, counter: Size) -> Bool { (@factors.get(counter) else 0) > 0 }
+fn Tail.takes_in(self, counter: Size) -> Bool { (@factors.get(counter) else 0) > 0 }
