@@ -134,7 +134,7 @@ pub fn Pipeline.reconcile(self, readings: [Reading], max_work: Size = default_ma
     proof cells_keep_the_laws(cells, nodes, @layout, all_series, fault)
     balances = cells.map(cell => cell.balance)
     choice = choose_groups(balances, max_work, group => work_of(group, balances, all_series))
-    lanes = lanes_of(@layout, nodes, cells, all_series) else fail :ratios_too_large
+    lanes = lanes_of(@layout, nodes, cells, all_series)
     found = find(@layout, all_series, fault, cells, choice.groups, single_cells(nodes), lanes)
     match fault {
       :loss => total_lost = found.total
@@ -142,7 +142,9 @@ pub fn Pipeline.reconcile(self, readings: [Reading], max_work: Size = default_ma
     }
 
     findings.append(found.findings)
-    blind.append(blind_spots(@layout, all_series, fault, nodes, cells, lanes.seen))
+    blind.append(
+      blind_spots(@layout, all_series, fault, nodes, cells, lanes.seen(nodes, all_series))
+    )
     if not choice.is_exhaustive { is_exhaustive = false }
   }
 

@@ -81,6 +81,16 @@ pub fn cells_of(nodes: [Balance], all_series: [Series]) -> List<Cell>? {
   cells
 }
 
+// The position of each node's cell. A blind node has none.
+pub fn cells_by_node(cells: [Cell]) -> Map<Size, Size> {
+  var cell_of = Map<Size, Size>()
+  for position, cell in cells {
+    for node in cell.nodes { cell_of[node] = position }
+  }
+
+  cell_of
+}
+
 // Each node as a cell by itself.
 pub fn single_cells(nodes: [Balance]) -> List<Cell> {
   claim result.size == nodes.size, are_disjoint(result)

@@ -6,7 +6,7 @@ part findings_proof
 
 import ./advice { would_narrow }
 import ./balance { Balance, is_possible, reversing_swaps_the_faults, shortfall_is_real }
-import ./cells { Cell, are_disjoint }
+import ./cells { Cell, are_disjoint, cells_by_node }
 import ./covering { Reported, Showing, beyond_whole, in_full, uncovered }
 import ./description { Connection, Site, Stage }
 import ./groups { Group, has_no_repeats }
@@ -215,16 +215,17 @@ fn search(
   }
 
   var by_first_node = List.filled(layout.nodes.size, List<Frozen<Reported>>())
+  cell_of = cells_by_node(cells)
   var cache = TailCache(all_series)
   for i, lane in lanes.all {
     law = cache.prepare(lane.law, all_series) else continue
     showing = Showing.of(groups.size + i, Frozen.of(law), all_series) else continue
     keep_most(edit most, showing)
     group = lane.nodes()
-    (touched, enclosed) = lanes.cells_with(group, cells)
+    (touched, enclosed) = cells_with(group, cells, cell_of)
     inside = reported_inside(enclosed, by_first_cell) + reported_inside(group, by_first_node)
-    wholes =
-      reported_inside(touched, by_first_cell).filter(whole => whole.group.has(lane.merge_cell))
+    wholes = reported_inside(touched, by_first_cell)
+      .filter(whole => whole.group.has(cell_of[lane.approach.merge]))
     pieces = beyond_whole(uncovered(showing, inside, all_series), showing, wholes, all_series)
     if pieces.is_empty() { continue }
 
@@ -252,6 +253,13 @@ fn search(
     by_places.get_or_insert(layout.named(nodes_under(showing.subject, cells, groups, lanes)), [])
   same = in_full(showing, same, all_series)
   in_order(by_places)
+}
+
+// The cells that have any of these nodes, and those that have no others.
+fn cells_with(nodes: [Size], cells: [Cell], cell_of: Map<Size, Size>) -> (List<Size>, List<Size>) {
+  var counts = Map<Size, Int>()
+  for node in nodes { counts.increment(cell_of[node]) }
+  (counts.keys(), counts.keys().filter(cell => counts[cell] == cells[cell].nodes.size))
 }
 
 // Of two that show as much, the earlier is kept, which is the narrower.

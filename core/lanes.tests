@@ -57,7 +57,7 @@ fn check_lanes(seed: Int, fault: Fault) -> List<(Lane, Bool)> {
   apply_rates(edit all_series, layout, world.rates)
   nodes = node_balances(layout, fault)
   cells = cells_of(nodes, all_series) else panic("the ratios are small")
-  lanes = lanes_of(layout, nodes, cells, all_series) else panic("the ratios are small")
+  lanes = lanes_of(layout, nodes, cells, all_series)
   var cache = TailCache(all_series)
   for lane in lanes.all {
     plain =

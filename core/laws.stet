@@ -9,6 +9,7 @@ import ./crossings { crossings }
 import ./even_flow { CommonFlow }
 import ./joining { exact_join }
 import ./periods { CounterSum, ShortPeriods, reading_moments, short_periods }
+import ./routes { Routes }
 import ./series { Period, Series }
 
 // With no link, `own` is the whole law. With one, it's all but the tail's counted terms.

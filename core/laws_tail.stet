@@ -3,7 +3,9 @@
 
 part of laws
 
+// Some merges, which it `starts` at, and the nodes that items can get to from them uncounted.
 pub type Tail {
+  pub readonly starts: List<Size>,
   pub readonly nodes: List<Size>,
 
   // The terms of its law whose counters have readings.
@@ -21,19 +23,15 @@ pub type Tail {
   is_plain: Bool,
 }
 
-// Returns none if adding a lane's nodes might change how these are weighed.
-pub fn Tail.of(
-  take nodes: List<Size>,
-  merges: Set<Size>,
-  laws: [Balance],
-  all_series: [Series],
-) -> Tail? {
+// Returns none if adding a lane's nodes might change how the tail's are weighed.
+pub fn Tail.of(starts: [Size], routes: Routes, laws: [Balance], all_series: [Series]) -> Tail? {
+  nodes = routes.reached_from(starts).keys().sorted()
   parts = nodes.map(node => laws[node])
   law = try exact_join(parts, all_series)
   var factors = Map<Size, Int>(), ways_in = Set<Size>()
   for counter, crossing in crossings(parts) {
     factors[counter] = 0
-    if crossing.senders.is_empty() and merges.has(nodes[crossing.receivers[0].part]) {
+    if crossing.senders.is_empty() and routes.merges.has(nodes[crossing.receivers[0].part]) {
       ways_in.add(counter)
     }
   }
@@ -41,6 +39,7 @@ pub fn Tail.of(
   for term in law.terms { factors[term.counter] = term.factor }
   ways_out = law.terms.filter(term => term.factor < 0 and not all_series[term.counter].is_counted())
   Tail {
+    starts,
     nodes,
     counted: law.terms.filter(term => all_series[term.counter].is_counted()),
     rest: Balance { ..law, terms: ways_out },

@@ -3,7 +3,7 @@
 
 import graph
 import ./balance { Balance }
-import ./cells { Cell }
+import ./cells { Cell, cells_by_node }
 import ./crossings { Crossing, End, crossings }
 import ./description { Counter }
 import ./series { Series }
@@ -19,10 +19,7 @@ pub fn unfed_by_counter(
   cells: [Cell],
   all_series: [Series],
 ) -> Map<Size, List<Size>> {
-  var cell_of = Map<Size, Size>()
-  for position, cell in cells {
-    for node in cell.nodes { cell_of[node] = position }
-  }
+  cell_of = cells_by_node(cells)
 
   // A counter that cancels out inside a cell is on neither side of that cell here.
   between_cells = crossings(cells.map(cell => cell.balance))
