@@ -14,6 +14,7 @@ import ./core/groups { choose_groups, work_of }
 import ./core/lanes { lanes_of }
 import ./core/layout { Layout }
 import ./core/loops { check_loops }
+import ./core/plans { Plan }
 import ./core/problem
 import ./core/rates { apply_rates, check_rates, kept_rates_bound_the_traffic }
 import ./core/readings { to_series }
@@ -135,7 +136,8 @@ pub fn Pipeline.reconcile(self, readings: [Reading], max_work: Size = default_ma
     balances = cells.map(cell => cell.balance)
     choice = choose_groups(balances, max_work, group => work_of(group, balances, all_series))
     lanes = lanes_of(@layout, nodes, cells, all_series)
-    found = find(@layout, all_series, fault, cells, choice.groups, single_cells(nodes), lanes)
+    singles = single_cells(nodes)
+    found = find(Plan(cells, singles, choice.groups, lanes.all), @layout, all_series, fault)
     match fault {
       :loss => total_lost = found.total
       :duplication => total_duplicated = found.total

@@ -1,15 +1,15 @@
 // A loss in one place also shows in the groups around it. This leaves out a group's incidents that
 // the findings inside it account for, and a lane's that add nothing to the whole merge's.
 
-import ./groups { Group }
 import ./incidents { Incident, fold_repeats, incident_in, joined }
 import ./laws { Law }
 import ./series { Period, Series }
 
-// What was reported for one group of cells, or a lane's group of nodes, in order of time. The
-// incidents were joined from the pieces.
+// What was reported for one group or lane, in order of time. The incidents were joined from the
+// pieces.
 pub data Reported {
-  group: Group,
+  subject: Size,
+  nodes: List<Size>,
   law: Frozen<Law>,
   pieces: List<Incident>,
   incidents: List<Incident>,

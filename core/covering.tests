@@ -12,7 +12,8 @@ fn left_of_group(all_series: [Series]) -> List<Period> {
   balance = place(0, 1, 5)
   pieces = incidents_of(balance, all_series)
   inner = Reported {
-    group: [0],
+    subject: 0,
+    nodes: [0],
     law: law_of(balance),
     pieces,
     incidents: joined(pieces, all_series),
@@ -167,7 +168,13 @@ fn compare_with_model(seed: Int, has_rates: Bool = false) -> [Int; 3] {
   inside = List.filled_by(2, i => {
     balance = place(i, i + 1, buffers[i])
     pieces = incidents_of(balance, all_series, subject: i)
-    Reported { group: [i], law: law_of(balance), pieces, incidents: joined(pieces, all_series) }
+    Reported {
+      subject: i,
+      nodes: [i],
+      law: law_of(balance),
+      pieces,
+      incidents: joined(pieces, all_series),
+    }
   })
 
   whole = place(0, 2, buffers.sum())

@@ -20,7 +20,7 @@ pub spec fn is_true(finding: Finding, layout: Layout, all_series: [Series]) -> B
 // Whether a finding has a group's places, and exactly the size that the group's law gives its
 // period.
 pub spec fn is_shortfall_of(
-  group: Group,
+  group: [Size],
   finding: Finding,
   layout: Layout,
   all_series: [Series],
@@ -34,24 +34,26 @@ pub spec fn is_shortfall_of(
     and has_size_of(balance, finding, all_series)
 }
 
-// The same, by the law of the group's cells or else of its nodes.
-pub spec fn has_size_of_group(
-  group: Group,
+// The same for a subject, by the law of a group's cells or else by that of the subject's nodes.
+pub spec fn has_size_of_subject(
+  subject: Subject,
   finding: Finding,
+  plan: Plan,
   layout: Layout,
   all_series: [Series],
-  cells: [Cell],
-  singles: [Cell],
 ) -> Bool {
-  (every cell in group { cell < cells.size })
-    and (is_shortfall_of(group, finding, layout, all_series, cells)
-      or is_shortfall_of(
-        group.flat_map(cell => cells[cell].nodes),
-        finding,
-        layout,
-        all_series,
-        singles,
-      ))
+  match subject {
+    :lane(lane) => is_shortfall_of(lane.nodes(), finding, layout, all_series, plan.singles)
+    :group(group) => (every cell in group { cell < plan.cells.size })
+      and (is_shortfall_of(group, finding, layout, all_series, plan.cells)
+        or is_shortfall_of(
+          group.flat_map(cell => plan.cells[cell].nodes),
+          finding,
+          layout,
+          all_series,
+          plan.singles,
+        ))
+  }
 }
 
 pub spec fn has_size_of(balance: Balance, finding: Finding, all_series: [Series]) -> Bool {
@@ -59,6 +61,17 @@ pub spec fn has_size_of(balance: Balance, finding: Finding, all_series: [Series]
     and balance.shortfall(all_series, finding.period) is some(size)
     and size.at_least == finding.at_least
     and size.at_most == finding.at_most
+}
+
+// Whether a plan's cells have true laws, and no group of them has a node twice.
+pub spec fn is_sound(plan: Plan, layout: Layout, fault: Fault) -> Bool {
+  (every cell in plan.cells { is_law_of(cell.balance, cell.nodes, layout, fault) })
+    and (every cell in plan.singles { is_law_of(cell.balance, cell.nodes, layout, fault) })
+    and are_disjoint(plan.cells)
+    and are_disjoint(plan.singles)
+    and every subject in plan.subjects {
+      if subject is :group(group) { has_no_repeats(group) }
+    }
 }
 
 // Whether a story keeps the law of each node.

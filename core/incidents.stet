@@ -6,8 +6,8 @@ import ./balance { Shortfall }
 import ./laws { Law }
 import ./series { Period, Series }
 
-// A period in which a law falls short. `subject` is the position of the group or the lane whose law
-// that is, among all that are tested.
+// A period in which a law falls short. `subject` is the position in the plan of the group or the
+// lane whose law that is.
 pub data Incident { subject: Size, law: Frozen<Law>, period: Period, size: Shortfall }
 
 // The search only proposes periods. A finding's size is worked out again, by code that's proved.
