@@ -21,6 +21,9 @@ import ./totals { Contribution, spots_of, total_of }
 // The findings of one kind of fault, and the least that they come to in all.
 pub data Found { findings: List<Finding>, total: i128 }
 
+// A finding, with the position of its subject in the plan, and what it may add to the total.
+data Entry { subject: Size, finding: Finding, contribution: Contribution }
+
 // The balances of the layout's nodes, turned so that this kind of fault looks like a loss.
 pub fn node_balances(layout: Layout, fault: Fault) -> List<Balance> {
   claim result.size == layout.nodes.size
@@ -49,6 +52,9 @@ pub fn node_balances(layout: Layout, fault: Fault) -> List<Balance> {
 }
 
 // Finds one kind of fault in the plan's subjects, and adds the findings up.
+//
+// The search leaves a finding out by the upper bounds of those inside it, but a total adds lower
+// ones. So if the total is under half of what some subject shows, that subject is listed in full.
 pub fn find(plan: Plan, layout: Layout, all_series: [Series], fault: Fault) -> Found fails Problem {
   proved require is_sound(plan, layout, fault)
 
@@ -67,33 +73,65 @@ pub fn find(plan: Plan, layout: Layout, all_series: [Series], fault: Fault) -> F
   claim if succeeds { is_within_sizes(result.total, fault, result.findings) }
 
   var listing = search(plan, layout, all_series)
-  proposed = listing.incidents().map(incident => {
-    (nodes, period) = (plan.nodes_of(plan.subjects[incident.subject]), incident.period)
-    spots = spots_of(nodes, period, layout, all_series, plan.singles)
-    Contribution { spots, period, items: incident.size.at_least }
-  })
+  entries = entries_for(listing.incidents(), [], plan, layout, all_series, fault)
+  total = total_of_entries(entries)
+  if 2 * total >= listing.most_shown() { return Found.of(entries, total) }
 
-  // Leaving out goes by upper bounds, and a total by lower ones.
-  if 2 * total_of(proposed) < listing.most_shown() {
-    listing.list_most_in_full(plan, layout, all_series)
-  }
+  listing.list_most_in_full(plan, layout, all_series)
+  fuller = entries_for(listing.incidents(), entries, plan, layout, all_series, fault)
+  Found.of(fuller, total_of_entries(fuller))
+}
 
-  var findings = List<Finding>(), contributions = List<Contribution>()
-  for incident in listing.incidents() {
-    invariant contributions.size == findings.size
-    invariant every i, each in findings {
-      each.fault == fault and each.at_least == contributions[i].items
-    }
+fn Found.of(take entries: List<Entry>, total: i128) -> Found {
+  claim result.total == total and result.findings == entries.map(entry => entry.finding)
+
+  var findings = List<Finding>()
+  for entry in take entries { findings.push(entry.finding) }
+  Found { findings, total }
+}
+
+fn total_of_entries(entries: [Entry]) -> i128 {
+  claim every entry in entries { entry.contribution.items <= result }
+  claim 0 <= result <= entries.sum(entry => entry.contribution.items)
+
+  total_of(entries.map(entry => entry.contribution))
+}
+
+// An entry for each incident. Any that's among the `earlier` ones isn't worked out again.
+fn entries_for(
+  incidents: [Incident],
+  earlier: [Entry],
+  plan: Plan,
+  layout: Layout,
+  all_series: [Series],
+  fault: Fault,
+) -> List<Entry> {
+  proved require is_sound(plan, layout, fault)
+  proved require every entry in earlier { is_right(entry, plan, layout, all_series, fault) }
+
+  claim every entry in result { is_right(entry, plan, layout, all_series, fault) }
+
+  var known = Map<(Size, Period), Size>()
+  for i, entry in earlier { known[(entry.subject, entry.finding.period)] = i }
+
+  var entries = List<Entry>()
+  for incident in incidents {
+    invariant every entry in entries { is_right(entry, plan, layout, all_series, fault) }
 
     (subject, period) = (plan.subjects[incident.subject], incident.period)
+    if known.get((incident.subject, period)) is some(i) {
+      entries.push(earlier[i])
+      continue
+    }
+
     finding = finding_for(subject, period, plan, layout, all_series, fault)
       else panic("the search keeps only short periods")
     spots = spots_of(plan.nodes_of(subject), period, layout, all_series, plan.singles)
-    contributions.push(Contribution { spots, period, items: finding.at_least })
-    findings.push(finding)
+    contribution = Contribution { spots, period, items: finding.at_least }
+    entries.push(Entry { subject: incident.subject, finding, contribution })
   }
 
-  Found { findings, total: total_of(contributions) }
+  entries
 }
 
 // A group goes by the law of its cells, if they can be joined. Otherwise it goes by that of its

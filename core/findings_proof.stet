@@ -74,6 +74,22 @@ pub spec fn is_sound(plan: Plan, layout: Layout, fault: Fault) -> Bool {
     }
 }
 
+// Whether an entry's finding is true, has the size that its subject's law gives, and contributes
+// just its lower bound.
+spec fn is_right(
+  entry: Entry,
+  plan: Plan,
+  layout: Layout,
+  all_series: [Series],
+  fault: Fault,
+) -> Bool {
+  entry.finding.fault == fault
+    and is_true(entry.finding, layout, all_series)
+    and plan.subjects.get(entry.subject) is some(subject)
+    and has_size_of_subject(subject, entry.finding, plan, layout, all_series)
+    and entry.contribution.items == entry.finding.at_least
+}
+
 // Whether a story keeps the law of each node.
 pub spec fn obeys(story: Story, layout: Layout) -> Bool {
   every node in layout.nodes {
