@@ -7,13 +7,7 @@ import ./series { Period, Series }
 
 // What was reported for one group or lane, in order of time. The incidents were joined from the
 // pieces.
-pub data Reported {
-  subject: Size,
-  nodes: List<Size>,
-  law: Frozen<Law>,
-  pieces: List<Incident>,
-  incidents: List<Incident>,
-}
+pub data Reported { law: Frozen<Law>, pieces: List<Incident>, incidents: List<Incident> }
 
 // What would be reported for a group or a lane, if nothing else were. `shortest` has the shortest
 // periods that show a loss.

@@ -11,13 +11,7 @@ fn left_over(by_place: [Int], by_group: [Int]) -> List<Period> {
 fn left_of_group(all_series: [Series]) -> List<Period> {
   balance = place(0, 1, 5)
   pieces = incidents_of(balance, all_series)
-  inner = Reported {
-    subject: 0,
-    nodes: [0],
-    law: law_of(balance),
-    pieces,
-    incidents: joined(pieces, all_series),
-  }
+  inner = Reported { law: law_of(balance), pieces, incidents: joined(pieces, all_series) }
 
   showing = Showing.of(1, law_of(place(0, 2, 5)), all_series) else return []
   uncovered(showing, [Frozen.of(inner)], all_series).map(piece => piece.period)
@@ -168,13 +162,7 @@ fn compare_with_model(seed: Int, has_rates: Bool = false) -> [Int; 3] {
   inside = List.filled_by(2, i => {
     balance = place(i, i + 1, buffers[i])
     pieces = incidents_of(balance, all_series, subject: i)
-    Reported {
-      subject: i,
-      nodes: [i],
-      law: law_of(balance),
-      pieces,
-      incidents: joined(pieces, all_series),
-    }
+    Reported { law: law_of(balance), pieces, incidents: joined(pieces, all_series) }
   })
 
   whole = place(0, 2, buffers.sum())

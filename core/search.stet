@@ -1,14 +1,13 @@
 // Tests each subject in turn, and lists what it shows beyond those before it. Nothing here is
 // proved. It only proposes subjects and periods, and findings.stet works out what they show.
 
-import ./cells { cells_by_node }
 import ./covering { Reported, Showing, beyond_whole, in_full, uncovered }
 import ./incidents { Incident, fold_repeats_and_join, joined }
 import ./joining { join }
 import ./lanes { Lane }
 import ./laws { Law, TailCache }
 import ./layout { Layout }
-import ./plans { Plan, Subject }
+import ./plans { Extent, Plan, Subject }
 import ./problem { Problem }
 import ./series { Series }
 
@@ -22,7 +21,8 @@ pub type Listing {
 }
 
 // What has been reported so far, by the first node of its subject.
-type Register { by_first_node: List<List<Frozen<Reported>>>, cell_of: Map<Size, Size> }
+type Register { by_first_node: List<List<Registered>> }
+data Registered { subject: Size, extent: Extent, reported: Frozen<Reported> }
 
 pub fn search(plan: Plan, layout: Layout, all_series: [Series]) -> Listing fails Problem {
   var listing = Listing {}, register = Register(plan), cache = TailCache(all_series)
@@ -33,15 +33,16 @@ pub fn search(plan: Plan, layout: Layout, all_series: [Series]) -> Listing fails
     // Of two that show as much, the earlier is kept, which is the narrower.
     if showing.items() > listing.most_shown() { listing.most = showing }
 
-    nodes = plan.nodes_of(subject)
-    var pieces = uncovered(showing, register.inside(nodes), all_series)
+    (nodes, extent) = (plan.nodes_of(subject), plan.extent_of(subject))
+    var pieces = uncovered(showing, register.inside(nodes, extent, plan), all_series)
     if subject is :lane(lane) {
       pieces = beyond_whole(pieces, showing, register.wholes(lane, nodes, plan), all_series)
     }
 
     if pieces.is_empty() { continue }
     incidents = listing.add(layout.named(nodes), pieces, all_series)
-    register.add(Reported { subject: position, nodes, law: showing.law, pieces, incidents })
+    reported = Frozen.of(Reported { law: showing.law, pieces, incidents })
+    register.by_first_node[nodes[0]].push(Registered { subject: position, extent, reported })
   }
 
   for _, edit same in listing.by_places { same = fold_repeats_and_join(same, all_series) }
@@ -100,30 +101,33 @@ fn joined_between(others: [Incident], pieces: [Incident], all_series: [Series]) 
 }
 
 fn Register.new(plan: Plan) -> Register {
-  Register { by_first_node: List.filled(plan.singles.size, []), cell_of: cells_by_node(plan.cells) }
+  Register { by_first_node: List.filled(plan.singles.size, []) }
 }
 
-fn Register.add(edit self, take reported: Reported) {
-  first = reported.nodes[0]
-  @by_first_node[first].push(Frozen.of(reported))
+// What has been reported for the subjects that begin at any of these nodes, and pass the test.
+fn Register.among(self, firsts: [Size], test: fn(Registered) -> Bool) -> List<Frozen<Reported>> {
+  var found = List<Frozen<Reported>>()
+  for first in firsts {
+    for each in @by_first_node[first] {
+      if test(each) { found.push(each.reported) }
+    }
+  }
+
+  found
 }
 
-// Those that have no nodes but these.
-fn Register.inside(self, nodes: [Size]) -> List<Frozen<Reported>> {
-  members = Set.of(nodes)
-  nodes.flat_map(first => {
-    @by_first_node[first].filter(inner => inner.nodes.all(node => members.has(node)))
-  })
+// What has been reported inside a subject, which has these nodes and this extent.
+fn Register.inside(self, nodes: [Size], extent: Extent, plan: Plan) -> List<Frozen<Reported>> {
+  @among(nodes, inner => plan.is_inside(inner.extent, extent))
 }
 
-// Those for a lane's whole merge: the groups that have its cell, and only cells that the lane
-// touches.
+// What has been reported for a lane's whole merge. That's each group that has the merge's cell, and
+// only cells in which the lane has one of its `nodes`.
 fn Register.wholes(self, lane: Lane, nodes: [Size], plan: Plan) -> List<Frozen<Reported>> {
-  touched = Set.of(nodes.map(node => @cell_of[node]))
-  merge_cell = @cell_of[lane.approach.merge]
-  touched.keys().flat_map(first => @by_first_node[plan.cells[first].nodes[0]].filter(whole => {
-    plan.subjects[whole.subject] is :group(group)
-      and group.has(merge_cell)
-      and group.all(cell => touched.has(cell))
-  }))
+  touched = Set.of(nodes.map(node => plan.cell_of[node]))
+  @among(touched.keys().map(cell => plan.cells[cell].nodes[0]), whole => {
+    plan.subjects[whole.subject] is :group(_)
+      and whole.extent.cells.has(plan.cell_of[lane.approach.merge])
+      and touched.has_all(whole.extent.cells)
+  })
 }
