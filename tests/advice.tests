@@ -1,18 +1,18 @@
 import random
 import reconciler { Counter, Fault, Period, Pipeline, Place, Ratio, Reading, Reason, Stage }
-import ./helpers { advice, chain, connection, findings, passed, read, stage }
+import ./helpers { advice, chain, connection, findings, read, read_stage, stage }
 import ./logbook { Logbook }
 import ./world { Setup, World, run }
 
 test "a pipeline with all of its counters needs no advice, even if they're read out of step" {
-  readings = passed("a", [0, 9])
+  readings = read_stage("a", [0, 9])
     + read(:received("b"), [0, 9], start: 7)
     + read(:emitted("b"), [0, 9], start: 10)
   expect advice(chain([stage("a"), stage("b")]), readings).is_empty()
 }
 
 test "uncounted discards hide losses" {
-  expect advice(chain([Stage { name: "a", buffer: 0 }]), passed("a", [0, 9]))
+  expect advice(chain([Stage { name: "a", buffer: 0 }]), read_stage("a", [0, 9]))
     == ["discarded(a) hides loss at a"]
 }
 
@@ -32,7 +32,7 @@ test "a missing counter hides a fault at either end of a pipeline, and merges pl
 
 test "a missing counter doesn't hide a connection that has counters of its own" {
   pipeline = chain([stage("a"), stage("b")])
-  readings = passed("a", [0, 9]) + read(:delivered("a", "b"), [0, 5])
+  readings = read_stage("a", [0, 9]) + read(:delivered("a", "b"), [0, 5])
   expect findings(pipeline.reconcile(readings)) == ["loss 4..4 at a -> b in 0..10"]
   expect advice(pipeline, readings) == [
     "received(b) hides loss at the entry of b",
@@ -45,7 +45,7 @@ test "a missing counter doesn't hide a connection that has counters of its own" 
 test "an uncounted branch hides a loss in the branch beside it" {
   pipeline =
     Pipeline([stage("a"), stage("b"), stage("c")], [connection("a", "b"), connection("a", "c")])
-  readings = passed("a", [0, 9000]) + passed("b", [0, 0])
+  readings = read_stage("a", [0, 9000]) + read_stage("b", [0, 0])
   expect pipeline.reconcile(readings).findings.is_empty()
   expect advice(pipeline, readings).has("sent(a -> b) hides loss at a -> b")
   expect findings(pipeline.reconcile(readings + read(:sent("a", "b"), [0, 9000])))
@@ -54,7 +54,7 @@ test "an uncounted branch hides a loss in the branch beside it" {
 
 test "a loss after a stage that may discard is hidden if nobody counts what it emits" {
   pipeline = chain([Stage { name: "a", buffer: 0 }, stage("b")])
-  readings = read(:received("a"), [0, 9000]) + passed("b", [0, 0])
+  readings = read(:received("a"), [0, 9000]) + read_stage("b", [0, 0])
   expect pipeline.reconcile(readings).findings.is_empty()
   expect advice(pipeline, readings)
     == ["discarded(a) hides loss at a", "emitted(a) hides loss at a -> b"]
@@ -62,7 +62,7 @@ test "a loss after a stage that may discard is hidden if nobody counts what it e
 
 test "a missing counter at either end hides both kinds of fault" {
   counter = each(Counter.received("a"), :emitted("a"))
-  readings = passed("a", [0, 9]).filter(reading => reading.counter != counter)
+  readings = read_stage("a", [0, 9]).filter(reading => reading.counter != counter)
   expect advice(chain([stage("a")]), readings)
     == ["{counter} hides loss at a", "{counter} hides duplication at a"]
 }
@@ -91,7 +91,7 @@ test "a counter on one of two routes with different ratios shows a smaller loss"
       connection("twice", "z"),
     ],
   )
-  readings = passed("a", [0, 100]) + passed("z", [0, 120])
+  readings = read_stage("a", [0, 100]) + read_stage("z", [0, 120])
   report = pipeline.reconcile(readings)
   expect report.findings.is_empty() and report.advice.all(each => each.reason is :merges_places)
   expect report.advice.any(each => each.counter == :received("twice"))
@@ -105,7 +105,7 @@ test "a loop that copies could make any amount, and needs a counter to show a du
     [stage("a"), Stage { ..stage("twice"), ratio: Ratio { outputs: 2 } }, stage("z")],
     [connection("a", "twice"), connection("twice", "twice"), connection("twice", "z")],
   )
-  report = pipeline.reconcile(passed("a", [0, 100]) + passed("z", [0, 9000]))
+  report = pipeline.reconcile(read_stage("a", [0, 100]) + read_stage("z", [0, 9000]))
   expect report.findings.is_empty()
   expect report.advice.map(each => each.reason).filter(reason => reason is :hides(_))
     == [Reason.hides(:duplication)]
@@ -113,15 +113,15 @@ test "a loop that copies could make any amount, and needs a counter to show a du
 
 test "a finding names the counters that would narrow it, and they do" {
   pipeline = chain([stage("a"), stage("b"), stage("c")])
-  ends = passed("a", [0, 100]) + passed("c", [0, 90])
+  ends = read_stage("a", [0, 100]) + read_stage("c", [0, 90])
   expect pipeline.reconcile(ends).findings.map(finding => finding.would_narrow)
     == [[Counter.received("b"), :emitted("b")]]
 
   seldom = read(:received("b"), [0, 900], start: -5)
-  expect pipeline.reconcile(ends + passed("b", [7, 0])).findings[0].would_narrow.size == 2
+  expect pipeline.reconcile(ends + read_stage("b", [7, 0])).findings[0].would_narrow.size == 2
   expect pipeline.reconcile(ends + seldom).findings[0].would_narrow.has(:received("b"))
 
-  narrowed = pipeline.reconcile(ends + passed("b", [0, 90]))
+  narrowed = pipeline.reconcile(ends + read_stage("b", [0, 90]))
   expect findings(narrowed) == ["loss 10..10 at a -> b in 0..10"]
   expect narrowed.findings[0].would_narrow.is_empty()
 }
@@ -129,7 +129,9 @@ test "a finding names the counters that would narrow it, and they do" {
 test "a loss after a split would be narrowed by counting what's sent each way" {
   pipeline =
     Pipeline([stage("a"), stage("b"), stage("c")], [connection("a", "b"), connection("a", "c")])
-  report = pipeline.reconcile(passed("a", [0, 100]) + passed("b", [0, 30]) + passed("c", [0, 60]))
+  report = pipeline.reconcile(
+    read_stage("a", [0, 100]) + read_stage("b", [0, 30]) + read_stage("c", [0, 60])
+  )
   expect report.findings[0].would_narrow == [Counter.sent("a", "b"), :sent("a", "c")]
 }
 

@@ -3,7 +3,7 @@
 
 import random { Rng }
 import reconciler { Connection, FanOut, Fault, Pipeline, Reading, Report, Stage, default_max_work }
-import ./helpers { both, connection, findings, stage, steadily }
+import ./helpers { connection, findings, read_stage, stage, steadily }
 
 // Stages and connections from upstream down, with their readings.
 data Tree {
@@ -17,7 +17,9 @@ data Tree {
 fn Tree.add(edit self, name: Str, feeder: Text?, per_minute: Int?) {
   @stages.push(Stage { ..stage(name), fan_out: :broadcast })
   if feeder is some(from) { @connections.push(connection(from, name, 500)) }
-  if per_minute is some(items) { @readings.append(both(name, steadily(items, @minutes))) }
+  if per_minute is some(items) {
+    @readings.append(read_stage(name, steadily(items, @minutes), step: 60))
+  }
 }
 
 fn Tree.report(self, is_reversed: Bool, max_work: Size) -> Report {
@@ -263,7 +265,7 @@ fn draw_tree(
     items = arrived.get(each.name) else (1 << 32)
     links = leaving.get(each.name) else []
     if links.is_empty() or not arrived.has(each.name) or rng.below(rarity) == 0 {
-      tree.readings.append(both(each.name, [0, items]))
+      tree.readings.append(read_stage(each.name, [0, items], step: 60))
     }
 
     for k, link in links {
@@ -329,7 +331,7 @@ test "a pipeline whose ratios are all 1 to 1 gets a report, and is tested as a w
     tree.readings = tree.stages.flat_map(each => {
       (is_first, is_last) = (not fed.has(each.name), not feeding.has(each.name))
       items = if is_first == (fault is :loss) { 1 << 50 } else { 0 }
-      if is_first or is_last { both(each.name, [0, items]) } else { [] }
+      if is_first or is_last { read_stage(each.name, [0, items], step: 60) } else { [] }
     })
 
     expect total(tree.shuffled(edit rng), fault) > 0

@@ -1,5 +1,5 @@
 import reconciler { Counter, Pipeline, Ratio, Stage, Traffic }
-import ./helpers { chain, connection, findings, passed, read, stage }
+import ./helpers { chain, connection, findings, read, read_stage, stage }
 
 test "an empty pipeline, or one without readings, has no findings" {
   expect Pipeline([], []).reconcile([]).findings.is_empty()
@@ -7,7 +7,7 @@ test "an empty pipeline, or one without readings, has no findings" {
 }
 
 test "each fault is reported once, at its own place and time" {
-  readings = passed("a", [0, 100, 200, 300])
+  readings = read_stage("a", [0, 100, 200, 300])
     + read(:received("b"), [0, 100, 160, 260])
     + read(:emitted("b"), [0, 107, 167, 267])
   report = chain([stage("a"), stage("b")], 5).reconcile(readings)
@@ -39,17 +39,17 @@ test "discards aren't losses, and aren't taken to be zero if nobody counted them
 
 test "a group is tested across stages that count nothing, with their ratios and buffers" {
   pipeline = chain([stage("a"), Stage { ..stage("b", 2), ratio: Ratio { outputs: 3 } }, stage("c")])
-  input = passed("a", [0, 100])
-  expect pipeline.reconcile(input + passed("c", [0, 294])).findings.is_empty()
-  expect findings(pipeline.reconcile(input + passed("c", [0, 270])))
+  input = read_stage("a", [0, 100])
+  expect pipeline.reconcile(input + read_stage("c", [0, 294])).findings.is_empty()
+  expect findings(pipeline.reconcile(input + read_stage("c", [0, 270])))
     == ["loss 8..36 at a -> b, b, b -> c in 0..10"]
 }
 
 test "a restart isn't negative traffic, and the counters around it can still show a loss" {
   pipeline = chain([stage("a"), stage("b"), stage("c")])
-  upstream = passed("a", [0, 100, 200, 300]) + passed("b", [0, 100, 20, 120])
-  expect pipeline.reconcile(upstream + passed("c", [0, 100, 200, 300])).findings.is_empty()
-  expect findings(pipeline.reconcile(upstream + passed("c", [0, 100, 170, 270])))
+  upstream = read_stage("a", [0, 100, 200, 300]) + read_stage("b", [0, 100, 20, 120])
+  expect pipeline.reconcile(upstream + read_stage("c", [0, 100, 200, 300])).findings.is_empty()
+  expect findings(pipeline.reconcile(upstream + read_stage("c", [0, 100, 170, 270])))
     == ["loss 30..30 at a -> b, b, b -> c in 10..20"]
 }
 
@@ -61,7 +61,7 @@ test "a restart that one of a stage's counters hides isn't a loss" {
 
 test "a group is reported too if it lost more than its parts account for" {
   pipeline = chain([stage("a"), stage("b"), stage("c")])
-  readings = passed("a", [0, 100]) + passed("b", [50, 40]) + passed("c", [0, 10])
+  readings = read_stage("a", [0, 100]) + read_stage("b", [50, 40]) + read_stage("c", [0, 10])
   expect findings(pipeline.reconcile(readings))
     == ["loss 30.. at b -> c in 0..10", "loss 90..90 at a -> b, b, b -> c in 0..10"]
 
@@ -73,7 +73,7 @@ test "a group is reported too if it lost more than its parts account for" {
 test "a split is checked as a whole, unless its connections have counters" {
   pipeline =
     Pipeline([stage("a"), stage("b"), stage("c")], [connection("a", "b"), connection("a", "c")])
-  readings = passed("a", [0, 100]) + passed("b", [0, 30]) + passed("c", [0, 60])
+  readings = read_stage("a", [0, 100]) + read_stage("b", [0, 30]) + read_stage("c", [0, 60])
   expect findings(pipeline.reconcile(readings)) == ["loss 10..10 at a -> b, a -> c in 0..10"]
   expect findings(pipeline.reconcile(readings + read(:sent("a", "b"), [0, 40])))
     == ["loss 10..10 at a -> b in 0..10"]
@@ -82,16 +82,17 @@ test "a split is checked as a whole, unless its connections have counters" {
 test "a finding doesn't name a connection whose own losses it leaves out" {
   pipeline =
     Pipeline([stage("a"), stage("b"), stage("c")], [connection("a", "b"), connection("a", "c")])
-  readings = passed("a", [0, 100])
+  readings = read_stage("a", [0, 100])
     + read(:sent("a", "b"), [0, 40])
-    + passed("b", [0, 10])
-    + passed("c", [0, 59])
+    + read_stage("b", [0, 10])
+    + read_stage("c", [0, 59])
   expect findings(pipeline.reconcile(readings))
     == ["loss 30..30 at a -> b in 0..10", "loss 1..1 at the exit of a, a -> c in 0..10"]
 }
 
 test "a loss between what's delivered and what's received is at the stage's entry" {
-  readings = passed("a", [0, 100]) + read(:delivered("a", "b"), [0, 100]) + passed("b", [0, 96])
+  readings =
+    read_stage("a", [0, 100]) + read(:delivered("a", "b"), [0, 100]) + read_stage("b", [0, 96])
   expect findings(chain([stage("a"), stage("b")], 50).reconcile(readings))
     == ["loss 4..4 at the entry of b in 0..10"]
 }
@@ -101,7 +102,7 @@ test "each branch of a broadcast is checked by itself" {
     [Stage { ..stage("a"), fan_out: :broadcast }, stage("b"), stage("c")],
     [connection("a", "b"), connection("a", "c")],
   )
-  readings = passed("a", [0, 100]) + passed("b", [0, 90]) + passed("c", [0, 110])
+  readings = read_stage("a", [0, 100]) + read_stage("b", [0, 90]) + read_stage("c", [0, 110])
   expect findings(pipeline.reconcile(readings))
     == ["loss 10..10 at a -> b in 0..10", "duplication 10..10 at a -> c in 0..10"]
 }
@@ -111,7 +112,9 @@ test "retries that go around a loop aren't duplications" {
     [stage("a"), stage("work"), stage("z")],
     [connection("a", "work"), connection("work", "work"), connection("work", "z")],
   )
-  readings = passed("a", [0, 100, 200]) + passed("work", [0, 150, 300]) + passed("z", [0, 100, 195])
+  readings = read_stage("a", [0, 100, 200])
+    + read_stage("work", [0, 150, 300])
+    + read_stage("z", [0, 100, 195])
   expect findings(pipeline.reconcile(readings))
     == ["loss 5..5 at a -> work, work -> work, work -> z in 10..20"]
 }
@@ -119,7 +122,8 @@ test "retries that go around a loop aren't duplications" {
 test "the largest counts, buffers and ratios don't overflow" {
   most = Int.max_value()
   copier = Stage { ..stage("a", 1), ratio: Ratio { outputs: 1 << 40 } }
-  readings = read(:received("a"), [0, most]) + read(:emitted("a"), [0, 0]) + passed("b", [0, most])
+  readings =
+    read(:received("a"), [0, most]) + read(:emitted("a"), [0, 0]) + read_stage("b", [0, most])
   report = chain([copier, stage("b", most)]).reconcile(readings)
   expect report.findings.map(finding => finding.at_least) == [most - 1, most]
   expect report.findings[0].at_most == (i128(most) + 1) * (1 << 40)
@@ -131,9 +135,9 @@ test "the largest counts, buffers and ratios don't overflow" {
 
 test "findings in the same places are joined though they rest on different counters" {
   // The connection's own counter shows the first loss, and is no longer read at the second.
-  readings = passed("a", [0, 100, 200, 300])
+  readings = read_stage("a", [0, 100, 200, 300])
     + read(:sent("a", "b"), [0, 100])
-    + passed("b", [0, 90, 190, 280])
+    + read_stage("b", [0, 90, 190, 280])
   report = chain([stage("a"), stage("b")], 5).reconcile(readings)
   expect findings(report) == ["loss 15..25 at a -> b in 0..30"]
   expect report.findings[0].evidence.map(each => each.counter)
@@ -143,9 +147,9 @@ test "findings in the same places are joined though they rest on different count
 }
 
 test "two findings aren't joined across a third in the same places" {
-  readings = passed("a", [0, 100, 200, 300, 400, 500, 600, 700])
+  readings = read_stage("a", [0, 100, 200, 300, 400, 500, 600, 700])
     + read(:sent("a", "b"), [300, 400], start: 30)
-    + passed("b", [0, 90, 190, 290, 340, 440, 540, 630])
+    + read_stage("b", [0, 90, 190, 290, 340, 440, 540, 630])
   expect findings(chain([stage("a"), stage("b")], 5).reconcile(readings)) == [
     "loss 5..15 at a -> b in 0..10",
     "loss 45..55 at a -> b in 30..40",
@@ -155,9 +159,9 @@ test "two findings aren't joined across a third in the same places" {
 
 test "a leak that two sets of counters show in the same places at once is one finding" {
   // The connection's own counter starts late, and so shows less than the stage's.
-  readings = passed("a", [0, 100, 200, 300, 400])
+  readings = read_stage("a", [0, 100, 200, 300, 400])
     + read(:sent("a", "b"), [150, 250, 350], start: 15)
-    + passed("b", [0, 10, 20, 30, 40])
+    + read_stage("b", [0, 10, 20, 30, 40])
   expect findings(chain([stage("a"), stage("b")]).reconcile(readings))
     == ["loss 360..360 at a -> b in 0..40"]
 }
@@ -167,7 +171,8 @@ test "each branch at a broadcast's exit has its own findings" {
     [Stage { ..stage("a"), fan_out: :broadcast }, stage("b"), stage("c")],
     [connection("a", "b"), connection("a", "c")],
   )
-  readings = passed("a", [0, 100]) + read(:sent("a", "b"), [0, 90]) + read(:sent("a", "c"), [0, 80])
+  readings =
+    read_stage("a", [0, 100]) + read(:sent("a", "b"), [0, 90]) + read(:sent("a", "c"), [0, 80])
   expect findings(pipeline.reconcile(readings))
     == ["loss 10..10 at the exit of a in 0..10", "loss 20..20 at the exit of a in 0..10"]
   expect pipeline.reconcile(readings).findings.map(finding => finding.branches)
@@ -179,7 +184,7 @@ test "a counter on the other connection at a merge gives a loss its upper bound"
     [stage("a"), stage("b"), stage("c")],
     [connection("a", "c", 5), connection("b", "c", 1000)],
   )
-  readings = passed("a", [0, 100]) + passed("b", [0, 0]) + passed("c", [0, 10])
+  readings = read_stage("a", [0, 100]) + read_stage("b", [0, 0]) + read_stage("c", [0, 10])
   expect findings(pipeline.reconcile(readings)) == ["loss 85.. at a -> c, the entry of c in 0..10"]
   expect findings(pipeline.reconcile(readings + read(:delivered("b", "c"), [0, 0])))
     == ["loss 85..95 at a -> c, the entry of c in 0..10"]
@@ -189,7 +194,7 @@ test "a joined leak doesn't hide a burst during it that only their group shows" 
   // Stage a loses 20 items while its emitted counter restarts.
   readings = read(:received("a"), [0, 100, 200, 300, 400, 500, 600, 700])
     + read(:emitted("a"), [0, 100, 200, 80, 180, 280, 380, 480])
-    + passed("b", [0, 90, 190, 260, 360, 450, 550, 640])
+    + read_stage("b", [0, 90, 190, 260, 360, 450, 550, 640])
   expect findings(chain([stage("a"), stage("b")], 5).reconcile(readings))
     == ["loss 35.. at a -> b in 0..70", "loss 25.. at a, a -> b in 20..30"]
 }

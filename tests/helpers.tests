@@ -16,13 +16,18 @@ pub fn chain(stages: [Stage], buffer: Int = 0) -> Pipeline {
   )
 }
 
-// A counter that was read every 10 s, beginning at the second `start`.
-pub fn read(counter: Counter, values: [Int], start: Int = 0) -> List<Reading> {
+// A counter that was read every `step` seconds, beginning at the second `start`.
+pub fn read(counter: Counter, values: [Int], step: Int = 10, start: Int = 0) -> List<Reading> {
   List.filled_by(values.size, i => Reading {
     counter,
-    at: Moment.from_seconds(start + 10 * i),
+    at: Moment.from_seconds(start + step * i),
     value: values[i],
   })
+}
+
+// The same for a stage whose two counters were read together, and agreed.
+pub fn read_stage(name: Str, values: [Int], step: Int = 10, start: Int = 0) -> List<Reading> {
+  read(:received(name), values, step, start) + read(:emitted(name), values, step, start)
 }
 
 // A counter that was read at 0 s and at 60 s.
@@ -38,28 +43,9 @@ pub fn in_a_minute(
   ]
 }
 
-// A stage whose two counters were read together, and agreed.
-pub fn passed(name: Str, values: [Int]) -> List<Reading> {
-  read(:received(name), values) + read(:emitted(name), values)
-}
-
 // A stage whose two counters both went from 0 at 0 s to this value at 60 s.
-pub fn passes(name: Str, items: Int) -> List<Reading> {
-  in_a_minute(:received(name), 0, items) + in_a_minute(:emitted(name), 0, items)
-}
-
-// A counter that was read each minute, beginning at the second `start`.
-pub fn each_minute(counter: Counter, values: [Int], start: Int = 0) -> List<Reading> {
-  List.filled_by(values.size, i => Reading {
-    counter,
-    at: Moment.from_seconds(start + 60 * i),
-    value: values[i],
-  })
-}
-
-// A stage whose two counters were read together, and agreed.
-pub fn both(name: Str, values: [Int], start: Int = 0) -> List<Reading> {
-  each_minute(:received(name), values, start) + each_minute(:emitted(name), values, start)
+pub fn stage_in_a_minute(name: Str, items: Int) -> List<Reading> {
+  read_stage(name, [0, items], step: 60)
 }
 
 // The readings of a counter that passes this many items in each minute.

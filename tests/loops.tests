@@ -1,7 +1,7 @@
 // Items come in only at first stages and leave only from last ones, so a loop needs both.
 
 import reconciler { Connection, Pipeline }
-import ./helpers { connection, passes, stage }
+import ./helpers { connection, stage, stage_in_a_minute }
 
 fn refusal(names: [Text], connections: [Connection]) -> Text? {
   _ = Pipeline(names.map(name => stage(name)), connections) catch problem { return "{problem}" }
@@ -20,8 +20,9 @@ test "a retry loop on the last stage is refused until there's a stage after it" 
     == "b is on a loop with no way out, so add a stage after it"
 
   pipeline = Pipeline([stage("a"), stage("b"), stage("c")], connections + [connection("b", "c")])
-  expect pipeline.reconcile(passes("a", 100) + passes("b", 110) + passes("c", 100)).findings
-    .is_empty()
+  expect pipeline.reconcile(
+    stage_in_a_minute("a", 100) + stage_in_a_minute("b", 110) + stage_in_a_minute("c", 100)
+  ).findings.is_empty()
 }
 
 expect refusal(["alone"], []) is none

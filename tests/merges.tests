@@ -4,7 +4,9 @@ import random { Rng }
 import reconciler { Connection, Counter, Fault, Pipeline, Place, Ratio, Reading, Report, Stage }
 import ./flows { draw_tide, draw_ticks }
 import ./logbook { overlap }
-import ./helpers { advice, connection, findings, in_a_minute, passed, passes, read, stage }
+import ./helpers {
+  advice, connection, findings, in_a_minute, read, read_stage, stage, stage_in_a_minute,
+}
 
 fn merge(idle_buffer: Int = 1_000_000) -> Pipeline {
   Pipeline(
@@ -14,7 +16,9 @@ fn merge(idle_buffer: Int = 1_000_000) -> Pipeline {
 }
 
 fn merged(stored: Int) -> List<Reading> {
-  passes("live", 600_000) + passes("backfill", 0) + passes("store", stored)
+  stage_in_a_minute("live", 600_000)
+    + stage_in_a_minute("backfill", 0)
+    + stage_in_a_minute("store", stored)
 }
 
 fn split(idle_buffer: Int = 1_000_000) -> Pipeline {
@@ -25,7 +29,9 @@ fn split(idle_buffer: Int = 1_000_000) -> Pipeline {
 }
 
 fn routed(items: Int, stored: Int) -> List<Reading> {
-  passes("route", items) + passes("dead", 0) + passes("store", stored)
+  stage_in_a_minute("route", items)
+    + stage_in_a_minute("dead", 0)
+    + stage_in_a_minute("store", stored)
 }
 
 test "an idle queue doesn't hide a loss that the connection beside it shows" {
@@ -47,8 +53,9 @@ test "a connection adds no finding where the whole merge shows as much" {
   workers = List.filled_by(20, i => stage("{i}"))
   pipeline =
     Pipeline(workers + [stage("store")], workers.map(each => connection(each.name, "store", 10)))
-  report =
-    pipeline.reconcile(workers.flat_map(each => passes(each.name, 1000)) + passes("store", 0))
+  report = pipeline.reconcile(
+    workers.flat_map(each => stage_in_a_minute(each.name, 1000)) + stage_in_a_minute("store", 0)
+  )
   expect report.findings.map(each => (each.at_least, each.at_most)) == [(19_800, 20_200)]
   expect report.advice.is_empty()
 }
@@ -74,9 +81,9 @@ test "a connection's own counter doesn't hide its loss by stopping early" {
 }
 
 test "the whole merge's finding doesn't hide what a connection shows at another time" {
-  readings = passed("live", [0, 1000, 1000, 1000, 3000])
-    + passed("backfill", [0, 9_000_000, 9_000_000, 9_000_000, 9_000_000])
-    + passed("store", [0, 0, 0, 0, 0])
+  readings = read_stage("live", [0, 1000, 1000, 1000, 3000])
+    + read_stage("backfill", [0, 9_000_000, 9_000_000, 9_000_000, 9_000_000])
+    + read_stage("store", [0, 0, 0, 0, 0])
   expect findings(merge().reconcile(readings)) == [
     "loss 8000500..10001500 at live -> store, backfill -> store in 0..10",
     "loss 1500.. at live -> store, the entry of store in 30..40",
@@ -84,9 +91,9 @@ test "the whole merge's finding doesn't hide what a connection shows at another 
 }
 
 test "bursts that the whole merge keeps apart aren't reported again as one" {
-  readings = passed("live", [0, 9000, 9000, 9000, 18_000])
-    + passed("backfill", [0, 0, 0, 0, 0])
-    + passed("store", [0, 0, 0, 0, 0])
+  readings = read_stage("live", [0, 9000, 9000, 9000, 18_000])
+    + read_stage("backfill", [0, 0, 0, 0, 0])
+    + read_stage("store", [0, 0, 0, 0, 0])
   expect findings(merge(0).reconcile(readings)) == [
     "loss 8500..9500 at live -> store, backfill -> store in 0..10",
     "loss 8500..9500 at live -> store, backfill -> store in 30..40",
@@ -98,7 +105,7 @@ test "a counter with an uncounted route around it still tests its connection" {
     [stage("a"), stage("b"), stage("z")],
     [connection("a", "b"), connection("a", "z", 1_000_000), connection("b", "z", 5)],
   )
-  report = pipeline.reconcile(in_a_minute(:emitted("b"), 0, 100) + passes("z", 10))
+  report = pipeline.reconcile(in_a_minute(:emitted("b"), 0, 100) + stage_in_a_minute("z", 10))
   expect findings(report) == ["loss 85.. at b -> z, the entry of z in 0..60"]
   expect not report.advice.any(
     each => each.reason == :hides(:loss) and each.places.has(:connection("b", "z"))
@@ -133,7 +140,9 @@ test "the largest buffers are compared without overflow" {
 // Stage a feeds h, beside an idle stage with a large queue.
 fn beside_idle(a: Stage, h: Stage, readings: [Reading]) -> List<Text> {
   links = [connection("a", "h", 500), connection("idle", "h", 1_000_000)]
-  findings(Pipeline([a, stage("idle"), h], links).reconcile(readings + passes("idle", 0)))
+  findings(
+    Pipeline([a, stage("idle"), h], links).reconcile(readings + stage_in_a_minute("idle", 0))
+  )
 }
 
 test "a connection's test takes in the copies that are made before the merge" {
@@ -143,7 +152,7 @@ test "a connection's test takes in the copies that are made before the merge" {
     (29_500, []),
   )
   copier = Stage { ..stage("a"), ratio: Ratio { outputs: 3 } }
-  readings = in_a_minute(:received("a"), 0, 10_000) + passes("h", passing_h)
+  readings = in_a_minute(:received("a"), 0, 10_000) + stage_in_a_minute("h", passing_h)
   expect beside_idle(copier, stage("h"), readings) == expected
 }
 
@@ -153,7 +162,7 @@ test "a connection's test takes in the batches that are made after the merge" {
     (5940, []),
   )
   batcher = Stage { ..stage("h", 100), ratio: Ratio { inputs: 10 } }
-  readings = passes("a", 60_000) + in_a_minute(:emitted("h"), 0, batches)
+  readings = stage_in_a_minute("a", 60_000) + in_a_minute(:emitted("h"), 0, batches)
   expect beside_idle(stage("a"), batcher, readings) == expected
 }
 
@@ -164,7 +173,10 @@ fn beside_deliveries(fault: Fault, passing_h: Int, max_work: Size) -> Report {
   })
 
   counter = if fault is :loss { Counter.delivered("a", "h") } else { Counter.sent("h", "a") }
-  readings = passes("a", 60_000) + passes("b", 50_000) + passes("idle", 0) + passes("h", passing_h)
+  readings = stage_in_a_minute("a", 60_000)
+    + stage_in_a_minute("b", 50_000)
+    + stage_in_a_minute("idle", 0)
+    + stage_in_a_minute("h", passing_h)
   Pipeline(["a", "b", "idle", "h"].map(name => stage(name)), links)
     .reconcile(readings + in_a_minute(counter, 0, 60_000), max_work)
 }
@@ -195,12 +207,12 @@ test "a merge or a split has its own finding, and one for each connection that s
   fault: Fault,
 ) {
   var stages: List<Stage> = [stage("hub")], connections = List<Connection>()
-  var readings = passes("hub", passing_hub)
+  var readings = stage_in_a_minute("hub", passing_hub)
   for i, feeder in feeders {
     (from, to) = if fault is :loss { ("{i}", "hub") } else { ("hub", "{i}") }
     stages.push(stage("{i}"))
     connections.push(connection(from, to, feeder.buffer))
-    readings.append(passes("{i}", feeder.items))
+    readings.append(stage_in_a_minute("{i}", feeder.items))
   }
 
   places = connections.map(link => Place.connection(link.from, link.to))

@@ -1,7 +1,7 @@
 // Examples of counters with top rates.
 
 import reconciler { Counter, Pipeline, Problem, Reading, TopRate, Traffic }
-import ./helpers { advice, both, connection, each_minute, findings, in_a_minute, stage }
+import ./helpers { advice, connection, findings, in_a_minute, read, read_stage, stage }
 
 fn per_second(counter: Counter, items: Int, burst: Int = 0) -> TopRate {
   TopRate { counter, items, per: 1s, burst }
@@ -14,9 +14,13 @@ fn a_to_b(rates: [TopRate]) -> Pipeline {
 }
 
 // Stage a passes 60,000 in a minute, and b is read a second later.
-fn read_apart(b_last: Int) -> List<Reading> { both("a", [0, 60_000]) + both("b", [0, b_last], 1) }
+fn read_apart(b_last: Int) -> List<Reading> {
+  read_stage("a", [0, 60_000], step: 60) + read_stage("b", [0, b_last], step: 60, start: 1)
+}
 
-fn b_restarts() -> List<Reading> { both("a", [0, 60_000]) + both("b", [90_000, 20_000]) }
+fn b_restarts() -> List<Reading> {
+  read_stage("a", [0, 60_000], step: 60) + read_stage("b", [90_000, 20_000], step: 60)
+}
 
 const b_restarted: List<Text> = [
   "received(b) restarted in 0..60 at a -> b, b",
@@ -76,7 +80,8 @@ test "a burst widens the bounds" {
 
 test "an allowance is rounded up" {
   pipeline = lone([TopRate { counter: :emitted("a"), items: 7, per: 2s }])
-  readings = each_minute(:received("a"), [0, 100]) + each_minute(:emitted("a"), [0, 90], 1)
+  readings =
+    read(:received("a"), [0, 100], step: 60) + read(:emitted("a"), [0, 90], step: 60, start: 1)
   expect findings(pipeline.reconcile(readings)) == ["loss 6..14 at a in 0..60"]
 }
 
@@ -99,12 +104,12 @@ test "a rate serves one connection at a merge" {
     [connection("a", "b", 500), connection("idle", "b", 1_000_000)],
     rates: [per_second(:received("b"), 2000)],
   )
-  expect findings(pipeline.reconcile(read_apart(55_000) + both("idle", [0, 0])))
+  expect findings(pipeline.reconcile(read_apart(55_000) + read_stage("idle", [0, 0], step: 60)))
     == ["loss 2500.. at a -> b, the entry of b in 0..60"]
 }
 
 test "a rate gives an upper bound to a loss after a counter that restarted" {
-  readings = both("a", [90_000, 50_000]) + both("b", [0, 20_000])
+  readings = read_stage("a", [90_000, 50_000], step: 60) + read_stage("b", [0, 20_000], step: 60)
   rated = a_to_b([per_second(:emitted("a"), 1000)])
   expect findings(a_to_b([]).reconcile(readings)) == ["loss 29500.. at a -> b in 0..60"]
   expect findings(rated.reconcile(readings)) == ["loss 29500..40500 at a -> b in 0..60"]
@@ -128,13 +133,14 @@ test "what a counter shows after a restart can contradict its rate" {
 
 test "steps that are each within their allowance can contradict a rate together" {
   pipeline = lone([per_second(:emitted("a"), 10, burst: 100)])
-  expect advice(pipeline, both("a", [0, 650, 1301])) == ["emitted(a) passed 1301 in 0..120 at a"]
-  expect advice(pipeline, both("a", [0, 650, 1300])).is_empty()
+  expect advice(pipeline, read_stage("a", [0, 650, 1301], step: 60))
+    == ["emitted(a) passed 1301 in 0..120 at a"]
+  expect advice(pipeline, read_stage("a", [0, 650, 1300], step: 60)).is_empty()
 }
 
 test "a rate that's too low is advised once, for the shortest period of those that end first" {
   pipeline = lone([per_second(:emitted("a"), 10, burst: 100)])
-  expect advice(pipeline, both("a", [0, 610, 1260, 1911, 9000]))
+  expect advice(pipeline, read_stage("a", [0, 610, 1260, 1911, 9000], step: 60))
     == ["emitted(a) passed 1301 in 60..180 at a"]
 }
 

@@ -1,7 +1,9 @@
 // Restarts that show on only some of a stage's counters, or on none, and a fall that isn't one.
 
 import reconciler { Counter, Pipeline, Reading }
-import ./helpers { advice, both, chain, findings, in_a_minute, passes, read, stage }
+import ./helpers {
+  advice, chain, findings, in_a_minute, read, read_stage, stage, stage_in_a_minute,
+}
 
 test "marking just the counter that fell is the same as marking none" {
   pipeline = chain([stage("a")])
@@ -63,7 +65,7 @@ const b_restarted: List<Text> = [
 
 test "a restart that leaves no trace looks like a loss, and one mark is enough to explain it" {
   pipeline = chain([stage("a"), stage("b")], 500)
-  others = passes("a", 60_000) + in_a_minute(:received("b"), 100, 30_000)
+  others = stage_in_a_minute("a", 60_000) + in_a_minute(:received("b"), 100, 30_000)
   unmarked = others + in_a_minute(:emitted("b"), 100, 30_000)
   expect findings(pipeline.reconcile(unmarked)) == ["loss 29600..30600 at a -> b in 0..60"]
   expect advice(pipeline, unmarked).is_empty()
@@ -75,7 +77,8 @@ test "a restart that leaves no trace looks like a loss, and one mark is enough t
 
 test "a stale reading counts as a restart" {
   pipeline = chain([stage("a"), stage("b")], 500)
-  readings = both("a", [0, 60_000, 120_000]) + both("b", [1_000_000, 999_999, 1_120_000])
+  readings = read_stage("a", [0, 60_000, 120_000], step: 60)
+    + read_stage("b", [1_000_000, 999_999, 1_120_000], step: 60)
   expect findings(pipeline.reconcile(readings)) == ["duplication 999500.. at a -> b in 0..120"]
   expect advice(pipeline, readings) == b_restarted
 }

@@ -2,7 +2,7 @@
 
 import random
 import reconciler { Connection, Fault, Pipeline, Ratio, Stage }
-import ./helpers { connection, passed, read, stage }
+import ./helpers { connection, read, read_stage, stage }
 
 // Stage a shares 100 items among routes that each make this many copies, and z receives `arrived`.
 fn faults_with(copies: [Int], arrived: Int) -> List<Fault> {
@@ -10,7 +10,7 @@ fn faults_with(copies: [Int], arrived: Int) -> List<Fault> {
   connections =
     routes.flat_map(route => [connection("a", route.name), connection(route.name, "z")][..])
   report = Pipeline(routes + [stage("a"), stage("z")], connections)
-    .reconcile(passed("a", [0, 100]) + passed("z", [0, arrived]))
+    .reconcile(read_stage("a", [0, 100]) + read_stage("z", [0, arrived]))
   report.findings.map(finding => finding.fault)
 }
 

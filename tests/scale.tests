@@ -1,7 +1,7 @@
 // Large descriptions and reports, which have to finish within a test's usual time limit.
 
 import reconciler { Connection, Pipeline, Reading, Stage }
-import ./helpers { both, chain, connection, findings, passed, stage, steadily }
+import ./helpers { chain, connection, findings, read_stage, stage, steadily }
 
 test "a thousand pipelines with retries take no longer than their readings need" {
   var stages = List<Stage>(), connections = List<Connection>(), readings = List<Reading>()
@@ -9,8 +9,8 @@ test "a thousand pipelines with retries take no longer than their readings need"
     (source, work, sink) = ("source {i}", "work {i}", "sink {i}")
     stages.extend([Stage { name: source, buffer: 0 }, stage(work), stage(sink)])
     connections.extend([connection(source, work), connection(work, work), connection(work, sink)])
-    readings.append(passed(source, [0, 100]) + passed(work, [0, 150]))
-    readings.append(passed(sink, [0, if i == 7 { 90 } else { 100 }]))
+    readings.append(read_stage(source, [0, 100]) + read_stage(work, [0, 150]))
+    readings.append(read_stage(sink, [0, if i == 7 { 90 } else { 100 }]))
   }
 
   expect findings(Pipeline(stages, connections).reconcile(readings, max_work: 0))
@@ -23,7 +23,7 @@ test "thousands of findings in one place add up" {
   var arrived: List<Int> = [0]
   for i, items in lost { arrived.push(arrived[i] + 1000 - items) }
 
-  readings = passed("a", List.filled_by(arrived.size, i => 1000 * i)) + passed("b", arrived)
+  readings = read_stage("a", List.filled_by(arrived.size, i => 1000 * i)) + read_stage("b", arrived)
   report = chain([stage("a"), stage("b")]).reconcile(readings)
   expect report.findings.size == 5000 and report.total_lost == lost.sum()
 }
@@ -35,8 +35,10 @@ test "a broker with no readings shows a consumer that gets nothing" {
     (producer, consumer) = ("producer {k}", "consumer {k}")
     stages.extend([stage(producer), stage(consumer)])
     connections.extend([connection(producer, "q", 500), connection("q", consumer, 500)])
-    readings.append(both(producer, steadily(6000, 1440), k % 60))
-    readings.append(both(consumer, steadily(if k == 0 { 0 } else { 6000 }, 1440), k % 60))
+    readings.append(read_stage(producer, steadily(6000, 1440), step: 60, start: k % 60))
+    readings.append(
+      read_stage(consumer, steadily(if k == 0 { 0 } else { 6000 }, 1440), step: 60, start: k % 60)
+    )
   }
 
   found = Pipeline(stages, connections).reconcile(readings, max_work: 0).findings

@@ -1,13 +1,13 @@
 import random
 import reconciler { Connection, Counter, Finding, Period, Pipeline, Problem, Reading, Stage }
-import ./helpers { chain, connection, each_minute, passed, read, stage }
+import ./helpers { chain, connection, read, read_stage, stage }
 import ./world { Setup, run }
 
 const first_10s = "between 1970-01-01T00:00:00.000Z and 1970-01-01T00:00:10.000Z"
 
 test "a clean report says so, and says if groups were left out" {
   pipeline = chain([stage("a"), stage("b")])
-  readings = passed("a", [0, 5]) + passed("b", [0, 5])
+  readings = read_stage("a", [0, 5]) + read_stage("b", [0, 5])
   expect "{pipeline.reconcile(readings)}" == "The readings show no loss or duplication."
   expect "{pipeline.reconcile(readings, 0)}".lines()[1].starts_with("Some groups weren't tested.")
 }
@@ -15,7 +15,7 @@ test "a clean report says so, and says if groups were left out" {
 test "a size is exact or open-ended, and a wide finding says how to narrow it" {
   pipeline = chain([stage("a"), stage("b")])
   output = read(:emitted("b"), [0, 2])
-  expect "{pipeline.reconcile(passed("a", [0, 5]) + output)}".lines() == [
+  expect "{pipeline.reconcile(read_stage("a", [0, 5]) + output)}".lines() == [
     "Lost 3 somewhere in [a -> b, b] {first_10s}. To narrow that down, read received(b).",
     "Add received(b) to test [a -> b, b] separately.",
   ]
@@ -35,11 +35,11 @@ test "a finding at a broadcast's exit names its branch" {
     [Stage { ..stage("a"), fan_out: :broadcast }, stage("b"), stage("c")],
     [connection("a", "b"), connection("a", "c")],
   )
-  readings = passed("a", [0, 100])
+  readings = read_stage("a", [0, 100])
     + read(:sent("a", "b"), [0, 90])
     + read(:sent("a", "c"), [0, 90])
-    + passed("b", [0, 90])
-    + passed("c", [0, 90])
+    + read_stage("b", [0, 90])
+    + read_stage("c", [0, 90])
   expect "{pipeline.reconcile(readings)}".lines() == [
     "Lost 10 in [the exit of a to b] {first_10s}.",
     "Lost 10 in [the exit of a to c] {first_10s}.",
@@ -122,11 +122,11 @@ test "a refusal says what's wrong with the description" {
 
 test "a refusal says what's wrong with the readings" {
   (stages, counter, most) = ([stage("a")], Counter.received("a"), Int.max_value())
-  expect refusal(stages, [], each_minute(counter, [0, 5]) + each_minute(counter, [0, 6]))
+  expect refusal(stages, [], read(counter, [0, 5], step: 60) + read(counter, [0, 6], step: 60))
     == "received(a) has two different values at 1970-01-01T00:01:00.000Z"
-  expect refusal(stages, [], each_minute(counter, [0, most, 1]))
+  expect refusal(stages, [], read(counter, [0, most, 1], step: 60))
     == "the traffic of received(a) adds up to 2^63 or more"
-  expect refusal(stages, [], each_minute(counter, [0, most, 0])) is none
+  expect refusal(stages, [], read(counter, [0, most, 0], step: 60)) is none
 }
 
 expect "{Problem.unknown_counter(:sent("a", "b"))}" == "the pipeline has no counter sent(a -> b)"

@@ -1,7 +1,7 @@
 // A report's two totals. Unless a test says otherwise, a passes 60,000 items a minute to b.
 
 import reconciler { Connection, Counter, Fault, Pipeline, Ratio, Report, Stage }
-import ./helpers { both, chain, connection, findings, in_a_minute, passes, stage }
+import ./helpers { chain, connection, findings, in_a_minute, read_stage, stage, stage_in_a_minute }
 
 fn totals(report: Report) -> (i128, i128) { (report.total_lost, report.total_duplicated) }
 fn lines(report: Report) -> List<Text> { "{report}".lines().map(line => Text(line)) }
@@ -12,7 +12,7 @@ fn a_to_b() -> Pipeline { chain([stage("a"), stage("b")], 500) }
 fn losing(amounts: [Int]) -> Report {
   came = List.filled_by(amounts.size + 1, i => 60_000 * i)
   arrived = List.filled_by(came.size, i => came[i] - amounts[..i].sum())
-  a_to_b().reconcile(both("a", came) + both("b", arrived))
+  a_to_b().reconcile(read_stage("a", came, step: 60) + read_stage("b", arrived, step: 60))
 }
 
 test "two losses in one place add up" {
@@ -52,7 +52,7 @@ test "losses and duplications never cancel each other" {
 }
 
 test "losses in two places at one time add up" {
-  readings = passes("a", 60_000)
+  readings = stage_in_a_minute("a", 60_000)
     + in_a_minute(:received("b"), 0, 10_000)
     + in_a_minute(:emitted("b"), 0, 7000)
   report = a_to_b().reconcile(readings)
@@ -63,7 +63,8 @@ test "losses in two places at one time add up" {
 
 test "a finding with no upper bound counts like any other" {
   report = a_to_b().reconcile(
-    both("a", [90_000, 50_000, 110_000, 170_000]) + both("b", [0, 20_000, 80_000, 130_000])
+    read_stage("a", [90_000, 50_000, 110_000, 170_000], step: 60)
+      + read_stage("b", [0, 20_000, 80_000, 130_000], step: 60)
   )
   expect findings(report)
     == ["loss 29500.. at a -> b in 0..60", "loss 9500..10500 at a -> b in 120..180"]
@@ -76,7 +77,9 @@ test "a finding with no upper bound counts like any other" {
 test "items count as they do in their findings, whatever the ratio" {
   pipeline = chain([Stage { ..stage("a"), ratio: Ratio { outputs: 3 } }, stage("b")], 500)
   report = pipeline.reconcile(
-    in_a_minute(:received("a"), 0, 1000) + in_a_minute(:emitted("a"), 0, 2970) + passes("b", 1970)
+    in_a_minute(:received("a"), 0, 1000)
+      + in_a_minute(:emitted("a"), 0, 2970)
+      + stage_in_a_minute("b", 1970)
   )
   expect findings(report) == ["loss 10..30 at a in 0..60", "loss 500..1500 at a -> b in 0..60"]
   expect totals(report) == (510, 0)
@@ -94,7 +97,10 @@ test "a total can be more than an Int holds" {
 
 test "a day's leak before a stage that restarts hourly adds up" {
   arrived = List.filled_by(1441, i => if i < 60 { 57_000 * i } else { 28_500 + 57_000 * (i % 60) })
-  report = a_to_b().reconcile(both("a", List.filled_by(1441, i => 60_000 * i)) + both("b", arrived))
+  report = a_to_b().reconcile(
+    read_stage("a", List.filled_by(1441, i => 60_000 * i), step: 60)
+      + read_stage("b", arrived, step: 60)
+  )
   expect report.findings.size == 24
   expect report.findings.all(each => each.at_least == 176_500 and each.at_most == 177_500)
   expect totals(report) == (4_236_000, 0)
@@ -108,8 +114,8 @@ test "a loss that a merge and one of its connections both show is counted once" 
 
   // With no queue at either end, the merge lost just 500,000, and the store 10,000.
   report = pipeline.reconcile(
-    passes("live", 600_000)
-      + passes("backfill", 0)
+    stage_in_a_minute("live", 600_000)
+      + stage_in_a_minute("backfill", 0)
       + in_a_minute(:received("store"), 0, 100_000)
       + in_a_minute(:emitted("store"), 0, 90_000)
   )
@@ -120,7 +126,9 @@ test "a loss that a merge and one of its connections both show is counted once" 
 
 test "a loss that a place and a group around it both show is counted once" {
   // Stage b is read only in the first minute, and 30,000 go missing in all.
-  readings = both("a", [0, 60_000, 120_000]) + passes("b", 50_000) + both("c", [0, 50_000, 90_000])
+  readings = read_stage("a", [0, 60_000, 120_000], step: 60)
+    + stage_in_a_minute("b", 50_000)
+    + read_stage("c", [0, 50_000, 90_000], step: 60)
   report = chain([stage("a"), stage("b"), stage("c")], 500).reconcile(readings)
   expect findings(report)
     == ["loss 9500..10500 at a -> b in 0..60", "loss 29000..31000 at a -> b, b, b -> c in 0..120"]
@@ -132,16 +140,18 @@ test "a broadcast's branches add up, though their exits are one place" {
     [Stage { ..stage("a"), fan_out: :broadcast }, stage("b"), stage("c")],
     [connection("a", "b"), connection("a", "c")],
   )
-  readings = passes("a", 100)
-    + ["b", "c"].flat_map(name => in_a_minute(:sent("a", name), 0, 90) + passes(name, 90))
+  readings = stage_in_a_minute("a", 100) + ["b", "c"].flat_map(
+    name => in_a_minute(:sent("a", name), 0, 90) + stage_in_a_minute(name, 90)
+  )
   report = pipeline.reconcile(readings)
   expect findings(report) == List.filled(2, "loss 10..10 at the exit of a in 0..60")
   expect totals(report) == (20, 0)
 }
 
 test "a connection and the entry after it add up" {
-  readings =
-    passes("a", 60_000) + in_a_minute(:delivered("a", "b"), 0, 50_000) + passes("b", 47_000)
+  readings = stage_in_a_minute("a", 60_000)
+    + in_a_minute(:delivered("a", "b"), 0, 50_000)
+    + stage_in_a_minute("b", 47_000)
   report = a_to_b().reconcile(readings)
   expect findings(report)
     == ["loss 9500..10500 at a -> b in 0..60", "loss 3000..3000 at the entry of b in 0..60"]
@@ -150,9 +160,9 @@ test "a connection and the entry after it add up" {
 
 test "an entry that goes without saying is still a place in common" {
   // The connection's own counter stops after a minute, when the entry has lost 3,000 of 10,000.
-  readings = both("a", [0, 60_000, 120_000])
+  readings = read_stage("a", [0, 60_000, 120_000], step: 60)
     + in_a_minute(:delivered("a", "b"), 0, 60_000)
-    + both("b", [0, 57_000, 110_000])
+    + read_stage("b", [0, 57_000, 110_000], step: 60)
   report = a_to_b().reconcile(readings)
   expect findings(report)
     == ["loss 3000..3000 at the entry of b in 0..60", "loss 9500..10500 at a -> b in 0..120"]
@@ -168,12 +178,12 @@ type Spokes = List<Spoke> where 2 <= it.size <= 5
 // they're split.
 fn at_hub(spokes: [Spoke], passing_hub: Int, fault: Fault) -> (List<i128>, i128) {
   var stages: List<Stage> = [stage("hub")], connections = List<Connection>()
-  var readings = passes("hub", passing_hub)
+  var readings = stage_in_a_minute("hub", passing_hub)
   for i, spoke in spokes {
     (from, to) = if fault is :loss { ("{i}", "hub") } else { ("hub", "{i}") }
     stages.push(stage("{i}"))
     connections.push(connection(from, to, spoke.buffer))
-    readings.append(passes("{i}", spoke.items))
+    readings.append(stage_in_a_minute("{i}", spoke.items))
     if spoke.counted is some(items) {
       counter = if fault is :loss { Counter.delivered(from, to) } else { Counter.sent(from, to) }
       readings.append(in_a_minute(counter, 0, items))

@@ -4,7 +4,7 @@ import random
 import reconciler { Counter, Fault, Period, Pipeline, Place, Reading, Report, Stage, TopRate }
 import ./flows { draw_flow, ticks_per_minute }
 import ./helpers {
-  both, chain, connection, each_minute, findings, in_a_minute, passes, stage, steadily,
+  chain, connection, findings, in_a_minute, read, read_stage, stage, stage_in_a_minute, steadily,
 }
 import ./logbook { keeper, overlap }
 import ./regions { enclosed, spots_of }
@@ -33,9 +33,9 @@ fn sizes(report: Report) -> List<(i128, i128?)> {
 
 test "a small leak doesn't hide a large one beside it" {
   fault = each(Fault.all)
-  readings = both("a", steadily(60_000, day))
-    + both("b", steadily(59_950, day, 30), 30)
-    + both("c", restarting(59_050))
+  readings = read_stage("a", steadily(60_000, day), step: 60)
+    + read_stage("b", steadily(59_950, day, 30), step: 60, start: 30)
+    + read_stage("c", restarting(59_050), step: 60)
   report = in_a_row(fault, readings)
   leaky: Place = if fault is :loss { :connection("b", "c") } else { :connection("c", "b") }
   (wider, own) = (
@@ -48,18 +48,18 @@ test "a small leak doesn't hide a large one beside it" {
 }
 
 test "an ordinary leak doesn't gain a wider finding" {
-  readings = both("a", steadily(60_000, day))
-    + both("b", steadily(59_100, day, 30), 30)
-    + both("c", steadily(59_100, day))
+  readings = read_stage("a", steadily(60_000, day), step: 60)
+    + read_stage("b", steadily(59_100, day, 30), step: 60, start: 30)
+    + read_stage("c", steadily(59_100, day), step: 60)
   expect sizes(in_a_row(each(Fault.all), readings)) == [(1_235_500, 1_354_700)]
 }
 
 // The connection after a steadily loses this many items from 00:10 to 00:20.
 fn losing(items: Int) -> Report {
   arrived = List.filled_by(62, i => 30_000 * i - items * (i - 20).clamp(0, 20) / 20)
-  readings = both("a", steadily(60_000, 30))
-    + both("b", List.filled_by(31, i => arrived[2 * i + 1]), 30)
-    + both("c", List.filled_by(31, i => arrived[2 * i]))
+  readings = read_stage("a", steadily(60_000, 30), step: 60)
+    + read_stage("b", List.filled_by(31, i => arrived[2 * i + 1]), step: 60, start: 30)
+    + read_stage("c", List.filled_by(31, i => arrived[2 * i]), step: 60)
   in_a_row(:loss, readings)
 }
 
@@ -71,10 +71,10 @@ test "losing one more item doesn't shrink the total" {
 
 // With no buffers, a and c show 1,200 lost. Stage b is read only at the start and at the end.
 fn with_b_read_twice(b_last: Int) -> Report {
-  readings = both("a", steadily(1000, 6))
-    + both("b", [0])
-    + both("b", [b_last], 360)
-    + both("c", [0, 600, 300, 900, 300, 900, 300])
+  readings = read_stage("a", steadily(1000, 6), step: 60)
+    + read_stage("b", [0], step: 60)
+    + read_stage("b", [b_last], step: 60, start: 360)
+    + read_stage("c", [0, 600, 300, 900, 300, 900, 300], step: 60)
   chain([stage("a"), stage("b"), stage("c")]).reconcile(readings)
 }
 
@@ -94,9 +94,9 @@ test "a total of exactly half needs no wider finding, but one item less does" {
 
 test "a true top rate doesn't shrink the total" {
   counters = [Counter.received("b"), :emitted("b")]
-  readings = passes("a", 60_000)
+  readings = stage_in_a_minute("a", 60_000)
     + counters.flat_map(counter => in_a_minute(counter, 90_000, 5000))
-    + passes("c", 10_000)
+    + stage_in_a_minute("c", 10_000)
   rates = counters.map(counter => TopRate { counter, items: 990, per: 1s })
   fault = each(Fault.all)
   expect total(in_a_row(fault, readings), fault) == 49_000
@@ -111,8 +111,12 @@ test "reading a pool's workers doesn't shrink the total" {
       each => [connection("in", each.name, 100), connection(each.name, "out", 100)][..]
     ),
   )
-  ends = both("in", steadily(60 * 1016, 59)) + both("out", steadily(60_000, 59))
-  own = List.filled_by(10, k => both("{k}", steadily(6000, 59, 7 * k % 60), 7 * k % 60))
+  ends = read_stage("in", steadily(60 * 1016, 59), step: 60)
+    + read_stage("out", steadily(60_000, 59), step: 60)
+  own = List.filled_by(
+    10,
+    k => read_stage("{k}", steadily(6000, 59, 7 * k % 60), step: 60, start: 7 * k % 60),
+  )
   expect pipeline.reconcile(ends).total_lost == 53_640
   expect 26_820 <= pipeline.reconcile(ends + own.flat_map(each => each)).total_lost <= 56_640
 }
@@ -123,9 +127,9 @@ test "one long finding doesn't keep many short ones out of the total" {
     [connection("a", "b", 500), connection("a", "c", 500)],
   )
   report = pipeline.reconcile(
-    each_minute(:received("a"), steadily(60_000, day))
-      + both("b", steadily(59_860, day))
-      + both("c", restarting(57_000))
+    read(:received("a"), steadily(60_000, day), step: 60)
+      + read_stage("b", steadily(59_860, day), step: 60)
+      + read_stage("c", restarting(57_000), step: 60)
   )
   expect report.findings.map(each => each.at_least).sorted()
     == List<i128>.filled(24, 176_500) + [i128(201_100)]
@@ -196,9 +200,9 @@ test "the drawn leaks do need wider findings for their totals" {
 
 test "a wider group's part of a leak becomes one finding with the rest, once that's needed" {
   // The last 12 minutes would be the group's only finding, since b isn't read then.
-  readings = both("a", steadily(60_000, 100))
-    + both("b", steadily(59_300, 88, 30), 30)
-    + both("c", steadily(59_300, 100))
+  readings = read_stage("a", steadily(60_000, 100), step: 60)
+    + read_stage("b", steadily(59_300, 88, 30), step: 60, start: 30)
+    + read_stage("c", steadily(59_300, 100), step: 60)
   expect findings(in_a_row(:loss, readings)) == [
     "loss 69000..71000 at a -> b, b, b -> c in 0..6000",
     "loss 1100..120700 at a -> b in 60..5280",
@@ -206,8 +210,8 @@ test "a wider group's part of a leak becomes one finding with the rest, once tha
 }
 
 test "a wider group in the same places becomes one finding with the narrower" {
-  readings = both("a", steadily(60_000, 100))
-    + each_minute(:sent("a", "b"), steadily(60_000, 99, 30), 30)
-    + both("b", steadily(59_300, 100))
+  readings = read_stage("a", steadily(60_000, 100), step: 60)
+    + read(:sent("a", "b"), steadily(60_000, 99, 30), step: 60, start: 30)
+    + read_stage("b", steadily(59_300, 100), step: 60)
   expect findings(in_a_row(:loss, readings)) == ["loss 69500..70500 at a -> b in 0..6000"]
 }
