@@ -3,7 +3,7 @@
 
 import random { Rng }
 import reconciler { Connection, FanOut, Fault, Pipeline, Reading, Report, Stage, default_max_work }
-import ./helpers { connection, findings, read_stage, stage, steadily }
+import ./helpers { connection, findings, read_stage, stage, steadily, total }
 
 // Stages and connections from upstream down, with their readings.
 data Tree {
@@ -186,10 +186,6 @@ fn Tree.shuffled(self, edit rng: Rng) -> Report {
   rng.shuffle(edit stages)
   rng.shuffle(edit connections)
   Pipeline(stages, connections).reconcile(@readings, max_work: 0)
-}
-
-fn total(report: Report, fault: Fault) -> i128 {
-  if fault is :loss { report.total_lost } else { report.total_duplicated }
 }
 
 test "in a tree of unread broadcasts, every subscriber counts alike, in any order" (

@@ -1,6 +1,7 @@
-// Shorthand for the tests of this folder, in which time is counted in seconds.
+// Shorthand for the tests of this folder, in which time is counted in seconds unless a helper says
+// otherwise.
 
-import reconciler { Connection, Counter, Pipeline, Reading, Report, Stage }
+import reconciler { Connection, Counter, Fault, Pipeline, Reading, Report, Stage }
 
 pub fn stage(name: Str, buffer: Int = 0) -> Stage { Stage { name, buffer, may_discard: false } }
 
@@ -48,17 +49,45 @@ pub fn stage_in_a_minute(name: Str, items: Int) -> List<Reading> {
   read_stage(name, [0, items], step: 60)
 }
 
+// A stage whose two counters agree, and are read together at these times, which may be uneven. Both
+// `times` and `value` count time in this `unit`.
+pub fn scraped(
+  name: Str,
+  times: [Int],
+  value: fn(Int) -> Int,
+  unit: Duration = 1ms,
+) -> List<Reading> {
+  var readings = List<Reading>()
+  for time in times {
+    reading = Reading {
+      counter: :received(name),
+      at: Moment.epoch() + time * unit,
+      value: value(time),
+    }
+
+    readings.extend([reading, Reading { ..reading, counter: :emitted(name) }])
+  }
+
+  readings
+}
+
 // The readings of a counter that passes this many items in each minute.
 pub fn steadily(per_minute: Int, minutes: Int, start: Int = 0) -> List<Int> {
   List.filled_by(minutes + 1, i => per_minute * (60 * i + start) / 60)
 }
 
-// Each finding in a line, such as "loss 5..9 at a, a -> b in 10..20".
-pub fn findings(report: Report) -> List<Text> {
+pub fn total(report: Report, fault: Fault) -> i128 {
+  if fault is :loss { report.total_lost } else { report.total_duplicated }
+}
+
+pub fn in_seconds(at: Moment) -> Text { "{at.seconds()}" }
+
+// Each finding in a line, such as "loss 5..9 at a, a -> b in 10..20". `clock` writes the times.
+pub fn findings(report: Report, clock: fn(Moment) -> Text = in_seconds) -> List<Text> {
   report.findings.map(finding => {
     size = "{finding.at_least}..{finding.at_most.map(most => "{most}") else ""}"
     places = finding.places.map(place => "{place}").join(", ")
-    "{finding.fault.name} {size} at {places} in {finding.period.from.seconds()}..{finding.period.to.seconds()}"
+    "{finding.fault.name} {size} at {places} in {clock(finding.period.from)}..{clock(finding.period.to)}"
   })
 }
 

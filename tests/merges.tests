@@ -1,12 +1,13 @@
 // What one connection shows at a merge or a split, where no counter tells it from the others.
 
-import random { Rng }
-import reconciler { Connection, Counter, Fault, Pipeline, Place, Ratio, Reading, Report, Stage }
+import random
+import reconciler { Counter, Fault, Pipeline, Place, Ratio, Reading, Report, Stage }
 import ./flows { draw_tide, draw_ticks }
-import ./logbook { overlap }
 import ./helpers {
-  advice, connection, findings, in_a_minute, read, read_stage, stage, stage_in_a_minute,
+  advice, connection, findings, in_a_minute, read, read_stage, scraped, stage, stage_in_a_minute,
 }
+import ./hubs { Spoke, Spokes, hub_report, spoke_ends }
+import ./logbook { overlap }
 
 fn merge(idle_buffer: Int = 1_000_000) -> Pipeline {
   Pipeline(
@@ -198,59 +199,47 @@ test "what one connection is known to have delivered can't have come by another"
   expect beside_deliveries(fault, 109_500, max_work).findings.is_empty()
 }
 
-data Feeder { items: u8, buffer: u8 }
-type Feeders = List<Feeder> where 2 <= it.size <= 5
-
 test "a merge or a split has its own finding, and one for each connection that shows more" (
-  feeders: Feeders,
+  drawn: Spokes,
   passing_hub: u8,
   fault: Fault,
 ) {
-  var stages: List<Stage> = [stage("hub")], connections = List<Connection>()
-  var readings = stage_in_a_minute("hub", passing_hub)
-  for i, feeder in feeders {
-    (from, to) = if fault is :loss { ("{i}", "hub") } else { ("hub", "{i}") }
-    stages.push(stage("{i}"))
-    connections.push(connection(from, to, feeder.buffer))
-    readings.append(stage_in_a_minute("{i}", feeder.items))
-  }
+  spokes = drawn.map(spoke => Spoke { ..spoke, counted: none })
+  places = List.filled_by(spokes.size, i => {
+    (from, to) = spoke_ends(i, fault)
+    Place.connection(from, to)
+  })
 
-  places = connections.map(link => Place.connection(link.from, link.to))
-  whole = feeders.sum(feeder => Int(feeder.items) - feeder.buffer) - passing_hub
+  whole = spokes.sum(spoke => Int(spoke.items) - spoke.buffer) - passing_hub
   var expected = List<(List<Place>, i128)>()
   if whole > 0 { expected.push((places, whole)) }
-  for i, feeder in feeders {
-    shown = Int(feeder.items) - feeder.buffer - passing_hub
+  for i, spoke in spokes {
+    shown = Int(spoke.items) - spoke.buffer - passing_hub
     if shown > max(whole, 0) { expected.push(([places[i]], shown)) }
   }
 
-  found = Pipeline(stages, connections).reconcile(readings).findings
+  found = hub_report(spokes, passing_hub, fault).findings
   expect found
       .filter(each => each.fault == fault)
       .map(each => (each.places.filter(place => place is :connection(_, _)), each.at_least))
     == expected
 }
 
-// A stage whose counters agree, and are read at uneven times. Time is counted in ticks of 10 ms.
-fn scraped(edit rng: Rng, name: Str, value: fn(Int) -> Int) -> List<Reading> {
-  draw_ticks(edit rng, 40, has_offsets: true).flat_map(tick => {
-    reading = Reading {
-      counter: :received(name),
-      at: Moment.from_ms(10 * tick),
-      value: value(tick),
-    }
-
-    [reading, Reading { ..reading, counter: :emitted(name) }][..]
-  })
-}
-
 // Returns how many findings the whole merge has, and how many the busy connection has.
 fn check_steady_leak(seed: Int) -> (Int, Int) {
   var rng = random.new(seed)
   (tide, side_rate, leak) = (draw_tide(edit rng, 500), rng.below(20), 1 + rng.below(80))
-  readings = scraped(edit rng, "live", tick => 1000 + 100 * tick)
-    + scraped(edit rng, "backfill", tick => side_rate * tick)
-    + scraped(edit rng, "store", tick => 1000 + (100 + side_rate - leak) * tick - tide.level(tick))
+
+  // Time is counted in ticks of 10 ms.
+  ticks = List.filled_by(3, _ => draw_ticks(edit rng, 40, has_offsets: true))
+  readings = scraped("live", ticks[0], tick => 1000 + 100 * tick, unit: 10ms)
+    + scraped("backfill", ticks[1], tick => side_rate * tick, unit: 10ms)
+    + scraped(
+      "store",
+      ticks[2],
+      tick => 1000 + (100 + side_rate - leak) * tick - tide.level(tick),
+      unit: 10ms,
+    )
   found = merge(rng.below(1 << rng.below(26))).reconcile(readings).findings
   wholes = found.filter(each => each.places.has(:connection("backfill", "store")))
   alone = found.filter(each => not wholes.has(each))

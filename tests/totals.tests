@@ -1,7 +1,10 @@
 // A report's two totals. Unless a test says otherwise, a passes 60,000 items a minute to b.
 
-import reconciler { Connection, Counter, Fault, Pipeline, Ratio, Report, Stage }
-import ./helpers { chain, connection, findings, in_a_minute, read_stage, stage, stage_in_a_minute }
+import reconciler { Fault, Pipeline, Ratio, Report, Stage }
+import ./helpers {
+  chain, connection, findings, in_a_minute, read_stage, stage, stage_in_a_minute, total,
+}
+import ./hubs { Spoke, Spokes, hub_report }
 
 fn totals(report: Report) -> (i128, i128) { (report.total_lost, report.total_duplicated) }
 fn lines(report: Report) -> List<Text> { "{report}".lines().map(line => Text(line)) }
@@ -169,46 +172,28 @@ test "an entry that goes without saying is still a place in common" {
   expect totals(report) == (9500, 0)
 }
 
-// What a stage passed to a hub or got from it, and what the connection's counter at the hub shows,
-// if it has readings.
-data Spoke { items: u8, buffer: u8, counted: u8? = none }
-type Spokes = List<Spoke> where 2 <= it.size <= 5
-
 // The lower bounds and the total of the losses where the spokes merge, or of the duplications where
 // they're split.
 fn at_hub(spokes: [Spoke], passing_hub: Int, fault: Fault) -> (List<i128>, i128) {
-  var stages: List<Stage> = [stage("hub")], connections = List<Connection>()
-  var readings = stage_in_a_minute("hub", passing_hub)
-  for i, spoke in spokes {
-    (from, to) = if fault is :loss { ("{i}", "hub") } else { ("hub", "{i}") }
-    stages.push(stage("{i}"))
-    connections.push(connection(from, to, spoke.buffer))
-    readings.append(stage_in_a_minute("{i}", spoke.items))
-    if spoke.counted is some(items) {
-      counter = if fault is :loss { Counter.delivered(from, to) } else { Counter.sent(from, to) }
-      readings.append(in_a_minute(counter, 0, items))
-    }
-  }
-
-  report = Pipeline(stages, connections).reconcile(readings)
+  report = hub_report(spokes, passing_hub, fault)
   sizes = report.findings.filter(each => each.fault == fault).map(each => each.at_least)
-  (sizes, if fault is :loss { report.total_lost } else { report.total_duplicated })
+  (sizes, total(report, fault))
 }
 
 const idle_spoke = Spoke { items: 0, buffer: 255 }
 
 test "what two connections each show at a merge or a split adds up" {
   spokes = [Spoke { items: 100, buffer: 5 }, Spoke { items: 60, buffer: 5 }, idle_spoke]
-  (sizes, total) = at_hub(spokes, 10, each(Fault.all))
-  expect sizes == [85, 45] and total == 130
+  (sizes, in_all) = at_hub(spokes, 10, each(Fault.all))
+  expect sizes == [85, 45] and in_all == 130
 }
 
 test "two connections' findings don't add up if both count what a third delivered" {
   // The hub passes 10 of the 200 that can't be in a buffer, so 190 would explain the readings.
   third = Spoke { items: 50, buffer: 0, counted: 50 }
   spokes = [Spoke { items: 100, buffer: 5 }, Spoke { items: 60, buffer: 5 }, third, idle_spoke]
-  (sizes, total) = at_hub(spokes, 10, each(Fault.all))
-  expect sizes == [40, 135, 95] and total == 135
+  (sizes, in_all) = at_hub(spokes, 10, each(Fault.all))
+  expect sizes == [40, 135, 95] and in_all == 135
 }
 
 test "a hub's total is never more than the fewest items that explain its readings" (
@@ -236,8 +221,8 @@ test "a hub's total is at least what any one connection shows with the others' k
 ) {
   all = spokes + List.filled(each(0, 2), idle_spoke)
   known = all.sum(spoke => Int(spoke.counted else 0))
-  (_, total) = at_hub(all, passing_hub, fault)
+  (_, in_all) = at_hub(all, passing_hub, fault)
   for spoke in all.filter(each => each.counted is none) {
-    expect total >= Int(spoke.items) - spoke.buffer + known - passing_hub
+    expect in_all >= Int(spoke.items) - spoke.buffer + known - passing_hub
   }
 }

@@ -2,6 +2,7 @@
 
 import random
 import reconciler { Fault, Finding, Period, Pipeline, Place, Report }
+import ./helpers { total }
 import ./logbook { overlap }
 import ./world { Setup, World, last_second, run }
 
@@ -33,15 +34,15 @@ fn check_sizes(world: World) -> Int {
 }
 
 fn check_total(world: World, report: Report, fault: Fault) {
-  total = if fault is :loss { report.total_lost } else { report.total_duplicated }
-  expect total <= world.mishaps.count(mishap => mishap.fault == fault)
+  in_all = total(report, fault)
+  expect in_all <= world.mishaps.count(mishap => mishap.fault == fault)
 
   own = report.findings.filter(finding => finding.fault == fault)
-  expect own.all(finding => finding.at_least <= total)
+  expect own.all(finding => finding.at_least <= in_all)
 
   // Only a finding that overlaps another may be left out.
   apart = own.filter(finding => own.count(other => may_overlap(finding, other)) == 1)
-  expect apart.sum(finding => finding.at_least) <= total <= own.sum(finding => finding.at_least)
+  expect apart.sum(finding => finding.at_least) <= in_all <= own.sum(finding => finding.at_least)
 }
 
 fn may_overlap(a: Finding, b: Finding) -> Bool {

@@ -1,10 +1,12 @@
-// A small finding beside a large loss, which a wider group shows or another finding has.
+// A total's two floors, which keep a small finding from standing in for a large loss. It's at least
+// half of what any group shows, and at least the sum of any findings whose periods don't overlap.
 
 import random
 import reconciler { Counter, Fault, Period, Pipeline, Place, Reading, Report, Stage, TopRate }
 import ./flows { draw_flow, ticks_per_minute }
 import ./helpers {
   chain, connection, findings, in_a_minute, read, read_stage, stage, stage_in_a_minute, steadily,
+  total,
 }
 import ./logbook { keeper, overlap }
 import ./regions { enclosed, spots_of }
@@ -21,10 +23,6 @@ fn in_a_row(fault: Fault, readings: [Reading], rates: [TopRate] = []) -> Report 
   names = if fault is :loss { ["a", "b", "c"] } else { ["c", "b", "a"] }
   links = [connection(names[0], names[1], 500), connection(names[1], names[2], 500)]
   Pipeline(names.map(name => stage(name)), links, rates: rates).reconcile(readings)
-}
-
-fn total(report: Report, fault: Fault) -> i128 {
-  if fault is :loss { report.total_lost } else { report.total_duplicated }
 }
 
 fn sizes(report: Report) -> List<(i128, i128?)> {
