@@ -18,8 +18,7 @@ pub type Law { own: Balance, link: Link? = none }
 type Link {
   tail: Frozen<Tail>,
 
-  // The tail's counted terms that aren't in the law. They cancel, since the lane leads through
-  // them.
+  // The tail's counted terms that cancel out of the law, since the lane leads through them.
   crossed: List<Term>,
 
   // The other counted terms, added up. This only saves time, and a `TailCache` fills it in.
@@ -48,12 +47,12 @@ pub fn Law.shortfall(self, all_series: [Series], period: Period) -> Shortfall? {
   @own.shortfall_beside(try sum.least_net(period), all_series, period)
 }
 
-// A law with a link is a lane's, and any amount may have come by the connections that it leaves
-// out.
+// A linked law has no upper bound, since any amount may have come by the merge's other connections.
 pub fn Law.most_lost(self, all_series: [Series], period: Period) -> i128? {
   if @link is none { @own.most_lost(all_series, period) } else { none }
 }
 
+// Whether the series of each counter in the law passes the test.
 pub fn Law.all_counters(self, all_series: [Series], test: fn(Series) -> Bool) -> Bool {
   if not @own.terms.all(term => test(all_series[term.counter])) { return false }
   link = @link else return true

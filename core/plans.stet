@@ -22,7 +22,10 @@ pub data Plan {
 pub fn Plan.new(cells: [Cell], singles: [Cell], groups: [Group], lanes: [Lane]) -> Plan {
   claim result.cells == cells and result.singles == singles
   claim every subject in result.subjects {
-    if subject is :group(group) { groups.has(group) }
+    match subject {
+      :group(group) => groups.has(group)
+      :lane(lane) => any each in lanes { identical(each, lane) }
+    }
   }
 
   var subjects = List<Subject>()

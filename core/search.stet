@@ -64,15 +64,15 @@ fn law_of(subject: Subject, plan: Plan, edit cache: TailCache, all_series: [Seri
   }
 }
 
-// They're in the order of their subjects.
+// Returns them in the order of their subjects.
 pub fn Listing.incidents(self) -> List<Incident> {
   @by_places.values().flat_map(same => same).sorted_by(incident => incident.subject)
 }
 
-// The most that any subject's lower bounds would come to, if nothing else were reported.
+// What the lower bounds of the subject that shows the most would come to, with nothing left out.
 pub fn Listing.most_shown(self) -> i128 { @most?.items() else 0 }
 
-// Lists all that this subject shows, even what the findings inside it could account for.
+// Lists all of that subject's incidents, even those that the findings inside it could account for.
 pub fn Listing.list_most_in_full(edit self, plan: Plan, layout: Layout, all_series: [Series]) {
   showing = @most else return
   places = layout.named(plan.nodes_of(plan.subjects[showing.subject]))

@@ -13,7 +13,8 @@ fn draw_leaky_flow(edit rng: Rng, one_in: Int) -> Flow {
 }
 
 // NOTES.md lets findings in the same places stay apart if they rest on different counters, and no
-// one period shows enough to stand for them all.
+// one period shows enough to stand for them all. README.md's limits have a rare exception, which
+// `check_steady_leak(38014)` draws.
 fn check_apart(same: [Finding], flow: Flow, readings: [Reading]) {
   expect Set.of(same.map(each => each.evidence.map(traffic => traffic.counter))).size == same.size
 
