@@ -12,15 +12,17 @@
 9. A total adds up only findings that are listed, and has two floors, which outrank the rules below for leaving out and adding up. It's never less than the sum of the lower bounds of any findings of its kind whose periods don't overlap. Nor is it less than half of what any tested place or group *shows*, which is that sum for the findings that it would have if nothing inside it were reported.
 10. If every ratio is 1 to 1, and no item can become more than 2^40 copies, I get a report, in any order of the description, and the whole pipeline is tested.
 
+README.md's limits give the two rare cases in which rules 4 and 7 are known not to be met.
+
 ## Other rules
 These are the rules that neither SPEC.md nor README.md gives. What's said of a loss at a merge also goes for a duplication at a split.
 
 ### Readings and bounds
-- A period is the time after its `from`, up to and including its `to`. The periods that are tried for a group begin and end at readings of the counters around it.
+- A period is the time after its `from`, up to and including its `to`, and both are times of readings. The periods that are tried for a group begin and end at readings of the counters around it.
 - A buffer may hold anything up to its limit at the first reading. There's no unlimited buffer, so give a large number.
 - Discards are counted as they were received, before the stage's ratio applies. A broadcast counts each item as emitted once.
 - When a stage copies or batches, the bounds cover both lost inputs and lost outputs. If it makes 3 copies and 30 are missing, they're 10 to 30.
-- A mark or a fall, even an `outlasting` counter's, removes the upper limit from its stage's counters for the time since that counter's previous reading. A mark on a counter's first reading does so for all the time before it. A top rate's limit stays.
+- A mark or a fall on any counter removes the upper limit from it, and from those of its stage's counters that aren't `outlasting`, for the time since that counter's previous reading. A mark on a counter's first reading does so for all the time before it. A top rate's limit stays.
 - A rated counter's traffic in a period is added up over its steps. In all or part of a step, it's at most the allowance for that part, and no more than the step's traffic where that's exact. It's at least the step's known traffic, less the allowances for the step's parts before and after the period, and never below 0. Before the first reading or after the last, it's from 0 to the allowance for that time. An upper bound of 2^63 or more is none.
 - Those bounds serve for findings, their sizes, `evidence` and `would_narrow`, joining and leaving out. A rate has no say in the advice on restarts, gaps and missing counters.
 - If routes with different ratios meet and none of them has a counter, a fault shows there once it's beyond what any route could make, and has no upper bound. But if they loop, or pass a broadcast with no `emitted` readings, a kind of fault may not show at all, and the advice names a counter.
@@ -32,7 +34,7 @@ These are the rules that neither SPEC.md nor README.md gives. What's said of a l
 
 ### Joining
 - Before any joining, a finding grows for as long as more is shown within the time that it took to show it. Joining never splits one, and goes from the earliest to the latest.
-- Findings in the same places may rest on different counters. If they follow each other, either's counters can keep them apart, and those that show more give the joined finding its bounds. If they all overlap, they count the same items, and become one if their whole period shows as much as each of them.
+- Findings in the same places may rest on different counters. If they follow each other, either's counters can keep them apart, and those that show more give the joined finding its bounds. If they all overlap, they count the same items, and become one if their whole period shows as much as each of them. They stay apart if no one period shows enough to stand for them all.
 
 ### Leaving out
 - A group's finding is left out if the findings inside it at that time could add up to as much. One with no upper bound counts as its lower bound. A joined one counts only for that time and its own pieces in it. But a part of the group's finding that shows a loss by itself is kept, if nothing inside is reported at that part's time.

@@ -12,10 +12,8 @@ block() {
 }
 
 cd "$work"
-stet new app tool empty
-cd app
-stet add "$package" local/reconciler
-for program in 1 3 5; do
+eval "$(block 1 | sed 's/RECONCILER/"$package"/')"
+for program in 2 4 6; do
   block "$program" > src/main.stet
   block $((program + 1)) > ../expected
   test -s ../expected
