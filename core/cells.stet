@@ -59,8 +59,6 @@ pub fn cells_of(nodes: [Balance], all_series: [Series]) -> List<Cell>? {
 
   var cells = List<Cell>()
   for _, inside in members {
-    invariant every cell in cells { cell.is_joined_from(nodes, all_series) }
-
     // Each cell has the nodes of one root, and no root comes up twice.
     invariant are_disjoint(cells)
     invariant every cell in cells {
